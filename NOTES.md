@@ -1,0 +1,21 @@
+# Notes
+
+## Open questions about the spec
+- **Which of two tasks does ancestry put first?** SPEC.md doesn't say. Here the elder goes first:
+  the one that was spawned by the earlier step, or by the same step but earlier in it. So a task
+  goes before its descendants, and a tie costs the same to settle however deep the family is.
+- **When does a task declare its work?** Here, with its request, before the step runs. That's what
+  lets later requests be granted while the step is still running.
+
+## Rules that must always hold
+1. Every lock sees the same holders in the same order, on one worker or many.
+2. No request is granted while an unfinished task could still make an earlier one.
+3. No two tasks ever hold a lock at once, and a step gets all of its locks or waits for them all.
+4. Every task that's spawned runs exactly once.
+5. The runtime never stalls while work remains, and a task that's waiting never ties up a worker.
+6. The doll's house is lit the same, bit for bit, on one worker or many.
+7. Scheduling stays cheap across a few hundred thousand steps.
+
+## Other rules
+- Waiting for a lock doesn't advance a task's clock. Only the work that it declares does.
+- A step that asks for no locks waits for its turn like any other.
