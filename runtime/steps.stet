@@ -1,0 +1,116 @@
+// What happens on a worker. It's given a batch of steps with the values of their locks, runs them
+// without touching anything that's shared, and hands the whole batch back.
+
+import ./locks { Held, Seat }
+import ./stamps { LogicalTime, Stamp, TaskId }
+
+// Asks for one step of a task.
+pub data Request<T: Owned> {
+  // What the step is given.
+  state: T,
+  // Any Int names a lock. They're granted together, and neither order nor repeats matter.
+  locks: List<Int> = [],
+  // How far the step advances the task's clock.
+  work: Size = 1,
+}
+
+// A request that has been granted. Its locks are next in the batch's `held`.
+internal data Grant<T: Owned> {
+  seat: Seat,
+  number: Int,
+  stamp: Stamp,
+  work: Size,
+  lock_count: Size,
+  state: T,
+}
+
+// What a task asked for at the end of its step, which is none if it has finished.
+internal data Ending<T: Owned> { seat: Seat, next: Request<T>? }
+
+internal data Child<T: Owned> { stamp: Stamp, request: Request<T> }
+
+// A running step's view of the runtime.
+pub type Step<T: Owned, V: Owned> {
+  // Its place among all of the run's steps, counting from 1. It's the same in every run.
+  pub readonly number: Int = 0,
+  stamp: Stamp = Stamp { clock: 0, task: TaskId { spawned_by: 0, birth_order: 0 } },
+  work: Size = 0,
+  child_count: u32 = 0,
+
+  // These two lists serve a whole batch. This step's part of `held` is sorted by name.
+  held_from: Size = 0,
+  held_to: Size = 0,
+  internal held: List<Held<V>> = [],
+  internal children: List<Child<T>> = [],
+}
+
+// The task that this step belongs to.
+pub fn Step.task(self) -> TaskId { @stamp.task }
+
+// The task's clock when it asked for this step.
+pub fn Step.clock(self) -> LogicalTime { @stamp.clock }
+
+pub fn Step.holds(self, lock: Int) -> Bool { @find(lock) is not none }
+
+// Returns the value that a lock guards, to read or to change. It panics unless this step asked for
+// that lock.
+pub fn Step.value(self, lock: Int) -> edit V {
+  at = @find(lock) else panic("a step used a lock that it didn't ask for")
+  @held[at].value else panic("a step was started before its locks had values")
+}
+
+fn Step.find(self, lock: Int) -> Int? {
+  at = @held_from + @held[@held_from..@held_to].partition_point(held => held.name < lock)
+  if at < @held_to and @held[at].name == lock { at } else { none }
+}
+
+// Starts a new task once this step has ended. Its clock begins at what this task's will be then.
+pub fn Step.spawn(edit self, take request: Request<T>) {
+  stamp = @stamp.after(@work).of_child(@number, @child_count)
+  var child = Child { stamp, request }
+  child.request.tidy()
+  @children.push(child)
+  @child_count += 1
+}
+
+// Sorts the locks and drops repeats, since a task that joined a line twice would wait for itself.
+internal fn Request.tidy(edit self) {
+  if @locks.size > 1 {
+    @locks.sort()
+    @locks.dedup()
+  }
+}
+
+// The scheduler empties a batch and uses it again, so its lists seldom have to grow.
+internal data Batch<T: Owned, V: Owned> {
+  grants: Deque<Grant<T>> = Deque(),
+  endings: List<Ending<T>> = [],
+  step: Step<T, V> = Step {},
+}
+
+internal fn Batch.run(
+  edit self,
+  first_value: pure fn(Int) -> V,
+  run_step: pure fn(take T, edit Step<T, V>) -> Request<T>?,
+) {
+  for edit held in @step.held {
+    if held.value is none { held.value = first_value(held.name) }
+  }
+
+  @step.held_to = 0
+  while @grants.pop_front() is some(grant) {
+    @step.begin(grant)
+    var next = run_step(take grant.state, edit @step)
+    if edit next is some(request) { request.tidy() }
+    @endings.push(Ending { seat: grant.seat, next })
+  }
+}
+
+fn Step.begin(edit self, grant: Grant<T>) {
+  @number = grant.number
+  @stamp = grant.stamp
+  @work = grant.work
+  @child_count = 0
+  @held_from = @held_to
+  @held_to += grant.lock_count
+}

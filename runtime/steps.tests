@@ -1,0 +1,63 @@
+fn grant(seat: Seat, lock_count: Size) -> Grant<Text> {
+  stamp = Stamp { clock: 100, task: TaskId { spawned_by: 0, birth_order: seat } }
+  Grant { seat, number: 10 + Int(seat), stamp, work: 5, lock_count, state: "task {seat}" }
+}
+
+// Task 0 holds locks 3 and 8, and task 1 holds lock 5, which nobody has held before.
+fn two_steps() -> Batch<Text, Text> {
+  var batch = Batch<Text, Text> { grants: Deque.of([grant(0, 2), grant(1, 1)]) }
+  batch.step.held = [
+    Held { place: 0, name: 3, value: "three" },
+    Held { place: 1, name: 8, value: "eight" },
+    Held { place: 2, name: 5, value: none },
+  ]
+
+  batch
+}
+
+test "each step of a batch reaches its own locks and no others" {
+  var batch = two_steps()
+  batch.run(
+    name => "new {name}",
+    (state, step) => {
+      for lock in 0..10 {
+        if step.holds(lock) { step.value(lock).add(", {state}") }
+      }
+
+      none
+    },
+  )
+
+  expect batch.step.held.map(held => held.value else "")
+    == ["three, task 0", "eight, task 0", "new 5, task 1"]
+}
+
+test "children are named for the step that spawned them, and start at its end" {
+  var batch = two_steps()
+  batch.run(
+    _ => "",
+    (state, step) => {
+      for _ in 0..2 { step.spawn(Request { state }) }
+      none
+    },
+  )
+
+  stamps = batch.step.children.map(child => child.stamp)
+  expect stamps.all(stamp => stamp.clock == 105)
+  expect stamps.map(stamp => (stamp.task.spawned_by, Int(stamp.task.birth_order)))
+    == [(10, 0), (10, 1), (11, 0), (11, 1)]
+}
+
+test "a lock that's named twice is asked for once" {
+  var batch = two_steps()
+  batch.run(
+    _ => "",
+    (state, step) => {
+      step.spawn(Request { state, locks: [2, 2] })
+      Request { state, locks: [4, -1, 4] }
+    },
+  )
+
+  expect batch.step.children[0].request.locks == [2]
+  expect batch.endings[0].next is some(next) and next.locks == [-1, 4]
+}
