@@ -1,0 +1,89 @@
+import ./steps { Step }
+
+type Named = Scheduler<Text, Int>
+
+// With this many workers, each batch has one step.
+fn start(take roots: List<Request<Text>>) -> Named { Scheduler.new(roots, 1000) }
+
+fn ask(name: Str, take locks: List<Int>, work: Size) -> Request<Text> {
+  Request { state: name, locks, work }
+}
+
+// Takes every step that can run now.
+fn Scheduler.take_all(edit self) -> List<Batch<T, V>> {
+  var batches = List<Batch<T, V>>()
+  while @next_batch() is some(batch) { batches.push(batch) }
+  batches
+}
+
+fn names(batches: [Batch<Text, Int>]) -> List<Text> {
+  batches.flat_map(batch => batch.grants.map(grant => grant.state))
+}
+
+fn end_step(edit scheduler: Named, take granted: Batch<Text, Int>, next: Request<Text>? = none) {
+  var batch = take granted
+  batch.run(_ => 0, (_, _) => next)
+  scheduler.finish(batch)
+}
+
+test "a free lock isn't granted while a running task could ask for it earlier" {
+  var scheduler = start([ask("slow", [], 3), ask("quick", [], 5)])
+  running = scheduler.take_all()
+  end_step(edit scheduler, running[1], ask("quick at 5", [7], 1))
+  expect scheduler.take_all().is_empty()
+
+  end_step(edit scheduler, running[0], ask("slow at 3", [7], 10))
+  expect names(scheduler.take_all()) == ["slow at 3"]
+}
+
+test "a request needn't wait for a running step that ends after it" {
+  var scheduler = start([ask("long", [], 100), ask("short", [], 5)])
+  running = scheduler.take_all()
+  end_step(edit scheduler, running[1], ask("short at 5", [7], 1))
+  expect names(scheduler.take_all()) == ["short at 5"]
+}
+
+test "on a tie, a task waits for its elder but not for its junior" {
+  var scheduler = start([ask("elder", [], 5), ask("middle", [], 5), ask("junior", [], 5)])
+  running = scheduler.take_all()
+  end_step(edit scheduler, running[1], ask("middle at 5", [7], 1))
+  expect scheduler.take_all().is_empty()
+
+  end_step(edit scheduler, running[0])
+  expect names(scheduler.take_all()) == ["middle at 5"]
+}
+
+test "a task that waits for a lock is set aside, and later tasks run meanwhile" {
+  var scheduler = start([ask("a", [1], 1), ask("b", [1, 2], 1), ask("c", [2], 1), ask("d", [3], 1)])
+  running = scheduler.take_all()
+
+  // Lock 2 isn't in use, but c is behind b for it.
+  expect names(running) == ["a", "d"]
+  end_step(edit scheduler, running[0])
+  expect names(scheduler.take_all()) == ["b"]
+}
+
+test "workers share the ready steps by their work" {
+  short = List.filled_by(9, n => ask("{n}", [], 1))
+  var scheduler = Named.new([ask("long", [], 50)] + short, 2)
+  expect scheduler.take_all().map(batch => batch.grants.size) == [1, 4, 2, 1, 1, 1]
+}
+
+test "a long chain of tasks keeps reusing the same few seats" {
+  var scheduler = Scheduler<Int, Int>.new([Request { state: 1000 }], 1)
+  while scheduler.next_batch() is some(granted) {
+    var batch = take granted
+    batch.run(
+      _ => 0,
+      (left, step) => {
+        if left > 0 { step.spawn(Request { state: left - 1 }) }
+        none
+      },
+    )
+
+    scheduler.finish(batch)
+  }
+
+  expect scheduler.tasks.size == 2
+  expect scheduler.into_outcome().task_count == 1001
+}
