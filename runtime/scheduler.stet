@@ -44,7 +44,7 @@ pub data Outcome<V: Owned> {
   step_count: Int,
 }
 
-internal type Scheduler<T: Owned, V: Owned> {
+pub type Scheduler<T: Owned, V: Owned> {
   workers: Int,
   tasks: List<Task<T>> = [],
   free_seats: List<Seat> = [],
@@ -60,7 +60,7 @@ internal type Scheduler<T: Owned, V: Owned> {
   step_count: Int = 0,
 } where workers >= 1
 
-internal fn Scheduler.new(take roots: List<Request<T>>, workers: Int) -> Scheduler<T, V> {
+pub fn Scheduler.new(take roots: List<Request<T>>, workers: Int) -> Scheduler<T, V> {
   require workers >= 1
 
   var scheduler = Scheduler<T, V> { workers }
@@ -89,7 +89,7 @@ fn Scheduler.add_task(edit self, stamp: Stamp, take request: Request<T>) {
 }
 
 // Returns a worker's share of the steps that can run, or none if there are none for now.
-internal fn Scheduler.next_batch(edit self) -> Batch<T, V>? {
+pub fn Scheduler.next_batch(edit self) -> Batch<T, V>? {
   @admit_requests()
   if @ready.is_empty() { return none }
 
@@ -162,7 +162,7 @@ fn Scheduler.grant(edit self, seat: Seat, edit batch: Batch<T, V>) {
 }
 
 // Takes back a batch that has been run.
-internal fn Scheduler.finish(edit self, take done: Batch<T, V>) {
+pub fn Scheduler.finish(edit self, take done: Batch<T, V>) {
   var batch = take done
   while batch.step.held.pop() is some(held) {
     if @locks.release(held) is some(next_holder) {
@@ -182,7 +182,7 @@ internal fn Scheduler.finish(edit self, take done: Batch<T, V>) {
 }
 
 // Call this once no batch is out and `next_batch` has returned none.
-internal fn Scheduler.into_outcome(take self) -> Outcome<V> {
+pub fn Scheduler.into_outcome(take self) -> Outcome<V> {
   if not @by_stamp.is_empty() { panic("the runtime stalled with work left") }
   Outcome { values: (take @locks).into_values(), task_count: @task_count, step_count: @step_count }
 }

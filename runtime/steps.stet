@@ -82,13 +82,13 @@ internal fn Request.tidy(edit self) {
 }
 
 // The scheduler empties a batch and uses it again, so its lists seldom have to grow.
-internal data Batch<T: Owned, V: Owned> {
+pub data Batch<T: Owned, V: Owned> {
   grants: Deque<Grant<T>> = Deque(),
   endings: List<Ending<T>> = [],
   step: Step<T, V> = Step {},
 }
 
-internal fn Batch.run(
+pub fn Batch.run(
   edit self,
   first_value: pure fn(Int) -> V,
   run_step: pure fn(take T, edit Step<T, V>) -> Request<T>?,

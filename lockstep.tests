@@ -1,0 +1,65 @@
+fn append(take letter: Text, edit step: Step<Text, Text>) -> Request<Text>? {
+  step.value(7).add(letter)
+  none
+}
+
+test "no tasks make an empty outcome" {
+  outcome = run(List<Request<Text>>(), 4, _ => "", append)
+  expect outcome.values.is_empty() and outcome.task_count == 0 and outcome.step_count == 0
+}
+
+test "roots hold a lock in the order that they were given" {
+  roots = ["a", "b", "c"].map(letter => Request<Text> { state: letter, locks: [7] })
+  workers = each(1, 2, 64, Int.max_value())
+  expect run(roots, workers, name => "{name}:", append).values.get(7) == "7:abc"
+}
+
+test "the task that has declared less work gets the lock first" {
+  roots =
+    [("a", 30), ("b", 10), ("c", 20)].map(((letter, work)) => Request<Text> { state: letter, work })
+  outcome = run(
+    roots,
+    2,
+    _ => Text(""),
+    (letter, step) => {
+      if not step.holds(7) { return Request { state: letter, locks: [7] } }
+      step.value(7).add("{letter} at {step.clock()}. ")
+      none
+    },
+  )
+
+  expect outcome.values.get(7) == "b at 10. c at 20. a at 30. "
+  expect outcome.task_count == 3 and outcome.step_count == 6
+}
+
+test "a parent goes before its children, and they go in order of birth" {
+  outcome = run(
+    [Request<Text> { state: "root" }],
+    2,
+    _ => Text(""),
+    (name, step) => {
+      if step.holds(7) { return append(name, edit step) }
+      for child in ["1", "2"] { step.spawn(Request { state: child, locks: [7] }) }
+      Request { state: "p", locks: [7] }
+    },
+  )
+
+  expect outcome.values.get(7) == "p12"
+}
+
+unique type Token { uses_left: Int }
+
+test "states and values needn't be copyable" {
+  roots: List<Request<Token>> = [Request { state: Token { uses_left: 3 }, locks: [1] }]
+  outcome = run(
+    roots,
+    2,
+    _ => Token { uses_left: 10 },
+    (token, step) => {
+      step.value(1).uses_left -= token.uses_left
+      none
+    },
+  )
+
+  expect outcome.values.get(1)?.uses_left == 7
+}
