@@ -1,0 +1,97 @@
+// Plays several workers at once against the scheduler, and chooses at random which of them acts
+// next. That reaches orders that real threads seldom do, and a failure repeats exactly.
+
+import random
+import ../lockstep
+import ./scheduler { Scheduler }
+import ./steps { Batch }
+import ./programs { Holders, Program, State }
+
+type Workers = Int where 1 <= it <= 9
+
+// Few locks and little work make for many clashes and ties. Work can be 0.
+data Small {
+  seed: u32,
+  root_count: Int where 0 <= it <= 12,
+  fuel: Int where 0 <= it <= 24,
+  lock_count: Int where 1 <= it <= 8,
+  max_work: Int where 0 <= it <= 6,
+}
+
+fn Small.program(self) -> Program {
+  Small { seed, root_count, fuel, lock_count, max_work } = self
+  Program { seed, root_count, fuel, lock_count, max_work }
+}
+
+type Out = Batch<State, Holders>
+
+// Runs the program, and checks every grant against the rules as it's made.
+fn check_interleaving(program: Program, workers: Workers, timing: u32) {
+  expected = program.run_plainly()
+  var rng = random.new(timing), out = List<Out>()
+  var runtime = Scheduler<State, Holders>.new(program.roots(), workers)
+  var has_run = List.filled(expected.started.size, false), in_use = Set<Int>()
+  loop {
+    wants_work = out.is_empty() or (out.size < workers and rng.chance(0.7))
+    if wants_work and runtime.next_batch() is some(granted) {
+      var batch = take granted
+      for grant in batch.grants {
+        // The step is the one that the plain version ran at this point, and it hasn't run before.
+        expect expected.started[grant.number - 1] == (grant.state.name, grant.stamp.clock)
+        expect not replace(edit has_run[grant.number - 1], true)
+        for lock in Set.of(grant.state.locks) {
+          expect not in_use.has(lock)
+          in_use.add(lock)
+        }
+      }
+
+      out.push(batch)
+    } else if out.is_empty() {
+      break
+    } else {
+      var batch = out.swap_remove(rng.below(out.size))
+      for grant in batch.grants {
+        for lock in grant.state.locks { _ = in_use.swap_remove(lock) }
+      }
+
+      batch.run(_ => [], (state, step) => program.run_step(state, edit step))
+      runtime.finish(batch)
+    }
+  }
+
+  expect has_run.all(ran => ran)
+  outcome = runtime.into_outcome()
+  expect outcome.values == expected.holders
+  expect outcome.task_count == expected.task_count and outcome.step_count == expected.started.size
+}
+
+test "however workers are timed, locks have the plain version's holders" (
+  small: Small,
+  workers: Workers,
+  timing: u32,
+) {
+  check_interleaving(small.program(), workers, timing)
+}
+
+test "the same holds with more ready steps than the workers' batches can take" {
+  program = Program { seed: 1, root_count: 400, fuel: 3, lock_count: 2000, max_work: 2 }
+  check_interleaving(program, each(1, 2, 3), 7)
+}
+
+test "the same holds when nobody declares any work, or everyone wants one lock" {
+  (lock_count, max_work) = each((8, 0), (1, 6), (1, 0))
+  program = Program { seed: 2, root_count: 8, fuel: 20, lock_count, max_work }
+  check_interleaving(program, 4, 7)
+}
+
+test "run gives the plain version's outcome" (small: Small, workers: Workers) {
+  program = small.program()
+  outcome = lockstep.run(
+    program.roots(),
+    workers,
+    _ => Holders(),
+    (state, step) => program.run_step(state, edit step),
+  )
+
+  expect outcome.values == program.run_plainly().holders
+}
