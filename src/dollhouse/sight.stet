@@ -1,0 +1,116 @@
+// How much of one rectangle another can see.
+
+import arrays
+import math { tau }
+import random
+import vectors
+import ./shapes { Block, Bounds, Point, Rect }
+
+pub type Sight = clear | partial | hidden
+
+// Form factors: the share of a receiver's view that a source fills, averaged over the receiver.
+// `open` is what it would be with nothing in the way. `sight` is only what the rays found.
+pub data View { open: F64, seen: F64, sight: Sight }
+
+// Gauss's two-point rule, in each direction.
+const spots: [(F64, F64); 4] = [
+  (0.2113, 0.2113),
+  (0.7887, 0.2113),
+  (0.2113, 0.7887),
+  (0.7887, 0.7887),
+]
+
+// Returns none if the two don't face each other. `nearby` is scratch space.
+pub fn view(
+  receiver: Rect,
+  source: Rect,
+  blocks: [Block],
+  edit nearby: List<Bounds>,
+  edit rng: random.Rng,
+) -> View? {
+  lit = try receiver.in_front_of(source)
+  shining = try source.in_front_of(receiver)
+  between = lit.bounds.union(shining.bounds)
+  nearby.clear()
+  for block in blocks {
+    if block.bounds.overlaps(between) { nearby.push(block.bounds) }
+  }
+
+  var open = 0.0, seen = 0.0
+  for spot, (across, along) in spots {
+    from = lit.point(across, along)
+    factor = form_factor(from, lit, shining)
+    open += factor
+    seen += factor
+      * if nearby.is_empty() {
+        1.0
+      } else {
+        share_in_sight(from, spot, lit, shining, nearby, edit rng)
+      }
+  }
+
+  weight = lit.area() / receiver.area() / F64(spots.size)
+  sight: Sight = if seen == open { :clear } else if seen == 0.0 { :hidden } else { :partial }
+  View { open: open * weight, seen: seen * weight, sight }
+}
+
+// Lambert's formula, which is exact from a point to a polygon that's above its horizon.
+fn form_factor(from: Point, receiver: Rect, source: Rect) -> F64 {
+  corners = [(0.0, 0.0), (1.0, 0.0), (1.0, 1.0), (0.0, 1.0)]
+  rays = arrays.map(corners, ((across, along)) => {
+    corner = source.point(across, along)
+    vectors.vec3(corner[0] - from[0], corner[1] - from[1], corner[2] - from[2])
+  })
+
+  var sum = 0.0
+  for index, ray in rays {
+    next = rays[(index + 1) % 4]
+    normal = ray.cross(next)
+    sine = normal.length()
+    sum += sine.atan2(ray.dot(next)) * normal.component(receiver.axis) / sine
+  }
+
+  sum.abs() / tau
+}
+
+// Casts a ray at each quarter of the source, and weighs it by the light that it would carry. Each
+// spot aims at its own quarter of those, so that between them they cover a grid of 16.
+fn share_in_sight(
+  from: Point,
+  spot: Int,
+  receiver: Rect,
+  source: Rect,
+  obstacles: [Bounds],
+  edit rng: random.Rng,
+) -> F64 {
+  var all = 0.0, arriving = 0.0
+  for quarter in 0..4 {
+    part = spot ^ quarter
+    across = (F64(quarter % 2 * 2 + part / 2) + rng.float()) / 4.0
+    along = (F64(quarter / 2 * 2 + part % 2) + rng.float()) / 4.0
+    to = source.point(across, along)
+    ray = [to[0] - from[0], to[1] - from[1], to[2] - from[2]]
+    length_squared = ray[0] * ray[0] + ray[1] * ray[1] + ray[2] * ray[2]
+    weight = (ray[receiver.axis] * ray[source.axis]).abs() / (length_squared * length_squared)
+    all += weight
+    if not is_blocked(from, ray, obstacles) { arriving += weight }
+  }
+
+  arriving / all
+}
+
+// Whether the line from `from` to `from + ray` passes through an obstacle.
+fn is_blocked(from: Point, ray: Point, obstacles: [Bounds]) -> Bool {
+  inverse = [1.0 / ray[0], 1.0 / ray[1], 1.0 / ray[2]]
+  obstacles.any(obstacle => {
+    var enters = 0.0, leaves = 1.0
+    for axis in 0..3 {
+      at_low = (obstacle.low[axis] - from[axis]) * inverse[axis]
+      at_high = (obstacle.high[axis] - from[axis]) * inverse[axis]
+      enters = max(enters, min(at_low, at_high))
+      leaves = min(leaves, max(at_low, at_high))
+    }
+
+    enters < leaves
+  })
+}
