@@ -13,8 +13,23 @@ pub data Patch { depth: u8 = 0, column: u16 = 0, row: u16 = 0 }
 // A color for every patch of a surface, by `Surface.index`. Each is the mean of its two halves.
 pub type LightMap = List<Color>
 
+// Light that varies evenly over a patch. `across` and `along` are what's added at its far edges.
+// Without them, the edges of large patches would show in the picture.
+pub data Ramp { mean: Color = black, across: Color = black, along: Color = black }
+
+pub Ramp is vector
+
+// Returns the ramp over the first half of the patch if `side` is -1, or the second if it's 1.
+fn Ramp.half(self, splits_columns: Bool, side: F64) -> Ramp {
+  if splits_columns {
+    Ramp { mean: @mean + @across * (side / 2.0), across: @across / 2.0, along: @along }
+  } else {
+    Ramp { mean: @mean + @along * (side / 2.0), across: @across, along: @along / 2.0 }
+  }
+}
+
 // The light that arrived at a patch as a whole, and whether its halves got more of their own.
-pub data Received { light: Color = black, is_split: Bool = false }
+pub data Received { light: Ramp = Ramp {}, is_split: Bool = false }
 
 // Patches can be split until no side is longer than `finest`, and always at least once.
 pub fn Surface.new(face: Face, finest: F64) -> Surface {
@@ -69,7 +84,7 @@ pub fn Surface.rect(self, patch: Patch) -> Rect {
 // patches that weren't split, the light is spread smoothly, and none is gained or lost by that.
 pub fn Surface.collect(self, received: fn(Int) -> Received) -> LightMap {
   var map = List.filled(@map_size(), black), is_split = List.filled(@map_size(), false)
-  _ = @push_and_pull(Patch {}, black, received, edit map, edit is_split)
+  _ = @push_and_pull(Patch {}, Ramp {}, received, edit map, edit is_split)
   for depth in 0..@grids.size - 1 {
     for row in 0..@grids[depth].rows {
       for column in 0..@grids[depth].columns {
@@ -86,25 +101,28 @@ pub fn Surface.collect(self, received: fn(Int) -> Received) -> LightMap {
 fn Surface.push_and_pull(
   self,
   patch: Patch,
-  from_above: Color,
+  from_above: Ramp,
   received: fn(Int) -> Received,
   edit map: [Color],
   edit is_split: [Bool],
 ) -> Color {
   index = @index(patch)
   here = received(index)
-  var light = from_above + here.light
+  light = from_above + here.light
+  var mean = light.mean
   if here.is_split {
-    [first, second] = @halves(patch)
-    light = (
-      @push_and_pull(first, light, received, edit map, edit is_split)
-        + @push_and_pull(second, light, received, edit map, edit is_split)
-    ) / 2.0
+    mean = black
+    for side, half in @halves(patch) {
+      part = light.half(@splits_columns(patch.depth), F64(2 * side - 1))
+
+      // allow(may-not-terminate): each call is a level deeper, and there's one for each grid.
+      mean += @push_and_pull(half, part, received, edit map, edit is_split) / 2.0
+    }
   }
 
   is_split[index] = here.is_split
-  map[index] = light
-  light
+  map[index] = mean
+  mean
 }
 
 // Tilts a patch's light between its halves, to follow the slope between its neighbors.

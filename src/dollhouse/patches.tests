@@ -33,7 +33,7 @@ test "halves tile their patch, and every patch has an index of its own" {
 }
 
 test "light that arrives at the whole surface is the same everywhere" {
-  map = strip.collect(_ => Received { light: gray(3.0) })
+  map = strip.collect(_ => Received { light: Ramp { mean: gray(3.0) } })
   expect strip.light_at(map, each(0.0, 0.3, 1.0), each(0.0, 0.6, 1.0)) == gray(3.0)
 }
 
@@ -43,7 +43,7 @@ test "spreading makes no light, loses none, and leaves none negative" (
   right: u8,
 ) {
   map = strip.collect(index => Received {
-    light: gray(F64([whole, left, right][index - 1])),
+    light: Ramp { mean: gray(F64([whole, left, right][index - 1])) },
     is_split: index == 1,
   })
 
@@ -55,4 +55,14 @@ test "spreading makes no light, loses none, and leaves none negative" (
 
   expect map[1].x == F64(whole) + (F64(left) + F64(right)) / 2.0
   expect total == 16.0 * map[1].x
+}
+
+test "a ramp over the whole surface reaches each of the smallest patches" {
+  ramp = Ramp { mean: gray(10.0), across: gray(8.0), along: gray(2.0) }
+  map = strip.collect(index => Received {
+    light: if index == 1 { ramp } else { Ramp {} },
+    is_split: index < 16,
+  })
+
+  expect map[16..].map(leaf => leaf.x) == List.filled_by(16, n => F64(2 + n % 8 * 2 + n / 8 * 2))
 }

@@ -10,7 +10,8 @@ pub type Sight = clear | partial | hidden
 
 // Form factors: the share of a receiver's view that a source fills, averaged over the receiver.
 // `open` is what it would be with nothing in the way. `sight` is only what the rays found.
-pub data View { open: F64, seen: F64, sight: Sight }
+// `tilt` is how much more than the mean is seen at the far edges, across and along, as a fraction.
+pub data View { open: F64, seen: F64, sight: Sight, tilt: (F64, F64) }
 
 // Gauss's two-point rule, in each direction.
 const spots: [(F64, F64); 4] = [
@@ -36,22 +37,34 @@ pub fn view(
     if block.bounds.overlaps(between) { nearby.push(block.bounds) }
   }
 
-  var open = 0.0, seen = 0.0
+  var factors = [0.0; 4], open = 0.0, seen = 0.0
   for spot, (across, along) in spots {
     from = lit.point(across, along)
     factor = form_factor(from, lit, shining)
+    share = share_in_sight(from, spot, lit, shining, nearby, edit rng)
+    factors[spot] = factor
     open += factor
-    seen += factor
-      * if nearby.is_empty() {
-        1.0
-      } else {
-        share_in_sight(from, spot, lit, shining, nearby, edit rng)
-      }
+    seen += factor * share
   }
 
   weight = lit.area() / receiver.area() / F64(spots.size)
   sight: Sight = if seen == open { :clear } else if seen == 0.0 { :hidden } else { :partial }
-  View { open: open * weight, seen: seen * weight, sight }
+  tilt = if sight == :clear and lit == receiver and open > 0.0 {
+    tilt_of(factors)
+  } else {
+    (0.0, 0.0)
+  }
+
+  View { open: open * weight, seen: seen * weight, sight, tilt }
+}
+
+// Fits a plane to the form factors at the spots, and flattens it if a corner would be negative.
+fn tilt_of(factors: [F64; 4]) -> (F64, F64) {
+  [a, b, c, d] = factors
+  scale = F64(3).sqrt() / (a + b + c + d)
+  (across, along) = ((b + d - a - c) * scale, (c + d - a - b) * scale)
+  excess = max(across.abs() + along.abs(), 1.0)
+  (across / excess, along / excess)
 }
 
 // Lambert's formula, which is exact from a point to a polygon that's above its horizon.
@@ -83,6 +96,8 @@ fn share_in_sight(
   obstacles: [Bounds],
   edit rng: random.Rng,
 ) -> F64 {
+  if obstacles.is_empty() { return 1.0 }
+
   var all = 0.0, arriving = 0.0
   for quarter in 0..4 {
     part = spot ^ quarter

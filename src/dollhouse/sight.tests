@@ -45,3 +45,11 @@ test "a shelf hides as much as it covers" {
     and half.sight == :partial
     and 0.35 < half.seen / half.open < 0.65
 }
+
+test "the light tilts toward a source that's off to one side" {
+  var beyond = ceiling
+  beyond.bounds.low[0] = 0.8
+  expect from_floor(beyond) is some(found)
+    and found.tilt.0.abs() < 1e-9
+    and 0.3 < found.tilt.1 < 1.0
+}

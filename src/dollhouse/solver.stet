@@ -1,0 +1,188 @@
+// Hierarchical radiosity, as tasks. In each bounce, every surface shines the light that it last
+// received on every surface that faces it. Each pair starts with their largest patches, and splits
+// them only where one estimate for a whole patch would be too rough.
+//
+// Each patch is a lock. Many tasks add light to it, and a sum of floats depends on its order, so
+// it's the runtime that makes the lighting repeat bit for bit.
+
+import codec
+import lockstep { Request, Step, Workers }
+import parallel
+import random
+import sha256
+import ./patches { LightMap, Patch, Ramp, Received, Surface }
+import ./shapes { Block, Bounds, black }
+import ./sight { Sight }
+
+pub data Quality {
+  // The most light that one estimate may be wrong by, times the width of the patch that gets it.
+  tolerance: F64,
+  // Patches that are no longer than this aren't split.
+  finest: F64,
+  bounces: Int,
+}
+
+// `maps` has the light that leaves each of the surfaces.
+pub data Lighting {
+  surfaces: List<Surface>,
+  maps: List<LightMap>,
+  task_count: Int = 0,
+  step_count: Int = 0,
+}
+
+// Light that's on its way from some patches of one surface to the two halves of another's patch.
+data Beam { from: Int, sources: List<Patch>, to: Int, patch: Patch }
+
+// What one half gets from a beam, and the sources that have to be aimed at its own halves instead.
+data Share { light: Ramp = Ramp {}, too_rough: List<Patch> = [] }
+
+type Task =
+  | shine(surface: Int)        // Starts a beam to each surface that faces this one.
+  | aim(Beam)                  // Casts the rays, which is the slow part, and holds no locks.
+  | deliver(Beam, [Share; 2])  // Splits the patch, with it and both halves locked.
+
+type Turn = Step<Task, Received>
+
+// What a bounce's tasks read. `unshot` is the light that each surface has yet to pass on.
+data Bounce { blocks: [Block], surfaces: [Surface], unshot: [LightMap], tolerance: F64 }
+
+pub fn solve(blocks: [Block], quality: Quality, workers: Workers) -> Lighting {
+  surfaces = shapes.faces_of(blocks).map(face => Surface.new(face, quality.finest))
+  var unshot = surfaces.map(surface => List.filled(surface.map_size(), surface.face.glow))
+  var lighting = Lighting { surfaces, maps: unshot }
+  for _ in 0..quality.bounces {
+    bounce = Bounce { blocks, surfaces, unshot, tolerance: quality.tolerance }
+    roots = List.filled_by(surfaces.size, index => Request<Task> { state: :shine(index) })
+    outcome = lockstep.run(
+      roots,
+      workers,
+      _ => Received {},
+      (task, step) => bounce.run_step(task, edit step),
+    )
+    unshot =
+      parallel.filled_by(surfaces.size, index => reflected(surfaces[index], index, outcome.values))
+    for index, edit map in lighting.maps {
+      for at, edit light in map { light += unshot[index][at] }
+    }
+
+    lighting.task_count += outcome.task_count
+    lighting.step_count += outcome.step_count
+  }
+
+  lighting
+}
+
+fn lock_name(surface: Int, patch_index: Int) -> Int { (surface << 32) + patch_index }
+
+fn reflected(surface: Surface, index: Int, received: Map<Int, Received>) -> LightMap {
+  var map = surface.collect(patch => received.get(lock_name(index, patch)) else Received {})
+  for edit light in map { light = light * surface.face.color }
+  map
+}
+
+fn Bounce.run_step(self, take task: Task, edit step: Turn) -> Request<Task>? {
+  match take task {
+    :shine(from) => @shine(from, edit step)
+    :aim(beam) => return @aim(beam, edit step)
+    :deliver(beam, shares) => @deliver(beam, shares, edit step)
+  }
+
+  none
+}
+
+// A unit of work is one source patch to aim. Any other step counts as one unit.
+fn aiming(take beam: Beam) -> Request<Task> {
+  Request { work: beam.sources.size, state: :aim(beam) }
+}
+
+fn Bounce.shine(self, from: Int, edit step: Turn) {
+  source = @surfaces[from]
+  if @unshot[from][source.index(Patch {})] == black { return }
+  for to, receiver in @surfaces {
+    if receiver.face.rect.in_front_of(source.face.rect) is not none
+        and source.face.rect.in_front_of(receiver.face.rect) is not none {
+      step.spawn(aiming(Beam { from, sources: [Patch {}], to, patch: Patch {} }))
+    }
+  }
+}
+
+fn Bounce.aim(self, take beam: Beam, edit step: Turn) -> Request<Task>? {
+  receiver = @surfaces[beam.to]
+  halves = receiver.halves(beam.patch)
+  var rng = random.new(step.number), nearby = List<Bounds>(), shares = [Share {}, Share {}]
+  for side, half in halves {
+    for source in beam.sources {
+      @estimate(beam, source, half, edit shares[side], edit nearby, edit rng)
+    }
+  }
+
+  if shares.all(share => share.light.mean == black and share.too_rough.is_empty()) { return none }
+  locks = [beam.patch, halves[0], halves[1]].map(patch => lock_name(beam.to, receiver.index(patch)))
+  Request { state: :deliver(beam, shares), locks }
+}
+
+// How much of an estimate may be wrong. It's least for what seems hidden, but rays can miss a gap.
+table doubt(sight: Sight) -> F64 {
+  :clear   => 0.25
+  :partial => 1.0
+  :hidden  => 0.1
+}
+
+// Adds one source's light to a half's share. If the estimate is too rough, the larger patch is
+// split.
+fn Bounce.estimate(
+  self,
+  beam: Beam,
+  source: Patch,
+  half: Patch,
+  edit share: Share,
+  edit nearby: List<Bounds>,
+  edit rng: random.Rng,
+) {
+  from = @surfaces[beam.from]
+  to = @surfaces[beam.to]
+  light = @unshot[beam.from][from.index(source)]
+  if light == black { return }
+
+  (shining, lit) = (from.rect(source), to.rect(half))
+  view = sight.view(lit, shining, @blocks, edit nearby, edit rng) else return
+  error = light.max_abs_component() * view.open * doubt(view.sight) * lit.area().sqrt()
+  if error > @tolerance and shining.area() > lit.area() and from.can_split(source) {
+    for part in from.halves(source) {
+      // allow(may-not-terminate): each call halves the source, until it can't be split.
+      @estimate(beam, part, half, edit share, edit nearby, edit rng)
+    }
+  } else if error > @tolerance and to.can_split(half) {
+    share.too_rough.push(source)
+  } else {
+    mean = light * view.seen
+    share.light += Ramp { mean, across: mean * view.tilt.0, along: mean * view.tilt.1 }
+  }
+}
+
+fn Bounce.deliver(self, beam: Beam, shares: [Share; 2], edit step: Turn) {
+  receiver = @surfaces[beam.to]
+  step.value(lock_name(beam.to, receiver.index(beam.patch))).is_split = true
+  for side, half in receiver.halves(beam.patch) {
+    Share { light, too_rough } = shares[side]
+    step.value(lock_name(beam.to, receiver.index(half))).light += light
+    if not too_rough.is_empty() {
+      step.spawn(aiming(Beam { from: beam.from, sources: too_rough, to: beam.to, patch: half }))
+    }
+  }
+}
+
+// A hash of every bit of the lighting.
+pub fn Lighting.fingerprint(self) -> Text {
+  var hash = sha256.Sha256.new()
+  for map in @maps {
+    var bytes = List<u8>()
+    for light in map {
+      for channel in [light.x, light.y, light.z] { bytes.put_le64(channel.bits()) }
+    }
+
+    hash.add(bytes)
+  }
+
+  codec.hex(hash.digest())
+}
