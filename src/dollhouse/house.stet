@@ -33,9 +33,9 @@ pub fn blocks() -> List<Block> {
 // The table that the house stands on, the wall behind it, and a window that's out of the picture.
 fn playroom() -> List<Block> {
   [
-    block((-22.0, 112.0), (-2.0, 0.0), (-12.0, 52.0), rgb(0.34, 0.22, 0.14)),
-    block((-22.0, 112.0), (0.0, 104.0), (-13.0, -12.0), rgb(0.2, 0.25, 0.36)),
-    light((-70.0, -20.0), (80.0, 130.0), (110.0, 111.0), rgb(9.0, 10.0, 14.0)),
+    block((-26.0, 112.0), (-2.0, 0.0), (-12.0, 58.0), rgb(0.34, 0.22, 0.14)),
+    block((-26.0, 112.0), (0.0, 108.0), (-13.0, -12.0), rgb(0.2, 0.25, 0.36)),
+    light((-70.0, -20.0), (80.0, 130.0), (110.0, 111.0), rgb(7.0, 8.0, 11.0)),
   ]
 }
 
@@ -92,7 +92,7 @@ fn table_on_legs(x: Span, y: Span, z: Span, color: Color) -> List<Block> {
 fn kitchen() -> List<Block> {
   room((0.0, 42.0), (0.0, 28.0), rgb(0.8, 0.68, 0.32), rgb(0.55, 0.22, 0.12), :right)
     + hanging_lamp(21.0, 27.0, 42.0)
-    + window((17.0, 27.0), (14.0, 22.0))
+    + window((17.0, 27.0), (12.0, 19.0))
     + table_on_legs((14.0, 28.0), (1.0, 9.0), (14.0, 24.0), pine)
     + [
       block((3.0, 12.0), (1.0, 10.0), (1.0, 8.0), iron),  // stove
@@ -108,7 +108,7 @@ fn kitchen() -> List<Block> {
 fn parlor() -> List<Block> {
   brick = rgb(0.5, 0.2, 0.13)
   room((42.0, 90.0), (0.0, 28.0), rgb(0.28, 0.52, 0.36), pine, :left)
-    + hanging_lamp(66.0, 27.0, 34.0)
+    + hanging_lamp(72.0, 27.0, 34.0)
     + [
       block((55.0, 58.0), (1.0, 11.0), (1.0, 6.0), brick),  // fireplace
       block((66.0, 69.0), (1.0, 11.0), (1.0, 6.0), brick),
@@ -129,7 +129,7 @@ fn parlor() -> List<Block> {
 fn bedroom() -> List<Block> {
   room((0.0, 54.0), (28.0, 56.0), rgb(0.76, 0.44, 0.46), pine, :right)
     + window((20.0, 32.0), (41.0, 50.0))
-    + hanging_lamp(30.0, 55.0, 22.0)
+    + hanging_lamp(35.0, 55.0, 22.0)
     + [
       block((1.0, 2.5), (29.0, 42.0), (11.0, 26.0), walnut),  // bed
       block((2.5, 9.0), (31.0, 35.0), (11.0, 26.0), white),
@@ -168,7 +168,7 @@ fn roof() -> List<Block> {
   var parts: List<Block> = [
     block((6.0, 84.0), (56.0, 57.0), depth, pine),
     block((36.0, 54.0), (84.0, 88.0), (0.0, 32.0), tiles),
-    block((68.0, 74.0), (76.0, 88.0), (12.0, 18.0), rgb(0.5, 0.36, 0.28)),  // chimney
+    block((70.0, 75.0), (72.0, 86.0), (12.0, 18.0), rgb(0.5, 0.36, 0.28)),  // chimney
   ]
 
   for course in 0..7 {
