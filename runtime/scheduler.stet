@@ -1,6 +1,6 @@
 // Decides which steps may run. It only computes, and one worker at a time calls it.
 //
-// Every task is in one heap, by its stamp. If the first has a request, then no task can make an
+// Every task is in one timeline, by its stamp. If the first has a request, then no task can make an
 // earlier one, so that request is *admitted*: it joins the line for each of its locks, and the
 // task's clock moves on by the work that it declared. If the first task is still busy with a step,
 // its next request might be the earliest, so admission waits for it.
@@ -12,6 +12,7 @@
 import ./locks { LockTable, Seat }
 import ./stamps { Stamp, TaskId }
 import ./steps { Batch, Grant, Request }
+import ./timeline { Entry, Timeline }
 
 // The most steps that a worker takes at once. It's enough to make a handoff cheap for each step.
 const max_batch_size = 64
@@ -32,10 +33,6 @@ type Task<T: Owned> {
   locks_missing: Size = 0,
 }
 
-type Entry { stamp: Stamp, seat: Seat }
-
-fn is_earlier(a: Entry, b: Entry) -> Bool { a.stamp.is_before(b.stamp) }
-
 // What a run leaves behind.
 pub data Outcome<V: Owned> {
   // The last value of each lock that was asked for, in the order that they were first asked for.
@@ -48,7 +45,7 @@ pub type Scheduler<T: Owned, V: Owned> {
   workers: Int,
   tasks: List<Task<T>> = [],
   free_seats: List<Seat> = [],
-  by_stamp: Heap<Entry> = Heap(),
+  timeline: Timeline = Timeline.new(),
   locks: LockTable<V> = LockTable.new(),
 
   // The tasks that have all their locks and only need a worker, and the work that they've declared.
@@ -84,7 +81,7 @@ fn Scheduler.add_task(edit self, stamp: Stamp, take request: Request<T>) {
     @tasks.push(task)
   }
 
-  @by_stamp.push(Entry { stamp, seat }, is_earlier)
+  @timeline.add(Entry { stamp, seat })
   @task_count += 1
 }
 
@@ -106,13 +103,13 @@ pub fn Scheduler.next_batch(edit self) -> Batch<T, V>? {
 
 // It stops once every worker could have a full batch, so that tasks run while they're in the cache.
 fn Scheduler.admit_requests(edit self) {
-  while @ready.size / max_batch_size < @workers and @by_stamp.peek() is some(first) {
+  while @ready.size / max_batch_size < @workers and @timeline.first() is some(first) {
     Entry { stamp, seat } = first
     match @tasks[seat].status {
       :asking => @admit(stamp, seat)
       :busy => break
       :finished => {
-        @by_stamp.pop(is_earlier)
+        @timeline.remove_first()
         @free_seats.push(seat)
       }
     }
@@ -134,7 +131,8 @@ fn Scheduler.admit(edit self, stamp: Stamp, seat: Seat) {
     if not @locks.join(lock, seat) { task.locks_missing += 1 }
   }
 
-  @by_stamp.replace_first(Entry { stamp: stamp.after(request.work), seat }, is_earlier)
+  @timeline.remove_first()
+  @timeline.add(Entry { stamp: stamp.after(request.work), seat })
   @queue_if_ready(seat)
 }
 
@@ -183,6 +181,6 @@ pub fn Scheduler.finish(edit self, take done: Batch<T, V>) {
 
 // Call this once no batch is out and `next_batch` has returned none.
 pub fn Scheduler.into_outcome(take self) -> Outcome<V> {
-  if not @by_stamp.is_empty() { panic("the runtime stalled with work left") }
+  if @timeline.size > 0 { panic("the runtime stalled with work left") }
   Outcome { values: (take @locks).into_values(), task_count: @task_count, step_count: @step_count }
 }
