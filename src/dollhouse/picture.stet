@@ -1,9 +1,9 @@
 // Draws lit surfaces as they look from in front of the house.
 
-import arrays
 import parallel
+import vectors { Axis }
 import ./patches { Surface }
-import ./shapes { Color, Point, black }
+import ./shapes { Bounds, Color, Point, black }
 import ./solver { Lighting }
 
 // The picture is a square on the plane of the house's open front. The eye looks straight at that
@@ -65,10 +65,8 @@ fn light_along(ray: Point, lighting: Lighting, candidates: [Int]) -> Color {
     distance = (rect.plane() - eye[rect.axis]) / ray[rect.axis]
     if not (0.0 < distance < nearest) { continue }
 
-    [across, along] = arrays.map([rect.across(), rect.along()], axis => {
-      (eye[axis] + distance * ray[axis] - rect.bounds.low[axis]) / rect.bounds.size(axis)
-    })
-
+    across = fraction_at(rect.bounds, rect.across(), ray, distance)
+    along = fraction_at(rect.bounds, rect.along(), ray, distance)
     if 0.0 <= across <= 1.0 and 0.0 <= along <= 1.0 {
       nearest = distance
       light = surface.light_at(lighting.maps[index], across, along)
@@ -76,6 +74,11 @@ fn light_along(ray: Point, lighting: Lighting, candidates: [Int]) -> Color {
   }
 
   light
+}
+
+// How far through `bounds` a ray is, on one axis, once it has gone `distance`.
+fn fraction_at(bounds: Bounds, axis: Axis, ray: Point, distance: F64) -> F64 {
+  (eye[axis] + distance * ray[axis] - bounds.low[axis]) / bounds.size(axis)
 }
 
 // Squeezes any brightness into the range from 0 to 1, as film does, and applies a screen's gamma.

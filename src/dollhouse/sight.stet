@@ -1,6 +1,5 @@
 // How much of one rectangle another can see.
 
-import arrays
 import math { tau }
 import random
 import vectors
@@ -69,11 +68,11 @@ fn tilt_of(factors: [F64; 4]) -> (F64, F64) {
 
 // Lambert's formula, which is exact from a point to a polygon that's above its horizon.
 fn form_factor(from: Point, receiver: Rect, source: Rect) -> F64 {
-  corners = [(0.0, 0.0), (1.0, 0.0), (1.0, 1.0), (0.0, 1.0)]
-  rays = arrays.map(corners, ((across, along)) => {
+  var rays = [vectors.Vec3<F64>.zero(); 4]
+  for index, (across, along) in [(0.0, 0.0), (1.0, 0.0), (1.0, 1.0), (0.0, 1.0)] {
     corner = source.point(across, along)
-    vectors.vec3(corner[0] - from[0], corner[1] - from[1], corner[2] - from[2])
-  })
+    rays[index] = vectors.vec3(corner[0] - from[0], corner[1] - from[1], corner[2] - from[2])
+  }
 
   var sum = 0.0
   for index, ray in rays {
