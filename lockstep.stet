@@ -32,7 +32,7 @@ pub type Workers = Int where it >= 1
 // from its name, when it's first granted. Both may read what they capture, but can't change it.
 //
 // The outcome is that of running one step at a time, always choosing the task with the lowest
-// clock, and the elder on a tie. Steps overlap if they share no lock and their spans of logical
+// clock, and the elder on a tie. Steps can overlap if they share no lock and their spans of logical
 // time do.
 pub fn run<T: Owned, V: Owned>(
   take roots: List<Request<T>>,

@@ -1,3 +1,6 @@
+import sim
+import tasks
+
 fn append(take letter: Text, edit step: Step<Text, Text>) -> Request<Text>? {
   step.value(7).add(letter)
   none
@@ -62,4 +65,10 @@ test "states and values needn't be copyable" {
   )
 
   expect outcome.values.get(1)?.uses_left == 7
+}
+
+test "a step that uses a lock it didn't ask for panics" {
+  sim.allow_panics(1)
+  roots: List<Request<Text>> = [Request { state: "a", locks: [6, 8] }]
+  expect tasks.isolated(() => run(roots, 1, _ => "", append).step_count) fails tasks.StopReport(_)
 }

@@ -1,5 +1,3 @@
-import ./steps { Step }
-
 type Named = Scheduler<Text, Int>
 
 // With this many workers, each batch has one step.
@@ -20,46 +18,52 @@ fn names(batches: [Batch<Text, Int>]) -> List<Text> {
   batches.flat_map(batch => batch.grants.map(grant => grant.state))
 }
 
-fn end_step(edit scheduler: Named, take granted: Batch<Text, Int>, next: Request<Text>? = none) {
-  var batch = take granted
+fn end_step(
+  edit scheduler: Named,
+  edit running: List<Batch<Text, Int>>,
+  name: Str,
+  next: Request<Text>? = none,
+) {
+  at = running.find_where(batch => batch.grants[0].state == name) else panic("it isn't running")
+  var batch = running.remove(at)
   batch.run(_ => 0, (_, _) => next)
   scheduler.finish(batch)
 }
 
 test "a free lock isn't granted while a running task could ask for it earlier" {
   var scheduler = start([ask("slow", [], 3), ask("quick", [], 5)])
-  running = scheduler.take_all()
-  end_step(edit scheduler, running[1], ask("quick at 5", [7], 1))
+  var running = scheduler.take_all()
+  end_step(edit scheduler, edit running, "quick", ask("quick at 5", [7], 1))
   expect scheduler.take_all().is_empty()
 
-  end_step(edit scheduler, running[0], ask("slow at 3", [7], 10))
+  end_step(edit scheduler, edit running, "slow", ask("slow at 3", [7], 10))
   expect names(scheduler.take_all()) == ["slow at 3"]
 }
 
 test "a request needn't wait for a running step that ends after it" {
   var scheduler = start([ask("long", [], 100), ask("short", [], 5)])
-  running = scheduler.take_all()
-  end_step(edit scheduler, running[1], ask("short at 5", [7], 1))
+  var running = scheduler.take_all()
+  end_step(edit scheduler, edit running, "short", ask("short at 5", [7], 1))
   expect names(scheduler.take_all()) == ["short at 5"]
 }
 
 test "on a tie, a task waits for its elder but not for its junior" {
   var scheduler = start([ask("elder", [], 5), ask("middle", [], 5), ask("junior", [], 5)])
-  running = scheduler.take_all()
-  end_step(edit scheduler, running[1], ask("middle at 5", [7], 1))
+  var running = scheduler.take_all()
+  end_step(edit scheduler, edit running, "middle", ask("middle at 5", [7], 1))
   expect scheduler.take_all().is_empty()
 
-  end_step(edit scheduler, running[0])
+  end_step(edit scheduler, edit running, "elder")
   expect names(scheduler.take_all()) == ["middle at 5"]
 }
 
 test "a task that waits for a lock is set aside, and later tasks run meanwhile" {
   var scheduler = start([ask("a", [1], 1), ask("b", [1, 2], 1), ask("c", [2], 1), ask("d", [3], 1)])
-  running = scheduler.take_all()
+  var running = scheduler.take_all()
 
   // Lock 2 isn't in use, but c is behind b for it.
   expect names(running) == ["a", "d"]
-  end_step(edit scheduler, running[0])
+  end_step(edit scheduler, edit running, "a")
   expect names(scheduler.take_all()) == ["b"]
 }
 

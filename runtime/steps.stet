@@ -29,8 +29,9 @@ internal data Ending<T: Owned> { seat: Seat, next: Request<T>? }
 
 internal data Child<T: Owned> { stamp: Stamp, request: Request<T> }
 
-// A running step's view of the runtime.
-pub type Step<T: Owned, V: Owned> {
+// A running step's view of the runtime. It can't be copied, so a task can't keep one and reach a
+// value after it has let go of the lock.
+pub unique type Step<T: Owned, V: Owned> {
   // Its place among all of the run's steps, counting from 1. It's the same in every run.
   pub readonly number: Int = 0,
   stamp: Stamp = Stamp { clock: 0, task: TaskId { spawned_by: 0, birth_order: 0 } },
