@@ -1,22 +1,25 @@
 // Runs tasks in parallel, and grants their locks in order of work counted and not in order of
 // arrival. So every lock has the same holders in the same order, on any number of workers.
 //
-//     outcome = lockstep.run(
-//       [Request { state: "a", locks: [7] }, Request { state: "b", locks: [7] }],
-//       workers: 4,
-//       first_value: _ => Text(""),
-//       run_step: (letter, step) => {
+// A package can't start threads, so the program does, and each of them calls `work`.
+//
+//     locked port Letters = lockstep.Runtime<Text, Text>
+//
+//     outcome = with Letters = lockstep.new(roots, workers: 4) {
+//       cores.each(4, _ => lockstep.work(Letters, _ => "", (letter, step) => {
 //         step.value(7).add(letter)
 //         none
-//       },
-//     )
+//       }))
+//
+//       Letters.take_outcome()
+//     }
 
 pub module
 
-import parallel
+import tasks { Notify }
 import ./runtime/scheduler { Scheduler }
 import ./runtime/stamps
-import ./runtime/steps
+import ./runtime/steps { Batch }
 
 pub type Request<T: Owned> = steps.Request<T>
 pub type Step<T: Owned, V: Owned> = steps.Step<T, V>
@@ -24,8 +27,22 @@ pub type Outcome<V: Owned> = scheduler.Outcome<V>
 pub type TaskId = stamps.TaskId
 pub type Workers = Int where it >= 1
 
-// Runs a task for each of `roots`, and all that they spawn, and returns when they've all finished.
-// A task's state is a T, and each lock guards a V.
+// What the workers share. A task's state is a T, and each lock guards a V.
+pub port type Runtime<T: Owned, V: Owned> {
+  scheduler: Scheduler<T, V>,
+  batches_out: Size = 0,
+  has_sleepers: Bool = false,
+  wake_up: Notify,
+}
+
+// Returns a runtime with a task for each of `roots`. `workers` is how many will call `work`. It's
+// only used to share out the steps, so a wrong number costs time and changes nothing else.
+pub fn new<T: Owned, V: Owned>(take roots: List<Request<T>>, workers: Workers) -> Runtime<T, V>
+    uses tasks {
+  Runtime { scheduler: Scheduler.new(roots, workers), wake_up: Notify.new() }
+}
+
+// Runs steps until every task has finished. Give each worker the same two functions.
 //
 // `run_step` is given the state from a request, while that request's locks are held. It returns the
 // task's next request, or none if the task has finished. `first_value` makes the value for a lock,
@@ -34,23 +51,55 @@ pub type Workers = Int where it >= 1
 // The outcome is that of running one step at a time, always choosing the task with the lowest
 // clock, and the elder on a tie. Steps can overlap if they share no lock and their spans of logical
 // time do.
-pub fn run<T: Owned, V: Owned>(
-  take roots: List<Request<T>>,
-  workers: Workers,
+pub fn work<T: Owned, V: Owned>(
+  runtime: port Runtime<T, V>,
   first_value: pure fn(Int) -> V,
   run_step: pure fn(take T, edit Step<T, V>) -> Request<T>?,
-) -> Outcome<V> uses parallel.AgendaSlots {
-  parallel
-    .work_through(
-      Scheduler<T, V>.new(roots, workers),
-      at_once: workers,
-      next: agenda => agenda.next_batch(),
-      run: granted => {
+) uses tasks {
+  var done: Batch<T, V>? = none
+  loop {
+    match take runtime.exchange(done.take()) {
+      :run(granted) => {
         var batch = take granted
         batch.run(first_value, run_step)
-        batch
-      },
-      finish: (agenda, batch) => agenda.finish(batch),
-    )
-    .into_outcome()
+        done = batch
+      }
+      // A canceled worker can't wait, so it leaves the rest to those that have batches.
+      :wait(wake_up) => if wake_up.wait() is not :woke { return }
+      :stop => return
+    }
+  }
+}
+
+// Call this once, after every call of `work` has returned. It panics if any task is unfinished.
+pub fn Runtime.take_outcome(edit self) -> Outcome<V> {
+  replace(edit @scheduler, Scheduler.new([], 1)).into_outcome()
+}
+
+type Offer<T: Owned, V: Owned> = run(Batch<T, V>) | wait(Notify) | stop
+
+// Handing back one batch and getting the next is one call, so it takes the runtime's lock once.
+internal fn Runtime.exchange(edit self, take done: Batch<T, V>?) -> Offer<T, V> uses tasks {
+  if take done is some(batch) {
+    @scheduler.finish(batch)
+    @batches_out -= 1
+  }
+
+  if @scheduler.next_batch() is some(batch) {
+    @batches_out += 1
+    if @scheduler.has_ready_steps() { @wake_sleepers() }
+    return :run(batch)
+  }
+
+  if @batches_out > 0 {
+    @has_sleepers = true
+    return :wait(@wake_up)
+  }
+
+  @wake_sleepers()
+  :stop
+}
+
+fn Runtime.wake_sleepers(edit self) {
+  if replace(edit @has_sleepers, false) { @wake_up.wake_all() }
 }

@@ -1,5 +1,20 @@
+import cores
 import sim
 import tasks
+
+locked port Letters = Runtime<Text, Text>
+
+fn run(
+  take roots: List<Request<Text>>,
+  workers: Int,
+  first_value: pure fn(Int) -> Text,
+  run_step: pure fn(take Text, edit Step<Text, Text>) -> Request<Text>?,
+) -> Outcome<Text> {
+  with Letters = new<Text, Text>(roots, workers) {
+    cores.each(workers, _ => work(Letters, first_value, run_step))
+    Letters.take_outcome()
+  }
+}
 
 fn append(take letter: Text, edit step: Step<Text, Text>) -> Request<Text>? {
   step.value(7).add(letter)
@@ -13,13 +28,16 @@ test "no tasks make an empty outcome" {
 
 test "roots hold a lock in the order that they were given" {
   roots = ["a", "b", "c"].map(letter => Request<Text> { state: letter, locks: [7] })
-  workers = each(1, 2, 64, Int.max_value())
+  workers = each(1, 2, 64, 256)
   expect run(roots, workers, name => "{name}:", append).values.get(7) == "7:abc"
 }
 
 test "the task that has declared less work gets the lock first" {
-  roots =
-    [("a", 30), ("b", 10), ("c", 20)].map(((letter, work)) => Request<Text> { state: letter, work })
+  roots = [("a", 30), ("b", 10), ("c", 20)].map(((letter, amount)) => Request<Text> {
+    state: letter,
+    work: amount,
+  })
+
   outcome = run(
     roots,
     2,
@@ -52,17 +70,22 @@ test "a parent goes before its children, and they go in order of birth" {
 
 unique type Token { uses_left: Int }
 
+locked port Tokens = Runtime<Token, Token>
+
 test "states and values needn't be copyable" {
   roots: List<Request<Token>> = [Request { state: Token { uses_left: 3 }, locks: [1] }]
-  outcome = run(
-    roots,
-    2,
-    _ => Token { uses_left: 10 },
-    (token, step) => {
-      step.value(1).uses_left -= token.uses_left
-      none
-    },
-  )
+  outcome = with Tokens = new<Token, Token>(roots, 1) {
+    work(
+      Tokens,
+      _ => Token { uses_left: 10 },
+      (token, step) => {
+        step.value(1).uses_left -= token.uses_left
+        none
+      },
+    )
+
+    Tokens.take_outcome()
+  }
 
   expect outcome.values.get(1)?.uses_left == 7
 }
@@ -70,5 +93,7 @@ test "states and values needn't be copyable" {
 test "a step that uses a lock it didn't ask for panics" {
   sim.allow_panics(1)
   roots: List<Request<Text>> = [Request { state: "a", locks: [6, 8] }]
-  expect tasks.isolated(() => run(roots, 1, _ => "", append).step_count) fails tasks.StopReport(_)
+  expect tasks.isolated(() => with Letters = new<Text, Text>(roots, 1) {
+    work(Letters, _ => "", append)
+  }) fails tasks.StopReport(_)
 }

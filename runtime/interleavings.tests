@@ -2,26 +2,11 @@
 // next. That reaches orders that real threads seldom do, and a failure repeats exactly.
 
 import random
-import ../lockstep
 import ./scheduler { Scheduler }
 import ./steps { Batch }
-import ./programs { Holders, Program, State }
+import ./programs { Holders, Program, Small, State }
 
 type Workers = Int where 1 <= it <= 9
-
-// Few locks and little work make for many clashes and ties. Work can be 0.
-data Small {
-  seed: u32,
-  root_count: Int where 0 <= it <= 12,
-  fuel: Int where 0 <= it <= 24,
-  lock_count: Int where 1 <= it <= 8,
-  max_work: Int where 0 <= it <= 6,
-}
-
-fn Small.program(self) -> Program {
-  Small { seed, root_count, fuel, lock_count, max_work } = self
-  Program { seed, root_count, fuel, lock_count, max_work }
-}
 
 type Out = Batch<State, Holders>
 
@@ -82,16 +67,4 @@ test "the same holds when nobody declares any work, or everyone wants one lock" 
   (lock_count, max_work) = each((8, 0), (1, 6), (1, 0))
   program = Program { seed: 2, root_count: 8, fuel: 20, lock_count, max_work }
   check_interleaving(program, 4, 7)
-}
-
-test "run gives the plain version's outcome" (small: Small, workers: Workers) {
-  program = small.program()
-  outcome = lockstep.run(
-    program.roots(),
-    workers,
-    _ => Holders(),
-    (state, step) => program.run_step(state, edit step),
-  )
-
-  expect outcome.values == program.run_plainly().holders
 }

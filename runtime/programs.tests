@@ -8,6 +8,20 @@ import ../lockstep { Request, Step }
 
 pub data Program { seed: u32, root_count: Int, fuel: Int, lock_count: Int, max_work: Int }
 
+// Few locks and little work make for many clashes and ties. Work can be 0.
+pub data Small {
+  seed: u32,
+  root_count: Int where 0 <= it <= 12,
+  fuel: Int where 0 <= it <= 24,
+  lock_count: Int where 1 <= it <= 8,
+  max_work: Int where 0 <= it <= 6,
+}
+
+pub fn Small.program(self) -> Program {
+  Small { seed, root_count, fuel, lock_count, max_work } = self
+  Program { seed, root_count, fuel, lock_count, max_work }
+}
+
 // `name` is the task's path from its root. A task shares its fuel with its children.
 pub data State { name: Text, memory: u64, fuel: Int, locks: List<Int> }
 pub data Holder { name: Text, clock: i128, memory: u64 }

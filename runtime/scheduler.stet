@@ -101,6 +101,8 @@ pub fn Scheduler.next_batch(edit self) -> Batch<T, V>? {
   batch
 }
 
+pub fn Scheduler.has_ready_steps(self) -> Bool { not @ready.is_empty() }
+
 // It stops once every worker could have a full batch, so that tasks run while they're in the cache.
 fn Scheduler.admit_requests(edit self) {
   while @ready.size / max_batch_size < @workers and @timeline.first() is some(first) {

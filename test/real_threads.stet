@@ -2,6 +2,7 @@
 // give the same outcome on any number of workers, and its steps do so little that the times are
 // those of scheduling.
 
+import cores
 import lockstep { Outcome, Request, Step }
 
 const size = 300_000
@@ -23,6 +24,8 @@ table Load             | root_count: Int | steps_each: Int | lock_count: Int | l
 data Job { steps_left: Int, memory: u64 }
 data Guarded { holders: u64 = 0, visits: Int = 0 }
 data Failed { load: Text, workers: Int, problem: Text }
+
+locked port Jobs = lockstep.Runtime<Job, Guarded>
 
 fn mix(a: u64, b: u64) -> u64 {
   mixed = (a ^ b.rotate_left(23) ^ 1) *% 0x9e37_79b9_7f4a_7c15
@@ -63,7 +66,14 @@ fn Load.run_step(self, job: Job, edit step: Step<Job, Guarded>) -> Request<Job>?
 fn Load.check(self, workers: Int) -> Outcome<Guarded> {
   roots = List.filled_by(@root_count, n => @request(@steps_each, mix(u64(n), 0)))
   start = Clock.monotonic()
-  outcome = lockstep.run(roots, workers, _ => Guarded {}, (job, step) => @run_step(job, edit step))
+  outcome = with Jobs = lockstep.new<Job, Guarded>(roots, workers) {
+    cores.each(workers, _ => {
+      lockstep.work(Jobs, _ => Guarded {}, (job, step) => @run_step(job, edit step))
+    })
+
+    Jobs.take_outcome()
+  }
+
   time = Clock.monotonic() - start
   Console.print("{@name} on {workers}: {time.micros() * 1000 / size} ns a step")
 

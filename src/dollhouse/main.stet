@@ -1,7 +1,6 @@
 import cli
 import cores
 import io
-import lockstep
 import ./house
 import ./picture
 import ./png
@@ -10,7 +9,7 @@ import ./solver { Quality }
 // Lights a doll's house, and prints a fingerprint of the lighting that's the same on any number of
 // workers.
 data Options {
-  workers: lockstep.Workers?,  // how many steps can run at once (default: one for each core)
+  workers: solver.Workers?,  // how many steps can run at once (default: one for each core)
   detail: Detail = :normal,
   out: cli.File?,  // save a picture to this PNG file
 }

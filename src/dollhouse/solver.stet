@@ -6,13 +6,17 @@
 // it's the runtime that makes the lighting repeat bit for bit.
 
 import codec
-import lockstep { Request, Step, Workers }
+import cores
+import lockstep { Outcome, Request, Step }
 import parallel
 import random
 import sha256
 import ./patches { LightMap, Patch, Ramp, Received, Surface }
 import ./shapes { Block, Bounds, black }
 import ./sight { Sight }
+
+// `cores.each` starts at most 256 threads.
+pub type Workers = Int where 1 <= it <= 256
 
 pub data Quality {
   // The most light that one estimate may be wrong by, times the width of the patch that gets it.
@@ -41,6 +45,8 @@ type Task =
   | aim(Beam)                  // Casts the rays, which is the slow part, and holds no locks.
   | deliver(Beam, [Share; 2])  // Splits the patch, with it and both halves locked.
 
+locked port Trade = lockstep.Runtime<Task, Received>
+
 type Turn = Step<Task, Received>
 
 // What a bounce's tasks read. `unshot` is the light that each surface has yet to pass on.
@@ -52,13 +58,7 @@ pub fn solve(blocks: [Block], quality: Quality, workers: Workers) -> Lighting {
   var lighting = Lighting { surfaces, maps: unshot }
   for _ in 0..quality.bounces {
     bounce = Bounce { blocks, surfaces, unshot, tolerance: quality.tolerance }
-    roots = List.filled_by(surfaces.size, index => Request<Task> { state: :shine(index) })
-    outcome = lockstep.run(
-      roots,
-      workers,
-      _ => Received {},
-      (task, step) => bounce.run_step(task, edit step),
-    )
+    outcome = bounce.run(workers)
     unshot =
       parallel.filled_by(surfaces.size, index => reflected(surfaces[index], index, outcome.values))
     for index, edit map in lighting.maps {
@@ -78,6 +78,17 @@ fn reflected(surface: Surface, index: Int, received: Map<Int, Received>) -> Ligh
   var map = surface.collect(patch => received.get(lock_name(index, patch)) else Received {})
   for edit light in map { light = light * surface.face.color }
   map
+}
+
+fn Bounce.run(self, workers: Workers) -> Outcome<Received> {
+  roots = List.filled_by(@surfaces.size, index => Request<Task> { state: :shine(index) })
+  with Trade = lockstep.new<Task, Received>(roots, workers) {
+    cores.each(workers, _ => {
+      lockstep.work(Trade, _ => Received {}, (task, step) => @run_step(task, edit step))
+    })
+
+    Trade.take_outcome()
+  }
 }
 
 fn Bounce.run_step(self, take task: Task, edit step: Turn) -> Request<Task>? {
