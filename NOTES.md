@@ -19,3 +19,11 @@
 ## Other rules
 - Waiting for a lock doesn't advance a task's clock. Only the work that it declares does.
 - A step that asks for no locks waits for its turn like any other.
+- The tasks that a run begins with all start at time 0, and rank in the order they were given.
+- A step can't fail. A task that meets an error records it in a lock's value, and a panic in a step
+  is a panic of the whole run.
+- A lock keeps its value until the run ends, and the outcome has every one.
+- Tasks are counted in 32 bits, so a run panics past 2^32 tasks that are alive at once or spawned by
+  one step. That many would need hundreds of gigabytes.
+- `dollhouse` prints its time on standard error, so its standard output is the same in every run.
+- A canceled run still finishes every task, though perhaps on fewer workers.

@@ -1,5 +1,5 @@
-// Tests don't get threads, so this runs the runtime on real ones, at full size. Each load has to
-// give the same outcome on any number of workers, and its steps do so little that the times are
+// Tests only simulate threads, so this runs the runtime on real ones, at full size. Each load has
+// to give the same outcome on any number of workers, and its steps do so little that the times are
 // those of scheduling.
 
 import cores
