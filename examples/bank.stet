@@ -14,7 +14,7 @@ locked port Bank = lockstep.Runtime<Task, Int>
 
 fn start(payment: Payment, work: Size) -> Request<Task> { Request { state: :check(payment), work } }
 
-fn run_step(take task: Task, edit step: Step<Task, Int>) -> Request<Task>? {
+fn run_step(task: Task, edit step: Step<Task, Int>) -> Request<Task>? {
   match task {
     // Slow work goes in a step that holds no locks. Then the task asks for both accounts.
     :check(payment) => Request { state: :pay(payment), locks: [payment.from, payment.to] }
