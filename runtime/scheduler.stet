@@ -9,10 +9,11 @@
 // every line is in that order. This also rules out a deadlock, since the earliest step that hasn't
 // ended is at the front of all its lines.
 
+import ./entries { Entry }
 import ./locks { LockTable, Seat }
 import ./stamps { Stamp, TaskId }
 import ./steps { Batch, Grant, Request }
-import ./timeline { Entry, Timeline }
+import ./timeline { Timeline }
 
 // The most steps that a worker takes at once. It's enough to make a handoff cheap for each step.
 const max_batch_size = 64
@@ -81,7 +82,7 @@ fn Scheduler.add_task(edit self, stamp: Stamp, take request: Request<T>) {
     @tasks.push(task)
   }
 
-  @timeline.add(Entry { stamp, seat })
+  @timeline.add(Size(stamp.clock - @timeline.now), Entry.of(stamp.task, seat))
   @task_count += 1
 }
 
@@ -106,7 +107,7 @@ pub fn Scheduler.has_ready_steps(self) -> Bool { not @ready.is_empty() }
 // It stops once every worker could have a full batch, so that tasks run while they're in the cache.
 fn Scheduler.admit_requests(edit self) {
   while @ready.size / max_batch_size < @workers and @timeline.first() is some(first) {
-    Entry { stamp, seat } = first
+    (stamp, seat) = (Stamp { clock: @timeline.now, task: first.task() }, first.seat)
     match @tasks[seat].status {
       :asking => @admit(stamp, seat)
       :busy => break
@@ -134,7 +135,7 @@ fn Scheduler.admit(edit self, stamp: Stamp, seat: Seat) {
   }
 
   @timeline.remove_first()
-  @timeline.add(Entry { stamp: stamp.after(request.work), seat })
+  @timeline.add(request.work, Entry.of(stamp.task, seat))
   @queue_if_ready(seat)
 }
 
@@ -183,6 +184,6 @@ pub fn Scheduler.finish(edit self, take done: Batch<T, V>) {
 
 // Call this once no batch is out and `next_batch` has returned none.
 pub fn Scheduler.into_outcome(take self) -> Outcome<V> {
-  if @timeline.size > 0 { panic("the runtime stalled with work left") }
+  if not @timeline.is_empty() { panic("the runtime stalled with work left") }
   Outcome { values: (take @locks).into_values(), task_count: @task_count, step_count: @step_count }
 }

@@ -1,86 +1,92 @@
 // A priority queue of tasks by their stamps, for a time that only moves forward.
 //
-// It's a radix heap. Tasks that are due later wait unsorted, in a bucket for the highest bit in
-// which their clock differs from the present. Only those that are due now are put in order. Unlike
-// a binary heap, this goes through memory in sequence, which matters with hundreds of thousands of
-// tasks.
+// It's a wheel, with a slot for each of the next 64 ticks of the clock. Tasks wait there unsorted,
+// and are put in order when their tick comes.
 
-import ./locks { Seat }
-import ./stamps { LogicalTime, Stamp }
+import hint
+import ./entries { Entry, Sorter, is_elder }
+import ./far_future { FarFuture }
+import ./stamps { LogicalTime }
 
-pub data Entry { stamp: Stamp, seat: Seat }
-
-fn is_earlier(a: Entry, b: Entry) -> Bool { a.stamp.is_before(b.stamp) }
+const slot_count = 64
 
 pub type Timeline {
-  pub readonly size: Size = 0,
-  now: LogicalTime = 0,
+  // The clock of the entry that `first` last returned.
+  pub readonly now: LogicalTime = 0,
 
-  // Those that are due now. The first of `due` is at its end, and `latecomers` were added after it
-  // was sorted.
+  // The tasks that are due now are in `due`, in order, from `next` on. One that's added after the
+  // sort waits in `latecomers` if it belongs among them, and otherwise in the present's slot.
   due: List<Entry> = [],
+  next: Size = 0,
   latecomers: Heap<Entry> = Heap(),
-  buckets: List<List<Entry>> = List.filled(128, []),
+
+  // Bit n of `in_use` is set if the slot for `now + n` has tasks.
+  slots: List<List<Entry>> = List.filled(slot_count, []),
+  in_use: u64 = 0,
+  far: FarFuture = FarFuture.new(),
+  sorter: Sorter = Sorter.new(),
 }
 
 pub fn Timeline.new() -> Timeline { Timeline {} }
 
-// The entry's clock can't be behind that of the last one that `first` returned.
-pub fn Timeline.add(edit self, entry: Entry) {
-  require entry.stamp.clock >= @now
+pub fn Timeline.is_empty(self) -> Bool { @next == @due.size and @in_use == 0 and @far.is_empty() }
 
-  @size += 1
-  if entry.stamp.clock == @now and @has_any_due() {
-    @latecomers.push(entry, is_earlier)
+// Adds a task that's due `delay` after `now`.
+pub inline fn Timeline.add(edit self, delay: Size, entry: Entry) {
+  if 0 < delay < slot_count { @add_to_slot(delay, entry) } else { @add_off_wheel(delay, entry) }
+}
+
+inline fn Timeline.add_to_slot(edit self, delay: Int, entry: Entry) {
+  @slots[slot_of(@now + delay)].push(entry)
+  @in_use |= u64(1) << delay
+}
+
+fn slot_of(clock: LogicalTime) -> Int { Int(u64.wrap(clock) % slot_count) }
+
+fn Timeline.add_off_wheel(edit self, delay: Size, entry: Entry) {
+  hint.no_inline()
+  if delay > 0 {
+    @far.add(@now + delay, entry)
+  } else if @next < @due.size and is_elder(entry, @due[@due.size - 1]) {
+    @latecomers.push(entry, is_elder)
   } else {
-    @buckets[highest_difference(entry.stamp.clock, @now)].push(entry)
+    @add_to_slot(0, entry)
   }
 }
 
-fn Timeline.has_any_due(self) -> Bool { @due.size + @latecomers.size > 0 }
-
-// Counts bits from 1, and returns 0 if the two are equal.
-fn highest_difference(a: LogicalTime, b: LogicalTime) -> Int {
-  high = u64.wrap(a >> 64) ^ u64.wrap(b >> 64)
-  if high != 0 { 64 + high.bit_width() } else { (u64.wrap(a) ^ u64.wrap(b)).bit_width() }
-}
-
-pub fn Timeline.first(edit self) -> Entry? {
-  if @size == 0 { return none }
-  if not @has_any_due() { @advance() }
-  if @is_latecomer_first() { @latecomers.peek() } else { @due.last() }
+// Returns the task with the earliest stamp, and moves `now` on to its clock.
+pub inline fn Timeline.first(edit self) -> Entry? {
+  if @next == @due.size and not @advance() { return none }
+  if @is_latecomer_first() { @latecomers.peek() } else { @due[@next] }
 }
 
 // Removes the entry that `first` has just returned.
-pub fn Timeline.remove_first(edit self) {
-  require @has_any_due()
+pub inline fn Timeline.remove_first(edit self) {
+  require @next < @due.size
 
-  if @is_latecomer_first() { @latecomers.pop(is_earlier) } else { _ = @due.pop() }
-  @size -= 1
+  if @is_latecomer_first() { @latecomers.pop(is_elder) } else { @next += 1 }
 }
 
-fn Timeline.is_latecomer_first(self) -> Bool {
-  latecomer = @latecomers.peek() else return false
-  sorted = @due.last() else return true
-  is_earlier(latecomer, sorted)
+inline fn Timeline.is_latecomer_first(self) -> Bool {
+  @latecomers.peek() is some(latecomer) and is_elder(latecomer, @due[@next])
 }
 
-// Moves the present on to the earliest clock. The rest of its bucket then belongs in lower ones.
-fn Timeline.advance(edit self) {
-  index =
-    @buckets.find_where(bucket => not bucket.is_empty()) else panic("the timeline lost a task")
-  var nearest = replace(edit @buckets[index], [])
-  @now = nearest[0].stamp.clock
-  for entry in nearest { @now = min(@now, entry.stamp.clock) }
-  for entry in nearest {
-    if entry.stamp.clock == @now {
-      @due.push(entry)
-    } else {
-      @buckets[highest_difference(entry.stamp.clock, @now)].push(entry)
-    }
+// Moves the present on to the earliest clock, or returns false if there are no tasks.
+fn Timeline.advance(edit self) -> Bool {
+  delay = @in_use.trailing_zeros()
+  if not @far.is_empty() and (@in_use == 0 or @far.earliest() <= @now + delay) {
+    @in_use = if @in_use == 0 { 0 } else { @in_use >> Int(@far.earliest() - @now) }
+    @now = @far.earliest()
+    @far.take_earliest(edit @slots[slot_of(@now)])
+  } else if @in_use == 0 {
+    return false
+  } else {
+    @in_use >>= delay
+    @now += delay
   }
 
-  @due.sort_with((a, b) => is_earlier(b, a))
-  nearest.clear()
-  @buckets[index] = nearest  // It keeps its memory.
+  @in_use &= ~1
+  @sorter.sort(edit @slots[slot_of(@now)], edit @due)
+  @next = 0
+  true
 }

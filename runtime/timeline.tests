@@ -1,40 +1,58 @@
-import ./stamps { TaskId }
+import random
 
 // A delay is a small number times a power of two, so that ties are common and any bucket is
 // reached.
-type Shift = Int where 0 <= it <= 100
+type Shift = Int where 0 <= it <= 54
 type Small = Int where 0 <= it <= 3
-type Action = add_soon(Small, Small) | add_far(Small, Shift) | look | remove
+type Action = add_soon(Small, Small) | add_far(Small, Shift) | add_at_rim(Small) | look | remove
 
-test "it gives the same entries as a list that's searched" (actions: List<Action>) {
-  var timeline = Timeline.new(), model = List<Entry>(), now: i128 = 0
+fn check_against_list(start: LogicalTime, actions: [Action]) {
+  var timeline = Timeline { now: start }, model = List<(LogicalTime, Entry)>()
   for index, action in actions + List.filled(actions.size, Action.remove) {
     (delay, spawned_by) = match action {
-      :add_soon(delay, spawned_by) => (i128(delay), Int(spawned_by))
-      :add_far(delay, shift) => (i128(delay) << shift, 0)
+      :add_soon(delay, spawned_by) => (Int(delay), Int(spawned_by))
+      :add_far(delay, shift) => (Int(delay) << shift, 0)
+      :add_at_rim(past) => (slot_count - 2 + past, 0)
       :look | :remove => {
-        at = model.find_min_by(
-          entry => (entry.stamp.clock, entry.stamp.task.spawned_by, entry.seat)
-        )
-        expect timeline.first() == at.map(found => model[found])
+        at = model.find_min_by(((clock, entry)) => (clock, entry.spawned_by, entry.seat))
+        expect timeline.first() == at.map(found => model[found].1)
         if at is some(found) {
-          now = model[found].stamp.clock
+          expect timeline.now == model[found].0
           if action is :remove {
             timeline.remove_first()
             _ = model.remove(found)
           }
         }
 
+        expect timeline.is_empty() == model.is_empty()
         continue
       }
     }
 
-    stamp = Stamp { clock: now + delay, task: TaskId { spawned_by, birth_order: u32(index) } }
-    entry = Entry { stamp, seat: u32(index) }
-    timeline.add(entry)
-    model.push(entry)
-    expect timeline.size == model.size
+    entry = Entry { spawned_by, birth_order: u32(index), seat: u32(index) }
+    model.push((timeline.now + delay, entry))
+    timeline.add(delay, entry)
+    expect not timeline.is_empty()
   }
 
-  expect timeline.size == 0
+  expect timeline.is_empty()
+}
+
+type HighBit = Int where 0 <= it <= 102
+
+// Starting just below a power of two makes the clock carry into that bit.
+test "it gives the same entries as a list that's searched" (bit: HighBit, actions: List<Action>) {
+  check_against_list(max((i128(1) << bit) - 70, 0), actions)
+}
+
+test "the same holds over many turns of the wheel" (seed: u32) {
+  var rng = random.new(seed)
+  actions = List.filled_by(400, _ => match rng.below(6) {
+    0 => Action.add_soon(rng.below(4), rng.below(4))
+    1 => Action.add_far(rng.below(4), rng.below(8))
+    2 => Action.add_at_rim(rng.below(4))
+    else => Action.remove
+  })
+
+  check_against_list(0, actions)
 }
