@@ -3,6 +3,8 @@
 // A value is moved to its holder and moved back. Nothing here can copy one, so two tasks can't have
 // it at once.
 
+import ./directory { Directory }
+
 // A task's place in the scheduler. Places are reused, and which one a task gets depends on timing,
 // so a seat must never decide an order or be shown to a task.
 pub type Seat = u32
@@ -44,14 +46,13 @@ fn Line.move_up(edit self) -> Seat? {
 
 type Lock<V: Owned> { name: Int, line: Line = Line {}, value: V? = none }
 
-// A lock is made when it's first asked for. Its name is looked up just once for each request, and
-// from then on it's known by its place in `locks`.
-pub type LockTable<V: Owned> { places: Map<Int, Int>, locks: List<Lock<V>> }
+// A lock is made when it's first asked for. It's then known by its place in `locks`.
+pub type LockTable<V: Owned> { directory: Directory, locks: List<Lock<V>> }
 
-pub fn LockTable.new() -> LockTable<V> { LockTable { places: Map(), locks: [] } }
+pub fn LockTable.new() -> LockTable<V> { LockTable { directory: Directory.new(), locks: [] } }
 
 pub fn LockTable.place_of(edit self, name: Int) -> Int {
-  place = copy @places.get_or_insert(name, @locks.size)
+  place = @directory.place_of(name)
   if place == @locks.size { @locks.push(Lock { name }) }
   place
 }

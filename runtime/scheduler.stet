@@ -12,7 +12,7 @@
 import ./entries { Entry }
 import ./locks { LockTable, Seat }
 import ./stamps { Stamp, TaskId }
-import ./steps { Batch, Grant, Request }
+import ./steps { Ask, Batch, Grant, Request }
 import ./timeline { Timeline }
 
 // The most steps that a worker takes at once. It's enough to make a handoff cheap for each step.
@@ -25,10 +25,9 @@ type Status =
 
 type Task<T: Owned> {
   status: Status,
-  request: Request<T>?,
+  request: Ask<T>?,
 
-  // These are set when the request is admitted. From then on, the request has its locks' places in
-  // the table, and not their names.
+  // These are set when the request is admitted.
   stamp: Stamp,
   step_number: Int = 0,
   locks_missing: Size = 0,
@@ -63,16 +62,14 @@ pub fn Scheduler.new(take roots: List<Request<T>>, workers: Int) -> Scheduler<T,
 
   var scheduler = Scheduler<T, V> { workers }
   for index, root in take roots {
-    var request = take root
-    request.tidy()
     task = TaskId { spawned_by: 0, birth_order: u32(index) }
-    scheduler.add_task(Stamp { clock: 0, task }, request)
+    scheduler.add_task(Stamp { clock: 0, task }, Ask.of(root))
   }
 
   scheduler
 }
 
-fn Scheduler.add_task(edit self, stamp: Stamp, take request: Request<T>) {
+fn Scheduler.add_task(edit self, stamp: Stamp, take request: Ask<T>) {
   task = Task { status: :asking, request, stamp }
   var seat = Seat(@tasks.size)
   if @free_seats.pop() is some(free) {
@@ -129,9 +126,8 @@ fn Scheduler.admit(edit self, stamp: Stamp, seat: Seat) {
   task.status = :busy
   task.stamp = stamp
   task.step_number = @step_count
-  for edit lock in request.locks {
-    lock = @locks.place_of(lock)
-    if not @locks.join(lock, seat) { task.locks_missing += 1 }
+  for name in request.locks.items() {
+    if not @locks.join(@locks.place_of(name), seat) { task.locks_missing += 1 }
   }
 
   @timeline.remove_first()
@@ -149,15 +145,18 @@ fn Scheduler.queue_if_ready(edit self, seat: Seat) {
 
 fn Scheduler.grant(edit self, seat: Seat, edit batch: Batch<T, V>) {
   edit task = @tasks[seat]
-  Request { state, locks, work } = task.request.take() else panic("a step was granted twice")
-  for place in locks { batch.step.held.push(@locks.lend(place, seat)) }
+  Ask { state, locks, work } = task.request.take() else panic("a step was granted twice")
+  for name in locks.items() {
+    batch.step.held.push(@locks.lend(@locks.place_of(name), seat))
+  }
+
   @ready_work -= work
   batch.grants.push_back(Grant {
     seat,
     number: task.step_number,
     stamp: task.stamp,
     work,
-    lock_count: locks.size,
+    lock_count: locks.items().size,
     state,
   })
 }
@@ -178,7 +177,7 @@ pub fn Scheduler.finish(edit self, take done: Batch<T, V>) {
     task.request = take ending.next
   }
 
-  while batch.step.children.pop() is some(child) { @add_task(child.stamp, take child.request) }
+  while batch.step.children.pop() is some(child) { @add_task(child.stamp, take child.ask) }
   @spare_batches.push(batch)
 }
 

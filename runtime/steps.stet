@@ -2,6 +2,7 @@
 // without touching anything that's shared, and hands the whole batch back.
 
 import ./locks { Held, Seat }
+import ./names { LockNames }
 import ./stamps { LogicalTime, Stamp, TaskId }
 
 // Asks for one step of a task.
@@ -12,6 +13,14 @@ pub data Request<T: Owned> {
   locks: List<Int> = [],
   // How far the step advances the task's clock.
   work: Size = 1,
+}
+
+// A request as the runtime keeps it.
+internal data Ask<T: Owned> { state: T, locks: LockNames, work: Size }
+
+internal inline fn Ask.of(take request: Request<T>) -> Ask<T> {
+  Request { state, locks, work } = take request
+  Ask { state, locks: LockNames.of(locks), work }
 }
 
 // A request that has been granted. Its locks are next in the batch's `held`.
@@ -25,9 +34,9 @@ internal data Grant<T: Owned> {
 }
 
 // What a task asked for at the end of its step, which is none if it has finished.
-internal data Ending<T: Owned> { seat: Seat, next: Request<T>? }
+internal data Ending<T: Owned> { seat: Seat, next: Ask<T>? }
 
-internal data Child<T: Owned> { stamp: Stamp, request: Request<T> }
+internal data Child<T: Owned> { stamp: Stamp, ask: Ask<T> }
 
 // A running step's view of the runtime. It can't be copied, so a task can't keep one and reach a
 // value after it has let go of the lock.
@@ -68,18 +77,8 @@ fn Step.find(self, lock: Int) -> Int? {
 // Starts a new task once this step has ended. Its clock begins at what this task's will be then.
 pub fn Step.spawn(edit self, take request: Request<T>) {
   stamp = @stamp.after(@work).of_child(@number, @child_count)
-  var child = Child { stamp, request }
-  child.request.tidy()
-  @children.push(child)
+  @children.push(Child { stamp, ask: Ask.of(request) })
   @child_count += 1
-}
-
-// Sorts the locks and drops repeats, since a task that joined a line twice would wait for itself.
-internal fn Request.tidy(edit self) {
-  if @locks.size > 1 {
-    @locks.sort()
-    @locks.dedup()
-  }
 }
 
 // The scheduler empties a batch and uses it again, so its lists seldom have to grow.
@@ -101,8 +100,8 @@ pub fn Batch.run(
   @step.held_to = 0
   while @grants.pop_front() is some(grant) {
     @step.begin(grant)
-    var next = run_step(take grant.state, edit @step)
-    if edit next is some(request) { request.tidy() }
+    reply = run_step(take grant.state, edit @step)
+    next = if take reply is some(request) { some(Ask.of(request)) } else { none }
     @endings.push(Ending { seat: grant.seat, next })
   }
 }

@@ -58,6 +58,6 @@ test "a lock that's named twice is asked for once" {
     },
   )
 
-  expect batch.step.children[0].request.locks == [2]
-  expect batch.endings[0].next is some(next) and next.locks == [-1, 4]
+  expect batch.step.children[0].ask.locks.items() == [2]
+  expect batch.endings[0].next is some(next) and next.locks.items() == [-1, 4]
 }

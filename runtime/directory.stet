@@ -1,0 +1,34 @@
+// Gives each lock's name a place, counting from 0 in the order that they're first asked for.
+
+import hint
+
+// Names are usually small numbers, which can index a list. It may have this many items for each
+// lock, and a name that's beyond those goes in a Map.
+const max_spread = 32
+
+pub type Directory {
+  size: Size = 0,
+
+  // Each item is one more than that name's place, or 0 if it isn't recorded here.
+  by_index: List<u32> = [],
+  others: Map<Int, Int> = Map(),
+}
+
+pub fn Directory.new() -> Directory { Directory {} }
+
+pub inline fn Directory.place_of(edit self, name: Int) -> Int {
+  if @by_index.get(name) is some(found) and found != 0 { Int(found) - 1 } else { @look_up(name) }
+}
+
+fn Directory.look_up(edit self, name: Int) -> Int {
+  hint.no_inline()
+  can_index = 0 <= name and name / max_spread < @size + max_spread and @size < u32.max_value()
+  place = if can_index { @others.get(name) else @size } else { @others.get_or_insert(name, @size) }
+  if place == @size { @size += 1 }
+  if can_index {
+    @by_index.grow_to(name + 1, 0)
+    @by_index[name] = u32(place + 1)
+  }
+
+  place
+}
