@@ -30,7 +30,6 @@ pub type Workers = Int where it >= 1
 // What the workers share. A task's state is a T, and each lock guards a V.
 pub port type Runtime<T: Owned, V: Owned> {
   scheduler: Scheduler<T, V>,
-  batches_out: Size = 0,
   has_sleepers: Bool = false,
   wake_up: Notify,
 }
@@ -56,14 +55,12 @@ pub fn work<T: Owned, V: Owned>(
   first_value: pure fn(Int) -> V,
   run_step: pure fn(take T, edit Step<T, V>) -> Request<T>?,
 ) uses tasks {
-  var done: Batch<T, V>? = none
+  var batch = Batch<T, V> {}, has_run = false
   loop {
-    match take runtime.exchange(done.take()) {
-      :run(granted) => {
-        var batch = take granted
-        batch.run(first_value, run_step)
-        done = batch
-      }
+    offer = runtime.exchange(edit batch, has_run)
+    has_run = offer is :run
+    match offer {
+      :run => batch.run(first_value, run_step)
       // A canceled worker can't wait, so it leaves the rest to those that have batches.
       :wait(wake_up) => if wake_up.wait() is not :woke { return }
       :stop => return
@@ -76,22 +73,18 @@ pub fn Runtime.take_outcome(edit self) -> Outcome<V> {
   replace(edit @scheduler, Scheduler.new([], 1)).into_outcome()
 }
 
-type Offer<T: Owned, V: Owned> = run(Batch<T, V>) | wait(Notify) | stop
+type Offer = run | wait(Notify) | stop
 
 // Handing back one batch and getting the next is one call, so it takes the runtime's lock once.
-internal fn Runtime.exchange(edit self, take done: Batch<T, V>?) -> Offer<T, V> uses tasks {
-  if take done is some(batch) {
-    @scheduler.finish(batch)
-    @batches_out -= 1
-  }
-
-  if @scheduler.next_batch() is some(batch) {
-    @batches_out += 1
+internal fn Runtime.exchange(edit self, edit batch: Batch<T, V>, has_run: Bool) -> Offer
+    uses tasks {
+  if has_run { @scheduler.finish(edit batch) }
+  if @scheduler.fill(edit batch) {
     if @scheduler.has_ready_steps() { @wake_sleepers() }
-    return :run(batch)
+    return :run
   }
 
-  if @batches_out > 0 {
+  if @scheduler.batches_out > 0 {
     @has_sleepers = true
     return :wait(@wake_up)
   }

@@ -18,29 +18,29 @@ fn check_interleaving(program: Program, workers: Workers, timing: u32) {
   var has_run = List.filled(expected.started.size, false), in_use = Set<Int>()
   loop {
     wants_work = out.is_empty() or (out.size < workers and rng.chance(0.7))
-    if wants_work and runtime.next_batch() is some(granted) {
-      var batch = take granted
-      for grant in batch.grants {
+    var fresh = Out {}
+    if wants_work and runtime.fill(edit fresh) {
+      for grant in fresh.grants {
         // The step is the one that the plain version ran at this point, and it hasn't run before.
-        expect expected.started[grant.number - 1] == (grant.state.name, grant.stamp.clock)
+        expect expected.started[grant.number - 1] == (grant.ask.state.name, grant.stamp.clock)
         expect not replace(edit has_run[grant.number - 1], true)
-        for lock in Set.of(grant.state.locks) {
+        for lock in Set.of(grant.ask.state.locks) {
           expect not in_use.has(lock)
           in_use.add(lock)
         }
       }
 
-      out.push(batch)
+      out.push(fresh)
     } else if out.is_empty() {
       break
     } else {
       var batch = out.swap_remove(rng.below(out.size))
       for grant in batch.grants {
-        for lock in grant.state.locks { _ = in_use.swap_remove(lock) }
+        for lock in grant.ask.state.locks { _ = in_use.swap_remove(lock) }
       }
 
       batch.run(_ => [], (state, step) => program.run_step(state, edit step))
-      runtime.finish(batch)
+      runtime.finish(edit batch)
     }
   }
 

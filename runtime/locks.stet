@@ -9,9 +9,6 @@ import ./directory { Directory }
 // so a seat must never decide an order or be shown to a task.
 pub type Seat = u32
 
-// A lock that's out with its holder. `value` is none if nobody has held the lock before.
-pub data Held<V: Owned> { place: Int, name: Int, value: V? }
-
 type Line { holder: Seat? = none, waiting: Deque<Seat> = Deque() }
   // Nobody waits for a lock that's free.
   claim @holder is not none or @waiting.size == 0
@@ -44,38 +41,81 @@ fn Line.move_up(edit self) -> Seat? {
   @holder
 }
 
-type Lock<V: Owned> { name: Int, line: Line = Line {}, value: V? = none }
+// A lock only has a Line while tasks compete for it. `contested` has its index in `lines`.
+type Use = free | held(Seat) | contested(u32)
+
+// `value` is none while it's lent, or if nobody has held the lock before.
+pub type Lock<V: Owned> { pub readonly name: Int, use: Use = :free, pub value: V? = none }
 
 // A lock is made when it's first asked for. It's then known by its place in `locks`.
-pub type LockTable<V: Owned> { directory: Directory, locks: List<Lock<V>> }
+pub type LockTable<V: Owned> {
+  directory: Directory = Directory.new(),
+  locks: List<Lock<V>> = [],
+  lines: List<Line> = [],
+  spare_lines: List<u32> = [],
+}
 
-pub fn LockTable.new() -> LockTable<V> { LockTable { directory: Directory.new(), locks: [] } }
+pub fn LockTable.new() -> LockTable<V> { LockTable {} }
 
-pub fn LockTable.place_of(edit self, name: Int) -> Int {
+pub inline fn LockTable.place_of(edit self, name: Int) -> Int {
   place = @directory.place_of(name)
   if place == @locks.size { @locks.push(Lock { name }) }
   place
 }
 
 // Puts `seat` at the back of a lock's line. Returns true if it has the lock at once.
-pub fn LockTable.join(edit self, place: Int, seat: Seat) -> Bool { @locks[place].line.join(seat) }
+pub inline fn LockTable.join(edit self, place: Int, seat: Seat) -> Bool {
+  match @locks[place].use {
+    :free => {
+      @locks[place].use = :held(seat)
+      true
+    }
+    :held(holder) => {
+      index = @start_line(holder)
+      @locks[place].use = :contested(index)
+      @lines[index].join(seat)
+    }
+    :contested(index) => @lines[index].join(seat)
+  }
+}
 
-pub fn LockTable.lend(edit self, place: Int, seat: Seat) -> Held<V> {
+fn LockTable.start_line(edit self, holder: Seat) -> u32 {
+  index = @spare_lines.pop() else u32(@lines.size)
+  if index == @lines.size { @lines.push(Line {}) }
+  if not @lines[index].join(holder) { panic("a spare line was in use") }
+  index
+}
+
+// Moves a lock's value out, for its holder to take to a worker.
+pub inline fn LockTable.lend(edit self, place: Int, seat: Seat) -> Lock<V> {
   edit lock = @locks[place]
-  if lock.line.holder != seat { panic("a task was started without one of its locks") }
-  Held { place, name: lock.name, value: lock.value.take() }
+  is_holder = match lock.use {
+    :free => false
+    :held(holder) => holder == seat
+    :contested(index) => @lines[index].holder == seat
+  }
+
+  if not is_holder { panic("a task was started without one of its locks") }
+  Lock { name: lock.name, value: lock.value.take() }
 }
 
 // Takes a value back, and returns the lock's next holder.
-pub fn LockTable.release(edit self, take held: Held<V>) -> Seat? {
-  edit lock = @locks[held.place]
-  lock.value = take held.value
-  lock.line.move_up()
+pub inline fn LockTable.release(edit self, take lent: Lock<V>) -> Seat? {
+  edit lock = @locks[@directory.place_of(lent.name)]
+  lock.value = take lent.value
+  if lock.use is :contested(index) {
+    if @lines[index].move_up() is some(next_holder) { return next_holder }
+    @spare_lines.push(index)
+  }
+
+  lock.use = :free
+  none
 }
 
 // Returns each lock's value by its name, in the order that the locks were first asked for.
 pub fn LockTable.into_values(take self) -> Map<Int, V> {
   var values = Map<Int, V>()
+  values.reserve(@locks.size)
   for lock in take @locks {
     values[lock.name] = take lock.value else panic("a lock was never given back")
   }

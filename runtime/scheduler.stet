@@ -11,6 +11,7 @@
 
 import ./entries { Entry }
 import ./locks { LockTable, Seat }
+import ./slots { Slots }
 import ./stamps { Stamp, TaskId }
 import ./steps { Ask, Batch, Grant, Request }
 import ./timeline { Timeline }
@@ -18,20 +19,13 @@ import ./timeline { Timeline }
 // The most steps that a worker takes at once. It's enough to make a handoff cheap for each step.
 const max_batch_size = 64
 
-type Status =
-  | asking  // Its request hasn't been admitted.
-  | busy    // Its step is waiting for locks, waiting for a worker, or running.
+type Task<T: Owned> =
+  | asking(Ask<T>)  // Its request hasn't been admitted.
+  | blocked(u32)    // It's waiting for locks, at this index of `blocked`.
+  | busy            // Its step is waiting for a worker, or running.
   | finished
 
-type Task<T: Owned> {
-  status: Status,
-  request: Ask<T>?,
-
-  // These are set when the request is admitted.
-  stamp: Stamp,
-  step_number: Int = 0,
-  locks_missing: Size = 0,
-}
+data Blocked<T: Owned> { grant: Grant<T>?, locks_missing: Size }
 
 // What a run leaves behind.
 pub data Outcome<V: Owned> {
@@ -43,15 +37,16 @@ pub data Outcome<V: Owned> {
 
 pub type Scheduler<T: Owned, V: Owned> {
   workers: Int,
-  tasks: List<Task<T>> = [],
-  free_seats: List<Seat> = [],
+  tasks: Slots<Task<T>> = Slots.new(),
   timeline: Timeline = Timeline.new(),
   locks: LockTable<V> = LockTable.new(),
+  blocked: Slots<Blocked<T>> = Slots.new(),
 
-  // The tasks that have all their locks and only need a worker, and the work that they've declared.
-  ready: Deque<Seat> = Deque(),
+  // The steps that have all their locks and only need a worker, and the work that they've declared.
+  ready: Deque<Grant<T>> = Deque(),
   ready_work: i128 = 0,
-  spare_batches: List<Batch<T, V>> = [],
+  pub readonly batches_out: Size = 0,
+  work_out: i128 = 0,
   last_admitted: Stamp = Stamp { clock: 0, task: TaskId { spawned_by: 0, birth_order: 0 } },
   task_count: Int = 0,
   step_count: Int = 0,
@@ -62,127 +57,128 @@ pub fn Scheduler.new(take roots: List<Request<T>>, workers: Int) -> Scheduler<T,
 
   var scheduler = Scheduler<T, V> { workers }
   for index, root in take roots {
-    task = TaskId { spawned_by: 0, birth_order: u32(index) }
-    scheduler.add_task(Stamp { clock: 0, task }, Ask.of(root))
+    scheduler.add_task(0, TaskId { spawned_by: 0, birth_order: u32(index) }, Ask.of(root))
   }
 
   scheduler
 }
 
-fn Scheduler.add_task(edit self, stamp: Stamp, take request: Ask<T>) {
-  task = Task { status: :asking, request, stamp }
-  var seat = Seat(@tasks.size)
-  if @free_seats.pop() is some(free) {
-    seat = free
-    @tasks[seat] = task
-  } else {
-    @tasks.push(task)
-  }
-
-  @timeline.add(Size(stamp.clock - @timeline.now), Entry.of(stamp.task, seat))
+inline fn Scheduler.add_task(edit self, delay: Size, task: TaskId, take ask: Ask<T>) {
+  seat = @tasks.add(:asking(ask))
+  @timeline.add(delay, Entry.of(task, seat))
   @task_count += 1
 }
 
-// Returns a worker's share of the steps that can run, or none if there are none for now.
-pub fn Scheduler.next_batch(edit self) -> Batch<T, V>? {
-  @admit_requests()
-  if @ready.is_empty() { return none }
-
-  // Sharing by declared work keeps a long step from taking short ones with it.
-  var batch = @spare_batches.pop() else Batch {}
-  work_to_leave = @ready_work - @ready_work / i128(@workers)
-  while @ready.pop_front() is some(seat) {
-    @grant(seat, edit batch)
-    if batch.grants.size == max_batch_size or @ready_work <= work_to_leave { break }
+// Fills an empty batch with a worker's share of the steps that can run. Returns false if there are
+// none for now.
+pub fn Scheduler.fill(edit self, edit batch: Batch<T, V>) -> Bool {
+  // Steps are admitted straight into the batch, whose memory is in this core's cache.
+  while batch.grants.size < max_batch_size and @ready.pop_front() is some(grant) {
+    batch.grants.push_back(grant)
   }
 
-  batch
+  idle_workers = max(@workers - @batches_out, 1)
+  while (batch.grants.size + @ready.size) / max_batch_size < idle_workers
+    and @admit_first(edit batch) {}
+
+  if batch.grants.is_empty() { return false }
+
+  // Sharing by declared work keeps a long step from taking short ones with it.
+  share = min(@ready_work / i128(idle_workers), (@ready_work + @work_out) / i128(@workers))
+  var count = 0
+  batch.work = 0
+  for grant in batch.grants {
+    for name in grant.ask.locks.items() {
+      batch.step.held.push(@locks.lend(@locks.place_of(name), grant.seat))
+    }
+
+    count += 1
+    batch.work += grant.ask.work
+    if batch.work >= share { break }
+  }
+
+  while batch.grants.size > count and batch.grants.pop_back() is some(spare) {
+    @ready.push_front(spare)
+  }
+
+  @ready_work -= batch.work
+  @work_out += batch.work
+  @batches_out += 1
+  true
 }
 
 pub fn Scheduler.has_ready_steps(self) -> Bool { not @ready.is_empty() }
 
-// It stops once every worker could have a full batch, so that tasks run while they're in the cache.
-fn Scheduler.admit_requests(edit self) {
-  while @ready.size / max_batch_size < @workers and @timeline.first() is some(first) {
-    (stamp, seat) = (Stamp { clock: @timeline.now, task: first.task() }, first.seat)
-    match @tasks[seat].status {
-      :asking => @admit(stamp, seat)
-      :busy => break
-      :finished => {
-        @timeline.remove_first()
-        @free_seats.push(seat)
-      }
-    }
-  }
-}
+// Returns false if the timeline is empty, or has to wait for the task that's first.
+inline fn Scheduler.admit_first(edit self, edit batch: Batch<T, V>) -> Bool {
+  first = @timeline.first() else return false
+  seat = first.seat
+  if @tasks.items[seat] is :blocked(_) | :busy { return false }
 
-fn Scheduler.admit(edit self, stamp: Stamp, seat: Seat) {
+  @timeline.remove_first()
+  if @timeline.upcoming(8) is some(later) { @tasks.items.prefetch(later.seat) }
+  :asking(ask) = replace(edit @tasks.items[seat], :busy) else {
+    @tasks.free(seat)
+    return true
+  }
+
+  stamp = Stamp { clock: @timeline.now, task: first.task() }
   if stamp.is_before(@last_admitted) { panic("a request was admitted after a later one") }
   @last_admitted = stamp
   @step_count += 1
+  @timeline.add(ask.work, first)
 
-  edit task = @tasks[seat]
-  edit request = task.request else panic("a task is asking for nothing")
-  task.status = :busy
-  task.stamp = stamp
-  task.step_number = @step_count
-  for name in request.locks.items() {
-    if not @locks.join(@locks.place_of(name), seat) { task.locks_missing += 1 }
+  var locks_missing = 0
+  for name in ask.locks.items() {
+    if not @locks.join(@locks.place_of(name), seat) { locks_missing += 1 }
   }
 
-  @timeline.remove_first()
-  @timeline.add(request.work, Entry.of(stamp.task, seat))
-  @queue_if_ready(seat)
-}
-
-fn Scheduler.queue_if_ready(edit self, seat: Seat) {
-  task = @tasks[seat]
-  if task.locks_missing == 0 and task.request is some(request) {
-    @ready_work += request.work
-    @ready.push_back(seat)
-  }
-}
-
-fn Scheduler.grant(edit self, seat: Seat, edit batch: Batch<T, V>) {
-  edit task = @tasks[seat]
-  Ask { state, locks, work } = task.request.take() else panic("a step was granted twice")
-  for name in locks.items() {
-    batch.step.held.push(@locks.lend(@locks.place_of(name), seat))
+  grant = Grant { seat, number: @step_count, stamp, ask }
+  if locks_missing > 0 {
+    @tasks.items[seat] = :blocked(@blocked.add(Blocked { grant, locks_missing }))
+  } else {
+    @ready_work += grant.ask.work
+    edit queue = if batch.grants.size < max_batch_size { batch.grants } else { @ready }
+    queue.push_back(grant)
   }
 
-  @ready_work -= work
-  batch.grants.push_back(Grant {
-    seat,
-    number: task.step_number,
-    stamp: task.stamp,
-    work,
-    lock_count: locks.items().size,
-    state,
-  })
+  true
 }
 
-// Takes back a batch that has been run.
-pub fn Scheduler.finish(edit self, take done: Batch<T, V>) {
-  var batch = take done
-  while batch.step.held.pop() is some(held) {
-    if @locks.release(held) is some(next_holder) {
-      @tasks[next_holder].locks_missing -= 1
-      @queue_if_ready(next_holder)
-    }
+// Takes back a batch that has been run, and leaves it empty.
+pub fn Scheduler.finish(edit self, edit batch: Batch<T, V>) {
+  @batches_out -= 1
+  @work_out -= batch.work
+  while batch.step.held.pop() is some(lent) {
+    if @locks.release(lent) is some(next_holder) { @give_lock(next_holder) }
   }
 
   while batch.endings.pop() is some(ending) {
-    edit task = @tasks[ending.seat]
-    task.status = if ending.next is none { :finished } else { :asking }
-    task.request = take ending.next
+    seat = ending.seat
+    @tasks.items[seat] = if take ending.next is some(ask) { :asking(ask) } else { :finished }
   }
 
-  while batch.step.children.pop() is some(child) { @add_task(child.stamp, take child.ask) }
-  @spare_batches.push(batch)
+  while batch.step.children.pop() is some(child) {
+    @add_task(Size(child.stamp.clock - @timeline.now), child.stamp.task, take child.ask)
+  }
 }
 
-// Call this once no batch is out and `next_batch` has returned none.
+fn Scheduler.give_lock(edit self, seat: Seat) {
+  :blocked(index) = @tasks.items[seat] else panic("a lock went to a task that wasn't waiting")
+  edit blocked = @blocked.items[index]
+  blocked.locks_missing -= 1
+  if blocked.locks_missing > 0 { return }
+
+  grant = blocked.grant.take() else panic("a step was granted twice")
+  @ready_work += grant.ask.work
+  @ready.push_back(grant)
+  @blocked.free(index)
+  @tasks.items[seat] = :busy
+}
+
+// Call this once no batch is out and `fill` has returned false.
 pub fn Scheduler.into_outcome(take self) -> Outcome<V> {
   if not @timeline.is_empty() { panic("the runtime stalled with work left") }
+  _ = take @tasks  // The outcome can use its memory.
   Outcome { values: (take @locks).into_values(), task_count: @task_count, step_count: @step_count }
 }

@@ -7,6 +7,11 @@ fn ask(name: Str, take locks: List<Int>, work: Size) -> Request<Text> {
   Request { state: name, locks, work }
 }
 
+fn Scheduler.next_batch(edit self) -> Batch<T, V>? {
+  var batch = Batch<T, V> {}
+  if @fill(edit batch) { batch } else { none }
+}
+
 // Takes every step that can run now.
 fn Scheduler.take_all(edit self) -> List<Batch<T, V>> {
   var batches = List<Batch<T, V>>()
@@ -15,7 +20,7 @@ fn Scheduler.take_all(edit self) -> List<Batch<T, V>> {
 }
 
 fn names(batches: [Batch<Text, Int>]) -> List<Text> {
-  batches.flat_map(batch => batch.grants.map(grant => grant.state))
+  batches.flat_map(batch => batch.grants.map(grant => grant.ask.state))
 }
 
 fn end_step(
@@ -24,10 +29,10 @@ fn end_step(
   name: Str,
   next: Request<Text>? = none,
 ) {
-  at = running.find_where(batch => batch.grants[0].state == name) else panic("it isn't running")
+  at = running.find_where(batch => batch.grants[0].ask.state == name) else panic("it isn't running")
   var batch = running.remove(at)
   batch.run(_ => 0, (_, _) => next)
-  scheduler.finish(batch)
+  scheduler.finish(edit batch)
 }
 
 test "a free lock isn't granted while a running task could ask for it earlier" {
@@ -70,7 +75,10 @@ test "a task that waits for a lock is set aside, and later tasks run meanwhile" 
 test "workers share the ready steps by their work" {
   short = List.filled_by(9, n => ask("{n}", [], 1))
   var scheduler = Named.new([ask("long", [], 50)] + short, 2)
-  expect scheduler.take_all().map(batch => batch.grants.size) == [1, 4, 2, 1, 1, 1]
+  expect scheduler.take_all().map(batch => batch.grants.size) == [1, 9]
+
+  var three_workers = Named.new([ask("long", [], 50)] + short, 3)
+  expect three_workers.take_all().map(batch => batch.grants.size) == [1, 4, 5]
 }
 
 test "a long chain of tasks keeps reusing the same few seats" {
@@ -85,9 +93,9 @@ test "a long chain of tasks keeps reusing the same few seats" {
       },
     )
 
-    scheduler.finish(batch)
+    scheduler.finish(edit batch)
   }
 
-  expect scheduler.tasks.size == 2
+  expect scheduler.tasks.items.size == 2
   expect scheduler.into_outcome().task_count == 1001
 }

@@ -1,7 +1,7 @@
 // What happens on a worker. It's given a batch of steps with the values of their locks, runs them
 // without touching anything that's shared, and hands the whole batch back.
 
-import ./locks { Held, Seat }
+import ./locks { Lock, Seat }
 import ./names { LockNames }
 import ./stamps { LogicalTime, Stamp, TaskId }
 
@@ -23,15 +23,8 @@ internal inline fn Ask.of(take request: Request<T>) -> Ask<T> {
   Ask { state, locks: LockNames.of(locks), work }
 }
 
-// A request that has been granted. Its locks are next in the batch's `held`.
-internal data Grant<T: Owned> {
-  seat: Seat,
-  number: Int,
-  stamp: Stamp,
-  work: Size,
-  lock_count: Size,
-  state: T,
-}
+// A request that has been admitted.
+internal data Grant<T: Owned> { seat: Seat, number: Int, stamp: Stamp, ask: Ask<T> }
 
 // What a task asked for at the end of its step, which is none if it has finished.
 internal data Ending<T: Owned> { seat: Seat, next: Ask<T>? }
@@ -50,7 +43,7 @@ pub unique type Step<T: Owned, V: Owned> {
   // These two lists serve a whole batch. This step's part of `held` is sorted by name.
   held_from: Size = 0,
   held_to: Size = 0,
-  internal held: List<Held<V>> = [],
+  internal held: List<Lock<V>> = [],
   internal children: List<Child<T>> = [],
 }
 
@@ -84,6 +77,7 @@ pub fn Step.spawn(edit self, take request: Request<T>) {
 // The scheduler empties a batch and uses it again, so its lists seldom have to grow.
 pub data Batch<T: Owned, V: Owned> {
   grants: Deque<Grant<T>> = Deque(),
+  work: i128 = 0,  // All that they declared.
   endings: List<Ending<T>> = [],
   step: Step<T, V> = Step {},
 }
@@ -100,7 +94,7 @@ pub fn Batch.run(
   @step.held_to = 0
   while @grants.pop_front() is some(grant) {
     @step.begin(grant)
-    reply = run_step(take grant.state, edit @step)
+    reply = run_step(take grant.ask.state, edit @step)
     next = if take reply is some(request) { some(Ask.of(request)) } else { none }
     @endings.push(Ending { seat: grant.seat, next })
   }
@@ -109,8 +103,8 @@ pub fn Batch.run(
 fn Step.begin(edit self, grant: Grant<T>) {
   @number = grant.number
   @stamp = grant.stamp
-  @work = grant.work
+  @work = grant.ask.work
   @child_count = 0
   @held_from = @held_to
-  @held_to += grant.lock_count
+  @held_to += grant.ask.locks.items().size
 }

@@ -1,16 +1,22 @@
-fn grant(seat: Seat, lock_count: Size) -> Grant<Text> {
+import ./locks { LockTable }
+
+fn grant(seat: Seat, take locks: List<Int>) -> Grant<Text> {
   stamp = Stamp { clock: 100, task: TaskId { spawned_by: 0, birth_order: seat } }
-  Grant { seat, number: 10 + Int(seat), stamp, work: 5, lock_count, state: "task {seat}" }
+  ask = Ask.of(Request<Text> { state: "task {seat}", locks, work: 5 })
+  Grant { seat, number: 10 + Int(seat), stamp, ask }
 }
 
 // Task 0 holds locks 3 and 8, and task 1 holds lock 5, which nobody has held before.
 fn two_steps() -> Batch<Text, Text> {
-  var batch = Batch<Text, Text> { grants: Deque.of([grant(0, 2), grant(1, 1)]) }
-  batch.step.held = [
-    Held { place: 0, name: 3, value: "three" },
-    Held { place: 1, name: 8, value: "eight" },
-    Held { place: 2, name: 5, value: none },
-  ]
+  var batch = Batch<Text, Text> { grants: Deque.of([grant(0, [3, 8]), grant(1, [5])]) }
+  var table = LockTable<Text>.new()
+  for (name, seat, value) in [(3, 0, some("three")), (8, 0, some("eight")), (5, 1, none)] {
+    place = table.place_of(name)
+    _ = table.join(place, Seat(seat))
+    var lock = table.lend(place, Seat(seat))
+    lock.value = value.map(text => Text(text))
+    batch.step.held.push(lock)
+  }
 
   batch
 }

@@ -67,6 +67,9 @@ pub inline fn Timeline.remove_first(edit self) {
   if @is_latecomer_first() { @latecomers.pop(is_elder) } else { @next += 1 }
 }
 
+// A guess at the entry that will be first after `count` more, so that its task can be prefetched.
+pub inline fn Timeline.upcoming(self, count: Size) -> Entry? { @due.get(@next + count) }
+
 inline fn Timeline.is_latecomer_first(self) -> Bool {
   @latecomers.peek() is some(latecomer) and is_elder(latecomer, @due[@next])
 }
