@@ -29,7 +29,7 @@ pub type Workers = Int where it >= 1
 
 // What the workers share. A task's state is a T, and each lock guards a V.
 pub port type Runtime<T: Owned, V: Owned> {
-  scheduler: Scheduler<T, V>,
+  scheduler: Scheduler<T, V>?,  // It's none while one worker has it, to run steps alone.
   has_sleepers: Bool = false,
   wake_up: Notify,
 }
@@ -59,8 +59,13 @@ pub fn work<T: Owned, V: Owned>(
   loop {
     offer = runtime.exchange(edit batch, has_run)
     has_run = offer is :run
-    match offer {
+    match take offer {
       :run => batch.run(first_value, run_step)
+      :run_alone(taken) => {
+        var scheduler = take taken
+        scheduler.run_alone(first_value, run_step)
+        runtime.put_back(scheduler)
+      }
       // A canceled worker can't wait, so it leaves the rest to those that have batches.
       :wait(wake_up) => if wake_up.wait() is not :woke { return }
       :stop => return
@@ -70,27 +75,36 @@ pub fn work<T: Owned, V: Owned>(
 
 // Call this once, after every call of `work` has returned. It panics if any task is unfinished.
 pub fn Runtime.take_outcome(edit self) -> Outcome<V> {
-  replace(edit @scheduler, Scheduler.new([], 1)).into_outcome()
+  scheduler = replace(edit @scheduler, Scheduler.new([], 1)) else panic("a worker is still running")
+  scheduler.into_outcome()
 }
 
-type Offer = run | wait(Notify) | stop
+type Offer<T: Owned, V: Owned> = run | run_alone(Scheduler<T, V>) | wait(Notify) | stop
 
 // Handing back one batch and getting the next is one call, so it takes the runtime's lock once.
-internal fn Runtime.exchange(edit self, edit batch: Batch<T, V>, has_run: Bool) -> Offer
+internal fn Runtime.exchange(edit self, edit batch: Batch<T, V>, has_run: Bool) -> Offer<T, V>
     uses tasks {
-  if has_run { @scheduler.finish(edit batch) }
-  if @scheduler.fill(edit batch) {
-    if @scheduler.has_ready_steps() { @wake_sleepers() }
-    return :run
+  edit scheduler = @scheduler else return @sleep()
+  if has_run { scheduler.finish(edit batch) }
+  if scheduler.workers == 1 and not scheduler.is_finished() {
+    return :run_alone(@scheduler.take() else panic("it was just there"))
   }
 
-  if @scheduler.batches_out > 0 {
-    @has_sleepers = true
-    return :wait(@wake_up)
+  if not scheduler.fill(edit batch) {
+    if scheduler.batches_out > 0 { return @sleep() }
+    @wake_sleepers()
+    return :stop
   }
 
-  @wake_sleepers()
-  :stop
+  if scheduler.has_ready_steps() { @wake_sleepers() }
+  :run
+}
+
+internal fn Runtime.put_back(edit self, take scheduler: Scheduler<T, V>) { @scheduler = scheduler }
+
+fn Runtime.sleep(edit self) -> Offer<T, V> {
+  @has_sleepers = true
+  :wait(@wake_up)
 }
 
 fn Runtime.wake_sleepers(edit self) {

@@ -50,7 +50,7 @@ pub type Lock<V: Owned> { pub readonly name: Int, use: Use = :free, pub value: V
 // A lock is made when it's first asked for. It's then known by its place in `locks`.
 pub type LockTable<V: Owned> {
   directory: Directory = Directory.new(),
-  locks: List<Lock<V>> = [],
+  pub locks: List<Lock<V>> = [],
   lines: List<Line> = [],
   spare_lines: List<u32> = [],
 }
@@ -60,6 +60,17 @@ pub fn LockTable.new() -> LockTable<V> { LockTable {} }
 pub inline fn LockTable.place_of(edit self, name: Int) -> Int {
   place = @directory.place_of(name)
   if place == @locks.size { @locks.push(Lock { name }) }
+  place
+}
+
+// Returns a lock's place, for a step that uses its value there. No lock may be held or waited for.
+pub inline fn LockTable.place_with_value(
+  edit self,
+  name: Int,
+  first_value: pure fn(Int) -> V,
+) -> Int {
+  place = @directory.place_of(name)
+  if place == @locks.size { @locks.push(Lock { name, value: first_value(name) }) }
   place
 }
 

@@ -35,3 +35,21 @@ pub inline fn LockNames.items(self) -> [Int] {
     :many(names) => names[..]
   }
 }
+
+// Returns the name's index in `items`.
+pub inline fn LockNames.find(self, name: Int) -> Int? {
+  match self {
+    :few(count, names) => {
+      // A step's locks come in no useful order, so a branch here would often be mispredicted.
+      at = Int(names[0] != name) * (1 + Int(names[1] != name))
+      if at < count and names[at] == name { at } else { none }
+    }
+    :many(names) => search(names, name)
+  }
+}
+
+fn search(names: [Int], name: Int) -> Int? {
+  hint.no_inline()
+  at = names.partition_point(each => each < name)
+  if at < names.size and names[at] == name { at } else { none }
+}

@@ -13,7 +13,7 @@ import ./entries { Entry }
 import ./locks { LockTable, Seat }
 import ./slots { Slots }
 import ./stamps { Stamp, TaskId }
-import ./steps { Ask, Batch, Grant, Request }
+import ./steps { Ask, Batch, Grant, Request, Step }
 import ./timeline { Timeline }
 
 // The most steps that a worker takes at once. It's enough to make a handoff cheap for each step.
@@ -36,7 +36,7 @@ pub data Outcome<V: Owned> {
 }
 
 pub type Scheduler<T: Owned, V: Owned> {
-  workers: Int,
+  pub readonly workers: Int,
   tasks: Slots<Task<T>> = Slots.new(),
   timeline: Timeline = Timeline.new(),
   locks: LockTable<V> = LockTable.new(),
@@ -89,7 +89,7 @@ pub fn Scheduler.fill(edit self, edit batch: Batch<T, V>) -> Bool {
   batch.work = 0
   for grant in batch.grants {
     for name in grant.ask.locks.items() {
-      batch.step.held.push(@locks.lend(@locks.place_of(name), grant.seat))
+      batch.step.table.locks.push(@locks.lend(@locks.place_of(name), grant.seat))
     }
 
     count += 1
@@ -109,6 +109,8 @@ pub fn Scheduler.fill(edit self, edit batch: Batch<T, V>) -> Bool {
 
 pub fn Scheduler.has_ready_steps(self) -> Bool { not @ready.is_empty() }
 
+pub fn Scheduler.is_finished(self) -> Bool { @timeline.is_empty() }
+
 // Returns false if the timeline is empty, or has to wait for the task that's first.
 inline fn Scheduler.admit_first(edit self, edit batch: Batch<T, V>) -> Bool {
   first = @timeline.first() else return false
@@ -122,10 +124,7 @@ inline fn Scheduler.admit_first(edit self, edit batch: Batch<T, V>) -> Bool {
     return true
   }
 
-  stamp = Stamp { clock: @timeline.now, task: first.task() }
-  if stamp.is_before(@last_admitted) { panic("a request was admitted after a later one") }
-  @last_admitted = stamp
-  @step_count += 1
+  stamp = @count_step(first)
   @timeline.add(ask.work, first)
 
   var locks_missing = 0
@@ -145,11 +144,19 @@ inline fn Scheduler.admit_first(edit self, edit batch: Batch<T, V>) -> Bool {
   true
 }
 
+inline fn Scheduler.count_step(edit self, first: Entry) -> Stamp {
+  stamp = Stamp { clock: @timeline.now, task: first.task() }
+  if stamp.is_before(@last_admitted) { panic("a request was admitted after a later one") }
+  @last_admitted = stamp
+  @step_count += 1
+  stamp
+}
+
 // Takes back a batch that has been run, and leaves it empty.
 pub fn Scheduler.finish(edit self, edit batch: Batch<T, V>) {
   @batches_out -= 1
   @work_out -= batch.work
-  while batch.step.held.pop() is some(lent) {
+  while batch.step.table.locks.pop() is some(lent) {
     if @locks.release(lent) is some(next_holder) { @give_lock(next_holder) }
   }
 
@@ -176,9 +183,43 @@ fn Scheduler.give_lock(edit self, seat: Seat) {
   @tasks.items[seat] = :busy
 }
 
+// Runs every step on this worker, one at a time and in the order of their stamps. That needs no
+// lines, and each value is used where it is.
+pub fn Scheduler.run_alone(
+  edit self,
+  first_value: pure fn(Int) -> V,
+  run_step: pure fn(take T, edit Step<T, V>) -> Request<T>?,
+) {
+  require @batches_out == 0, @ready.is_empty()
+
+  var step = Step<T, V>.blank()
+  swap(edit step.table, edit @locks)
+  while @timeline.first() is some(first) {
+    @timeline.remove_first()
+    if @timeline.upcoming(8) is some(later) { @tasks.items.prefetch(later.seat) }
+    seat = first.seat
+    :asking(ask) = replace(edit @tasks.items[seat], :finished) else {
+      @tasks.free(seat)
+      continue
+    }
+
+    (stamp, work) = (@count_step(first), ask.work)
+    if step.run_in_place(@step_count, stamp, ask, first_value, run_step) is some(next) {
+      @tasks.items[seat] = :asking(next)
+      @timeline.add(work, first)
+    } else {
+      @tasks.free(seat)
+    }
+
+    while step.children.pop() is some(child) { @add_task(work, child.stamp.task, take child.ask) }
+  }
+
+  swap(edit step.table, edit @locks)
+}
+
 // Call this once no batch is out and `fill` has returned false.
 pub fn Scheduler.into_outcome(take self) -> Outcome<V> {
-  if not @timeline.is_empty() { panic("the runtime stalled with work left") }
+  if not @is_finished() { panic("the runtime stalled with work left") }
   _ = take @tasks  // The outcome can use its memory.
   Outcome { values: (take @locks).into_values(), task_count: @task_count, step_count: @step_count }
 }

@@ -1,7 +1,7 @@
 // What happens on a worker. It's given a batch of steps with the values of their locks, runs them
 // without touching anything that's shared, and hands the whole batch back.
 
-import ./locks { Lock, Seat }
+import ./locks { LockTable, Seat }
 import ./names { LockNames }
 import ./stamps { LogicalTime, Stamp, TaskId }
 
@@ -40,12 +40,16 @@ pub unique type Step<T: Owned, V: Owned> {
   work: Size = 0,
   child_count: u32 = 0,
 
-  // These two lists serve a whole batch. This step's part of `held` is sorted by name.
-  held_from: Size = 0,
-  held_to: Size = 0,
-  internal held: List<Lock<V>> = [],
+  // Each of `names` has the same item of `places`, which is where that lock is in `table`.
+  names: LockNames = LockNames.of([]),
+  places: List<Int> = [],
+
+  // These serve a whole batch, whose table has just the locks that it was lent.
+  internal table: LockTable<V> = LockTable.new(),
   internal children: List<Child<T>> = [],
 }
+
+internal fn Step.blank() -> Step<T, V> { Step {} }
 
 // The task that this step belongs to.
 pub fn Step.task(self) -> TaskId { @stamp.task }
@@ -53,28 +57,23 @@ pub fn Step.task(self) -> TaskId { @stamp.task }
 // The task's clock when it asked for this step.
 pub fn Step.clock(self) -> LogicalTime { @stamp.clock }
 
-pub fn Step.holds(self, lock: Int) -> Bool { @find(lock) is not none }
+pub fn Step.holds(self, lock: Int) -> Bool { @names.find(lock) is not none }
 
 // Returns the value that a lock guards, to read or to change. It panics unless this step asked for
 // that lock.
-pub fn Step.value(self, lock: Int) -> edit V {
-  at = @find(lock) else panic("a step used a lock that it didn't ask for")
-  @held[at].value else panic("a step was started before its locks had values")
-}
-
-fn Step.find(self, lock: Int) -> Int? {
-  at = @held_from + @held[@held_from..@held_to].partition_point(held => held.name < lock)
-  if at < @held_to and @held[at].name == lock { at } else { none }
+pub inline fn Step.value(self, lock: Int) -> edit V {
+  at = @names.find(lock) else panic("a step used a lock that it didn't ask for")
+  @table.locks[@places[at]].value else panic("a step was started before its locks had values")
 }
 
 // Starts a new task once this step has ended. Its clock begins at what this task's will be then.
-pub fn Step.spawn(edit self, take request: Request<T>) {
+pub inline fn Step.spawn(edit self, take request: Request<T>) {
   stamp = @stamp.after(@work).of_child(@number, @child_count)
   @children.push(Child { stamp, ask: Ask.of(request) })
   @child_count += 1
 }
 
-// The scheduler empties a batch and uses it again, so its lists seldom have to grow.
+// A worker has one batch, which the scheduler fills and empties, so its lists seldom have to grow.
 pub data Batch<T: Owned, V: Owned> {
   grants: Deque<Grant<T>> = Deque(),
   work: i128 = 0,  // All that they declared.
@@ -87,24 +86,49 @@ pub fn Batch.run(
   first_value: pure fn(Int) -> V,
   run_step: pure fn(take T, edit Step<T, V>) -> Request<T>?,
 ) {
-  for edit held in @step.held {
-    if held.value is none { held.value = first_value(held.name) }
+  for edit lock in @step.table.locks {
+    if lock.value is none { lock.value = first_value(lock.name) }
   }
 
-  @step.held_to = 0
+  var lent = 0
   while @grants.pop_front() is some(grant) {
-    @step.begin(grant)
-    reply = run_step(take grant.ask.state, edit @step)
-    next = if take reply is some(request) { some(Ask.of(request)) } else { none }
-    @endings.push(Ending { seat: grant.seat, next })
+    Grant { seat, number, stamp, ask } = take grant
+    @step.places.clear()
+    for _ in ask.locks.items() {
+      @step.places.push(lent)
+      lent += 1
+    }
+
+    @endings.push(Ending { seat, next: @step.run(number, stamp, ask, run_step) })
   }
 }
 
-fn Step.begin(edit self, grant: Grant<T>) {
-  @number = grant.number
-  @stamp = grant.stamp
-  @work = grant.ask.work
+// Runs a step when `table` is the whole run's, and no other step is under way.
+internal inline fn Step.run_in_place(
+  edit self,
+  number: Int,
+  stamp: Stamp,
+  take ask: Ask<T>,
+  first_value: pure fn(Int) -> V,
+  run_step: pure fn(take T, edit Step<T, V>) -> Request<T>?,
+) -> Ask<T>? {
+  @places.clear()
+  for name in ask.locks.items() { @places.push(@table.place_with_value(name, first_value)) }
+  @run(number, stamp, ask, run_step)
+}
+
+inline fn Step.run(
+  edit self,
+  number: Int,
+  stamp: Stamp,
+  take ask: Ask<T>,
+  run_step: pure fn(take T, edit Step<T, V>) -> Request<T>?,
+) -> Ask<T>? {
+  Ask { state, locks, work } = take ask
+  @number = number
+  @stamp = stamp
+  @work = work
   @child_count = 0
-  @held_from = @held_to
-  @held_to += grant.ask.locks.items().size
+  @names = locks
+  Ask.of(try run_step(state, edit self))
 }

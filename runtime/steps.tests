@@ -15,7 +15,7 @@ fn two_steps() -> Batch<Text, Text> {
     _ = table.join(place, Seat(seat))
     var lock = table.lend(place, Seat(seat))
     lock.value = value.map(text => Text(text))
-    batch.step.held.push(lock)
+    batch.step.table.locks.push(lock)
   }
 
   batch
@@ -34,7 +34,7 @@ test "each step of a batch reaches its own locks and no others" {
     },
   )
 
-  expect batch.step.held.map(held => held.value else "")
+  expect batch.step.table.locks.map(held => held.value else "")
     == ["three, task 0", "eight, task 0", "new 5, task 1"]
 }
 
