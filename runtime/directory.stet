@@ -20,6 +20,11 @@ pub inline fn Directory.place_of(edit self, name: Int) -> Int {
   if @by_index.get(name) is some(found) and found != 0 { Int(found) - 1 } else { @look_up(name) }
 }
 
+pub inline fn Directory.prefetch(self, name: Int) { @by_index.prefetch(name) }
+
+// Returns the name's place if that's quick to find, and otherwise -1.
+pub inline fn Directory.guess(self, name: Int) -> Int { Int(@by_index.get(name) else 0) - 1 }
+
 fn Directory.look_up(edit self, name: Int) -> Int {
   hint.no_inline()
   can_index = 0 <= name and name / max_spread < @size + max_spread and @size < u32.max_value()

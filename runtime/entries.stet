@@ -27,8 +27,9 @@ const few = 12
 // A bit set is quicker than comparing, while it needs no more than this many words for each entry.
 const max_words_each = 8
 
-// Scratch space for sorting. `bits` is clear between sorts.
-pub type Sorter { bits: List<u64> = [], bits_before: List<u32> = [] }
+// Scratch space for sorting. `bits` is clear between sorts, and `ends` counts the bits that are set
+// up to the end of each word.
+pub type Sorter { bits: List<u64> = [], ends: List<u32> = [] }
 
 pub fn Sorter.new() -> Sorter { Sorter {} }
 
@@ -36,10 +37,11 @@ pub fn Sorter.new() -> Sorter { Sorter {} }
 pub inline fn Sorter.sort(edit self, edit entries: List<Entry>, edit sorted: List<Entry>) {
   if entries.size > few { return @sort_many(edit entries, edit sorted) }
 
-  sorted.clear()
-  for entry in entries {
-    var at = sorted.size
-    sorted.push(entry)
+  swap(edit entries, edit sorted)
+  entries.clear()
+  for next in 1..sorted.size {
+    entry = copy sorted[next]
+    var at = next
     while at > 0 and is_elder(entry, sorted[at - 1]) {
       sorted[at] = sorted[at - 1]
       at -= 1
@@ -47,8 +49,6 @@ pub inline fn Sorter.sort(edit self, edit entries: List<Entry>, edit sorted: Lis
 
     sorted[at] = entry
   }
-
-  entries.clear()
 }
 
 // Ids are usually close together. Then each sets a bit of its own, and an entry's place is the
@@ -58,11 +58,11 @@ simd fn Sorter.sort_many(edit self, edit entries: List<Entry>, edit sorted: List
   for entry in entries {
     eldest = min(eldest, entry.spawned_by)
     youngest = max(youngest, entry.spawned_by)
-    births |= entry.birth_order
+    births = max(births, entry.birth_order)
   }
 
-  shift = births.bit_width()
-  word_count = (i128(youngest - eldest + 1) << shift) / 64 + 1
+  stride = Int(births) + 1
+  word_count = i128(youngest - eldest + 1) * stride / 64 + 1
   if word_count > entries.size * max_words_each {
     sorted = entries.take()
     sorted.sort_with(is_elder)
@@ -70,27 +70,27 @@ simd fn Sorter.sort_many(edit self, edit entries: List<Entry>, edit sorted: List
   }
 
   @bits.grow_to(Int(word_count), 0)
-  @bits_before.grow_to(Int(word_count), 0)
+  @ends.grow_to(Int(word_count), 0)
   edit bits = @bits[..Int(word_count)]
-  edit bits_before = @bits_before[..Int(word_count)]
+  edit ends = @ends[..Int(word_count)]
   for entry in entries {
-    key = ((entry.spawned_by - eldest) << shift) + entry.birth_order
+    key = (entry.spawned_by - eldest) * stride + entry.birth_order
     bits[key >> 6] |= u64(1) << (key & 63)
   }
 
   var count = 0
   for index, word in bits {
-    bits_before[index] = u32(count)
     count += word.count_ones()
+    ends[index] = u32(count)
   }
 
   if count != entries.size { panic("a task is in the timeline twice") }
   sorted.truncate(count)
   sorted.grow_to(count, entries[0])
   for entry in entries {
-    key = ((entry.spawned_by - eldest) << shift) + entry.birth_order
-    earlier = bits[key >> 6] & ((u64(1) << (key & 63)) - 1)
-    sorted[Int(bits_before[key >> 6]) + earlier.count_ones()] = entry
+    key = (entry.spawned_by - eldest) * stride + entry.birth_order
+    rest = bits[key >> 6] >> (key & 63)
+    sorted[Int(ends[key >> 6]) - rest.count_ones()] = entry
   }
 
   bits.fill(0)

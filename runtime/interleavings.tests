@@ -21,10 +21,12 @@ fn check_interleaving(program: Program, workers: Workers, timing: u32) {
     var fresh = Out {}
     if wants_work and runtime.fill(edit fresh) {
       for grant in fresh.grants {
+        state = grant.ask.state else panic("a step has no state")
+
         // The step is the one that the plain version ran at this point, and it hasn't run before.
-        expect expected.started[grant.number - 1] == (grant.ask.state.name, grant.stamp.clock)
+        expect expected.started[grant.number - 1] == (state.name, grant.stamp.clock)
         expect not replace(edit has_run[grant.number - 1], true)
-        for lock in Set.of(grant.ask.state.locks) {
+        for lock in Set.of(state.locks) {
           expect not in_use.has(lock)
           in_use.add(lock)
         }
@@ -36,7 +38,7 @@ fn check_interleaving(program: Program, workers: Workers, timing: u32) {
     } else {
       var batch = out.swap_remove(rng.below(out.size))
       for grant in batch.grants {
-        for lock in grant.ask.state.locks { _ = in_use.swap_remove(lock) }
+        grant.ask.locks.each(lock => { _ = in_use.swap_remove(lock) })
       }
 
       batch.run(_ => [], (state, step) => program.run_step(state, edit step))

@@ -4,6 +4,7 @@
 // it at once.
 
 import ./directory { Directory }
+import ./names { LockNames }
 
 // A task's place in the scheduler. Places are reused, and which one a task gets depends on timing,
 // so a seat must never decide an order or be shown to a task.
@@ -74,6 +75,15 @@ pub inline fn LockTable.place_with_value(
   place
 }
 
+// A lock is fetched in two stages, a few steps apart, since the first tells where it is.
+pub inline fn LockTable.prefetch_places(self, names: LockNames) {
+  names.each_roughly(name => @directory.prefetch(name))
+}
+
+pub inline fn LockTable.prefetch_locks(self, names: LockNames) {
+  names.each_roughly(name => @locks.prefetch(@directory.guess(name)))
+}
+
 // Puts `seat` at the back of a lock's line. Returns true if it has the lock at once.
 pub inline fn LockTable.join(edit self, place: Int, seat: Seat) -> Bool {
   match @locks[place].use {
@@ -111,9 +121,9 @@ pub inline fn LockTable.lend(edit self, place: Int, seat: Seat) -> Lock<V> {
 }
 
 // Takes a value back, and returns the lock's next holder.
-pub inline fn LockTable.release(edit self, take lent: Lock<V>) -> Seat? {
-  edit lock = @locks[@directory.place_of(lent.name)]
-  lock.value = take lent.value
+pub inline fn LockTable.release(edit self, place: Int, take value: V?) -> Seat? {
+  edit lock = @locks[place]
+  lock.value = value
   if lock.use is :contested(index) {
     if @lines[index].move_up() is some(next_holder) { return next_holder }
     @spare_lines.push(index)

@@ -5,9 +5,8 @@ test "a lock and its value pass down the line in the order that tasks joined it"
 
   var holder: Seat? = 5
   while holder is some(seat) {
-    var held = locks.lend(place, seat)
-    held.value = "{held.value else ""}{seat}"
-    holder = locks.release(held)
+    held = locks.lend(place, seat)
+    holder = locks.release(place, "{held.value else ""}{seat}")
   }
 
   expect locks.into_values().get(-7) == "534"
@@ -18,6 +17,6 @@ test "each name has a lock of its own, which is free again once it's released" {
   (a, b) = (locks.place_of(90), locks.place_of(10))
   expect a != b and locks.place_of(90) == a
   expect locks.join(a, 1) and locks.join(b, 2)
-  expect locks.release(locks.lend(a, 1)) is none
+  expect locks.release(a, locks.lend(a, 1).value) is none
   expect locks.join(a, 3) and not locks.join(b, 4)
 }

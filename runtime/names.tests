@@ -1,7 +1,16 @@
 fn check(names: [Int]) {
   (packed, expected) = (LockNames.of(names), Set.of(names).keys().sorted())
-  expect packed.items() == expected
-  for name in names + [-1, 0, 1, 2] { expect packed.find(name) == expected.find(name) }
+  var visited = List<Int>()
+  packed.each(name => visited.push(name))
+  expect visited == expected and packed.size() == expected.size
+
+  // Nothing may be left over from the step before.
+  for size_before in [3, 4] {
+    var places = Places.new(), next = 0
+    places.set(LockNames.of(List.filled_by(size_before, n => n - 1)), _ => 99)
+    places.set(packed, _ => replace(edit next, next + 1))
+    for name in names + [-1, 0, 1, 2] { expect places.get(name) == expected.find(name) }
+  }
 }
 
 test "names are sorted, repeats are dropped, and each can be found" (names: List<Int>) {
@@ -11,8 +20,7 @@ test "names are sorted, repeats are dropped, and each can be found" (names: List
 test "the same holds for every list of up to four" {
   for code in 0..256 {
     for size in 0..=4 {
-      names = List.filled_by(size, at => ((code >> (2 * at)) & 3) - 1)
-      check(names)
+      check(List.filled_by(size, at => ((code >> (2 * at)) & 3) - 1))
     }
   }
 }

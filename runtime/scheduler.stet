@@ -13,17 +13,21 @@ import ./entries { Entry }
 import ./locks { LockTable, Seat }
 import ./slots { Slots }
 import ./stamps { Stamp, TaskId }
-import ./steps { Ask, Batch, Grant, Request, Step }
+import ./steps { Ask, Batch, Claim, Grant, Request, Step }
 import ./timeline { Timeline }
 
 // The most steps that a worker takes at once. It's enough to make a handoff cheap for each step.
-const max_batch_size = 64
+const max_batch_size = 32
 
-type Task<T: Owned> =
-  | asking(Ask<T>)  // Its request hasn't been admitted.
-  | blocked(u32)    // It's waiting for locks, at this index of `blocked`.
-  | busy            // Its step is waiting for a worker, or running.
-  | finished
+// A worker that runs alone can keep about this many tasks and locks in its own cache.
+const cached_items = 2000
+
+type Status =
+  | idle          // It's asking for a step, or has finished.
+  | blocked(u32)  // It's waiting for locks, at this index of `blocked`.
+  | busy          // Its step is waiting for a worker, or running.
+
+data Task<T: Owned> { ask: Ask<T>, status: Status = :idle }
 
 data Blocked<T: Owned> { grant: Grant<T>?, locks_missing: Size }
 
@@ -36,7 +40,7 @@ pub data Outcome<V: Owned> {
 }
 
 pub type Scheduler<T: Owned, V: Owned> {
-  pub readonly workers: Int,
+  pub readonly workers: Int where it >= 1,
   tasks: Slots<Task<T>> = Slots.new(),
   timeline: Timeline = Timeline.new(),
   locks: LockTable<V> = LockTable.new(),
@@ -50,7 +54,7 @@ pub type Scheduler<T: Owned, V: Owned> {
   last_admitted: Stamp = Stamp { clock: 0, task: TaskId { spawned_by: 0, birth_order: 0 } },
   task_count: Int = 0,
   step_count: Int = 0,
-} where workers >= 1
+}
 
 pub fn Scheduler.new(take roots: List<Request<T>>, workers: Int) -> Scheduler<T, V> {
   require workers >= 1
@@ -64,7 +68,7 @@ pub fn Scheduler.new(take roots: List<Request<T>>, workers: Int) -> Scheduler<T,
 }
 
 inline fn Scheduler.add_task(edit self, delay: Size, task: TaskId, take ask: Ask<T>) {
-  seat = @tasks.add(:asking(ask))
+  seat = @tasks.add(Task { ask })
   @timeline.add(delay, Entry.of(task, seat))
   @task_count += 1
 }
@@ -73,32 +77,34 @@ inline fn Scheduler.add_task(edit self, delay: Size, task: TaskId, take ask: Ask
 // none for now.
 pub fn Scheduler.fill(edit self, edit batch: Batch<T, V>) -> Bool {
   // Steps are admitted straight into the batch, whose memory is in this core's cache.
+  @prefetch_batch()
   while batch.grants.size < max_batch_size and @ready.pop_front() is some(grant) {
-    batch.grants.push_back(grant)
+    grant.ask.locks.each(name => {
+      batch.claims.push(Claim { place: @locks.place_of(name), seat: grant.seat })
+    })
+
+    batch.grants.push(grant)
   }
 
   idle_workers = max(@workers - @batches_out, 1)
   while (batch.grants.size + @ready.size) / max_batch_size < idle_workers
     and @admit_first(edit batch) {}
-
   if batch.grants.is_empty() { return false }
 
   // Sharing by declared work keeps a long step from taking short ones with it.
   share = min(@ready_work / i128(idle_workers), (@ready_work + @work_out) / i128(@workers))
-  var count = 0
   batch.work = 0
-  for grant in batch.grants {
-    for name in grant.ask.locks.items() {
-      batch.step.table.locks.push(@locks.lend(@locks.place_of(name), grant.seat))
-    }
-
-    count += 1
-    batch.work += grant.ask.work
-    if batch.work >= share { break }
+  for grant in batch.grants { batch.work += grant.ask.work }
+  while batch.grants.size > 1
+      and batch.work - batch.grants[batch.grants.size - 1].ask.work >= share {
+    spare = batch.grants.remove(batch.grants.size - 1)
+    batch.work -= spare.ask.work
+    batch.claims.truncate(batch.claims.size - spare.ask.locks.size())
+    @ready.push_front(spare)
   }
 
-  while batch.grants.size > count and batch.grants.pop_back() is some(spare) {
-    @ready.push_front(spare)
+  for Claim { place, seat } in batch.claims {
+    batch.step.table.locks.push(@locks.lend(place, seat))
   }
 
   @ready_work -= batch.work
@@ -113,65 +119,100 @@ pub fn Scheduler.is_finished(self) -> Bool { @timeline.is_empty() }
 
 // Returns false if the timeline is empty, or has to wait for the task that's first.
 inline fn Scheduler.admit_first(edit self, edit batch: Batch<T, V>) -> Bool {
+  is_new_tick = @timeline.upcoming().is_empty()
   first = @timeline.first() else return false
+  if is_new_tick { @prefetch_batch() }
   seat = first.seat
-  if @tasks.items[seat] is :blocked(_) | :busy { return false }
+  if @tasks.items[seat].status is not :idle { return false }
 
   @timeline.remove_first()
-  if @timeline.upcoming(8) is some(later) { @tasks.items.prefetch(later.seat) }
-  :asking(ask) = replace(edit @tasks.items[seat], :busy) else {
+  if @tasks.items[seat].ask.state is none {
     @tasks.free(seat)
     return true
   }
 
-  stamp = @count_step(first)
-  @timeline.add(ask.work, first)
-
+  stamp = Stamp { clock: @timeline.now, task: first.task() }
+  @check_order(stamp)
+  @step_count += 1
+  edit task = @tasks.items[seat]
+  @timeline.add(task.ask.work, first)
+  claims_before = batch.claims.size
   var locks_missing = 0
-  for name in ask.locks.items() {
-    if not @locks.join(@locks.place_of(name), seat) { locks_missing += 1 }
+  task.ask.locks.each(name => {
+    place = @locks.place_of(name)
+    if not @locks.join(place, seat) { locks_missing += 1 }
+    batch.claims.push(Claim { place, seat })
+  })
+
+  task.status = :busy
+  if locks_missing == 0 { @ready_work += task.ask.work }
+  if locks_missing == 0 and batch.grants.size < max_batch_size {
+    batch.grants.push(Grant {
+      seat,
+      number: @step_count,
+      stamp,
+      ask: replace(edit task.ask, Ask {}),
+    })
+
+    return true
   }
 
-  grant = Grant { seat, number: @step_count, stamp, ask }
+  batch.claims.truncate(claims_before)
+  grant = Grant { seat, number: @step_count, stamp, ask: replace(edit task.ask, Ask {}) }
   if locks_missing > 0 {
-    @tasks.items[seat] = :blocked(@blocked.add(Blocked { grant, locks_missing }))
+    task.status = :blocked(@blocked.add(Blocked { grant, locks_missing }))
   } else {
-    @ready_work += grant.ask.work
-    edit queue = if batch.grants.size < max_batch_size { batch.grants } else { @ready }
-    queue.push_back(grant)
+    @ready.push_back(grant)
   }
 
   true
 }
 
-inline fn Scheduler.count_step(edit self, first: Entry) -> Stamp {
-  stamp = Stamp { clock: @timeline.now, task: first.task() }
+inline fn Scheduler.check_order(edit self, stamp: Stamp) {
   if stamp.is_before(@last_admitted) { panic("a request was admitted after a later one") }
   @last_admitted = stamp
-  @step_count += 1
-  stamp
+}
+
+fn Scheduler.prefetch_batch(self) {
+  upcoming = @timeline.upcoming().first_items(max_batch_size)
+  for entry in upcoming { @tasks.items.prefetch(entry.seat) }
+  for entry in upcoming { @locks.prefetch_places(@tasks.items[entry.seat].ask.locks) }
+  for entry in upcoming { @locks.prefetch_locks(@tasks.items[entry.seat].ask.locks) }
+}
+
+// Starts fetching what the steps that are due next will need.
+inline fn Scheduler.prefetch(self, upcoming: [Entry], locks: LockTable<V>) {
+  if upcoming.size <= 12 { return }
+  @tasks.items.prefetch(upcoming[12].seat)
+  locks.prefetch_places(@tasks.items[upcoming[8].seat].ask.locks)
+  locks.prefetch_locks(@tasks.items[upcoming[4].seat].ask.locks)
 }
 
 // Takes back a batch that has been run, and leaves it empty.
 pub fn Scheduler.finish(edit self, edit batch: Batch<T, V>) {
   @batches_out -= 1
   @work_out -= batch.work
-  while batch.step.table.locks.pop() is some(lent) {
-    if @locks.release(lent) is some(next_holder) { @give_lock(next_holder) }
+  for Claim { place, .. } in batch.claims { @locks.locks.prefetch(place) }
+  for index, edit lent in batch.step.table.locks {
+    place = batch.claims[index].place
+    if @locks.release(place, lent.value.take()) is some(next_holder) { @give_lock(next_holder) }
   }
 
-  while batch.endings.pop() is some(ending) {
-    seat = ending.seat
-    @tasks.items[seat] = if take ending.next is some(ask) { :asking(ask) } else { :finished }
+  for edit grant in batch.grants {
+    edit task = @tasks.items[grant.seat]
+    swap(edit task.ask, edit grant.ask)
+    task.status = :idle
   }
 
-  while batch.step.children.pop() is some(child) {
-    @add_task(Size(child.stamp.clock - @timeline.now), child.stamp.task, take child.ask)
-  }
+  batch.step.table.locks.clear()
+  batch.claims.clear()
+  batch.grants.clear()
+  @add_children(edit batch.step)
 }
 
 fn Scheduler.give_lock(edit self, seat: Seat) {
-  :blocked(index) = @tasks.items[seat] else panic("a lock went to a task that wasn't waiting")
+  :blocked(index) =
+    @tasks.items[seat].status else panic("a lock went to a task that wasn't waiting")
   edit blocked = @blocked.items[index]
   blocked.locks_missing -= 1
   if blocked.locks_missing > 0 { return }
@@ -180,7 +221,7 @@ fn Scheduler.give_lock(edit self, seat: Seat) {
   @ready_work += grant.ask.work
   @ready.push_back(grant)
   @blocked.free(index)
-  @tasks.items[seat] = :busy
+  @tasks.items[seat].status = :busy
 }
 
 // Runs every step on this worker, one at a time and in the order of their stamps. That needs no
@@ -192,29 +233,49 @@ pub fn Scheduler.run_alone(
 ) {
   require @batches_out == 0, @ready.is_empty()
 
-  var step = Step<T, V>.blank()
+  var step = Step<T, V>.blank(), due = List<Entry>()
   swap(edit step.table, edit @locks)
-  while @timeline.first() is some(first) {
-    @timeline.remove_first()
-    if @timeline.upcoming(8) is some(later) { @tasks.items.prefetch(later.seat) }
-    seat = first.seat
-    :asking(ask) = replace(edit @tasks.items[seat], :finished) else {
-      @tasks.free(seat)
-      continue
+  while @timeline.take_due(edit due) {
+    is_large = @tasks.items.size + step.table.locks.size > cached_items
+    for index, entry in due {
+      if is_large { @prefetch(due[index..], step.table) }
+      @check_order(Stamp { clock: @timeline.now, task: entry.task() })
+      @run_task(entry, edit step, first_value, run_step)
     }
-
-    (stamp, work) = (@count_step(first), ask.work)
-    if step.run_in_place(@step_count, stamp, ask, first_value, run_step) is some(next) {
-      @tasks.items[seat] = :asking(next)
-      @timeline.add(work, first)
-    } else {
-      @tasks.free(seat)
-    }
-
-    while step.children.pop() is some(child) { @add_task(work, child.stamp.task, take child.ask) }
   }
 
   swap(edit step.table, edit @locks)
+}
+
+// Runs a task until its clock moves on or it finishes.
+inline fn Scheduler.run_task(
+  edit self,
+  entry: Entry,
+  edit step: Step<T, V>,
+  first_value: pure fn(Int) -> V,
+  run_step: pure fn(take T, edit Step<T, V>) -> Request<T>?,
+) {
+  loop {
+    edit ask = @tasks.items[entry.seat].ask
+    state = ask.state.take() else return @tasks.free(entry.seat)
+    work = ask.work
+    @step_count += 1
+    step.begin(@step_count, Stamp { clock: @timeline.now, task: entry.task() }, work)
+    step.hold_in_place(ask.locks, first_value)
+    reply = run_step(state, edit step)
+    is_finished = reply is none
+    if take reply is some(request) { ask.set(request) }
+
+    if not step.children.is_empty() { @add_children(edit step) }
+    if is_finished { return @tasks.free(entry.seat) }
+    if work > 0 { return @timeline.add(work, entry) }
+  }
+}
+
+fn Scheduler.add_children(edit self, edit step: Step<T, V>) {
+  while step.children.pop() is some(child) {
+    @add_task(Size(child.stamp.clock - @timeline.now), child.stamp.task, take child.ask)
+  }
 }
 
 // Call this once no batch is out and `fill` has returned false.

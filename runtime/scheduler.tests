@@ -20,7 +20,7 @@ fn Scheduler.take_all(edit self) -> List<Batch<T, V>> {
 }
 
 fn names(batches: [Batch<Text, Int>]) -> List<Text> {
-  batches.flat_map(batch => batch.grants.map(grant => grant.ask.state))
+  batches.flat_map(batch => batch.grants.map(grant => grant.ask.state else ""))
 }
 
 fn end_step(

@@ -2,7 +2,7 @@
 // without touching anything that's shared, and hands the whole batch back.
 
 import ./locks { LockTable, Seat }
-import ./names { LockNames }
+import ./names { LockNames, Places }
 import ./stamps { LogicalTime, Stamp, TaskId }
 
 // Asks for one step of a task.
@@ -15,19 +15,26 @@ pub data Request<T: Owned> {
   work: Size = 1,
 }
 
-// A request as the runtime keeps it.
-internal data Ask<T: Owned> { state: T, locks: LockNames, work: Size }
+// A request as the runtime keeps it. `state` is none if the task isn't asking for anything.
+internal data Ask<T: Owned> {
+  state: T? = none,
+  locks: LockNames = LockNames.of([]),
+  work: Size = 0,
+}
 
 internal inline fn Ask.of(take request: Request<T>) -> Ask<T> {
   Request { state, locks, work } = take request
   Ask { state, locks: LockNames.of(locks), work }
 }
 
-// A request that has been admitted.
-internal data Grant<T: Owned> { seat: Seat, number: Int, stamp: Stamp, ask: Ask<T> }
+internal inline fn Ask.set(edit self, take request: Request<T>) {
+  @state = take request.state
+  @work = request.work
+  @locks.set(take request.locks)
+}
 
-// What a task asked for at the end of its step, which is none if it has finished.
-internal data Ending<T: Owned> { seat: Seat, next: Ask<T>? }
+// A request that has been admitted. Once its step has run, `ask` is the task's next one.
+internal data Grant<T: Owned> { seat: Seat, number: Int, stamp: Stamp, ask: Ask<T> }
 
 internal data Child<T: Owned> { stamp: Stamp, ask: Ask<T> }
 
@@ -39,10 +46,7 @@ pub unique type Step<T: Owned, V: Owned> {
   stamp: Stamp = Stamp { clock: 0, task: TaskId { spawned_by: 0, birth_order: 0 } },
   work: Size = 0,
   child_count: u32 = 0,
-
-  // Each of `names` has the same item of `places`, which is where that lock is in `table`.
-  names: LockNames = LockNames.of([]),
-  places: List<Int> = [],
+  places: Places = Places.new(),  // Where its locks are in `table`.
 
   // These serve a whole batch, whose table has just the locks that it was lent.
   internal table: LockTable<V> = LockTable.new(),
@@ -57,13 +61,13 @@ pub fn Step.task(self) -> TaskId { @stamp.task }
 // The task's clock when it asked for this step.
 pub fn Step.clock(self) -> LogicalTime { @stamp.clock }
 
-pub fn Step.holds(self, lock: Int) -> Bool { @names.find(lock) is not none }
+pub fn Step.holds(self, lock: Int) -> Bool { @places.get(lock) is not none }
 
 // Returns the value that a lock guards, to read or to change. It panics unless this step asked for
 // that lock.
 pub inline fn Step.value(self, lock: Int) -> edit V {
-  at = @names.find(lock) else panic("a step used a lock that it didn't ask for")
-  @table.locks[@places[at]].value else panic("a step was started before its locks had values")
+  place = @places.get(lock) else panic("a step used a lock that it didn't ask for")
+  @table.locks[place].value else panic("a step was started before its locks had values")
 }
 
 // Starts a new task once this step has ended. Its clock begins at what this task's will be then.
@@ -73,11 +77,13 @@ pub inline fn Step.spawn(edit self, take request: Request<T>) {
   @child_count += 1
 }
 
+internal data Claim { place: Int, seat: Seat }
+
 // A worker has one batch, which the scheduler fills and empties, so its lists seldom have to grow.
 pub data Batch<T: Owned, V: Owned> {
-  grants: Deque<Grant<T>> = Deque(),
-  work: i128 = 0,  // All that they declared.
-  endings: List<Ending<T>> = [],
+  grants: List<Grant<T>> = [],
+  work: i128 = 0,            // All that they declared.
+  claims: List<Claim> = [],  // Each step's locks, in order.
   step: Step<T, V> = Step {},
 }
 
@@ -91,44 +97,22 @@ pub fn Batch.run(
   }
 
   var lent = 0
-  while @grants.pop_front() is some(grant) {
-    Grant { seat, number, stamp, ask } = take grant
-    @step.places.clear()
-    for _ in ask.locks.items() {
-      @step.places.push(lent)
-      lent += 1
-    }
-
-    @endings.push(Ending { seat, next: @step.run(number, stamp, ask, run_step) })
+  for edit grant in @grants {
+    state = grant.ask.state.take() else panic("a step was run twice")
+    @step.places.set(grant.ask.locks, _ => replace(edit lent, lent + 1))
+    @step.begin(grant.number, grant.stamp, grant.ask.work)
+    if take run_step(state, edit @step) is some(request) { grant.ask.set(request) }
   }
 }
 
-// Runs a step when `table` is the whole run's, and no other step is under way.
-internal inline fn Step.run_in_place(
-  edit self,
-  number: Int,
-  stamp: Stamp,
-  take ask: Ask<T>,
-  first_value: pure fn(Int) -> V,
-  run_step: pure fn(take T, edit Step<T, V>) -> Request<T>?,
-) -> Ask<T>? {
-  @places.clear()
-  for name in ask.locks.items() { @places.push(@table.place_with_value(name, first_value)) }
-  @run(number, stamp, ask, run_step)
-}
-
-inline fn Step.run(
-  edit self,
-  number: Int,
-  stamp: Stamp,
-  take ask: Ask<T>,
-  run_step: pure fn(take T, edit Step<T, V>) -> Request<T>?,
-) -> Ask<T>? {
-  Ask { state, locks, work } = take ask
+internal inline fn Step.begin(edit self, number: Int, stamp: Stamp, work: Size) {
   @number = number
   @stamp = stamp
   @work = work
   @child_count = 0
-  @names = locks
-  Ask.of(try run_step(state, edit self))
+}
+
+// Use this when `table` is the whole run's, and no other step is under way.
+internal inline fn Step.hold_in_place(edit self, locks: LockNames, first_value: pure fn(Int) -> V) {
+  @places.set(locks, name => @table.place_with_value(name, first_value))
 }

@@ -1,5 +1,3 @@
-import ./locks { LockTable }
-
 fn grant(seat: Seat, take locks: List<Int>) -> Grant<Text> {
   stamp = Stamp { clock: 100, task: TaskId { spawned_by: 0, birth_order: seat } }
   ask = Ask.of(Request<Text> { state: "task {seat}", locks, work: 5 })
@@ -8,7 +6,7 @@ fn grant(seat: Seat, take locks: List<Int>) -> Grant<Text> {
 
 // Task 0 holds locks 3 and 8, and task 1 holds lock 5, which nobody has held before.
 fn two_steps() -> Batch<Text, Text> {
-  var batch = Batch<Text, Text> { grants: Deque.of([grant(0, [3, 8]), grant(1, [5])]) }
+  var batch = Batch<Text, Text> { grants: [grant(0, [3, 8]), grant(1, [5])] }
   var table = LockTable<Text>.new()
   for (name, seat, value) in [(3, 0, some("three")), (8, 0, some("eight")), (5, 1, none)] {
     place = table.place_of(name)
@@ -64,6 +62,6 @@ test "a lock that's named twice is asked for once" {
     },
   )
 
-  expect batch.step.children[0].ask.locks.items() == [2]
-  expect batch.endings[0].next is some(next) and next.locks.items() == [-1, 4]
+  expect batch.step.children[0].ask.locks == LockNames.many([2])
+  expect batch.grants[0].ask.locks == LockNames.many([-1, 4])
 }

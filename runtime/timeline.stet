@@ -21,7 +21,7 @@ pub type Timeline {
   latecomers: Heap<Entry> = Heap(),
 
   // Bit n of `in_use` is set if the slot for `now + n` has tasks.
-  slots: List<List<Entry>> = List.filled(slot_count, []),
+  slots: Box<[List<Entry>; slot_count]> = Box.of([[]; slot_count]),
   in_use: u64 = 0,
   far: FarFuture = FarFuture.new(),
   sorter: Sorter = Sorter.new(),
@@ -36,8 +36,10 @@ pub inline fn Timeline.add(edit self, delay: Size, entry: Entry) {
   if 0 < delay < slot_count { @add_to_slot(delay, entry) } else { @add_off_wheel(delay, entry) }
 }
 
-inline fn Timeline.add_to_slot(edit self, delay: Int, entry: Entry) {
-  @slots[slot_of(@now + delay)].push(entry)
+inline fn Timeline.add_to_slot(edit self, delay: Size, entry: Entry) {
+  require delay < slot_count
+
+  @slots[(slot_of(@now) + delay) % slot_count].push(entry)
   @in_use |= u64(1) << delay
 }
 
@@ -56,7 +58,7 @@ fn Timeline.add_off_wheel(edit self, delay: Size, entry: Entry) {
 
 // Returns the task with the earliest stamp, and moves `now` on to its clock.
 pub inline fn Timeline.first(edit self) -> Entry? {
-  if @next == @due.size and not @advance() { return none }
+  if @next == @due.size and not @refill() { return none }
   if @is_latecomer_first() { @latecomers.peek() } else { @due[@next] }
 }
 
@@ -67,15 +69,37 @@ pub inline fn Timeline.remove_first(edit self) {
   if @is_latecomer_first() { @latecomers.pop(is_elder) } else { @next += 1 }
 }
 
-// A guess at the entry that will be first after `count` more, so that its task can be prefetched.
-pub inline fn Timeline.upcoming(self, count: Size) -> Entry? { @due.get(@next + count) }
+// Removes the tasks with the earliest clock and puts them in `due`, eldest first. Moves `now` on to
+// that clock, or returns false if there are no tasks.
+pub inline fn Timeline.take_due(edit self, edit due: List<Entry>) -> Bool {
+  if @next == @due.size { return @advance(edit due) }
+
+  due.clear()
+  while @next < @due.size and @first() is some(entry) {
+    due.push(entry)
+    @remove_first()
+  }
+
+  true
+}
+
+// Some of the entries that will soon be first, so that their tasks can be prefetched.
+pub inline fn Timeline.upcoming(self) -> [Entry] { @due[@next..] }
 
 inline fn Timeline.is_latecomer_first(self) -> Bool {
   @latecomers.peek() is some(latecomer) and is_elder(latecomer, @due[@next])
 }
 
-// Moves the present on to the earliest clock, or returns false if there are no tasks.
-fn Timeline.advance(edit self) -> Bool {
+fn Timeline.refill(edit self) -> Bool {
+  var due = @due.take()
+  due.clear()
+  has_tasks = @advance(edit due)
+  @due = due
+  @next = 0
+  has_tasks
+}
+
+inline fn Timeline.advance(edit self, edit due: List<Entry>) -> Bool {
   delay = @in_use.trailing_zeros()
   if not @far.is_empty() and (@in_use == 0 or @far.earliest() <= @now + delay) {
     @in_use = if @in_use == 0 { 0 } else { @in_use >> Int(@far.earliest() - @now) }
@@ -89,7 +113,6 @@ fn Timeline.advance(edit self) -> Bool {
   }
 
   @in_use &= ~1
-  @sorter.sort(edit @slots[slot_of(@now)], edit @due)
-  @next = 0
+  @sorter.sort(edit @slots[slot_of(@now)], edit due)
   true
 }

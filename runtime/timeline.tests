@@ -4,7 +4,14 @@ import random
 // reached.
 type Shift = Int where 0 <= it <= 54
 type Small = Int where 0 <= it <= 3
-type Action = add_soon(Small, Small) | add_far(Small, Shift) | add_at_rim(Small) | look | remove
+
+type Action =
+  | add_soon(Small, Small)
+  | add_far(Small, Shift)
+  | add_at_rim(Small)
+  | look
+  | remove
+  | take_due
 
 fn check_against_list(start: LogicalTime, actions: [Action]) {
   var timeline = Timeline { now: start }, model = List<(LogicalTime, Entry)>()
@@ -13,6 +20,14 @@ fn check_against_list(start: LogicalTime, actions: [Action]) {
       :add_soon(delay, spawned_by) => (Int(delay), Int(spawned_by))
       :add_far(delay, shift) => (Int(delay) << shift, 0)
       :add_at_rim(past) => (slot_count - 2 + past, 0)
+      :take_due => {
+        var due = List<Entry>()
+        expect timeline.take_due(edit due) != model.is_empty()
+        model.sort_by(((clock, entry)) => (clock, entry.spawned_by, entry.seat))
+        expect model.is_empty() or not due.is_empty()
+        for entry in due { expect model.remove(0) == (timeline.now, entry) }
+        continue
+      }
       :look | :remove => {
         at = model.find_min_by(((clock, entry)) => (clock, entry.spawned_by, entry.seat))
         expect timeline.first() == at.map(found => model[found].1)
@@ -47,10 +62,11 @@ test "it gives the same entries as a list that's searched" (bit: HighBit, action
 
 test "the same holds over many turns of the wheel" (seed: u32) {
   var rng = random.new(seed)
-  actions = List.filled_by(400, _ => match rng.below(6) {
+  actions = List.filled_by(400, _ => match rng.below(7) {
     0 => Action.add_soon(rng.below(4), rng.below(4))
     1 => Action.add_far(rng.below(4), rng.below(8))
     2 => Action.add_at_rim(rng.below(4))
+    3 => Action.take_due
     else => Action.remove
   })
 
