@@ -17,6 +17,7 @@
 pub module
 
 import tasks { Notify }
+import ./runtime/pace { Pace, Reading, Slice }
 import ./runtime/scheduler { Scheduler }
 import ./runtime/stamps
 import ./runtime/steps { Batch }
@@ -30,6 +31,8 @@ pub type Workers = Int where it >= 1
 // What the workers share. A task's state is a T, and each lock guards a V.
 pub port type Runtime<T: Owned, V: Owned> {
   scheduler: Scheduler<T, V>?,  // It's none while one worker has it, to run steps alone.
+  pace: Pace = Pace.new(),
+  latest_time: Int = 0,
   has_sleepers: Bool = false,
   wake_up: Notify,
 }
@@ -55,22 +58,58 @@ pub fn work<T: Owned, V: Owned>(
   first_value: pure fn(Int) -> V,
   run_step: pure fn(take T, edit Step<T, V>) -> Request<T>?,
 ) uses tasks {
-  var batch = Batch<T, V> {}, has_run = false
-  loop {
-    offer = runtime.exchange(edit batch, has_run)
-    has_run = offer is :run
-    match take offer {
-      :run => batch.run(first_value, run_step)
-      :run_alone(taken) => {
-        var scheduler = take taken
-        scheduler.run_alone(first_value, run_step)
-        runtime.put_back(scheduler)
+  tasks.limit_waits(far_off, () => {
+    var batch = Batch<T, V> {}
+    var has_run = false
+    var watch = Stopwatch { zero: tasks.deadline_left().ms() }
+    loop {
+      offer = runtime.exchange(edit batch, has_run, edit watch)
+      has_run = offer is :run
+      match take offer {
+        :run => batch.run(first_value, run_step)
+        :run_alone(taken) => {
+          var turn = take taken
+          turn.run(watch, first_value, run_step)
+          runtime.put_back(turn)
+        }
+        // A canceled worker can't wait, so it leaves the rest to those that have batches.
+        :wait(wake_up, timeout) => if wake_up.wait(timeout) is :canceled | :malformed { return }
+        :stop => return
       }
-      // A canceled worker can't wait, so it leaves the rest to those that have batches.
-      :wait(wake_up) => if wake_up.wait() is not :woke { return }
-      :stop => return
     }
-  }
+  })
+}
+
+// A package that's only granted `tasks` has no Clock, but it can see how near its deadline is. So
+// each worker sets one that is ten years off. A much later one would count as none.
+const far_off = 87_600h
+
+// Counts milliseconds. `zero` is how far off the deadline was at time 0.
+data Stopwatch { zero: Int }
+
+fn Stopwatch.time(self) -> Int uses tasks { @zero - tasks.deadline_left().ms() }
+
+// What a worker takes with it to run steps alone.
+data Turn<T: Owned, V: Owned> { scheduler: Scheduler<T, V>, pace: Pace }
+
+fn Turn.run(
+  edit self,
+  watch: Stopwatch,
+  first_value: pure fn(Int) -> V,
+  run_step: pure fn(take T, edit Step<T, V>) -> Request<T>?,
+) uses tasks {
+  is_only_worker = @scheduler.workers == 1
+  @scheduler.run_alone(
+    (steps, work) => if is_only_worker {
+      Slice { steps: 4096, max_work: Int.max_value() }
+    } else {
+      @pace.next_slice(Reading { time: watch.time(), steps, work })
+    },
+    first_value,
+    run_step,
+  )
+
+  @pace.stop_alone(@scheduler.reading(watch.time()))
 }
 
 // Call this once, after every call of `work` has returned. It panics if any task is unfinished.
@@ -79,32 +118,57 @@ pub fn Runtime.take_outcome(edit self) -> Outcome<V> {
   scheduler.into_outcome()
 }
 
-type Offer<T: Owned, V: Owned> = run | run_alone(Scheduler<T, V>) | wait(Notify) | stop
+type Offer<T: Owned, V: Owned> = run | run_alone(Box<Turn<T, V>>) | wait(Notify, Duration) | stop
 
 // Handing back one batch and getting the next is one call, so it takes the runtime's lock once.
-internal fn Runtime.exchange(edit self, edit batch: Batch<T, V>, has_run: Bool) -> Offer<T, V>
-    uses tasks {
-  edit scheduler = @scheduler else return @sleep()
+internal fn Runtime.exchange(
+  edit self,
+  edit batch: Batch<T, V>,
+  has_run: Bool,
+  edit watch: Stopwatch,
+) -> Offer<T, V> uses tasks {
+  // A worker that started late moves its stopwatch on, to agree with the others'.
+  time = watch.time()
+  watch.zero += max(@latest_time - time, 0)
+  @latest_time = max(@latest_time, time)
+
+  edit scheduler = @scheduler else return @sleep(forever)
   if has_run { scheduler.finish(edit batch) }
-  if scheduler.workers == 1 and not scheduler.is_finished() {
-    return :run_alone(@scheduler.take() else panic("it was just there"))
+  now = scheduler.reading(@latest_time)
+  was_draining = @pace.mode == :draining
+  @pace.update_shared(now)
+  is_draining = @pace.mode == :draining or scheduler.workers == 1
+  if scheduler.fill(edit batch, may_admit: not is_draining) {
+    // Sleepers have to notice if draining takes too long.
+    if scheduler.has_ready_steps() or (is_draining and not was_draining) { @wake_sleepers() }
+    return :run
   }
 
-  if not scheduler.fill(edit batch) {
-    if scheduler.batches_out > 0 { return @sleep() }
+  if scheduler.batches_out > 0 {
+    return @sleep(if is_draining { 1ms } else { forever })
+  }
+
+  if not is_draining or scheduler.is_finished() {
     @wake_sleepers()
     return :stop
   }
 
-  if scheduler.has_ready_steps() { @wake_sleepers() }
-  :run
+  @pace.go_alone(now)
+  :run_alone(Box.of(Turn {
+    scheduler: @scheduler.take() else panic("it was just there"),
+    pace: @pace,
+  }))
 }
 
-internal fn Runtime.put_back(edit self, take scheduler: Scheduler<T, V>) { @scheduler = scheduler }
+internal fn Runtime.put_back(edit self, take turn: Box<Turn<T, V>>) {
+  Turn { scheduler, pace } = take turn.value
+  @scheduler = scheduler
+  @pace = pace
+}
 
-fn Runtime.sleep(edit self) -> Offer<T, V> {
+fn Runtime.sleep(edit self, timeout: Duration) -> Offer<T, V> {
   @has_sleepers = true
-  :wait(@wake_up)
+  :wait(@wake_up, timeout)
 }
 
 fn Runtime.wake_sleepers(edit self) {

@@ -2,6 +2,7 @@
 // next. That reaches orders that real threads seldom do, and a failure repeats exactly.
 
 import random
+import ./pace { Slice }
 import ./scheduler { Scheduler }
 import ./steps { Batch }
 import ./programs { Holders, Program, Small, State }
@@ -10,16 +11,19 @@ type Workers = Int where 1 <= it <= 9
 
 type Out = Batch<State, Holders>
 
-// Runs the program, and checks every grant against the rules as it's made.
-fn check_interleaving(program: Program, workers: Workers, timing: u32) {
+// Runs the program, and checks every grant against the rules as it's made. With `may_go_alone`, the
+// workers sometimes stop admitting steps, and one then runs a few in place.
+fn check_interleaving(program: Program, workers: Workers, timing: u32, may_go_alone: Bool) {
   expected = program.run_plainly()
   var rng = random.new(timing), out = List<Out>()
   var runtime = Scheduler<State, Holders>.new(program.roots(), workers)
   var has_run = List.filled(expected.started.size, false), in_use = Set<Int>()
+  var is_draining = false
   loop {
+    if may_go_alone and rng.chance(0.2) { is_draining = not is_draining }
     wants_work = out.is_empty() or (out.size < workers and rng.chance(0.7))
     var fresh = Out {}
-    if wants_work and runtime.fill(edit fresh) {
+    if wants_work and runtime.fill(edit fresh, may_admit: not is_draining) {
       for grant in fresh.grants {
         state = grant.ask.state else panic("a step has no state")
 
@@ -33,6 +37,27 @@ fn check_interleaving(program: Program, workers: Workers, timing: u32) {
       }
 
       out.push(fresh)
+    } else if out.is_empty() and is_draining {
+      before = runtime.reading(0).steps
+      runtime.run_alone(
+        (_, _) => if rng.chance(0.7) {
+          Slice { steps: rng.between(1, 5), max_work: rng.between(0, 12) }
+        } else {
+          none
+        },
+        _ => [],
+        (state, step) => {
+          if expected.started[step.number - 1] != (state.name, step.clock()) {
+            panic("a step ran out of turn")
+          }
+
+          program.run_step(state, edit step)
+        },
+      )
+
+      for edit ran in has_run[before..runtime.reading(0).steps] {
+        expect not replace(edit ran, true)
+      }
     } else if out.is_empty() {
       break
     } else {
@@ -57,16 +82,16 @@ test "however workers are timed, locks have the plain version's holders" (
   workers: Workers,
   timing: u32,
 ) {
-  check_interleaving(small.program(), workers, timing)
+  check_interleaving(small.program(), workers, timing, each(false, true))
 }
 
 test "the same holds with more ready steps than the workers' batches can take" {
   program = Program { seed: 1, root_count: 400, fuel: 3, lock_count: 2000, max_work: 2 }
-  check_interleaving(program, each(1, 2, 3), 7)
+  check_interleaving(program, each(1, 2, 3), 7, each(false, true))
 }
 
 test "the same holds when nobody declares any work, or everyone wants one lock" {
   (lock_count, max_work) = each((8, 0), (1, 6), (1, 0))
   program = Program { seed: 2, root_count: 8, fuel: 20, lock_count, max_work }
-  check_interleaving(program, 4, 7)
+  check_interleaving(program, 4, 7, each(false, true))
 }

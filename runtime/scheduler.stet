@@ -11,6 +11,7 @@
 
 import ./entries { Entry }
 import ./locks { LockTable, Seat }
+import ./pace { Reading, Slice }
 import ./slots { Slots }
 import ./stamps { Stamp, TaskId }
 import ./steps { Ask, Batch, Claim, Grant, Request, Step }
@@ -54,6 +55,7 @@ pub type Scheduler<T: Owned, V: Owned> {
   last_admitted: Stamp = Stamp { clock: 0, task: TaskId { spawned_by: 0, birth_order: 0 } },
   task_count: Int = 0,
   step_count: Int = 0,
+  work_count: i128 = 0,
 }
 
 pub fn Scheduler.new(take roots: List<Request<T>>, workers: Int) -> Scheduler<T, V> {
@@ -75,7 +77,7 @@ inline fn Scheduler.add_task(edit self, delay: Size, task: TaskId, take ask: Ask
 
 // Fills an empty batch with a worker's share of the steps that can run. Returns false if there are
 // none for now.
-pub fn Scheduler.fill(edit self, edit batch: Batch<T, V>) -> Bool {
+pub fn Scheduler.fill(edit self, edit batch: Batch<T, V>, may_admit: Bool = true) -> Bool {
   // Steps are admitted straight into the batch, whose memory is in this core's cache.
   @prefetch_batch()
   while batch.grants.size < max_batch_size and @ready.pop_front() is some(grant) {
@@ -87,7 +89,8 @@ pub fn Scheduler.fill(edit self, edit batch: Batch<T, V>) -> Bool {
   }
 
   idle_workers = max(@workers - @batches_out, 1)
-  while (batch.grants.size + @ready.size) / max_batch_size < idle_workers
+  while may_admit
+    and (batch.grants.size + @ready.size) / max_batch_size < idle_workers
     and @admit_first(edit batch) {}
   if batch.grants.is_empty() { return false }
 
@@ -109,11 +112,16 @@ pub fn Scheduler.fill(edit self, edit batch: Batch<T, V>) -> Bool {
 
   @ready_work -= batch.work
   @work_out += batch.work
+  @work_count += batch.work
   @batches_out += 1
   true
 }
 
 pub fn Scheduler.has_ready_steps(self) -> Bool { not @ready.is_empty() }
+
+pub fn Scheduler.reading(self, time: Int) -> Reading {
+  Reading { time, steps: @step_count, work: @work_count }
+}
 
 pub fn Scheduler.is_finished(self) -> Bool { @timeline.is_empty() }
 
@@ -224,52 +232,71 @@ fn Scheduler.give_lock(edit self, seat: Seat) {
   @tasks.items[seat].status = :busy
 }
 
-// Runs every step on this worker, one at a time and in the order of their stamps. That needs no
-// lines, and each value is used where it is.
+// Runs steps on this worker, one at a time and in the order of their stamps. That needs no lines,
+// and each value is used where it is. It goes on while `next_slice`, which is told the steps and
+// the work so far, allows the next step.
 pub fn Scheduler.run_alone(
   edit self,
+  next_slice: fn(Int, i128) -> Slice?,
   first_value: pure fn(Int) -> V,
   run_step: pure fn(take T, edit Step<T, V>) -> Request<T>?,
 ) {
   require @batches_out == 0, @ready.is_empty()
 
-  var step = Step<T, V>.blank(), due = List<Entry>()
+  var step = Step<T, V>.blank(), due = List<Entry>(), done: Size = 0
   swap(edit step.table, edit @locks)
-  while @timeline.take_due(edit due) {
+  while next_slice(@step_count, @work_count) is some(slice) {
+    var steps_left = slice.steps
     is_large = @tasks.items.size + step.table.locks.size > cached_items
-    for index, entry in due {
-      if is_large { @prefetch(due[index..], step.table) }
-      @check_order(Stamp { clock: @timeline.now, task: entry.task() })
-      @run_task(entry, edit step, first_value, run_step)
+    while steps_left > 0 {
+      if done == due.size {
+        if not @timeline.take_due(edit due) { break }
+        done = 0
+      }
+
+      entry = copy due[done]
+      if @tasks.items[entry.seat].ask.work > slice.max_work { break }
+      if is_large { @prefetch(due[done..], step.table) }
+      if @run_in_place(entry, edit step, first_value, run_step) { done += 1 }
+      steps_left -= 1
     }
+
+    if steps_left > 0 { break }
   }
 
+  if done < due.size { @timeline.put_back(due, done) }
   swap(edit step.table, edit @locks)
 }
 
-// Runs a task until its clock moves on or it finishes.
-inline fn Scheduler.run_task(
+// Runs the step that's first. Returns false if it declared no work, so that its task is still
+// first.
+inline fn Scheduler.run_in_place(
   edit self,
   entry: Entry,
   edit step: Step<T, V>,
   first_value: pure fn(Int) -> V,
   run_step: pure fn(take T, edit Step<T, V>) -> Request<T>?,
-) {
-  loop {
-    edit ask = @tasks.items[entry.seat].ask
-    state = ask.state.take() else return @tasks.free(entry.seat)
-    work = ask.work
-    @step_count += 1
-    step.begin(@step_count, Stamp { clock: @timeline.now, task: entry.task() }, work)
-    step.hold_in_place(ask.locks, first_value)
-    reply = run_step(state, edit step)
-    is_finished = reply is none
-    if take reply is some(request) { ask.set(request) }
-
-    if not step.children.is_empty() { @add_children(edit step) }
-    if is_finished { return @tasks.free(entry.seat) }
-    if work > 0 { return @timeline.add(work, entry) }
+) -> Bool {
+  stamp = Stamp { clock: @timeline.now, task: entry.task() }
+  @check_order(stamp)
+  edit ask = @tasks.items[entry.seat].ask
+  state = ask.state.take() else {
+    @tasks.free(entry.seat)
+    return true
   }
+
+  work = copy ask.work
+  @step_count += 1
+  @work_count += work
+  step.begin(@step_count, stamp, work)
+  step.hold_in_place(ask.locks, first_value)
+  reply = run_step(state, edit step)
+  is_finished = reply is none
+  if take reply is some(request) { ask.set(request) }
+  if not step.children.is_empty() { @add_children(edit step) }
+  if is_finished { @tasks.free(entry.seat) } else if work > 0 { @timeline.add(work, entry) }
+
+  is_finished or work > 0
 }
 
 fn Scheduler.add_children(edit self, edit step: Step<T, V>) {

@@ -83,6 +83,14 @@ pub inline fn Timeline.take_due(edit self, edit due: List<Entry>) -> Bool {
   true
 }
 
+// Puts back what `take_due` has just given, apart from the first `done`.
+pub fn Timeline.put_back(edit self, take due: List<Entry>, done: Size) {
+  require done <= due.size, @next == @due.size
+
+  @due = due
+  @next = done
+}
+
 // Some of the entries that will soon be first, so that their tasks can be prefetched.
 pub inline fn Timeline.upcoming(self) -> [Entry] { @due[@next..] }
 

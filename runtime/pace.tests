@@ -1,0 +1,79 @@
+// How many steps a millisecond each way would manage.
+data Speeds { alone: Int, shared: Int }
+
+// Plays a run in hundredths of a millisecond. `steps` counts hundredths of a step.
+type Run { pace: Pace = Pace.new(), ticks: Int = 0, steps: Int = 0 }
+
+fn Run.now(self) -> Reading {
+  Reading { time: @ticks / 100, steps: @steps / 100, work: @steps / 100 * 5 }
+}
+
+// Returns the percentage of the time that was spent alone.
+fn Run.play(edit self, speeds: Speeds, milliseconds: Int) -> Int {
+  var ticks_alone = 0
+  for _ in 0..100 * milliseconds {
+    now = @now()
+    match @pace.mode {
+      :shared => @pace.update_shared(now)
+      :draining => @pace.go_alone(now)
+      :alone => if @pace.next_slice(now) is none { @pace.stop_alone(now) }
+    }
+
+    is_alone = @pace.mode == :alone
+    ticks_alone += Int(is_alone)
+    @ticks += 1
+    @steps += if is_alone { speeds.alone } else { speeds.shared }
+  }
+
+  ticks_alone / milliseconds
+}
+
+const tiny_steps = Speeds { alone: 10_000, shared: 2500 }
+const few_tasks = Speeds { alone: 1000, shared: 600 }
+const many_tasks = Speeds { alone: 1000, shared: 3000 }
+const long_steps = Speeds { alone: 1, shared: 4 }
+
+test "most of the time is spent in the faster way" {
+  (speeds, least, most) =
+    each((tiny_steps, 99, 100), (few_tasks, 88, 100), (many_tasks, 0, 2), (long_steps, 0, 0))
+  var run = Run {}
+  expect least <= run.play(speeds, 300) <= most
+}
+
+test "it follows a run whose steps change" {
+  all = [tiny_steps, few_tasks, many_tasks, long_steps]
+  (before, after) = (all[each(0..4)], all[each(0..4)])
+  var run = Run {}
+  _ = run.play(before, 20)
+  _ = run.play(after, max_patience + 30)
+  time_alone = run.play(after, 100)
+  expect if after.alone > after.shared { time_alone >= 88 } else { time_alone <= 4 }
+}
+
+test "steps that become long are shared at once" {
+  var run = Run {}
+  _ = run.play(tiny_steps, 20)
+  expect run.play(long_steps, 10) <= 30
+}
+
+test "a worker that's alone doesn't start a step that declares a millisecond's work" {
+  var run = Run {}
+  _ = run.play(tiny_steps, 20)
+  expect run.pace.next_slice(run.now())?.max_work == 5 * tiny_steps.alone
+}
+
+test "draining is given up if a long step holds it up" {
+  var pace = Pace.new()
+  pace.update_shared(Reading { time: 0, steps: quick_start })
+  pace.update_shared(Reading { time: Mode.draining.patience, steps: quick_start })
+  expect pace.mode == :draining
+  pace.update_shared(Reading { time: Mode.draining.patience + 1, steps: quick_start })
+  expect pace.mode == :shared
+}
+
+test "sharing isn't given up because the cores were slow to wake" {
+  var run = Run {}
+  while run.pace.mode != :alone { _ = run.play(many_tasks, 1) }
+  while run.pace.mode == :alone { _ = run.play(many_tasks, 1) }
+  expect run.play(Speeds { alone: 1000, shared: 100 }, 5) + run.play(many_tasks, 100) == 0
+}
