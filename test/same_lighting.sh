@@ -11,6 +11,13 @@ for workers in 1 2 4 32; do
   cmp 1.png $workers.png
 done
 
+# These are the answers of the solver as it was first written, before any tuning.
+grep -qx "lighting f9ac4661f20e1ecf0965e99d1d1093d77a8883b24250d2f0b0f8a2325dfcff6e" 1.txt
+"$BIN/dollhouse" --detail draft |
+  grep -x "lighting 221e1b409c5ea163a0d3f2afa30f4f510099fe1424f4580ad1a2c4d5f612d587"
+"$BIN/dollhouse" --detail fine |
+  grep -x "lighting cd3e9cb6ec2496fc281f6bc638078f611c7238f40f5aeef06e31845121e6154c"
+
 # The house has to be large enough for that to mean something.
 steps=$(sed -n 's/.* ran \(.*\) steps/\1/p' 1.txt | tr -d ,)
 test "$steps" -ge 300000

@@ -3,7 +3,8 @@
 import math { tau }
 import random
 import vectors
-import ./shapes { Block, Bounds, Point, Rect }
+import ./obstacles { Nearby, Obstacles }
+import ./shapes { Point, Rect }
 
 pub type Sight = clear | partial | hidden
 
@@ -20,27 +21,16 @@ const spots: [(F64, F64); 4] = [
   (0.7887, 0.7887),
 ]
 
-// Returns none if the two don't face each other. `nearby` is scratch space.
-pub fn view(
-  receiver: Rect,
-  source: Rect,
-  blocks: [Block],
-  edit nearby: List<Bounds>,
-  edit rng: random.Rng,
-) -> View? {
+// Returns none if the two don't face each other.
+pub fn view(receiver: Rect, source: Rect, obstacles: Obstacles, edit rng: random.Rng) -> View? {
   lit = try receiver.in_front_of(source)
   shining = try source.in_front_of(receiver)
-  between = lit.bounds.union(shining.bounds)
-  nearby.clear()
-  for block in blocks {
-    if block.bounds.overlaps(between) { nearby.push(block.bounds) }
-  }
-
+  nearby = obstacles.near(lit.bounds.union(shining.bounds))
   var factors = [0.0; 4], open = 0.0, seen = 0.0
   for spot, (across, along) in spots {
     from = lit.point(across, along)
     factor = form_factor(from, lit, shining)
-    share = share_in_sight(from, spot, lit, shining, nearby, edit rng)
+    share = share_in_sight(from, spot, lit, shining, obstacles, nearby, edit rng)
     factors[spot] = factor
     open += factor
     seen += factor * share
@@ -92,11 +82,11 @@ fn share_in_sight(
   spot: Int,
   receiver: Rect,
   source: Rect,
-  obstacles: [Bounds],
+  obstacles: Obstacles,
+  found: Nearby?,
   edit rng: random.Rng,
 ) -> F64 {
-  if obstacles.is_empty() { return 1.0 }
-
+  nearby = found else return 1.0
   var all = 0.0, arriving = 0.0
   for quarter in 0..4 {
     part = spot ^ quarter
@@ -107,16 +97,16 @@ fn share_in_sight(
     length_squared = ray[0] * ray[0] + ray[1] * ray[1] + ray[2] * ray[2]
     weight = (ray[receiver.axis] * ray[source.axis]).abs() / (length_squared * length_squared)
     all += weight
-    if not is_blocked(from, ray, obstacles) { arriving += weight }
+    if not is_blocked(from, ray, obstacles, nearby) { arriving += weight }
   }
 
   arriving / all
 }
 
 // Whether the line from `from` to `from + ray` passes through an obstacle.
-fn is_blocked(from: Point, ray: Point, obstacles: [Bounds]) -> Bool {
+fn is_blocked(from: Point, ray: Point, obstacles: Obstacles, nearby: Nearby) -> Bool {
   inverse = [1.0 / ray[0], 1.0 / ray[1], 1.0 / ray[2]]
-  obstacles.any(obstacle => {
+  obstacles.any(nearby, obstacle => {
     var enters = 0.0, leaves = 1.0
     for axis in 0..3 {
       at_low = (obstacle.low[axis] - from[axis]) * inverse[axis]

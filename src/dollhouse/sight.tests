@@ -1,4 +1,7 @@
-import ./shapes { black }
+import ./house
+import ./piles
+import ./plain_sight
+import ./shapes { Block, Bounds, black }
 
 fn level(height: F64, facing: F64) -> Rect {
   Rect { bounds: Bounds { low: [0.0, height, 0.0], high: [1.0, height, 1.0] }, axis: 1, facing }
@@ -8,8 +11,8 @@ const floor = level(0.0, 1.0)
 const ceiling = level(1.0, -1.0)
 
 fn from_floor(source: Rect, blocks: [Block] = []) -> View? {
-  var nearby = List<Bounds>(), rng = random.new(1)
-  view(floor, source, blocks, edit nearby, edit rng)
+  var rng = random.new(1)
+  view(floor, source, Obstacles.new(blocks), edit rng)
 }
 
 fn shelf(width: F64) -> Block {
@@ -52,4 +55,44 @@ test "the light tilts toward a source that's off to one side" {
   expect from_floor(beyond) is some(found)
     and found.tilt.0.abs() < 1e-9
     and 0.3 < found.tilt.1 < 1.0
+}
+
+// Returns a face of one of the blocks, or some part of it.
+fn any_rect(faces: [shapes.Face], edit rng: random.Rng) -> Rect {
+  var rect = faces[rng.below(faces.size)].rect
+  (columns, rows) = (1 << rng.below(4), 1 << rng.below(4))
+  (column, row) = (rng.below(columns), rng.below(rows))
+  rect.bounds = Bounds {
+    low: rect.point(F64(column) / F64(columns), F64(row) / F64(rows)),
+    high: rect.point(F64(column + 1) / F64(columns), F64(row + 1) / F64(rows)),
+  }
+
+  rect
+}
+
+fn as_bits(view: View) -> (Sight, [u64; 4]) {
+  (view.sight, [view.open.bits(), view.seen.bits(), view.tilt.0.bits(), view.tilt.1.bits()])
+}
+
+fn check_against_plain(blocks: [Block], faces: [shapes.Face], seed: Int, count: Int) {
+  obstacles = Obstacles.new(blocks)
+  var choices = random.new(seed), scratch = List<Bounds>()
+  var rng = random.new(seed), plain_rng = random.new(seed)
+  for _ in 0..count {
+    (receiver, source) = (any_rect(faces, edit choices), any_rect(faces, edit choices))
+    expected = plain_sight.view(receiver, source, blocks, edit scratch, edit plain_rng)
+    expect view(receiver, source, obstacles, edit rng).map(as_bits) == expected.map(as_bits)
+  }
+}
+
+const house_faces = shapes.faces_of(house.blocks())
+
+test "views in the house are the plain version's, bit for bit" {
+  check_against_plain(house.blocks(), house_faces, 1, 3000)
+}
+
+test "so are those in any pile of blocks" (seed: u32) {
+  var rng = random.new(seed)
+  blocks = piles.any_pile(edit rng, 1 + rng.below(10))
+  check_against_plain(blocks, shapes.faces_of(blocks), seed, 60)
 }

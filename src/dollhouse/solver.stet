@@ -11,8 +11,9 @@ import lockstep { Outcome, Request, Step }
 import parallel
 import random
 import sha256
+import ./obstacles { Obstacles }
 import ./patches { LightMap, Patch, Ramp, Received, Surface }
-import ./shapes { Block, Bounds, black }
+import ./shapes { Block, black }
 import ./sight { Sight }
 
 // `cores.each` starts at most 256 threads.
@@ -50,14 +51,15 @@ locked port Trade = lockstep.Runtime<Task, Received>
 type Turn = Step<Task, Received>
 
 // What a bounce's tasks read. `unshot` is the light that each surface has yet to pass on.
-data Bounce { blocks: [Block], surfaces: [Surface], unshot: [LightMap], tolerance: F64 }
+data Bounce { obstacles: read Obstacles, surfaces: [Surface], unshot: [LightMap], tolerance: F64 }
 
 pub fn solve(blocks: [Block], quality: Quality, workers: Workers) -> Lighting {
   surfaces = shapes.faces_of(blocks).map(face => Surface.new(face, quality.finest))
+  obstacles = Obstacles.new(blocks)
   var unshot = surfaces.map(surface => List.filled(surface.map_size(), surface.face.glow))
   var lighting = Lighting { surfaces, maps: unshot }
   for _ in 0..quality.bounces {
-    bounce = Bounce { blocks, surfaces, unshot, tolerance: quality.tolerance }
+    bounce = Bounce { obstacles, surfaces, unshot, tolerance: quality.tolerance }
     outcome = bounce.run(workers)
     unshot =
       parallel.filled_by(surfaces.size, index => reflected(surfaces[index], index, outcome.values))
@@ -120,11 +122,9 @@ fn Bounce.shine(self, from: Int, edit step: Turn) {
 fn Bounce.aim(self, take beam: Beam, edit step: Turn) -> Request<Task>? {
   receiver = @surfaces[beam.to]
   halves = receiver.halves(beam.patch)
-  var rng = random.new(step.number), nearby = List<Bounds>(), shares = [Share {}, Share {}]
+  var rng = random.new(step.number), shares = [Share {}, Share {}]
   for side, half in halves {
-    for source in beam.sources {
-      @estimate(beam, source, half, edit shares[side], edit nearby, edit rng)
-    }
+    for source in beam.sources { @estimate(beam, source, half, edit shares[side], edit rng) }
   }
 
   if shares.all(share => share.light.mean == black and share.too_rough.is_empty()) { return none }
@@ -147,7 +147,6 @@ fn Bounce.estimate(
   source: Patch,
   half: Patch,
   edit share: Share,
-  edit nearby: List<Bounds>,
   edit rng: random.Rng,
 ) {
   from = @surfaces[beam.from]
@@ -156,12 +155,12 @@ fn Bounce.estimate(
   if light == black { return }
 
   (shining, lit) = (from.rect(source), to.rect(half))
-  view = sight.view(lit, shining, @blocks, edit nearby, edit rng) else return
+  view = sight.view(lit, shining, @obstacles, edit rng) else return
   error = light.max_abs_component() * view.open * doubt(view.sight) * lit.area().sqrt()
   if error > @tolerance and shining.area() > lit.area() and from.can_split(source) {
     for part in from.halves(source) {
       // allow(may-not-terminate): each call halves the source, until it can't be split.
-      @estimate(beam, part, half, edit share, edit nearby, edit rng)
+      @estimate(beam, part, half, edit share, edit rng)
     }
   } else if error > @tolerance and to.can_split(half) {
     share.too_rough.push(source)

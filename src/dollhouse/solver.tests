@@ -1,4 +1,4 @@
-import ./shapes { Color, Point }
+import ./shapes { Bounds, Color, Point }
 
 fn gray(level: F64) -> Color { Color { x: level, y: level, z: level } }
 
