@@ -47,6 +47,11 @@ pub fn Rect.across(self) -> Axis { (@axis + 1) % 3 }
 
 pub fn Rect.along(self) -> Axis { (@axis + 2) % 3 }
 
+// Returns 0 for the rectangle's own axis, 1 for the one across, and 2 for the one along.
+pub inline fn Rect.role_of(self, axis: Axis) -> Axis {
+  if axis >= @axis { axis - @axis } else { axis + 3 - @axis }
+}
+
 pub fn Rect.plane(self) -> F64 { @bounds.low[@axis] }
 
 pub fn Rect.area(self) -> F64 { @bounds.size(@across()) * @bounds.size(@along()) }

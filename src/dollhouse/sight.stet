@@ -1,10 +1,15 @@
 // How much of one rectangle another can see.
+//
+// It looks from four spots on the receiver, along four lines from each, and works on all 16 lines
+// side by side. plain_sight.tests has the same arithmetic in the same order, one line at a time.
 
+import hint
+import masks
 import math { tau }
-import random
 import vectors
+import ./dice { Dice, fraction }
 import ./obstacles { Nearby, Obstacles }
-import ./shapes { Point, Rect }
+import ./shapes { Bounds, Rect }
 
 pub type Sight = clear | partial | hidden
 
@@ -13,30 +18,68 @@ pub type Sight = clear | partial | hidden
 // `tilt` is how much more than the mean is seen at the far edges, across and along, as a fraction.
 pub data View { open: F64, seen: F64, sight: Sight, tilt: (F64, F64) }
 
-// Gauss's two-point rule, in each direction.
-const spots: [(F64, F64); 4] = [
-  (0.2113, 0.2113),
-  (0.7887, 0.2113),
-  (0.2113, 0.7887),
-  (0.7887, 0.7887),
-]
+// A number for each line. Line `4 * n + spot` is that spot's nth.
+type Lines = [F64; 16]
 
-// Returns none if the two don't face each other.
-pub fn view(receiver: Rect, source: Rect, obstacles: Obstacles, edit rng: random.Rng) -> View? {
-  lit = try receiver.in_front_of(source)
-  shining = try source.in_front_of(receiver)
-  nearby = obstacles.near(lit.bounds.union(shining.bounds))
-  var factors = [0.0; 4], open = 0.0, seen = 0.0
-  for spot, (across, along) in spots {
-    from = lit.point(across, along)
-    factor = form_factor(from, lit, shining)
-    share = share_in_sight(from, spot, lit, shining, obstacles, nearby, edit rng)
-    factors[spot] = factor
-    open += factor
-    seen += factor * share
+// For each line, how far through a rectangle it is along the rectangle's own axis, which is always
+// 0, then across, and then along.
+type Fractions = [Lines; 3]
+
+fn fractions_by(place_of: fn(Int, Int) -> (F64, F64)) -> Fractions {
+  var fractions = [[0.0; 16]; 3]
+  for line in 0..16 {
+    (fractions[1][line], fractions[2][line]) = place_of(line % 4, line / 4)
   }
 
-  weight = lit.area() / receiver.area() / F64(spots.size)
+  fractions
+}
+
+// Gauss's two-point rule, in each direction.
+const spots = fractions_by((spot, _) => ([0.2113, 0.7887][spot % 2], [0.2113, 0.7887][spot / 2]))
+
+const corner_list = [(0.0, 0.0), (1.0, 0.0), (1.0, 1.0), (0.0, 1.0)]
+const corners = fractions_by((_, n) => corner_list[n])
+const next_corners = fractions_by((_, n) => corner_list[(n + 1) % 4])
+
+// A spot casts a ray at each quarter of the source, and aims at its own quarter of that, so that
+// between them they cover a grid of 16. These are the cells of that grid.
+const cells = fractions_by((spot, quarter) => {
+  part = spot ^ quarter
+  (F64(quarter % 2 * 2 + part / 2), F64(quarter / 2 * 2 + part % 2))
+})
+
+// Returns the lines from the spots to these places on the source, as x, y and z.
+inline fn lines_to(source: Rect, places: Fractions, from: [Lines; 3]) -> [Lines; 3] {
+  var lines = [[0.0; 16]; 3]
+  for axis in 0..3 {
+    (low, size, role) = (source.bounds.low[axis], source.bounds.size(axis), source.role_of(axis))
+    for k in 0..16 {
+      lines[axis][k] = low + places[role][k] * size - from[axis][k]
+    }
+  }
+
+  lines
+}
+
+// Returns none if the two don't face each other.
+pub simd fn view(receiver: Rect, source: Rect, obstacles: Obstacles, edit dice: Dice) -> View? {
+  lit = try receiver.in_front_of(source)
+  shining = try source.in_front_of(receiver)
+  from = lines_to(lit, spots, [[0.0; 16]; 3])
+  var shares = [1.0; 4]
+  if obstacles.near(lit.bounds.union(shining.bounds)) is some(nearby) {
+    rays = lines_to(shining, targets(edit dice), from)
+    shares = shares_in_sight(from, rays, lit, shining, obstacles, nearby)
+  }
+
+  factors = form_factors(from, lit, shining)
+  var open = 0.0, seen = 0.0
+  for spot in 0..4 {
+    open += factors[spot]
+    seen += factors[spot] * shares[spot]
+  }
+
+  weight = lit.area() / receiver.area() / 4.0
   sight: Sight = if seen == open { :clear } else if seen == 0.0 { :hidden } else { :partial }
   tilt = if sight == :clear and lit == receiver and open > 0.0 {
     tilt_of(factors)
@@ -48,7 +91,7 @@ pub fn view(receiver: Rect, source: Rect, obstacles: Obstacles, edit rng: random
 }
 
 // Fits a plane to the form factors at the spots, and flattens it if a corner would be negative.
-fn tilt_of(factors: [F64; 4]) -> (F64, F64) {
+inline fn tilt_of(factors: [F64; 4]) -> (F64, F64) {
   [a, b, c, d] = factors
   scale = F64(3).sqrt() / (a + b + c + d)
   (across, along) = ((b + d - a - c) * scale, (c + d - a - b) * scale)
@@ -57,64 +100,127 @@ fn tilt_of(factors: [F64; 4]) -> (F64, F64) {
 }
 
 // Lambert's formula, which is exact from a point to a polygon that's above its horizon.
-fn form_factor(from: Point, receiver: Rect, source: Rect) -> F64 {
-  var rays = [vectors.Vec3<F64>.zero(); 4]
-  for index, (across, along) in [(0.0, 0.0), (1.0, 0.0), (1.0, 1.0), (0.0, 1.0)] {
-    corner = source.point(across, along)
-    rays[index] = vectors.vec3(corner[0] - from[0], corner[1] - from[1], corner[2] - from[2])
-  }
-
-  var sum = 0.0
-  for index, ray in rays {
-    next = rays[(index + 1) % 4]
+inline fn form_factors(from: [Lines; 3], receiver: Rect, source: Rect) -> [F64; 4] {
+  (rays, next_rays) = (lines_to(source, corners, from), lines_to(source, next_corners, from))
+  var normals = [[0.0; 16]; 3], sines = [0.0; 16], angles = [0.0; 16]
+  for k in 0..16 {
+    ray = vectors.vec3(rays[0][k], rays[1][k], rays[2][k])
+    next = vectors.vec3(next_rays[0][k], next_rays[1][k], next_rays[2][k])
     normal = ray.cross(next)
-    sine = normal.length()
-    sum += sine.atan2(ray.dot(next)) * normal.component(receiver.axis) / sine
+    (normals[0][k], normals[1][k], normals[2][k]) = (normal.x, normal.y, normal.z)
+    sines[k] = normal.length()
+    angles[k] = sines[k].atan2(ray.dot(next))
   }
 
-  sum.abs() / tau
+  var terms = [0.0; 16], factors = [0.0; 4]
+  for k in 0..16 { terms[k] = angles[k] * normals[receiver.axis][k] / sines[k] }
+  for k in 0..4 {
+    factors[k] = (terms[k] + terms[4 + k] + terms[8 + k] + terms[12 + k]).abs() / tau
+  }
+
+  factors
 }
 
-// Casts a ray at each quarter of the source, and weighs it by the light that it would carry. Each
-// spot aims at its own quarter of those, so that between them they cover a grid of 16.
-fn share_in_sight(
-  from: Point,
-  spot: Int,
+// Picks a place in each of the cells.
+inline fn targets(edit dice: Dice) -> Fractions {
+  var rolls = [[u64(0); 16]; 2], rolling = dice
+  for spot in 0..4 {
+    for quarter in 0..4 {
+      rolls[0][4 * quarter + spot] = rolling.roll()
+      rolls[1][4 * quarter + spot] = rolling.roll()
+    }
+  }
+
+  dice = rolling
+  var places = [[0.0; 16]; 3]
+  for k in 0..16 { places[1][k] = (cells[1][k] + fraction(rolls[0][k])) / 4.0 }
+  for k in 0..16 { places[2][k] = (cells[2][k] + fraction(rolls[1][k])) / 4.0 }
+  places
+}
+
+// Returns how much of the source each spot can see.
+inline fn shares_in_sight(
+  from: [Lines; 3],
+  rays: [Lines; 3],
   receiver: Rect,
   source: Rect,
   obstacles: Obstacles,
-  found: Nearby?,
-  edit rng: random.Rng,
-) -> F64 {
-  nearby = found else return 1.0
-  var all = 0.0, arriving = 0.0
-  for quarter in 0..4 {
-    part = spot ^ quarter
-    across = (F64(quarter % 2 * 2 + part / 2) + rng.float()) / 4.0
-    along = (F64(quarter / 2 * 2 + part % 2) + rng.float()) / 4.0
-    to = source.point(across, along)
-    ray = [to[0] - from[0], to[1] - from[1], to[2] - from[2]]
-    length_squared = ray[0] * ray[0] + ray[1] * ray[1] + ray[2] * ray[2]
-    weight = (ray[receiver.axis] * ray[source.axis]).abs() / (length_squared * length_squared)
-    all += weight
-    if not is_blocked(from, ray, obstacles, nearby) { arriving += weight }
+  nearby: Nearby,
+) -> [F64; 4] {
+  // A ray that's level on some axis can lead to 0 / 0, where the shortcuts give other answers.
+  if masks.bitmask_x16(k => rays[0][k] * rays[1][k] * rays[2][k] == 0.0) != 0 {
+    hint.cold_path()
+    blocked = blocked_rays(from, rays, obstacles, nearby, (a, b) => min(a, b), (a, b) => max(a, b))
+    return weigh(rays, blocked, receiver, source)
   }
 
-  arriving / all
+  match blocked_rays(from, rays, obstacles, nearby, quick_min, quick_max) {
+    0 => [1.0; 4]
+    0xffff => [0.0; 4]
+    blocked => weigh(rays, blocked, receiver, source)
+  }
 }
 
-// Whether the line from `from` to `from + ray` passes through an obstacle.
-fn is_blocked(from: Point, ray: Point, obstacles: Obstacles, nearby: Nearby) -> Bool {
-  inverse = [1.0 / ray[0], 1.0 / ray[1], 1.0 / ray[2]]
-  obstacles.any(nearby, obstacle => {
-    var enters = 0.0, leaves = 1.0
+// These take one instruction, because they don't pass a NaN on.
+inline fn quick_min(a: F64, b: F64) -> F64 {
+  if a < b { a } else { b }
+}
+
+inline fn quick_max(a: F64, b: F64) -> F64 {
+  if a > b { a } else { b }
+}
+
+// Weighs each ray by the light that it would carry.
+inline fn weigh(rays: [Lines; 3], blocked: u16, receiver: Rect, source: Rect) -> [F64; 4] {
+  var weights = [0.0; 16], arriving = [0.0; 16], shares = [0.0; 4]
+  for k in 0..16 {
+    length_squared = rays[0][k] * rays[0][k] + rays[1][k] * rays[1][k] + rays[2][k] * rays[2][k]
+    weights[k] =
+      (rays[receiver.axis][k] * rays[source.axis][k]).abs() / (length_squared * length_squared)
+  }
+
+  for k in 0..16 {
+    arriving[k] = if (u64(blocked) >> k) & 1 == 0 { weights[k] } else { 0.0 }
+  }
+
+  for k in 0..4 {
+    all = weights[k] + weights[4 + k] + weights[8 + k] + weights[12 + k]
+    shares[k] = (arriving[k] + arriving[4 + k] + arriving[8 + k] + arriving[12 + k]) / all
+  }
+
+  shares
+}
+
+// Returns a bit for each line from `from` to `from + ray` that passes through an obstacle.
+inline fn blocked_rays(
+  from: [Lines; 3],
+  rays: [Lines; 3],
+  obstacles: Obstacles,
+  nearby: Nearby,
+  lesser: fn(F64, F64) -> F64,
+  greater: fn(F64, F64) -> F64,
+) -> u16 {
+  var inverse = [[0.0; 16]; 3]
+  for axis in 0..3 {
+    for k in 0..16 { inverse[axis][k] = 1.0 / rays[axis][k] }
+  }
+
+  var blocked: u16 = 0
+  _ = obstacles.any(nearby, obstacle => {
+    var enters = [0.0; 16], leaves = [1.0; 16]
     for axis in 0..3 {
-      at_low = (obstacle.low[axis] - from[axis]) * inverse[axis]
-      at_high = (obstacle.high[axis] - from[axis]) * inverse[axis]
-      enters = max(enters, min(at_low, at_high))
-      leaves = min(leaves, max(at_low, at_high))
+      (low, high) = (obstacle.low[axis], obstacle.high[axis])
+      for k in 0..16 {
+        at_low = (low - from[axis][k]) * inverse[axis][k]
+        at_high = (high - from[axis][k]) * inverse[axis][k]
+        enters[k] = greater(lesser(at_low, at_high), enters[k])
+        leaves[k] = lesser(greater(at_low, at_high), leaves[k])
+      }
     }
 
-    enters < leaves
+    blocked |= masks.bitmask_x16(k => enters[k] < leaves[k])
+    blocked == 0xffff
   })
+
+  blocked
 }

@@ -1,3 +1,4 @@
+import random
 import ./house
 import ./piles
 import ./plain_sight
@@ -11,8 +12,8 @@ const floor = level(0.0, 1.0)
 const ceiling = level(1.0, -1.0)
 
 fn from_floor(source: Rect, blocks: [Block] = []) -> View? {
-  var rng = random.new(1)
-  view(floor, source, Obstacles.new(blocks), edit rng)
+  var dice = Dice.new(1)
+  view(floor, source, Obstacles.new(blocks), edit dice)
 }
 
 fn shelf(width: F64) -> Block {
@@ -35,7 +36,8 @@ test "the faces of a cube have their published form factors" {
 }
 
 test "from a point, the form factor agrees with the closed form for parallel planes" {
-  expect (form_factor(floor.point(0.2113, 0.2113), floor, ceiling) - 0.19836962870).abs() < 1e-10
+  from = lines_to(floor, spots, [[0.0; 16]; 3])
+  expect (form_factors(from, floor, ceiling)[0] - 0.19836962870).abs() < 1e-10
 }
 
 test "nothing is seen of a source that faces away, or is behind the receiver" {
@@ -77,11 +79,11 @@ fn as_bits(view: View) -> (Sight, [u64; 4]) {
 fn check_against_plain(blocks: [Block], faces: [shapes.Face], seed: Int, count: Int) {
   obstacles = Obstacles.new(blocks)
   var choices = random.new(seed), scratch = List<Bounds>()
-  var rng = random.new(seed), plain_rng = random.new(seed)
+  var dice = Dice.new(seed), rng = random.new(seed)
   for _ in 0..count {
     (receiver, source) = (any_rect(faces, edit choices), any_rect(faces, edit choices))
-    expected = plain_sight.view(receiver, source, blocks, edit scratch, edit plain_rng)
-    expect view(receiver, source, obstacles, edit rng).map(as_bits) == expected.map(as_bits)
+    expected = plain_sight.view(receiver, source, blocks, edit scratch, edit rng)
+    expect view(receiver, source, obstacles, edit dice).map(as_bits) == expected.map(as_bits)
   }
 }
 
@@ -91,8 +93,12 @@ test "views in the house are the plain version's, bit for bit" {
   check_against_plain(house.blocks(), house_faces, 1, 3000)
 }
 
-test "so are those in any pile of blocks" (seed: u32) {
+fn check_pile(seed: u32) {
   var rng = random.new(seed)
   blocks = piles.any_pile(edit rng, 1 + rng.below(10))
   check_against_plain(blocks, shapes.faces_of(blocks), seed, 60)
 }
+
+test "so are those in any pile of blocks" (seed: u32) { check_pile(seed) }
+
+test "so is one of a sliver that rounding leaves in front of a face" { check_pile(773) }

@@ -9,8 +9,8 @@ import codec
 import cores
 import lockstep { Outcome, Request, Step }
 import parallel
-import random
 import sha256
+import ./dice { Dice }
 import ./obstacles { Obstacles }
 import ./patches { LightMap, Patch, Ramp, Received, Surface }
 import ./shapes { Block, black }
@@ -122,9 +122,9 @@ fn Bounce.shine(self, from: Int, edit step: Turn) {
 fn Bounce.aim(self, take beam: Beam, edit step: Turn) -> Request<Task>? {
   receiver = @surfaces[beam.to]
   halves = receiver.halves(beam.patch)
-  var rng = random.new(step.number), shares = [Share {}, Share {}]
+  var dice = Dice.new(step.number), shares = [Share {}, Share {}]
   for side, half in halves {
-    for source in beam.sources { @estimate(beam, source, half, edit shares[side], edit rng) }
+    for source in beam.sources { @estimate(beam, source, half, edit shares[side], edit dice) }
   }
 
   if shares.all(share => share.light.mean == black and share.too_rough.is_empty()) { return none }
@@ -147,7 +147,7 @@ fn Bounce.estimate(
   source: Patch,
   half: Patch,
   edit share: Share,
-  edit rng: random.Rng,
+  edit dice: Dice,
 ) {
   from = @surfaces[beam.from]
   to = @surfaces[beam.to]
@@ -155,12 +155,12 @@ fn Bounce.estimate(
   if light == black { return }
 
   (shining, lit) = (from.rect(source), to.rect(half))
-  view = sight.view(lit, shining, @obstacles, edit rng) else return
+  view = sight.view(lit, shining, @obstacles, edit dice) else return
   error = light.max_abs_component() * view.open * doubt(view.sight) * lit.area().sqrt()
   if error > @tolerance and shining.area() > lit.area() and from.can_split(source) {
     for part in from.halves(source) {
       // allow(may-not-terminate): each call halves the source, until it can't be split.
-      @estimate(beam, part, half, edit share, edit rng)
+      @estimate(beam, part, half, edit share, edit dice)
     }
   } else if error > @tolerance and to.can_split(half) {
     share.too_rough.push(source)
