@@ -36,15 +36,18 @@ pub data Lighting {
 }
 
 // Light that's on its way from some patches of one surface to the two halves of another's patch.
-data Beam { from: Int, sources: List<Patch>, to: Int, patch: Patch }
+data Beam { from: u32, to: u32, patch: Patch, sources: List<Patch> }
 
 // What one half gets from a beam, and the sources that have to be aimed at its own halves instead.
 data Share { light: Ramp = Ramp {}, too_rough: List<Patch> = [] }
 
+data Delivery { from: u32, to: u32, patch: Patch, shares: [Share; 2] }
+
+// The scheduler moves tasks about while the other workers wait for it, so they're kept small.
 type Task =
-  | shine(surface: Int)        // Starts a beam to each surface that faces this one.
-  | aim(Beam)                  // Casts the rays, which is the slow part, and holds no locks.
-  | deliver(Beam, [Share; 2])  // Splits the patch, with it and both halves locked.
+  | shine(surface: u32)     // Starts a beam to each surface that faces this one.
+  | aim(Beam)               // Casts the rays, which is the slow part, and holds no locks.
+  | deliver(Box<Delivery>)  // Splits the patch, with it and both halves locked.
 
 locked port Trade = lockstep.Runtime<Task, Received>
 
@@ -83,7 +86,7 @@ fn reflected(surface: Surface, index: Int, received: Map<Int, Received>) -> Ligh
 }
 
 fn Bounce.run(self, workers: Workers) -> Outcome<Received> {
-  roots = List.filled_by(@surfaces.size, index => Request<Task> { state: :shine(index) })
+  roots = List.filled_by(@surfaces.size, index => Request<Task> { state: :shine(u32(index)) })
   with Trade = lockstep.new<Task, Received>(roots, workers) {
     cores.each(workers, _ => {
       lockstep.work(Trade, _ => Received {}, (task, step) => @run_step(task, edit step))
@@ -97,7 +100,7 @@ fn Bounce.run_step(self, take task: Task, edit step: Turn) -> Request<Task>? {
   match take task {
     :shine(from) => @shine(from, edit step)
     :aim(beam) => return @aim(beam, edit step)
-    :deliver(beam, shares) => @deliver(beam, shares, edit step)
+    :deliver(delivery) => @deliver(take delivery.value, edit step)
   }
 
   none
@@ -108,18 +111,18 @@ fn aiming(take beam: Beam) -> Request<Task> {
   Request { work: beam.sources.size, state: :aim(beam) }
 }
 
-fn Bounce.shine(self, from: Int, edit step: Turn) {
+fn Bounce.shine(self, from: u32, edit step: Turn) {
   source = @surfaces[from]
   if @unshot[from][source.index(Patch {})] == black { return }
   for to, receiver in @surfaces {
     if receiver.face.rect.in_front_of(source.face.rect) is not none
         and source.face.rect.in_front_of(receiver.face.rect) is not none {
-      step.spawn(aiming(Beam { from, sources: [Patch {}], to, patch: Patch {} }))
+      step.spawn(aiming(Beam { from, to: u32(to), patch: Patch {}, sources: [Patch {}] }))
     }
   }
 }
 
-fn Bounce.aim(self, take beam: Beam, edit step: Turn) -> Request<Task>? {
+fn Bounce.aim(self, beam: Beam, edit step: Turn) -> Request<Task>? {
   receiver = @surfaces[beam.to]
   halves = receiver.halves(beam.patch)
   var dice = Dice.new(step.number), shares = [Share {}, Share {}]
@@ -129,7 +132,8 @@ fn Bounce.aim(self, take beam: Beam, edit step: Turn) -> Request<Task>? {
 
   if shares.all(share => share.light.mean == black and share.too_rough.is_empty()) { return none }
   locks = [beam.patch, halves[0], halves[1]].map(patch => lock_name(beam.to, receiver.index(patch)))
-  Request { state: :deliver(beam, shares), locks }
+  delivery = Delivery { from: beam.from, to: beam.to, patch: beam.patch, shares }
+  Request { state: :deliver(Box.of(delivery)), locks }
 }
 
 // How much of an estimate may be wrong. It's least for what seems hidden, but rays can miss a gap.
@@ -170,14 +174,15 @@ fn Bounce.estimate(
   }
 }
 
-fn Bounce.deliver(self, beam: Beam, shares: [Share; 2], edit step: Turn) {
-  receiver = @surfaces[beam.to]
-  step.value(lock_name(beam.to, receiver.index(beam.patch))).is_split = true
-  for side, half in receiver.halves(beam.patch) {
-    Share { light, too_rough } = shares[side]
-    step.value(lock_name(beam.to, receiver.index(half))).light += light
-    if not too_rough.is_empty() {
-      step.spawn(aiming(Beam { from: beam.from, sources: too_rough, to: beam.to, patch: half }))
+fn Bounce.deliver(self, take delivery: Delivery, edit step: Turn) {
+  Delivery { from, to, patch, .. } = delivery
+  receiver = @surfaces[to]
+  step.value(lock_name(to, receiver.index(patch))).is_split = true
+  for side, half in receiver.halves(patch) {
+    edit share = delivery.shares[side]
+    step.value(lock_name(to, receiver.index(half))).light += share.light
+    if not share.too_rough.is_empty() {
+      step.spawn(aiming(Beam { from, to, patch: half, sources: share.too_rough.take() }))
     }
   }
 }
