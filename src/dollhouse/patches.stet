@@ -80,21 +80,19 @@ pub fn Surface.rect(self, patch: Patch) -> Rect {
   rect
 }
 
-// Adds up what was received at every depth, which `received` gives by a patch's index. Below the
-// patches that weren't split, the light is spread smoothly, and none is gained or lost by that.
-pub fn Surface.collect(self, received: fn(Int) -> Received) -> LightMap {
-  var map = List.filled(@map_size(), black), is_split = List.filled(@map_size(), false)
-  _ = @push_and_pull(Patch {}, Ramp {}, received, edit map, edit is_split)
-  for depth in 0..@grids.size - 1 {
-    for row in 0..@grids[depth].rows {
-      for column in 0..@grids[depth].columns {
-        patch = Patch { depth: u8(depth), column: u16(column), row: u16(row) }
-        if not is_split[@index(patch)] { @spread(patch, edit map) }
-      }
-    }
-  }
+// The mean light on the patches that were reached by splitting, in order of their indexes. The
+// first is the whole surface. Below the others the light is spread smoothly, and none is gained or
+// lost by that.
+pub type Gathered = List<Reached>
 
-  map
+pub data Reached { index: Int, mean: Color }
+
+// Adds up what was received at every depth, which `received` gives by a patch's index.
+pub fn Surface.gather(self, received: fn(Int) -> Received) -> Gathered {
+  var gathered = Gathered()
+  _ = @push_and_pull(Patch {}, Ramp {}, received, edit gathered)
+  gathered.sort_by_int(reached => reached.index)
+  gathered
 }
 
 // Pushes light down to the leaves, and pulls their mean back up.
@@ -103,8 +101,7 @@ fn Surface.push_and_pull(
   patch: Patch,
   from_above: Ramp,
   received: fn(Int) -> Received,
-  edit map: [Color],
-  edit is_split: [Bool],
+  edit gathered: Gathered,
 ) -> Color {
   index = @index(patch)
   here = received(index)
@@ -116,34 +113,103 @@ fn Surface.push_and_pull(
       part = light.half(@splits_columns(patch.depth), F64(2 * side - 1))
 
       // allow(may-not-terminate): each call is a level deeper, and there's one for each grid.
-      mean += @push_and_pull(half, part, received, edit map, edit is_split) / 2.0
+      mean += @push_and_pull(half, part, received, edit gathered) / 2.0
     }
   }
 
-  is_split[index] = here.is_split
-  map[index] = mean
+  gathered.push(Reached { index, mean })
   mean
 }
 
-// Tilts a patch's light between its halves, to follow the slope between its neighbors.
-fn Surface.spread(self, patch: Patch, edit map: [Color]) {
-  grid = @grids[patch.depth]
-  (at, count, stride) = if @splits_columns(patch.depth) {
-    (Int(patch.column), grid.columns, 1)
-  } else {
-    (Int(patch.row), grid.rows, grid.columns)
+// Fills in a light map, or just its first depths if `map` is half that size, a quarter, and so on.
+pub simd fn Surface.spread(self, gathered: Gathered, edit map: [Color]) {
+  map[1] = gathered[0].mean
+  var next = 1
+  for depth in 0..u64(map.size).bit_width() - 2 {
+    (count, columns) = (1 << depth, @grids[depth].columns)
+    if @splits_columns(depth) {
+      spread_across(columns, map[count..2 * count], edit map[2 * count..4 * count])
+    } else {
+      spread_along(columns, map[count..2 * count], edit map[2 * count..4 * count])
+    }
+
+    while gathered.get(next) is some(reached) and reached.index < 4 * count {
+      map[reached.index] = reached.mean
+      next += 1
+    }
+  }
+}
+
+inline fn spread_across(columns: Int, grid: [Color], edit finer: [Color]) {
+  for start in 0..grid.size by columns {
+    row = grid[start..start + columns]
+    edit halves = finer[2 * start..2 * (start + columns)]
+    for at, light in row {
+      (back, ahead) = (max(at - 1, 0), min(at + 1, columns - 1))
+      change = tilt(light, row[ahead] - row[back], ahead - back)
+      halves[2 * at] = light - change
+      halves[2 * at + 1] = light + change
+    }
+  }
+}
+
+inline fn spread_along(columns: Int, grid: [Color], edit finer: [Color]) {
+  rows = grid.size / columns
+  for at in 0..rows {
+    (back, ahead) = (max(at - 1, 0), min(at + 1, rows - 1))
+    (row, behind, in_front) =
+      (grid.chunk(at, columns), grid.chunk(back, columns), grid.chunk(ahead, columns))
+    edit halves = finer.chunk(at, 2 * columns)
+    for column, light in row {
+      change = tilt(light, in_front[column] - behind[column], ahead - back)
+      halves[column] = light - change
+      halves[columns + column] = light + change
+    }
+  }
+}
+
+// Returns the light that a patch moves from its first half to its second, to follow the slope
+// between its neighbors. They're `span` patches apart, which is less than 2 at an edge.
+inline fn tilt(light: Color, rise: Color, span: Int) -> Color {
+  // The limit keeps a bright neighbor from making one half negative.
+  limit = light * 0.5
+  (rise * if span == 2 { 0.125 } else { 0.25 }).min(limit).max(-limit)
+}
+
+// Returns what a whole light map would have for a patch, given only its first depths in `coarse`.
+pub inline fn Surface.light_on(self, patch: Patch, gathered: Gathered, coarse: [Color]) -> Color {
+  coarse.get(@index(patch)) else @light_below(patch, gathered, coarse)
+}
+
+// This takes three times as long for each depth that `coarse` lacks.
+fn Surface.light_below(self, patch: Patch, gathered: Gathered, coarse: [Color]) -> Color {
+  index = @index(patch)
+  if gathered.get(gathered.partition_point(each => each.index < index)) is some(reached)
+      and reached.index == index {
+    return reached.mean
   }
 
-  index = @index(patch)
-  (back, ahead) = (Int(at > 0), Int(at < count - 1))
-  rise = map[index + ahead * stride] - map[index - back * stride]
+  depth = patch.depth - 1
+  is_across = @splits_columns(depth)
+  (place, count) = if is_across {
+    (patch.column, @grids[depth].columns)
+  } else {
+    (patch.row, @grids[depth].rows)
+  }
 
-  // The limit keeps a bright neighbor from making one half negative.
-  limit = map[index] / 2.0
-  tilt = (rise / F64(4 * max(back + ahead, 1))).min(limit).max(-limit)
-  [first, second] = @halves(patch)
-  map[@index(first)] = map[index] - tilt
-  map[@index(second)] = map[index] + tilt
+  at = Int(place / 2)
+  (back, ahead) = (max(at - 1, 0), min(at + 1, count - 1))
+  var lights = [black; 3]
+  for side, neighbor in [back, at, ahead] {
+    var above = Patch { ..patch, depth }
+    if is_across { above.column = u16(neighbor) } else { above.row = u16(neighbor) }
+
+    // allow(may-not-terminate): each call is a level higher, and the top one is always gathered.
+    lights[side] = @light_on(above, gathered, coarse)
+  }
+
+  change = tilt(lights[1], lights[2] - lights[0], ahead - back)
+  if place % 2 == 0 { lights[1] - change } else { lights[1] + change }
 }
 
 // Returns the light at a point, given as fractions across and along, by blending the four nearest

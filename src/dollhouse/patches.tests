@@ -1,3 +1,4 @@
+import random
 import ./shapes { Bounds }
 
 // It's 8 across and 2 along.
@@ -16,14 +17,20 @@ const strip = Surface.new(
 
 fn gray(level: F64) -> Color { Color { x: level, y: level, z: level } }
 
-fn all_patches(patch: Patch) -> List<Patch> {
-  if not strip.can_split(patch) { return [patch] }
-  [first, second] = strip.halves(patch)
-  [patch] + all_patches(first) + all_patches(second)
+fn Surface.all_patches(self, patch: Patch) -> List<Patch> {
+  if not @can_split(patch) { return [patch] }
+  [first, second] = @halves(patch)
+  [patch] + @all_patches(first) + @all_patches(second)
+}
+
+fn Surface.collect(self, received: fn(Int) -> Received) -> LightMap {
+  var map = List.filled(@map_size(), black)
+  @spread(@gather(received), edit map)
+  map
 }
 
 test "halves tile their patch, and every patch has an index of its own" {
-  patches = all_patches(Patch {})
+  patches = strip.all_patches(Patch {})
   expect patches.map(patch => strip.index(patch)).sorted() == List.filled_by(31, n => n + 1)
   for patch in patches.filter(patch => strip.can_split(patch)) {
     (first, second) = (strip.rect(strip.halves(patch)[0]), strip.rect(strip.halves(patch)[1]))
@@ -65,4 +72,100 @@ test "a ramp over the whole surface reaches each of the smallest patches" {
   })
 
   expect map[16..].map(leaf => leaf.x) == List.filled_by(16, n => F64(2 + n % 8 * 2 + n / 8 * 2))
+}
+
+// A plain version of `gather` and `spread`, which takes one patch at a time.
+fn Surface.plain_collect(self, received: fn(Int) -> Received) -> LightMap {
+  var map = List.filled(@map_size(), black), is_split = List.filled(@map_size(), false)
+  _ = @plain_push_and_pull(Patch {}, Ramp {}, received, edit map, edit is_split)
+  for depth in 0..@grids.size - 1 {
+    for row in 0..@grids[depth].rows {
+      for column in 0..@grids[depth].columns {
+        patch = Patch { depth: u8(depth), column: u16(column), row: u16(row) }
+        if not is_split[@index(patch)] { @plain_spread(patch, edit map) }
+      }
+    }
+  }
+
+  map
+}
+
+// Pushes light down to the leaves, and pulls their mean back up.
+fn Surface.plain_push_and_pull(
+  self,
+  patch: Patch,
+  from_above: Ramp,
+  received: fn(Int) -> Received,
+  edit map: [Color],
+  edit is_split: [Bool],
+) -> Color {
+  index = @index(patch)
+  here = received(index)
+  light = from_above + here.light
+  var mean = light.mean
+  if here.is_split {
+    mean = black
+    for side, half in @halves(patch) {
+      part = light.half(@splits_columns(patch.depth), F64(2 * side - 1))
+
+      // allow(may-not-terminate): each call is a level deeper, and there's one for each grid.
+      mean += @plain_push_and_pull(half, part, received, edit map, edit is_split) / 2.0
+    }
+  }
+
+  is_split[index] = here.is_split
+  map[index] = mean
+  mean
+}
+
+// Tilts a patch's light between its halves, to follow the slope between its neighbors.
+fn Surface.plain_spread(self, patch: Patch, edit map: [Color]) {
+  grid = @grids[patch.depth]
+  (at, count, stride) = if @splits_columns(patch.depth) {
+    (Int(patch.column), grid.columns, 1)
+  } else {
+    (Int(patch.row), grid.rows, grid.columns)
+  }
+
+  index = @index(patch)
+  (back, ahead) = (Int(at > 0), Int(at < count - 1))
+  rise = map[index + ahead * stride] - map[index - back * stride]
+
+  // The limit keeps a bright neighbor from making one half negative.
+  limit = map[index] / 2.0
+  tilt = (rise / F64(4 * max(back + ahead, 1))).min(limit).max(-limit)
+  [first, second] = @halves(patch)
+  map[@index(first)] = map[index] - tilt
+  map[@index(second)] = map[index] + tilt
+}
+
+fn as_bits(light: Color) -> [u64; 3] { [light.x.bits(), light.y.bits(), light.z.bits()] }
+
+fn any_color(edit rng: random.Rng) -> Color {
+  Color { x: rng.float(), y: rng.float() - 0.3, z: F64(rng.below(2)) }
+}
+
+test "every patch has the plain version's light, however few depths are filled in" (seed: u32) {
+  var rng = random.new(seed), face = strip.face
+  face.rect.bounds.high = [F64(rng.between(1, 9)), F64(rng.between(1, 9)), 0.0]
+  surface = Surface.new(face, 1.0)
+  received = List.filled_by(surface.map_size(), index => Received {
+    light: Ramp {
+      mean: any_color(edit rng),
+      across: any_color(edit rng),
+      along: any_color(edit rng),
+    },
+    is_split: index < surface.map_size() / 2 and rng.chance(0.7),
+  })
+
+  expected = surface.plain_collect(index => received[index])
+  expect surface.collect(index => received[index]).map(as_bits) == expected.map(as_bits)
+
+  gathered = surface.gather(index => received[index])
+  var coarse = List.filled(max(surface.map_size() >> rng.below(4), 2), black)
+  surface.spread(gathered, edit coarse)
+  for patch in surface.all_patches(Patch {}) {
+    expect as_bits(surface.light_on(patch, gathered, coarse))
+      == as_bits(expected[surface.index(patch)])
+  }
 }

@@ -12,8 +12,8 @@ import parallel
 import sha256
 import ./dice { Dice }
 import ./obstacles { Obstacles }
-import ./patches { LightMap, Patch, Ramp, Received, Surface }
-import ./shapes { Block, black }
+import ./patches { Gathered, LightMap, Patch, Ramp, Reached, Received, Surface }
+import ./shapes { Block, Color, black }
 import ./sight { Sight }
 
 // `cores.each` starts at most 256 threads.
@@ -53,35 +53,68 @@ locked port Trade = lockstep.Runtime<Task, Received>
 
 type Turn = Step<Task, Received>
 
-// What a bounce's tasks read. `unshot` is the light that each surface has yet to pass on.
-data Bounce { obstacles: read Obstacles, surfaces: [Surface], unshot: [LightMap], tolerance: F64 }
+// The light that a surface has yet to pass on, which is `tint` times what it has gathered. Its
+// smallest patches are most of a light map and are seldom a source, so `coarse` leaves them out.
+data Unshot { gathered: Gathered, coarse: LightMap, tint: Color }
+
+const depths_left_out = 3
+
+// A light map of up to this size is kept whole, since the smallest surfaces are split the furthest.
+const small_map = 1024
+
+// What a bounce's tasks read.
+data Bounce { obstacles: read Obstacles, surfaces: [Surface], unshot: [Unshot], tolerance: F64 }
 
 pub fn solve(blocks: [Block], quality: Quality, workers: Workers) -> Lighting {
   surfaces = shapes.faces_of(blocks).map(face => Surface.new(face, quality.finest))
   obstacles = Obstacles.new(blocks)
-  var unshot = surfaces.map(surface => List.filled(surface.map_size(), surface.face.glow))
-  var lighting = Lighting { surfaces, maps: unshot }
+  everywhere: Gathered = [Reached { index: 1, mean: Color { x: 1.0, y: 1.0, z: 1.0 } }]
+  var unshot = surfaces.map(surface => Unshot.new(surface, everywhere, surface.face.glow))
+  var history = List.filled(surfaces.size, List<Gathered>()), task_count = 0, step_count = 0
   for _ in 0..quality.bounces {
-    bounce = Bounce { obstacles, surfaces, unshot, tolerance: quality.tolerance }
-    outcome = bounce.run(workers)
-    unshot =
-      parallel.filled_by(surfaces.size, index => reflected(surfaces[index], index, outcome.values))
-    for index, edit map in lighting.maps {
-      for at, edit light in map { light += unshot[index][at] }
-    }
+    outcome = Bounce { obstacles, surfaces, unshot, tolerance: quality.tolerance }.run(workers)
+    unshot.parallel_each((index, edit light) => {
+      light.gathered = surfaces[index].gather(
+        patch => outcome.values.get(lock_name(index, patch)) else Received {}
+      )
+      light.tint = surfaces[index].face.color
+      surfaces[index].spread(light.gathered, edit light.coarse)
+    })
 
-    lighting.task_count += outcome.task_count
-    lighting.step_count += outcome.step_count
+    for index, light in unshot { history[index].push(light.gathered) }
+    task_count += outcome.task_count
+    step_count += outcome.step_count
   }
 
-  lighting
+  unshot = []  // The light maps can use its memory.
+  maps = parallel.filled_by(surfaces.size, index => light_map(surfaces[index], history[index]))
+  Lighting { surfaces, maps, task_count, step_count }
 }
 
 fn lock_name(surface: Int, patch_index: Int) -> Int { (surface << 32) + patch_index }
 
-fn reflected(surface: Surface, index: Int, received: Map<Int, Received>) -> LightMap {
-  var map = surface.collect(patch => received.get(lock_name(index, patch)) else Received {})
-  for edit light in map { light = light * surface.face.color }
+fn Unshot.new(surface: Surface, gathered: Gathered, tint: Color) -> Unshot {
+  size = surface.map_size()
+  var coarse = List.filled(max(size >> depths_left_out, min(size, small_map)), black)
+  surface.spread(gathered, edit coarse)
+  Unshot { gathered, coarse, tint }
+}
+
+inline fn Bounce.light_on(self, surface: Int, patch: Patch) -> Color {
+  unshot = @unshot[surface]
+  @surfaces[surface].light_on(patch, unshot.gathered, unshot.coarse) * unshot.tint
+}
+
+// Returns a surface's glow, and what it reflects of the light that it gathered in each bounce.
+simd fn light_map(surface: Surface, bounces: [Gathered]) -> LightMap {
+  var map = List.filled(surface.map_size(), surface.face.glow), arrived = LightMap()
+  for gathered in bounces {
+    if gathered.all(reached => reached.mean == black) { continue }
+    arrived.grow_to(map.size, black)
+    surface.spread(gathered, edit arrived)
+    for at, edit light in map { light += arrived[at] * surface.face.color }
+  }
+
   map
 }
 
@@ -113,7 +146,7 @@ fn aiming(take beam: Beam) -> Request<Task> {
 
 fn Bounce.shine(self, from: u32, edit step: Turn) {
   source = @surfaces[from]
-  if @unshot[from][source.index(Patch {})] == black { return }
+  if @light_on(from, Patch {}) == black { return }
   for to, receiver in @surfaces {
     if receiver.face.rect.in_front_of(source.face.rect) is not none
         and source.face.rect.in_front_of(receiver.face.rect) is not none {
@@ -155,7 +188,7 @@ fn Bounce.estimate(
 ) {
   from = @surfaces[beam.from]
   to = @surfaces[beam.to]
-  light = @unshot[beam.from][from.index(source)]
+  light = @light_on(beam.from, source)
   if light == black { return }
 
   (shining, lit) = (from.rect(source), to.rect(half))
