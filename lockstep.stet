@@ -61,9 +61,12 @@ pub fn work<T: Owned, V: Owned>(
   tasks.limit_waits(far_off, () => {
     var batch = Batch<T, V> {}
     var has_run = false
-    var watch = Stopwatch { zero: tasks.deadline_left().ms() }
+
+    // A worker that starts late sets its stopwatch by the others'. It does so only once, or those
+    // that tick a little apart would keep pushing each other on.
+    watch = Stopwatch { zero: runtime.time() + tasks.deadline_left().ms() }
     loop {
-      offer = runtime.exchange(edit batch, has_run, edit watch)
+      offer = runtime.exchange(edit batch, has_run, watch)
       has_run = offer is :run
       match take offer {
         :run => batch.run(first_value, run_step)
@@ -118,6 +121,8 @@ pub fn Runtime.take_outcome(edit self) -> Outcome<V> {
   scheduler.into_outcome()
 }
 
+internal fn Runtime.time(self) -> Int { @latest_time }
+
 type Offer<T: Owned, V: Owned> = run | run_alone(Box<Turn<T, V>>) | wait(Notify, Duration) | stop
 
 // Handing back one batch and getting the next is one call, so it takes the runtime's lock once.
@@ -125,13 +130,9 @@ internal fn Runtime.exchange(
   edit self,
   edit batch: Batch<T, V>,
   has_run: Bool,
-  edit watch: Stopwatch,
+  watch: Stopwatch,
 ) -> Offer<T, V> uses tasks {
-  // A worker that started late moves its stopwatch on, to agree with the others'.
-  time = watch.time()
-  watch.zero += max(@latest_time - time, 0)
-  @latest_time = max(@latest_time, time)
-
+  @latest_time = max(@latest_time, watch.time())
   edit scheduler = @scheduler else return @sleep(forever)
   if has_run { scheduler.finish(edit batch) }
   now = scheduler.reading(@latest_time)
