@@ -28,8 +28,8 @@ fn Ramp.half(self, splits_columns: Bool, side: F64) -> Ramp {
   }
 }
 
-// The light that arrived at a patch as a whole, and whether its halves got more of their own.
-pub data Received { light: Ramp = Ramp {}, is_split: Bool = false }
+// The light that arrived at each half of a patch that was split.
+pub type Received = [Ramp; 2]
 
 // Patches can be split until no side is longer than `finest`, and always at least once.
 pub fn Surface.new(face: Face, finest: F64) -> Surface {
@@ -87,8 +87,8 @@ pub type Gathered = List<Reached>
 
 pub data Reached { index: Int, mean: Color }
 
-// Adds up what was received at every depth, which `received` gives by a patch's index.
-pub fn Surface.gather(self, received: fn(Int) -> Received) -> Gathered {
+// Adds up what was received at every depth, which `received` gives by a split patch's index.
+pub fn Surface.gather(self, received: fn(Int) -> Received?) -> Gathered {
   var gathered = Gathered()
   _ = @push_and_pull(Patch {}, Ramp {}, received, edit gathered)
   gathered.sort_by_int(reached => reached.index)
@@ -99,18 +99,16 @@ pub fn Surface.gather(self, received: fn(Int) -> Received) -> Gathered {
 fn Surface.push_and_pull(
   self,
   patch: Patch,
-  from_above: Ramp,
-  received: fn(Int) -> Received,
+  light: Ramp,
+  received: fn(Int) -> Received?,
   edit gathered: Gathered,
 ) -> Color {
   index = @index(patch)
-  here = received(index)
-  light = from_above + here.light
   var mean = light.mean
-  if here.is_split {
+  if received(index) is some(own) {
     mean = black
     for side, half in @halves(patch) {
-      part = light.half(@splits_columns(patch.depth), F64(2 * side - 1))
+      part = light.half(@splits_columns(patch.depth), F64(2 * side - 1)) + own[side]
 
       // allow(may-not-terminate): each call is a level deeper, and there's one for each grid.
       mean += @push_and_pull(half, part, received, edit gathered) / 2.0

@@ -23,11 +23,13 @@ fn Surface.all_patches(self, patch: Patch) -> List<Patch> {
   [patch] + @all_patches(first) + @all_patches(second)
 }
 
-fn Surface.collect(self, received: fn(Int) -> Received) -> LightMap {
+fn Surface.collect(self, received: fn(Int) -> Received?) -> LightMap {
   var map = List.filled(@map_size(), black)
   @spread(@gather(received), edit map)
   map
 }
+
+fn even(level: F64) -> Ramp { Ramp { mean: gray(level) } }
 
 test "halves tile their patch, and every patch has an index of its own" {
   patches = strip.all_patches(Patch {})
@@ -40,7 +42,7 @@ test "halves tile their patch, and every patch has an index of its own" {
 }
 
 test "light that arrives at the whole surface is the same everywhere" {
-  map = strip.collect(_ => Received { light: Ramp { mean: gray(3.0) } })
+  map = strip.collect(index => if index == 1 { [even(3.0); 2] } else { none })
   expect strip.light_at(map, each(0.0, 0.3, 1.0), each(0.0, 0.6, 1.0)) == gray(3.0)
 }
 
@@ -49,11 +51,8 @@ test "spreading makes no light, loses none, and leaves none negative" (
   left: u8,
   right: u8,
 ) {
-  map = strip.collect(index => Received {
-    light: Ramp { mean: gray(F64([whole, left, right][index - 1])) },
-    is_split: index == 1,
-  })
-
+  halves = [even(F64(whole) + F64(left)), even(F64(whole) + F64(right))]
+  map = strip.collect(index => if index == 1 { halves } else { none })
   var total = 0.0
   for leaf in map[16..] {
     expect leaf.x >= 0.0
@@ -66,16 +65,23 @@ test "spreading makes no light, loses none, and leaves none negative" (
 
 test "a ramp over the whole surface reaches each of the smallest patches" {
   ramp = Ramp { mean: gray(10.0), across: gray(8.0), along: gray(2.0) }
-  map = strip.collect(index => Received {
-    light: if index == 1 { ramp } else { Ramp {} },
-    is_split: index < 16,
+  halves = [ramp.half(true, -1.0), ramp.half(true, 1.0)]
+  map = strip.collect(index => if index == 1 {
+    halves
+  } else if index < 16 {
+    [Ramp {}; 2]
+  } else {
+    none
   })
 
   expect map[16..].map(leaf => leaf.x) == List.filled_by(16, n => F64(2 + n % 8 * 2 + n / 8 * 2))
 }
 
+// The light that arrived at a patch as a whole, and whether its halves got more of their own.
+data Arrived { light: Ramp, is_split: Bool }
+
 // A plain version of `gather` and `spread`, which takes one patch at a time.
-fn Surface.plain_collect(self, received: fn(Int) -> Received) -> LightMap {
+fn Surface.plain_collect(self, received: fn(Int) -> Arrived) -> LightMap {
   var map = List.filled(@map_size(), black), is_split = List.filled(@map_size(), false)
   _ = @plain_push_and_pull(Patch {}, Ramp {}, received, edit map, edit is_split)
   for depth in 0..@grids.size - 1 {
@@ -95,7 +101,7 @@ fn Surface.plain_push_and_pull(
   self,
   patch: Patch,
   from_above: Ramp,
-  received: fn(Int) -> Received,
+  received: fn(Int) -> Arrived,
   edit map: [Color],
   edit is_split: [Bool],
 ) -> Color {
@@ -149,7 +155,7 @@ test "every patch has the plain version's light, however few depths are filled i
   var rng = random.new(seed), face = strip.face
   face.rect.bounds.high = [F64(rng.between(1, 9)), F64(rng.between(1, 9)), 0.0]
   surface = Surface.new(face, 1.0)
-  received = List.filled_by(surface.map_size(), index => Received {
+  var arrived = List.filled_by(surface.map_size(), index => Arrived {
     light: Ramp {
       mean: any_color(edit rng),
       across: any_color(edit rng),
@@ -158,10 +164,21 @@ test "every patch has the plain version's light, however few depths are filled i
     is_split: index < surface.map_size() / 2 and rng.chance(0.7),
   })
 
-  expected = surface.plain_collect(index => received[index])
-  expect surface.collect(index => received[index]).map(as_bits) == expected.map(as_bits)
+  arrived[1].light = Ramp {}  // A beam is always aimed at the halves of a patch.
+  var received = Map<Int, Received>()
+  for patch in surface.all_patches(Patch {})
+      .filter(patch => arrived[surface.index(patch)].is_split) {
+    [first, second] = surface.halves(patch)
+    received[surface.index(patch)] = [
+      arrived[surface.index(first)].light,
+      arrived[surface.index(second)].light,
+    ]
+  }
 
-  gathered = surface.gather(index => received[index])
+  expected = surface.plain_collect(index => arrived[index])
+  expect surface.collect(index => received.get(index)).map(as_bits) == expected.map(as_bits)
+
+  gathered = surface.gather(index => received.get(index))
   var coarse = List.filled(max(surface.map_size() >> rng.below(4), 2), black)
   surface.spread(gathered, edit coarse)
   for patch in surface.all_patches(Patch {}) {

@@ -2,8 +2,9 @@
 // received on every surface that faces it. Each pair starts with their largest patches, and splits
 // them only where one estimate for a whole patch would be too rough.
 //
-// Each patch is a lock. Many tasks add light to it, and a sum of floats depends on its order, so
-// it's the runtime that makes the lighting repeat bit for bit.
+// Each patch that's split is a lock, which guards its halves. Many tasks add light to them, and a
+// sum of floats depends on its order, so it's the runtime that makes the lighting repeat bit for
+// bit.
 
 import codec
 import cores
@@ -47,7 +48,7 @@ data Delivery { from: u32, to: u32, patch: Patch, shares: [Share; 2] }
 type Task =
   | shine(surface: u32)     // Starts a beam to each surface that faces this one.
   | aim(Beam)               // Casts the rays, which is the slow part, and holds no locks.
-  | deliver(Box<Delivery>)  // Splits the patch, with it and both halves locked.
+  | deliver(Box<Delivery>)  // Splits the patch, which it has locked.
 
 locked port Trade = lockstep.Runtime<Task, Received>
 
@@ -74,9 +75,7 @@ pub fn solve(blocks: [Block], quality: Quality, workers: Workers) -> Lighting {
   for _ in 0..quality.bounces {
     outcome = Bounce { obstacles, surfaces, unshot, tolerance: quality.tolerance }.run(workers)
     unshot.parallel_each((index, edit light) => {
-      light.gathered = surfaces[index].gather(
-        patch => outcome.values.get(lock_name(index, patch)) else Received {}
-      )
+      light.gathered = surfaces[index].gather(patch => outcome.values.get(lock_name(index, patch)))
       light.tint = surfaces[index].face.color
       surfaces[index].spread(light.gathered, edit light.coarse)
     })
@@ -122,7 +121,7 @@ fn Bounce.run(self, workers: Workers) -> Outcome<Received> {
   roots = List.filled_by(@surfaces.size, index => Request<Task> { state: :shine(u32(index)) })
   with Trade = lockstep.new<Task, Received>(roots, workers) {
     cores.each(workers, _ => {
-      lockstep.work(Trade, _ => Received {}, (task, step) => @run_step(task, edit step))
+      lockstep.work(Trade, _ => [Ramp {}; 2], (task, step) => @run_step(task, edit step))
     })
 
     Trade.take_outcome()
@@ -164,9 +163,11 @@ fn Bounce.aim(self, beam: Beam, edit step: Turn) -> Request<Task>? {
   }
 
   if shares.all(share => share.light.mean == black and share.too_rough.is_empty()) { return none }
-  locks = [beam.patch, halves[0], halves[1]].map(patch => lock_name(beam.to, receiver.index(patch)))
   delivery = Delivery { from: beam.from, to: beam.to, patch: beam.patch, shares }
-  Request { state: :deliver(Box.of(delivery)), locks }
+  Request {
+    state: :deliver(Box.of(delivery)),
+    locks: [lock_name(beam.to, receiver.index(beam.patch))],
+  }
 }
 
 // How much of an estimate may be wrong. It's least for what seems hidden, but rays can miss a gap.
@@ -210,10 +211,10 @@ fn Bounce.estimate(
 fn Bounce.deliver(self, take delivery: Delivery, edit step: Turn) {
   Delivery { from, to, patch, .. } = delivery
   receiver = @surfaces[to]
-  step.value(lock_name(to, receiver.index(patch))).is_split = true
+  lock = lock_name(to, receiver.index(patch))
   for side, half in receiver.halves(patch) {
     edit share = delivery.shares[side]
-    step.value(lock_name(to, receiver.index(half))).light += share.light
+    step.value(lock)[side] += share.light
     if not share.too_rough.is_empty() {
       step.spawn(aiming(Beam { from, to, patch: half, sources: share.too_rough.take() }))
     }
