@@ -58,7 +58,7 @@ pub type Nearby { sets: [Int; 6] }
 
 pub fn Obstacles.new(blocks: [Block]) -> Obstacles {
   // The largest are the likeliest to stop a ray, so they're tried first.
-  bounds = blocks.map(block => block.bounds).sorted_by(each => -surface_area(each))
+  bounds = blocks.map(block => block.bounds).sorted_by(each => -each.area())
   word_count = bounds.size.ceil_div(64)
   tables = [
     Table.new(bounds.map(each => each.low[0]), word_count),
@@ -70,11 +70,6 @@ pub fn Obstacles.new(blocks: [Block]) -> Obstacles {
   ]
 
   Obstacles { bounds, word_count, tables }
-}
-
-fn surface_area(bounds: Bounds) -> F64 {
-  (x, y, z) = (bounds.size(0), bounds.size(1), bounds.size(2))
-  2.0 * (x * y + y * z + z * x)
 }
 
 // Returns none if no block overlaps `box`.

@@ -1,12 +1,13 @@
 // A surface is a tree of patches, in which each is halved across its longer side. All the patches
 // at one depth are the same shape, so they make a grid.
 
-import ./shapes { Color, Face, Rect, black }
+import ./shapes { Bounds, Color, Face, Point, Rect, black }
 
-data Grid { columns: Int, rows: Int }
+// The steps go from one column to the next, and from one row to the next.
+data Grid { columns: Int, rows: Int, column_step: Point, row_step: Point }
 
 // `grids` has one for each depth, starting with the whole face.
-pub type Surface { pub face: Face, grids: List<Grid> }
+pub type Surface { pub face: Face, pub readonly front: Bounds, grids: List<Grid> }
 
 pub data Patch { depth: u8 = 0, column: u16 = 0, row: u16 = 0 }
 
@@ -35,30 +36,37 @@ pub type Received = [Ramp; 2]
 pub fn Surface.new(face: Face, finest: F64) -> Surface {
   require finest > 0.0
 
-  var grid = Grid { columns: 1, rows: 1 }, grids: List<Grid> = [grid]
+  rect = face.rect
+  var columns = 1, rows = 1, grids = List<Grid>()
   loop {
-    width = face.rect.bounds.size(face.rect.across()) / F64(grid.columns)
-    height = face.rect.bounds.size(face.rect.along()) / F64(grid.rows)
-    if grids.size > 1 and max(width, height) <= finest { return Surface { face, grids } }
-    if width >= height { grid.columns *= 2 } else { grid.rows *= 2 }
+    width = rect.bounds.size(rect.across()) / F64(columns)
+    height = rect.bounds.size(rect.along()) / F64(rows)
+    var grid = Grid { columns, rows, column_step: [0.0; 3], row_step: [0.0; 3] }
+    grid.column_step[rect.across()] = width
+    grid.row_step[rect.along()] = height
     grids.push(grid)
+    if grids.size > 1 and max(width, height) <= finest {
+      return Surface { face, front: rect.front(), grids }
+    }
+
+    if width >= height { columns *= 2 } else { rows *= 2 }
   }
 }
 
 // One more than the highest index.
 pub fn Surface.map_size(self) -> Int { 1 << @grids.size }
 
-pub fn Surface.index(self, patch: Patch) -> Int {
+pub inline fn Surface.index(self, patch: Patch) -> Int {
   (1 << patch.depth) + Int(patch.row) * @grids[patch.depth].columns + patch.column
 }
 
-pub fn Surface.can_split(self, patch: Patch) -> Bool { patch.depth < @grids.size - 1 }
+pub inline fn Surface.can_split(self, patch: Patch) -> Bool { patch.depth < @grids.size - 1 }
 
 fn Surface.splits_columns(self, depth: Int) -> Bool {
   @grids[depth + 1].columns > @grids[depth].columns
 }
 
-pub fn Surface.halves(self, patch: Patch) -> [Patch; 2] {
+pub inline fn Surface.halves(self, patch: Patch) -> [Patch; 2] {
   require @can_split(patch)
 
   Patch { depth, column, row } = patch
@@ -71,12 +79,36 @@ pub fn Surface.halves(self, patch: Patch) -> [Patch; 2] {
   }
 }
 
-pub fn Surface.rect(self, patch: Patch) -> Rect {
-  grid = @grids[patch.depth]
-  (width, height) = (1.0 / F64(grid.columns), 1.0 / F64(grid.rows))
+// Returns the patch that a walk through `whole` comes to once it has finished with `patch`, if it
+// takes each first half before the second.
+pub inline fn Surface.patch_after(self, patch: Patch, whole: Patch) -> Patch? {
+  var depth = patch.depth, column = patch.column, row = patch.row
+  while depth > whole.depth {
+    if @splits_columns(depth - 1) {
+      if column % 2 == 0 { return Patch { depth, column: column + 1, row } }
+      column /= 2
+    } else {
+      if row % 2 == 0 { return Patch { depth, column, row: row + 1 } }
+      row /= 2
+    }
+
+    depth -= 1
+  }
+
+  none
+}
+
+pub inline fn Surface.rect(self, patch: Patch) -> Rect {
+  Grid { column_step, row_step, .. } = @grids[patch.depth]
+  (column, row) = (F64(patch.column), F64(patch.row))
   var rect = @face.rect
-  rect.bounds.low = @face.rect.point(F64(patch.column) * width, F64(patch.row) * height)
-  rect.bounds.high = @face.rect.point(F64(patch.column + 1) * width, F64(patch.row + 1) * height)
+  for axis in 0..3 {
+    start = @face.rect.bounds.low[axis]
+    rect.bounds.low[axis] = start + (column * column_step[axis] + row * row_step[axis])
+    rect.bounds.high[axis] =
+      start + ((column + 1.0) * column_step[axis] + (row + 1.0) * row_step[axis])
+  }
+
   rect
 }
 

@@ -186,3 +186,21 @@ test "every patch has the plain version's light, however few depths are filled i
       == as_bits(expected[surface.index(patch)])
   }
 }
+
+test "a patch's corners are the plain fractions of its face, bit for bit" (width: u8, height: u8) {
+  var face = strip.face
+  face.rect.bounds = Bounds {
+    low: [0.1, -0.7, 0.3],
+    high: [0.3 * F64(width % 30 + 1), 0.7 * F64(height % 9), 0.3],
+  }
+
+  surface = Surface.new(face, 1.0)
+  for patch in surface.all_patches(Patch {}) {
+    (columns, rows) =
+      (F64(surface.grids[patch.depth].columns), F64(surface.grids[patch.depth].rows))
+    expect surface.rect(patch).bounds == Bounds {
+      low: face.rect.point(F64(patch.column) / columns, F64(patch.row) / rows),
+      high: face.rect.point(F64(patch.column + 1) / columns, F64(patch.row + 1) / rows),
+    }
+  }
+}

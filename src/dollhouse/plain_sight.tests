@@ -15,6 +15,25 @@ const spots: [(F64, F64); 4] = [
   (0.7887, 0.7887),
 ]
 
+// Returns the part of a rectangle that's in front of `other`, if there is any.
+fn in_front_of(rect: Rect, other: Rect) -> Rect? {
+  var part = rect
+  axis = other.axis
+  if other.facing > 0.0 {
+    if rect.bounds.high[axis] <= other.plane() { return none }
+    part.bounds.low[axis] = max(rect.bounds.low[axis], other.plane())
+  } else {
+    if rect.bounds.low[axis] >= other.plane() { return none }
+    part.bounds.high[axis] = min(rect.bounds.high[axis], other.plane())
+  }
+
+  part
+}
+
+fn area(rect: Rect) -> F64 {
+  rect.bounds.size(rect.across()) * rect.bounds.size(rect.along())
+}
+
 // Returns none if the two don't face each other. `nearby` is scratch space.
 pub fn view(
   receiver: Rect,
@@ -23,8 +42,8 @@ pub fn view(
   edit nearby: List<Bounds>,
   edit rng: random.Rng,
 ) -> View? {
-  lit = try receiver.in_front_of(source)
-  shining = try source.in_front_of(receiver)
+  lit = try in_front_of(receiver, source)
+  shining = try in_front_of(source, receiver)
   between = lit.bounds.union(shining.bounds)
   nearby.clear()
   for block in blocks {
@@ -41,7 +60,7 @@ pub fn view(
     seen += factor * share
   }
 
-  weight = lit.area() / receiver.area() / F64(spots.size)
+  weight = area(lit) / area(receiver) / F64(spots.size)
   sight: Sight = if seen == open { :clear } else if seen == 0.0 { :hidden } else { :partial }
   tilt = if sight == :clear and lit == receiver and open > 0.0 {
     tilt_of(factors)

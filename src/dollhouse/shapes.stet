@@ -22,24 +22,50 @@ pub data Face { rect: Rect, color: Color, glow: Color }
 
 pub fn Bounds.size(self, axis: Axis) -> F64 { @high[axis] - @low[axis] }
 
-pub fn Bounds.union(self, other: Bounds) -> Bounds {
+// These take one instruction, because they don't pass a NaN on.
+pub inline fn quick_min(a: F64, b: F64) -> F64 {
+  if a < b { a } else { b }
+}
+
+pub inline fn quick_max(a: F64, b: F64) -> F64 {
+  if a > b { a } else { b }
+}
+
+pub inline fn Bounds.union(self, other: Bounds) -> Bounds {
   var both = self
   for axis in 0..3 {
-    both.low[axis] = min(@low[axis], other.low[axis])
-    both.high[axis] = max(@high[axis], other.high[axis])
+    both.low[axis] = quick_min(@low[axis], other.low[axis])
+    both.high[axis] = quick_max(@high[axis], other.high[axis])
   }
 
   both
 }
 
 // Bounds that only touch don't overlap.
-pub fn Bounds.overlaps(self, other: Bounds) -> Bool {
+pub inline fn Bounds.overlaps(self, other: Bounds) -> Bool {
   var overlaps = true
   for axis in 0..3 {
     overlaps &= (@low[axis] < other.high[axis]) & (other.low[axis] < @high[axis])
   }
 
   overlaps
+}
+
+// Returns the part that's inside `other`, which has to overlap it.
+pub inline fn Bounds.within(self, other: Bounds) -> Bounds {
+  var part = self
+  for axis in 0..3 {
+    part.low[axis] = quick_max(@low[axis], other.low[axis])
+    part.high[axis] = quick_min(@high[axis], other.high[axis])
+  }
+
+  part
+}
+
+// Returns the area of three sides that meet at a corner, which is the area of bounds that are flat.
+pub inline fn Bounds.area(self) -> F64 {
+  (x, y, z) = (@size(0), @size(1), @size(2))
+  x * y + y * z + z * x
 }
 
 // The axes that a rectangle's columns and rows are counted along.
@@ -54,7 +80,7 @@ pub inline fn Rect.role_of(self, axis: Axis) -> Axis {
 
 pub fn Rect.plane(self) -> F64 { @bounds.low[@axis] }
 
-pub fn Rect.area(self) -> F64 { @bounds.size(@across()) * @bounds.size(@along()) }
+pub inline fn Rect.area(self) -> F64 { @bounds.area() }
 
 // Returns the point that's these fractions of the way across and along.
 pub fn Rect.point(self, across: F64, along: F64) -> Point {
@@ -64,19 +90,11 @@ pub fn Rect.point(self, across: F64, along: F64) -> Point {
   point
 }
 
-// Returns the part of this rectangle that's in front of `other`, if there is any.
-pub fn Rect.in_front_of(self, other: Rect) -> Rect? {
-  var part = self
-  axis = other.axis
-  if other.facing > 0.0 {
-    if @bounds.high[axis] <= other.plane() { return none }
-    part.bounds.low[axis] = max(@bounds.low[axis], other.plane())
-  } else {
-    if @bounds.low[axis] >= other.plane() { return none }
-    part.bounds.high[axis] = min(@bounds.high[axis], other.plane())
-  }
-
-  part
+// Returns all of the space that's in front of the rectangle.
+pub fn Rect.front(self) -> Bounds {
+  var space = Bounds { low: [-F64.infinity(); 3], high: [F64.infinity(); 3] }
+  if @facing > 0.0 { space.low[@axis] = @plane() } else { space.high[@axis] = @plane() }
+  space
 }
 
 // Returns what's left once `cover` has hidden all of the rectangle, or a strip along one edge. It's

@@ -29,7 +29,7 @@ test "only the part of a wall that's above a shelf is in front of it" {
     facing: 1.0,
   }
 
-  expect wall.in_front_of(shelf)?.area() == 1.0
-  expect wall.in_front_of(Rect { ..shelf, facing: -1.0 })?.area() == 3.0
-  expect wall.in_front_of(wall) is none
+  expect wall.bounds.within(shelf.front()).area() == 1.0
+  expect wall.bounds.within(Rect { ..shelf, facing: -1.0 }.front()).area() == 3.0
+  expect wall.bounds.overlaps(shelf.front()) and not wall.bounds.overlaps(wall.front())
 }

@@ -5,11 +5,11 @@
 
 import hint
 import masks
-import math { tau }
+import math { pi, tau }
 import vectors
 import ./dice { Dice, fraction }
 import ./obstacles { Nearby, Obstacles }
-import ./shapes { Bounds, Rect }
+import ./shapes { Bounds, Rect, quick_max, quick_min }
 
 pub type Sight = clear | partial | hidden
 
@@ -61,33 +61,89 @@ inline fn lines_to(source: Rect, places: Fractions, from: [Lines; 3]) -> [Lines;
   lines
 }
 
-// Returns none if the two don't face each other.
-pub simd fn view(receiver: Rect, source: Rect, obstacles: Obstacles, edit dice: Dice) -> View? {
-  lit = try receiver.in_front_of(source)
-  shining = try source.in_front_of(receiver)
-  from = lines_to(lit, spots, [[0.0; 16]; 3])
+// What's the same in all the views from one receiver to the parts of one plane. `lit` is the part
+// of the receiver that's in front of that plane, and `weight` is how much each spot counts.
+pub type Outlook { lit: Rect, from: [Lines; 3], front: Bounds, weight: F64, is_whole: Bool }
+
+// `front` is the space in front of the receiver, and `source_front` that in front of the sources.
+// The receiver has to overlap that.
+pub inline fn Outlook.new(receiver: Rect, front: Bounds, source_front: Bounds) -> Outlook {
+  lit = Rect { ..receiver, bounds: receiver.bounds.within(source_front) }
+  Outlook {
+    lit,
+    from: lines_to(lit, spots, [[0.0; 16]; 3]),
+    front,
+    weight: lit.area() / receiver.area() / 4.0,
+    is_whole: lit.bounds == receiver.bounds,
+  }
+}
+
+// Returns none if the source is behind the receiver. It may also return none for a view that's
+// hidden, if `open` times `stake` would be less than 1. Call it from a `simd` function.
+pub inline fn Outlook.view(
+  self,
+  source: Rect,
+  stake: F64,
+  obstacles: Obstacles,
+  edit dice: Dice,
+) -> View? {
+  if not source.bounds.overlaps(@front) { return none }
+  shining = Rect { ..source, bounds: source.bounds.within(@front) }
   var shares = [1.0; 4]
-  if obstacles.near(lit.bounds.union(shining.bounds)) is some(nearby) {
-    rays = lines_to(shining, targets(edit dice), from)
-    shares = shares_in_sight(from, rays, lit, shining, obstacles, nearby)
+  if obstacles.near(@lit.bounds.union(shining.bounds)) is some(nearby) {
+    rays = lines_to(shining, targets(edit dice), @from)
+
+    // A ray that's level on some axis can lead to 0 / 0, where the shortcuts give other answers.
+    if masks.bitmask_x16(k => rays[0][k] * rays[1][k] * rays[2][k] == 0.0) != 0 {
+      hint.cold_path()
+      blocked =
+        blocked_rays(@from, rays, obstacles, nearby, (a, b) => min(a, b), (a, b) => max(a, b))
+      shares = shares_in_sight(rays, blocked, @lit, shining)
+    } else {
+      match blocked_rays(@from, rays, obstacles, nearby, quick_min, quick_max) {
+        0 => {}
+        0xffff => {
+          if is_surely_faint(@lit, shining, stake) { return none }
+          shares = [0.0; 4]
+        }
+        blocked => shares = shares_in_sight(rays, blocked, @lit, shining)
+      }
+    }
   }
 
-  factors = form_factors(from, lit, shining)
+  factors = form_factors(@from, @lit, shining)
   var open = 0.0, seen = 0.0
   for spot in 0..4 {
     open += factors[spot]
     seen += factors[spot] * shares[spot]
   }
 
-  weight = lit.area() / receiver.area() / 4.0
   sight: Sight = if seen == open { :clear } else if seen == 0.0 { :hidden } else { :partial }
-  tilt = if sight == :clear and lit == receiver and open > 0.0 {
-    tilt_of(factors)
-  } else {
-    (0.0, 0.0)
+  tilt = if sight == :clear and @is_whole and open > 0.0 { tilt_of(factors) } else { (0.0, 0.0) }
+
+  View { open: open * @weight, seen: seen * @weight, sight, tilt }
+}
+
+// Whether the form factor times `stake` is less than 1, from anywhere on the receiver. It's at most
+// the source's area times two cosines, over pi times the square of the gap between them.
+inline fn is_surely_faint(receiver: Rect, source: Rect, stake: F64) -> Bool {
+  (ours, theirs) = (receiver.bounds, source.bounds)
+  var gap_squared = 0.0, reach_squared = 0.0, reaches = [0.0; 3]
+  for axis in 0..3 {
+    (ahead, behind) = (theirs.low[axis] - ours.high[axis], ours.low[axis] - theirs.high[axis])
+    gap = quick_max(quick_max(ahead, behind), 0.0)
+    gap_squared += gap * gap
+    reaches[axis] =
+      quick_max(theirs.high[axis] - ours.low[axis], ours.high[axis] - theirs.low[axis])
+    reach_squared += reaches[axis] * reaches[axis]
   }
 
-  View { open: open * weight, seen: seen * weight, sight, tilt }
+  // The margin is far more than rounding can add to Lambert's formula, unless the source is a
+  // sliver.
+  margin = 1e-6
+  most = source.area() * reaches[receiver.axis] * reaches[source.axis]
+  (most * stake < (1.0 - margin * (1.0 + stake)) * pi * gap_squared * gap_squared)
+    & (source.area() > margin * margin * reach_squared)
 }
 
 // Fits a plane to the form factors at the spots, and flattens it if a corner would be negative.
@@ -138,40 +194,13 @@ inline fn targets(edit dice: Dice) -> Fractions {
   places
 }
 
-// Returns how much of the source each spot can see.
+// Weighs each ray by the light that it would carry.
 inline fn shares_in_sight(
-  from: [Lines; 3],
   rays: [Lines; 3],
+  blocked: u16,
   receiver: Rect,
   source: Rect,
-  obstacles: Obstacles,
-  nearby: Nearby,
 ) -> [F64; 4] {
-  // A ray that's level on some axis can lead to 0 / 0, where the shortcuts give other answers.
-  if masks.bitmask_x16(k => rays[0][k] * rays[1][k] * rays[2][k] == 0.0) != 0 {
-    hint.cold_path()
-    blocked = blocked_rays(from, rays, obstacles, nearby, (a, b) => min(a, b), (a, b) => max(a, b))
-    return weigh(rays, blocked, receiver, source)
-  }
-
-  match blocked_rays(from, rays, obstacles, nearby, quick_min, quick_max) {
-    0 => [1.0; 4]
-    0xffff => [0.0; 4]
-    blocked => weigh(rays, blocked, receiver, source)
-  }
-}
-
-// These take one instruction, because they don't pass a NaN on.
-inline fn quick_min(a: F64, b: F64) -> F64 {
-  if a < b { a } else { b }
-}
-
-inline fn quick_max(a: F64, b: F64) -> F64 {
-  if a > b { a } else { b }
-}
-
-// Weighs each ray by the light that it would carry.
-inline fn weigh(rays: [Lines; 3], blocked: u16, receiver: Rect, source: Rect) -> [F64; 4] {
   var weights = [0.0; 16], arriving = [0.0; 16], shares = [0.0; 4]
   for k in 0..16 {
     length_squared = rays[0][k] * rays[0][k] + rays[1][k] * rays[1][k] + rays[2][k] * rays[2][k]

@@ -11,6 +11,18 @@ fn level(height: F64, facing: F64) -> Rect {
 const floor = level(0.0, 1.0)
 const ceiling = level(1.0, -1.0)
 
+// By default there's so much at stake that no view is left out.
+fn view(
+  receiver: Rect,
+  source: Rect,
+  obstacles: Obstacles,
+  edit dice: Dice,
+  stake: F64 = F64.infinity(),
+) -> View? {
+  if not receiver.bounds.overlaps(source.front()) { return none }
+  Outlook.new(receiver, receiver.front(), source.front()).view(source, stake, obstacles, edit dice)
+}
+
 fn from_floor(source: Rect, blocks: [Block] = []) -> View? {
   var dice = Dice.new(1)
   view(floor, source, Obstacles.new(blocks), edit dice)
@@ -83,7 +95,13 @@ fn check_against_plain(blocks: [Block], faces: [shapes.Face], seed: Int, count: 
   for _ in 0..count {
     (receiver, source) = (any_rect(faces, edit choices), any_rect(faces, edit choices))
     expected = plain_sight.view(receiver, source, blocks, edit scratch, edit rng)
+    var same_dice = copy dice
     expect view(receiver, source, obstacles, edit dice).map(as_bits) == expected.map(as_bits)
+
+    // A view is only left out if it's faint, so never at a stake that would make it count.
+    if expected is some(found) and found.open > 0.0 {
+      expect view(receiver, source, obstacles, edit same_dice, 1.0 / found.open) is not none
+    }
   }
 }
 

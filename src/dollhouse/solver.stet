@@ -15,7 +15,7 @@ import ./dice { Dice }
 import ./obstacles { Obstacles }
 import ./patches { Gathered, LightMap, Patch, Ramp, Reached, Received, Surface }
 import ./shapes { Block, Color, black }
-import ./sight { Sight }
+import ./sight { Outlook, Sight }
 
 // `cores.each` starts at most 256 threads.
 pub type Workers = Int where 1 <= it <= 256
@@ -147,8 +147,8 @@ fn Bounce.shine(self, from: u32, edit step: Turn) {
   source = @surfaces[from]
   if @light_on(from, Patch {}) == black { return }
   for to, receiver in @surfaces {
-    if receiver.face.rect.in_front_of(source.face.rect) is not none
-        and source.face.rect.in_front_of(receiver.face.rect) is not none {
+    if receiver.face.rect.bounds.overlaps(source.front)
+        & source.face.rect.bounds.overlaps(receiver.front) {
       step.spawn(aiming(Beam { from, to: u32(to), patch: Patch {}, sources: [Patch {}] }))
     }
   }
@@ -158,9 +158,7 @@ fn Bounce.aim(self, beam: Beam, edit step: Turn) -> Request<Task>? {
   receiver = @surfaces[beam.to]
   halves = receiver.halves(beam.patch)
   var dice = Dice.new(step.number), shares = [Share {}, Share {}]
-  for side, half in halves {
-    for source in beam.sources { @estimate(beam, source, half, edit shares[side], edit dice) }
-  }
+  for side, half in halves { @estimate(beam, half, edit shares[side], edit dice) }
 
   if shares.all(share => share.light.mean == black and share.too_rough.is_empty()) { return none }
   delivery = Delivery { from: beam.from, to: beam.to, patch: beam.patch, shares }
@@ -177,34 +175,36 @@ table doubt(sight: Sight) -> F64 {
   :hidden  => 0.1
 }
 
-// Adds one source's light to a half's share. If the estimate is too rough, the larger patch is
-// split.
-fn Bounce.estimate(
-  self,
-  beam: Beam,
-  source: Patch,
-  half: Patch,
-  edit share: Share,
-  edit dice: Dice,
-) {
-  from = @surfaces[beam.from]
-  to = @surfaces[beam.to]
-  light = @light_on(beam.from, source)
-  if light == black { return }
+// Adds the light from a beam's sources to a half's share. Where an estimate is too rough, the
+// larger patch is split.
+simd fn Bounce.estimate(self, beam: Beam, half: Patch, edit share: Share, edit dice: Dice) {
+  (from, to) = (@surfaces[beam.from], @surfaces[beam.to])
+  lit = to.rect(half)
+  if not lit.bounds.overlaps(from.front) { return }
 
-  (shining, lit) = (from.rect(source), to.rect(half))
-  view = sight.view(lit, shining, @obstacles, edit dice) else return
-  error = light.max_abs_component() * view.open * doubt(view.sight) * lit.area().sqrt()
-  if error > @tolerance and shining.area() > lit.area() and from.can_split(source) {
-    for part in from.halves(source) {
-      // allow(may-not-terminate): each call halves the source, until it can't be split.
-      @estimate(beam, part, half, edit share, edit dice)
+  outlook = Outlook.new(lit, to.front, from.front)
+  width = lit.area().sqrt()
+  stake_if_hidden = doubt(:hidden) * width / @tolerance
+  for whole in beam.sources {
+    var next: Patch? = whole
+    while next is some(source) {
+      next = from.patch_after(source, whole)
+      light = @light_on(beam.from, source)
+      if light == black { continue }
+
+      (shining, brightness) = (from.rect(source), light.max_abs_component())
+      view =
+        outlook.view(shining, brightness * stake_if_hidden, @obstacles, edit dice) else continue
+      is_too_rough = brightness * view.open * doubt(view.sight) * width > @tolerance
+      if is_too_rough and shining.area() > lit.area() and from.can_split(source) {
+        next = from.halves(source)[0]
+      } else if is_too_rough and to.can_split(half) {
+        share.too_rough.push(source)
+      } else {
+        mean = light * view.seen
+        share.light += Ramp { mean, across: mean * view.tilt.0, along: mean * view.tilt.1 }
+      }
     }
-  } else if error > @tolerance and to.can_split(half) {
-    share.too_rough.push(source)
-  } else {
-    mean = light * view.seen
-    share.light += Ramp { mean, across: mean * view.tilt.0, along: mean * view.tilt.1 }
   }
 }
 

@@ -1,3 +1,6 @@
+import random
+import ./piles
+import ./plain_sight
 import ./shapes { Bounds, Color, Point }
 
 fn gray(level: F64) -> Color { Color { x: level, y: level, z: level } }
@@ -58,4 +61,75 @@ test "the fingerprint is the same for any number of workers, and shows a change 
 
   alone.maps[3][2].z = F64.from_bits(alone.maps[3][2].z.bits() ^ 1)
   expect alone.fingerprint() != expected
+}
+
+// A plain version of `estimate`, for one source. It works out every view in full.
+fn Bounce.plain_estimate(
+  self,
+  blocks: [Block],
+  beam: Beam,
+  source: Patch,
+  half: Patch,
+  edit share: Share,
+  edit rng: random.Rng,
+) {
+  from = @surfaces[beam.from]
+  to = @surfaces[beam.to]
+  light = @light_on(beam.from, source)
+  if light == black { return }
+
+  (shining, lit) = (from.rect(source), to.rect(half))
+  var scratch = List<Bounds>()
+  view = plain_sight.view(lit, shining, blocks, edit scratch, edit rng) else return
+  error = light.max_abs_component() * view.open * doubt(view.sight) * lit.area().sqrt()
+  if error > @tolerance and shining.area() > lit.area() and from.can_split(source) {
+    for part in from.halves(source) {
+      // allow(may-not-terminate): each call halves the source, until it can't be split.
+      @plain_estimate(blocks, beam, part, half, edit share, edit rng)
+    }
+  } else if error > @tolerance and to.can_split(half) {
+    share.too_rough.push(source)
+  } else {
+    mean = light * view.seen
+    share.light += Ramp { mean, across: mean * view.tilt.0, along: mean * view.tilt.1 }
+  }
+}
+
+fn as_bits(share: Share) -> (List<u64>, List<Patch>) {
+  Ramp { mean, across, along } = share.light
+  (
+    [mean, across, along].flat_map(light => [light.x, light.y, light.z].map(level => level.bits())),
+    share.too_rough,
+  )
+}
+
+test "a beam's estimates are the plain version's, bit for bit" (seed: u32) {
+  var choices = random.new(seed)
+  blocks = piles.any_pile(edit choices, 2 + choices.below(8))
+  surfaces = shapes.faces_of(blocks).map(face => Surface.new(face, 1.5))
+  unshot = surfaces.map(
+    surface => Unshot.new(surface, [Reached { index: 1, mean: gray(9.0) }], surface.face.color)
+  )
+  obstacles = Obstacles.new(blocks)
+  bounce = Bounce { obstacles, surfaces, unshot, tolerance: [0.1, 0.003][choices.below(2)] }
+  var dice = Dice.new(seed), rng = random.new(seed)
+  for _ in 0..30 {
+    (from, to) = (choices.below(surfaces.size), choices.below(surfaces.size))
+    sources: List<Patch> = if choices.chance(0.5) {
+      [Patch {}]
+    } else {
+      copy surfaces[from].halves(Patch {})[..]
+    }
+
+    beam = Beam { from: u32(from), to: u32(to), patch: Patch {}, sources }
+    for half in surfaces[to].halves(beam.patch) {
+      var share = Share {}, expected = Share {}
+      bounce.estimate(beam, half, edit share, edit dice)
+      for source in sources {
+        bounce.plain_estimate(blocks, beam, source, half, edit expected, edit rng)
+      }
+
+      expect as_bits(share) == as_bits(expected)
+    }
+  }
 }
