@@ -1,7 +1,5 @@
 // Gives each lock's name a place, counting from 0 in the order that they're first asked for.
 
-import hint
-
 // Names are usually small numbers, which can index a list. It may have this many items for each
 // lock, and a name that's beyond those goes in a Map.
 const max_spread = 32
@@ -26,7 +24,6 @@ pub inline fn Directory.prefetch(self, name: Int) { @by_index.prefetch(name) }
 pub inline fn Directory.guess(self, name: Int) -> Int { Int(@by_index.get(name) else 0) - 1 }
 
 fn Directory.look_up(edit self, name: Int) -> Int {
-  hint.no_inline()
   can_index = 0 <= name and name / max_spread < @size + max_spread and @size < u32.max_value()
   place = if can_index { @others.get(name) else @size } else { @others.get_or_insert(name, @size) }
   if place == @size { @size += 1 }

@@ -1,8 +1,6 @@
 // The locks that a step asks for, sorted and with no repeats, since a task that joined a line twice
 // would wait for itself.
 
-import hint
-
 // Most steps ask for up to three, which are kept here, after their count, and not on the heap.
 pub type LockNames = few(u8, Int, Int, Int) | many(List<Int>)
 
@@ -26,7 +24,6 @@ pub inline fn LockNames.set(edit self, take names: List<Int>) {
 }
 
 fn tidied(take names: List<Int>) -> List<Int> {
-  hint.no_inline()
   var tidy = take names
   tidy.sort()
   tidy.dedup()
@@ -101,7 +98,6 @@ pub inline fn Places.get(self, name: Int) -> Int? {
 }
 
 fn Places.search(self, name: Int) -> Int? {
-  hint.no_inline()
   (found, place) = try @many.get(@many.partition_point(pair => pair.0 < name))
   if found == name { place } else { none }
 }

@@ -3,7 +3,6 @@
 // It's a wheel, with a slot for each of the next 64 ticks of the clock. Tasks wait there unsorted,
 // and are put in order when their tick comes.
 
-import hint
 import ./entries { Entry, Sorter, is_elder }
 import ./far_future { FarFuture }
 import ./stamps { LogicalTime }
@@ -46,7 +45,6 @@ inline fn Timeline.add_to_slot(edit self, delay: Size, entry: Entry) {
 fn slot_of(clock: LogicalTime) -> Int { Int(u64.wrap(clock) % slot_count) }
 
 fn Timeline.add_off_wheel(edit self, delay: Size, entry: Entry) {
-  hint.no_inline()
   if delay > 0 {
     @far.add(@now + delay, entry)
   } else if @next < @due.size and is_elder(entry, @due[@due.size - 1]) {

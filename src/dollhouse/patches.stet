@@ -208,6 +208,7 @@ inline fn tilt(light: Color, rise: Color, span: Int) -> Color {
 
 // Returns what a whole light map would have for a patch, given only its first depths in `coarse`.
 pub inline fn Surface.light_on(self, patch: Patch, gathered: Gathered, coarse: [Color]) -> Color {
+  // allow(may-not-terminate): `light_below` only asks about the depth above.
   coarse.get(@index(patch)) else @light_below(patch, gathered, coarse)
 }
 

@@ -3,7 +3,6 @@
 // It looks from four spots on the receiver, along four lines from each, and works on all 16 lines
 // side by side. plain_sight.tests has the same arithmetic in the same order, one line at a time.
 
-import hint
 import masks
 import math { pi, tau }
 import vectors
@@ -95,7 +94,6 @@ pub inline fn Outlook.view(
 
     // A ray that's level on some axis can lead to 0 / 0, where the shortcuts give other answers.
     if masks.bitmask_x16(k => rays[0][k] * rays[1][k] * rays[2][k] == 0.0) != 0 {
-      hint.cold_path()
       blocked =
         blocked_rays(@from, rays, obstacles, nearby, (a, b) => min(a, b), (a, b) => max(a, b))
       shares = shares_in_sight(rays, blocked, @lit, shining)
