@@ -27,3 +27,5 @@
   one step. That many would need hundreds of gigabytes.
 - `dollhouse` prints its time on standard error, so its standard output is the same in every run.
 - A canceled run still finishes every task, though perhaps on fewer workers.
+- While one worker runs the steps alone, the others sleep. If a step then takes far longer than the
+  work it declared suggests, they stay idle until it ends.

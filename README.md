@@ -62,8 +62,8 @@ A package can't start threads, so your program does, and each calls `lockstep.wo
 answer is the same.
 
 ## The doll's house
-src/dollhouse is a hierarchical radiosity solver. Each patch of each surface is a lock, and tasks
-split the patches and add light to them.
+src/dollhouse is a hierarchical radiosity solver. Each patch of each surface is a lock, and a task
+that holds one splits it and adds light to its halves.
 
     stet build src/dollhouse/main.stet -o tmp/dollhouse
     tmp/dollhouse --workers 1
@@ -73,11 +73,20 @@ Both print the same fingerprint of the lighting. `--detail draft` is quicker, an
 smoother.
 
 ## Speed
-On four cores, the house's 520,000 steps take about 3 s with one worker and 1 s with four. Scheduling
-costs 0.15 to 0.5 µs a step with one worker, and up to about 1 µs with four, in runs of 300,000 steps
-(test/real_threads.stet). Only one worker schedules at a time, so a step needs a few microseconds of
-real work to gain from more of them. Start no more workers than there are cores. The answer would be
-the same, but on four cores the house takes 2 s with 64 workers, and 10 to 40 s with 256.
+On four cores, the house's 520,000 steps take about 0.9 s with one worker and 0.5 s with four, in
+about 40 MB. These are nanoseconds a step in runs of 300,000, including the caller's own work
+(bench/loads.stet). A light step does almost nothing, and a heavy one takes about 1,400 ns.
+
+| Run | Light, 1 worker | Light, 4 | Heavy, 1 | Heavy, 4 |
+|-|-|-|-|-|
+| 1,000 tasks, 5,000 locks | 120 | 135 | 1,550 | 600 |
+| 8 tasks, 64 locks | 115 | 115 | 1,500 | 1,550 |
+| Families that spawn, 50,000 locks | 190 | 240 | 1,500 | 600 |
+
+Handing a step to another core costs a few hundred nanoseconds. So the workers time the run as it
+goes, and leave the steps to one of them while that's faster, as it is with short steps or few tasks.
+That never changes the answer. Start no more workers than there are cores, or they mostly wait for
+each other: on four cores the house takes 2 s with 64 workers, and up to a minute with 256.
 
 ## What's proved, and what's tested
 **Proved:**
@@ -85,7 +94,7 @@ the same, but on four cores the house takes 2 s with 64 workers, and 10 to 40 s 
   worked out for a task's next request, or for a child's first, is never earlier than its own.
 - A lock's line never gives it to a newcomer while it has a holder, passes it on in the order that
   tasks joined, and has nobody waiting while it's free. That the scheduler uses those stamps and lines
-  rightly is only tested.
+  rightly is only tested, and so is the queue that sorts tasks by their stamps.
 
 **Checked by the compiler:** the lock table moves a value out to its holder, and can't keep a copy.
 
@@ -95,10 +104,13 @@ with all of its locks and only once, and a run doesn't end with work left.
 **Tested:**
 - Random programs, under random timings of up to nine workers, give each lock the same holders as a
   plain version that runs one step at a time. No lock is held twice, every step runs exactly once, and
-  nothing stalls.
+  nothing stalls. That includes runs that switch between sharing the steps and leaving them to one
+  worker, which needs no lines.
 - Workers that race, sleep and wake in simulated orders all stop with that same outcome, even if
   the caller is canceled.
 - On real threads, seven loads of 300,000 steps give the same outcome on 1, 2, 4 and 16 workers, and
   the house has the same lighting and picture on 1, 2, 4 and 32.
 - The example above builds and runs in another program.
 - The solver agrees with published form factors, and with the theory for a room that glows evenly.
+- Its views, estimates and light maps match plain versions bit for bit, on random scenes, and the
+  house's lighting at each detail is what it was before the solver was tuned.
