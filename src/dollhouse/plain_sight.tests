@@ -93,7 +93,9 @@ pub fn form_factor(from: Point, receiver: Rect, source: Rect) -> F64 {
     next = rays[(index + 1) % 4]
     normal = ray.cross(next)
     sine = normal.length()
-    sum += sine.atan2(ray.dot(next)) * normal.component(receiver.axis) / sine
+    if sine > 0.0 {
+      sum += sine.atan2(ray.dot(next)) * normal.component(receiver.axis) / sine
+    }
   }
 
   sum.abs() / tau
@@ -124,7 +126,7 @@ fn share_in_sight(
     if not is_blocked(from, ray, obstacles) { arriving += weight }
   }
 
-  arriving / all
+  if all > 0.0 { arriving / all } else { 0.0 }
 }
 
 // Whether the line from `from` to `from + ray` passes through an obstacle.

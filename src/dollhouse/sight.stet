@@ -167,12 +167,21 @@ inline fn form_factors(from: [Lines; 3], receiver: Rect, source: Rect) -> [F64; 
   }
 
   var terms = [0.0; 16], factors = [0.0; 4]
-  for k in 0..16 { terms[k] = angles[k] * normals[receiver.axis][k] / sines[k] }
+  for k in 0..16 {
+    terms[k] = share_of(angles[k] * normals[receiver.axis][k], sines[k])
+  }
+
   for k in 0..4 {
     factors[k] = (terms[k] + terms[4 + k] + terms[8 + k] + terms[12 + k]).abs() / tau
   }
 
   factors
+}
+
+// Rounding can leave a sliver of a face in front of another. Its edges may then have no length, and
+// its rays no weight, and they count for nothing.
+inline fn share_of(part: F64, whole: F64) -> F64 {
+  if whole > 0.0 { part / whole } else { 0.0 }
 }
 
 // Picks a place in each of the cells.
@@ -212,7 +221,7 @@ inline fn shares_in_sight(
 
   for k in 0..4 {
     all = weights[k] + weights[4 + k] + weights[8 + k] + weights[12 + k]
-    shares[k] = (arriving[k] + arriving[4 + k] + arriving[8 + k] + arriving[12 + k]) / all
+    shares[k] = share_of(arriving[k] + arriving[4 + k] + arriving[8 + k] + arriving[12 + k], all)
   }
 
   shares

@@ -88,6 +88,12 @@ fn as_bits(view: View) -> (Sight, [u64; 4]) {
   (view.sight, [view.open.bits(), view.seen.bits(), view.tilt.0.bits(), view.tilt.1.bits()])
 }
 
+// The plain version could share a mistake, so this goes by what any view has to be. It's false of a
+// NaN.
+fn is_possible(view: View) -> Bool {
+  0.0 <= view.seen <= view.open <= 1.0 and view.tilt.0.abs() + view.tilt.1.abs() <= 1.0 + 1e-15
+}
+
 fn check_against_plain(blocks: [Block], faces: [shapes.Face], seed: Int, count: Int) {
   obstacles = Obstacles.new(blocks)
   var choices = random.new(seed), scratch = List<Bounds>()
@@ -97,6 +103,7 @@ fn check_against_plain(blocks: [Block], faces: [shapes.Face], seed: Int, count: 
     expected = plain_sight.view(receiver, source, blocks, edit scratch, edit rng)
     var same_dice = copy dice
     expect view(receiver, source, obstacles, edit dice).map(as_bits) == expected.map(as_bits)
+    if expected is some(found) { expect is_possible(found) }
 
     // A view is only left out if it's faint, so never at a stake that would make it count.
     if expected is some(found) and found.open > 0.0 {
@@ -119,4 +126,7 @@ fn check_pile(seed: u32) {
 
 test "so are those in any pile of blocks" (seed: u32) { check_pile(seed) }
 
-test "so is one of a sliver that rounding leaves in front of a face" { check_pile(773) }
+// In pile 773 a sliver's rays have no weight, and in pile 1068 its edges have no length.
+test "a sliver that rounding leaves in front of a face gets a number for its light" {
+  check_pile(each(773, 1068))
+}

@@ -133,3 +133,16 @@ test "a beam's estimates are the plain version's, bit for bit" (seed: u32) {
     }
   }
 }
+
+test "any pile of blocks is lit the same on any number of workers, and no light is NaN" (
+  seed: u32,
+) {
+  var rng = random.new(seed)
+  blocks = piles.any_pile(edit rng, 2 + rng.below(5))
+  quality = Quality { tolerance: 0.3, finest: 2.0, bounces: 2 }
+  alone = solve(blocks, quality, 1)
+  expect solve(blocks, quality, 3).fingerprint() == alone.fingerprint()
+  for map in alone.maps {
+    expect map.all(light => [light.x, light.y, light.z].all(level => level.is_finite()))
+  }
+}
