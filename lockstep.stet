@@ -22,26 +22,41 @@ import ./runtime/scheduler { Scheduler }
 import ./runtime/stamps
 import ./runtime/steps { Batch }
 
+pub type TurnSize = pace.TurnSize
+
 pub type Request<T: Owned> = steps.Request<T>
 pub type Step<T: Owned, V: Owned> = steps.Step<T, V>
 pub type Outcome<V: Owned> = scheduler.Outcome<V>
 pub type TaskId = stamps.TaskId
 pub type Workers = Int where it >= 1
+pub type Sharing = pace.Sharing
+
+// How often the steps were left to one worker. Unlike an Outcome, this depends on timing.
+pub data Usage { turns_alone: Int = 0, steps_alone: Int = 0 }
 
 // What the workers share. A task's state is a T, and each lock guards a V.
 pub port type Runtime<T: Owned, V: Owned> {
   scheduler: Scheduler<T, V>?,  // It's none while one worker has it, to run steps alone.
-  pace: Pace = Pace.new(),
+  pace: Pace,
+  usage_so_far: Usage = Usage {},
   latest_time: Int = 0,
   has_sleepers: Bool = false,
   wake_up: Notify,
 }
 
 // Returns a runtime with a task for each of `roots`. `workers` is how many will call `work`. It's
-// only used to share out the steps, so a wrong number costs time and changes nothing else.
-pub fn new<T: Owned, V: Owned>(take roots: List<Request<T>>, workers: Workers) -> Runtime<T, V>
-    uses tasks {
-  Runtime { scheduler: Scheduler.new(roots, workers), wake_up: Notify.new() }
+// only used to share out the steps, so a wrong number costs time and changes nothing else. Nor does
+// `sharing`.
+pub fn new<T: Owned, V: Owned>(
+  take roots: List<Request<T>>,
+  workers: Workers,
+  sharing: Sharing = :timed,
+) -> Runtime<T, V> uses tasks {
+  Runtime {
+    scheduler: Scheduler.new(roots, workers),
+    pace: Pace.new(sharing),
+    wake_up: Notify.new(),
+  }
 }
 
 // Runs steps until every task has finished. Give each worker the same two functions.
@@ -93,7 +108,7 @@ data Stopwatch { zero: Int }
 fn Stopwatch.time(self) -> Int uses tasks { @zero - tasks.deadline_left().ms() }
 
 // What a worker takes with it to run steps alone.
-data Turn<T: Owned, V: Owned> { scheduler: Scheduler<T, V>, pace: Pace }
+data Turn<T: Owned, V: Owned> { scheduler: Scheduler<T, V>, pace: Pace, steps_before: Int }
 
 fn Turn.run(
   edit self,
@@ -120,6 +135,8 @@ pub fn Runtime.take_outcome(edit self) -> Outcome<V> {
   scheduler = replace(edit @scheduler, Scheduler.new([], 1)) else panic("a worker is still running")
   scheduler.into_outcome()
 }
+
+pub fn Runtime.usage(self) -> Usage { @usage_so_far }
 
 internal fn Runtime.time(self) -> Int { @latest_time }
 
@@ -158,11 +175,14 @@ internal fn Runtime.exchange(
   :run_alone(Box.of(Turn {
     scheduler: @scheduler.take() else panic("it was just there"),
     pace: @pace,
+    steps_before: now.steps,
   }))
 }
 
 internal fn Runtime.put_back(edit self, take turn: Box<Turn<T, V>>) {
-  Turn { scheduler, pace } = take turn.value
+  Turn { scheduler, pace, steps_before } = take turn.value
+  @usage_so_far.turns_alone += 1
+  @usage_so_far.steps_alone += scheduler.reading(@latest_time).steps - steps_before
   @scheduler = scheduler
   @pace = pace
 }

@@ -7,6 +7,14 @@
 // Times are in whole milliseconds, which is as fine as a package can read them, and speeds are in
 // steps a millisecond.
 
+// How a run chooses between the two ways. Tests use the last two, to be sure of reaching each.
+pub type Sharing =
+  | timed                      // It keeps to whichever is faster.
+  | always                     // It never leaves the steps to one worker, unless there's only one.
+  | by_turns(steps: TurnSize)  // It changes over after about this many steps.
+
+pub type TurnSize = Int where it >= 1
+
 // A mode is given up once it has been the slower for `max_losses` laps in a row. Cores that have
 // been idle can take several laps to get going. Otherwise the other is tried after `patience`.
 pub table Mode | max_losses: Int | patience: Int {
@@ -38,7 +46,7 @@ pub data Slice { steps: Int, max_work: Int }
 
 // The time that's been spent in one mode. A lap runs from one change of the time to the next.
 data Spell {
-  since: Int = 0,
+  start: Reading = Reading {},
   lap_start: Reading = Reading {},
   losses: Int = 0,
   speed: Int = 0,
@@ -47,6 +55,7 @@ data Spell {
 }
 
 pub type Pace {
+  sharing: Sharing,
   pub readonly mode: Mode = :shared,
   spell: Spell = Spell {},
   has_tried_alone: Bool = false,
@@ -56,13 +65,15 @@ pub type Pace {
   work_speed: i128 = 0,
 }
 
-pub fn Pace.new() -> Pace { Pace {} }
+pub fn Pace.new(sharing: Sharing = :timed) -> Pace { Pace { sharing } }
 
 // Call this between batches.
 pub fn Pace.update_shared(edit self, now: Reading) {
   if @mode == :draining {
     // A long step may be holding the others up.
-    if now.time - @spell.since > @mode.patience { @enter(:shared, now, rival_speed: 0) }
+    if now.time - @spell.start.time > @mode.patience { @enter(:shared, now, rival_speed: 0) }
+  } else if @sharing is not :timed {
+    if @steps_left_in_turn(now) <= 0 { @enter(:draining, now, rival_speed: 0) }
   } else if not @has_tried_alone and now.steps / quick_start > now.time {
     @work_speed = now.work / i128(now.time + 1)
     @enter(:draining, now, rival_speed: fastest_shared)
@@ -76,6 +87,11 @@ pub fn Pace.go_alone(edit self, now: Reading) { @enter(:alone, now, @rival_speed
 
 // Returns none if the steps should be shared again.
 pub fn Pace.next_slice(edit self, now: Reading) -> Slice? {
+  if @sharing is not :timed {
+    left = @steps_left_in_turn(now)
+    return if left > 0 { Slice { steps: left, max_work: Int.max_value() } } else { none }
+  }
+
   if @end_lap(now) and @spell.speed < fastest_shared and @should_switch(now) { return none }
   steps = copy @spell.slice_steps
   @spell.slice_steps = min(2 * steps, max_slice)
@@ -86,9 +102,14 @@ pub fn Pace.next_slice(edit self, now: Reading) -> Slice? {
 
 pub fn Pace.stop_alone(edit self, now: Reading) { @enter(:shared, now, @spell.best_speed) }
 
+fn Pace.steps_left_in_turn(self, now: Reading) -> Int {
+  :by_turns(steps) = @sharing else return Int.max_value()
+  steps - (now.steps - @spell.start.steps)
+}
+
 fn Pace.enter(edit self, mode: Mode, now: Reading, rival_speed: Int) {
   @mode = mode
-  @spell = Spell { since: now.time, lap_start: now }
+  @spell = Spell { start: now, lap_start: now }
   @rival_speed = rival_speed
   @has_tried_alone = true
 }
@@ -104,7 +125,7 @@ fn Pace.end_lap(edit self, now: Reading) -> Bool {
   if time > 1 { spell.slice_steps = 1 }  // The steps may have become long.
 
   // A spell begins partway through a millisecond, so that one can't be timed.
-  if start.time == spell.since and time == 1 { return false }
+  if start.time == spell.start.time and time == 1 { return false }
 
   @work_speed = (now.work - start.work) / i128(time)
   spell.speed = (now.steps - start.steps) / time
@@ -115,5 +136,5 @@ fn Pace.end_lap(edit self, now: Reading) -> Bool {
 
 fn Pace.should_switch(self, now: Reading) -> Bool {
   @spell.losses >= @mode.max_losses
-    or now.time - @spell.since > (3 * @spell.since).clamp(@mode.patience, max_patience)
+    or now.time - @spell.start.time > (3 * @spell.start.time).clamp(@mode.patience, max_patience)
 }

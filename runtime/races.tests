@@ -2,29 +2,40 @@
 
 import cores
 import tasks
-import ../lockstep
+import ../lockstep { Sharing, Usage }
 import ./programs { Holders, Program, Small, State }
 
 type Workers = Int where 1 <= it <= 9
 
 locked port Tasks = lockstep.Runtime<State, Holders>
 
-fn holders_of(program: Program, workers: Int, promised: Int) -> Map<Int, Holders> {
-  with Tasks = lockstep.new<State, Holders>(program.roots(), promised) {
+fn run(
+  program: Program,
+  workers: Int,
+  promised: Int,
+  sharing: Sharing,
+) -> (Map<Int, Holders>, Usage) {
+  with Tasks = lockstep.new<State, Holders>(program.roots(), promised, sharing) {
     cores.each(workers, _ => {
       lockstep.work(Tasks, _ => [], (state, step) => program.run_step(state, edit step))
     })
 
-    Tasks.take_outcome().values
+    (Tasks.take_outcome().values, Tasks.usage())
   }
+}
+
+fn holders_of(program: Program, workers: Int, promised: Int) -> Map<Int, Holders> {
+  run(program, workers, promised, :timed).0
 }
 
 test "any number of workers give the plain version's holders, whatever number was promised" (
   small: Small,
   workers: Workers,
   promised: lockstep.Workers,
+  sharing: Sharing,
 ) {
-  expect holders_of(small.program(), workers, promised) == small.program().run_plainly().holders
+  expected = small.program().run_plainly().holders
+  expect run(small.program(), workers, promised, each(:timed, sharing)).0 == expected
 }
 
 const sample = Program { seed: 5, root_count: 4, fuel: 5, lock_count: 4, max_work: 3 }
@@ -59,4 +70,18 @@ test "workers that hand the run to one of them all stop, and none is left asleep
     expect holders_of(longer, 3, 3) == expected
     expect Clock.monotonic() - start < 1h
   })
+}
+
+test "so do workers that go back and forth between sharing the steps and leaving them to one" {
+  expected = sample.run_plainly()
+  simulate(only: [], () => {
+    start = Clock.monotonic()
+    (holders, usage) = run(sample, 3, 3, :by_turns(2))
+    expect holders == expected.holders and Clock.monotonic() - start < 1h
+    expect usage.turns_alone >= 2 and 0 < usage.steps_alone < expected.started.size
+  })
+}
+
+test "a run that always shares its steps never leaves them to one worker" {
+  expect run(longer, 3, 3, :always).1 == Usage { turns_alone: 0, steps_alone: 0 }
 }

@@ -1,11 +1,13 @@
 // Tests only simulate threads, so this runs the runtime on real ones, at full size. Each load has
 // to give the same outcome on any number of workers, and its steps do so little that the times are
-// those of scheduling.
+// those of scheduling. A timed run soon leaves such steps to one worker, so each load is also run
+// with all of its steps shared, and going back and forth between the two ways.
 
 import cores
-import lockstep { Outcome, Request, Step }
+import lockstep { Outcome, Request, Sharing, Step, Usage }
 
 const size = 300_000
+const turn_size = 500
 
 // A step may take this long on average. That's far more than it needs even on a busy machine, and
 // far less than a scheduler would take that searched its tasks or their ancestors.
@@ -22,8 +24,12 @@ table Load             | root_count: Int | steps_each: Int | lock_count: Int | l
 }
 
 data Job { steps_left: Int, memory: u64 }
-data Guarded { holders: u64 = 0, visits: Int = 0 }
-data Failed { load: Text, workers: Int, problem: Text }
+
+// `worker` ran the last holder, and `moves` counts the holders that ran on another worker than the
+// one before. Only those two may differ from run to run.
+data Guarded { holders: u64 = 0, visits: Int = 0, worker: Int? = none, moves: Int = 0 }
+
+data Failed { run: Text, problem: Text }
 
 locked port Jobs = lockstep.Runtime<Job, Guarded>
 
@@ -42,12 +48,13 @@ fn Load.request(self, steps_left: Int, memory: u64) -> Request<Job> {
 }
 
 // What a task asks for next depends on who held its locks before it.
-fn Load.run_step(self, job: Job, edit step: Step<Job, Guarded>) -> Request<Job>? {
+fn Load.run_step(self, worker: Int, job: Job, edit step: Step<Job, Guarded>) -> Request<Job>? {
   var memory = mix(job.memory, mix(u64(step.task().spawned_by), step.task().birth_order))
   for index in 0..@locks_each {
     edit guarded = step.value(@lock(job, index))
     memory = mix(guarded.holders, memory)
-    guarded = Guarded { holders: memory, visits: guarded.visits + 1 }
+    moves = guarded.moves + Int(guarded.worker is some(last) and last != worker)
+    guarded = Guarded { holders: memory, visits: guarded.visits + 1, worker, moves }
   }
 
   left = job.steps_left - 1
@@ -63,35 +70,66 @@ fn Load.run_step(self, job: Job, edit step: Step<Job, Guarded>) -> Request<Job>?
   none
 }
 
-fn Load.check(self, workers: Int) -> Outcome<Guarded> {
+// `holders` has each lock's name, and a hash of its holders in order.
+data Summary { holders: List<(Int, u64)>, moves: Int }
+
+fn Load.check(self, workers: Int, sharing: Sharing) -> Summary {
   roots = List.filled_by(@root_count, n => @request(@steps_each, mix(u64(n), 0)))
   start = Clock.monotonic()
-  outcome = with Jobs = lockstep.new<Job, Guarded>(roots, workers) {
-    cores.each(workers, _ => {
-      lockstep.work(Jobs, _ => Guarded {}, (job, step) => @run_step(job, edit step))
+  (outcome, usage) = with Jobs = lockstep.new<Job, Guarded>(roots, workers, sharing) {
+    cores.each(workers, worker => {
+      lockstep.work(Jobs, _ => Guarded {}, (job, step) => @run_step(worker, job, edit step))
     })
 
-    Jobs.take_outcome()
+    (Jobs.take_outcome(), Jobs.usage())
   }
 
   time = Clock.monotonic() - start
-  Console.print("{@name} on {workers}: {time.micros() * 1000 / size} ns a step")
+  run = "{@name} on {workers}, {sharing}"
+  moves = outcome.values.values().sum(guarded => guarded.moves)
+  Console.print("{run}: {time.micros() * 1000 / size} ns a step, {usage}, {moves} moves")
 
   visits = outcome.values.values().sum(guarded => guarded.visits)
   if outcome.step_count != size or visits != size * @locks_each {
-    fail Failed { load: @name, workers, problem: "a step was lost or repeated" }
+    fail Failed { run, problem: "a step was lost or repeated" }
   }
 
-  if time > time_per_step * size { fail Failed { load: @name, workers, problem: "too slow" } }
-  outcome
+  if time > time_per_step * size { fail Failed { run, problem: "too slow" } }
+  if not @fits(usage, sharing) {
+    fail Failed { run, problem: "it didn't share as it was told" }
+  }
+
+  Summary { holders: outcome.values.map((name, guarded) => (name, guarded.holders)), moves }
+}
+
+fn Load.fits(self, usage: Usage, sharing: Sharing) -> Bool {
+  match sharing {
+    :timed => true
+    :always => usage.steps_alone == 0
+    // A worker can't go alone until the lines are empty, and in these two they can be as long as
+    // the run.
+    :by_turns(_) if self is :one_lock | :binary_tree => true
+    :by_turns(_) => usage.turns_alone >= 100 and size / 10 <= usage.steps_alone <= size / 2
+  }
 }
 
 fn main() {
   for load in Load.all {
-    alone = load.check(1).values.entry_list()
-    for workers in [2, 4, 16] {
-      if load.check(workers).values.entry_list() != alone {
-        fail Failed { load: load.name, workers, problem: "the outcome differs from one worker's" }
+    alone = load.check(1, :timed).holders
+    for sharing in [Sharing.timed, :always, :by_turns(turn_size)] {
+      var moves = 0
+      for workers in [2, 4, 16] {
+        summary = load.check(workers, sharing)
+        moves += summary.moves
+        if summary.holders != alone {
+          run = "{load.name} on {workers}, {sharing}"
+          fail Failed { run, problem: "the outcome differs from one worker's" }
+        }
+      }
+
+      // Steps with two locks or more can overlap, so the locks should pass from thread to thread.
+      if sharing is not :timed and load.locks_each >= 2 and cores.count() > 1 and moves < 1000 {
+        fail Failed { run: "{load.name}, {sharing}", problem: "one thread ran nearly every step" }
       }
     }
   }
