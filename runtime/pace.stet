@@ -15,17 +15,25 @@ pub type Sharing =
 
 pub type TurnSize = Int where it >= 1
 
-// A mode is given up once it has been the slower for `max_losses` laps in a row. Cores that have
-// been idle can take several laps to get going. Otherwise the other is tried after `patience`.
-pub table Mode | max_losses: Int | patience: Int {
-  shared       | 8               | 200
-  alone        | 2               | 20
+// A mode is given up if it's behind the other once its `trial` is over. Cores that have been idle
+// can take several milliseconds to get going. Otherwise the other is tried after `patience`.
+// One worker begins `head_start` milliseconds ahead, so that its short trial goes on if it's close.
+pub table Mode | trial: Int | head_start: Int | patience: Int {
+  shared       | 8          | 0               | 200
+  alone        | 2          | 2               | 20
   // Nothing more is admitted, so that one worker can go on alone.
-  draining     | 0               | 2
+  draining     | 0          | 0               | 2
 }
 
 // Patience grows as a run goes on, up to this.
 const max_patience = 500
+
+// A mode can be this many milliseconds ahead. That carries it through a slow stretch, and it's
+// still given up soon if the steps change for good.
+const max_lead = 16
+
+// A step this long outlasts a trial of sharing, so it costs nothing to wake the others for it.
+const long_step = Mode.shared.trial
 
 // A run begins shared, in case its steps are long. This many a millisecond show that they aren't.
 const quick_start = 256
@@ -34,7 +42,7 @@ const quick_start = 256
 const fastest_shared = 4000
 const slowest_worth_trying = 10
 
-// Reading the time takes about as long as a short step.
+// Reading the time takes about half as long as a short step.
 const max_slice = 32
 
 // What a run has started by some time.
@@ -44,25 +52,39 @@ pub data Reading { time: Int = 0, steps: Int = 0, work: i128 = 0 }
 // than `max_work`.
 pub data Slice { steps: Int, max_work: Int }
 
+// Both are for one millisecond. Work is the steadier measure where long steps come among short
+// ones, but only steps show a change in their size, so a mode has to keep up by both.
+data Speed { steps: i128 = 0, work: i128 = 0 }
+
+// One worker that hasn't been timed is taken to be this fast, so that it soon will be.
+const untimed = Speed { steps: fastest_shared }
+
+fn speed_between(start: Reading, end: Reading) -> Speed {
+  time = i128(end.time - start.time)
+  Speed { steps: (end.steps - start.steps) / time, work: (end.work - start.work) / time }
+}
+
 // The time that's been spent in one mode. A lap runs from one change of the time to the next.
 data Spell {
   start: Reading = Reading {},
+  timed_from: Reading = Reading {},
   lap_start: Reading = Reading {},
-  losses: Int = 0,
-  speed: Int = 0,
-  best_speed: Int = 0,
+
+  // The other mode's mean speed when it was last used, and how far ahead of that this one is.
+  rival: Speed = Speed {},
+  steps_ahead: i128 = 0,
+  work_ahead: i128 = 0,
   slice_steps: Int = 1,
 }
+
+type Lap = slow | middling | too_fast_to_share
 
 pub type Pace {
   sharing: Sharing,
   pub readonly mode: Mode = :shared,
   spell: Spell = Spell {},
   has_tried_alone: Bool = false,
-
-  // The other mode's best speed when it was last used.
-  rival_speed: Int = 0,
-  work_speed: i128 = 0,
+  max_work: Int = 0,
 }
 
 pub fn Pace.new(sharing: Sharing = :timed) -> Pace { Pace { sharing } }
@@ -71,19 +93,19 @@ pub fn Pace.new(sharing: Sharing = :timed) -> Pace { Pace { sharing } }
 pub fn Pace.update_shared(edit self, now: Reading) {
   if @mode == :draining {
     // A long step may be holding the others up.
-    if now.time - @spell.start.time > @mode.patience { @enter(:shared, now, rival_speed: 0) }
+    if now.time - @spell.start.time > @mode.patience { @enter(:shared, now, Speed {}) }
   } else if @sharing is not :timed {
-    if @steps_left_in_turn(now) <= 0 { @enter(:draining, now, rival_speed: 0) }
+    if @steps_left_in_turn(now) <= 0 { @enter(:draining, now, Speed {}) }
   } else if not @has_tried_alone and now.steps / quick_start > now.time {
-    @work_speed = now.work / i128(now.time + 1)
-    @enter(:draining, now, rival_speed: fastest_shared)
-  } else if @end_lap(now) and @spell.speed >= slowest_worth_trying and @should_switch(now) {
-    @enter(:draining, now, rival_speed: @spell.best_speed)
+    @set_max_work(now.work / i128(now.time + 1))
+    @enter(:draining, now, untimed)
+  } else if @end_lap(now) is some(lap) and lap != :slow and @should_switch(now) {
+    @enter(:draining, now, @spell.mean_speed())
   }
 }
 
 // Call this once draining has left no step under way.
-pub fn Pace.go_alone(edit self, now: Reading) { @enter(:alone, now, @rival_speed) }
+pub fn Pace.go_alone(edit self, now: Reading) { @enter(:alone, now, @spell.rival) }
 
 // Returns none if the steps should be shared again.
 pub fn Pace.next_slice(edit self, now: Reading) -> Slice? {
@@ -92,49 +114,76 @@ pub fn Pace.next_slice(edit self, now: Reading) -> Slice? {
     return if left > 0 { Slice { steps: left, max_work: Int.max_value() } } else { none }
   }
 
-  if @end_lap(now) and @spell.speed < fastest_shared and @should_switch(now) { return none }
+  if @end_lap(now) is some(lap) and (lap == :slow or (lap == :middling and @should_switch(now))) {
+    return none
+  }
+
   steps = copy @spell.slice_steps
   @spell.slice_steps = min(2 * steps, max_slice)
-
-  // A step that declares more than a millisecond's worth would keep the others idle.
-  Slice { steps, max_work: Int.of(@work_speed) else Int.max_value() }
+  Slice { steps, max_work: @max_work }
 }
 
-pub fn Pace.stop_alone(edit self, now: Reading) { @enter(:shared, now, @spell.best_speed) }
+pub fn Pace.stop_alone(edit self, now: Reading) { @enter(:shared, now, @spell.mean_speed()) }
 
 fn Pace.steps_left_in_turn(self, now: Reading) -> Int {
   :by_turns(steps) = @sharing else return Int.max_value()
   steps - (now.steps - @spell.start.steps)
 }
 
-fn Pace.enter(edit self, mode: Mode, now: Reading, rival_speed: Int) {
+fn Pace.enter(edit self, mode: Mode, now: Reading, rival: Speed) {
   @mode = mode
-  @spell = Spell { start: now, lap_start: now }
-  @rival_speed = rival_speed
+  @spell = Spell {
+    start: now,
+    timed_from: now,
+    lap_start: now,
+    rival,
+    steps_ahead: rival.steps * mode.head_start,
+    work_ahead: rival.work * mode.head_start,
+  }
+
   @has_tried_alone = true
 }
 
-// Returns true if there's a new speed.
-fn Pace.end_lap(edit self, now: Reading) -> Bool {
-  edit spell = @spell
-  start = copy spell.lap_start
-  time = now.time - start.time
-  if time <= 0 { return false }
+// A long step would keep the others idle.
+fn Pace.set_max_work(edit self, work_speed: i128) {
+  @max_work = Int.of(work_speed * long_step) else Int.max_value()
+}
 
-  spell.lap_start = now
-  if time > 1 { spell.slice_steps = 1 }  // The steps may have become long.
+// Returns none unless there's a new lap to go by.
+fn Pace.end_lap(edit self, now: Reading) -> Lap? {
+  start = copy @spell.lap_start
+  time = now.time - start.time
+  if time <= 0 { return none }
+
+  @spell.lap_start = now
+  if time > 1 { @spell.slice_steps = 1 }  // The steps may have become long.
 
   // A spell begins partway through a millisecond, so that one can't be timed.
-  if start.time == spell.start.time and time == 1 { return false }
+  if start.time == @spell.start.time and time == 1 {
+    @spell.timed_from = now
+    return none
+  }
 
-  @work_speed = (now.work - start.work) / i128(time)
-  spell.speed = (now.steps - start.steps) / time
-  spell.best_speed = max(spell.best_speed, spell.speed)
-  spell.losses = if spell.speed < @rival_speed { spell.losses + 1 } else { 0 }
-  true
+  @set_max_work(@spell.mean_speed().work)
+  edit spell = @spell
+  steps = now.steps - start.steps
+  spell.steps_ahead = lead_after(spell.steps_ahead + steps, spell.rival.steps, time)
+  spell.work_ahead = lead_after(spell.work_ahead + now.work - start.work, spell.rival.work, time)
+  if time >= long_step or steps / time < slowest_worth_trying { return :slow }
+  if steps / time < fastest_shared { :middling } else { :too_fast_to_share }
+}
+
+fn lead_after(lead: i128, rival_speed: i128, time: Int) -> i128 {
+  min(lead - rival_speed * time, rival_speed * max_lead)
+}
+
+fn Spell.mean_speed(self) -> Speed {
+  if @lap_start.time > @timed_from.time { speed_between(@timed_from, @lap_start) } else { untimed }
 }
 
 fn Pace.should_switch(self, now: Reading) -> Bool {
-  @spell.losses >= @mode.max_losses
-    or now.time - @spell.start.time > (3 * @spell.start.time).clamp(@mode.patience, max_patience)
+  age = now.time - @spell.start.time
+  is_behind = @spell.steps_ahead < 0 or @spell.work_ahead < 0
+  (is_behind and age > @mode.trial)
+    or age > (3 * @spell.start.time).clamp(@mode.patience, max_patience)
 }

@@ -56,10 +56,10 @@ test "steps that become long are shared at once" {
   expect run.play(long_steps, 10) <= 30
 }
 
-test "a worker that's alone doesn't start a step that declares a millisecond's work" {
+test "a worker that's alone doesn't start a step that would outlast a trial of sharing" {
   var run = Run {}
   _ = run.play(tiny_steps, 20)
-  expect run.pace.next_slice(run.now())?.max_work == 5 * tiny_steps.alone
+  expect run.pace.next_slice(run.now())?.max_work == 8 * 5 * tiny_steps.alone
 }
 
 test "draining is given up if a long step holds it up" {
@@ -76,4 +76,21 @@ test "sharing isn't given up because the cores were slow to wake" {
   while run.pace.mode != :alone { _ = run.play(many_tasks, 1) }
   while run.pace.mode == :alone { _ = run.play(many_tasks, 1) }
   expect run.play(Speeds { alone: 1000, shared: 100 }, 5) + run.play(many_tasks, 100) == 0
+}
+
+test "one worker isn't given up for a slow stretch, if it's faster on the whole" {
+  var run = Run {}, time_alone = 0
+  for _ in 0..100 {
+    time_alone += run.play(Speeds { alone: 6000, shared: 1200 }, 2)
+    time_alone += run.play(Speeds { alone: 200, shared: 700 }, 2)
+  }
+
+  expect time_alone / 200 >= 90
+}
+
+test "one long step is enough to share the steps again, however slow sharing was before" {
+  var pace = Pace.new()
+  pace.go_alone(Reading {})
+  expect pace.next_slice(Reading { time: 1, steps: 9000 }) is not none
+  expect pace.next_slice(Reading { time: 201, steps: 17_000 }) is none
 }
