@@ -81,13 +81,17 @@ pub fn work<T: Owned, V: Owned>(
     // that tick a little apart would keep pushing each other on.
     watch = Stopwatch { zero: runtime.time() + tasks.deadline_left().ms() }
     loop {
-      offer = runtime.exchange(edit batch, has_run, watch)
+      offer = runtime.exchange(edit batch, has_run, watch.time())
       has_run = offer is :run
       match take offer {
         :run => batch.run(first_value, run_step)
         :run_alone(taken) => {
           var turn = take taken
-          turn.run(watch, first_value, run_step)
+          turn.run(
+            (steps, work) => Reading { time: watch.time(), steps, work },
+            first_value,
+            run_step,
+          )
           runtime.put_back(turn)
         }
         // A canceled worker can't wait, so it leaves the rest to those that have batches.
@@ -110,24 +114,26 @@ fn Stopwatch.time(self) -> Int uses tasks { @zero - tasks.deadline_left().ms() }
 // What a worker takes with it to run steps alone.
 data Turn<T: Owned, V: Owned> { scheduler: Scheduler<T, V>, pace: Pace, steps_before: Int }
 
+// `reading_at` adds the time to a count of steps and work.
 fn Turn.run(
   edit self,
-  watch: Stopwatch,
+  reading_at: fn(Int, i128) -> Reading,
   first_value: pure fn(Int) -> V,
   run_step: pure fn(take T, edit Step<T, V>) -> Request<T>?,
-) uses tasks {
+) {
   is_only_worker = @scheduler.workers == 1
   @scheduler.run_alone(
     (steps, work) => if is_only_worker {
       Slice { steps: 4096, max_work: Int.max_value() }
     } else {
-      @pace.next_slice(Reading { time: watch.time(), steps, work })
+      @pace.next_slice(reading_at(steps, work))
     },
     first_value,
     run_step,
   )
 
-  @pace.stop_alone(@scheduler.reading(watch.time()))
+  Reading { steps, work, .. } = @scheduler.reading(0)
+  @pace.stop_alone(reading_at(steps, work))
 }
 
 // Call this once, after every call of `work` has returned. It panics if any task is unfinished.
@@ -147,9 +153,9 @@ internal fn Runtime.exchange(
   edit self,
   edit batch: Batch<T, V>,
   has_run: Bool,
-  watch: Stopwatch,
+  time: Int,
 ) -> Offer<T, V> uses tasks {
-  @latest_time = max(@latest_time, watch.time())
+  @latest_time = max(@latest_time, time)
   edit scheduler = @scheduler else return @sleep(forever)
   if has_run { scheduler.finish(edit batch) }
   now = scheduler.reading(@latest_time)

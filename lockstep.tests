@@ -1,6 +1,7 @@
 import cores
 import sim
 import tasks
+import ./runtime/batches { steps_in }
 
 locked port Letters = Runtime<Text, Text>
 
@@ -96,4 +97,108 @@ test "a step that uses a lock it didn't ask for panics" {
   expect tasks.isolated(() => with Letters = new<Text, Text>(roots, 1) {
     work(Letters, _ => "", append)
   }) fails tasks.StopReport(_)
+}
+
+// The rest plays whole runs in made-up time, to see that the workers are of use. Real times would
+// be too noisy, and test/useful_workers.stet has what can be seen on real threads.
+
+// Each task has a lock of its own. A unit of work takes `unit` nanoseconds.
+table Load        | tasks: Int | steps_each: Int | unit: Int {
+  // Each task's last step takes 200 ms, though it declares no more than the others.
+  long_last_steps | 8          | 5001            | 100
+  // One step in 1,000 declares 5,001.
+  rare_long_steps | 100        | 4000            | 100
+  light_steps     | 100        | 1000            | 100
+  heavy_steps     | 100        | 300             | 10_000
+}
+
+data Job { lock: Int, done: Int }
+
+fn Load.request(self, job: Job) -> Request<Job> {
+  is_long = self == :rare_long_steps and job.done % 1000 == job.lock * job.lock * 37 % 1000
+  Request { state: job, locks: [job.lock], work: if is_long { 5001 } else { 1 } }
+}
+
+fn Load.next(self, job: Job) -> Request<Job>? {
+  if job.done + 1 < @steps_each { @request(Job { ..job, done: job.done + 1 }) } else { none }
+}
+
+// The nanoseconds that it takes to run the steps after number `from`, up to number `to`.
+fn Load.time(self, from: Int, to: Int, work: i128) -> Int {
+  light_count = @tasks * (@steps_each - Int(self == :long_last_steps))
+  Int(work) * @unit + max(to - max(from, light_count), 0) * 200_000_000
+}
+
+// A shared step keeps the runtime locked for this long, and a worker takes this long to wake.
+const handoff_time = 700
+const wake_time = 50_000
+
+// `next_act` is none for a worker that has stopped, or sleeps until it's woken.
+type Player {
+  next_act: Int? = 0,
+  is_asleep: Bool = false,
+  batch: Batch<Job, Int> = Batch {},
+  turn: Box<Turn<Job, Int>>? = none,
+}
+
+// Does what `work` does, for each worker in order of time. Returns the nanoseconds that it took.
+fn Load.play(self, workers: Int) -> Int {
+  roots = List.filled_by(@tasks, lock => @request(Job { lock, done: 0 }))
+  var runtime = new<Job, Int>(roots, workers), players = List.filled_by(workers, _ => Player {})
+  var now = 0
+  while players.any(player => player.next_act is not none) {
+    edit player =
+      players.min_by(each => each.next_act else Int.max_value()) else panic("no players")
+    now = max(now, player.next_act else now)
+    if take player.turn.take() is some(turn) { runtime.put_back(turn) }
+    offer = runtime.exchange(edit player.batch, not player.batch.grants.is_empty(), now / 1_000_000)
+    player.is_asleep = offer is :wait(_, _)
+    now += handoff_time * player.batch.grants.size
+    player.next_act = match take offer {
+      :run => {
+        time = steps_in(player.batch).sum(((number, work)) => @time(number - 1, number, work))
+        player.batch.run(_ => 0, (job, _) => @next(job))
+        now + time
+      }
+      :run_alone(taken) => {
+        var turn = take taken, end = now
+        start = turn.scheduler.reading(0)
+        turn.run(
+          (steps, work) => {
+            end = now + @time(start.steps, steps, work - start.work)
+            Reading { time: end / 1_000_000, steps, work }
+          },
+          _ => 0,
+          (job, _) => @next(job),
+        )
+
+        player.turn = turn
+        end
+      }
+      :wait(_, timeout) => if timeout < 1h { now + timeout.micros() * 1000 } else { none }
+      :stop => none
+    }
+
+    for edit other in players {
+      if other.is_asleep and not runtime.has_sleepers {
+        (other.is_asleep, other.next_act) = (false, some(now + wake_time))
+      }
+    }
+  }
+
+  expect players.all(player => not player.is_asleep)
+  expect runtime.take_outcome().step_count == @tasks * @steps_each
+  now
+}
+
+test "four workers take at most this percentage of one worker's time" {
+  set_time_limit(120s)
+  (load, most) = each(
+    (Load.long_last_steps, 40),
+    (Load.rare_long_steps, 115),
+    (Load.light_steps, 110),
+    (Load.heavy_steps, 30),
+  )
+
+  expect 100 * load.play(4) / load.play(1) <= most
 }

@@ -69,6 +69,7 @@ data Spell {
   start: Reading = Reading {},
   timed_from: Reading = Reading {},
   lap_start: Reading = Reading {},
+  mean_speed: Speed = untimed,
 
   // The other mode's mean speed when it was last used, and how far ahead of that this one is.
   rival: Speed = Speed {},
@@ -100,7 +101,7 @@ pub fn Pace.update_shared(edit self, now: Reading) {
     @set_max_work(now.work / i128(now.time + 1))
     @enter(:draining, now, untimed)
   } else if @end_lap(now) is some(lap) and lap != :slow and @should_switch(now) {
-    @enter(:draining, now, @spell.mean_speed())
+    @enter(:draining, now, @spell.mean_speed)
   }
 }
 
@@ -123,7 +124,7 @@ pub fn Pace.next_slice(edit self, now: Reading) -> Slice? {
   Slice { steps, max_work: @max_work }
 }
 
-pub fn Pace.stop_alone(edit self, now: Reading) { @enter(:shared, now, @spell.mean_speed()) }
+pub fn Pace.stop_alone(edit self, now: Reading) { @enter(:shared, now, @spell.mean_speed) }
 
 fn Pace.steps_left_in_turn(self, now: Reading) -> Int {
   :by_turns(steps) = @sharing else return Int.max_value()
@@ -164,21 +165,23 @@ fn Pace.end_lap(edit self, now: Reading) -> Lap? {
     return none
   }
 
-  @set_max_work(@spell.mean_speed().work)
   edit spell = @spell
   steps = now.steps - start.steps
   spell.steps_ahead = lead_after(spell.steps_ahead + steps, spell.rival.steps, time)
   spell.work_ahead = lead_after(spell.work_ahead + now.work - start.work, spell.rival.work, time)
+
+  // The thread may only have been off its core, so a long lap doesn't get the last word.
+  if time < long_step or start == spell.timed_from {
+    spell.mean_speed = speed_between(spell.timed_from, now)
+    @set_max_work(@spell.mean_speed.work)
+  }
+
   if time >= long_step or steps / time < slowest_worth_trying { return :slow }
   if steps / time < fastest_shared { :middling } else { :too_fast_to_share }
 }
 
 fn lead_after(lead: i128, rival_speed: i128, time: Int) -> i128 {
   min(lead - rival_speed * time, rival_speed * max_lead)
-}
-
-fn Spell.mean_speed(self) -> Speed {
-  if @lap_start.time > @timed_from.time { speed_between(@timed_from, @lap_start) } else { untimed }
 }
 
 fn Pace.should_switch(self, now: Reading) -> Bool {

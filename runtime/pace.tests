@@ -31,11 +31,17 @@ fn Run.play(edit self, speeds: Speeds, milliseconds: Int) -> Int {
 const tiny_steps = Speeds { alone: 10_000, shared: 2500 }
 const few_tasks = Speeds { alone: 1000, shared: 600 }
 const many_tasks = Speeds { alone: 1000, shared: 3000 }
+const middling_steps = Speeds { alone: 8, shared: 32 }
 const long_steps = Speeds { alone: 1, shared: 4 }
 
 test "most of the time is spent in the faster way" {
-  (speeds, least, most) =
-    each((tiny_steps, 99, 100), (few_tasks, 88, 100), (many_tasks, 0, 2), (long_steps, 0, 0))
+  (speeds, least, most) = each(
+    (tiny_steps, 99, 100),
+    (few_tasks, 88, 100),
+    (many_tasks, 0, 2),
+    (middling_steps, 0, 2),
+    (long_steps, 0, 0),
+  )
   var run = Run {}
   expect least <= run.play(speeds, 300) <= most
 }
@@ -93,4 +99,12 @@ test "one long step is enough to share the steps again, however slow sharing was
   pace.go_alone(Reading {})
   expect pace.next_slice(Reading { time: 1, steps: 9000 }) is not none
   expect pace.next_slice(Reading { time: 201, steps: 17_000 }) is none
+}
+
+test "a worker that was only off its core soon has the steps to itself again" {
+  var run = Run {}
+  _ = run.play(few_tasks, 16)
+  expect run.pace.mode == :alone
+  run.ticks += 100 * 50
+  expect run.play(few_tasks, 100) >= 88
 }

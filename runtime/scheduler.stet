@@ -23,6 +23,9 @@ const max_batch_size = 32
 // A worker that runs alone can keep about this many tasks and locks in its own cache.
 const cached_items = 2000
 
+// However few tasks there are, a worker that's alone may run this many steps without a pause.
+const min_stride = 8
+
 type Status =
   | idle          // It's asking for a step, or has finished.
   | blocked(u32)  // It's waiting for locks, at this index of `blocked`.
@@ -246,12 +249,21 @@ pub fn Scheduler.run_alone(
   var step = Step<T, V>.blank(), due = List<Entry>(), done: Size = 0
   swap(edit step.table, edit @locks)
   while next_slice(@step_count, @work_count) is some(slice) {
-    var steps_left = slice.steps
+    // Tasks often reach their long steps together, and the other workers are only woken at a pause.
+    // So there's one after the first step of a crowded tick, and they're closer for fewer tasks.
+    stride = if @workers == 1 {
+      slice.steps
+    } else {
+      min(slice.steps, max(@tasks.count() / 2, min_stride))
+    }
+
+    var steps_left = stride
     is_large = @tasks.items.size + step.table.locks.size > cached_items
     while steps_left > 0 {
       if done == due.size {
         if not @timeline.take_due(edit due) { break }
         done = 0
+        if 2 * due.size >= stride { steps_left = 1 }
       }
 
       entry = copy due[done]

@@ -99,3 +99,24 @@ test "a long chain of tasks keeps reusing the same few seats" {
   expect scheduler.tasks.items.size == 2
   expect scheduler.into_outcome().task_count == 1001
 }
+
+// Returns the number of steps that had been run at each pause.
+fn pauses(take roots: List<Request<Text>>, count: Int) -> List<Int> {
+  var scheduler = start(roots), seen = List<Int>()
+  scheduler.run_alone(
+    (steps, _) => {
+      seen.push(steps)
+      if seen.size < count { Slice { steps: 32, max_work: 1000 } } else { none }
+    },
+    _ => 0,
+    (name, _) => ask(name, [], if name == "together" { 1 } else { 100 + name.size }),
+  )
+
+  seen
+}
+
+test "a worker that's alone pauses after the first step of a crowded tick, and soon with few tasks" {
+  expect pauses(List.filled(4, ask("together", [], 1)), 5) == [0, 1, 5, 9, 13]
+  expect pauses(List.filled(100, ask("together", [], 1)), 7) == [0, 1, 33, 65, 97, 101, 133]
+  expect pauses(List.filled_by(8, n => ask("-".repeat(n), [], 1)), 5) == [0, 1, 9, 17, 25]
+}

@@ -17,3 +17,5 @@ pub inline fn Slots.add(edit self, take item: T) -> u32 {
 }
 
 pub inline fn Slots.free(edit self, index: u32) { @unused.push(index) }
+
+pub inline fn Slots.count(self) -> Int { @items.size - @unused.size }
