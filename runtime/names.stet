@@ -2,28 +2,57 @@
 // would wait for itself.
 
 // Most steps ask for up to three, which are kept here, after their count, and not on the heap.
-pub type LockNames = few(u8, Int, Int, Int) | many(List<Int>)
+type Packed = few(Count, Int, Int, Int) | many(List<Int>)
+type Count = u8 where it <= 3
+
+pub type LockNames { packed: Packed }
+  claim is_ascending(unpacked(@packed))
+
+pub spec fn is_ascending(names: [Int]) -> Bool {
+  every j in 0..names.size {
+    every i in 0..j { names[i] < names[j] }
+  }
+}
+
+spec fn unpacked(packed: Packed) -> [Int] {
+  match packed {
+    :few(0, _, _, _) => []
+    :few(1, a, _, _) => [a]
+    :few(2, a, b, _) => [a, b]
+    :few(_, a, b, c) => [a, b, c]
+    :many(names) => names
+  }
+}
+
+pub spec fn LockNames.list(self) -> [Int] { unpacked(@packed) }
 
 pub inline fn LockNames.of(take names: List<Int>) -> LockNames {
-  var packed = LockNames.few(0, 0, 0, 0)
-  packed.set(names)
-  packed
+  claim every name: Int { result.list().has(name) == (old names).has(name) }
+
+  var kept = LockNames { packed: :few(0, 0, 0, 0) }
+  kept.set(names)
+  kept
 }
 
 pub inline fn LockNames.set(edit self, take names: List<Int>) {
+  claim every name: Int { @list().has(name) == (old names).has(name) }
+
   match names {
-    [] => self = :few(0, 0, 0, 0)
-    [a] => self = :few(1, a, 0, 0)
-    [a, b] if a != b => self = :few(2, min(a, b), max(a, b), 0)
+    [] => @packed = :few(0, 0, 0, 0)
+    [a] => @packed = :few(1, a, 0, 0)
+    [a, b] if a != b => @packed = :few(2, min(a, b), max(a, b), 0)
     [a, b, c] if a != b and a != c and b != c => {
       (low, high) = (min(a, b), max(a, b))
-      self = :few(3, min(low, c), max(low, min(high, c)), max(high, c))
+      @packed = :few(3, min(low, c), max(low, min(high, c)), max(high, c))
     }
-    else => self = :many(tidied(names))
+    else => @packed = :many(tidied(names))
   }
 }
 
 fn tidied(take names: List<Int>) -> List<Int> {
+  claim is_ascending(result)
+  claim every name: Int { result.has(name) == (old names).has(name) }
+
   var tidy = take names
   tidy.sort()
   tidy.dedup()
@@ -31,7 +60,9 @@ fn tidied(take names: List<Int>) -> List<Int> {
 }
 
 pub inline fn LockNames.size(self) -> Int {
-  match self {
+  claim result == @list().size
+
+  match @packed {
     :few(count, _, _, _) => count
     :many(names) => names.size
   }
@@ -39,7 +70,7 @@ pub inline fn LockNames.size(self) -> Int {
 
 // Calls `visit` with each name, in order.
 pub inline fn LockNames.each(self, visit: fn(Int)) {
-  match self {
+  match @packed {
     :few(count, a, b, c) => {
       if count == 0 { return }
       visit(a)
@@ -54,7 +85,7 @@ pub inline fn LockNames.each(self, visit: fn(Int)) {
 // Like `each`, for a prefetch. It avoids a branch on the count, so it may pass a 0 that isn't one
 // of the names, and it skips a long list.
 pub inline fn LockNames.each_roughly(self, visit: fn(Int)) {
-  if self is :few(_, a, b, c) {
+  if @packed is :few(_, a, b, c) {
     visit(a)
     visit(b)
     visit(c)
@@ -68,13 +99,20 @@ pub type Places {
   many: List<(Int, Int)> = [],
 }
 
+// Says that each of `names` has a place, and that no other name does.
+pub spec fn Places.has_just(self, names: LockNames) -> Bool {
+  every name: Int { (@get(name) is not none) == names.list().has(name) }
+}
+
 pub fn Places.new() -> Places { Places {} }
 
 // Forgets the last step's locks, and calls `place_of` for each of these in order.
-pub inline fn Places.set(edit self, names: LockNames, place_of: fn(Int) -> Int) {
+pub inline fn Places.set(edit self, names: LockNames, place_of: fn(Int) -> Size) {
+  claim @has_just(names)
+
   @places = [-1; 3]
   @many.clear()
-  match names {
+  match names.packed {
     :few(count, a, b, c) => {
       if count == 0 { return }
       @put(0, a, place_of(a))
@@ -82,7 +120,11 @@ pub inline fn Places.set(edit self, names: LockNames, place_of: fn(Int) -> Int) 
       @put(1, b, place_of(b))
       if count > 2 { @put(2, c, place_of(c)) }
     }
-    :many(all) => for name in all { @many.push((name, place_of(name))) }
+    :many(all) => for done, name in all {
+      invariant @many.size == done and every i in 0..done { @many[i].0 == all[i] }
+
+      @many.push((name, place_of(name)))
+    }
   }
 }
 
@@ -98,6 +140,11 @@ pub inline fn Places.get(self, name: Int) -> Int? {
 }
 
 fn Places.search(self, name: Int) -> Int? {
+  claim if result is some(place) { @many.has((name, place)) }
+  claim if result is none and is_ascending(@many.map(pair => pair.0)) {
+    every pair in @many { pair.0 != name }
+  }
+
   (found, place) = try @many.get(@many.partition_point(pair => pair.0 < name))
   if found == name { place } else { none }
 }

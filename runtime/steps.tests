@@ -52,6 +52,12 @@ test "children are named for the step that spawned them, and start at its end" {
     == [(10, 0), (10, 1), (11, 0), (11, 1)]
 }
 
+fn names_in(locks: LockNames) -> List<Int> {
+  var names = List<Int>()
+  locks.each(name => names.push(name))
+  names
+}
+
 test "a lock that's named twice is asked for once" {
   var batch = two_steps()
   batch.run(
@@ -62,6 +68,6 @@ test "a lock that's named twice is asked for once" {
     },
   )
 
-  expect batch.step.children[0].ask.locks == LockNames.many([2])
-  expect batch.grants[0].ask.locks == LockNames.many([-1, 4])
+  expect names_in(batch.step.children[0].ask.locks) == [2]
+  expect names_in(batch.grants[0].ask.locks) == [-1, 4]
 }
