@@ -10,7 +10,7 @@ pub type Directory {
 
   // Each item is one more than that name's place, or 0 if it isn't recorded here.
   by_index: List<u32> = [],
-  others: Map<Int, Int> = Map(),
+  others: Map<Int, Size> = Map(),
 }
   claim @names.size == @size
   // No name has two places.
@@ -21,15 +21,15 @@ pub type Directory {
   claim every name, found in @by_index {
     found == 0 or (found <= @names.size and @names[found - 1] == name)
   }
-  claim every name, place in @others { 0 <= place < @names.size and @names[place] == name }
+  claim every name, place in @others { place < @names.size and @names[place] == name }
   claim every name in @names {
     @others.has(name) or (0 <= name and name < @by_index.size and @by_index[name] != 0)
   }
 
 pub fn Directory.new() -> Directory { Directory {} }
 
-pub inline fn Directory.place_of(edit self, name: Int) -> Int {
-  claim 0 <= result < @names.size and @names[result] == name
+pub inline fn Directory.place_of(edit self, name: Int) -> Size {
+  claim result < @names.size and @names[result] == name
   claim @names == if result < old @names.size { old @names } else { old @names + [name] }
 
   if @by_index.get(name) is some(found) and found != 0 { Int(found) - 1 } else { @look_up(name) }
@@ -40,9 +40,9 @@ pub inline fn Directory.prefetch(self, name: Int) { @by_index.prefetch(name) }
 // Returns the name's place if that's quick to find, and otherwise -1.
 pub inline fn Directory.guess(self, name: Int) -> Int { Int(@by_index.get(name) else 0) - 1 }
 
-fn Directory.look_up(edit self, name: Int) -> Int {
+fn Directory.look_up(edit self, name: Int) -> Size {
   proved require not (@by_index.get(name) is some(found) and found != 0)
-  claim 0 <= result < @names.size and @names[result] == name
+  claim result < @names.size and @names[result] == name
   claim @names == if result < old @names.size { old @names } else { old @names + [name] }
 
   can_index = 0 <= name and name / max_spread < @size + max_spread and @size < u32.max_value()

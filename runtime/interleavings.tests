@@ -63,7 +63,7 @@ fn check_interleaving(program: Program, workers: Workers, timing: u32, may_go_al
     } else {
       var batch = out.swap_remove(rng.below(out.size))
       for grant in batch.grants {
-        grant.ask.locks.each(lock => { _ = in_use.swap_remove(lock) })
+        for at in 0..grant.ask.locks.size() { _ = in_use.swap_remove(grant.ask.locks.get(at)) }
       }
 
       batch.run(_ => [], (state, step) => program.run_step(state, edit step))

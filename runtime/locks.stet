@@ -46,33 +46,120 @@ fn Line.move_up(edit self) -> Seat? {
 type Use = free | held(Seat) | contested(u32)
 
 // `value` is none while it's lent, or if nobody has held the lock before.
-pub type Lock<V: Owned> { pub readonly name: Int, use: Use = :free, pub value: V? = none }
+pub type Lock<V: Owned> { pub readonly name: Int, use: Use = :free, pub readonly value: V? = none }
+
+// A lock's value, while it's away with its holder.
+pub data Lent<V: Owned> { name: Int, value: V? }
+
+pub data Claim { place: Size, seat: Seat }
+
+// A place in a lock's queue, for the step with this number.
+pub data Ticket { seat: Seat, step: Int }
 
 // A lock is made when it's first asked for. It's then known by its place in `locks`.
 pub type LockTable<V: Owned> {
   directory: Directory = Directory.new(),
-  pub locks: List<Lock<V>> = [],
+  pub readonly locks: List<Lock<V>> = [],
+  pub readonly in_use: Size = 0,
   lines: List<Line> = [],
   spare_lines: List<u32> = [],
+
+  // The claims see each lock as a plain queue, with its holder at the front, whatever its Use is.
+  pub readonly queues: ProofOnly<List<List<Ticket>>> = proof_only([]),
+  // The place of the lock that each line is for, or -1 if it's spare.
+  line_places: ProofOnly<List<Int>> = proof_only([]),
+}
+  claim @locks.size == @directory.names.size and @locks.size == @queues.size
+  claim every place, lock in @locks { lock.name == @directory.names[place] }
+
+  // Every queue is in the order of the steps, and no step is in one twice.
+  claim every queue in @queues { is_in_order(queue) }
+
+  // The real fields agree with the queues.
+  claim @in_use == @queues.count(queue => queue.size > 0)
+  claim @line_places.size == @lines.size
+  claim every place, lock in @locks {
+    match lock.use {
+      :free => @queues[place].size == 0
+      :held(seat) => @queues[place].size == 1 and @queues[place][0].seat == seat
+      :contested(index) => index < @lines.size
+        and @line_places[index] == place
+        and @lines[index].matches(@queues[place])
+    }
+  }
+  claim every index in @spare_lines { index < @lines.size and @line_places[index] == -1 }
+  claim every j in 0..@spare_lines.size {
+    every i in 0..j { @spare_lines[i] != @spare_lines[j] }
+  }
+
+pub spec fn is_in_order(queue: [Ticket]) -> Bool {
+  every j in 0..queue.size {
+    every i in 0..j { queue[i].step < queue[j].step }
+  }
 }
 
-pub fn LockTable.new() -> LockTable<V> { LockTable {} }
+spec fn Line.matches(self, queue: [Ticket]) -> Bool {
+  queue.size == @waiting.size + 1
+    and @holder == queue[0].seat
+    and every at, seat in @waiting.items() { seat == queue[at + 1].seat }
+}
 
-pub inline fn LockTable.place_of(edit self, name: Int) -> Int {
+// Says that every lock from before has the same name and value.
+pub spec fn keeps_values<V: Owned>(before: [Lock<V>], after: [Lock<V>]) -> Bool {
+  keeps_other_values(before, after, -1)
+}
+
+pub spec fn keeps_other_values<V: Owned>(
+  before: [Lock<V>],
+  after: [Lock<V>],
+  changed: Int,
+) -> Bool {
+  before.size <= after.size and every place, lock in before {
+    after[place].name == lock.name
+      and (place == changed or identical(after[place].value, lock.value))
+  }
+}
+
+pub fn LockTable.new() -> LockTable<V> {
+  claim result.locks.size == 0 and result.in_use == 0
+
+  LockTable {}
+}
+
+pub inline fn LockTable.place_of(edit self, name: Int) -> Size {
+  claim result < @locks.size and @locks[result].name == name
+  claim @queues == if result < old @locks.size { old @queues } else { old @queues + [[]] }
+  claim keeps_values(old @locks, @locks)
+
   place = @directory.place_of(name)
-  if place == @locks.size { @locks.push(Lock { name }) }
+  if place == @locks.size {
+    @locks.push(Lock { name })
+    @queues = proof_only(@queues + [[]])
+  }
+
   place
 }
 
-// Returns a lock's place, for a step that uses its value there. No lock may be held or waited for.
+// Returns a lock's place, for a step that uses its value there.
 pub inline fn LockTable.place_with_value(
   edit self,
   name: Int,
   first_value: pure fn(Int) -> V,
-) -> Int {
+) -> Size {
+  claim result < @locks.size and @locks[result].name == name
+  claim @in_use == old @in_use and keeps_values(old @locks, @locks)
+
   place = @directory.place_of(name)
-  if place == @locks.size { @locks.push(Lock { name, value: first_value(name) }) }
+  if place == @locks.size {
+    @locks.push(Lock { name, value: first_value(name) })
+    @queues = proof_only(@queues + [[]])
+  }
+
   place
+}
+
+pub inline fn LockTable.value_at(self, place: Int) -> edit V {
+  @locks[place].value else panic("a lock's value wasn't given back")
 }
 
 // A lock is fetched in two stages, a few steps apart, since the first tells where it is.
@@ -84,15 +171,100 @@ pub inline fn LockTable.prefetch_locks(self, names: LockNames) {
   names.each_roughly(name => @locks.prefetch(@directory.guess(name)))
 }
 
-// Puts `seat` at the back of a lock's line. Returns true if it has the lock at once.
-pub inline fn LockTable.join(edit self, place: Int, seat: Seat) -> Bool {
+// Puts a step at the back of the queue for each of its locks, and lists those in `claims`. Returns
+// how many it has to wait for.
+pub inline fn LockTable.join_all(
+  edit self,
+  names: LockNames,
+  seat: Seat,
+  step: Int,
+  edit claims: List<Claim>,
+) -> Size {
+  proved require every queue in @queues {
+    every ticket in queue { ticket.step < step }
+  }
+
+  claim has_joined(old self, self, names.list(), Ticket { seat, step })
+  claim keeps_values(old @locks, @locks)
+  claim lists_locks(old claims, claims, @locks, names.list(), seat)
+  claim result == claims[old claims.size..].count(each => was_in_use(old self, each.place))
+
+  var missing: Size = 0
+  for at in 0..names.size() {
+    invariant has_joined(old self, self, names.list()[..at], Ticket { seat, step })
+    invariant keeps_values(old @locks, @locks)
+    invariant lists_locks(old claims, claims, @locks, names.list()[..at], seat)
+    invariant missing == claims[old claims.size..].count(each => was_in_use(old self, each.place))
+
+    place = @place_of(names.get(at))
+    if not @join(place, seat, step) { missing += 1 }
+    claims.push(Claim { place, seat })
+  }
+
+  missing
+}
+
+// Says that the ticket is now at the back for the locks with these names, and that's the only
+// change.
+pub spec fn has_joined<V: Owned>(
+  before: LockTable<V>,
+  after: LockTable<V>,
+  names: [Int],
+  ticket: Ticket,
+) -> Bool {
+  every place, lock in after.locks {
+    after.queue_at(place)
+      == before.queue_at(place) + if names.has(lock.name) { [ticket] } else { [] }
+  }
+}
+
+pub spec fn LockTable.queue_at(self, place: Int) -> [Ticket] {
+  if 0 <= place < @queues.size { @queues[place] } else { [] }
+}
+
+pub spec fn was_in_use<V: Owned>(table: LockTable<V>, place: Int) -> Bool {
+  table.queue_at(place).size > 0
+}
+
+// Says that a claim has been added for each of the names, in order.
+pub spec fn lists_locks<V: Owned>(
+  before: [Claim],
+  after: [Claim],
+  locks: [Lock<V>],
+  names: [Int],
+  seat: Seat,
+) -> Bool {
+  after.size == before.size + names.size
+    and after[..before.size] == before
+    and every at, name in names {
+      added = after[before.size + at]
+      added.seat == seat and added.place < locks.size and locks[added.place].name == name
+    }
+}
+
+// Puts `seat` at the back of a lock's queue. Returns true if it has the lock at once.
+inline fn LockTable.join(edit self, place: Int, seat: Seat, step: Int) -> Bool {
+  proved require 0 <= place < @queues.size, every ticket in @queues[place] { ticket.step < step }
+  claim result == ((old @queues)[place].size == 0)
+  claim @queues == (old @queues).with_item_at(place, (old @queues)[place] + [Ticket { seat, step }])
+  claim keeps_values(old @locks, @locks)
+
+  @queues = proof_only(@queues.with_item_at(place, @queues[place] + [Ticket { seat, step }]))
   match @locks[place].use {
     :free => {
       @locks[place].use = :held(seat)
+      @in_use += 1
       true
     }
     :held(holder) => {
-      index = @start_line(holder)
+      index = start_line(edit @lines, edit @spare_lines, holder)
+      @line_places = proof_only(
+        if index < @line_places.size {
+          @line_places.with_item_at(index, place)
+        } else {
+          @line_places + [place]
+        }
+      )
       @locks[place].use = :contested(index)
       @lines[index].join(seat)
     }
@@ -100,15 +272,20 @@ pub inline fn LockTable.join(edit self, place: Int, seat: Seat) -> Bool {
   }
 }
 
-fn LockTable.start_line(edit self, holder: Seat) -> u32 {
-  index = @spare_lines.pop() else u32(@lines.size)
-  if index == @lines.size { @lines.push(Line {}) }
-  if not @lines[index].join(holder) { panic("a spare line was in use") }
+fn start_line(edit lines: List<Line>, edit spare_lines: List<u32>, holder: Seat) -> u32 {
+  index = spare_lines.pop() else u32(lines.size)
+  if index == lines.size { lines.push(Line {}) }
+  if not lines[index].join(holder) { panic("a spare line was in use") }
   index
 }
 
-// Moves a lock's value out, for its holder to take to a worker.
-pub inline fn LockTable.lend(edit self, place: Int, seat: Seat) -> Lock<V> {
+// Moves a lock's value out, for its holder to take to a worker. It panics for anyone else.
+pub inline fn LockTable.lend(edit self, place: Int, seat: Seat) -> Lent<V> {
+  claim 0 <= place < @queues.size and @queues[place].size > 0 and @queues[place][0].seat == seat
+  claim result.name == @locks[place].name and identical(result.value, (old @locks)[place].value)
+  claim @locks[place].value is none
+  claim @queues == old @queues and keeps_other_values(old @locks, @locks, place)
+
   edit lock = @locks[place]
   is_holder = match lock.use {
     :free => false
@@ -117,19 +294,29 @@ pub inline fn LockTable.lend(edit self, place: Int, seat: Seat) -> Lock<V> {
   }
 
   if not is_holder { panic("a task was started without one of its locks") }
-  Lock { name: lock.name, value: lock.value.take() }
+  Lent { name: lock.name, value: lock.value.take() }
 }
 
 // Takes a value back, and returns the lock's next holder.
 pub inline fn LockTable.release(edit self, place: Int, take value: V?) -> Seat? {
+  claim 0 <= place < @queues.size and (old @queues)[place].size > 0
+  claim @queues == (old @queues).with_item_at(place, (old @queues)[place][1..])
+  claim result == if @queues[place].size > 0 { some(@queues[place][0].seat) } else { none }
+  claim identical(@locks[place].value, old value)
+  claim keeps_other_values(old @locks, @locks, place)
+
   edit lock = @locks[place]
+  if lock.use is :free { panic("a lock was given back twice") }
   lock.value = value
+  @queues = proof_only(@queues.with_item_at(place, @queues[place][1..]))
   if lock.use is :contested(index) {
     if @lines[index].move_up() is some(next_holder) { return next_holder }
     @spare_lines.push(index)
+    @line_places = proof_only(@line_places.with_item_at(index, -1))
   }
 
   lock.use = :free
+  @in_use -= 1
   none
 }
 
@@ -142,4 +329,25 @@ pub fn LockTable.into_values(take self) -> Map<Int, V> {
   }
 
   values
+}
+
+// Two names never share a lock, and one name never has two.
+pub proof fn each_name_has_one_lock<V: Owned>(table: LockTable<V>, a: Int, b: Int) {
+  require 0 <= a < table.locks.size, 0 <= b < table.locks.size
+  claim (table.locks[a].name == table.locks[b].name) == (a == b)
+}
+
+pub proof fn nobody_holds_an_idle_table<V: Owned>(table: LockTable<V>) {
+  claim (table.in_use == 0) == every queue in table.queues { queue.size == 0 }
+}
+
+// So steps can't wait for each other in a circle.
+pub proof fn the_earliest_step_has_all_its_locks<V: Owned>(table: LockTable<V>, earliest: Int) {
+  require every queue in table.queues {
+    every ticket in queue { earliest <= ticket.step }
+  }
+
+  claim every queue in table.queues {
+    every at, ticket in queue { ticket.step != earliest or at == 0 }
+  }
 }

@@ -1,7 +1,7 @@
 test "a lock and its value pass down the line in the order that tasks joined it" {
   var locks = LockTable<Text>.new()
   place = locks.place_of(-7)
-  expect locks.join(place, 5) and not locks.join(place, 3) and not locks.join(place, 4)
+  expect locks.join(place, 5, 1) and not locks.join(place, 3, 2) and not locks.join(place, 4, 3)
 
   var holder: Seat? = 5
   while holder is some(seat) {
@@ -16,7 +16,7 @@ test "each name has a lock of its own, which is free again once it's released" {
   var locks = LockTable<Int>.new()
   (a, b) = (locks.place_of(90), locks.place_of(10))
   expect a != b and locks.place_of(90) == a
-  expect locks.join(a, 1) and locks.join(b, 2)
+  expect locks.join(a, 1, 1) and locks.join(b, 2, 2)
   expect locks.release(a, locks.lend(a, 1).value) is none
-  expect locks.join(a, 3) and not locks.join(b, 4)
+  expect locks.join(a, 3, 3) and not locks.join(b, 4, 4)
 }

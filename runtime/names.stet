@@ -59,7 +59,7 @@ fn tidied(take names: List<Int>) -> List<Int> {
   tidy
 }
 
-pub inline fn LockNames.size(self) -> Int {
+pub inline fn LockNames.size(self) -> Size {
   claim result == @list().size
 
   match @packed {
@@ -68,22 +68,18 @@ pub inline fn LockNames.size(self) -> Int {
   }
 }
 
-// Calls `visit` with each name, in order.
-pub inline fn LockNames.each(self, visit: fn(Int)) {
+pub inline fn LockNames.get(self, at: Int) -> Int {
+  proved require 0 <= at < @list().size
+  claim result == @list()[at]
+
   match @packed {
-    :few(count, a, b, c) => {
-      if count == 0 { return }
-      visit(a)
-      if count == 1 { return }
-      visit(b)
-      if count > 2 { visit(c) }
-    }
-    :many(names) => for name in names { visit(name) }
+    :few(_, a, b, c) => [a, b, c][at]
+    :many(names) => names[at]
   }
 }
 
-// Like `each`, for a prefetch. It avoids a branch on the count, so it may pass a 0 that isn't one
-// of the names, and it skips a long list.
+// Calls `visit` with each name, for a prefetch. It avoids a branch on the count, so it may pass a 0
+// that isn't one of the names, and it skips a long list.
 pub inline fn LockNames.each_roughly(self, visit: fn(Int)) {
   if @packed is :few(_, a, b, c) {
     visit(a)
@@ -92,59 +88,71 @@ pub inline fn LockNames.each_roughly(self, visit: fn(Int)) {
   }
 }
 
-// Where a running step's locks are, by their names. A place of -1 marks an item that's not in use.
+pub data Placed { name: Int, place: Size }
+
+// Where a running step's locks are, by their names. The first three are in the arrays, where a
+// place of -1 marks an item that's not in use.
 pub type Places {
   names: [Int; 3] = [0; 3],
   places: [Int; 3] = [-1; 3],
-  many: List<(Int, Int)> = [],
+  rest: List<Placed> = [],
+  pub readonly all: ProofOnly<List<Placed>> = proof_only([]),
 }
-
-// Says that each of `names` has a place, and that no other name does.
-pub spec fn Places.has_just(self, names: LockNames) -> Bool {
-  every name: Int { (@get(name) is not none) == names.list().has(name) }
-}
+  claim every j in 0..@all.size {
+    every i in 0..j { @all[i].name < @all[j].name }
+  }
+  claim every at in 0..3 {
+    if at < @all.size {
+      @names[at] == @all[at].name and @places[at] == @all[at].place
+    } else {
+      @places[at] == -1
+    }
+  }
+  claim @rest == @all[min(3, @all.size)..]
 
 pub fn Places.new() -> Places { Places {} }
 
-// Forgets the last step's locks, and calls `place_of` for each of these in order.
-pub inline fn Places.set(edit self, names: LockNames, place_of: fn(Int) -> Size) {
-  claim @has_just(names)
+pub inline fn Places.clear(edit self) {
+  claim @all.size == 0
 
   @places = [-1; 3]
-  @many.clear()
-  match names.packed {
-    :few(count, a, b, c) => {
-      if count == 0 { return }
-      @put(0, a, place_of(a))
-      if count == 1 { return }
-      @put(1, b, place_of(b))
-      if count > 2 { @put(2, c, place_of(c)) }
-    }
-    :many(all) => for done, name in all {
-      invariant @many.size == done and every i in 0..done { @many[i].0 == all[i] }
+  @rest.clear()
+  @all = proof_only([])
+}
 
-      @many.push((name, place_of(name)))
-    }
+// Add the names in order. `at` is how many there are so far.
+pub inline fn Places.add(edit self, at: Size, name: Int, place: Size) {
+  proved require at == @all.size, every earlier in @all { earlier.name < name }
+  claim @all == old @all + [Placed { name, place }]
+
+  @all = proof_only(@all + [Placed { name, place }])
+  if at < 3 {
+    @names[at] = name
+    @places[at] = place
+  } else {
+    @rest.push(Placed { name, place })
   }
 }
 
-inline fn Places.put(edit self, at: Int, name: Int, place: Int) {
-  @names[at] = name
-  @places[at] = place
-}
-
 pub inline fn Places.get(self, name: Int) -> Int? {
+  claim if result is some(place) {
+    any found in @all { found.name == name and found.place == place }
+  } else {
+    every other in @all { other.name != name }
+  }
+
   // A step's locks come in no useful order, so a branch here would often be mispredicted.
   at = Int(@names[0] != name) << Int(@names[1] != name)
   if (@names[at] == name) & (@places[at] >= 0) { @places[at] } else { @search(name) }
 }
 
 fn Places.search(self, name: Int) -> Int? {
-  claim if result is some(place) { @many.has((name, place)) }
-  claim if result is none and is_ascending(@many.map(pair => pair.0)) {
-    every pair in @many { pair.0 != name }
+  claim if result is some(place) {
+    any found in @rest { found.name == name and found.place == place }
+  } else {
+    every other in @rest { other.name != name }
   }
 
-  (found, place) = try @many.get(@many.partition_point(pair => pair.0 < name))
-  if found == name { place } else { none }
+  found = try @rest.get(@rest.partition_point(each => each.name < name))
+  if found.name == name { found.place } else { none }
 }

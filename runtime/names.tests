@@ -1,14 +1,15 @@
+fn listed(names: LockNames) -> List<Int> { List.filled_by(names.size(), at => names.get(at)) }
+
 fn check(names: [Int]) {
-  (packed, expected) = (LockNames.of(names), Set.of(names).keys().sorted())
-  var visited = List<Int>()
-  packed.each(name => visited.push(name))
-  expect visited == expected and packed.size() == expected.size
+  expected = Set.of(names).keys().sorted()
+  expect listed(LockNames.of(names)) == expected
 
   // Nothing may be left over from the step before.
   for size_before in [3, 4] {
-    var places = Places.new(), next = 0
-    places.set(LockNames.of(List.filled_by(size_before, n => n - 1)), _ => 99)
-    places.set(packed, _ => replace(edit next, next + 1))
+    var places = Places.new()
+    for at in 0..size_before { places.add(at, at - 1, 99) }
+    places.clear()
+    for at, name in expected { places.add(at, name, at) }
     for name in names + [-1, 0, 1, 2] { expect places.get(name) == expected.find(name) }
   }
 }

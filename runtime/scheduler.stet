@@ -10,11 +10,11 @@
 // ended is at the front of all its lines.
 
 import ./entries { Entry }
-import ./locks { LockTable, Seat }
+import ./locks { Claim, LockTable, Seat }
 import ./pace { Reading, Slice }
 import ./slots { Slots }
 import ./stamps { Stamp, TaskId }
-import ./steps { Ask, Batch, Claim, Grant, Request, Step }
+import ./steps { Ask, Batch, Grant, Request, Step }
 import ./timeline { Timeline }
 
 // The most steps that a worker takes at once. It's enough to make a handoff cheap for each step.
@@ -60,6 +60,10 @@ pub type Scheduler<T: Owned, V: Owned> {
   step_count: Int = 0,
   work_count: i128 = 0,
 }
+  // So the next step goes behind all that are in a lock's queue.
+  claim every queue in @locks.queues {
+    every ticket in queue { ticket.step <= @step_count }
+  }
 
 pub fn Scheduler.new(take roots: List<Request<T>>, workers: Int) -> Scheduler<T, V> {
   require workers >= 1
@@ -84,9 +88,9 @@ pub fn Scheduler.fill(edit self, edit batch: Batch<T, V>, may_admit: Bool = true
   // Steps are admitted straight into the batch, whose memory is in this core's cache.
   @prefetch_batch()
   while batch.grants.size < max_batch_size and @ready.pop_front() is some(grant) {
-    grant.ask.locks.each(name => {
-      batch.claims.push(Claim { place: @locks.place_of(name), seat: grant.seat })
-    })
+    for at in 0..grant.ask.locks.size() {
+      batch.claims.push(Claim { place: @locks.place_of(grant.ask.locks.get(at)), seat: grant.seat })
+    }
 
     batch.grants.push(grant)
   }
@@ -109,9 +113,7 @@ pub fn Scheduler.fill(edit self, edit batch: Batch<T, V>, may_admit: Bool = true
     @ready.push_front(spare)
   }
 
-  for Claim { place, seat } in batch.claims {
-    batch.step.table.locks.push(@locks.lend(place, seat))
-  }
+  for Claim { place, seat } in batch.claims { batch.step.lent.push(@locks.lend(place, seat)) }
 
   @ready_work -= batch.work
   @work_out += batch.work
@@ -148,13 +150,7 @@ inline fn Scheduler.admit_first(edit self, edit batch: Batch<T, V>) -> Bool {
   edit task = @tasks.items[seat]
   @timeline.add(task.ask.work, first)
   claims_before = batch.claims.size
-  var locks_missing = 0
-  task.ask.locks.each(name => {
-    place = @locks.place_of(name)
-    if not @locks.join(place, seat) { locks_missing += 1 }
-    batch.claims.push(Claim { place, seat })
-  })
-
+  locks_missing = @locks.join_all(task.ask.locks, seat, @step_count, edit batch.claims)
   task.status = :busy
   if locks_missing == 0 { @ready_work += task.ask.work }
   if locks_missing == 0 and batch.grants.size < max_batch_size {
@@ -192,11 +188,10 @@ fn Scheduler.prefetch_batch(self) {
 }
 
 // Starts fetching what the steps that are due next will need.
-inline fn Scheduler.prefetch(self, upcoming: [Entry], locks: LockTable<V>) {
+inline fn Scheduler.prefetch(self, upcoming: [Entry], step: Step<T, V>) {
   if upcoming.size <= 12 { return }
   @tasks.items.prefetch(upcoming[12].seat)
-  locks.prefetch_places(@tasks.items[upcoming[8].seat].ask.locks)
-  locks.prefetch_locks(@tasks.items[upcoming[4].seat].ask.locks)
+  step.prefetch(@tasks.items[upcoming[8].seat].ask.locks, @tasks.items[upcoming[4].seat].ask.locks)
 }
 
 // Takes back a batch that has been run, and leaves it empty.
@@ -204,7 +199,7 @@ pub fn Scheduler.finish(edit self, edit batch: Batch<T, V>) {
   @batches_out -= 1
   @work_out -= batch.work
   for Claim { place, .. } in batch.claims { @locks.locks.prefetch(place) }
-  for index, edit lent in batch.step.table.locks {
+  for index, edit lent in batch.step.lent {
     place = batch.claims[index].place
     if @locks.release(place, lent.value.take()) is some(next_holder) { @give_lock(next_holder) }
   }
@@ -215,7 +210,7 @@ pub fn Scheduler.finish(edit self, edit batch: Batch<T, V>) {
     task.status = :idle
   }
 
-  batch.step.table.locks.clear()
+  batch.step.lent.clear()
   batch.claims.clear()
   batch.grants.clear()
   @add_children(edit batch.step)
@@ -247,7 +242,7 @@ pub fn Scheduler.run_alone(
   require @batches_out == 0, @ready.is_empty()
 
   var step = Step<T, V>.blank(), due = List<Entry>(), done: Size = 0
-  swap(edit step.table, edit @locks)
+  step.swap_table(edit @locks)
   while next_slice(@step_count, @work_count) is some(slice) {
     // Tasks often reach their long steps together, and the other workers are only woken at a pause.
     // So there's one after the first step of a crowded tick, and they're closer for fewer tasks.
@@ -258,7 +253,7 @@ pub fn Scheduler.run_alone(
     }
 
     var steps_left = stride
-    is_large = @tasks.items.size + step.table.locks.size > cached_items
+    is_large = @tasks.items.size + step.lock_count() > cached_items
     while steps_left > 0 {
       if done == due.size {
         if not @timeline.take_due(edit due) { break }
@@ -268,7 +263,7 @@ pub fn Scheduler.run_alone(
 
       entry = copy due[done]
       if @tasks.items[entry.seat].ask.work > slice.max_work { break }
-      if is_large { @prefetch(due[done..], step.table) }
+      if is_large { @prefetch(due[done..], step) }
       if @run_in_place(entry, edit step, first_value, run_step) { done += 1 }
       steps_left -= 1
     }
@@ -277,7 +272,7 @@ pub fn Scheduler.run_alone(
   }
 
   if done < due.size { @timeline.put_back(due, done) }
-  swap(edit step.table, edit @locks)
+  step.swap_table(edit @locks)
 }
 
 // Runs the step that's first. Returns false if it declared no work, so that its task is still

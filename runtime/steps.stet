@@ -1,7 +1,7 @@
 // What happens on a worker. It's given a batch of steps with the values of their locks, runs them
 // without touching anything that's shared, and hands the whole batch back.
 
-import ./locks { LockTable, Seat }
+import ./locks { Claim, Lent, LockTable, Seat }
 import ./names { LockNames, Places }
 import ./stamps { LogicalTime, Stamp, TaskId }
 
@@ -46,12 +46,17 @@ pub unique type Step<T: Owned, V: Owned> {
   stamp: Stamp = Stamp { clock: 0, task: TaskId { spawned_by: 0, birth_order: 0 } },
   work: Size = 0,
   child_count: u32 = 0,
-  places: Places = Places.new(),  // Where its locks are in `table`.
+  places: Places = Places.new(),  // Where its locks are, in `lent` or else in `table`.
 
-  // These serve a whole batch, whose table has just the locks that it was lent.
-  internal table: LockTable<V> = LockTable.new(),
+  // These serve a whole batch.
+  internal lent: List<Lent<V>> = [],
   internal children: List<Child<T>> = [],
+
+  // A worker that's alone has the whole run's table here, and is lent nothing.
+  table: LockTable<V> = LockTable.new(),
 }
+  // So a step that uses a value in place can't be sharing it, or going ahead of another.
+  claim @table.in_use == 0
 
 internal fn Step.blank() -> Step<T, V> { Step {} }
 
@@ -67,7 +72,8 @@ pub fn Step.holds(self, lock: Int) -> Bool { @places.get(lock) is not none }
 // that lock.
 pub inline fn Step.value(self, lock: Int) -> edit V {
   place = @places.get(lock) else panic("a step used a lock that it didn't ask for")
-  @table.locks[place].value else panic("a step was started before its locks had values")
+  if @lent.is_empty() { return @table.value_at(place) }
+  @lent[place].value else panic("a step was started before its locks had values")
 }
 
 // Starts a new task once this step has ended. Its clock begins at what this task's will be then.
@@ -76,8 +82,6 @@ pub inline fn Step.spawn(edit self, take request: Request<T>) {
   @children.push(Child { stamp, ask: Ask.of(request) })
   @child_count += 1
 }
-
-internal data Claim { place: Int, seat: Seat }
 
 // A worker has one batch, which the scheduler fills and empties, so its lists seldom have to grow.
 pub data Batch<T: Owned, V: Owned> {
@@ -92,14 +96,15 @@ pub fn Batch.run(
   first_value: pure fn(Int) -> V,
   run_step: pure fn(take T, edit Step<T, V>) -> Request<T>?,
 ) {
-  for edit lock in @step.table.locks {
+  for edit lock in @step.lent {
     if lock.value is none { lock.value = first_value(lock.name) }
   }
 
-  var lent = 0
+  var lent_so_far: Size = 0
   for edit grant in @grants {
     state = grant.ask.state.take() else panic("a step was run twice")
-    @step.places.set(grant.ask.locks, _ => replace(edit lent, lent + 1))
+    @step.hold_lent(grant.ask.locks, lent_so_far)
+    lent_so_far += grant.ask.locks.size()
     @step.begin(grant.number, grant.stamp, grant.ask.work)
     if take run_step(state, edit @step) is some(request) { grant.ask.set(request) }
   }
@@ -112,7 +117,65 @@ internal inline fn Step.begin(edit self, number: Int, stamp: Stamp, work: Size) 
   @child_count = 0
 }
 
-// Use this when `table` is the whole run's, and no other step is under way.
+// Trades the step's table for the run's, and back. It panics if a lock is held or waited for.
+internal fn Step.swap_table(edit self, edit table: LockTable<V>) {
+  require table.in_use == 0
+  claim table.in_use == 0
+
+  swap(edit @table, edit table)
+}
+
+internal inline fn Step.prefetch(self, later: LockNames, sooner: LockNames) {
+  @table.prefetch_places(later)
+  @table.prefetch_locks(sooner)
+}
+
+internal inline fn Step.lock_count(self) -> Int { @table.locks.size }
+
+// Says that the step can reach each of these locks and no others, and that none is mixed up.
+spec fn Step.has_just(self, locks: LockNames) -> Bool {
+  @places.all.size == locks.list().size and every at, held in @places.all {
+    held.name == locks.list()[at] and @name_at(held.place) == held.name
+  }
+}
+
+spec fn Step.name_at(self, place: Size) -> Int? {
+  if @lent.size == 0 { @table.locks.get(place)?.name } else { @lent.get(place)?.name }
+}
+
+// Gives the step the locks that are in `lent` from `first` on. It panics if they aren't these.
+inline fn Step.hold_lent(edit self, locks: LockNames, first: Size) {
+  claim @has_just(locks)
+
+  @places.clear()
+  for at in 0..locks.size() {
+    invariant @places.all.size == at
+    invariant every i, held in @places.all {
+      held.name == locks.list()[i]
+        and held.place < @lent.size
+        and @lent[held.place].name == held.name
+    }
+
+    name = locks.get(at)
+    if @lent[first + at].name != name { panic("a step was lent the wrong lock") }
+    @places.add(at, name, first + at)
+  }
+}
+
+// Gives the step its locks where they are in `table`.
 internal inline fn Step.hold_in_place(edit self, locks: LockNames, first_value: pure fn(Int) -> V) {
-  @places.set(locks, name => @table.place_with_value(name, first_value))
+  claim if @lent.size == 0 { @has_just(locks) }
+
+  @places.clear()
+  for at in 0..locks.size() {
+    invariant @places.all.size == at and @table.in_use == 0
+    invariant every i, held in @places.all {
+      held.name == locks.list()[i]
+        and held.place < @table.locks.size
+        and @table.locks[held.place].name == held.name
+    }
+
+    name = locks.get(at)
+    @places.add(at, name, @table.place_with_value(name, first_value))
+  }
 }

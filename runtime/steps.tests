@@ -7,14 +7,11 @@ fn grant(seat: Seat, take locks: List<Int>) -> Grant<Text> {
 // Task 0 holds locks 3 and 8, and task 1 holds lock 5, which nobody has held before.
 fn two_steps() -> Batch<Text, Text> {
   var batch = Batch<Text, Text> { grants: [grant(0, [3, 8]), grant(1, [5])] }
-  var table = LockTable<Text>.new()
-  for (name, seat, value) in [(3, 0, some("three")), (8, 0, some("eight")), (5, 1, none)] {
-    place = table.place_of(name)
-    _ = table.join(place, Seat(seat))
-    var lock = table.lend(place, Seat(seat))
-    lock.value = value.map(text => Text(text))
-    batch.step.table.locks.push(lock)
-  }
+  batch.step.lent = [
+    Lent { name: 3, value: "three" },
+    Lent { name: 8, value: "eight" },
+    Lent { name: 5, value: none },
+  ]
 
   batch
 }
@@ -32,7 +29,7 @@ test "each step of a batch reaches its own locks and no others" {
     },
   )
 
-  expect batch.step.table.locks.map(held => held.value else "")
+  expect batch.step.lent.map(held => held.value else "")
     == ["three, task 0", "eight, task 0", "new 5, task 1"]
 }
 
@@ -52,11 +49,7 @@ test "children are named for the step that spawned them, and start at its end" {
     == [(10, 0), (10, 1), (11, 0), (11, 1)]
 }
 
-fn names_in(locks: LockNames) -> List<Int> {
-  var names = List<Int>()
-  locks.each(name => names.push(name))
-  names
-}
+fn names_in(locks: LockNames) -> List<Int> { List.filled_by(locks.size(), at => locks.get(at)) }
 
 test "a lock that's named twice is asked for once" {
   var batch = two_steps()
