@@ -1,6 +1,7 @@
 // A task's entry in the timeline, and a sort for those that are due at the same time.
 
 import ./locks { Seat }
+import ./ranks
 import ./stamps { Stamp, TaskId }
 
 // The task's id is spelled out, so that the seat fits where a TaskId has padding.
@@ -27,42 +28,94 @@ const few = 12
 // A bit set is quicker than comparing, while it needs no more than this many words for each entry.
 const max_words_each = 8
 
+pub spec fn is_eldest_first(entries: [Entry]) -> Bool {
+  every j in 0..entries.size {
+    every i in 0..j { not is_elder(entries[j], entries[i]) }
+  }
+}
+
 // Scratch space for sorting. `bits` is clear between sorts, and `ends` counts the bits that are set
 // up to the end of each word.
 pub type Sorter { bits: List<u64> = [], ends: List<u32> = [] }
+  claim every word in @bits { word == 0 }
 
 pub fn Sorter.new() -> Sorter { Sorter {} }
 
-// Replaces `sorted` with the entries, eldest first, and empties `entries`. No two may have one id.
+// Replaces `sorted` with the entries, eldest first, and empties `entries`. It may panic if two have
+// one id.
 pub inline fn Sorter.sort(edit self, edit entries: List<Entry>, edit sorted: List<Entry>) {
+  claim is_permutation(sorted, old entries) and is_eldest_first(sorted) and entries.size == 0
+
   if entries.size > few { return @sort_many(edit entries, edit sorted) }
 
   swap(edit entries, edit sorted)
   entries.clear()
-  for next in 1..sorted.size {
-    entry = copy sorted[next]
+  sort_few(edit sorted)
+}
+
+inline fn sort_few(edit entries: [Entry]) {
+  claim is_permutation(entries, old entries) and is_eldest_first(entries)
+
+  for next in 1..entries.size {
+    invariant is_permutation(entries, old entries)
+      and is_eldest_first(entries[..min(next, entries.size)])
+
+    spec before = entries
+    entry = copy entries[next]
     var at = next
-    while at > 0 and is_elder(entry, sorted[at - 1]) {
-      sorted[at] = sorted[at - 1]
+    while at > 0 and is_elder(entry, entries[at - 1]) {
+      invariant 0 <= at <= next and entries.size == before.size
+      invariant every i in 0..entries.size {
+        if at < i <= next {
+          entries[i] == before[i - 1] and is_elder(entry, entries[i])
+        } else {
+          entries[i] == before[i]
+        }
+      }
+
+      invariant is_permutation(entries.with_item_at(at, entry), before)
+
+      entries[at] = entries[at - 1]
       at -= 1
     }
 
-    sorted[at] = entry
+    entries[at] = entry
   }
+}
+
+// Numbers the ids from `eldest` on, leaving room for `stride` children of each step.
+data Numbering { eldest: Int, stride: Int }
+
+inline fn Numbering.key(self, entry: Entry) -> Int {
+  (entry.spawned_by - @eldest) * @stride + entry.birth_order
+}
+
+spec fn key_of(numbering: Numbering, entry: Entry) -> Int {
+  opaque
+  (entry.spawned_by - numbering.eldest) * numbering.stride + entry.birth_order
+}
+
+proof fn keys_keep_the_order(numbering: Numbering, a: Entry, b: Entry) {
+  require a.birth_order < numbering.stride, b.birth_order < numbering.stride
+  claim if is_elder(a, b) { key_of(numbering, a) < key_of(numbering, b) }
 }
 
 // Ids are usually close together. Then each sets a bit of its own, and an entry's place is the
 // number of bits before that one, which takes no comparisons and no unpredictable branches.
 simd fn Sorter.sort_many(edit self, edit entries: List<Entry>, edit sorted: List<Entry>) {
+  claim is_permutation(sorted, old entries) and is_eldest_first(sorted) and entries.size == 0
+
   var eldest = Int.max_value(), youngest = 0, births: u32 = 0
-  for entry in entries {
+  for done, entry in entries {
+    invariant every i in 0..done { entries[i].birth_order <= births }
+
     eldest = min(eldest, entry.spawned_by)
     youngest = max(youngest, entry.spawned_by)
     births = max(births, entry.birth_order)
   }
 
-  stride = Int(births) + 1
-  word_count = i128(youngest - eldest + 1) * stride / 64 + 1
+  numbering = Numbering { eldest, stride: Int(births) + 1 }
+  word_count = i128(youngest - eldest + 1) * numbering.stride / 64 + 1
   if word_count > entries.size * max_words_each {
     sorted = entries.take()
     sorted.sort_with(is_elder)
@@ -71,30 +124,118 @@ simd fn Sorter.sort_many(edit self, edit entries: List<Entry>, edit sorted: List
 
   @bits.grow_to(Int(word_count), 0)
   @ends.grow_to(Int(word_count), 0)
-  edit bits = @bits[..Int(word_count)]
-  edit ends = @ends[..Int(word_count)]
-  for entry in entries {
-    key = (entry.spawned_by - eldest) * stride + entry.birth_order
-    bits[key >> 6] |= u64(1) << (key & 63)
-  }
-
-  var count = 0
-  for index, word in bits {
-    count += word.count_ones()
-    ends[index] = u32(count)
-  }
-
-  if count != entries.size { panic("a task is in the timeline twice") }
-  sorted.truncate(count)
-  sorted.grow_to(count, entries[0])
-  for entry in entries {
-    key = (entry.spawned_by - eldest) * stride + entry.birth_order
-    rest = bits[key >> 6] >> (key & 63)
-    sorted[Int(ends[key >> 6]) - rest.count_ones()] = entry
-  }
-
-  bits.fill(0)
+  sorted.truncate(entries.size)
+  sorted.grow_to(entries.size, entries[0])
+  sort_by_bits(
+    entries,
+    numbering,
+    edit @bits[..Int(word_count)],
+    edit @ends[..Int(word_count)],
+    edit sorted,
+  )
 
   // Or every slot of the timeline's wheel would come to keep a list as long as the longest.
   entries = []
+}
+
+inline fn sort_by_bits(
+  entries: [Entry],
+  numbering: Numbering,
+  edit bits: [u64],
+  edit ends: [u32],
+  edit sorted: [Entry],
+) {
+  proved require ends.size == bits.size,
+    sorted.size == entries.size,
+    every word in bits { word == 0 }
+  proved require every entry in entries { entry.birth_order < numbering.stride }
+  claim is_permutation(sorted, entries) and is_eldest_first(sorted)
+  claim every word in bits { word == 0 }
+
+  spec keys = entries.map(entry => key_of(numbering, entry))
+  for done, entry in entries {
+    invariant every i in 0..done { ranks.has(bits, keys[i]) }
+    invariant ranks.count(bits) <= done
+    invariant if ranks.count(bits) == done { are_distinct(keys[..done]) }
+
+    ranks.add(edit bits, numbering.key(entry))
+  }
+
+  if ranks.count_up(bits, edit ends) != entries.size { panic("a task is in the timeline twice") }
+
+  spec places = keys.map(key => ranks.rank(bits, key))
+  prove every i in 0..keys.size { 0 <= places[i] < keys.size } by {
+    ranks.rank_is_in_range(bits, keys[i])
+  }
+
+  prove every i in 0..keys.size {
+    every j in 0..keys.size {
+      if keys[i] < keys[j] { places[i] < places[j] }
+    }
+  } by {
+    ranks.ranks_keep_the_order(bits, keys[i], keys[j])
+  }
+
+  prove are_distinct(places)
+  for done, entry in entries {
+    invariant every i in 0..done { sorted[places[i]] == entries[i] }
+
+    sorted[ranks.rank_of(bits, ends, numbering.key(entry))] = entry
+  }
+
+  prove every i in 0..keys.size {
+    every j in 0..keys.size {
+      if is_elder(entries[i], entries[j]) { places[i] < places[j] }
+    }
+  } by {
+    keys_keep_the_order(numbering, entries[i], entries[j])
+  }
+
+  proof scattering_sorts(entries, places, sorted)
+  bits.fill(0)
+}
+
+spec fn are_distinct<T: Exact>(items: [T]) -> Bool {
+  every j in 0..items.size {
+    every i in 0..j { not identical(items[i], items[j]) }
+  }
+}
+
+proof fn scattering_sorts(entries: [Entry], places: [Int], sorted: [Entry]) {
+  require places.size == entries.size,
+    sorted.size == entries.size,
+    are_distinct(places),
+    are_distinct(entries)
+  require every i, place in places { 0 <= place < sorted.size and sorted[place] == entries[i] }
+  require every i in 0..places.size {
+    every j in 0..places.size {
+      if is_elder(entries[i], entries[j]) { places[i] < places[j] }
+    }
+  }
+
+  claim is_permutation(sorted, entries) and is_eldest_first(sorted)
+
+  every_place_is_used(places)
+  prove are_distinct(sorted)
+  prove every entry in sorted + entries { sorted.count_of(entry) == entries.count_of(entry) } by {
+    prove sorted.has(entry) and entries.has(entry)
+    each_is_there_once(sorted, entry)
+    each_is_there_once(entries, entry)
+  }
+}
+
+proof fn each_is_there_once(entries: [Entry], entry: Entry) {
+  require are_distinct(entries)
+  claim entries.count_of(entry) == Int(entries.has(entry))
+
+  if entries.size > 0 { each_is_there_once(entries[..entries.size - 1], entry) }
+}
+
+proof fn every_place_is_used(places: [Int]) {
+  require are_distinct(places), every place in places { 0 <= place < places.size }
+  claim every place in 0..places.size { places.has(place) }
+
+  prove every place in 0..places.size { places.has(place) } by {
+    pigeonhole_in_range(places + [place], each => each, 0, places.size)
+  }
 }
