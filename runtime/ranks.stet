@@ -20,7 +20,7 @@ pub inline fn add(edit bits: [u64], key: Int) {
   bits[key >> 6] = with_bit(bits[key >> 6], key & 63)
 }
 
-inline fn with_bit(word: u64, at: Int) -> u64 {
+pub inline fn with_bit(word: u64, at: Int) -> u64 {
   require 0 <= at < 64
   claim every other in 0..64 {
     has_bit(result, other) == (other == at or has_bit(word, other))

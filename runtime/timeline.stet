@@ -3,11 +3,14 @@
 // It's a wheel, with a slot for each of the next 64 ticks of the clock. Tasks wait there unsorted,
 // and are put in order when their tick comes.
 
-import ./entries { Entry, Sorter, is_elder }
-import ./far_future { FarFuture }
+import ./entries { Entry, Sorter, is_elder, is_eldest_first }
+import ./far_future { FarFuture, Timed }
+import ./ranks { with_bit }
 import ./stamps { LogicalTime }
 
 const slot_count = 64
+
+type Wheel = [List<Entry>; slot_count]
 
 pub type Timeline {
   // The clock of the entry that `first` last returned.
@@ -20,31 +23,108 @@ pub type Timeline {
   latecomers: Heap<Entry> = Heap(),
 
   // Bit n of `in_use` is set if the slot for `now + n` has tasks.
-  slots: Box<[List<Entry>; slot_count]> = Box.of([[]; slot_count]),
+  slots: Box<Wheel> = Box.of([[]; slot_count]),
   in_use: u64 = 0,
   far: FarFuture = FarFuture.new(),
   sorter: Sorter = Sorter.new(),
 }
+  claim 0 <= @far.last_taken <= @now
+  claim every task: Timed {
+    if @far.count(task) > 0 { task.clock > @now }
+  }
+  claim are_marked(@slots.value, @now, @in_use)
+  claim @next <= @due.size and is_eldest_first(@due)
+  claim is_heap(@latecomers.items(), is_elder)
+  claim every entry in @latecomers.items() {
+    @next < @due.size and is_elder(entry, @due[@due.size - 1])
+  }
+  claim if @next < @due.size {
+    every entry in @slots[slot_of(@now)] { not is_elder(entry, @due[@due.size - 1]) }
+  }
 
-pub fn Timeline.new() -> Timeline { Timeline {} }
+// How many times this task is in the timeline, with this clock.
+pub spec fn Timeline.count(self, task: Timed) -> Int {
+  claim result >= 0
 
-pub fn Timeline.is_empty(self) -> Bool { @next == @due.size and @in_use == 0 and @far.is_empty() }
+  sorted = if task.clock == @now {
+    @due[@next..].count_of(task.entry) + @latecomers.items().count_of(task.entry)
+  } else {
+    0
+  }
+
+  sorted + count_in(@slots.value, @now, task) + @far.count(task)
+}
+
+// Says that no task in the timeline has an earlier stamp than this entry would have now.
+pub spec fn Timeline.has_none_before(self, entry: Entry) -> Bool {
+  every task: Timed {
+    if @count(task) > 0 {
+      task.clock > @now or (task.clock == @now and not is_elder(task.entry, entry))
+    }
+  }
+}
+
+// The entry that `first` has just returned, if it hasn't been removed.
+pub spec fn Timeline.front(self) -> Entry? {
+  if @next >= @due.size { return none }
+  late = @latecomers.items()
+  if late.size > 0 and is_elder(late[0], @due[@next]) { late[0] } else { @due[@next] }
+}
+
+pub spec fn Timeline.has_same_tasks(self, other: Timeline) -> Bool {
+  every task: Timed { @count(task) == other.count(task) }
+}
+
+pub spec fn Timeline.has_no_tasks(self) -> Bool {
+  every task: Timed { @count(task) == 0 }
+}
+
+pub fn Timeline.new() -> Timeline {
+  claim result.now == 0 and result.has_no_tasks()
+
+  Timeline {}
+}
+
+pub fn Timeline.is_empty(self) -> Bool {
+  claim if result { @has_no_tasks() }
+
+  @next == @due.size and @in_use == 0 and @far.is_empty()
+}
 
 // Adds a task that's due `delay` after `now`.
 pub inline fn Timeline.add(edit self, delay: Size, entry: Entry) {
+  claim @now == old @now and (@front() is none) == ((old self).front() is none)
+  claim every task: Timed {
+    @count(task) == (old self).count(task) + Int(task.clock == @now + delay and task.entry == entry)
+  }
+
   if 0 < delay < slot_count { @add_to_slot(delay, entry) } else { @add_off_wheel(delay, entry) }
 }
 
 inline fn Timeline.add_to_slot(edit self, delay: Size, entry: Entry) {
   require delay < slot_count
+  proved require delay > 0 or @next == @due.size or not is_elder(entry, @due[@due.size - 1])
+  claim @now == old @now and @next == old @next and @due == old @due
+  claim every task: Timed {
+    @count(task) == (old self).count(task) + Int(task.clock == @now + delay and task.entry == entry)
+  }
 
   @slots[(slot_of(@now) + delay) % slot_count].push(entry)
-  @in_use |= u64(1) << delay
+  @in_use = with_bit(@in_use, delay)
 }
 
-fn slot_of(clock: LogicalTime) -> Int { Int(u64.wrap(clock) % slot_count) }
+fn slot_of(clock: LogicalTime) -> Int {
+  claim if clock >= 0 { result == clock % slot_count }
+
+  Int(u64.wrap(clock) % slot_count)
+}
 
 fn Timeline.add_off_wheel(edit self, delay: Size, entry: Entry) {
+  claim @now == old @now and @next == old @next and @due == old @due
+  claim every task: Timed {
+    @count(task) == (old self).count(task) + Int(task.clock == @now + delay and task.entry == entry)
+  }
+
   if delay > 0 {
     @far.add(@now + delay, entry)
   } else if @next < @due.size and is_elder(entry, @due[@due.size - 1]) {
@@ -56,37 +136,109 @@ fn Timeline.add_off_wheel(edit self, delay: Size, entry: Entry) {
 
 // Returns the task with the earliest stamp, and moves `now` on to its clock.
 pub inline fn Timeline.first(edit self) -> Entry? {
+  claim @has_same_tasks(old self) and @now >= old @now and result == @front()
+  claim if result is some(entry) {
+    @count(Timed { clock: @now, entry }) > 0 and @has_none_before(entry)
+  } else {
+    @has_no_tasks()
+  }
+
   if @next == @due.size and not @refill() { return none }
-  if @is_latecomer_first() { @latecomers.peek() } else { @due[@next] }
+  proof @front_is_earliest()
+  @peek()
+}
+
+inline fn Timeline.peek(self) -> Entry {
+  claim @front() == result
+
+  if @is_latecomer_first() and @latecomers.peek() is some(latecomer) {
+    latecomer
+  } else {
+    @due[@next]
+  }
 }
 
 // Removes the entry that `first` has just returned.
 pub inline fn Timeline.remove_first(edit self) {
   require @next < @due.size
+  claim @now == old @now
+  claim every task: Timed {
+    @count(task)
+      == (old self).count(task) - Int(task.clock == @now and (old self).front() == task.entry)
+  }
 
+  proof heap_root_is_minimum(@latecomers.items(), is_elder)
   if @is_latecomer_first() { @latecomers.pop(is_elder) } else { @next += 1 }
 }
 
-// Removes the tasks with the earliest clock and puts them in `due`, eldest first. Moves `now` on to
-// that clock, or returns false if there are no tasks.
+// Removes the next few tasks, which have one clock, and puts them in `due`, eldest first. Moves
+// `now` on to that clock, or returns false if there are no tasks.
 pub inline fn Timeline.take_due(edit self, edit due: List<Entry>) -> Bool {
+  claim @now >= old @now and @front() is none
+  claim if result {
+    @gave(old self, due)
+  } else {
+    (old self).has_no_tasks() and @has_no_tasks() and due == old due
+  }
+
   if @next == @due.size { return @advance(edit due) }
 
   due.clear()
-  while @next < @due.size and @first() is some(entry) {
-    due.push(entry)
+  while @next < @due.size {
+    invariant @now == old @now and (due.size > 0 or @next < @due.size) and is_eldest_first(due)
+    invariant @lacks(old self, due) and every entry in due { @has_none_before(entry) }
+
+    proof @front_is_earliest()
+    due.push(@peek())
     @remove_first()
   }
 
   true
 }
 
+// Says that `due` has the earliest tasks of `before`, in order, and that this has the rest.
+pub spec fn Timeline.gave(self, before: Timeline, due: [Entry]) -> Bool {
+  due.size > 0
+    and is_eldest_first(due)
+    and @lacks(before, due)
+    and every entry in due { @has_none_before(entry) }
+}
+
+// Says that `other` has the same tasks, and also these, which are due now.
+pub spec fn Timeline.lacks(self, other: Timeline, due: [Entry]) -> Bool {
+  every task: Timed {
+    other.count(task)
+      == @count(task) + if task.clock == @now { due.count_of(task.entry) } else { 0 }
+  }
+}
+
 // Puts back what `take_due` has just given, apart from the first `done`.
 pub fn Timeline.put_back(edit self, take due: List<Entry>, done: Size) {
   require done <= due.size, @next == @due.size
+  proved require is_eldest_first(due)
+  claim @now == old @now and (old self).lacks(self, (old due)[done..])
 
+  // Those that were added meanwhile may belong among them.
+  newcomers = @slots[slot_of(@now)].take()
+  @in_use = without_first_bit(@in_use)
   @due = due
   @next = done
+  for added, entry in newcomers {
+    invariant @now == old @now
+    invariant every task: Timed {
+      @count(task)
+        == (old self).count(task)
+          + if task.clock == @now {
+            (old due)[done..].count_of(task.entry)
+              - newcomers.count_of(task.entry)
+              + newcomers[..added].count_of(task.entry)
+          } else {
+            0
+          }
+    }
+
+    @add(0, entry)
+  }
 }
 
 // Some of the entries that will soon be first, so that their tasks can be prefetched.
@@ -97,28 +249,114 @@ inline fn Timeline.is_latecomer_first(self) -> Bool {
 }
 
 fn Timeline.refill(edit self) -> Bool {
+  proved require @next == @due.size
+  claim @has_same_tasks(old self) and @now >= old @now
+  claim result == (@next < @due.size) and (result or @has_no_tasks())
+
   var due = @due.take()
   due.clear()
+  @next = 0
+  prove @has_same_tasks(old self)
   has_tasks = @advance(edit due)
   @due = due
-  @next = 0
   has_tasks
 }
 
 inline fn Timeline.advance(edit self, edit due: List<Entry>) -> Bool {
+  proved require @next == @due.size
+  claim @now >= old @now and @next == old @next and @due == old @due
+  claim if result {
+    @gave(old self, due)
+  } else {
+    (old self).has_no_tasks() and @has_no_tasks() and due == old due
+  }
+
+  claim @slots[slot_of(@now)].size == 0
+
   delay = @in_use.trailing_zeros()
   if not @far.is_empty() and (@in_use == 0 or @far.earliest() <= @now + delay) {
-    @in_use = if @in_use == 0 { 0 } else { @in_use >> Int(@far.earliest() - @now) }
-    @now = @far.earliest()
+    earliest = @far.earliest()
+    turned = if @in_use == 0 { 0 } else { @in_use >> Int(earliest - @now) }
+    proof turning_skips_empty_slots(@slots.value, @now, @in_use, earliest, turned)
+    (@in_use, @now) = (turned, earliest)
     @far.take_earliest(edit @slots[slot_of(@now)])
+    prove any task: Timed {
+      (old @far).count(task) > 0 and @slots[slot_of(@now)].count_of(task.entry) > 0
+    }
   } else if @in_use == 0 {
     return false
   } else {
     @in_use >>= delay
     @now += delay
+    proof turning_skips_empty_slots(@slots.value, old @now, old @in_use, @now, @in_use)
+    prove has_bit(@in_use, 0)
   }
 
-  @in_use &= ~1
+  prove @slots[slot_of(@now)].size > 0
+  prove every task: Timed {
+    (old self).count(task) == count_in(@slots.value, @now, task) + @far.count(task)
+  }
+
+  @in_use = without_first_bit(@in_use)
   @sorter.sort(edit @slots[slot_of(@now)], edit due)
   true
+}
+
+inline fn without_first_bit(word: u64) -> u64 {
+  claim every at in 0..64 { has_bit(result, at) == (at > 0 and has_bit(word, at)) }
+
+  word & ~1
+}
+
+spec fn count_in(slots: Wheel, now: LogicalTime, task: Timed) -> Int {
+  if 0 <= now <= task.clock < now + slot_count {
+    slots[task.clock % slot_count].count_of(task.entry)
+  } else {
+    0
+  }
+}
+
+spec fn are_marked(slots: Wheel, now: LogicalTime, in_use: u64) -> Bool {
+  every slot in 0..slot_count {
+    has_bit(in_use, (slot - Int(now % slot_count) + slot_count) % slot_count)
+      == (slots[slot].size > 0)
+  }
+}
+
+proof fn turning_skips_empty_slots(
+  slots: Wheel,
+  now: LogicalTime,
+  in_use: u64,
+  later: LogicalTime,
+  turned: u64,
+) {
+  require are_marked(slots, now, in_use), 0 <= now <= later
+  require if in_use == 0 {
+    turned == 0
+  } else {
+    later - now <= in_use.trailing_zeros() and turned == in_use >> (later - now)
+  }
+
+  claim are_marked(slots, later, turned)
+  claim every task: Timed { count_in(slots, later, task) == count_in(slots, now, task) }
+
+  if in_use != 0 { shifting_rotates(in_use, later - now) }
+}
+
+proof fn shifting_rotates(word: u64, places: Int) {
+  require word != 0, 0 <= places <= word.trailing_zeros()
+  claim places < 64
+  claim every at in 0..places { not has_bit(word, at) }
+  claim every at in 0..64 {
+    has_bit(word >> places, at) == (at + places < 64 and has_bit(word, at + places))
+  }
+}
+
+proof fn Timeline.front_is_earliest(self) {
+  require @next < @due.size
+  claim @front() is some(entry)
+    and @count(Timed { clock: @now, entry }) > 0
+    and @has_none_before(entry)
+
+  heap_root_is_minimum(@latecomers.items(), is_elder)
 }

@@ -72,3 +72,16 @@ test "the same holds over many turns of the wheel" (seed: u32) {
 
   check_against_list(0, actions)
 }
+
+test "a task that's added while others are out takes its place among them when they're put back" {
+  entries = List.filled_by(4, n => Entry { spawned_by: n, birth_order: 0, seat: u32(n) })
+  var timeline = Timeline.new(), due = List<Entry>()
+  for n in [0, 1, 3] { timeline.add(5, entries[n]) }
+  expect timeline.take_due(edit due)
+  timeline.add(0, entries[2])
+  timeline.put_back(due, 1)
+  for entry in entries[1..] {
+    expect timeline.first() == entry
+    timeline.remove_first()
+  }
+}
