@@ -43,6 +43,7 @@ pub port type Runtime<T: Owned, V: Owned> {
   has_sleepers: Bool = false,
   wake_up: Notify,
 }
+  claim if @scheduler is some(scheduler) { scheduler.taken.size == 0 }
 
 // Returns a runtime with a task for each of `roots`. `workers` is how many will call `work`. It's
 // only used to share out the steps, so a wrong number costs time and changes nothing else. Nor does
@@ -112,7 +113,8 @@ data Stopwatch { zero: Int }
 fn Stopwatch.time(self) -> Int uses tasks { @zero - tasks.deadline_left().ms() }
 
 // What a worker takes with it to run steps alone.
-data Turn<T: Owned, V: Owned> { scheduler: Scheduler<T, V>, pace: Pace, steps_before: Int }
+type Turn<T: Owned, V: Owned> { scheduler: Scheduler<T, V>, pace: Pace, steps_before: Int }
+  claim @scheduler.taken.size == 0
 
 // `reading_at` adds the time to a count of steps and work.
 fn Turn.run(

@@ -9,8 +9,9 @@
 // every line is in that order. This also rules out a deadlock, since the earliest step that hasn't
 // ended is at the front of all its lines.
 
-import ./entries { Entry }
-import ./locks { Claim, LockTable, Seat }
+import ./entries { Entry, is_eldest_first }
+import ./far_future { Timed }
+import ./locks { Claim, LockTable, Seat, Ticket }
 import ./pace { Reading, Slice }
 import ./slots { Slots }
 import ./stamps { Stamp, TaskId }
@@ -31,7 +32,8 @@ type Status =
   | blocked(u32)  // It's waiting for locks, at this index of `blocked`.
   | busy          // Its step is waiting for a worker, or running.
 
-data Task<T: Owned> { ask: Ask<T>, status: Status = :idle }
+// `stamp` is that of its next request, whether or not it has made that yet.
+data Task<T: Owned> { ask: Ask<T>, status: Status = :idle, stamp: ProofOnly<Stamp> }
 
 data Blocked<T: Owned> { grant: Grant<T>?, locks_missing: Size }
 
@@ -59,32 +61,88 @@ pub type Scheduler<T: Owned, V: Owned> {
   task_count: Int = 0,
   step_count: Int = 0,
   work_count: i128 = 0,
+
+  // The entries that a worker that's alone has taken from the timeline, and has yet to run.
+  pub readonly taken: ProofOnly<List<Entry>> = proof_only([]),
 }
+  // Each task has exactly one entry, at the stamp of its next request, and there are no others.
+  claim every entry: Timed {
+    @timeline.count(entry)
+        + (if entry.clock == @timeline.now { @taken.count_of(entry.entry) } else { 0 })
+      == Int(is_booked(@tasks, entry))
+  }
+  // A seat is only free if its task has finished, and a place in `blocked` if its step has gone.
+  claim @tasks.items.size <= 1 << 32 and @tasks.is_tidy() and @blocked.is_tidy()
+  claim every seat, task in @tasks.items { @tasks.is_taken(seat) or has_finished(task) }
+  claim every index, blocked in @blocked.items { @blocked.is_taken(index) or blocked.grant is none }
   // So the next step goes behind all that are in a lock's queue.
   claim every queue in @locks.queues {
     every ticket in queue { ticket.step <= @step_count }
   }
 
+spec fn is_booked<T: Owned>(tasks: Slots<Task<T>>, timed: Timed) -> Bool {
+  tasks.is_taken(timed.entry.seat) and tasks.items[timed.entry.seat].stamp == stamp_of(timed)
+}
+
+spec fn stamp_of(timed: Timed) -> Stamp { Stamp { clock: timed.clock, task: timed.entry.task() } }
+
+spec fn has_finished<T: Owned>(task: Task<T>) -> Bool {
+  task.status is :idle and task.ask.state is none
+}
+
 pub fn Scheduler.new(take roots: List<Request<T>>, workers: Int) -> Scheduler<T, V> {
   require workers >= 1
+  claim result.taken.size == 0 and result.task_count == old roots.size
 
   var scheduler = Scheduler<T, V> { workers }
   for index, root in take roots {
-    scheduler.add_task(0, TaskId { spawned_by: 0, birth_order: u32(index) }, Ask.of(root))
+    invariant scheduler.taken.size == 0 and scheduler.task_count == index
+
+    task = TaskId { spawned_by: 0, birth_order: u32(index) }
+    scheduler.add_task(Stamp { clock: 0, task }, Ask.of(root))
   }
 
   scheduler
 }
 
-inline fn Scheduler.add_task(edit self, delay: Size, task: TaskId, take ask: Ask<T>) {
-  seat = @tasks.add(Task { ask })
-  @timeline.add(delay, Entry.of(task, seat))
+inline fn Scheduler.add_task(edit self, stamp: Stamp, take ask: Ask<T>) {
+  claim keeps_tasks(old @tasks, @tasks) and @task_count == old @task_count + 1
+  claim @taken == old @taken and @timeline.now == old @timeline.now
+  claim any seat, task in @tasks.items {
+    not (old @tasks).is_taken(seat)
+      and @tasks.is_taken(seat)
+      and task.stamp == stamp
+      and identical(task.ask, old ask)
+  }
+
+  seat = @tasks.add(Task { ask, stamp: proof_only(stamp) })
+  book(edit @timeline, stamp, seat)
   @task_count += 1
+}
+
+// Says that each task from before is still in its seat, just as it was.
+spec fn keeps_tasks<T: Owned>(before: Slots<Task<T>>, after: Slots<Task<T>>) -> Bool {
+  every seat, task in before.items {
+    if before.is_taken(seat) { after.is_taken(seat) and identical(after.items[seat], task) }
+  }
+}
+
+inline fn book(edit timeline: Timeline, stamp: Stamp, seat: Seat) {
+  claim timeline.now == old timeline.now
+  claim every timed: Timed {
+    timeline.count(timed)
+      == (old timeline).count(timed) + Int(timed.entry.seat == seat and stamp_of(timed) == stamp)
+  }
+
+  timeline.add(Size(stamp.clock - timeline.now), Entry.of(stamp.task, seat))
 }
 
 // Fills an empty batch with a worker's share of the steps that can run. Returns false if there are
 // none for now.
 pub fn Scheduler.fill(edit self, edit batch: Batch<T, V>, may_admit: Bool = true) -> Bool {
+  proved require @taken.size == 0
+  claim @taken.size == 0
+
   // Steps are admitted straight into the batch, whose memory is in this core's cache.
   @prefetch_batch()
   while batch.grants.size < max_batch_size and @ready.pop_front() is some(grant) {
@@ -128,27 +186,84 @@ pub fn Scheduler.reading(self, time: Int) -> Reading {
   Reading { time, steps: @step_count, work: @work_count }
 }
 
-pub fn Scheduler.is_finished(self) -> Bool { @timeline.is_empty() }
+pub fn Scheduler.is_finished(self) -> Bool {
+  // So a run can't end while a task is asking for a step, waiting for a lock or running.
+  claim if result and @taken.size == 0 {
+    every task in @tasks.items { has_finished(task) }
+  }
+
+  proof @every_task_is_booked()
+  @timeline.is_empty()
+}
+
+proof fn Scheduler.every_task_is_booked(self) {
+  claim every seat, task in @tasks.items {
+    if @tasks.is_taken(seat) and @taken.size == 0 {
+      @timeline.count(Timed {
+        clock: task.stamp.clock,
+        entry: Entry.of(task.stamp.task, Seat(seat)),
+      }) > 0
+    }
+  }
+}
 
 // Returns false if the timeline is empty, or has to wait for the task that's first.
 inline fn Scheduler.admit_first(edit self, edit batch: Batch<T, V>) -> Bool {
+  proved require @taken.size == 0
+  claim @taken.size == 0
+
   is_new_tick = @timeline.upcoming().is_empty()
   first = @timeline.first() else return false
   if is_new_tick { @prefetch_batch() }
   seat = first.seat
   if @tasks.items[seat].status is not :idle { return false }
 
-  @timeline.remove_first()
   if @tasks.items[seat].ask.state is none {
+    @timeline.remove_first()
     @tasks.free(seat)
     return true
   }
 
+  proof @every_task_is_booked()
+  @admit(first, edit batch)
+  true
+}
+
+// Puts a request in line for its locks, and moves its task's clock on.
+inline fn Scheduler.admit(edit self, first: Entry, edit batch: Batch<T, V>) {
+  spec asked = (old @tasks).items[first.seat]
+  proved require @taken.size == 0, @timeline.front() == first
+  proved require is_booked(@tasks, Timed { clock: @timeline.now, entry: first })
+
+  // No unfinished task can make an earlier request, and nor can one that's running.
+  proved require every seat, other in @tasks.items {
+    if @tasks.is_taken(seat) { not other.stamp.is_before(asked.stamp) }
+  }
+
+  claim @taken.size == 0 and @step_count == old @step_count + 1 and @last_admitted == asked.stamp
+  claim @tasks.items[first.seat].stamp == asked.stamp.after(asked.ask.work)
+  claim locks.has_joined(old @locks, @locks, asked.ask.locks.list(), Ticket {
+    seat: first.seat,
+    step: @step_count,
+  })
+
+  // It goes to a worker if all of its locks are free, and is set aside if any isn't.
+  claim (@tasks.items[first.seat].status is :busy) == every place, lock in (old @locks).locks {
+    not (asked.ask.locks.list().has(lock.name) and locks.was_in_use(old @locks, place))
+  }
+
+  claim batch.grants.size + @ready.size
+    == old batch.grants.size + old @ready.size + Int(@tasks.items[first.seat].status is :busy)
+
+  seat = first.seat
   stamp = Stamp { clock: @timeline.now, task: first.task() }
   @check_order(stamp)
+  @timeline.remove_first()
   @step_count += 1
   edit task = @tasks.items[seat]
-  @timeline.add(task.ask.work, first)
+  next_stamp = stamp.after(task.ask.work)
+  book(edit @timeline, next_stamp, seat)
+  task.stamp = proof_only(next_stamp)
   claims_before = batch.claims.size
   locks_missing = @locks.join_all(task.ask.locks, seat, @step_count, edit batch.claims)
   task.status = :busy
@@ -161,7 +276,7 @@ inline fn Scheduler.admit_first(edit self, edit batch: Batch<T, V>) -> Bool {
       ask: replace(edit task.ask, Ask {}),
     })
 
-    return true
+    return
   }
 
   batch.claims.truncate(claims_before)
@@ -171,8 +286,6 @@ inline fn Scheduler.admit_first(edit self, edit batch: Batch<T, V>) -> Bool {
   } else {
     @ready.push_back(grant)
   }
-
-  true
 }
 
 inline fn Scheduler.check_order(edit self, stamp: Stamp) {
@@ -196,6 +309,8 @@ inline fn Scheduler.prefetch(self, upcoming: [Entry], step: Step<T, V>) {
 
 // Takes back a batch that has been run, and leaves it empty.
 pub fn Scheduler.finish(edit self, edit batch: Batch<T, V>) {
+  claim @taken == old @taken
+
   @batches_out -= 1
   @work_out -= batch.work
   for Claim { place, .. } in batch.claims { @locks.locks.prefetch(place) }
@@ -206,6 +321,7 @@ pub fn Scheduler.finish(edit self, edit batch: Batch<T, V>) {
 
   for edit grant in batch.grants {
     edit task = @tasks.items[grant.seat]
+    if task.status is not :busy { panic("a step ended that wasn't under way") }
     swap(edit task.ask, edit grant.ask)
     task.status = :idle
   }
@@ -240,10 +356,14 @@ pub fn Scheduler.run_alone(
   run_step: pure fn(take T, edit Step<T, V>) -> Request<T>?,
 ) {
   require @batches_out == 0, @ready.is_empty()
+  proved require @taken.size == 0
+  claim @taken.size == 0
 
   var step = Step<T, V>.blank(), due = List<Entry>(), done: Size = 0
   step.swap_table(edit @locks)
   while next_slice(@step_count, @work_count) is some(slice) {
+    invariant done <= due.size and @taken == due[done..] and is_eldest_first(due)
+
     // Tasks often reach their long steps together, and the other workers are only woken at a pause.
     // So there's one after the first step of a crowded tick, and they're closer for fewer tasks.
     stride = if @workers == 1 {
@@ -255,9 +375,12 @@ pub fn Scheduler.run_alone(
     var steps_left = stride
     is_large = @tasks.items.size + step.lock_count() > cached_items
     while steps_left > 0 {
+      invariant done <= due.size and @taken == due[done..] and is_eldest_first(due)
+
       if done == due.size {
         if not @timeline.take_due(edit due) { break }
         done = 0
+        @taken = proof_only(due)
         if 2 * due.size >= stride { steps_left = 1 }
       }
 
@@ -272,6 +395,7 @@ pub fn Scheduler.run_alone(
   }
 
   if done < due.size { @timeline.put_back(due, done) }
+  @taken = proof_only([])
   step.swap_table(edit @locks)
 }
 
@@ -284,11 +408,17 @@ inline fn Scheduler.run_in_place(
   first_value: pure fn(Int) -> V,
   run_step: pure fn(take T, edit Step<T, V>) -> Request<T>?,
 ) -> Bool {
+  proved require @taken.size > 0, @taken[0] == entry
+  claim @taken == if result { (old @taken)[1..] } else { old @taken }
+
   stamp = Stamp { clock: @timeline.now, task: entry.task() }
+  prove is_booked(@tasks, Timed { clock: stamp.clock, entry })
   @check_order(stamp)
+  if @tasks.items[entry.seat].status is not :idle { panic("a task's steps overlapped") }
   edit ask = @tasks.items[entry.seat].ask
   state = ask.state.take() else {
     @tasks.free(entry.seat)
+    @taken = proof_only(@taken[1..])
     return true
   }
 
@@ -301,14 +431,33 @@ inline fn Scheduler.run_in_place(
   is_finished = reply is none
   if take reply is some(request) { ask.set(request) }
   if not step.children.is_empty() { @add_children(edit step) }
-  if is_finished { @tasks.free(entry.seat) } else if work > 0 { @timeline.add(work, entry) }
+  if is_finished {
+    @tasks.free(entry.seat)
+  } else if work > 0 {
+    next_stamp = stamp.after(work)
+    book(edit @timeline, next_stamp, entry.seat)
+    @tasks.items[entry.seat].stamp = proof_only(next_stamp)
+  } else {
+    return false
+  }
 
-  is_finished or work > 0
+  @taken = proof_only(@taken[1..])
+  true
 }
 
 fn Scheduler.add_children(edit self, edit step: Step<T, V>) {
+  claim keeps_tasks(old @tasks, @tasks)
+    and @taken == old @taken
+    and @timeline.now == old @timeline.now
+  claim step.children.size == 0 and @task_count == old @task_count + old step.children.size
+
   while step.children.pop() is some(child) {
-    @add_task(Size(child.stamp.clock - @timeline.now), child.stamp.task, take child.ask)
+    invariant keeps_tasks(old @tasks, @tasks)
+      and @taken == old @taken
+      and @timeline.now == old @timeline.now
+    invariant @task_count + step.children.size == old @task_count + old step.children.size
+
+    @add_task(child.stamp, take child.ask)
   }
 }
 
