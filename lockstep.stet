@@ -157,6 +157,13 @@ internal fn Runtime.exchange(
   has_run: Bool,
   time: Int,
 ) -> Offer<T, V> uses tasks {
+  // A worker only stops once every task has finished, and only sleeps while another has steps to
+  // run.
+  claim if result is :stop { @scheduler is some(left) and left.has_no_work() }
+  claim if result is :wait(_, _) and @scheduler is some(left) {
+    left.steps_out > 0 and not left.has_ready_steps()
+  }
+
   @latest_time = max(@latest_time, time)
   edit scheduler = @scheduler else return @sleep(forever)
   if has_run { scheduler.finish(edit batch) }
@@ -170,7 +177,7 @@ internal fn Runtime.exchange(
     return :run
   }
 
-  if scheduler.batches_out > 0 {
+  if scheduler.steps_out > 0 {
     return @sleep(if is_draining { 1ms } else { forever })
   }
 

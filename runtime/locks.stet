@@ -98,6 +98,47 @@ pub spec fn is_in_order(queue: [Ticket]) -> Bool {
   }
 }
 
+// How many locks a task holds, and how many it's waiting for.
+pub spec fn LockTable.held_by(self, seat: Seat) -> Int {
+  claim result >= 0
+
+  @queues.count(queue => queue.size > 0 and queue[0].seat == seat)
+}
+
+pub spec fn LockTable.awaited_by(self, seat: Seat) -> Int {
+  claim result >= 0
+
+  @queues.sum(queue => waits_in(queue, seat))
+}
+
+spec fn waits_in(queue: [Ticket], seat: Seat) -> Int {
+  claim result >= 0
+
+  if queue.size == 0 { 0 } else { queue[1..].count(ticket => ticket.seat == seat) }
+}
+
+// Says that `seat` holds and awaits this many more locks than before, and that nobody else does.
+pub spec fn has_gained<V: Owned>(
+  before: LockTable<V>,
+  after: LockTable<V>,
+  seat: Seat,
+  held: Int,
+  awaited: Int,
+) -> Bool {
+  every other: Seat {
+    after.held_by(other) == before.held_by(other) + (if other == seat { held } else { 0 })
+      and after.awaited_by(other)
+        == before.awaited_by(other) + (if other == seat { awaited } else { 0 })
+  }
+}
+
+pub spec fn has_same_users<V: Owned>(before: LockTable<V>, after: LockTable<V>) -> Bool {
+  every seat: Seat {
+    after.held_by(seat) == before.held_by(seat)
+      and after.awaited_by(seat) == before.awaited_by(seat)
+  }
+}
+
 spec fn Line.matches(self, queue: [Ticket]) -> Bool {
   queue.size == @waiting.size + 1
     and @holder == queue[0].seat
@@ -129,7 +170,7 @@ pub fn LockTable.new() -> LockTable<V> {
 pub inline fn LockTable.place_of(edit self, name: Int) -> Size {
   claim result < @locks.size and @locks[result].name == name
   claim @queues == if result < old @locks.size { old @queues } else { old @queues + [[]] }
-  claim keeps_values(old @locks, @locks)
+  claim keeps_values(old @locks, @locks) and has_same_users(old self, self)
 
   place = @directory.place_of(name)
   if place == @locks.size {
@@ -188,6 +229,7 @@ pub inline fn LockTable.join_all(
   claim keeps_values(old @locks, @locks)
   claim lists_locks(old claims, claims, @locks, names.list(), seat)
   claim result == claims[old claims.size..].count(each => was_in_use(old self, each.place))
+  claim has_gained(old self, self, seat, names.list().size - result, result)
 
   var missing: Size = 0
   for at in 0..names.size() {
@@ -195,6 +237,7 @@ pub inline fn LockTable.join_all(
     invariant keeps_values(old @locks, @locks)
     invariant lists_locks(old claims, claims, @locks, names.list()[..at], seat)
     invariant missing == claims[old claims.size..].count(each => was_in_use(old self, each.place))
+    invariant has_gained(old self, self, seat, at - missing, missing)
 
     place = @place_of(names.get(at))
     if not @join(place, seat, step) { missing += 1 }
@@ -248,6 +291,7 @@ inline fn LockTable.join(edit self, place: Int, seat: Seat, step: Int) -> Bool {
   claim result == ((old @queues)[place].size == 0)
   claim @queues == (old @queues).with_item_at(place, (old @queues)[place] + [Ticket { seat, step }])
   claim keeps_values(old @locks, @locks)
+  claim has_gained(old self, self, seat, Int(result), Int(not result))
 
   @queues = proof_only(@queues.with_item_at(place, @queues[place] + [Ticket { seat, step }]))
   match @locks[place].use {
@@ -279,34 +323,46 @@ fn start_line(edit lines: List<Line>, edit spare_lines: List<u32>, holder: Seat)
   index
 }
 
+inline fn LockTable.is_holder(self, place: Int, seat: Seat) -> Bool {
+  claim 0 <= place < @queues.size
+    and result == (@queues[place].size > 0 and @queues[place][0].seat == seat)
+
+  match @locks[place].use {
+    :free => false
+    :held(holder) => holder == seat
+    :contested(index) => @lines[index].holder == seat
+  }
+}
+
 // Moves a lock's value out, for its holder to take to a worker. It panics for anyone else.
 pub inline fn LockTable.lend(edit self, place: Int, seat: Seat) -> Lent<V> {
   claim 0 <= place < @queues.size and @queues[place].size > 0 and @queues[place][0].seat == seat
   claim result.name == @locks[place].name and identical(result.value, (old @locks)[place].value)
   claim @locks[place].value is none
+  claim has_same_users(old self, self)
   claim @queues == old @queues and keeps_other_values(old @locks, @locks, place)
 
+  if not @is_holder(place, seat) { panic("a task was started without one of its locks") }
   edit lock = @locks[place]
-  is_holder = match lock.use {
-    :free => false
-    :held(holder) => holder == seat
-    :contested(index) => @lines[index].holder == seat
-  }
-
-  if not is_holder { panic("a task was started without one of its locks") }
   Lent { name: lock.name, value: lock.value.take() }
 }
 
-// Takes a value back, and returns the lock's next holder.
-pub inline fn LockTable.release(edit self, place: Int, take value: V?) -> Seat? {
-  claim 0 <= place < @queues.size and (old @queues)[place].size > 0
+// Takes a value back from its holder, and returns the lock's next holder.
+pub inline fn LockTable.release(edit self, place: Int, seat: Seat, take value: V?) -> Seat? {
+  claim 0 <= place < @queues.size
+    and (old @queues)[place].size > 0
+    and (old @queues)[place][0].seat == seat
   claim @queues == (old @queues).with_item_at(place, (old @queues)[place][1..])
   claim result == if @queues[place].size > 0 { some(@queues[place][0].seat) } else { none }
   claim identical(@locks[place].value, old value)
   claim keeps_other_values(old @locks, @locks, place)
+  claim every other: Seat {
+    @held_by(other) == (old self).held_by(other) - Int(other == seat) + Int(result == other)
+      and @awaited_by(other) == (old self).awaited_by(other) - Int(result == other)
+  }
 
+  if not @is_holder(place, seat) { panic("a task gave back a lock that it didn't hold") }
   edit lock = @locks[place]
-  if lock.use is :free { panic("a lock was given back twice") }
   lock.value = value
   @queues = proof_only(@queues.with_item_at(place, @queues[place][1..]))
   if lock.use is :contested(index) {
@@ -339,15 +395,28 @@ pub proof fn each_name_has_one_lock<V: Owned>(table: LockTable<V>, a: Int, b: In
 
 pub proof fn nobody_holds_an_idle_table<V: Owned>(table: LockTable<V>) {
   claim (table.in_use == 0) == every queue in table.queues { queue.size == 0 }
+  claim if table.in_use == 0 {
+    every seat: Seat { table.held_by(seat) == 0 and table.awaited_by(seat) == 0 }
+  }
 }
 
-// So steps can't wait for each other in a circle.
-pub proof fn the_earliest_step_has_all_its_locks<V: Owned>(table: LockTable<V>, earliest: Int) {
-  require every queue in table.queues {
-    every ticket in queue { earliest <= ticket.step }
+pub proof fn each_ticket_is_counted<V: Owned>(table: LockTable<V>) {
+  claim every queue in table.queues {
+    every at, ticket in queue {
+      if at == 0 { table.held_by(ticket.seat) > 0 } else { table.awaited_by(ticket.seat) > 0 }
+    }
+  }
+}
+
+// Returns a ticket that's ahead of one of this task's.
+pub spec fn LockTable.ahead_of(self, seat: Seat) -> Ticket {
+  require @awaited_by(seat) > 0
+  claim any queue in @queues {
+    queue.size > 0
+      and queue[0] == result
+      and any ticket in queue { ticket.seat == seat and result.step < ticket.step }
   }
 
-  claim every queue in table.queues {
-    every at, ticket in queue { ticket.step != earliest or at == 0 }
-  }
+  queue = @queues.first_where(each => waits_in(each, seat) > 0) else return Ticket { seat, step: 0 }
+  queue[0]
 }

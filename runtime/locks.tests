@@ -6,7 +6,7 @@ test "a lock and its value pass down the line in the order that tasks joined it"
   var holder: Seat? = 5
   while holder is some(seat) {
     held = locks.lend(place, seat)
-    holder = locks.release(place, "{held.value else ""}{seat}")
+    holder = locks.release(place, seat, "{held.value else ""}{seat}")
   }
 
   expect locks.into_values().get(-7) == "534"
@@ -17,6 +17,6 @@ test "each name has a lock of its own, which is free again once it's released" {
   (a, b) = (locks.place_of(90), locks.place_of(10))
   expect a != b and locks.place_of(90) == a
   expect locks.join(a, 1, 1) and locks.join(b, 2, 2)
-  expect locks.release(a, locks.lend(a, 1).value) is none
+  expect locks.release(a, 1, locks.lend(a, 1).value) is none
   expect locks.join(a, 3, 3) and not locks.join(b, 4, 4)
 }

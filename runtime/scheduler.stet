@@ -30,10 +30,15 @@ const min_stride = 8
 type Status =
   | idle          // It's asking for a step, or has finished.
   | blocked(u32)  // It's waiting for locks, at this index of `blocked`.
-  | busy          // Its step is waiting for a worker, or running.
+  | busy(u32)     // Its step has this many locks, and is waiting for a worker or running.
 
 // `stamp` is that of its next request, whether or not it has made that yet.
-data Task<T: Owned> { ask: Ask<T>, status: Status = :idle, stamp: ProofOnly<Stamp> }
+data Task<T: Owned> {
+  ask: Ask<T>,
+  status: Status = :idle,
+  stamp: ProofOnly<Stamp>,
+  last_step: ProofOnly<Int> = proof_only(0),
+}
 
 data Blocked<T: Owned> { grant: Grant<T>?, locks_missing: Size }
 
@@ -56,6 +61,7 @@ pub type Scheduler<T: Owned, V: Owned> {
   ready: Deque<Grant<T>> = Deque(),
   ready_work: i128 = 0,
   pub readonly batches_out: Size = 0,
+  pub readonly steps_out: Size = 0,
   work_out: i128 = 0,
   last_admitted: Stamp = Stamp { clock: 0, task: TaskId { spawned_by: 0, birth_order: 0 } },
   task_count: Int = 0,
@@ -72,16 +78,51 @@ pub type Scheduler<T: Owned, V: Owned> {
       == Int(is_booked(@tasks, entry))
   }
   // A seat is only free if its task has finished, and a place in `blocked` if its step has gone.
+  claim @step_count >= 0
   claim @tasks.items.size <= 1 << 32 and @tasks.is_tidy() and @blocked.is_tidy()
   claim every seat, task in @tasks.items { @tasks.is_taken(seat) or has_finished(task) }
   claim every index, blocked in @blocked.items { @blocked.is_taken(index) or blocked.grant is none }
+  // A step is set aside for just as long as it lacks a lock, and a task that's idle has none.
+  claim every seat: Seat { has_right_status(@tasks, @blocked, @locks, seat) }
+  // A step that has all its locks is ready for a worker, or has gone to one.
+  claim @tasks.items.count(task => task.status is :busy(_)) == @ready.size + @steps_out
+  // A task's tickets are all for its latest step.
+  claim every queue in @locks.queues {
+    every ticket in queue {
+      ticket.seat < @tasks.items.size and @tasks.items[ticket.seat].last_step == ticket.step
+    }
+  }
   // So the next step goes behind all that are in a lock's queue.
   claim every queue in @locks.queues {
-    every ticket in queue { ticket.step <= @step_count }
+    every ticket in queue { 0 < ticket.step <= @step_count }
   }
 
 spec fn is_booked<T: Owned>(tasks: Slots<Task<T>>, timed: Timed) -> Bool {
   tasks.is_taken(timed.entry.seat) and tasks.items[timed.entry.seat].stamp == stamp_of(timed)
+}
+
+spec fn has_right_status<T: Owned, V: Owned>(
+  tasks: Slots<Task<T>>,
+  blocked: Slots<Blocked<T>>,
+  table: LockTable<V>,
+  seat: Seat,
+) -> Bool {
+  (held, awaited) = (table.held_by(seat), table.awaited_by(seat))
+  match if seat < tasks.items.size { tasks.items[seat].status } else { Status.idle } {
+    :idle => held == 0 and awaited == 0
+    :busy(count) => held == count and awaited == 0
+    :blocked(index) => blocked.is_taken(index)
+      and blocked.items[index].grant is some(grant)
+      and grant.seat == seat
+      and held + awaited == grant.ask.locks.list().size
+      and blocked.items[index].locks_missing == awaited
+      and awaited > 0
+  }
+}
+
+// Says that no task is asking for a step, waiting for a lock or running.
+pub spec fn Scheduler.has_no_work(self) -> Bool {
+  every task in @tasks.items { has_finished(task) }
 }
 
 spec fn stamp_of(timed: Timed) -> Stamp { Stamp { clock: timed.clock, task: timed.entry.task() } }
@@ -142,10 +183,19 @@ inline fn book(edit timeline: Timeline, stamp: Stamp, seat: Seat) {
 pub fn Scheduler.fill(edit self, edit batch: Batch<T, V>, may_admit: Bool = true) -> Bool {
   proved require @taken.size == 0
   claim @taken.size == 0
+  claim result == (batch.grants.size > 0)
+    and @steps_out == old @steps_out + batch.grants.size - old batch.grants.size
+
+  // A worker is only turned away if no step is ready. If none is running either, the run is over.
+  claim result or @ready.size == 0
+  claim if not result and may_admit and @steps_out == 0 { @has_no_work() }
 
   // Steps are admitted straight into the batch, whose memory is in this core's cache.
   @prefetch_batch()
   while batch.grants.size < max_batch_size and @ready.pop_front() is some(grant) {
+    invariant @steps_out == old @steps_out + batch.grants.size - old batch.grants.size
+
+    @steps_out += 1
     for at in 0..grant.ask.locks.size() {
       batch.claims.push(Claim { place: @locks.place_of(grant.ask.locks.get(at)), seat: grant.seat })
     }
@@ -154,9 +204,13 @@ pub fn Scheduler.fill(edit self, edit batch: Batch<T, V>, may_admit: Bool = true
   }
 
   idle_workers = max(@workers - @batches_out, 1)
-  while may_admit
-    and (batch.grants.size + @ready.size) / max_batch_size < idle_workers
-    and @admit_first(edit batch) {}
+  while may_admit and (batch.grants.size + @ready.size) / max_batch_size < idle_workers {
+    invariant @steps_out == old @steps_out + batch.grants.size - old batch.grants.size
+    invariant @taken.size == 0 and (@ready.size == 0 or batch.grants.size > 0)
+
+    if not @admit_first(edit batch) { break }
+  }
+
   if batch.grants.is_empty() { return false }
 
   // Sharing by declared work keeps a long step from taking short ones with it.
@@ -165,6 +219,10 @@ pub fn Scheduler.fill(edit self, edit batch: Batch<T, V>, may_admit: Bool = true
   for grant in batch.grants { batch.work += grant.ask.work }
   while batch.grants.size > 1
       and batch.work - batch.grants[batch.grants.size - 1].ask.work >= share {
+    invariant @steps_out == old @steps_out + batch.grants.size - old batch.grants.size
+      and batch.grants.size > 0
+
+    @steps_out -= 1
     spare = batch.grants.remove(batch.grants.size - 1)
     batch.work -= spare.ask.work
     batch.claims.truncate(batch.claims.size - spare.ask.locks.size())
@@ -187,10 +245,7 @@ pub fn Scheduler.reading(self, time: Int) -> Reading {
 }
 
 pub fn Scheduler.is_finished(self) -> Bool {
-  // So a run can't end while a task is asking for a step, waiting for a lock or running.
-  claim if result and @taken.size == 0 {
-    every task in @tasks.items { has_finished(task) }
-  }
+  claim if result and @taken.size == 0 { @has_no_work() }
 
   proof @every_task_is_booked()
   @timeline.is_empty()
@@ -211,12 +266,21 @@ proof fn Scheduler.every_task_is_booked(self) {
 inline fn Scheduler.admit_first(edit self, edit batch: Batch<T, V>) -> Bool {
   proved require @taken.size == 0
   claim @taken.size == 0
+  claim hands_over(old self, self, old batch.grants.size, batch.grants.size)
+  claim if not result and @ready.size + @steps_out == 0 { @has_no_work() }
 
   is_new_tick = @timeline.upcoming().is_empty()
-  first = @timeline.first() else return false
+  first = @timeline.first() else {
+    proof @every_task_is_booked()
+    return false
+  }
+
   if is_new_tick { @prefetch_batch() }
   seat = first.seat
-  if @tasks.items[seat].status is not :idle { return false }
+  if @tasks.items[seat].status is not :idle {
+    proof if @ready.size + @steps_out == 0 { @somebody_can_run(seat) }
+    return false
+  }
 
   if @tasks.items[seat].ask.state is none {
     @timeline.remove_first()
@@ -229,11 +293,51 @@ inline fn Scheduler.admit_first(edit self, edit batch: Batch<T, V>) -> Bool {
   true
 }
 
+// Says that the steps which went into a batch were counted, and that it's filled before `ready` is.
+spec fn hands_over<T: Owned, V: Owned>(
+  before: Scheduler<T, V>,
+  after: Scheduler<T, V>,
+  size_before: Int,
+  size: Int,
+) -> Bool {
+  size >= size_before
+    and after.steps_out == before.steps_out + size - size_before
+    and (after.ready.size == before.ready.size or size > 0)
+}
+
+// A step that's set aside waits for an earlier one, so following those leads to one that can run.
+proof fn Scheduler.somebody_can_run(self, seat: Seat) {
+  require seat < @tasks.items.size, @tasks.items[seat].status is not :idle
+  decreases max(@tasks.items[seat].last_step, 0)
+  claim @ready.size + @steps_out > 0
+
+  prove has_right_status(@tasks, @blocked, @locks, seat)
+
+  if @tasks.items[seat].status is :blocked(_) {
+    ahead = @locks.ahead_of(seat)
+    locks.each_ticket_is_counted(@locks)
+    prove has_right_status(@tasks, @blocked, @locks, ahead.seat)
+    @somebody_can_run(ahead.seat)
+  }
+}
+
+// A step that's ready or running is at the front of every queue that it's in, so no other has any
+// of its locks.
+pub proof fn Scheduler.no_lock_is_held_twice(self) {
+  claim every queue in @locks.queues {
+    every at, ticket in queue { at == 0 or @tasks.items[ticket.seat].status is :blocked(_) }
+  } by {
+    locks.each_ticket_is_counted(@locks)
+    prove has_right_status(@tasks, @blocked, @locks, ticket.seat)
+  }
+}
+
 // Puts a request in line for its locks, and moves its task's clock on.
 inline fn Scheduler.admit(edit self, first: Entry, edit batch: Batch<T, V>) {
   spec asked = (old @tasks).items[first.seat]
   proved require @taken.size == 0, @timeline.front() == first
-  proved require is_booked(@tasks, Timed { clock: @timeline.now, entry: first })
+  proved require is_booked(@tasks, Timed { clock: @timeline.now, entry: first }),
+    asked.status is :idle
 
   // No unfinished task can make an earlier request, and nor can one that's running.
   proved require every seat, other in @tasks.items {
@@ -248,16 +352,17 @@ inline fn Scheduler.admit(edit self, first: Entry, edit batch: Batch<T, V>) {
   })
 
   // It goes to a worker if all of its locks are free, and is set aside if any isn't.
-  claim (@tasks.items[first.seat].status is :busy) == every place, lock in (old @locks).locks {
+  claim (@tasks.items[first.seat].status is :busy(_)) == every place, lock in (old @locks).locks {
     not (asked.ask.locks.list().has(lock.name) and locks.was_in_use(old @locks, place))
   }
 
-  claim batch.grants.size + @ready.size
-    == old batch.grants.size + old @ready.size + Int(@tasks.items[first.seat].status is :busy)
+  claim hands_over(old self, self, old batch.grants.size, batch.grants.size)
 
   seat = first.seat
   stamp = Stamp { clock: @timeline.now, task: first.task() }
   @check_order(stamp)
+  proof locks.each_ticket_is_counted(@locks)
+  prove has_right_status(@tasks, @blocked, @locks, seat)
   @timeline.remove_first()
   @step_count += 1
   edit task = @tasks.items[seat]
@@ -266,9 +371,11 @@ inline fn Scheduler.admit(edit self, first: Entry, edit batch: Batch<T, V>) {
   task.stamp = proof_only(next_stamp)
   claims_before = batch.claims.size
   locks_missing = @locks.join_all(task.ask.locks, seat, @step_count, edit batch.claims)
-  task.status = :busy
+  task.status = :busy(u32(task.ask.locks.size()))
+  task.last_step = proof_only(@step_count)
   if locks_missing == 0 { @ready_work += task.ask.work }
   if locks_missing == 0 and batch.grants.size < max_batch_size {
+    @steps_out += 1
     batch.grants.push(Grant {
       seat,
       number: @step_count,
@@ -314,14 +421,12 @@ pub fn Scheduler.finish(edit self, edit batch: Batch<T, V>) {
   @batches_out -= 1
   @work_out -= batch.work
   for Claim { place, .. } in batch.claims { @locks.locks.prefetch(place) }
-  for index, edit lent in batch.step.lent {
-    place = batch.claims[index].place
-    if @locks.release(place, lent.value.take()) is some(next_holder) { @give_lock(next_holder) }
-  }
+  for index, edit lent in batch.step.lent { @pass_on(batch.claims[index], lent.value.take()) }
 
   for edit grant in batch.grants {
     edit task = @tasks.items[grant.seat]
-    if task.status is not :busy { panic("a step ended that wasn't under way") }
+    if task.status is not :busy(0) { panic("a step ended twice, or kept a lock") }
+    @steps_out -= 1
     swap(edit task.ask, edit grant.ask)
     task.status = :idle
   }
@@ -332,7 +437,15 @@ pub fn Scheduler.finish(edit self, edit batch: Batch<T, V>) {
   @add_children(edit batch.step)
 }
 
-fn Scheduler.give_lock(edit self, seat: Seat) {
+// Takes a lock back from a step that has ended, and gives it to the next in line.
+inline fn Scheduler.pass_on(edit self, held: Claim, take value: V?) {
+  claim @taken == old @taken
+
+  :busy(count) = @tasks.items[held.seat].status else panic("a step ended that wasn't under way")
+  prove has_right_status(@tasks, @blocked, @locks, held.seat)
+  @tasks.items[held.seat].status = :busy(count - 1)
+  seat = @locks.release(held.place, held.seat, value) else return
+  prove has_right_status(old @tasks, old @blocked, old @locks, seat)
   :blocked(index) =
     @tasks.items[seat].status else panic("a lock went to a task that wasn't waiting")
   edit blocked = @blocked.items[index]
@@ -340,10 +453,10 @@ fn Scheduler.give_lock(edit self, seat: Seat) {
   if blocked.locks_missing > 0 { return }
 
   grant = blocked.grant.take() else panic("a step was granted twice")
+  @tasks.items[seat].status = :busy(u32(grant.ask.locks.size()))
   @ready_work += grant.ask.work
   @ready.push_back(grant)
   @blocked.free(index)
-  @tasks.items[seat].status = :busy
 }
 
 // Runs steps on this worker, one at a time and in the order of their stamps. That needs no lines,
@@ -360,7 +473,7 @@ pub fn Scheduler.run_alone(
   claim @taken.size == 0
 
   var step = Step<T, V>.blank(), due = List<Entry>(), done: Size = 0
-  step.swap_table(edit @locks)
+  @trade_tables(edit step)
   while next_slice(@step_count, @work_count) is some(slice) {
     invariant done <= due.size and @taken == due[done..] and is_eldest_first(due)
 
@@ -396,7 +509,16 @@ pub fn Scheduler.run_alone(
 
   if done < due.size { @timeline.put_back(due, done) }
   @taken = proof_only([])
+  @trade_tables(edit step)
+}
+
+// Trades tables with a step that runs in place. It panics if any lock is held or waited for.
+fn Scheduler.trade_tables(edit self, edit step: Step<T, V>) {
+  claim @taken == old @taken
+
   step.swap_table(edit @locks)
+  proof locks.nobody_holds_an_idle_table(old @locks)
+  proof locks.nobody_holds_an_idle_table(@locks)
 }
 
 // Runs the step that's first. Returns false if it declared no work, so that its task is still

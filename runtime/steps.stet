@@ -120,7 +120,7 @@ internal inline fn Step.begin(edit self, number: Int, stamp: Stamp, work: Size) 
 // Trades the step's table for the run's, and back. It panics if a lock is held or waited for.
 internal fn Step.swap_table(edit self, edit table: LockTable<V>) {
   require table.in_use == 0
-  claim table.in_use == 0
+  claim table.in_use == 0 and old table.in_use == 0
 
   swap(edit @table, edit table)
 }
