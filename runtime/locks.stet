@@ -378,9 +378,19 @@ pub inline fn LockTable.release(edit self, place: Int, seat: Seat, take value: V
 
 // Returns each lock's value by its name, in the order that the locks were first asked for.
 pub fn LockTable.into_values(take self) -> Map<Int, V> {
+  claim result.size == (old @locks).size and every place, lock in old @locks {
+    entry = result.entry_list()[place]
+    entry.key == lock.name and lock.value is some(value) and identical(entry.value, value)
+  }
+
   var values = Map<Int, V>()
   values.reserve(@locks.size)
-  for lock in take @locks {
+  for done, lock in take @locks {
+    invariant values.size == done and every place, earlier in (old @locks)[..done] {
+      entry = values.entry_list()[place]
+      entry.key == earlier.name and earlier.value is some(value) and identical(entry.value, value)
+    }
+
     values[lock.name] = take lock.value else panic("a lock was never given back")
   }
 

@@ -6,7 +6,16 @@
 import random
 import ../lockstep { Request, Step }
 
-pub data Program { seed: u32, root_count: Int, fuel: Int, lock_count: Int, max_work: Int }
+// A wild one also asks for many locks at once, has names of any size, and declares work far beyond
+// the timeline's wheel.
+pub data Program {
+  seed: u32,
+  root_count: Int,
+  fuel: Int,
+  lock_count: Int,
+  max_work: Int,
+  is_wild: Bool = false,
+}
 
 // Few locks and little work make for many clashes and ties. Work can be 0.
 pub data Small {
@@ -15,11 +24,12 @@ pub data Small {
   fuel: Int where 0 <= it <= 24,
   lock_count: Int where 1 <= it <= 8,
   max_work: Int where 0 <= it <= 6,
+  is_wild: Bool,
 }
 
 pub fn Small.program(self) -> Program {
-  Small { seed, root_count, fuel, lock_count, max_work } = self
-  Program { seed, root_count, fuel, lock_count, max_work }
+  Small { seed, root_count, fuel, lock_count, max_work, is_wild } = self
+  Program { seed, root_count, fuel, lock_count, max_work, is_wild }
 }
 
 // `name` is the task's path from its root. A task shares its fuel with its children.
@@ -29,9 +39,14 @@ pub type Holders = List<Holder>
 pub data Reply { memory: u64, children: List<Request<State>>, next: Request<State>? }
 
 fn Program.request(self, edit rng: random.Rng, name: Str, fuel: Int) -> Request<State> {
-  locks = List.filled_by(rng.below(4), _ => rng.below(@lock_count))
+  locks = List.filled_by(rng.below(if @is_wild { 8 } else { 4 }), _ => {
+    lock = rng.below(@lock_count)
+    if @is_wild { [lock, -lock, lock << 10, Int.max_value() - lock][lock % 4] } else { lock }
+  })
+
   state = State { name, memory: rng.next(), fuel, locks }
-  Request { state, locks, work: rng.between(0, @max_work) }
+  scale = if @is_wild { [0, 0, 4, 6, 53][rng.below(5)] } else { 0 }
+  Request { state, locks, work: rng.between(0, @max_work) << scale }
 }
 
 pub fn Program.roots(self) -> List<Request<State>> {

@@ -585,6 +585,8 @@ fn Scheduler.add_children(edit self, edit step: Step<T, V>) {
 
 // Call this once no batch is out and `fill` has returned false.
 pub fn Scheduler.into_outcome(take self) -> Outcome<V> {
+  claim if (old self).taken.size == 0 { (old self).has_no_work() }
+
   if not @is_finished() { panic("the runtime stalled with work left") }
   _ = take @tasks  // The outcome can use its memory.
   Outcome { values: (take @locks).into_values(), task_count: @task_count, step_count: @step_count }

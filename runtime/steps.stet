@@ -22,12 +22,23 @@ internal data Ask<T: Owned> {
   work: Size = 0,
 }
 
+internal spec fn Ask.asks_for(self, request: Request<T>) -> Bool {
+  @state is some(state)
+    and identical(state, request.state)
+    and @work == request.work
+    and every name: Int { @locks.list().has(name) == request.locks.has(name) }
+}
+
 internal inline fn Ask.of(take request: Request<T>) -> Ask<T> {
+  claim result.asks_for(old request)
+
   Request { state, locks, work } = take request
   Ask { state, locks: LockNames.of(locks), work }
 }
 
 internal inline fn Ask.set(edit self, take request: Request<T>) {
+  claim @asks_for(old request)
+
   @state = take request.state
   @work = request.work
   @locks.set(take request.locks)
@@ -78,6 +89,14 @@ pub inline fn Step.value(self, lock: Int) -> edit V {
 
 // Starts a new task once this step has ended. Its clock begins at what this task's will be then.
 pub inline fn Step.spawn(edit self, take request: Request<T>) {
+  claim @children.size == old @children.size + 1
+    and identical(@children[..old @children.size], old @children)
+  claim @children.last() is some(child)
+    and child.ask.asks_for(old request)
+    and child.stamp.clock == @stamp.clock + @work
+    and child.stamp.task == TaskId { spawned_by: @number, birth_order: old @child_count }
+  claim @child_count == old @child_count + 1
+
   stamp = @stamp.after(@work).of_child(@number, @child_count)
   @children.push(Child { stamp, ask: Ask.of(request) })
   @child_count += 1

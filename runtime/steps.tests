@@ -1,3 +1,6 @@
+import sim
+import tasks
+
 fn grant(seat: Seat, take locks: List<Int>) -> Grant<Text> {
   stamp = Stamp { clock: 100, task: TaskId { spawned_by: 0, birth_order: seat } }
   ask = Ask.of(Request<Text> { state: "task {seat}", locks, work: 5 })
@@ -63,4 +66,23 @@ test "a lock that's named twice is asked for once" {
 
   expect names_in(batch.step.children[0].ask.locks) == [2]
   expect names_in(batch.grants[0].ask.locks) == [-1, 4]
+}
+
+test "a step isn't started with a lock missing, or with another in its place" {
+  sim.allow_panics(1)
+  wrong = each(0..3)
+  expect tasks.isolated(() => {
+    var batch = two_steps()
+    if wrong == 2 { _ = batch.step.lent.pop() } else { batch.step.lent[wrong].name = 4 }
+    batch.run(_ => "", (_, _) => none)
+  }) fails tasks.StopReport(_)
+}
+
+test "steps can't be run in place while a lock is held" {
+  sim.allow_panics(1)
+  expect tasks.isolated(() => {
+    var table = LockTable<Text>.new(), step = Step<Text, Text>.blank(), claims = List<Claim>()
+    _ = table.join_all(LockNames.of([7]), 0, 1, edit claims)
+    step.swap_table(edit table)
+  }) fails tasks.StopReport(_)
 }
