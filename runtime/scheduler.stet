@@ -77,8 +77,10 @@ pub type Scheduler<T: Owned, V: Owned> {
         + (if entry.clock == @timeline.now { @taken.count_of(entry.entry) } else { 0 })
       == Int(is_booked(@tasks, entry))
   }
-  // A seat is only free if its task has finished, and a place in `blocked` if its step has gone.
+  // The next step's children will be younger than every other task.
   claim @step_count >= 0
+  claim every task in @tasks.items { task.stamp.task.spawned_by <= @step_count }
+  // A seat is only free if its task has finished, and a place in `blocked` if its step has gone.
   claim @tasks.items.size <= 1 << 32 and @tasks.is_tidy() and @blocked.is_tidy()
   claim every seat, task in @tasks.items { @tasks.is_taken(seat) or has_finished(task) }
   claim every index, blocked in @blocked.items { @blocked.is_taken(index) or blocked.grant is none }
@@ -147,6 +149,8 @@ pub fn Scheduler.new(take roots: List<Request<T>>, workers: Int) -> Scheduler<T,
 }
 
 inline fn Scheduler.add_task(edit self, stamp: Stamp, take ask: Ask<T>) {
+  proved require stamp.task.spawned_by <= @step_count
+  claim keeps_elders_first(old @timeline, @timeline, stamp.task.spawned_by)
   claim keeps_tasks(old @tasks, @tasks) and @task_count == old @task_count + 1
   claim @taken == old @taken and @timeline.now == old @timeline.now
   claim any seat, task in @tasks.items {
@@ -165,6 +169,13 @@ inline fn Scheduler.add_task(edit self, stamp: Stamp, take ask: Ask<T>) {
 spec fn keeps_tasks<T: Owned>(before: Slots<Task<T>>, after: Slots<Task<T>>) -> Bool {
   every seat, task in before.items {
     if before.is_taken(seat) { after.is_taken(seat) and identical(after.items[seat], task) }
+  }
+}
+
+// Says that nothing has been put ahead of a task that was spawned before this step.
+spec fn keeps_elders_first(before: Timeline, after: Timeline, step: Int) -> Bool {
+  every entry: Entry {
+    if entry.spawned_by < step and before.has_none_before(entry) { after.has_none_before(entry) }
   }
 }
 
@@ -338,11 +349,7 @@ inline fn Scheduler.admit(edit self, first: Entry, edit batch: Batch<T, V>) {
   proved require @taken.size == 0, @timeline.front() == first
   proved require is_booked(@tasks, Timed { clock: @timeline.now, entry: first }),
     asked.status is :idle
-
-  // No unfinished task can make an earlier request, and nor can one that's running.
-  proved require every seat, other in @tasks.items {
-    if @tasks.is_taken(seat) { not other.stamp.is_before(asked.stamp) }
-  }
+  proved require is_earliest(@tasks, asked.stamp)
 
   claim @taken.size == 0 and @step_count == old @step_count + 1 and @last_admitted == asked.stamp
   claim @tasks.items[first.seat].stamp == asked.stamp.after(asked.ask.work)
@@ -395,7 +402,17 @@ inline fn Scheduler.admit(edit self, first: Entry, edit batch: Batch<T, V>) {
   }
 }
 
+// Says that no unfinished task can make an earlier request, even one that's running.
+spec fn is_earliest<T: Owned>(tasks: Slots<Task<T>>, stamp: Stamp) -> Bool {
+  every seat, other in tasks.items {
+    if tasks.is_taken(seat) { not other.stamp.is_before(stamp) }
+  }
+}
+
+// Every step comes through here, whether it's shared or run in place.
 inline fn Scheduler.check_order(edit self, stamp: Stamp) {
+  proved require is_earliest(@tasks, stamp)
+
   if stamp.is_before(@last_admitted) { panic("a request was admitted after a later one") }
   @last_admitted = stamp
 }
@@ -434,7 +451,7 @@ pub fn Scheduler.finish(edit self, edit batch: Batch<T, V>) {
   batch.step.lent.clear()
   batch.claims.clear()
   batch.grants.clear()
-  @add_children(edit batch.step)
+  @add_children(edit batch.step, since: 1)
 }
 
 // Takes a lock back from a step that has ended, and gives it to the next in line.
@@ -476,6 +493,7 @@ pub fn Scheduler.run_alone(
   @trade_tables(edit step)
   while next_slice(@step_count, @work_count) is some(slice) {
     invariant done <= due.size and @taken == due[done..] and is_eldest_first(due)
+    invariant @has_taken_the_earliest()
 
     // Tasks often reach their long steps together, and the other workers are only woken at a pause.
     // So there's one after the first step of a crowded tick, and they're closer for fewer tasks.
@@ -489,6 +507,7 @@ pub fn Scheduler.run_alone(
     is_large = @tasks.items.size + step.lock_count() > cached_items
     while steps_left > 0 {
       invariant done <= due.size and @taken == due[done..] and is_eldest_first(due)
+      invariant @has_taken_the_earliest()
 
       if done == due.size {
         if not @timeline.take_due(edit due) { break }
@@ -512,6 +531,25 @@ pub fn Scheduler.run_alone(
   @trade_tables(edit step)
 }
 
+spec fn Scheduler.has_taken_the_earliest(self) -> Bool {
+  is_eldest_first(@taken) and every entry in @taken { @timeline.has_none_before(entry) }
+}
+
+proof fn Scheduler.first_taken_is_earliest(self) {
+  require @taken.size > 0, @has_taken_the_earliest()
+  claim is_earliest(@tasks, Stamp { clock: @timeline.now, task: @taken[0].task() })
+  claim every entry in @taken { entry.spawned_by <= @step_count }
+
+  prove every entry in @taken { is_booked(@tasks, Timed { clock: @timeline.now, entry }) }
+  prove every seat, task in @tasks.items {
+    entry = Entry.of(task.stamp.task, Seat(seat))
+    if @tasks.is_taken(seat) {
+      @timeline.count(Timed { clock: task.stamp.clock, entry }) > 0
+        or (task.stamp.clock == @timeline.now and @taken.has(entry))
+    }
+  }
+}
+
 // Trades tables with a step that runs in place. It panics if any lock is held or waited for.
 fn Scheduler.trade_tables(edit self, edit step: Step<T, V>) {
   claim @taken == old @taken
@@ -530,11 +568,20 @@ inline fn Scheduler.run_in_place(
   first_value: pure fn(Int) -> V,
   run_step: pure fn(take T, edit Step<T, V>) -> Request<T>?,
 ) -> Bool {
-  proved require @taken.size > 0, @taken[0] == entry
+  proved require @taken.size > 0, @taken[0] == entry, @has_taken_the_earliest()
+  claim @has_taken_the_earliest()
   claim @taken == if result { (old @taken)[1..] } else { old @taken }
+
+  // Unless it has finished, the task's clock moves on by the work that it declared.
+  spec asked = (old @tasks).items[entry.seat]
+  claim if @tasks.is_taken(entry.seat) {
+    next = @tasks.items[entry.seat].stamp
+    next.clock == asked.stamp.clock + asked.ask.work and next.task == asked.stamp.task
+  }
 
   stamp = Stamp { clock: @timeline.now, task: entry.task() }
   prove is_booked(@tasks, Timed { clock: stamp.clock, entry })
+  proof @first_taken_is_earliest()
   @check_order(stamp)
   if @tasks.items[entry.seat].status is not :idle { panic("a task's steps overlapped") }
   edit ask = @tasks.items[entry.seat].ask
@@ -552,7 +599,7 @@ inline fn Scheduler.run_in_place(
   reply = run_step(state, edit step)
   is_finished = reply is none
   if take reply is some(request) { ask.set(request) }
-  if not step.children.is_empty() { @add_children(edit step) }
+  if not step.children.is_empty() { @add_children(edit step, since: @step_count) }
   if is_finished {
     @tasks.free(entry.seat)
   } else if work > 0 {
@@ -567,17 +614,24 @@ inline fn Scheduler.run_in_place(
   true
 }
 
-fn Scheduler.add_children(edit self, edit step: Step<T, V>) {
+// Their parents have to be among the steps from number `since` on.
+fn Scheduler.add_children(edit self, edit step: Step<T, V>, since: Int) {
   claim keeps_tasks(old @tasks, @tasks)
     and @taken == old @taken
     and @timeline.now == old @timeline.now
   claim step.children.size == 0 and @task_count == old @task_count + old step.children.size
+  claim keeps_elders_first(old @timeline, @timeline, since)
 
   while step.children.pop() is some(child) {
     invariant keeps_tasks(old @tasks, @tasks)
       and @taken == old @taken
       and @timeline.now == old @timeline.now
     invariant @task_count + step.children.size == old @task_count + old step.children.size
+    invariant keeps_elders_first(old @timeline, @timeline, since)
+
+    if not (since <= child.stamp.task.spawned_by <= @step_count) {
+      panic("a child has the wrong parent")
+    }
 
     @add_task(child.stamp, take child.ask)
   }

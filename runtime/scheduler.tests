@@ -1,3 +1,6 @@
+import sim
+import tasks
+
 type Named = Scheduler<Text, Int>
 
 // With this many workers, each batch has one step.
@@ -98,6 +101,27 @@ test "a long chain of tasks keeps reusing the same few seats" {
 
   expect scheduler.tasks.items.size == 2
   expect scheduler.into_outcome().task_count == 1001
+}
+
+test "a child isn't started if its id names a step that hasn't run" {
+  sim.allow_panics(1)
+  parent = each(0, 2)
+  expect tasks.isolated(() => {
+    var scheduler = start([ask("parent", [], 1)])
+    var running = scheduler.take_all()
+    for edit batch in running {
+      batch.run(
+        _ => 0,
+        (_, step) => {
+          step.spawn(ask("child", [], 1))
+          none
+        },
+      )
+
+      batch.step.children[0].stamp.task.spawned_by = parent
+      scheduler.finish(edit batch)
+    }
+  }) fails tasks.StopReport(_)
 }
 
 // Returns the number of steps that had been run at each pause.

@@ -183,7 +183,8 @@ inline fn Step.hold_lent(edit self, locks: LockNames, first: Size) {
 
 // Gives the step its locks where they are in `table`.
 internal inline fn Step.hold_in_place(edit self, locks: LockNames, first_value: pure fn(Int) -> V) {
-  claim if @lent.size == 0 { @has_just(locks) }
+  require @lent.is_empty()
+  claim @has_just(locks)
 
   @places.clear()
   for at in 0..locks.size() {
