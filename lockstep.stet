@@ -164,6 +164,10 @@ internal fn Runtime.exchange(
     left.steps_out > 0 and not left.has_ready_steps()
   }
 
+  // Nor is it sent off with nothing to do, or to run alone while another has steps.
+  claim if result is :run { batch.grants.size > 0 }
+  claim if result is :run_alone(turn) { turn.scheduler.steps_out == 0 and @scheduler is none }
+
   @latest_time = max(@latest_time, time)
   edit scheduler = @scheduler else return @sleep(forever)
   if has_run { scheduler.finish(edit batch) }
