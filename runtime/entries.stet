@@ -57,6 +57,7 @@ inline fn sort_few(edit entries: [Entry]) {
   claim is_permutation(entries, old entries) and is_eldest_first(entries)
 
   for next in 1..entries.size {
+    // Those before `next` are in order, and it's about to join them.
     invariant is_permutation(entries, old entries)
       and is_eldest_first(entries[..min(next, entries.size)])
 
@@ -64,7 +65,6 @@ inline fn sort_few(edit entries: [Entry]) {
     entry = copy entries[next]
     var at = next
     while at > 0 and is_elder(entry, entries[at - 1]) {
-      invariant 0 <= at <= next and entries.size == before.size
       invariant every i in 0..entries.size {
         if at < i <= next {
           entries[i] == before[i - 1] and is_elder(entry, entries[i])
@@ -106,9 +106,7 @@ simd fn Sorter.sort_many(edit self, edit entries: List<Entry>, edit sorted: List
   claim is_permutation(sorted, old entries) and is_eldest_first(sorted) and entries.size == 0
 
   var eldest = Int.max_value(), youngest = 0, births: u32 = 0
-  for done, entry in entries {
-    invariant every i in 0..done { entries[i].birth_order <= births }
-
+  for entry in entries {
     eldest = min(eldest, entry.spawned_by)
     youngest = max(youngest, entry.spawned_by)
     births = max(births, entry.birth_order)
@@ -176,7 +174,6 @@ inline fn sort_by_bits(
     ranks.ranks_keep_the_order(bits, keys[i], keys[j])
   }
 
-  prove are_distinct(places)
   for done, entry in entries {
     invariant every i in 0..done { sorted[places[i]] == entries[i] }
 
@@ -219,16 +216,7 @@ proof fn scattering_sorts(entries: [Entry], places: [Int], sorted: [Entry]) {
   prove are_distinct(sorted)
   prove every entry in sorted + entries { sorted.count_of(entry) == entries.count_of(entry) } by {
     prove sorted.has(entry) and entries.has(entry)
-    each_is_there_once(sorted, entry)
-    each_is_there_once(entries, entry)
   }
-}
-
-proof fn each_is_there_once(entries: [Entry], entry: Entry) {
-  require are_distinct(entries)
-  claim entries.count_of(entry) == Int(entries.has(entry))
-
-  if entries.size > 0 { each_is_there_once(entries[..entries.size - 1], entry) }
 }
 
 proof fn every_place_is_used(places: [Int]) {

@@ -77,11 +77,6 @@ inline fn FarFuture.add_to(edit self, index: Int, added: Timed) {
   }
 
   if index >= @buckets.size { @buckets.grow_to(index + 1, Bucket {}) }
-  prove every task: Timed {
-    @buckets.sum(bucket => bucket.tasks.count_of(task)) == (old self).count(task)
-  } by {
-    empty_buckets_add_nothing(old @buckets, @buckets, task)
-  }
 
   edit bucket = @buckets[index]
   bucket.earliest = if bucket.tasks.is_empty() {
@@ -155,7 +150,6 @@ pub fn FarFuture.take_earliest(edit self, edit due: List<Entry>) {
   @last_taken = @buckets[index].earliest
   var nearest = @buckets[index].tasks.take()
   for done, later in nearest {
-    invariant @last_taken == (old @buckets)[index].earliest
     invariant index < @buckets.size and @buckets[index].tasks.size == 0
     invariant every task: Timed {
       if task.clock == @last_taken {
@@ -203,7 +197,6 @@ proof fn lower_buckets_come_first(
 
   higher_bits_agree(near, last, low + 1, high)
   higher_bits_agree(near, last, low + 1, high + 1)
-  shifting_keeps_order(far, near, high)
 }
 
 proof fn a_bucket_splits_downward(
@@ -220,20 +213,16 @@ proof fn a_bucket_splits_downward(
   claim lower < index
 
   shifting_halves(last, index)
-  shifting_halves(near, index)
   shifting_halves(far, index)
+
+  // Both have the bit that `last` lacks, so they can only differ below it.
   prove (far >> index) == (near >> index)
   if lower >= index { higher_bits_agree(far, near, index, lower) }
 }
 
 proof fn shifting_halves(clock: LogicalTime, bits: Int) {
   require 0 <= bits < 127
-  claim (clock >> (bits + 1)) == (clock >> bits).floor_div(2) by { cases bits }
-}
-
-proof fn shifting_keeps_order(a: LogicalTime, b: LogicalTime, bits: Int) {
-  require 0 <= bits < 128
-  claim if a <= b { (a >> bits) <= (b >> bits) }
+  claim (clock >> (bits + 1)) == (clock >> bits).floor_div(2)
 }
 
 proof fn higher_bits_agree(a: LogicalTime, b: LogicalTime, low: Int, high: Int) {
@@ -242,7 +231,6 @@ proof fn higher_bits_agree(a: LogicalTime, b: LogicalTime, low: Int, high: Int) 
   claim (a >> high) == (b >> high)
 
   if low < high {
-    shifting_halves(a, low)
     shifting_halves(b, low)
     higher_bits_agree(a, b, low + 1, high)
   }
@@ -257,10 +245,8 @@ proof fn words_first_differ(a: u64, b: u64, bit: Int) {
 
 proof fn shifting_by_words(clock: LogicalTime, bit: Int) {
   require clock >= 0, 0 <= bit < 64
-  claim (clock >> (64 + bit)) == (u64.wrap(clock >> 64) >> bit) by { cases bit }
-  claim (clock >> bit) == (clock >> 64) * 2 * (1 << (63 - bit)) + (u64.wrap(clock) >> bit) by {
-    cases bit
-  }
+  claim (clock >> (64 + bit)) == (u64.wrap(clock >> 64) >> bit)
+  claim (clock >> bit) == (clock >> 64) * 2 * (1 << (63 - bit)) + (u64.wrap(clock) >> bit)
 }
 
 proof fn clocks_first_differ(a: LogicalTime, b: LogicalTime, index: Int) {
@@ -278,19 +264,13 @@ proof fn clocks_first_differ(a: LogicalTime, b: LogicalTime, index: Int) {
     shifting_by_words(a, index - 64)
     shifting_by_words(b, index - 64)
   } else {
-    prove u64.wrap(a >> 64) == u64.wrap(b >> 64)
-    prove u64.wrap(a >> 64) == (a >> 64) and u64.wrap(b >> 64) == (b >> 64)
     words_first_differ(u64.wrap(a), u64.wrap(b), index)
     shifting_by_words(a, index)
     shifting_by_words(b, index)
   }
 
-  prove 0 <= index < 127
-  prove (a >> index) != (b >> index)
-  prove (a >> index).floor_div(2) == (b >> index).floor_div(2)
   shifting_halves(a, index)
   shifting_halves(b, index)
-  shifting_keeps_order(b, a, index)
 }
 
 // The nearest bucket has the earliest task, and taking that out leaves the other buckets right.
@@ -313,11 +293,4 @@ proof fn FarFuture.is_first(self, index: Int) {
   }
 
   claim any task: Timed { @count(task) > 0 and task.clock == earliest }
-}
-
-proof fn empty_buckets_add_nothing(before: [Bucket], after: [Bucket], task: Timed) {
-  require before.size <= after.size, after[..before.size] == before
-  require every index in before.size..after.size { after[index].tasks.size == 0 }
-  claim after.sum(bucket => bucket.tasks.count_of(task))
-    == before.sum(bucket => bucket.tasks.count_of(task))
 }

@@ -37,8 +37,6 @@ pub inline fn count_up(bits: [u64], edit ends: [u32]) -> Int {
 
   var total = 0
   for index, word in bits {
-    invariant total == count(bits[..index]) and are_ends(bits[..index], ends)
-
     total += word.count_ones()
     ends[index] = u32(total)
   }
@@ -68,6 +66,7 @@ pub proof fn ranks_keep_the_order(bits: [u64], low: Int, high: Int) {
   require has(bits, low), has(bits, high)
   claim if low < high { rank(bits, low) < rank(bits, high) }
 
+  // Keys in different words are ranked by their words, and those in one word by its bits.
   rank_is_in_its_word(bits, low)
   rank_is_in_its_word(bits, high)
   if low < high and low / 64 == high / 64 {
@@ -82,19 +81,12 @@ proof fn rank_is_in_its_word(bits: [u64], key: Int) {
   claim count(bits[..key / 64]) <= rank(bits, key) < count(bits[..=key / 64])
 
   shifting_drops_bits(bits[key / 64], 0, key % 64)
-  shifting_drops_one(bits[key / 64], key % 64)
 }
 
 proof fn shifting_drops_one(word: u64, at: Int) {
   require 0 <= at < 64
   claim (word >> at).count_ones()
     == Int(has_bit(word, at)) + if at < 63 { (word >> (at + 1)).count_ones() } else { 0 }
-
-  halving_drops_one(word >> at)
-}
-
-proof fn halving_drops_one(word: u64) {
-  claim word.count_ones() == Int(has_bit(word, 0)) + (word >> 1).count_ones()
 }
 
 proof fn shifting_drops_bits(word: u64, low: Int, high: Int) {
@@ -103,7 +95,7 @@ proof fn shifting_drops_bits(word: u64, low: Int, high: Int) {
   claim (word >> high).count_ones() <= (word >> low).count_ones()
 
   if low < high {
-    shifting_drops_one(word, low)
+    shifting_drops_one(word, low)  // Each shift by one place drops a bit, or none.
     shifting_drops_bits(word, low + 1, high)
   }
 }

@@ -139,8 +139,6 @@ pub fn Scheduler.new(take roots: List<Request<T>>, workers: Int) -> Scheduler<T,
 
   var scheduler = Scheduler<T, V> { workers }
   for index, root in take roots {
-    invariant scheduler.taken.size == 0 and scheduler.task_count == index
-
     task = TaskId { spawned_by: 0, birth_order: u32(index) }
     scheduler.add_task(Stamp { clock: 0, task }, Ask.of(root))
   }
@@ -204,8 +202,6 @@ pub fn Scheduler.fill(edit self, edit batch: Batch<T, V>, may_admit: Bool = true
   // Steps are admitted straight into the batch, whose memory is in this core's cache.
   @prefetch_batch()
   while batch.grants.size < max_batch_size and @ready.pop_front() is some(grant) {
-    invariant @steps_out == old @steps_out + batch.grants.size - old batch.grants.size
-
     @steps_out += 1
     for at in 0..grant.ask.locks.size() {
       batch.claims.push(Claim { place: @locks.place_of(grant.ask.locks.get(at)), seat: grant.seat })
@@ -230,9 +226,6 @@ pub fn Scheduler.fill(edit self, edit batch: Batch<T, V>, may_admit: Bool = true
   for grant in batch.grants { batch.work += grant.ask.work }
   while batch.grants.size > 1
       and batch.work - batch.grants[batch.grants.size - 1].ask.work >= share {
-    invariant @steps_out == old @steps_out + batch.grants.size - old batch.grants.size
-      and batch.grants.size > 0
-
     @steps_out -= 1
     spare = batch.grants.remove(batch.grants.size - 1)
     batch.work -= spare.ask.work
@@ -322,12 +315,9 @@ proof fn Scheduler.somebody_can_run(self, seat: Seat) {
   decreases max(@tasks.items[seat].last_step, 0)
   claim @ready.size + @steps_out > 0
 
-  prove has_right_status(@tasks, @blocked, @locks, seat)
-
   if @tasks.items[seat].status is :blocked(_) {
     ahead = @locks.ahead_of(seat)
     locks.each_ticket_is_counted(@locks)
-    prove has_right_status(@tasks, @blocked, @locks, ahead.seat)
     @somebody_can_run(ahead.seat)
   }
 }
@@ -339,7 +329,6 @@ pub proof fn Scheduler.no_lock_is_held_twice(self) {
     every at, ticket in queue { at == 0 or @tasks.items[ticket.seat].status is :blocked(_) }
   } by {
     locks.each_ticket_is_counted(@locks)
-    prove has_right_status(@tasks, @blocked, @locks, ticket.seat)
   }
 }
 
@@ -459,7 +448,6 @@ inline fn Scheduler.pass_on(edit self, held: Claim, take value: V?) {
   claim @taken == old @taken
 
   :busy(count) = @tasks.items[held.seat].status else panic("a step ended that wasn't under way")
-  prove has_right_status(@tasks, @blocked, @locks, held.seat)
   @tasks.items[held.seat].status = :busy(count - 1)
   seat = @locks.release(held.place, held.seat, value) else return
   prove has_right_status(old @tasks, old @blocked, old @locks, seat)
@@ -492,7 +480,6 @@ pub fn Scheduler.run_alone(
   var step = Step<T, V>.blank(), due = List<Entry>(), done: Size = 0
   @trade_tables(edit step)
   while next_slice(@step_count, @work_count) is some(slice) {
-    invariant done <= due.size and @taken == due[done..] and is_eldest_first(due)
     invariant @has_taken_the_earliest()
 
     // Tasks often reach their long steps together, and the other workers are only woken at a pause.
@@ -507,7 +494,6 @@ pub fn Scheduler.run_alone(
     is_large = @tasks.items.size + step.lock_count() > cached_items
     while steps_left > 0 {
       invariant done <= due.size and @taken == due[done..] and is_eldest_first(due)
-      invariant @has_taken_the_earliest()
 
       if done == due.size {
         if not @timeline.take_due(edit due) { break }
@@ -556,7 +542,6 @@ fn Scheduler.trade_tables(edit self, edit step: Step<T, V>) {
 
   step.swap_table(edit @locks)
   proof locks.nobody_holds_an_idle_table(old @locks)
-  proof locks.nobody_holds_an_idle_table(@locks)
 }
 
 // Runs the step that's first. Returns false if it declared no work, so that its task is still
@@ -623,11 +608,7 @@ fn Scheduler.add_children(edit self, edit step: Step<T, V>, since: Int) {
   claim keeps_elders_first(old @timeline, @timeline, since)
 
   while step.children.pop() is some(child) {
-    invariant keeps_tasks(old @tasks, @tasks)
-      and @taken == old @taken
-      and @timeline.now == old @timeline.now
     invariant @task_count + step.children.size == old @task_count + old step.children.size
-    invariant keeps_elders_first(old @timeline, @timeline, since)
 
     if not (since <= child.stamp.task.spawned_by <= @step_count) {
       panic("a child has the wrong parent")

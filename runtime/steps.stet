@@ -168,13 +168,6 @@ inline fn Step.hold_lent(edit self, locks: LockNames, first: Size) {
 
   @places.clear()
   for at in 0..locks.size() {
-    invariant @places.all.size == at
-    invariant every i, held in @places.all {
-      held.name == locks.list()[i]
-        and held.place < @lent.size
-        and @lent[held.place].name == held.name
-    }
-
     name = locks.get(at)
     if @lent[first + at].name != name { panic("a step was lent the wrong lock") }
     @places.add(at, name, first + at)
@@ -188,7 +181,6 @@ internal inline fn Step.hold_in_place(edit self, locks: LockNames, first_value: 
 
   @places.clear()
   for at in 0..locks.size() {
-    invariant @places.all.size == at and @table.in_use == 0
     invariant every i, held in @places.all {
       held.name == locks.list()[i]
         and held.place < @table.locks.size

@@ -167,7 +167,6 @@ pub inline fn Timeline.remove_first(edit self) {
       == (old self).count(task) - Int(task.clock == @now and (old self).front() == task.entry)
   }
 
-  proof heap_root_is_minimum(@latecomers.items(), is_elder)
   if @is_latecomer_first() { @latecomers.pop(is_elder) } else { @next += 1 }
 }
 
@@ -224,7 +223,6 @@ pub fn Timeline.put_back(edit self, take due: List<Entry>, done: Size) {
   @due = due
   @next = done
   for added, entry in newcomers {
-    invariant @now == old @now
     invariant every task: Timed {
       @count(task)
         == (old self).count(task)
@@ -256,7 +254,6 @@ fn Timeline.refill(edit self) -> Bool {
   var due = @due.take()
   due.clear()
   @next = 0
-  prove @has_same_tasks(old self)
   has_tasks = @advance(edit due)
   @due = due
   has_tasks
@@ -280,16 +277,12 @@ inline fn Timeline.advance(edit self, edit due: List<Entry>) -> Bool {
     proof turning_skips_empty_slots(@slots.value, @now, @in_use, earliest, turned)
     (@in_use, @now) = (turned, earliest)
     @far.take_earliest(edit @slots[slot_of(@now)])
-    prove any task: Timed {
-      (old @far).count(task) > 0 and @slots[slot_of(@now)].count_of(task.entry) > 0
-    }
   } else if @in_use == 0 {
     return false
   } else {
     @in_use >>= delay
     @now += delay
     proof turning_skips_empty_slots(@slots.value, old @now, old @in_use, @now, @in_use)
-    prove has_bit(@in_use, 0)
   }
 
   prove @slots[slot_of(@now)].size > 0
@@ -339,17 +332,6 @@ proof fn turning_skips_empty_slots(
 
   claim are_marked(slots, later, turned)
   claim every task: Timed { count_in(slots, later, task) == count_in(slots, now, task) }
-
-  if in_use != 0 { shifting_rotates(in_use, later - now) }
-}
-
-proof fn shifting_rotates(word: u64, places: Int) {
-  require word != 0, 0 <= places <= word.trailing_zeros()
-  claim places < 64
-  claim every at in 0..places { not has_bit(word, at) }
-  claim every at in 0..64 {
-    has_bit(word >> places, at) == (at + places < 64 and has_bit(word, at + places))
-  }
 }
 
 proof fn Timeline.front_is_earliest(self) {
@@ -358,5 +340,6 @@ proof fn Timeline.front_is_earliest(self) {
     and @count(Timed { clock: @now, entry }) > 0
     and @has_none_before(entry)
 
+  // `due` is in order, so only the eldest latecomer could be ahead of its next entry.
   heap_root_is_minimum(@latecomers.items(), is_elder)
 }
