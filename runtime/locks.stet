@@ -229,6 +229,7 @@ pub inline fn LockTable.join_all(
   claim keeps_values(old @locks, @locks)
   claim lists_locks(old claims, claims, @locks, names.list(), seat)
   claim result == claims[old claims.size..].count(each => was_in_use(old self, each.place))
+  claim (result == 0) == (old self).are_free(names.list())
   claim has_gained(old self, self, seat, names.list().size - result, result)
 
   var missing: Size = 0
@@ -237,6 +238,7 @@ pub inline fn LockTable.join_all(
     invariant keeps_values(old @locks, @locks)
     invariant lists_locks(old claims, claims, @locks, names.list()[..at], seat)
     invariant missing == claims[old claims.size..].count(each => was_in_use(old self, each.place))
+    invariant (missing == 0) == (old self).are_free(names.list()[..at])
     invariant has_gained(old self, self, seat, at - missing, missing)
 
     place = @place_of(names.get(at))
@@ -267,6 +269,11 @@ pub spec fn LockTable.queue_at(self, place: Int) -> [Ticket] {
 
 pub spec fn was_in_use<V: Owned>(table: LockTable<V>, place: Int) -> Bool {
   table.queue_at(place).size > 0
+}
+
+// Says that nobody holds or waits for any of the locks with these names.
+pub spec fn LockTable.are_free(self, names: [Int]) -> Bool {
+  every place, lock in @locks { not (names.has(lock.name) and was_in_use(self, place)) }
 }
 
 // Says that a claim has been added for each of the names, in order.

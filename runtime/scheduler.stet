@@ -341,16 +341,15 @@ inline fn Scheduler.admit(edit self, first: Entry, edit batch: Batch<T, V>) {
   proved require is_earliest(@tasks, asked.stamp)
 
   claim @taken.size == 0 and @step_count == old @step_count + 1 and @last_admitted == asked.stamp
-  claim @tasks.items[first.seat].stamp == asked.stamp.after(asked.ask.work)
+  claim has_moved_on(asked, @tasks.items[first.seat])
   claim locks.has_joined(old @locks, @locks, asked.ask.locks.list(), Ticket {
     seat: first.seat,
     step: @step_count,
   })
 
   // It goes to a worker if all of its locks are free, and is set aside if any isn't.
-  claim (@tasks.items[first.seat].status is :busy(_)) == every place, lock in (old @locks).locks {
-    not (asked.ask.locks.list().has(lock.name) and locks.was_in_use(old @locks, place))
-  }
+  claim (@tasks.items[first.seat].status is :busy(_))
+    == (old @locks).are_free(asked.ask.locks.list())
 
   claim hands_over(old self, self, old batch.grants.size, batch.grants.size)
 
@@ -389,6 +388,12 @@ inline fn Scheduler.admit(edit self, first: Entry, edit batch: Batch<T, V>) {
   } else {
     @ready.push_back(grant)
   }
+}
+
+// Says that a task has the same id, and that its clock has gone on by the work that it declared.
+spec fn has_moved_on<T: Owned>(before: Task<T>, after: Task<T>) -> Bool {
+  after.stamp.clock == before.stamp.clock + before.ask.work
+    and after.stamp.task == before.stamp.task
 }
 
 // Says that no unfinished task can make an earlier request, even one that's running.
@@ -559,10 +564,7 @@ inline fn Scheduler.run_in_place(
 
   // Unless it has finished, the task's clock moves on by the work that it declared.
   spec asked = (old @tasks).items[entry.seat]
-  claim if @tasks.is_taken(entry.seat) {
-    next = @tasks.items[entry.seat].stamp
-    next.clock == asked.stamp.clock + asked.ask.work and next.task == asked.stamp.task
-  }
+  claim if @tasks.is_taken(entry.seat) { has_moved_on(asked, @tasks.items[entry.seat]) }
 
   stamp = Stamp { clock: @timeline.now, task: entry.task() }
   prove is_booked(@tasks, Timed { clock: stamp.clock, entry })
