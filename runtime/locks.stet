@@ -385,23 +385,24 @@ pub inline fn LockTable.release(edit self, place: Int, seat: Seat, take value: V
 
 // Returns each lock's value by its name, in the order that the locks were first asked for.
 pub fn LockTable.into_values(take self) -> Map<Int, V> {
-  claim result.size == (old @locks).size and every place, lock in old @locks {
-    entry = result.entry_list()[place]
-    entry.key == lock.name and lock.value is some(value) and identical(entry.value, value)
-  }
+  claim has_last_values(result, old @locks)
 
   var values = Map<Int, V>()
   values.reserve(@locks.size)
   for done, lock in take @locks {
-    invariant values.size == done and every place, earlier in (old @locks)[..done] {
-      entry = values.entry_list()[place]
-      entry.key == earlier.name and earlier.value is some(value) and identical(entry.value, value)
-    }
+    invariant has_last_values(values, (old @locks)[..done])
 
     values[lock.name] = take lock.value else panic("a lock was never given back")
   }
 
   values
+}
+
+pub spec fn has_last_values<V: Owned>(values: Map<Int, V>, locks: [Lock<V>]) -> Bool {
+  values.size == locks.size and every place, lock in locks {
+    entry = values.entry_list()[place]
+    entry.key == lock.name and lock.value is some(value) and identical(entry.value, value)
+  }
 }
 
 // Two names never share a lock, and one name never has two.

@@ -15,7 +15,7 @@ import ./locks { Claim, LockTable, Seat, Ticket }
 import ./pace { Reading, Slice }
 import ./slots { Slots }
 import ./stamps { Stamp, TaskId }
-import ./steps { Ask, Batch, Grant, Request, Step }
+import ./steps { Ask, Batch, Child, Grant, Request, Step }
 import ./timeline { Timeline }
 
 // The most steps that a worker takes at once. It's enough to make a handoff cheap for each step.
@@ -137,13 +137,30 @@ pub fn Scheduler.new(take roots: List<Request<T>>, workers: Int) -> Scheduler<T,
   require workers >= 1
   claim result.taken.size == 0 and result.task_count == old roots.size
 
+  // Each root starts at time 0, and they rank in the order that they were given.
+  claim every index, root in old roots { has_root(result.tasks, index, root) }
+
   var scheduler = Scheduler<T, V> { workers }
   for index, root in take roots {
+    invariant every done, earlier in (old roots)[..index] {
+      has_root(scheduler.tasks, done, earlier)
+    }
+
     task = TaskId { spawned_by: 0, birth_order: u32(index) }
     scheduler.add_task(Stamp { clock: 0, task }, Ask.of(root))
   }
 
   scheduler
+}
+
+spec fn has_root<T: Owned>(tasks: Slots<Task<T>>, index: Int, root: Request<T>) -> Bool {
+  any seat, task in tasks.items {
+    tasks.is_taken(seat)
+      and task.ask.asks_for(root)
+      and task.stamp.clock == 0
+      and task.stamp.task.spawned_by == 0
+      and task.stamp.task.birth_order == index
+  }
 }
 
 inline fn Scheduler.add_task(edit self, stamp: Stamp, take ask: Ask<T>) {
@@ -242,7 +259,11 @@ pub fn Scheduler.fill(edit self, edit batch: Batch<T, V>, may_admit: Bool = true
   true
 }
 
-pub fn Scheduler.has_ready_steps(self) -> Bool { not @ready.is_empty() }
+pub fn Scheduler.has_ready_steps(self) -> Bool {
+  claim result == (@ready.size > 0)
+
+  not @ready.is_empty()
+}
 
 pub fn Scheduler.reading(self, time: Int) -> Reading {
   Reading { time, steps: @step_count, work: @work_count }
@@ -351,6 +372,15 @@ inline fn Scheduler.admit(edit self, first: Entry, edit batch: Batch<T, V>) {
   claim (@tasks.items[first.seat].status is :busy(_))
     == (old @locks).are_free(asked.ask.locks.list())
 
+  // Either way, its grant has the request as it was made, and the step's number and stamp.
+  claim @latest_grant(first.seat, batch.grants[old batch.grants.size..]) is some(grant)
+    and identical(grant, Grant {
+      seat: first.seat,
+      number: @step_count,
+      stamp: asked.stamp,
+      ask: asked.ask,
+    })
+
   claim hands_over(old self, self, old batch.grants.size, batch.grants.size)
 
   seat = first.seat
@@ -388,6 +418,15 @@ inline fn Scheduler.admit(edit self, first: Entry, edit batch: Batch<T, V>) {
   } else {
     @ready.push_back(grant)
   }
+}
+
+// Finds the grant of a task that has just been admitted. `batched` is what went into the batch.
+spec fn Scheduler.latest_grant(self, seat: Seat, batched: [Grant<T>]) -> Grant<T>? {
+  if @tasks.items.get(seat)?.status is some(:blocked(index)) {
+    return (try @blocked.items.get(index)).grant
+  }
+
+  batched.last() else @ready.items().last()
 }
 
 // Says that a task has the same id, and that its clock has gone on by the work that it declared.
@@ -429,12 +468,19 @@ inline fn Scheduler.prefetch(self, upcoming: [Entry], step: Step<T, V>) {
 pub fn Scheduler.finish(edit self, edit batch: Batch<T, V>) {
   claim @taken == old @taken
 
+  // Each task is left with the request that its step made, and each child becomes a task.
+  claim every grant in old batch.grants { has_reply(@tasks, grant) }
+  claim every child in old batch.step.children { has_child(@tasks, child) }
+
   @batches_out -= 1
   @work_out -= batch.work
   for Claim { place, .. } in batch.claims { @locks.locks.prefetch(place) }
   for index, edit lent in batch.step.lent { @pass_on(batch.claims[index], lent.value.take()) }
 
-  for edit grant in batch.grants {
+  for done, edit grant in batch.grants {
+    invariant identical(batch.grants[done..], (old batch.grants)[done..])
+    invariant every ended in (old batch.grants)[..done] { has_reply(@tasks, ended) }
+
     edit task = @tasks.items[grant.seat]
     if task.status is not :busy(0) { panic("a step ended twice, or kept a lock") }
     @steps_out -= 1
@@ -446,6 +492,12 @@ pub fn Scheduler.finish(edit self, edit batch: Batch<T, V>) {
   batch.claims.clear()
   batch.grants.clear()
   @add_children(edit batch.step, since: 1)
+}
+
+spec fn has_reply<T: Owned>(tasks: Slots<Task<T>>, grant: Grant<T>) -> Bool {
+  tasks.is_taken(grant.seat)
+    and tasks.items[grant.seat].status is :idle
+    and identical(tasks.items[grant.seat].ask, grant.ask)
 }
 
 // Takes a lock back from a step that has ended, and gives it to the next in line.
@@ -607,10 +659,13 @@ fn Scheduler.add_children(edit self, edit step: Step<T, V>, since: Int) {
     and @taken == old @taken
     and @timeline.now == old @timeline.now
   claim step.children.size == 0 and @task_count == old @task_count + old step.children.size
+  claim every child in old step.children { has_child(@tasks, child) }
   claim keeps_elders_first(old @timeline, @timeline, since)
 
   while step.children.pop() is some(child) {
     invariant @task_count + step.children.size == old @task_count + old step.children.size
+    invariant identical(step.children, (old step.children)[..step.children.size])
+    invariant every added in (old step.children)[step.children.size..] { has_child(@tasks, added) }
 
     if not (since <= child.stamp.task.spawned_by <= @step_count) {
       panic("a child has the wrong parent")
@@ -620,9 +675,16 @@ fn Scheduler.add_children(edit self, edit step: Step<T, V>, since: Int) {
   }
 }
 
+spec fn has_child<T: Owned>(tasks: Slots<Task<T>>, child: Child<T>) -> Bool {
+  any seat, task in tasks.items {
+    tasks.is_taken(seat) and task.stamp == child.stamp and identical(task.ask, child.ask)
+  }
+}
+
 // Call this once no batch is out and `fill` has returned false.
 pub fn Scheduler.into_outcome(take self) -> Outcome<V> {
   claim if (old self).taken.size == 0 { (old self).has_no_work() }
+  claim locks.has_last_values(result.values, (old @locks).locks)
 
   if not @is_finished() { panic("the runtime stalled with work left") }
   _ = take @tasks  // The outcome can use its memory.
