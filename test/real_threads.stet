@@ -127,8 +127,8 @@ fn main() {
         }
       }
 
-      // Steps with two locks or more can overlap, so the locks should pass from thread to thread.
-      if sharing is not :timed and load.locks_each >= 2 and cores.count() > 1 and moves < 1000 {
+      // Steps can overlap if there are several locks, which should then pass from thread to thread.
+      if sharing is not :timed and load.lock_count > 1 and cores.count() > 1 and moves < 1000 {
         fail Failed { run: "{load.name}, {sharing}", problem: "one thread ran nearly every step" }
       }
     }
