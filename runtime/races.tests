@@ -1,6 +1,7 @@
 // Runs whole workers, as a program does, with the simulator choosing the order in which they act.
 
 import cores
+import sim
 import tasks
 import ../lockstep { Sharing, Usage }
 import ./programs { Holders, Program, Small, State }
@@ -73,12 +74,17 @@ test "workers that hand the run to one of them all stop, and none is left asleep
 }
 
 test "so do workers that go back and forth between sharing the steps and leaving them to one" {
+  // The steps stay shared if those under way take over 2 ms to end, as they may when the simulator
+  // resumes workers late. So only prompt workers are sure to get their turns alone.
+  are_prompt = each(true, false)
+  if are_prompt { sim.set_max_delay(0ms) }
   expected = sample.run_plainly()
   simulate(only: [], () => {
     start = Clock.monotonic()
     (holders, usage) = run(sample, 3, 3, :by_turns(2))
     expect holders == expected.holders and Clock.monotonic() - start < 1h
-    expect usage.turns_alone >= 2 and 0 < usage.steps_alone < expected.started.size
+    expect usage.steps_alone < expected.started.size
+    if are_prompt { expect usage.turns_alone >= 2 and usage.steps_alone > 0 }
   })
 }
 
