@@ -271,6 +271,9 @@ pub fn Scheduler.reading(self, time: Int) -> Reading {
 
 pub fn Scheduler.is_finished(self) -> Bool {
   claim if result and @taken.size == 0 { @has_no_work() }
+  claim if not result and @timeline.is_in_range() {
+    any seat, _ in @tasks.items { @tasks.is_taken(seat) }
+  }
 
   proof @every_task_is_booked()
   @timeline.is_empty()

@@ -140,6 +140,7 @@ internal inline fn Step.begin(edit self, number: Int, stamp: Stamp, work: Size) 
 internal fn Step.swap_table(edit self, edit table: LockTable<V>) {
   require table.in_use == 0
   claim table.in_use == 0 and old table.in_use == 0
+  claim identical(table, old @table) and identical(@table, old table)
 
   swap(edit @table, edit table)
 }

@@ -79,6 +79,9 @@ pub spec fn Timeline.has_no_tasks(self) -> Bool {
   every task: Timed { @count(task) == 0 }
 }
 
+// Says that every slot's clock fits in a LogicalTime, as it does for at least 2^70 steps.
+pub spec fn Timeline.is_in_range(self) -> Bool { @now <= LogicalTime.max_value() - slot_count }
+
 pub fn Timeline.new() -> Timeline {
   claim result.now == 0 and result.has_no_tasks()
 
@@ -87,7 +90,10 @@ pub fn Timeline.new() -> Timeline {
 
 pub fn Timeline.is_empty(self) -> Bool {
   claim if result { @has_no_tasks() }
+  claim if @has_no_tasks() and @is_in_range() { result }
 
+  proof if @next < @due.size { @front_is_earliest() }
+  proof if @in_use != 0 and @is_in_range() { @a_marked_slot_has_a_task() }
   @next == @due.size and @in_use == 0 and @far.is_empty()
 }
 
@@ -342,4 +348,13 @@ proof fn Timeline.front_is_earliest(self) {
 
   // `due` is in order, so only the eldest latecomer could be ahead of its next entry.
   heap_root_is_minimum(@latecomers.items(), is_elder)
+}
+
+proof fn Timeline.a_marked_slot_has_a_task(self) {
+  require @in_use != 0, @is_in_range()
+  claim not @has_no_tasks()
+
+  clock = @now + @in_use.trailing_zeros()
+  prove @slots[clock % slot_count].size > 0
+  prove @count(Timed { clock, entry: @slots[clock % slot_count][0] }) > 0
 }
