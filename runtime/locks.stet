@@ -389,9 +389,7 @@ pub fn LockTable.into_values(take self) -> Map<Int, V> {
 
   var values = Map<Int, V>()
   values.reserve(@locks.size)
-  for done, lock in take @locks {
-    invariant has_last_values(values, (old @locks)[..done])
-
+  for lock in take @locks {
     values[lock.name] = take lock.value else panic("a lock was never given back")
   }
 

@@ -142,10 +142,6 @@ pub fn Scheduler.new(take roots: List<Request<T>>, workers: Int) -> Scheduler<T,
 
   var scheduler = Scheduler<T, V> { workers }
   for index, root in take roots {
-    invariant every done, earlier in (old roots)[..index] {
-      has_root(scheduler.tasks, done, earlier)
-    }
-
     task = TaskId { spawned_by: 0, birth_order: u32(index) }
     scheduler.add_task(Stamp { clock: 0, task }, Ask.of(root))
   }
@@ -229,7 +225,6 @@ pub fn Scheduler.fill(edit self, edit batch: Batch<T, V>, may_admit: Bool = true
 
   idle_workers = max(@workers - @batches_out, 1)
   while may_admit and (batch.grants.size + @ready.size) / max_batch_size < idle_workers {
-    invariant @steps_out == old @steps_out + batch.grants.size - old batch.grants.size
     invariant @taken.size == 0 and (@ready.size == 0 or batch.grants.size > 0)
 
     if not @admit_first(edit batch) { break }
@@ -666,7 +661,6 @@ fn Scheduler.add_children(edit self, edit step: Step<T, V>, since: Int) {
   claim keeps_elders_first(old @timeline, @timeline, since)
 
   while step.children.pop() is some(child) {
-    invariant @task_count + step.children.size == old @task_count + old step.children.size
     invariant identical(step.children, (old step.children)[..step.children.size])
     invariant every added in (old step.children)[step.children.size..] { has_child(@tasks, added) }
 

@@ -355,6 +355,5 @@ proof fn Timeline.a_marked_slot_has_a_task(self) {
   claim not @has_no_tasks()
 
   clock = @now + @in_use.trailing_zeros()
-  prove @slots[clock % slot_count].size > 0
   prove @count(Timed { clock, entry: @slots[clock % slot_count][0] }) > 0
 }
