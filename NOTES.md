@@ -27,5 +27,9 @@
   one step. That many would need hundreds of gigabytes.
 - `dollhouse` prints its time on standard error, so its standard output is the same in every run.
 - A canceled run still finishes every task, though perhaps on fewer workers.
-- While one worker runs the steps alone, the others sleep. If a step then takes far longer than the
-  work it declared suggests, they stay idle until it ends.
+- While one worker runs the steps alone, the others sleep. If steps then take far longer than the work
+  they declared suggests, the others stay idle until it next reads the time. That's at most 32 steps
+  later, and after the first step if many of the tasks are due at the same time.
+- The steps are only left to one worker if those that are running or in line end within about 2 ms.
+  Otherwise they stay shared, even in a run that was told to go by turns.
+- A sliver of a face that's too thin for its rays to have any weight gives no light.

@@ -85,32 +85,80 @@ about 40 MB. These are nanoseconds a step in runs of 300,000, including the call
 
 Handing a step to another core costs a few hundred nanoseconds. So the workers time the run as it
 goes, and leave the steps to one of them while that's faster, as it is with short steps or few tasks.
-That never changes the answer. Start no more workers than there are cores, or they mostly wait for
-each other: on four cores the house takes 2 s with 64 workers, and up to a minute with 256.
+That never changes the answer. They can't change over while a lock has a very long line, so 300,000
+light tasks that all want one lock take about 750 ns a step on four workers, and 130 on one. Start no
+more workers than there are cores, or they mostly wait for each other: on four cores the house takes
+2 s with 64 workers, and up to a minute with 256.
+
+To try your own program both ways, pass `lockstep.new` a `sharing` of `:always` or `:by_turns(500)`.
+Afterward, the runtime's `usage()` says how many turns and steps were left to one worker.
 
 ## What's proved, and what's tested
-**Proved:**
-- Clocks and ancestry put any two tasks in one strict order, with less work first. The stamp that's
-  worked out for a task's next request, or for a child's first, is never earlier than its own.
-- A lock's line never gives it to a newcomer while it has a holder, passes it on in the order that
-  tasks joined, and has nobody waiting while it's free. That the scheduler uses those stamps and lines
-  rightly is only tested, and so is the queue that sorts tasks by their stamps.
+The scheduler's decisions are proved, and the workers that carry them out are tested. So **that any
+number of workers give the same holders is only tested** from end to end, though its main reasons are
+proved. Below, a step is either *shared*, which hands it to any worker, or run *in place*, by a worker
+that's alone. A *stamp* is a task's clock and ancestry.
+
+### Proved
+**Order** (rules 1 and 2 in NOTES.md)
+- Stamps put any two tasks in one strict order, with less work first.
+- No step is let in while an unfinished task has an earlier stamp, even a task that's running. That
+  holds for shared steps and those in place.
+- On both paths, a step moves its task's clock on by just the work that it declared. A child's stamp
+  is later than its parent's, and the first tasks start at 0, in the order given.
+- The timeline gives the earliest task first, and loses and repeats none. That includes its sorts and
+  its far future.
+
+**Locks** (rules 1 and 3)
+- Each name has one lock, and a step asks for just the names in its request, each once.
+- Every lock passes from step to step in the order that they were let in, through all of its moves
+  between free, held and contested.
+- A shared step is set aside for just as long as it lacks a lock. One that's ready or running is first
+  in line for each of its locks, so no other step has any of them.
+- A step in place gets just the locks that it asked for, from a table where nobody holds or waits for
+  any.
+
+**Finishing** (rules 4 and 5)
+- Each first request and each child that reaches the scheduler becomes a task, with that request. A
+  shared step's grant has the request as it was made, and its reply goes to its own task.
+- A step that's set aside waits for an earlier one, so there's no deadlock.
+- A worker is only told to stop once every task has finished. It's only told to sleep while another
+  is alone, or has steps when none is ready. It's never given an empty batch.
+- The outcome has the value that each lock was left with.
+
+### Where the proofs stop
+- They cover calls that return, so they rely on the checks below, and don't rule out a panic.
+- They're for the types and step functions of the programs in this repository.
+- Each is about one call. These are only tested: the loop in `lockstep.work`, waking a worker that
+  sleeps, that a worker that's alone gets anywhere, and the code around `run_step`, which gives a step
+  its number, stamp and values and collects its reply.
+- Nothing is proved about speed (rule 7), the choice between the two ways, or the doll's house (rule 6).
 
 **Checked by the compiler:** the lock table moves a value out to its holder, and can't keep a copy.
 
-**Checked on every run,** with a panic if it fails: requests are admitted in order, a step starts only
-with all of its locks and only once, and a run doesn't end with work left.
+**Checked on every run,** with a panic if it fails:
+- Steps are let in by the order of their stamps, and a child names a step that has been let in.
+- A shared step starts only once, and is lent just its own locks. It ends only once, and gives them
+  all back.
+- Steps only run in place while no lock is held or waited for, and the task has no step under way.
+- A step only uses the locks that it asked for, and a run doesn't end with work left.
 
-**Tested:**
+### Tested
 - Random programs, under random timings of up to nine workers, give each lock the same holders as a
   plain version that runs one step at a time. No lock is held twice, every step runs exactly once, and
-  nothing stalls. That includes runs that switch between sharing the steps and leaving them to one
-  worker, which needs no lines.
+  nothing stalls. That includes runs that switch between the two ways.
 - Workers that race, sleep and wake in simulated orders all stop with that same outcome, even if
   the caller is canceled.
-- On real threads, seven loads of 300,000 steps give the same outcome on 1, 2, 4 and 16 workers, and
-  the house has the same lighting and picture on 1, 2, 4 and 32.
+- On real threads, seven loads of 300,000 steps give the same outcome on 1, 2, 4 and 16 workers, at
+  under 50 µs a step. Each is run timed, always shared, and by turns. Five have to go back and forth
+  at least 100 times, and in the five that have several locks, those have to pass between threads.
+- In whole runs with made-up times, four workers take at most 30% of one's time on heavy steps, and
+  40% on eight long steps that follow light ones. They take at most 115% on light steps, with or
+  without a rare long one. Both runs with long steps are also tried on real threads, where the test
+  mostly goes by who ran the steps.
+- The house has the same lighting and picture on 1, 2, 4 and 32 real threads.
 - The example above builds and runs in another program.
 - The solver agrees with published form factors, and with the theory for a room that glows evenly.
 - Its views, estimates and light maps match plain versions bit for bit, on random scenes, and the
-  house's lighting at each detail is what it was before the solver was tuned.
+  house's lighting at each detail is what it was before the solver was tuned. In those scenes every
+  view is between 0 and 1, even a sliver's, and in random piles of blocks all the light is finite.
