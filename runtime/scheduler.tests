@@ -84,6 +84,12 @@ test "workers share the ready steps by their work" {
   expect three_workers.take_all().map(batch => batch.grants.size) == [1, 4, 5]
 }
 
+test "short steps aren't sent off with a long one that comes after them" {
+  short = List.filled_by(3, n => ask("{n}", [], 1))
+  var scheduler = Named.new(short + [ask("long", [], 1000)], 4)
+  expect scheduler.take_all().map(batch => batch.grants.size) == [3, 1]
+}
+
 test "a long chain of tasks keeps reusing the same few seats" {
   var scheduler = Scheduler<Int, Int>.new([Request { state: 1000 }], 1)
   while scheduler.next_batch() is some(granted) {
