@@ -1,4 +1,5 @@
 import cores
+import random
 import sim
 import tasks
 import ./runtime/batches { steps_in }
@@ -103,20 +104,32 @@ test "a step that uses a lock it didn't ask for panics" {
 // be too noisy, and test/useful_workers.stet has what can be seen on real threads.
 
 // Each task has a lock of its own. A unit of work takes `unit` nanoseconds.
-table Load        | tasks: Int | steps_each: Int | unit: Int {
-  // Each task's last step takes 200 ms, though it declares no more than the others.
-  long_last_steps | 8          | 5001            | 100
-  // One step in 1,000 declares 5,001.
-  rare_long_steps | 100        | 4000            | 100
-  light_steps     | 100        | 1000            | 100
-  heavy_steps     | 100        | 300             | 10_000
-}
+data Load { tasks: Int, steps_each: Int, unit: Int, shape: Shape = :even }
+
+type Shape =
+  | even
+  | long_last  // Each task's last step takes 200 ms, though it declares no more than the others.
+  | rare_long  // One step in 1,000 declares 5,001.
+  | mixed(Mix)
+
+// About one step in `one_in` declares `long_work`, and the seed chooses which.
+data Mix { seed: u32, one_in: Int where 2 <= it <= 20, long_work: Int where 2 <= it <= 100_000 }
 
 data Job { lock: Int, done: Int }
 
+fn Shape.work(self, job: Job) -> Size {
+  match self {
+    :rare_long if job.done % 1000 == job.lock * job.lock * 37 % 1000 => 5001
+    :mixed(mix) => {
+      var rng = random.new(u64(mix.seed) << 32 | u64(job.lock << 16 | job.done))
+      if rng.below(mix.one_in) == 0 { mix.long_work } else { 1 }
+    }
+    else => 1
+  }
+}
+
 fn Load.request(self, job: Job) -> Request<Job> {
-  is_long = self == :rare_long_steps and job.done % 1000 == job.lock * job.lock * 37 % 1000
-  Request { state: job, locks: [job.lock], work: if is_long { 5001 } else { 1 } }
+  Request { state: job, locks: [job.lock], work: @shape.work(job) }
 }
 
 fn Load.next(self, job: Job) -> Request<Job>? {
@@ -125,7 +138,7 @@ fn Load.next(self, job: Job) -> Request<Job>? {
 
 // The nanoseconds that it takes to run the steps after number `from`, up to number `to`.
 fn Load.time(self, from: Int, to: Int, work: i128) -> Int {
-  light_count = @tasks * (@steps_each - Int(self == :long_last_steps))
+  light_count = @tasks * (@steps_each - Int(@shape is :long_last))
   Int(work) * @unit + max(to - max(from, light_count), 0) * 200_000_000
 }
 
@@ -142,10 +155,10 @@ type Player {
 }
 
 // Does what `work` does, for each worker in order of time. Returns the nanoseconds that it took.
-fn Load.play(self, workers: Int) -> Int {
+fn Load.play(self, workers: Int, promised: Int? = none, sharing: Sharing = :timed) -> Int {
   roots = List.filled_by(@tasks, lock => @request(Job { lock, done: 0 }))
-  var runtime = new<Job, Int>(roots, workers), players = List.filled_by(workers, _ => Player {})
-  var now = 0
+  var runtime = new<Job, Int>(roots, promised else workers, sharing)
+  var players = List.filled_by(workers, _ => Player {}), now = 0
   while players.any(player => player.next_act is not none) {
     edit player =
       players.min_by(each => each.next_act else Int.max_value()) else panic("no players")
@@ -194,11 +207,27 @@ fn Load.play(self, workers: Int) -> Int {
 test "four workers take at most this percentage of one worker's time" {
   set_time_limit(120s)
   (load, most) = each(
-    (Load.long_last_steps, 40),
-    (Load.rare_long_steps, 115),
-    (Load.light_steps, 110),
-    (Load.heavy_steps, 30),
+    (Load { tasks: 8, steps_each: 5001, unit: 100, shape: :long_last }, 40),
+    (Load { tasks: 100, steps_each: 4000, unit: 100, shape: :rare_long }, 115),
+    (Load { tasks: 100, steps_each: 1000, unit: 100 }, 110),
+    (Load { tasks: 100, steps_each: 300, unit: 10_000 }, 30),
   )
 
   expect 100 * load.play(4) / load.play(1) <= most
+}
+
+type TeamSize = Int where 2 <= it <= 8
+type TaskCount = Int where 1 <= it <= 200
+
+test "long and short steps in any mix take little longer in batches than handed out one by one" (
+  mix: Mix,
+  count: TaskCount,
+  workers: TeamSize,
+) {
+  set_time_limit(120s)
+  load = Load { tasks: count, steps_each: 4000 / count, unit: 100_000, shape: :mixed(mix) }
+
+  // With this many workers promised, each batch has one step.
+  one_by_one = load.play(workers, promised: 1 << 40, sharing: :always)
+  expect 100 * load.play(workers, sharing: :always) / one_by_one <= 150
 }
