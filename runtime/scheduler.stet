@@ -232,12 +232,12 @@ pub fn Scheduler.fill(edit self, edit batch: Batch<T, V>, may_admit: Bool = true
 
   if batch.grants.is_empty() { return false }
 
-  // Sharing by declared work keeps a long step from taking short ones with it.
+  // A batch's tasks can't go on until all of its steps have ended. So only a lone step may be more
+  // than the worker's share of the declared work, which keeps a long one from taking short ones.
   share = min(@ready_work / i128(idle_workers), (@ready_work + @work_out) / i128(@workers))
   batch.work = 0
   for grant in batch.grants { batch.work += grant.ask.work }
-  while batch.grants.size > 1
-      and batch.work - batch.grants[batch.grants.size - 1].ask.work >= share {
+  while batch.grants.size > 1 and batch.work > share {
     @steps_out -= 1
     spare = batch.grants.remove(batch.grants.size - 1)
     batch.work -= spare.ask.work
