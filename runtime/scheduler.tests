@@ -150,3 +150,18 @@ test "a worker that's alone pauses after the first step of a crowded tick, and s
   expect pauses(List.filled(100, ask("together", [], 1)), 7) == [0, 1, 33, 65, 97, 101, 133]
   expect pauses(List.filled_by(8, n => ask("-".repeat(n), [], 1)), 5) == [0, 1, 9, 17, 25]
 }
+
+// This would run out of time if each turn went through all the tasks that are due.
+test "a turn alone is cheap, however many tasks are due together" {
+  count = 200_000
+  var scheduler = start(List.filled(count, ask("", [], 1)))
+  for turn in 0..count {
+    scheduler.run_alone(
+      (steps, _) => if steps == turn { Slice { steps: 1, max_work: 1 } } else { none },
+      _ => 0,
+      (_, _) => none,
+    )
+  }
+
+  expect scheduler.into_outcome().step_count == count
+}
