@@ -85,3 +85,33 @@ test "a task that's added while others are out takes its place among them when t
     timeline.remove_first()
   }
 }
+
+// A worker that's alone runs `alone` of the tasks that it took. Then `shared` are admitted, and
+// one of those may come back, as it does if it declared no work.
+data Turn { alone: Small, shared: Small, comes_back: Bool }
+
+test "the tasks that are taken for a turn don't grow with the crowd that's due" (
+  turns: List<Turn>,
+) {
+  crowd = 5000
+  var timeline = Timeline.new(), due = List<Entry>(), first_left = 0, taken = 0
+  for n in 0..crowd {
+    timeline.add(0, Entry { spawned_by: n, birth_order: 0, seat: u32(n) })
+  }
+
+  for turn in turns.first_items(500) {
+    expect timeline.take_due(edit due) and due[0].spawned_by == first_left
+    taken += due.size
+    done = min(turn.alone, due.size)
+    timeline.put_back(due, done)
+    first_left += done
+    for n in 0..turn.shared {
+      entry = timeline.first() else panic("the crowd has gone")
+      expect entry.spawned_by == first_left
+      timeline.remove_first()
+      if n == 0 and turn.comes_back { timeline.add(0, entry) } else { first_left += 1 }
+    }
+  }
+
+  expect taken <= crowd + 500 * turns.size
+}
