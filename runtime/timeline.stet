@@ -10,6 +10,10 @@ import ./stamps { LogicalTime }
 
 const slot_count = 64
 
+// What's left of a tick that has been begun is taken in parts of this size. A worker that's alone
+// may only run a few steps before it puts the rest back.
+const max_part = 256
+
 type Wheel = [List<Entry>; slot_count]
 
 pub type Timeline {
@@ -179,7 +183,7 @@ pub inline fn Timeline.remove_first(edit self) {
 // Removes the next few tasks, which have one clock, and puts them in `due`, eldest first. Moves
 // `now` on to that clock, or returns false if there are no tasks.
 pub inline fn Timeline.take_due(edit self, edit due: List<Entry>) -> Bool {
-  claim @now >= old @now and @front() is none
+  claim @now >= old @now
   claim if result {
     @gave(old self, due)
   } else {
@@ -189,7 +193,7 @@ pub inline fn Timeline.take_due(edit self, edit due: List<Entry>) -> Bool {
   if @next == @due.size { return @advance(edit due) }
 
   due.clear()
-  while @next < @due.size {
+  while @next < @due.size and due.size < max_part {
     invariant @now == old @now and (due.size > 0 or @next < @due.size) and is_eldest_first(due)
     invariant @lacks(old self, due) and every entry in due { @has_none_before(entry) }
 
@@ -219,27 +223,25 @@ pub spec fn Timeline.lacks(self, other: Timeline, due: [Entry]) -> Bool {
 
 // Puts back what `take_due` has just given, apart from the first `done`.
 pub fn Timeline.put_back(edit self, take due: List<Entry>, done: Size) {
-  require done <= due.size, @next == @due.size
+  require done <= due.size
   proved require is_eldest_first(due)
   claim @now == old @now and (old self).lacks(self, (old due)[done..])
+
+  if @next < @due.size { return @add_now(due[done..]) }
 
   // Those that were added meanwhile may belong among them.
   newcomers = @slots[slot_of(@now)].take()
   @in_use = without_first_bit(@in_use)
   @due = due
   @next = done
-  for added, entry in newcomers {
-    invariant every task: Timed {
-      @count(task)
-        == (old self).count(task)
-          + if task.clock == @now {
-            (old due)[done..].count_of(task.entry)
-              - newcomers.count_of(task.entry)
-              + newcomers[..added].count_of(task.entry)
-          } else {
-            0
-          }
-    }
+  @add_now(newcomers)
+}
+
+fn Timeline.add_now(edit self, entries: [Entry]) {
+  claim @now == old @now and (old self).lacks(self, entries)
+
+  for added, entry in entries {
+    invariant @now == old @now and (old self).lacks(self, entries[..added])
 
     @add(0, entry)
   }
