@@ -11,6 +11,10 @@ for workers in 1 2 4 32; do
   cmp 1.png $workers.png
 done
 
+# Far more workers than cores take a second or two, as long as they don't crowd each other out.
+timeout 15 "$BIN/dollhouse" --workers 256 > 256.txt
+cmp 1.txt 256.txt
+
 # These are the answers of the solver as it was first written, before any tuning.
 grep -qx "lighting f9ac4661f20e1ecf0965e99d1d1093d77a8883b24250d2f0b0f8a2325dfcff6e" 1.txt
 "$BIN/dollhouse" --detail draft |
