@@ -154,11 +154,14 @@ type Player {
   turn: Box<Turn<Job, Int>>? = none,
 }
 
-// Does what `work` does, for each worker in order of time. Returns the nanoseconds that it took.
-fn Load.play(self, workers: Int, promised: Int? = none, sharing: Sharing = :timed) -> Int {
+// `time` is in nanoseconds. `turned_away` counts the times that a worker was sent to sleep.
+data Played { time: Int, batches: Int, turned_away: Int }
+
+// Does what `work` does, for each worker in order of time.
+fn Load.play(self, workers: Int, promised: Int? = none, sharing: Sharing = :timed) -> Played {
   roots = List.filled_by(@tasks, lock => @request(Job { lock, done: 0 }))
   var runtime = new<Job, Int>(roots, promised else workers, sharing)
-  var players = List.filled_by(workers, _ => Player {}), now = 0
+  var players = List.filled_by(workers, _ => Player {}), now = 0, batches = 0, turned_away = 0
   while players.any(player => player.next_act is not none) {
     edit player =
       players.min_by(each => each.next_act else Int.max_value()) else panic("no players")
@@ -166,6 +169,8 @@ fn Load.play(self, workers: Int, promised: Int? = none, sharing: Sharing = :time
     if take player.turn.take() is some(turn) { runtime.put_back(turn) }
     offer = runtime.exchange(edit player.batch, not player.batch.grants.is_empty(), now / 1_000_000)
     player.is_asleep = offer is :wait(_, _)
+    batches += Int(offer is :run)
+    turned_away += Int(player.is_asleep)
     now += handoff_time * player.batch.grants.size
     player.next_act = match take offer {
       :run => {
@@ -201,7 +206,7 @@ fn Load.play(self, workers: Int, promised: Int? = none, sharing: Sharing = :time
 
   expect players.all(player => not player.is_asleep)
   expect runtime.take_outcome().step_count == @tasks * @steps_each
-  now
+  Played { time: now, batches, turned_away }
 }
 
 test "four workers take at most this percentage of one worker's time" {
@@ -213,7 +218,7 @@ test "four workers take at most this percentage of one worker's time" {
     (Load { tasks: 100, steps_each: 300, unit: 10_000 }, 30),
   )
 
-  expect 100 * load.play(4) / load.play(1) <= most
+  expect 100 * load.play(4).time / load.play(1).time <= most
 }
 
 type TeamSize = Int where 2 <= it <= 8
@@ -228,6 +233,23 @@ test "long and short steps in any mix take little longer in batches than handed 
   load = Load { tasks: count, steps_each: 4000 / count, unit: 100_000, shape: :mixed(mix) }
 
   // With this many workers promised, each batch has one step.
-  one_by_one = load.play(workers, promised: 1 << 40, sharing: :always)
-  expect 100 * load.play(workers, sharing: :always) / one_by_one <= 150
+  one_by_one = load.play(workers, promised: 1 << 40, sharing: :always).time
+  expect 100 * load.play(workers, sharing: :always).time / one_by_one <= 150
+}
+
+type Crowd = Int where 2 <= it <= 256
+type Unit = Int where 100 <= it <= 100_000
+
+// On real threads each visit takes the runtime's lock, and may push a busy worker off its core.
+test "however many workers there are, few come to the runtime for nothing" (
+  mix: Mix,
+  count: TaskCount,
+  unit: Unit,
+  workers: Crowd,
+  sharing: Sharing,
+) {
+  set_time_limit(120s)
+  load = Load { tasks: count, steps_each: 600 / count, unit, shape: :mixed(mix) }
+  played = load.play(workers, sharing: each(:timed, sharing))
+  expect played.turned_away <= workers + 4 * played.batches + played.time / 1_000_000
 }
