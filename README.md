@@ -86,9 +86,9 @@ about 40 MB. These are nanoseconds a step in runs of 300,000, including the call
 Handing a step to another core costs a few hundred nanoseconds. So the workers time the run as it
 goes, and leave the steps to one of them while that's faster, as it is with short steps or few tasks.
 That never changes the answer. They can't change over while a lock has a very long line, so 300,000
-light tasks that all want one lock take about 750 ns a step on four workers, and 130 on one. Start no
-more workers than there are cores, or they mostly wait for each other: on four cores the house takes
-2 s with 64 workers, and up to a minute with 256.
+light tasks that all want one lock take about 750 ns a step on four workers, and 130 on one. It's
+best to start no more workers than there are cores: on four, the house takes 0.9 s with 64 workers,
+and 1.3 s with 256.
 
 To try your own program both ways, pass `lockstep.new` a `sharing` of `:always` or `:by_turns(500)`.
 Afterward, the runtime's `usage()` says how many turns and steps were left to one worker.
@@ -156,7 +156,8 @@ that's alone. A *stamp* is a task's clock and ancestry.
   40% on eight long steps that follow light ones. They take at most 115% on light steps, with or
   without a rare long one. Both runs with long steps are also tried on real threads, where the test
   mostly goes by who ran the steps.
-- The house has the same lighting and picture on 1, 2, 4 and 32 real threads.
+- The house has the same lighting and picture on 1, 2, 4 and 32 real threads, and the same lighting
+  in good time on 256.
 - The example above builds and runs in another program.
 - The solver agrees with published form factors, and with the theory for a room that glows evenly.
 - Its views, estimates and light maps match plain versions bit for bit, on random scenes, and the

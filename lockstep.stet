@@ -19,6 +19,7 @@ pub module
 import tasks { Notify }
 import ./runtime/pace { Pace, Reading, Slice }
 import ./runtime/scheduler { Scheduler }
+import ./runtime/sleepers { Sleepers }
 import ./runtime/stamps
 import ./runtime/steps { Batch }
 
@@ -40,8 +41,7 @@ pub port type Runtime<T: Owned, V: Owned> {
   pace: Pace,
   usage_so_far: Usage = Usage {},
   latest_time: Int = 0,
-  has_sleepers: Bool = false,
-  wake_up: Notify,
+  sleepers: Sleepers = Sleepers.new(),
 }
   claim if @scheduler is some(scheduler) { scheduler.taken.size == 0 }
 
@@ -52,12 +52,8 @@ pub fn new<T: Owned, V: Owned>(
   take roots: List<Request<T>>,
   workers: Workers,
   sharing: Sharing = :timed,
-) -> Runtime<T, V> uses tasks {
-  Runtime {
-    scheduler: Scheduler.new(roots, workers),
-    pace: Pace.new(sharing),
-    wake_up: Notify.new(),
-  }
+) -> Runtime<T, V> {
+  Runtime { scheduler: Scheduler.new(roots, workers), pace: Pace.new(sharing) }
 }
 
 // Runs steps until every task has finished. Give each worker the same two functions.
@@ -77,12 +73,13 @@ pub fn work<T: Owned, V: Owned>(
   tasks.limit_waits(far_off, () => {
     var batch = Batch<T, V> {}
     var has_run = false
+    bell = Notify.new()
 
     // A worker that starts late sets its stopwatch by the others'. It does so only once, or those
     // that tick a little apart would keep pushing each other on.
     watch = Stopwatch { zero: runtime.time() + tasks.deadline_left().ms() }
     loop {
-      offer = runtime.exchange(edit batch, has_run, watch.time())
+      offer = runtime.exchange(bell, edit batch, has_run, watch.time())
       has_run = offer is :run
       match take offer {
         :run => batch.run(first_value, run_step)
@@ -96,7 +93,9 @@ pub fn work<T: Owned, V: Owned>(
           runtime.put_back(turn)
         }
         // A canceled worker can't wait, so it leaves the rest to those that have batches.
-        :wait(wake_up, timeout) => if wake_up.wait(timeout) is :canceled | :malformed { return }
+        :wait(timeout) => if bell.wait(timeout) is :canceled | :malformed {
+          return runtime.leave(bell)
+        }
         :stop => return
       }
     }
@@ -148,11 +147,13 @@ pub fn Runtime.usage(self) -> Usage { @usage_so_far }
 
 internal fn Runtime.time(self) -> Int { @latest_time }
 
-type Offer<T: Owned, V: Owned> = run | run_alone(Box<Turn<T, V>>) | wait(Notify, Duration) | stop
+type Offer<T: Owned, V: Owned> = run | run_alone(Box<Turn<T, V>>) | wait(Duration) | stop
 
 // Handing back one batch and getting the next is one call, so it takes the runtime's lock once.
+// `bell` is what the worker waits for if it's told to sleep.
 internal fn Runtime.exchange(
   edit self,
+  bell: Notify,
   edit batch: Batch<T, V>,
   has_run: Bool,
   time: Int,
@@ -160,33 +161,38 @@ internal fn Runtime.exchange(
   // A worker only stops once every task has finished, and only sleeps while another has steps to
   // run.
   claim if result is :stop { @scheduler is some(left) and left.has_no_work() }
-  claim if result is :wait(_, _) and @scheduler is some(left) {
-    left.steps_out > 0 and not left.has_ready_steps()
+  claim if result is :wait(_) and @scheduler is some(left) {
+    left.steps_out > 0 and left.ready_count() == 0
   }
 
   // Nor is it sent off with nothing to do, or to run alone while another has steps.
   claim if result is :run { batch.grants.size > 0 }
   claim if result is :run_alone(turn) { turn.scheduler.steps_out == 0 and @scheduler is none }
 
+  // Nobody sleeps on once the run is over, or while steps are ready and no worker is on its way.
+  claim if result is :stop { @sleepers.asleep.size == 0 }
+  claim if @scheduler is some(left) and left.ready_count() > 0 { @sleepers.has_sent_help() }
+
   @latest_time = max(@latest_time, time)
-  edit scheduler = @scheduler else return @sleep(forever)
+  if not has_run { @sleepers.remove(bell) }
+  edit scheduler = @scheduler else return :wait(@sleepers.add(bell, needs_lookout: false))
   if has_run { scheduler.finish(edit batch) }
   now = scheduler.reading(@latest_time)
-  was_draining = @pace.mode == :draining
   @pace.update_shared(now)
   is_draining = @pace.mode == :draining or scheduler.workers == 1
   if scheduler.fill(edit batch, may_admit: not is_draining) {
-    // Sleepers have to notice if draining takes too long.
-    if scheduler.has_ready_steps() or (is_draining and not was_draining) { @wake_sleepers() }
+    // A sleeper has to notice if draining takes too long.
+    lacks_lookout = is_draining and @sleepers.lookout is none
+    @sleepers.wake_for(max(scheduler.ready_count(), Int(lacks_lookout)))
     return :run
   }
 
   if scheduler.steps_out > 0 {
-    return @sleep(if is_draining { 1ms } else { forever })
+    return :wait(@sleepers.add(bell, needs_lookout: is_draining))
   }
 
   if not is_draining or scheduler.is_finished() {
-    @wake_sleepers()
+    @sleepers.wake_all()
     return :stop
   }
 
@@ -206,11 +212,10 @@ internal fn Runtime.put_back(edit self, take turn: Box<Turn<T, V>>) {
   @pace = pace
 }
 
-fn Runtime.sleep(edit self, timeout: Duration) -> Offer<T, V> {
-  @has_sleepers = true
-  :wait(@wake_up, timeout)
-}
+// For a worker that gives up its sleep and won't be back. Another is woken in its place.
+internal fn Runtime.leave(edit self, bell: Notify) uses tasks {
+  claim @sleepers.has_sent_help()
 
-fn Runtime.wake_sleepers(edit self) {
-  if replace(edit @has_sleepers, false) { @wake_up.wake_all() }
+  @sleepers.remove(bell)
+  @sleepers.wake_for(1)
 }

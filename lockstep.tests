@@ -148,6 +148,7 @@ const wake_time = 50_000
 
 // `next_act` is none for a worker that has stopped, or sleeps until it's woken.
 type Player {
+  bell: tasks.Notify,
   next_act: Int? = 0,
   is_asleep: Bool = false,
   batch: Batch<Job, Int> = Batch {},
@@ -161,14 +162,18 @@ data Played { time: Int, batches: Int, turned_away: Int }
 fn Load.play(self, workers: Int, promised: Int? = none, sharing: Sharing = :timed) -> Played {
   roots = List.filled_by(@tasks, lock => @request(Job { lock, done: 0 }))
   var runtime = new<Job, Int>(roots, promised else workers, sharing)
-  var players = List.filled_by(workers, _ => Player {}), now = 0, batches = 0, turned_away = 0
+  var players = List.filled_by(workers, _ => Player { bell: tasks.Notify.new() })
+  var now = 0
+  var batches = 0
+  var turned_away = 0
   while players.any(player => player.next_act is not none) {
     edit player =
       players.min_by(each => each.next_act else Int.max_value()) else panic("no players")
     now = max(now, player.next_act else now)
     if take player.turn.take() is some(turn) { runtime.put_back(turn) }
-    offer = runtime.exchange(edit player.batch, not player.batch.grants.is_empty(), now / 1_000_000)
-    player.is_asleep = offer is :wait(_, _)
+    has_run = not player.batch.grants.is_empty()
+    offer = runtime.exchange(player.bell, edit player.batch, has_run, now / 1_000_000)
+    player.is_asleep = offer is :wait(_)
     batches += Int(offer is :run)
     turned_away += Int(player.is_asleep)
     now += handoff_time * player.batch.grants.size
@@ -193,12 +198,12 @@ fn Load.play(self, workers: Int, promised: Int? = none, sharing: Sharing = :time
         player.turn = turn
         end
       }
-      :wait(_, timeout) => if timeout < 1h { now + timeout.micros() * 1000 } else { none }
+      :wait(timeout) => if timeout < 1h { now + timeout.micros() * 1000 } else { none }
       :stop => none
     }
 
     for edit other in players {
-      if other.is_asleep and not runtime.has_sleepers {
+      if other.is_asleep and runtime.sleepers.on_the_way.has(other.bell) {
         (other.is_asleep, other.next_act) = (false, some(now + wake_time))
       }
     }

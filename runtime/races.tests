@@ -61,6 +61,23 @@ test "a run whose caller is past its deadline still finishes every task" {
   })
 }
 
+test "the workers that are left finish the run, if others give up their sleep" {
+  (expected, sharing) = (sample.run_plainly().holders, each(Sharing.always, :by_turns(2)))
+  simulate(only: [], () => {
+    start = Clock.monotonic()
+    with Tasks = lockstep.new<State, Holders>(sample.roots(), 6, sharing) {
+      cores.each(
+        6,
+        worker => tasks.limit_waits(if worker < 4 { 1ms * worker } else { forever }, () => {
+          lockstep.work(Tasks, _ => [], (state, step) => sample.run_step(state, edit step))
+        }),
+      )
+
+      expect Tasks.take_outcome().values == expected and Clock.monotonic() - start < 1h
+    }
+  })
+}
+
 // This has enough steps for the workers to leave the rest to one.
 const longer = Program { seed: 6, root_count: 12, fuel: 27, lock_count: 20, max_work: 6 }
 

@@ -254,11 +254,7 @@ pub fn Scheduler.fill(edit self, edit batch: Batch<T, V>, may_admit: Bool = true
   true
 }
 
-pub fn Scheduler.has_ready_steps(self) -> Bool {
-  claim result == (@ready.size > 0)
-
-  not @ready.is_empty()
-}
+pub fn Scheduler.ready_count(self) -> Size { @ready.size }
 
 pub fn Scheduler.reading(self, time: Int) -> Reading {
   Reading { time, steps: @step_count, work: @work_count }
