@@ -108,3 +108,43 @@ test "so do workers that go back and forth between sharing the steps and leaving
 test "a run that always shares its steps never leaves them to one worker" {
   expect run(longer, 3, 3, :always).1 == Usage { turns_alone: 0, steps_alone: 0 }
 }
+
+// Isolates each worker, as a program has to if it's to outlive a panic on several cores. Returns
+// how many of them panicked, when the step with this number does.
+fn panics_with(program: Program, bad_step: Int, workers: Int, sharing: Sharing) -> Int {
+  with Tasks = lockstep.new<State, Holders>(program.roots(), workers, sharing) {
+    with Tally = Panics {} {
+      cores.each(workers, _ => {
+        tasks.isolated(
+          () => lockstep.work(
+            Tasks,
+            _ => [],
+            (state, step) => {
+              if step.number == bad_step { panic("a bad step") }
+              program.run_step(state, edit step)
+            },
+          )
+        ) catch _ {
+          Tally.add()
+        }
+      })
+
+      Tally.total()
+    }
+  }
+}
+
+locked port Tally = Panics { add, total }
+
+type Panics { count: Int = 0 }
+
+fn Panics.add(edit self) { @count += 1 }
+
+fn Panics.total(self) -> Int { @count }
+
+test "a panic in one worker's step doesn't leave another asleep" {
+  sim.allow_panics(2)
+  start = Clock.monotonic()
+  panics = panics_with(sample, 3, 2, :always)
+  expect Clock.monotonic() - start < 1m and panics == 2
+}
