@@ -148,3 +148,22 @@ test "a panic in one worker's step doesn't leave another asleep" {
   panics = panics_with(sample, 3, 2, :always)
   expect Clock.monotonic() - start < 1m and panics == 2
 }
+
+test "whichever step panics, shared or in place, every worker soon panics too" (
+  small: Small,
+  place: u32,
+  workers: Workers,
+  sharing: Sharing,
+) {
+  sim.allow_panics(workers)
+  step_count = small.program().run_plainly().started.size
+  if step_count == 0 { return }
+  start = Clock.monotonic()
+  panics = panics_with(small.program(), 1 + Int(place) % step_count, workers, sharing)
+  expect Clock.monotonic() - start < 1m and panics == workers
+}
+
+test "so do workers that race, sleep and wake in any order" {
+  sim.allow_panics(4)
+  simulate(only: [], () => expect panics_with(sample, 7, 4, :by_turns(2)) == 4)
+}
