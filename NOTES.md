@@ -21,7 +21,8 @@
 - A step that asks for no locks waits for its turn like any other.
 - The tasks that a run begins with all start at time 0, and rank in the order they were given.
 - A step can't fail. A task that meets an error records it in a lock's value, and a panic in a step
-  is a panic of the whole run.
+  is a panic of the whole run. If each worker is isolated, and a panic or a limit stops one, the others
+  panic about a second after they've run out of steps. That run has no outcome to take.
 - A lock keeps its value until the run ends, and the outcome has every one.
 - Tasks are counted in 32 bits, so a run panics past 2^32 tasks that are alive at once or spawned by
   one step. That many would need hundreds of gigabytes.

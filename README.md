@@ -148,7 +148,7 @@ that's alone. A *stamp* is a task's clock and ancestry.
   plain version that runs one step at a time. No lock is held twice, every step runs exactly once, and
   nothing stalls. That includes runs that switch between the two ways.
 - Workers that race, sleep and wake in simulated orders all stop with that same outcome, even if
-  the caller is canceled.
+  the caller is canceled. If a step panics, no worker is left waiting.
 - On real threads, seven loads of 300,000 steps give the same outcome on 1, 2, 4 and 16 workers, at
   under 50 µs a step. Each is run timed, always shared, and by turns. Five have to go back and forth
   at least 100 times, and in the five that have several locks, those have to pass between threads.

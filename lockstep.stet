@@ -16,7 +16,7 @@
 
 pub module
 
-import tasks { Notify }
+import tasks { Notify, UnitId }
 import ./runtime/pace { Pace, Reading, Slice }
 import ./runtime/scheduler { Scheduler }
 import ./runtime/sleepers { Sleepers }
@@ -42,6 +42,7 @@ pub port type Runtime<T: Owned, V: Owned> {
   usage_so_far: Usage = Usage {},
   latest_time: Int = 0,
   sleepers: Sleepers = Sleepers.new(),
+  units: Map<Notify, UnitId> = Map(),  // Where each worker runs, by its bell.
 }
   claim if @scheduler is some(scheduler) { scheduler.taken.size == 0 }
 
@@ -65,6 +66,8 @@ pub fn new<T: Owned, V: Owned>(
 // The outcome is that of running one step at a time, always choosing the task with the lowest
 // clock, and the elder on a tie. Steps can overlap if they share no lock and their spans of logical
 // time do.
+//
+// If a panic or a limit stops a worker that's isolated, the others panic once they're left waiting.
 pub fn work<T: Owned, V: Owned>(
   runtime: port Runtime<T, V>,
   first_value: pure fn(Int) -> V,
@@ -74,6 +77,7 @@ pub fn work<T: Owned, V: Owned>(
     var batch = Batch<T, V> {}
     var has_run = false
     bell = Notify.new()
+    runtime.join(bell, tasks.current_unit())
 
     // A worker that starts late sets its stopwatch by the others'. It does so only once, or those
     // that tick a little apart would keep pushing each other on.
@@ -93,13 +97,28 @@ pub fn work<T: Owned, V: Owned>(
           runtime.put_back(turn)
         }
         // A canceled worker can't wait, so it leaves the rest to those that have batches.
-        :wait(timeout) => if bell.wait(timeout) is :canceled | :malformed {
-          return runtime.leave(bell)
-        }
+        :wait(timeout) => if not sleep(runtime, bell, timeout) { return runtime.leave(bell) }
         :stop => return
       }
     }
   })
+}
+
+// A worker that's stopped can't wake anyone, so a sleeper looks this often to see if one has been.
+const roll_call_interval = 1s
+
+// Returns false if the worker was canceled.
+fn sleep<T: Owned, V: Owned>(runtime: port Runtime<T, V>, bell: Notify, timeout: Duration) -> Bool
+    uses tasks {
+  loop {
+    end = bell.wait(min(timeout, roll_call_interval))
+    if end is not :timed_out { return end is :woke }
+    match runtime.roll_call(bell) {
+      :sleep_on => {}
+      :get_up => return true
+      :worker_lost => panic("another worker was stopped, so the run can't finish")
+    }
+  }
 }
 
 // A package that's only granted `tasks` has no Clock, but it can see how near its deadline is. So
@@ -144,6 +163,16 @@ pub fn Runtime.take_outcome(edit self) -> Outcome<V> {
 }
 
 pub fn Runtime.usage(self) -> Usage { @usage_so_far }
+
+internal fn Runtime.join(edit self, bell: Notify, unit: UnitId) { @units[bell] = unit }
+
+type RollCall = sleep_on | get_up | worker_lost
+
+// A worker that's still asleep knows that the run isn't over, so no unit should have ended.
+internal fn Runtime.roll_call(self, bell: Notify) -> RollCall uses tasks {
+  if not @sleepers.is_left_to_sleep(bell) { return :get_up }
+  if @units.any((_, unit) => unit.has_ended()) { :worker_lost } else { :sleep_on }
+}
 
 internal fn Runtime.time(self) -> Int { @latest_time }
 
@@ -216,6 +245,7 @@ internal fn Runtime.put_back(edit self, take turn: Box<Turn<T, V>>) {
 internal fn Runtime.leave(edit self, bell: Notify) uses tasks {
   claim @sleepers.has_sent_help()
 
+  _ = @units.swap_remove(bell)
   @sleepers.remove(bell)
   @sleepers.wake_for(1)
 }

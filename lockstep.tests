@@ -100,6 +100,28 @@ test "a step that uses a lock it didn't ask for panics" {
   }) fails tasks.StopReport(_)
 }
 
+test "a worker that waits out a long step doesn't take one that was canceled for lost" {
+  roots: List<Request<Text>> = [Request { state: "a", locks: [7] }]
+  with Letters = new<Text, Text>(roots, 3) {
+    // Steps take no simulated time, so the test plays the worker that has this one.
+    var batch = Batch<Text, Text> {}
+    bell = tasks.Notify.new()
+    expect Letters.exchange(bell, edit batch, false, 0) is :run
+    _ = tasks.all(
+      () => {
+        _ = tasks.sleep(10s)
+        batch.run(_ => "", append)
+        expect Letters.exchange(bell, edit batch, true, 0) is :stop
+      },
+      () => tasks.map([1ms, forever], limit => {
+        tasks.isolated(() => tasks.limit_waits(limit, () => work(Letters, _ => "", append)))
+      }),
+    )
+
+    expect Letters.take_outcome().values.get(7) == "a"
+  }
+}
+
 // The rest plays whole runs in made-up time, to see that the workers are of use. Real times would
 // be too noisy, and test/useful_workers.stet has what can be seen on real threads.
 

@@ -46,7 +46,17 @@ test "workers that race, sleep and wake in any order all stop, with the plain ve
   simulate(only: [], () => {
     start = Clock.monotonic()
     expect holders_of(sample, 4, 4) == expected
-    expect Clock.monotonic() - start < 1h  // A lost wake would last until the worker's deadline.
+    expect Clock.monotonic() - start < 1h  // A worker that's forgotten sleeps until its deadline.
+  })
+}
+
+test "no sleeper has to wait for a roll call to find that it was woken" {
+  sim.set_max_delay(0ms)
+  (program, sharing) = (each(sample, longer), each(Sharing.timed, :always, :by_turns(2)))
+  simulate(only: [], () => {
+    start = Clock.monotonic()
+    _ = run(program, 6, 6, sharing)
+    expect Clock.monotonic() - start < 1s
   })
 }
 

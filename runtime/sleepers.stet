@@ -29,6 +29,10 @@ pub fn Sleepers.add(edit self, bell: Notify, needs_lookout: Bool) -> Duration {
   1ms
 }
 
+pub fn Sleepers.is_left_to_sleep(self, bell: Notify) -> Bool {
+  @lookout != bell and @asleep.has(bell)
+}
+
 // Call this when a worker gets up, whether or not it was woken.
 pub fn Sleepers.remove(edit self, bell: Notify) {
   if @lookout == bell { @lookout = none }
