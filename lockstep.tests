@@ -130,8 +130,9 @@ data Load { tasks: Int, steps_each: Int, unit: Int, shape: Shape = :even }
 
 type Shape =
   | even
-  | long_last  // Each task's last step takes 200 ms, though it declares no more than the others.
-  | rare_long  // One step in 1,000 declares 5,001.
+  | long_last   // Each task's last step takes 200 ms, though it declares no more than the others.
+  | rare_long   // One step in 1,000 declares 5,001.
+  | slow_start  // The run's first step takes a second, though it declares no more than the others.
   | mixed(Mix)
 
 // About one step in `one_in` declares `long_work`, and the seed chooses which.
@@ -161,7 +162,8 @@ fn Load.next(self, job: Job) -> Request<Job>? {
 // The nanoseconds that it takes to run the steps after number `from`, up to number `to`.
 fn Load.time(self, from: Int, to: Int, work: i128) -> Int {
   light_count = @tasks * (@steps_each - Int(@shape is :long_last))
-  Int(work) * @unit + max(to - max(from, light_count), 0) * 200_000_000
+  first_time = if @shape is :slow_start and from == 0 and to > 0 { 1_000_000_000 } else { 0 }
+  first_time + Int(work) * @unit + max(to - max(from, light_count), 0) * 200_000_000
 }
 
 // A shared step keeps the runtime locked for this long, and a worker takes this long to wake.
@@ -173,18 +175,33 @@ type Player {
   bell: tasks.Notify,
   next_act: Int? = 0,
   is_asleep: Bool = false,
+  watch: Stopwatch? = none,
   batch: Batch<Job, Int> = Batch {},
   turn: Box<Turn<Job, Int>>? = none,
 }
 
+// How far off the workers' deadline is, at a time in nanoseconds.
+fn ms_left(now: Int) -> Int { far_off.ms() - now / 1_000_000 }
+
 // `time` is in nanoseconds. `turned_away` counts the times that a worker was sent to sleep.
 data Played { time: Int, batches: Int, turned_away: Int }
 
-// Does what `work` does, for each worker in order of time.
-fn Load.play(self, workers: Int, promised: Int? = none, sharing: Sharing = :timed) -> Played {
+// Does what `work` does, for each worker in order of time. The first few workers begin at `starts`,
+// and the rest at 0.
+fn Load.play(
+  self,
+  workers: Int,
+  promised: Int? = none,
+  sharing: Sharing = :timed,
+  starts: [Int] = [],
+) -> Played {
   roots = List.filled_by(@tasks, lock => @request(Job { lock, done: 0 }))
   var runtime = new<Job, Int>(roots, promised else workers, sharing)
-  var players = List.filled_by(workers, _ => Player { bell: tasks.Notify.new() })
+  var players = List.filled_by(workers, n => Player {
+    bell: tasks.Notify.new(),
+    next_act: starts.get(n) else 0,
+  })
+
   var now = 0
   var batches = 0
   var turned_away = 0
@@ -193,8 +210,10 @@ fn Load.play(self, workers: Int, promised: Int? = none, sharing: Sharing = :time
       players.min_by(each => each.next_act else Int.max_value()) else panic("no players")
     now = max(now, player.next_act else now)
     if take player.turn.take() is some(turn) { runtime.put_back(turn) }
+    watch = player.watch else Stopwatch { zero: runtime.time() + ms_left(now) }
+    player.watch = watch
     has_run = not player.batch.grants.is_empty()
-    offer = runtime.exchange(player.bell, edit player.batch, has_run, now / 1_000_000)
+    offer = runtime.exchange(player.bell, edit player.batch, has_run, watch.zero - ms_left(now))
     player.is_asleep = offer is :wait(_)
     batches += Int(offer is :run)
     turned_away += Int(player.is_asleep)
@@ -211,7 +230,7 @@ fn Load.play(self, workers: Int, promised: Int? = none, sharing: Sharing = :time
         turn.run(
           (steps, work) => {
             end = now + @time(start.steps, steps, work - start.work)
-            Reading { time: end / 1_000_000, steps, work }
+            Reading { time: watch.zero - ms_left(end), steps, work }
           },
           _ => 0,
           (job, _) => @next(job),
@@ -279,4 +298,11 @@ test "however many workers there are, few come to the runtime for nothing" (
   load = Load { tasks: count, steps_each: 600 / count, unit, shape: :mixed(mix) }
   played = load.play(workers, sharing: each(:timed, sharing))
   expect played.turned_away <= workers + 4 * played.batches + played.time / 1_000_000
+}
+
+const slow_start = Load { tasks: 100, steps_each: 100, unit: 80_000, shape: :slow_start }
+
+test "workers that join during a long first step are as much use as those that were there" {
+  late = slow_start.play(4, starts: List.filled(3, 900_000_000))
+  expect late.time - slow_start.play(4).time <= 20_000_000
 }
