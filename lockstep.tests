@@ -306,3 +306,19 @@ test "workers that join during a long first step are as much use as those that w
   late = slow_start.play(4, starts: List.filled(3, 900_000_000))
   expect late.time - slow_start.play(4).time <= 20_000_000
 }
+
+type Start = Int where 0 <= it <= 990_000_000
+type Place = Int where 0 <= it <= 3
+type HeavyUnit = Int where 20_000 <= it <= 90_000
+
+test "the same holds whenever each of them joins" (
+  starts: [Start; 3],
+  first: Place,
+  unit: HeavyUnit,
+) {
+  set_time_limit(120s)
+  load = Load { ..slow_start, unit, steps_each: 50 }
+  var all = List.filled_by(3, n => Int(starts[n]))
+  all.insert(first, 0)
+  expect load.play(4, starts: all).time - load.play(4).time <= 20_000_000
+}
