@@ -78,19 +78,18 @@ pub fn work<T: Owned, V: Owned>(
     var has_run = false
     bell = Notify.new()
     runtime.join(bell, tasks.current_unit())
-
-    // A worker that starts late sets its stopwatch by the others'. It does so only once, or those
-    // that tick a little apart would keep pushing each other on.
-    watch = Stopwatch { zero: runtime.time() + tasks.deadline_left().ms() }
+    var watch = Stopwatch { zero: ms_to_deadline() }
     loop {
-      offer = runtime.exchange(bell, edit batch, has_run, watch.time())
+      var time = watch.time(ms_to_deadline())
+      offer = runtime.exchange(bell, edit batch, has_run, edit time)
+      watch.catch_up(time, ms_to_deadline())
       has_run = offer is :run
       match take offer {
         :run => batch.run(first_value, run_step)
         :run_alone(taken) => {
           var turn = take taken
           turn.run(
-            (steps, work) => Reading { time: watch.time(), steps, work },
+            (steps, work) => Reading { time: watch.time(ms_to_deadline()), steps, work },
             first_value,
             run_step,
           )
@@ -125,10 +124,20 @@ fn sleep<T: Owned, V: Owned>(runtime: port Runtime<T, V>, bell: Notify, timeout:
 // each worker sets one that is ten years off. A much later one would count as none.
 const far_off = 87_600h
 
-// Counts milliseconds. `zero` is how far off the deadline was at time 0.
+fn ms_to_deadline() -> Int uses tasks { tasks.deadline_left().ms() }
+
+// Counts milliseconds. `zero` is how far off the deadline was at time 0, and each `left` is how far
+// off it is now.
 data Stopwatch { zero: Int }
 
-fn Stopwatch.time(self) -> Int uses tasks { @zero - tasks.deadline_left().ms() }
+fn Stopwatch.time(self, left: Int) -> Int { @zero - left }
+
+// A worker that started late is behind the others, and only learns by how much as they tell the
+// runtime the time. It stops 1 ms short, or those that tick a little apart would keep pushing each
+// other on.
+fn Stopwatch.catch_up(edit self, latest_time: Int, left: Int) {
+  @zero = max(@zero, latest_time - 1 + left)
+}
 
 // What a worker takes with it to run steps alone.
 type Turn<T: Owned, V: Owned> { scheduler: Scheduler<T, V>, pace: Pace, steps_before: Int }
@@ -174,18 +183,17 @@ internal fn Runtime.roll_call(self, bell: Notify) -> RollCall uses tasks {
   if @units.any((_, unit) => unit.has_ended()) { :worker_lost } else { :sleep_on }
 }
 
-internal fn Runtime.time(self) -> Int { @latest_time }
-
 type Offer<T: Owned, V: Owned> = run | run_alone(Box<Turn<T, V>>) | wait(Duration) | stop
 
 // Handing back one batch and getting the next is one call, so it takes the runtime's lock once.
-// `bell` is what the worker waits for if it's told to sleep.
+// `bell` is what the worker waits for if it's told to sleep. `time` is moved on to the latest that
+// any worker has seen.
 internal fn Runtime.exchange(
   edit self,
   bell: Notify,
   edit batch: Batch<T, V>,
   has_run: Bool,
-  time: Int,
+  edit time: Int,
 ) -> Offer<T, V> uses tasks {
   // A worker only stops once every task has finished, and only sleeps while another has steps to
   // run.
@@ -203,6 +211,7 @@ internal fn Runtime.exchange(
   claim if @scheduler is some(left) and left.ready_count() > 0 { @sleepers.has_sent_help() }
 
   @latest_time = max(@latest_time, time)
+  time = @latest_time
   if not has_run { @sleepers.remove(bell) }
   edit scheduler = @scheduler else return :wait(@sleepers.add(bell, needs_lookout: false))
   if has_run { scheduler.finish(edit batch) }

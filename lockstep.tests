@@ -104,14 +104,14 @@ test "a worker that waits out a long step doesn't take one that was canceled for
   roots: List<Request<Text>> = [Request { state: "a", locks: [7] }]
   with Letters = new<Text, Text>(roots, 3) {
     // Steps take no simulated time, so the test plays the worker that has this one.
-    var batch = Batch<Text, Text> {}
+    var batch = Batch<Text, Text> {}, time = 0
     bell = tasks.Notify.new()
-    expect Letters.exchange(bell, edit batch, false, 0) is :run
+    expect Letters.exchange(bell, edit batch, false, edit time) is :run
     _ = tasks.all(
       () => {
         _ = tasks.sleep(10s)
         batch.run(_ => "", append)
-        expect Letters.exchange(bell, edit batch, true, 0) is :stop
+        expect Letters.exchange(bell, edit batch, true, edit time) is :stop
       },
       () => tasks.map([1ms, forever], limit => {
         tasks.isolated(() => tasks.limit_waits(limit, () => work(Letters, _ => "", append)))
@@ -210,10 +210,12 @@ fn Load.play(
       players.min_by(each => each.next_act else Int.max_value()) else panic("no players")
     now = max(now, player.next_act else now)
     if take player.turn.take() is some(turn) { runtime.put_back(turn) }
-    watch = player.watch else Stopwatch { zero: runtime.time() + ms_left(now) }
-    player.watch = watch
+    var watch = player.watch else Stopwatch { zero: ms_left(now) }
+    var ms = watch.time(ms_left(now))
     has_run = not player.batch.grants.is_empty()
-    offer = runtime.exchange(player.bell, edit player.batch, has_run, watch.zero - ms_left(now))
+    offer = runtime.exchange(player.bell, edit player.batch, has_run, edit ms)
+    watch.catch_up(ms, ms_left(now))
+    player.watch = watch
     player.is_asleep = offer is :wait(_)
     batches += Int(offer is :run)
     turned_away += Int(player.is_asleep)
@@ -230,7 +232,7 @@ fn Load.play(
         turn.run(
           (steps, work) => {
             end = now + @time(start.steps, steps, work - start.work)
-            Reading { time: watch.zero - ms_left(end), steps, work }
+            Reading { time: watch.time(ms_left(end)), steps, work }
           },
           _ => 0,
           (job, _) => @next(job),
