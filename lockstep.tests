@@ -100,6 +100,16 @@ test "a step that uses a lock it didn't ask for panics" {
   }) fails tasks.StopReport(_)
 }
 
+test "taking the outcome a second time panics" {
+  sim.allow_panics(1)
+  roots: List<Request<Text>> = [Request { state: "a", locks: [7] }]
+  expect tasks.isolated(() => with Letters = new<Text, Text>(roots, 1) {
+    work(Letters, _ => "", append)
+    _ = Letters.take_outcome()
+    Letters.take_outcome().step_count
+  }) fails tasks.StopReport(_)
+}
+
 test "a worker that waits out a long step doesn't take one that was canceled for lost" {
   roots: List<Request<Text>> = [Request { state: "a", locks: [7] }]
   with Letters = new<Text, Text>(roots, 3) {
