@@ -39,6 +39,33 @@ test "any number of workers give the plain version's holders, whatever number wa
   expect run(small.program(), workers, promised, each(:timed, sharing)).0 == expected
 }
 
+type Call = work | take_outcome
+
+test "whatever is called in whatever order, an outcome that's given is the whole run's" (
+  small: Small,
+  calls: List<Call>,
+) {
+  sim.allow_panics(1)
+  (program, expected) = (small.program(), small.program().run_plainly())
+  outcomes = tasks.isolated(() => with Tasks = lockstep.new<State, Holders>(program.roots(), 2) {
+    var given = List<Map<Int, Holders>>()
+    for call in calls {
+      match call {
+        :work => lockstep.work(Tasks, _ => [], (state, step) => program.run_step(state, edit step))
+        :take_outcome => given.push(Tasks.take_outcome().values)
+      }
+    }
+
+    given
+  }) catch _ {
+    // Only a call that's too early, or a second one, may panic.
+    expect calls.first() == :take_outcome or calls.count(call => call == :take_outcome) > 1
+    return
+  }
+
+  expect outcomes.all(values => values == expected.holders)
+}
+
 const sample = Program { seed: 5, root_count: 4, fuel: 5, lock_count: 4, max_work: 3 }
 
 test "workers that race, sleep and wake in any order all stop, with the plain version's holders" {
