@@ -59,7 +59,7 @@ ends. Changing the work changes the order of holders, and so may change the answ
 
 A package can't start threads, so your program does, and each calls `lockstep.work`. Where
 `cores.each` can't be called, as in a server's request, call `lockstep.work` once by itself, and the
-answer is the same.
+answer is the same. Once they've all returned, call `take_outcome` just once. A second call panics.
 
 ## The doll's house
 src/dollhouse is a hierarchical radiosity solver. Each patch of each surface is a lock, and a task

@@ -43,6 +43,7 @@ pub port type Runtime<T: Owned, V: Owned> {
   latest_time: Int = 0,
   sleepers: Sleepers = Sleepers.new(),
   units: Map<Notify, UnitId> = Map(),  // Where each worker runs, by its bell.
+  is_outcome_taken: Bool = false,
 }
   claim if @scheduler is some(scheduler) { scheduler.taken.size == 0 }
 
@@ -165,8 +166,10 @@ fn Turn.run(
   @pace.stop_alone(reading_at(steps, work))
 }
 
-// Call this once, after every call of `work` has returned. It panics if any task is unfinished.
+// Call this once, after every call of `work` has returned. It panics if any task is unfinished, or
+// if it has been called before.
 pub fn Runtime.take_outcome(edit self) -> Outcome<V> {
+  if replace(edit @is_outcome_taken, true) { panic("the outcome has already been taken") }
   scheduler = replace(edit @scheduler, Scheduler.new([], 1)) else panic("a worker is still running")
   scheduler.into_outcome()
 }
