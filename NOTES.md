@@ -6,6 +6,9 @@
   goes before its descendants, and a tie costs the same to settle however deep the family is.
 - **When does a task declare its work?** Here, with its request, before the step runs. That's what
   lets later requests be granted while the step is still running.
+- **May a step declare no work?** Here it may, and its task then stays first. So a task that asks for
+  a lock over and over with no work, until another task changes the value, runs for ever. The
+  alternative is to refuse 0, or to count it as 1, which would change some programs' answers.
 
 ## Rules that must always hold
 1. Every lock sees the same holders in the same order, on one worker or many.

@@ -55,7 +55,9 @@ earlier step, or earlier in the same step. examples/bank.stet shows a step with 
 
 **Declare work roughly in proportion to real time,** in any unit. Steps only run side by side if
 their spans of logical time overlap, so a step that declares 0 holds back all later ones until it
-ends. Changing the work changes the order of holders, and so may change the answer.
+ends. A task that keeps asking for a lock until another changes its value has to declare more than 0,
+or the other never gets a turn. Changing the work changes the order of holders, and so may change the
+answer.
 
 A package can't start threads, so your program does, and each calls `lockstep.work`. Where
 `cores.each` can't be called, as in a server's request, call `lockstep.work` once by itself, and the
@@ -124,14 +126,16 @@ that's alone. A *stamp* is a task's clock and ancestry.
 - A step that's set aside waits for an earlier one, so there's no deadlock.
 - A worker is only told to stop once every task has finished. It's only told to sleep while another
   is alone, or has steps when none is ready. It's never given an empty batch.
-- The outcome has the value that each lock was left with.
+- While steps are ready and workers sleep, at least one has been picked to wake. All are at the end.
+- The outcome has the value that's in each lock at the end.
 
 ### Where the proofs stop
 - They cover calls that return, so they rely on the checks below, and don't rule out a panic.
 - They're for the types and step functions of the programs in this repository.
-- Each is about one call. These are only tested: the loop in `lockstep.work`, waking a worker that
-  sleeps, that a worker that's alone gets anywhere, and the code around `run_step`, which gives a step
-  its number, stamp and values and collects its reply.
+- Each is about one call. These are only tested: the loop in `lockstep.work`, that a worker who's
+  picked does wake, that a worker that's alone gets anywhere, and the code around `run_step`, which
+  gives a step its number, stamp and values and collects its reply.
+- That each value goes back to its own lock after a shared step is only tested too.
 - Nothing is proved about speed (rule 7), the choice between the two ways, or the doll's house (rule 6).
 
 **Checked by the compiler:** the lock table moves a value out to its holder, and can't keep a copy.
@@ -141,7 +145,8 @@ that's alone. A *stamp* is a task's clock and ancestry.
 - A shared step starts only once, and is lent just its own locks. It ends only once, and gives them
   all back.
 - Steps only run in place while no lock is held or waited for, and the task has no step under way.
-- A step only uses the locks that it asked for, and a run doesn't end with work left.
+- A step only uses the locks that it asked for, a run doesn't end with work left, and its outcome is
+  only taken once.
 
 ### Tested
 - Random programs, under random timings of up to nine workers, give each lock the same holders as a
@@ -156,6 +161,9 @@ that's alone. A *stamp* is a task's clock and ancestry.
   40% on eight long steps that follow light ones. They take at most 115% on light steps, with or
   without a rare long one. Both runs with long steps are also tried on real threads, where the test
   mostly goes by who ran the steps.
+- Also in made-up time, random mixes of long and short steps take at most 150% as long as if they
+  were handed out one by one. Workers that join late are as much use as the rest, and with up to 256,
+  few are woken for nothing.
 - The house has the same lighting and picture on 1, 2, 4 and 32 real threads, and the same lighting
   in good time on 256.
 - The example above builds and runs in another program.
