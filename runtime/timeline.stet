@@ -240,11 +240,7 @@ pub fn Timeline.put_back(edit self, take due: List<Entry>, done: Size) {
 fn Timeline.add_now(edit self, entries: [Entry]) {
   claim @now == old @now and (old self).lacks(self, entries)
 
-  for added, entry in entries {
-    invariant @now == old @now and (old self).lacks(self, entries[..added])
-
-    @add(0, entry)
-  }
+  for entry in entries { @add(0, entry) }
 }
 
 // Some of the entries that will soon be first, so that their tasks can be prefetched.
