@@ -126,7 +126,8 @@ that's alone. A *stamp* is a task's clock and ancestry.
 - A step that's set aside waits for an earlier one, so there's no deadlock.
 - A worker is only told to stop once every task has finished. It's only told to sleep while another
   is alone, or has steps when none is ready. It's never given an empty batch.
-- While steps are ready and workers sleep, at least one has been picked to wake. All are at the end.
+- If steps are ready while workers sleep, one of those has been picked to wake. When the run is over,
+  they all have.
 - The outcome has the value that's in each lock at the end.
 
 ### Where the proofs stop
