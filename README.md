@@ -90,7 +90,8 @@ goes, and leave the steps to one of them while that's faster, as it is with shor
 That never changes the answer. They can't change over while a lock has a very long line, so 300,000
 light tasks that all want one lock take about 750 ns a step on four workers, and 130 on one. It's
 best to start no more workers than there are cores: on four, the house takes 0.9 s with 64 workers,
-and 1.3 s with 256.
+and usually 1.3 s with 256. About one such run in 15 takes 4 to 7 s, as the workers jam at the lock
+that guards the runtime.
 
 To try your own program both ways, pass `lockstep.new` a `sharing` of `:always` or `:by_turns(500)`.
 Afterward, the runtime's `usage()` says how many turns and steps were left to one worker.
