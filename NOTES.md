@@ -1,26 +1,39 @@
 # Notes
 
 ## Open questions about the spec
-- **Which of two tasks does ancestry put first?** SPEC.md doesn't say. Here the elder goes first:
-  the one that was spawned by the earlier step, or by the same step but earlier in it. So a task
-  goes before its descendants, and a tie costs the same to settle however deep the family is.
-- **When does a task declare its work?** Here, with its request, before the step runs. That's what
-  lets later requests be granted while the step is still running.
-- **May a step declare no work?** Here it may, and its task then stays first. So a task that asks for
-  a lock over and over with no work, until another task changes the value, runs for ever. The
-  alternative is to refuse 0, or to count it as 1, which would change some programs' answers.
+- **Should `Outcome` itself hold the first tasks' results?** It would need the state's type as a second
+  parameter, and every program that names `Outcome<V>` would have to change, as would the doll's house,
+  which is to stay as it is. So `take_outcome_and_results` gives them beside it.
 
 ## Rules that must always hold
-1. Every lock sees the same holders in the same order, on one worker or many.
-2. No request is granted while an unfinished task could still make an earlier one.
+1. Every lock sees the same holders in the same order, and every step has the same clock, number and
+   results, on one worker or many.
+2. No request is granted while a task that isn't held back could still make an earlier one.
 3. No two tasks ever hold a lock at once, and a step gets all of its locks or waits for them all.
 4. Every task that's spawned runs exactly once.
-5. The runtime never stalls while work remains, and a task that's waiting never ties up a worker.
+5. The runtime never stalls while work remains, and a task that's waiting, for a lock or for its
+   descendants, never ties up a worker.
 6. The doll's house is lit the same, bit for bit, on one worker or many.
-7. Scheduling stays cheap across a few hundred thousand steps.
+7. Scheduling stays cheap across a few hundred thousand steps, however wide or deep the families are,
+   and however many tasks are held back.
+8. A step that waited never starts until every descendant of its task has ended. It gets each child's
+   result exactly once, in the order of spawning.
+9. A task that's held back neither holds its locks nor stands in line for them.
+10. Memory doesn't grow with the tasks that have ended, except for results that a parent or the outcome
+    can still collect.
 
 ## Other rules
-- Waiting for a lock doesn't advance a task's clock. Only the work that it declares does.
+- On a tie the elder goes first: the task that was spawned by the earlier step, or by the same step but
+  earlier in it. A task keeps its age through a wait.
+- A task declares its work with its request, before the step runs.
+- A step may declare no work, and its task then stays first. So a task that asks for a lock over and
+  over with no work, until another task changes the value, runs for ever.
+- Waiting for a lock doesn't advance a task's clock. Waiting for its descendants moves it on to the
+  latest end of their steps, if that's later.
+- A wait isn't a step, and takes no step number.
+- A step that gives a result has to end its task. It panics if it gives two, or also returns a request.
+- If a running step might end a wait at some time, the tasks that are due then and are younger than the
+  one that waits aren't started until that's known.
 - A step that asks for no locks waits for its turn like any other.
 - The tasks that a run begins with all start at time 0, and rank in the order they were given.
 - A step can't fail. A task that meets an error records it in a lock's value, and a panic in a step
@@ -37,3 +50,4 @@
 - The steps are only left to one worker if those that are running or in line end within about 2 ms.
   Otherwise they stay shared, even in a run that was told to go by turns.
 - A sliver of a face that's too thin for its rays to have any weight gives no light.
+- Far more workers than cores may jam for a few seconds now and then. That's an accepted limit.
