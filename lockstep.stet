@@ -61,8 +61,9 @@ pub fn new<T: Owned, V: Owned>(
 // Runs steps until every task has finished. Give each worker the same two functions.
 //
 // `run_step` is given the state from a request, while that request's locks are held. It returns the
-// task's next request, or none if the task has finished. `first_value` makes the value for a lock,
-// from its name, when it's first granted. Both may read what they capture, but can't change it.
+// task's next request, or none or `step.end_with(…)` if the task has finished. `first_value` makes
+// the value for a lock, from its name, when it's first granted. Both may read what they capture,
+// but can't change it.
 //
 // The outcome is that of running one step at a time, always choosing the task with the lowest
 // clock, and the elder on a tie. Steps can overlap if they share no lock and their spans of logical
@@ -168,10 +169,19 @@ fn Turn.run(
 
 // Call this once, after every call of `work` has returned. It panics if any task is unfinished, or
 // if it has been called before.
-pub fn Runtime.take_outcome(edit self) -> Outcome<V> {
+pub fn Runtime.take_outcome(edit self) -> Outcome<V> { @take_scheduler().into_outcome() }
+
+// Call this in place of `take_outcome`, to also get an entry for each of the first tasks, in the
+// order that they were given. That's the task's result, or none if it gave none.
+pub fn Runtime.take_outcome_and_results(edit self) -> (Outcome<V>, List<T?>) {
+  var scheduler = @take_scheduler()
+  results = scheduler.take_first_results()
+  (scheduler.into_outcome(), results)
+}
+
+fn Runtime.take_scheduler(edit self) -> Scheduler<T, V> {
   if replace(edit @is_outcome_taken, true) { panic("the outcome has already been taken") }
-  scheduler = replace(edit @scheduler, Scheduler.new([], 1)) else panic("a worker is still running")
-  scheduler.into_outcome()
+  replace(edit @scheduler, Scheduler.new([], 1)) else panic("a worker is still running")
 }
 
 pub fn Runtime.usage(self) -> Usage { @usage_so_far }

@@ -100,6 +100,50 @@ test "a step that uses a lock it didn't ask for panics" {
   }) fails tasks.StopReport(_)
 }
 
+test "the outcome has the first tasks' results in the order given, and not their children's" {
+  roots = [("slow", 9), ("silent", 5), ("quick", 1)].map(((name, amount)) => Request<Text> {
+    state: name,
+    work: amount,
+  })
+
+  (workers, sharing) = (each(1, 4), each(Sharing.always, :by_turns(2)))
+  (outcome, results) = with Letters = new<Text, Text>(roots, workers, sharing) {
+    cores.each(
+      workers,
+      _ => work(
+        Letters,
+        _ => "",
+        (name, step) => {
+          if step.clock() == 0 { return Request { state: name } }
+          if name != "child" { step.spawn(Request { state: "child" }) }
+          if name == "silent" { none } else { step.end_with(name) }
+        },
+      ),
+    )
+
+    Letters.take_outcome_and_results()
+  }
+
+  expect results == [some("slow"), none, some("quick")] and outcome.task_count == 6
+}
+
+test "a step that gives two results, or a result and a request, panics" {
+  sim.allow_panics(1)
+  roots: List<Request<Text>> = [Request { state: "a" }]
+  (goes_on, promised) = (each(false, true), each(1, 2))
+  expect tasks.isolated(() => with Letters = new<Text, Text>(roots, promised) {
+    work(
+      Letters,
+      _ => "",
+      (name, step) => {
+        if step.number > 1 { return none }
+        _ = step.end_with(name)
+        if goes_on { Request { state: name } } else { step.end_with(name) }
+      },
+    )
+  }) fails tasks.StopReport(_)
+}
+
 test "taking the outcome a second time panics" {
   sim.allow_panics(1)
   roots: List<Request<Text>> = [Request { state: "a", locks: [7] }]

@@ -10,6 +10,7 @@
 // ended is at the front of all its lines.
 
 import ./entries { Entry, is_eldest_first }
+import ./families { Families }
 import ./far_future { Timed }
 import ./locks { Claim, LockTable, Seat, Ticket }
 import ./pace { Reading, Slice }
@@ -56,6 +57,7 @@ pub type Scheduler<T: Owned, V: Owned> {
   timeline: Timeline = Timeline.new(),
   locks: LockTable<V> = LockTable.new(),
   blocked: Slots<Blocked<T>> = Slots.new(),
+  families: Families<T> = Families.new(),
 
   // The steps that have all their locks and only need a worker, and the work that they've declared.
   ready: Deque<Grant<T>> = Deque(),
@@ -143,7 +145,8 @@ pub fn Scheduler.new(take roots: List<Request<T>>, workers: Int) -> Scheduler<T,
   var scheduler = Scheduler<T, V> { workers }
   for index, root in take roots {
     task = TaskId { spawned_by: 0, birth_order: u32(index) }
-    scheduler.add_task(Stamp { clock: 0, task }, Ask.of(root))
+    seat = scheduler.add_task(Stamp { clock: 0, task }, Ask.of(root))
+    scheduler.families.add_root(seat)
   }
 
   scheduler
@@ -159,21 +162,20 @@ spec fn has_root<T: Owned>(tasks: Slots<Task<T>>, index: Int, root: Request<T>) 
   }
 }
 
-inline fn Scheduler.add_task(edit self, stamp: Stamp, take ask: Ask<T>) {
+inline fn Scheduler.add_task(edit self, stamp: Stamp, take ask: Ask<T>) -> Seat {
   proved require stamp.task.spawned_by <= @step_count
   claim keeps_elders_first(old @timeline, @timeline, stamp.task.spawned_by)
   claim keeps_tasks(old @tasks, @tasks) and @task_count == old @task_count + 1
   claim @taken == old @taken and @timeline.now == old @timeline.now
-  claim any seat, task in @tasks.items {
-    not (old @tasks).is_taken(seat)
-      and @tasks.is_taken(seat)
-      and task.stamp == stamp
-      and identical(task.ask, old ask)
-  }
+  claim not (old @tasks).is_taken(result)
+    and @tasks.is_taken(result)
+    and @tasks.items[result].stamp == stamp
+    and identical(@tasks.items[result].ask, old ask)
 
   seat = @tasks.add(Task { ask, stamp: proof_only(stamp) })
   book(edit @timeline, stamp, seat)
   @task_count += 1
+  seat
 }
 
 // Says that each task from before is still in its seat, just as it was.
@@ -308,6 +310,7 @@ inline fn Scheduler.admit_first(edit self, edit batch: Batch<T, V>) -> Bool {
   }
 
   proof @every_task_is_booked()
+  _ = @families.start_step(seat, @timeline.now + @tasks.items[seat].ask.work)
   @admit(first, edit batch)
   true
 }
@@ -482,10 +485,23 @@ pub fn Scheduler.finish(edit self, edit batch: Batch<T, V>) {
     task.status = :idle
   }
 
+  @add_children(edit batch.step, since: 1)
+  give_results(edit @families, edit batch.step)
+  for Grant { seat, .. } in batch.grants {
+    if @tasks.items[seat].ask.state is none {
+      @families.end_task(seat)
+    } else {
+      @families.end_step(seat)
+    }
+  }
+
   batch.step.lent.clear()
   batch.claims.clear()
   batch.grants.clear()
-  @add_children(edit batch.step, since: 1)
+}
+
+inline fn give_results<T: Owned, V: Owned>(edit families: Families<T>, edit step: Step<T, V>) {
+  while take step.given.pop() is some((seat, value)) { families.give_result(seat, value) }
 }
 
 spec fn has_reply<T: Owned>(tasks: Slots<Task<T>>, grant: Grant<T>) -> Bool {
@@ -627,13 +643,17 @@ inline fn Scheduler.run_in_place(
   work = copy ask.work
   @step_count += 1
   @work_count += work
-  step.begin(@step_count, stamp, work)
+  step.begin(entry.seat, @step_count, stamp, work)
   step.hold_in_place(ask.locks, first_value)
   reply = run_step(state, edit step)
   is_finished = reply is none
+  step.end(goes_on: not is_finished)
   if take reply is some(request) { ask.set(request) }
   if not step.children.is_empty() { @add_children(edit step, since: @step_count) }
   if is_finished {
+    give_results(edit @families, edit step)
+    _ = @families.start_step(entry.seat, stamp.clock + work)
+    @families.end_task(entry.seat)
     @tasks.free(entry.seat)
   } else if work > 0 {
     next_stamp = stamp.after(work)
@@ -656,16 +676,20 @@ fn Scheduler.add_children(edit self, edit step: Step<T, V>, since: Int) {
   claim every child in old step.children { has_child(@tasks, child) }
   claim keeps_elders_first(old @timeline, @timeline, since)
 
-  while step.children.pop() is some(child) {
-    invariant identical(step.children, (old step.children)[..step.children.size])
-    invariant every added in (old step.children)[step.children.size..] { has_child(@tasks, added) }
+  for done, edit child in step.children {
+    invariant identical(step.children[done..], (old step.children)[done..])
+    invariant every added in (old step.children)[..done] { has_child(@tasks, added) }
 
     if not (since <= child.stamp.task.spawned_by <= @step_count) {
       panic("a child has the wrong parent")
     }
 
-    @add_task(child.stamp, take child.ask)
+    is_parent_ending = @tasks.items[child.parent].ask.state is none
+    seat = @add_task(child.stamp, replace(edit child.ask, Ask {}))
+    @families.add_child(seat, child.parent, is_parent_ending)
   }
+
+  step.children.clear()
 }
 
 spec fn has_child<T: Owned>(tasks: Slots<Task<T>>, child: Child<T>) -> Bool {
@@ -674,12 +698,18 @@ spec fn has_child<T: Owned>(tasks: Slots<Task<T>>, child: Child<T>) -> Bool {
   }
 }
 
+pub fn Scheduler.take_first_results(edit self) -> List<T?> {
+  claim @taken == old @taken
+
+  @families.take_first_results()
+}
+
 // Call this once no batch is out and `fill` has returned false.
 pub fn Scheduler.into_outcome(take self) -> Outcome<V> {
   claim if (old self).taken.size == 0 { (old self).has_no_work() }
   claim locks.has_last_values(result.values, (old @locks).locks)
 
   if not @is_finished() { panic("the runtime stalled with work left") }
-  _ = take @tasks  // The outcome can use its memory.
+  _ = (take @tasks, take @families)  // The outcome can use their memory.
   Outcome { values: (take @locks).into_values(), task_count: @task_count, step_count: @step_count }
 }

@@ -47,21 +47,24 @@ internal inline fn Ask.set(edit self, take request: Request<T>) {
 // A request that has been admitted. Once its step has run, `ask` is the task's next one.
 internal data Grant<T: Owned> { seat: Seat, number: Int, stamp: Stamp, ask: Ask<T> }
 
-internal data Child<T: Owned> { stamp: Stamp, ask: Ask<T> }
+internal data Child<T: Owned> { parent: Seat, stamp: Stamp, ask: Ask<T> }
 
 // A running step's view of the runtime. It can't be copied, so a task can't keep one and reach a
 // value after it has let go of the lock.
 pub unique type Step<T: Owned, V: Owned> {
   // Its place among all of the run's steps, counting from 1. It's the same in every run.
   pub readonly number: Int = 0,
+  seat: Seat = 0,
   stamp: Stamp = Stamp { clock: 0, task: TaskId { spawned_by: 0, birth_order: 0 } },
   work: Size = 0,
   child_count: u32 = 0,
+  has_result: Bool = false,
   places: Places = Places.new(),  // Where its locks are, in `lent` or else in `table`.
 
   // These serve a whole batch.
   internal lent: List<Lent<V>> = [],
   internal children: List<Child<T>> = [],
+  internal given: List<(Seat, T)> = [],  // The results that tasks have ended with.
 
   // A worker that's alone has the whole run's table here, and is lent nothing.
   table: LockTable<V> = LockTable.new(),
@@ -92,14 +95,23 @@ pub inline fn Step.spawn(edit self, take request: Request<T>) {
   claim @children.size == old @children.size + 1
     and identical(@children[..old @children.size], old @children)
   claim @children.last() is some(child)
+    and child.parent == @seat
     and child.ask.asks_for(old request)
     and child.stamp.clock == @stamp.clock + @work
     and child.stamp.task == TaskId { spawned_by: @number, birth_order: old @child_count }
   claim @child_count == old @child_count + 1
 
   stamp = @stamp.after(@work).of_child(@number, @child_count)
-  @children.push(Child { stamp, ask: Ask.of(request) })
+  @children.push(Child { parent: @seat, stamp, ask: Ask.of(request) })
   @child_count += 1
+}
+
+// Ends the task with a result, as in `return step.end_with(total)`. It's a panic if the step gives
+// another, or returns a request after all.
+pub fn Step.end_with(edit self, take value: T) -> Request<T>? {
+  if replace(edit @has_result, true) { panic("a step gave two results") }
+  @given.push((@seat, value))
+  none
 }
 
 // A worker has one batch, which the scheduler fills and empties, so its lists seldom have to grow.
@@ -124,16 +136,25 @@ pub fn Batch.run(
     state = grant.ask.state.take() else panic("a step was run twice")
     @step.hold_lent(grant.ask.locks, lent_so_far)
     lent_so_far += grant.ask.locks.size()
-    @step.begin(grant.number, grant.stamp, grant.ask.work)
-    if take run_step(state, edit @step) is some(request) { grant.ask.set(request) }
+    @step.begin(grant.seat, grant.number, grant.stamp, grant.ask.work)
+    reply = run_step(state, edit @step)
+    @step.end(goes_on: reply is not none)
+    if take reply is some(request) { grant.ask.set(request) }
   }
 }
 
-internal inline fn Step.begin(edit self, number: Int, stamp: Stamp, work: Size) {
+internal inline fn Step.begin(edit self, seat: Seat, number: Int, stamp: Stamp, work: Size) {
+  @seat = seat
   @number = number
   @stamp = stamp
   @work = work
   @child_count = 0
+}
+
+internal inline fn Step.end(edit self, goes_on: Bool) {
+  if replace(edit @has_result, false) and goes_on {
+    panic("a step gave a result, but didn't end its task")
+  }
 }
 
 // Trades the step's table for the run's, and back. It panics if a lock is held or waited for.
