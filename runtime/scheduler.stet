@@ -8,9 +8,14 @@
 // Requests are therefore admitted in the order of their stamps, however the workers are timed, and
 // every line is in that order. This also rules out a deadlock, since the earliest step that hasn't
 // ended is at the front of all its lines.
+//
+// A request that waits for its task's descendants is only admitted once they've all ended. While
+// one of them is sure to have another step, the task is *held back*, out of the timeline. It
+// returns as soon as the steps under way might be their last, and not when that's known, so that no
+// later request can be admitted ahead of it meanwhile.
 
-import ./entries { Entry, is_eldest_first }
-import ./families { Families }
+import ./entries { Entry, is_elder, is_eldest_first }
+import ./families { Families, Wait }
 import ./far_future { Timed }
 import ./locks { Claim, LockTable, Seat, Ticket }
 import ./pace { Reading, Slice }
@@ -30,6 +35,7 @@ const min_stride = 8
 
 type Status =
   | idle          // It's asking for a step, or has finished.
+  | held_back     // It's waiting for its descendants, and has no entry in the timeline.
   | blocked(u32)  // It's waiting for locks, at this index of `blocked`.
   | busy(u32)     // Its step has this many locks, and is waiting for a worker or running.
 
@@ -58,6 +64,7 @@ pub type Scheduler<T: Owned, V: Owned> {
   locks: LockTable<V> = LockTable.new(),
   blocked: Slots<Blocked<T>> = Slots.new(),
   families: Families<T> = Families.new(),
+  held_back_count: Size = 0,
 
   // The steps that have all their locks and only need a worker, and the work that they've declared.
   ready: Deque<Grant<T>> = Deque(),
@@ -73,7 +80,8 @@ pub type Scheduler<T: Owned, V: Owned> {
   // The entries that a worker that's alone has taken from the timeline, and has yet to run.
   pub readonly taken: ProofOnly<List<Entry>> = proof_only([]),
 }
-  // Each task has exactly one entry, at the stamp of its next request, and there are no others.
+  // Each task that isn't held back has exactly one entry, at the stamp of its next request, and
+  // there are no others.
   claim every entry: Timed {
     @timeline.count(entry)
         + (if entry.clock == @timeline.now { @taken.count_of(entry.entry) } else { 0 })
@@ -102,7 +110,11 @@ pub type Scheduler<T: Owned, V: Owned> {
   }
 
 spec fn is_booked<T: Owned>(tasks: Slots<Task<T>>, timed: Timed) -> Bool {
-  tasks.is_taken(timed.entry.seat) and tasks.items[timed.entry.seat].stamp == stamp_of(timed)
+  is_in_turn(tasks, timed.entry.seat) and tasks.items[timed.entry.seat].stamp == stamp_of(timed)
+}
+
+spec fn is_in_turn<T: Owned>(tasks: Slots<Task<T>>, seat: Int) -> Bool {
+  tasks.is_taken(seat) and tasks.items[seat].status is not :held_back
 }
 
 spec fn has_right_status<T: Owned, V: Owned>(
@@ -113,7 +125,7 @@ spec fn has_right_status<T: Owned, V: Owned>(
 ) -> Bool {
   (held, awaited) = (table.held_by(seat), table.awaited_by(seat))
   match if seat < tasks.items.size { tasks.items[seat].status } else { Status.idle } {
-    :idle => held == 0 and awaited == 0
+    :idle | :held_back => held == 0 and awaited == 0
     :busy(count) => held == count and awaited == 0
     :blocked(index) => blocked.is_taken(index)
       and blocked.items[index].grant is some(grant)
@@ -129,7 +141,7 @@ pub spec fn Scheduler.has_no_work(self) -> Bool {
   every task in @tasks.items { has_finished(task) }
 }
 
-spec fn stamp_of(timed: Timed) -> Stamp { Stamp { clock: timed.clock, task: timed.entry.task() } }
+fn stamp_of(timed: Timed) -> Stamp { Stamp { clock: timed.clock, task: timed.entry.task() } }
 
 spec fn has_finished<T: Owned>(task: Task<T>) -> Bool {
   task.status is :idle and task.ask.state is none
@@ -248,6 +260,9 @@ pub fn Scheduler.fill(edit self, edit batch: Batch<T, V>, may_admit: Bool = true
   }
 
   for Claim { place, seat } in batch.claims { batch.step.lent.push(@locks.lend(place, seat)) }
+  for grant in batch.grants {
+    if grant.ask.waits { batch.results.push_back(@families.take_results(grant.seat)) }
+  }
 
   @ready_work -= batch.work
   @work_out += batch.work
@@ -269,12 +284,19 @@ pub fn Scheduler.is_finished(self) -> Bool {
   }
 
   proof @every_task_is_booked()
-  @timeline.is_empty()
+  if not @timeline.is_empty() { return false }
+  @check_none_held_back()
+  true
+}
+
+// For when the timeline is empty, so that nothing could end a wait.
+fn Scheduler.check_none_held_back(self) {
+  if @held_back_count > 0 { panic("a task was held back with no descendants left") }
 }
 
 proof fn Scheduler.every_task_is_booked(self) {
   claim every seat, task in @tasks.items {
-    if @tasks.is_taken(seat) and @taken.size == 0 {
+    if is_in_turn(@tasks, seat) and @taken.size == 0 {
       @timeline.count(Timed {
         clock: task.stamp.clock,
         entry: Entry.of(task.stamp.task, Seat(seat)),
@@ -293,6 +315,7 @@ inline fn Scheduler.admit_first(edit self, edit batch: Batch<T, V>) -> Bool {
   is_new_tick = @timeline.upcoming().is_empty()
   first = @timeline.first() else {
     proof @every_task_is_booked()
+    @check_none_held_back()
     return false
   }
 
@@ -309,10 +332,55 @@ inline fn Scheduler.admit_first(edit self, edit batch: Batch<T, V>) -> Bool {
     return true
   }
 
+  if @tasks.items[seat].ask.waits {
+    wait = @families.check_wait(Timed { clock: @timeline.now, entry: first })
+    if wait is :undecided {
+      if @ready.size + @steps_out == 0 { panic("a task waited for a step that isn't under way") }
+      return false
+    }
+
+    if wait is not :over {
+      @timeline.remove_first()
+      @put_off(first, wait)
+      return true
+    }
+  }
+
   proof @every_task_is_booked()
-  _ = @families.start_step(seat, @timeline.now + @tasks.items[seat].ask.work)
+  end = @timeline.now + @tasks.items[seat].ask.work
   @admit(first, edit batch)
+  if @families.start_step(seat, end) is some(guardian) {
+    @recall(guardian)
+    book(edit @timeline, stamp_of(guardian), guardian.entry.seat)
+  }
+
   true
+}
+
+// For a task whose wait isn't over, and whose entry has just been taken from the timeline.
+fn Scheduler.put_off(edit self, entry: Entry, wait: Wait) {
+  edit task = @tasks.items[entry.seat]
+  if wait is :until(clock) {
+    stamp = Stamp { clock, task: entry.task() }
+    book(edit @timeline, stamp, entry.seat)
+    task.stamp = proof_only(stamp)
+  } else {
+    task.status = :held_back
+    @held_back_count += 1
+  }
+}
+
+// For a task that was held back, and is about to have an entry again.
+fn Scheduler.recall(edit self, guardian: Timed) {
+  edit task = @tasks.items[guardian.entry.seat]
+  if task.status is not :held_back { panic("a task was recalled that wasn't held back") }
+  stamp = stamp_of(guardian)
+  task.status = :idle
+  task.stamp = proof_only(stamp)
+  @held_back_count -= 1
+
+  // If its last descendant declared no work, it follows that step although it's the elder.
+  if stamp.is_before(@last_admitted) { @last_admitted = stamp }
 }
 
 // Says that the steps which went into a batch were counted, and that it's filled before `ready` is.
@@ -432,10 +500,10 @@ spec fn has_moved_on<T: Owned>(before: Task<T>, after: Task<T>) -> Bool {
     and after.stamp.task == before.stamp.task
 }
 
-// Says that no unfinished task can make an earlier request, even one that's running.
+// Says that no task can make an earlier request, even one that's running, unless it's held back.
 spec fn is_earliest<T: Owned>(tasks: Slots<Task<T>>, stamp: Stamp) -> Bool {
   every seat, other in tasks.items {
-    if tasks.is_taken(seat) { not other.stamp.is_before(stamp) }
+    if is_in_turn(tasks, seat) { not other.stamp.is_before(stamp) }
   }
 }
 
@@ -554,7 +622,7 @@ pub fn Scheduler.run_alone(
     stride = if @workers == 1 {
       slice.steps
     } else {
-      min(slice.steps, max(@tasks.count() / 2, min_stride))
+      min(slice.steps, max((@tasks.count() - @held_back_count) / 2, min_stride))
     }
 
     var steps_left = stride
@@ -569,10 +637,9 @@ pub fn Scheduler.run_alone(
         if 2 * due.size >= stride { steps_left = 1 }
       }
 
-      entry = copy due[done]
-      if @tasks.items[entry.seat].ask.work > slice.max_work { break }
+      if @tasks.items[due[done].seat].ask.work > slice.max_work { break }
       if is_large { @prefetch(due[done..], step) }
-      if @run_in_place(entry, edit step, first_value, run_step) { done += 1 }
+      if @run_in_place(edit due[done], edit step, first_value, run_step) { done += 1 }
       steps_left -= 1
     }
 
@@ -596,7 +663,7 @@ proof fn Scheduler.first_taken_is_earliest(self) {
   prove every entry in @taken { is_booked(@tasks, Timed { clock: @timeline.now, entry }) }
   prove every seat, task in @tasks.items {
     entry = Entry.of(task.stamp.task, Seat(seat))
-    if @tasks.is_taken(seat) {
+    if is_in_turn(@tasks, seat) {
       @timeline.count(Timed { clock: task.stamp.clock, entry }) > 0
         or (task.stamp.clock == @timeline.now and @taken.has(entry))
     }
@@ -611,28 +678,42 @@ fn Scheduler.trade_tables(edit self, edit step: Step<T, V>) {
   proof locks.nobody_holds_an_idle_table(old @locks)
 }
 
-// Runs the step that's first. Returns false if it declared no work, so that its task is still
-// first.
+// Runs the step that's first. Returns false if it declared no work, so that `first` is still first.
+// That's then its own task, or the one that was waiting for it to end.
 inline fn Scheduler.run_in_place(
   edit self,
-  entry: Entry,
+  edit first: Entry,
   edit step: Step<T, V>,
   first_value: pure fn(Int) -> V,
   run_step: pure fn(take T, edit Step<T, V>) -> Request<T>?,
 ) -> Bool {
-  proved require @taken.size > 0, @taken[0] == entry, @has_taken_the_earliest()
+  proved require @taken.size > 0, @taken[0] == first, @has_taken_the_earliest()
   claim @has_taken_the_earliest()
-  claim @taken == if result { (old @taken)[1..] } else { old @taken }
+  claim @taken == if result { (old @taken)[1..] } else { [first] + (old @taken)[1..] }
 
   // Unless it has finished, the task's clock moves on by the work that it declared.
-  spec asked = (old @tasks).items[entry.seat]
-  claim if @tasks.is_taken(entry.seat) { has_moved_on(asked, @tasks.items[entry.seat]) }
+  spec seat = (old first).seat
+  spec asked = (old @tasks).items[seat]
+  claim if @tasks.is_taken(seat) { has_moved_on(asked, @tasks.items[seat]) }
 
+  entry = copy first
   stamp = Stamp { clock: @timeline.now, task: entry.task() }
   prove is_booked(@tasks, Timed { clock: stamp.clock, entry })
   proof @first_taken_is_earliest()
   @check_order(stamp)
   if @tasks.items[entry.seat].status is not :idle { panic("a task's steps overlapped") }
+  if @tasks.items[entry.seat].ask.waits and @tasks.items[entry.seat].ask.state is not none {
+    wait = @families.check_wait(Timed { clock: stamp.clock, entry })
+    if wait is :undecided { panic("a step was under way while another ran in place") }
+    if wait is not :over {
+      @put_off(entry, wait)
+      @taken = proof_only(@taken[1..])
+      return true
+    }
+
+    step.results = @families.take_results(entry.seat)
+  }
+
   edit ask = @tasks.items[entry.seat].ask
   state = ask.state.take() else {
     @tasks.free(entry.seat)
@@ -652,9 +733,20 @@ inline fn Scheduler.run_in_place(
   if not step.children.is_empty() { @add_children(edit step, since: @step_count) }
   if is_finished {
     give_results(edit @families, edit step)
-    _ = @families.start_step(entry.seat, stamp.clock + work)
+    recalled = @families.start_step(entry.seat, stamp.clock + work)
     @families.end_task(entry.seat)
     @tasks.free(entry.seat)
+    if recalled is some(guardian) {
+      @recall(guardian)
+      if guardian.clock == stamp.clock {
+        if not is_elder(guardian.entry, entry) { panic("a task waited for its elder") }
+        first = guardian.entry
+        @taken = proof_only([first] + @taken[1..])
+        return false
+      }
+
+      book(edit @timeline, stamp_of(guardian), guardian.entry.seat)
+    }
   } else if work > 0 {
     next_stamp = stamp.after(work)
     book(edit @timeline, next_stamp, entry.seat)

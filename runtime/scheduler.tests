@@ -165,3 +165,63 @@ test "a turn alone is cheap, however many tasks are due together" {
 
   expect scheduler.into_outcome().step_count == count
 }
+
+// Runs the step with this name, which spawns these children and then waits, naming lock 7.
+fn spawn_and_wait(
+  edit scheduler: Named,
+  edit running: List<Batch<Text, Int>>,
+  name: Str,
+  children: [Request<Text>],
+) {
+  at = running.find_where(batch => batch.grants[0].ask.state == name) else panic("it isn't running")
+  var batch = running.remove(at)
+  batch.run(
+    _ => 0,
+    (_, step) => {
+      for child in children { step.spawn(child) }
+      Request { state: "{name} after its wait", locks: [7], waits: true }
+    },
+  )
+
+  scheduler.finish(edit batch)
+}
+
+test "a task that waits leaves its locks to its descendants, and other tasks go on meanwhile" {
+  var scheduler = start([ask("parent", [], 1), ask("other", [], 5)])
+  var running = scheduler.take_all()
+  spawn_and_wait(edit scheduler, edit running, "parent", [ask("child", [7], 100)])
+  end_step(edit scheduler, edit running, "other", ask("other at 5", [], 200))
+  running = scheduler.take_all()
+  expect names(running) == ["child", "other at 5"]
+
+  end_step(edit scheduler, edit running, "child")
+  expect names(scheduler.take_all()) == ["parent after its wait"]
+}
+
+test "a step that may end a wait holds up the waiter's juniors on a tie, but not its elders" {
+  var scheduler = start([ask("elder", [], 10), ask("parent", [], 1), ask("junior", [], 10)])
+  var running = scheduler.take_all()
+  spawn_and_wait(edit scheduler, edit running, "parent", [ask("child", [], 9)])
+  end_step(edit scheduler, edit running, "elder", ask("elder at 10", [], 1))
+  end_step(edit scheduler, edit running, "junior", ask("junior at 10", [], 1))
+  running = scheduler.take_all()
+  expect names(running) == ["child", "elder at 10"]
+
+  if each(false, true) {
+    end_step(edit scheduler, edit running, "child", ask("child at 10", [], 1))
+    expect names(scheduler.take_all()) == ["junior at 10", "child at 10"]
+  } else {
+    end_step(edit scheduler, edit running, "child")
+    expect names(scheduler.take_all()) == ["parent after its wait", "junior at 10"]
+  }
+}
+
+test "nobody is held up for a wait that's sure to go on" {
+  var scheduler = start([ask("parent", [], 1), ask("junior", [], 10)])
+  var running = scheduler.take_all()
+  spawn_and_wait(edit scheduler, edit running, "parent", [ask("a", [], 9), ask("b", [], 9)])
+  end_step(edit scheduler, edit running, "junior", ask("junior at 10", [], 1))
+  running = scheduler.take_all()
+  end_step(edit scheduler, edit running, "a", ask("a at 10", [], 1))
+  expect names(scheduler.take_all()) == ["junior at 10", "a at 10"]
+}

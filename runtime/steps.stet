@@ -13,6 +13,9 @@ pub data Request<T: Owned> {
   locks: List<Int> = [],
   // How far the step advances the task's clock.
   work: Size = 1,
+  // Holds the request back until all of the task's descendants have ended. Only then does it get in
+  // line for its locks, and its step has the children's results.
+  waits: Bool = false,
 }
 
 // A request as the runtime keeps it. `state` is none if the task isn't asking for anything.
@@ -20,20 +23,22 @@ internal data Ask<T: Owned> {
   state: T? = none,
   locks: LockNames = LockNames.of([]),
   work: Size = 0,
+  waits: Bool = false,
 }
 
 internal spec fn Ask.asks_for(self, request: Request<T>) -> Bool {
   @state is some(state)
     and identical(state, request.state)
     and @work == request.work
+    and @waits == request.waits
     and every name: Int { @locks.list().has(name) == request.locks.has(name) }
 }
 
 internal inline fn Ask.of(take request: Request<T>) -> Ask<T> {
   claim result.asks_for(old request)
 
-  Request { state, locks, work } = take request
-  Ask { state, locks: LockNames.of(locks), work }
+  Request { state, locks, work, waits } = take request
+  Ask { state, locks: LockNames.of(locks), work, waits }
 }
 
 internal inline fn Ask.set(edit self, take request: Request<T>) {
@@ -41,6 +46,7 @@ internal inline fn Ask.set(edit self, take request: Request<T>) {
 
   @state = take request.state
   @work = request.work
+  @waits = request.waits
   @locks.set(take request.locks)
 }
 
@@ -54,6 +60,9 @@ internal data Child<T: Owned> { parent: Seat, stamp: Stamp, ask: Ask<T> }
 pub unique type Step<T: Owned, V: Owned> {
   // Its place among all of the run's steps, counting from 1. It's the same in every run.
   pub readonly number: Int = 0,
+  // If it waited, there's an entry for each child since the task's last wait, in the order of
+  // spawning. That's the child's result, or none if it gave none. The step may take them.
+  pub results: List<T?> = [],
   seat: Seat = 0,
   stamp: Stamp = Stamp { clock: 0, task: TaskId { spawned_by: 0, birth_order: 0 } },
   work: Size = 0,
@@ -117,8 +126,9 @@ pub fn Step.end_with(edit self, take value: T) -> Request<T>? {
 // A worker has one batch, which the scheduler fills and empties, so its lists seldom have to grow.
 pub data Batch<T: Owned, V: Owned> {
   grants: List<Grant<T>> = [],
-  work: i128 = 0,            // All that they declared.
-  claims: List<Claim> = [],  // Each step's locks, in order.
+  work: i128 = 0,                      // All that they declared.
+  claims: List<Claim> = [],            // Each step's locks, in order.
+  results: Deque<List<T?>> = Deque(),  // For each step that waited, in order.
   step: Step<T, V> = Step {},
 }
 
@@ -137,6 +147,10 @@ pub fn Batch.run(
     @step.hold_lent(grant.ask.locks, lent_so_far)
     lent_so_far += grant.ask.locks.size()
     @step.begin(grant.seat, grant.number, grant.stamp, grant.ask.work)
+    if grant.ask.waits {
+      @step.results = @results.pop_front() else panic("a step was started without its results")
+    }
+
     reply = run_step(state, edit @step)
     @step.end(goes_on: reply is not none)
     if take reply is some(request) { grant.ask.set(request) }
@@ -152,6 +166,7 @@ internal inline fn Step.begin(edit self, seat: Seat, number: Int, stamp: Stamp, 
 }
 
 internal inline fn Step.end(edit self, goes_on: Bool) {
+  if not @results.is_empty() { @results = [] }
   if replace(edit @has_result, false) and goes_on {
     panic("a step gave a result, but didn't end its task")
   }
