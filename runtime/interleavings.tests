@@ -4,12 +4,26 @@
 import random
 import ./pace { Slice }
 import ./scheduler { Scheduler }
-import ./steps { Batch }
-import ./programs { Holders, Program, Small, State }
+import ./steps { Batch, Request, Step }
+import ./programs { Expected, Holders, Program, Small, State }
 
 type Workers = Int where 1 <= it <= 9
 
 type Out = Batch<State, Holders>
+
+fn run_checked(
+  program: Program,
+  expected: Expected,
+  state: State,
+  edit step: Step<State, Holders>,
+) -> Request<State>? {
+  if step.results != expected.given[step.number - 1] { panic("a step got the wrong results") }
+  program.run_step(state, edit step)
+}
+
+fn has_descendant(batch: Out, name: Str) -> Bool {
+  batch.grants.any(grant => grant.ask.state is some(other) and other.name.starts_with("{name}."))
+}
 
 // Runs the program, and checks every grant against the rules as it's made. With `may_go_alone`, the
 // workers sometimes stop admitting steps, and one then runs a few in place.
@@ -30,6 +44,10 @@ fn check_interleaving(program: Program, workers: Workers, timing: u32, may_go_al
         // The step is the one that the plain version ran at this point, and it hasn't run before.
         expect expected.started[grant.number - 1] == (state.name, grant.stamp.clock)
         expect not replace(edit has_run[grant.number - 1], true)
+        if grant.ask.waits {
+          expect not out.any(batch => has_descendant(batch, state.name))
+        }
+
         for lock in Set.of(state.locks) {
           expect not in_use.has(lock)
           in_use.add(lock)
@@ -51,7 +69,7 @@ fn check_interleaving(program: Program, workers: Workers, timing: u32, may_go_al
             panic("a step ran out of turn")
           }
 
-          program.run_step(state, edit step)
+          run_checked(program, expected, state, edit step)
         },
       )
 
@@ -66,12 +84,13 @@ fn check_interleaving(program: Program, workers: Workers, timing: u32, may_go_al
         for at in 0..grant.ask.locks.size() { _ = in_use.swap_remove(grant.ask.locks.get(at)) }
       }
 
-      batch.run(_ => [], (state, step) => program.run_step(state, edit step))
+      batch.run(_ => [], (state, step) => run_checked(program, expected, state, edit step))
       runtime.finish(edit batch)
     }
   }
 
   expect has_run.all(ran => ran)
+  expect runtime.take_first_results() == expected.results
   outcome = runtime.into_outcome()
   expect outcome.values == expected.holders
   expect outcome.task_count == expected.task_count and outcome.step_count == expected.started.size
@@ -86,12 +105,41 @@ test "however workers are timed, locks have the plain version's holders" (
 }
 
 test "the same holds with more ready steps than the workers' batches can take" {
-  program = Program { seed: 1, root_count: 400, fuel: 3, lock_count: 2000, max_work: 2 }
+  program = Program {
+    seed: 1,
+    root_count: 400,
+    fuel: 3,
+    lock_count: 2000,
+    max_work: 2,
+    may_wait: each(false, true),
+  }
+
   check_interleaving(program, each(1, 2, 3), 7, each(false, true))
 }
 
 test "the same holds when nobody declares any work, or everyone wants one lock" {
   (lock_count, max_work) = each((8, 0), (1, 6), (1, 0))
-  program = Program { seed: 2, root_count: 8, fuel: 20, lock_count, max_work }
+  program = Program {
+    seed: 2,
+    root_count: 8,
+    fuel: 20,
+    lock_count,
+    max_work,
+    may_wait: each(false, true),
+  }
+
   check_interleaving(program, 4, 7, each(false, true))
+}
+
+type LittleWork = Int where 0 <= it <= 2
+
+test "the same holds in deep families that wait, with a tie at every turn" (
+  seed: u32,
+  max_work: LittleWork,
+  workers: Workers,
+  timing: u32,
+) {
+  set_time_limit(120s)
+  program = Program { seed, root_count: 3, fuel: 60, lock_count: 12, max_work, may_wait: true }
+  check_interleaving(program, workers, timing, each(false, true))
 }

@@ -15,6 +15,7 @@ pub data Program {
   lock_count: Int,
   max_work: Int,
   is_wild: Bool = false,
+  may_wait: Bool = false,  // If so, its tasks may also end with results.
 }
 
 // Few locks and little work make for many clashes and ties. Work can be 0.
@@ -25,18 +26,25 @@ pub data Small {
   lock_count: Int where 1 <= it <= 8,
   max_work: Int where 0 <= it <= 6,
   is_wild: Bool,
+  may_wait: Bool,
 }
 
 pub fn Small.program(self) -> Program {
-  Small { seed, root_count, fuel, lock_count, max_work, is_wild } = self
-  Program { seed, root_count, fuel, lock_count, max_work, is_wild }
+  Small { seed, root_count, fuel, lock_count, max_work, is_wild, may_wait } = self
+  Program { seed, root_count, fuel, lock_count, max_work, is_wild, may_wait }
 }
 
 // `name` is the task's path from its root. A task shares its fuel with its children.
 pub data State { name: Text, memory: u64, fuel: Int, locks: List<Int> }
 pub data Holder { name: Text, clock: i128, memory: u64 }
 pub type Holders = List<Holder>
-pub data Reply { memory: u64, children: List<Request<State>>, next: Request<State>? }
+
+pub data Reply {
+  memory: u64,
+  children: List<Request<State>>,
+  next: Request<State>?,
+  result: State?,
+}
 
 fn Program.request(self, edit rng: random.Rng, name: Str, fuel: Int) -> Request<State> {
   locks = List.filled_by(rng.below(if @is_wild { 8 } else { 4 }), _ => {
@@ -46,7 +54,8 @@ fn Program.request(self, edit rng: random.Rng, name: Str, fuel: Int) -> Request<
 
   state = State { name, memory: rng.next(), fuel, locks }
   scale = if @is_wild { [0, 0, 4, 6, 53][rng.below(5)] } else { 0 }
-  Request { state, locks, work: rng.between(0, @max_work) << scale }
+  work = rng.between(0, @max_work) << scale
+  Request { state, locks, work, waits: @may_wait and rng.chance(0.4) }
 }
 
 pub fn Program.roots(self) -> List<Request<State>> {
@@ -55,9 +64,10 @@ pub fn Program.roots(self) -> List<Request<State>> {
 }
 
 // `seen` has what the last holder left in each of the step's locks.
-fn Program.reply(self, state: State, seen: [u64]) -> Reply {
+fn Program.reply(self, state: State, seen: [u64], results: [State?]) -> Reply {
   var memory = state.memory
   for each in seen { memory = memory *% 31 +% each }
+  for entry in results { memory = memory *% 31 +% (entry?.memory else 1) }
 
   var rng = random.new(memory), fuel = state.fuel, children = List<Request<State>>()
   while fuel > 0 and rng.chance(0.4) {
@@ -67,59 +77,115 @@ fn Program.reply(self, state: State, seen: [u64]) -> Reply {
   }
 
   next = if fuel > 0 { some(@request(edit rng, state.name, fuel - 1)) } else { none }
-  Reply { memory, children, next }
+  has_result = @may_wait and next is none and rng.chance(0.7)
+  Reply {
+    memory,
+    children,
+    next,
+    result: if has_result { State { ..state, memory } } else { none },
+  }
 }
 
 fn last_memory(holders: Holders) -> u64 { holders.last()?.memory else 0 }
 
 pub fn Program.run_step(self, state: State, edit step: Step<State, Holders>) -> Request<State>? {
-  reply = @reply(state, state.locks.map(lock => last_memory(step.value(lock))))
+  reply = @reply(state, state.locks.map(lock => last_memory(step.value(lock))), step.results)
   holder = Holder { name: state.name, clock: step.clock(), memory: reply.memory }
   for lock in Set.of(state.locks) { step.value(lock).push(holder) }
   for child in reply.children { step.spawn(child) }
-  reply.next
+  if reply.result is some(result) { step.end_with(result) } else { reply.next }
 }
 
-// A task's whole family line, with none of the runtime's numbering: when it was born, then its
-// parent's line, and then its place among the children of that step. A root was born before time 0.
-// `steps_done` tells apart a parent's steps that began at the same time.
-data Plain { clock: i128, line: List<i128>, steps_done: Int, request: Request<State> }
+// `line` is a task's whole family line, with none of the runtime's numbering: when it was born,
+// then its parent's line, and then its place among the children of that step. A root was born
+// before time
+// 0. `steps_done` tells apart a parent's steps that began at the same time.
+//
+// Tasks are kept in the order of spawning, even once they've ended, and are known by their indexes.
+data Plain {
+  clock: i128,
+  line: List<i128>,
+  steps_done: Int = 0,
+  request: Request<State>?,
+  ancestors: List<Int> = [],
+  descendants_left: Int = 0,
+  descendants_end: i128 = 0,
+  uncollected: List<Int> = [],
+  result: State? = none,
+}
 
-// `started` has each step's task and clock, in order.
-pub data Expected { holders: Map<Int, Holders>, started: List<(Text, i128)>, task_count: Int }
+// Returns the clock of the task's next step, or none if it has ended or is held back.
+fn Plain.due(self) -> i128? {
+  if not (try @request).waits { return @clock }
+  if @descendants_left > 0 { none } else { max(@clock, @descendants_end) }
+}
 
-// Runs one step at a time, and always that of the task with the lowest clock and the eldest line.
-pub fn Program.run_plainly(self) -> Expected {
-  var expected = Expected { holders: Map(), started: [], task_count: 0 }, tasks = List<Plain>()
-  for index, request in @roots() {
-    tasks.push(Plain { clock: 0, line: [-1, index], steps_done: 0, request })
+// `started` has each step's task and clock, in order, and `given` has its entries.
+pub data Expected {
+  holders: Map<Int, Holders> = Map(),
+  started: List<(Text, i128)> = [],
+  given: List<List<State?>> = [],
+  task_count: Int = 0,
+  results: List<State?> = [],
+}
+
+// Returns the task with the lowest clock, and the elder on a tie. Without waits, that's also the
+// one with the eldest line. With them, a step can follow a younger task's at the same time.
+fn Program.choose(self, tasks: [Plain]) -> Int? {
+  var first: Int? = none
+  for index, task in tasks {
+    clock = task.due() else continue
+    if first is some(other) and tasks[other].due() is some(best) {
+      is_elder = not @may_wait and task.line[..] < tasks[other].line[..]
+      if clock > best or (clock == best and not is_elder) { continue }
+    }
+
+    first = index
   }
 
-  while tasks.find_min_by(task => (task.clock, task.line[..])) is some(first) {
-    task = tasks.remove(first)
-    state = task.request.state
+  first
+}
+
+// Runs one step at a time.
+pub fn Program.run_plainly(self) -> Expected {
+  var expected = Expected {}, tasks = List<Plain>()
+  for index, request in @roots() { tasks.push(Plain { clock: 0, line: [-1, index], request }) }
+
+  while @choose(tasks) is some(first) {
+    task = copy tasks[first]
+    request = task.request else panic("it has ended")
+    (state, start) = (request.state, task.due() else panic("it's held back"))
+    collected = if request.waits { tasks[first].uncollected.take() } else { List<Int>() }
+    given = collected.map(child => tasks[child].result)
     seen = state.locks.map(lock => last_memory(expected.holders.get(lock) else []))
-    reply = @reply(state, seen)
-    expected.started.push((state.name, task.clock))
+    reply = @reply(state, seen, given)
+    expected.started.push((state.name, start))
+    expected.given.push(given)
     for lock in Set.of(state.locks) {
-      holder = Holder { name: state.name, clock: task.clock, memory: reply.memory }
+      holder = Holder { name: state.name, clock: start, memory: reply.memory }
       expected.holders.get_or_insert(lock, []).push(holder)
     }
 
-    clock = task.clock + task.request.work
-    for index, request in reply.children {
-      var line: List<i128> = [task.clock]
+    clock = start + request.work
+    for index, child in reply.children {
+      var line: List<i128> = [start]
       line.extend(task.line)
       line.extend([i128(task.steps_done), i128(index)])
-      tasks.push(Plain { clock, line, steps_done: 0, request })
+      tasks[first].uncollected.push(tasks.size)
+      tasks.push(Plain { clock, line, request: child, ancestors: task.ancestors + [first] })
     }
 
-    if reply.next is some(request) {
-      tasks.push(Plain { clock, line: task.line, steps_done: task.steps_done + 1, request })
-    } else {
-      expected.task_count += 1
+    edit stepped = tasks[first]
+    (stepped.clock, stepped.request, stepped.result) = (clock, reply.next, reply.result)
+    stepped.steps_done += 1
+    stepped.descendants_left += reply.children.size
+    for ancestor in task.ancestors {
+      tasks[ancestor].descendants_left += reply.children.size - Int(reply.next is none)
+      tasks[ancestor].descendants_end = max(tasks[ancestor].descendants_end, clock)
     }
   }
 
+  expected.task_count = tasks.count(task => task.request is none)
+  expected.results = tasks[..@root_count].map(root => root.result)
   expected
 }

@@ -77,6 +77,17 @@ test "workers that race, sleep and wake in any order all stop, with the plain ve
   })
 }
 
+test "so do workers whose tasks wait for their children" {
+  program = Program { ..sample, root_count: 2, fuel: 12, max_work: 1, may_wait: true }
+  (expected, sharing) = (program.run_plainly(), each(Sharing.always, :by_turns(2)))
+  expect expected.given.any(entries => entries.size > 0)
+  simulate(only: [], () => {
+    start = Clock.monotonic()
+    expect run(program, 4, 4, sharing).0 == expected.holders
+    expect Clock.monotonic() - start < 1h
+  })
+}
+
 test "no sleeper has to wait for a roll call to find that it was woken" {
   sim.set_max_delay(0ms)
   (program, sharing) = (each(sample, longer), each(Sharing.timed, :always, :by_turns(2)))
