@@ -28,6 +28,14 @@ fn at_time(clock: LogicalTime, task: Int) -> Timed {
 }
 
 fn check_wait_of(edit families: Families<Int>, edit tree: List<Plain>, task: Int, now: Int) {
+  if not families.is_counting {
+    families.start_counting()
+    for seat, other in tree {
+      if other.stage != :ended { families.count(Seat(seat)) }
+      if other.stage == :running { _ = families.start_step(Seat(seat), other.end) }
+    }
+  }
+
   below = descendants(tree, task)
   latest_end = below.map(other => other.end).max() else 0
   has_ended = below.all(other => other.stage == :ended)
@@ -65,7 +73,12 @@ fn end_step_of(
     tree[task].result = task
   }
 
-  if is_ending { families.end_task(Seat(task)) } else { families.end_step(Seat(task)) }
+  if is_ending {
+    families.end_task(Seat(task), tree[task].end)
+  } else {
+    families.end_step(Seat(task))
+  }
+
   tree[task].stage = if is_ending { :ended } else { :asking }
 }
 
@@ -73,10 +86,12 @@ test "in any order of events, waits and results are those of a plain family tree
   var rng = random.new(seed), families = Families<Int>.new()
   var tree = List.filled(3, Plain { parent: none })
   for root in 0..3 { families.add_root(Seat(root)) }
+  first_wait = rng.below(40)
   while tree.any(task => task.stage is :asking | :running) {
     task = rng.below(tree.size)
     match tree[task].stage {
-      :asking if rng.chance(0.4) => check_wait_of(edit families, edit tree, task, rng.below(120))
+      :asking if tree.size >= first_wait and rng.chance(0.4) =>
+        check_wait_of(edit families, edit tree, task, rng.below(120))
       :asking => {
         tree[task].end += rng.below(30)
         tree[task].stage = :running
@@ -91,10 +106,11 @@ test "in any order of events, waits and results are those of a plain family tree
     }
   }
 
-  // Nobody is still held back, and only the run's family is left, with any that it was merged into.
+  // Nobody is still held back, and only the run's family is needed.
   expect tree.all(task => task.stage == :ended)
   expect families.take_first_results() == tree[..3].map(root => root.result)
-  expect families.all.count() <= 1 + families.all.items[families.head_of(the_run)].height
+  families.tidy()
+  expect families.all.count() == 1
 }
 
 test "a line of parents that each end after their child has begun leaves nothing behind" {
@@ -107,9 +123,9 @@ test "a line of parents that each end after their child has begun leaves nothing
     families.end_step(parent)
     _ = families.start_step(parent, 0)
     families.give_result(parent, generation)
-    families.end_task(parent)
+    families.end_task(parent, 0)
   }
 
-  expect families.all.items.size == 3
-  expect families.all.items.sum(family => family.results.size) == 1  // The root's.
+  expect families.all.items.size == 2
+  expect families.results.sum(given => given.size) == 1  // The root's.
 }

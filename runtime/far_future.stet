@@ -54,6 +54,12 @@ pub fn FarFuture.is_empty(self) -> Bool {
   (@in_use[0] | @in_use[1]) == 0
 }
 
+pub fn FarFuture.each(self, visit: fn(Timed)) {
+  for bucket in @buckets {
+    for task in bucket.tasks { visit(task) }
+  }
+}
+
 // The clock has to be later than the last that was taken out.
 pub fn FarFuture.add(edit self, clock: LogicalTime, entry: Entry) {
   require clock > @last_taken

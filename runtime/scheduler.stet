@@ -333,7 +333,7 @@ inline fn Scheduler.admit_first(edit self, edit batch: Batch<T, V>) -> Bool {
   }
 
   if @tasks.items[seat].ask.waits {
-    wait = @families.check_wait(Timed { clock: @timeline.now, entry: first })
+    wait = @check_wait(first)
     if wait is :undecided {
       if @ready.size + @steps_out == 0 { panic("a task waited for a step that isn't under way") }
       return false
@@ -355,6 +355,23 @@ inline fn Scheduler.admit_first(edit self, edit batch: Batch<T, V>) -> Bool {
   }
 
   true
+}
+
+fn Scheduler.check_wait(edit self, first: Entry) -> Wait {
+  if not @families.is_counting { start_counting(edit @families, @tasks.items, @timeline) }
+  @families.check_wait(Timed { clock: @timeline.now, entry: first })
+}
+
+fn start_counting<T: Owned>(edit families: Families<T>, tasks: [Task<T>], timeline: Timeline) {
+  families.start_counting()
+  for seat, task in tasks {
+    if task.status is not :idle or task.ask.state is not none { families.count(Seat(seat)) }
+  }
+
+  // A running task's entry is at the end of its step.
+  timeline.each(timed => if tasks[timed.entry.seat].status is not :idle {
+    _ = families.start_step(timed.entry.seat, timed.clock)
+  })
 }
 
 // For a task whose wait isn't over, and whose entry has just been taken from the timeline.
@@ -526,6 +543,8 @@ fn Scheduler.prefetch_batch(self) {
 inline fn Scheduler.prefetch(self, upcoming: [Entry], step: Step<T, V>) {
   if upcoming.size <= 12 { return }
   @tasks.items.prefetch(upcoming[12].seat)
+  @families.prefetch_member(upcoming[12].seat)
+  @families.prefetch_families(upcoming[6].seat)
   step.prefetch(@tasks.items[upcoming[8].seat].ask.locks, @tasks.items[upcoming[4].seat].ask.locks)
 }
 
@@ -540,8 +559,10 @@ pub fn Scheduler.finish(edit self, edit batch: Batch<T, V>) {
   @batches_out -= 1
   @work_out -= batch.work
   for Claim { place, .. } in batch.claims { @locks.locks.prefetch(place) }
+  for grant in batch.grants { @families.prefetch_member(grant.seat) }
   for index, edit lent in batch.step.lent { @pass_on(batch.claims[index], lent.value.take()) }
 
+  for grant in batch.grants { @families.prefetch_families(grant.seat) }
   for done, edit grant in batch.grants {
     invariant identical(batch.grants[done..], (old batch.grants)[done..])
     invariant every ended in (old batch.grants)[..done] { has_reply(@tasks, ended) }
@@ -555,9 +576,10 @@ pub fn Scheduler.finish(edit self, edit batch: Batch<T, V>) {
 
   @add_children(edit batch.step, since: 1)
   give_results(edit @families, edit batch.step)
-  for Grant { seat, .. } in batch.grants {
+  for Grant { seat, stamp, .. } in batch.grants {
+    // A task that has finished is left with the work of its last step.
     if @tasks.items[seat].ask.state is none {
-      @families.end_task(seat)
+      @families.end_task(seat, stamp.clock + @tasks.items[seat].ask.work)
     } else {
       @families.end_step(seat)
     }
@@ -703,7 +725,7 @@ inline fn Scheduler.run_in_place(
   @check_order(stamp)
   if @tasks.items[entry.seat].status is not :idle { panic("a task's steps overlapped") }
   if @tasks.items[entry.seat].ask.waits and @tasks.items[entry.seat].ask.state is not none {
-    wait = @families.check_wait(Timed { clock: stamp.clock, entry })
+    wait = @check_wait(entry)
     if wait is :undecided { panic("a step was under way while another ran in place") }
     if wait is not :over {
       @put_off(entry, wait)
@@ -734,7 +756,7 @@ inline fn Scheduler.run_in_place(
   if is_finished {
     give_results(edit @families, edit step)
     recalled = @families.start_step(entry.seat, stamp.clock + work)
-    @families.end_task(entry.seat)
+    @families.end_task(entry.seat, stamp.clock + work)
     @tasks.free(entry.seat)
     if recalled is some(guardian) {
       @recall(guardian)

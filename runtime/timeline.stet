@@ -101,6 +101,17 @@ pub fn Timeline.is_empty(self) -> Bool {
   @next == @due.size and @in_use == 0 and @far.is_empty()
 }
 
+// Visits every task, in no particular order.
+pub fn Timeline.each(self, visit: fn(Timed)) {
+  for entry in @due[@next..] { visit(Timed { clock: @now, entry }) }
+  for entry in @latecomers.unordered() { visit(Timed { clock: @now, entry }) }
+  for delay in 0..slot_count {
+    for entry in @slots[slot_of(@now + delay)] { visit(Timed { clock: @now + delay, entry }) }
+  }
+
+  @far.each(visit)
+}
+
 // Adds a task that's due `delay` after `now`.
 pub inline fn Timeline.add(edit self, delay: Size, entry: Entry) {
   claim @now == old @now and (@front() is none) == ((old self).front() is none)

@@ -40,6 +40,9 @@ fn check_against_list(start: LogicalTime, actions: [Action]) {
         }
 
         expect timeline.is_empty() == model.is_empty()
+        var visited = List<(LogicalTime, Entry)>()
+        timeline.each(task => visited.push((task.clock, task.entry)))
+        expect visited.size == model.size and model.all(task => visited.has(task))
         continue
       }
     }
