@@ -1,0 +1,236 @@
+// Runs programs that wait on real threads, at full size, and checks their answers, time and memory.
+
+import cores
+import io
+import lockstep { Request, Sharing, Step }
+
+// A step may take this long on average. That's far more than it needs even on a busy machine, and
+// far less than a scheduler would take that searched a task's relatives.
+const time_per_step = 50us
+
+// Threads' stacks and the like take some memory. Two bytes for each task of a long run would take
+// more.
+const spare_kb = 5000
+
+// A task's state. `total` and `seen` are results.
+type Job =
+  | total(Int)
+  | seen(Seen)
+  | add_up(Int)  // Ends with this plus its children's results, or a root with `seen`.
+  | halve(first: Int, last: Int)  // Adds up these numbers.
+  | nest(left: Int)  // Waits for a child that does the same.
+  | fan_out(count: Int)  // Waits for this many children, which each wait for one.
+  | watch(Line, length: Int)  // Waits for a line of descendants, which don't wait.
+  | descend(Line, left: Int)
+  | repeat(left: Int)  // Spawns a child and waits, over and over.
+  | dawdle             // Takes about 50 ms.
+  | watch_dawdler
+  | ask_for_lock
+  | sign
+
+// What a step saw. `given` counts its entries that have a result, and `total` adds them up.
+data Seen { number: Int, clock: i128, entries: Int, given: Int, total: Int }
+
+// What a task in a line does, besides spawning the next.
+type Line =
+  | ends
+  | lingers       // It takes another step, and ends with a result after its child has begun.
+  | leaves_child  // It spawns a child that stays until the line has ended, and goes on.
+
+// Lock 7 lists its holders, by their birth order and clock.
+type Holders = List<(u32, i128)>
+
+locked port Jobs = lockstep.Runtime<Job, Holders>
+
+fn add_up(extra: Int) -> Request<Job> { Request { state: :add_up(extra), waits: true } }
+
+fn run_step(job: Job, edit step: Step<Job, Holders>) -> Request<Job>? {
+  match job {
+    :total(_) | :seen(_) => step.end_with(job)
+    :add_up(extra) => {
+      total = extra + step.results.sum(total_in)
+      if step.task().spawned_by > 0 { return step.end_with(:total(total)) }
+      (entries, given) = (step.results.size, step.results.count(entry => entry is not none))
+      step.end_with(:seen(Seen { number: step.number, clock: step.clock(), entries, given, total }))
+    }
+    :halve(first, last) if first == last => step.end_with(:total(first))
+    :halve(first, last) => {
+      step.spawn(Request { state: :halve(first, (first + last) / 2) })
+      step.spawn(Request { state: :halve((first + last) / 2 + 1, last) })
+      add_up(0)
+    }
+    :nest(1) => step.end_with(:total(1))
+    :nest(left) => {
+      step.spawn(Request { state: :nest(left - 1) })
+      add_up(1)
+    }
+    :fan_out(count) => {
+      for _ in 0..count { step.spawn(Request { state: :nest(2) }) }
+      add_up(0)
+    }
+    :watch(line, length) => {
+      step.spawn(Request { state: :descend(line, length) })
+      add_up(0)
+    }
+    :descend(line, left) => descend(line, left, edit step)
+    :repeat(0) => none
+    :repeat(left) => {
+      step.spawn(Request { state: :total(left) })
+      Request { state: :repeat(left - 1), waits: true }
+    }
+    :dawdle => {
+      var memory = u64(step.number)
+      for _ in 0..22_000_000 { memory = (memory ^ (memory >> 29)) *% 0x9e37_79b9_7f4a_7c15 }
+      step.end_with(:total(Int(memory >> 1)))
+    }
+    :watch_dawdler => {
+      step.spawn(Request { state: :dawdle, work: 9 })
+      Request { state: :sign, locks: [7], waits: true }
+    }
+    :ask_for_lock => Request { state: :sign, locks: [7] }
+    :sign => {
+      holder = (step.task().birth_order, step.clock())
+      step.value(7).push(holder)
+      none
+    }
+  }
+}
+
+fn descend(line: Line, left: Int, edit step: Step<Job, Holders>) -> Request<Job>? {
+  if left > 1 { step.spawn(Request { state: :descend(line, left - 1) }) }
+  match line {
+    :ends => none
+    :lingers => Request { state: :total(0), work: 3 }
+    :leaves_child => {
+      step.spawn(Request { state: :nest(2), work: 1_000_000 })
+      Request { state: :total(0) }
+    }
+  }
+}
+
+fn total_in(entry: Job?) -> Int {
+  if entry is some(:total(total)) { total } else { 0 }
+}
+
+// `seen` is the first task's result.
+data Answer { task_count: Int, step_count: Int, seen: Seen? = none, holders: Holders = [] }
+
+data Failed { run: Text, problem: Text }
+
+fn check(roots: [Request<Job>], expected: Answer) {
+  for sharing in [Sharing.timed, :always, :by_turns(500)] {
+    for workers in [1, 2, 4, 16] { check_run(roots, expected, workers, sharing) }
+  }
+}
+
+fn check_run(roots: [Request<Job>], expected: Answer, workers: Int, sharing: Sharing) {
+  start = Clock.monotonic()
+  (outcome, results) = with Jobs = lockstep.new<Job, Holders>(roots, workers, sharing) {
+    cores.each(workers, _ => lockstep.work(Jobs, _ => [], run_step))
+    Jobs.take_outcome_and_results()
+  }
+
+  time = Clock.monotonic() - start
+  run = "{roots[0].state} on {workers}, {sharing}"
+  Console.print("{run}: {time}")
+  answer = Answer {
+    task_count: outcome.task_count,
+    step_count: outcome.step_count,
+    seen: if results[0] is some(:seen(seen)) { seen } else { none },
+    holders: outcome.values.get(7) else [],
+  }
+
+  if answer != expected or outcome.values.size != Int(not answer.holders.is_empty()) {
+    fail Failed { run, problem: "the answer was {answer}" }
+  }
+
+  if time > 2s + time_per_step * answer.step_count { fail Failed { run, problem: "too slow" } }
+}
+
+// For a run that ends with its only first task's wait.
+fn check_wait(job: Job, task_count: Int, last: Seen) {
+  check([Request { state: job }], Answer { task_count, step_count: last.number, seen: last })
+}
+
+fn check_lines(length: Int) {
+  check_wait(:watch(:ends, length), length + 1, Seen {
+    number: length + 2,
+    clock: length + 1,
+    entries: 1,
+    given: 0,
+    total: 0,
+  })
+
+  short = length / 10
+  check_wait(:watch(:lingers, short), short + 1, Seen {
+    number: 2 * short + 2,
+    clock: short + 4,
+    entries: 1,
+    given: 1,
+    total: 0,
+  })
+
+  check([Request { state: :repeat(short) }], Answer {
+    task_count: short + 1,
+    step_count: 2 * short + 1,
+  })
+}
+
+// Returns none on a system that doesn't say.
+fn peak_kb() -> Int? {
+  status = io.read("/proc/self/status") catch _ { return none }
+  line = try status.split('\n').first_where(each => each.starts_with("VmHWM:"))
+  (try line.words().get(1)).to_int()
+}
+
+// This has to come first, while the peak is low.
+fn check_memory() {
+  check_lines(3000)
+  before = peak_kb()
+  check_lines(3_000_000)
+  if before is some(low) and peak_kb() is some(high) {
+    Console.print("the peak went from {low} KB to {high}")
+    if high > low + spare_kb { fail Failed { run: "long lines", problem: "memory grew" } }
+  }
+}
+
+fn main() {
+  check_memory()
+
+  (p, q) = (Request<Job> { state: :watch_dawdler }, Request<Job> { state: :ask_for_lock, work: 10 })
+  for roots in [[p, q], [q, p]] {
+    check(roots, Answer { task_count: 3, step_count: 5, holders: [(0, 10), (1, 10)] })
+  }
+
+  check_wait(:halve(1, 262_144), 524_287, Seen {
+    number: 786_430,
+    clock: 36,
+    entries: 2,
+    given: 2,
+    total: 34_359_869_440,
+  })
+
+  check_wait(:nest(300_000), 300_000, Seen {
+    number: 599_999,
+    clock: 599_998,
+    entries: 1,
+    given: 1,
+    total: 300_000,
+  })
+
+  check_wait(:fan_out(100_000), 200_001, Seen {
+    number: 300_002,
+    clock: 4,
+    entries: 100_000,
+    given: 100_000,
+    total: 200_000,
+  })
+
+  check_wait(:watch(:leaves_child, 60_000), 180_001, Seen {
+    number: 300_002,
+    clock: 1_060_003,
+    entries: 1,
+    given: 1,
+    total: 0,
+  })
+}
