@@ -35,6 +35,7 @@ fn check_interleaving(program: Program, workers: Workers, timing: u32, may_go_al
   var is_draining = false
   loop {
     if may_go_alone and rng.chance(0.2) { is_draining = not is_draining }
+    if rng.chance(0.02) { runtime.sweep() }
     wants_work = out.is_empty() or (out.size < workers and rng.chance(0.7))
     var fresh = Out {}
     if wants_work and runtime.fill(edit fresh, may_admit: not is_draining) {

@@ -33,6 +33,9 @@ const cached_items = 2000
 // However few tasks there are, a worker that's alone may run this many steps without a pause.
 const min_stride = 8
 
+// It isn't worth going through the timeline to free fewer seats than this.
+const min_sweep = 32
+
 type Status =
   | idle          // It's asking for a step, or has finished.
   | held_back     // It's waiting for its descendants, and has no entry in the timeline.
@@ -65,6 +68,7 @@ pub type Scheduler<T: Owned, V: Owned> {
   blocked: Slots<Blocked<T>> = Slots.new(),
   families: Families<T> = Families.new(),
   held_back_count: Size = 0,
+  finished_count: Size = 0,  // The tasks that have finished, but are still in the timeline.
 
   // The steps that have all their locks and only need a worker, and the work that they've declared.
   ready: Deque<Grant<T>> = Deque(),
@@ -226,6 +230,9 @@ pub fn Scheduler.fill(edit self, edit batch: Batch<T, V>, may_admit: Bool = true
   claim result or @ready.size == 0
   claim if not result and may_admit and @steps_out == 0 { @has_no_work() }
 
+  is_full = @tasks.count() == @tasks.items.size
+  if is_full and @finished_count >= max(@tasks.count() / 2, min_sweep) { @sweep() }
+
   // Steps are admitted straight into the batch, whose memory is in this core's cache.
   @prefetch_batch()
   while batch.grants.size < max_batch_size and @ready.pop_front() is some(grant) {
@@ -269,6 +276,25 @@ pub fn Scheduler.fill(edit self, edit batch: Batch<T, V>, may_admit: Bool = true
   @work_count += batch.work
   @batches_out += 1
   true
+}
+
+// A task that finishes in a shared step keeps its seat until the time that the step ends, which may
+// be far off. This frees all such seats now.
+pub fn Scheduler.sweep(edit self) {
+  proved require @taken.size == 0
+  claim @taken.size == 0 and @steps_out == old @steps_out and @ready.size == old @ready.size
+
+  var rest = replace(edit @timeline, Timeline.new(@timeline.now))
+  while rest.first() is some(entry) {
+    rest.remove_first()
+    if @tasks.items[entry.seat].status is :idle and @tasks.items[entry.seat].ask.state is none {
+      @tasks.free(entry.seat)
+    } else {
+      book(edit @timeline, Stamp { clock: rest.now, task: entry.task() }, entry.seat)
+    }
+  }
+
+  @finished_count = 0
 }
 
 pub fn Scheduler.ready_count(self) -> Size { @ready.size }
@@ -329,6 +355,7 @@ inline fn Scheduler.admit_first(edit self, edit batch: Batch<T, V>) -> Bool {
   if @tasks.items[seat].ask.state is none {
     @timeline.remove_first()
     @tasks.free(seat)
+    @finished_count -= 1
     return true
   }
 
@@ -580,6 +607,7 @@ pub fn Scheduler.finish(edit self, edit batch: Batch<T, V>) {
     // A task that has finished is left with the work of its last step.
     if @tasks.items[seat].ask.state is none {
       @families.end_task(seat, stamp.clock + @tasks.items[seat].ask.work)
+      @finished_count += 1
     } else {
       @families.end_step(seat)
     }
@@ -739,6 +767,7 @@ inline fn Scheduler.run_in_place(
   edit ask = @tasks.items[entry.seat].ask
   state = ask.state.take() else {
     @tasks.free(entry.seat)
+    @finished_count -= 1
     @taken = proof_only(@taken[1..])
     return true
   }

@@ -225,3 +225,22 @@ test "nobody is held up for a wait that's sure to go on" {
   end_step(edit scheduler, edit running, "a", ask("a at 10", [], 1))
   expect names(scheduler.take_all()) == ["junior at 10", "a at 10"]
 }
+
+test "tasks that have ended don't pile up, however far off their last steps end" {
+  var scheduler = Scheduler<Int, Int>.new([Request { state: 5000 }], 2)
+  while scheduler.next_batch() is some(granted) {
+    var batch = take granted
+    batch.run(
+      _ => 0,
+      (left, step) => {
+        if left > 0 { step.spawn(Request { state: 0, work: 1_000_000 }) }
+        if left > 0 { Request { state: left - 1 } } else { none }
+      },
+    )
+
+    scheduler.finish(edit batch)
+  }
+
+  expect scheduler.tasks.items.size <= 100
+  expect scheduler.into_outcome().task_count == 5001
+}

@@ -86,10 +86,11 @@ pub spec fn Timeline.has_no_tasks(self) -> Bool {
 // Says that every slot's clock fits in a LogicalTime, as it does for at least 2^70 steps.
 pub spec fn Timeline.is_in_range(self) -> Bool { @now <= LogicalTime.max_value() - slot_count }
 
-pub fn Timeline.new() -> Timeline {
-  claim result.now == 0 and result.has_no_tasks()
+pub fn Timeline.new(now: LogicalTime = 0) -> Timeline {
+  require now >= 0
+  claim result.now == now and result.has_no_tasks()
 
-  Timeline {}
+  Timeline { now }
 }
 
 pub fn Timeline.is_empty(self) -> Bool {
