@@ -22,14 +22,24 @@ const the_run: FamilyId = 0
 // Tidying visits every seat, so it's done once there's a family to free for this many of them.
 const seats_per_freed_family = 4
 
+// For the claims, tasks are numbered as they're added, and each lists its ancestors' numbers.
+spec data Birth { number: Int = 0, ancestors: List<Int> = [] }
+
 // `place` is where a task's result goes among its family's. It has none in any but its parent's.
-data Member { family: FamilyId = the_run, place: Size? = none, own_family: FamilyId? = none }
+data Member {
+  is_alive: Bool = false,
+  family: FamilyId = the_run,
+  place: Size? = none,
+  own_family: FamilyId? = none,
+  birth: ProofOnly<Birth> = proof_only(Birth {}),
+}
 
 // It's kept small, since a program that never waits has these too.
 data Family {
   child_count: Size = 0,        // Since the parent's last wait.
   latest_end: LogicalTime = 0,  // Of the wards' steps, even for wards that have ended.
   passed_to: FamilyId? = none,  // It's none until the parent has ended.
+  parent: ProofOnly<Seat> = proof_only(0),
 }
 
 // A ward is *running* from when its step is admitted until that step has ended, and otherwise it's
@@ -53,6 +63,93 @@ pub type Families<T: Owned> {
   // Wards aren't counted until a task waits. That would double the cost of a light step in some
   // programs that never do.
   pub readonly is_counting: Bool = false,
+
+  // For each family, the one whose parent is its members' guardian.
+  heirs: ProofOnly<List<FamilyId>> = proof_only([the_run]),
+  last_birth: ProofOnly<Birth> = proof_only(Birth {}),
+}
+  claim @all.is_tidy() and @heirs.size == @all.items.size and has_parent(@all, the_run)
+  claim every member in @members { @all.is_taken(member.family) }
+  // Following `passed_to` leads to the heir.
+  claim every id, family in @all.items {
+    if @all.is_taken(id) {
+      has_parent(@all, @heirs[id])
+        and if family.passed_to is some(next) {
+          @all.is_taken(next)
+            and @heirs[id] == @heirs[next]
+            and any each in @orphaned { each == id }
+        } else {
+          @heirs[id] == id
+        }
+    }
+  }
+  claim every j, id in @orphaned {
+    @all.is_taken(id) and not has_parent(@all, id) and every i in 0..j { @orphaned[i] != id }
+  }
+  // A parent and its family know each other.
+  claim every seat, member in @members {
+    if member.is_alive and member.own_family is some(own) {
+      own != the_run and has_parent(@all, own) and @all.items[own].parent == seat
+    }
+  }
+  claim every id, family in @all.items {
+    if id != the_run and has_parent(@all, id) {
+      @members.get(family.parent) is some(parent)
+        and parent.is_alive
+        and parent.own_family is some(own)
+        and own == id
+    }
+  }
+  claim every j, member in @members {
+    if member.is_alive {
+      member.birth.number <= @last_birth.number
+        and (every ancestor in member.birth.ancestors { ancestor < member.birth.number })
+        and every i, other in @members {
+          i == j or not other.is_alive or other.birth.number != member.birth.number
+        }
+    }
+  }
+  // A task's guardian is elder, and each other ancestor that's alive is also the guardian's.
+  claim every member in @members {
+    if member.is_alive and @heirs[member.family] != the_run {
+      @members[@all.items[@heirs[member.family]].parent].birth.number < member.birth.number
+    }
+  }
+  claim every member in @members {
+    every ancestor in @members {
+      if descends(member, ancestor) {
+        heir = @heirs[member.family]
+        guardian = @members.get(@all.items[heir].parent) else Member {}
+        heir != the_run and (ancestor.own_family == heir or descends(guardian, ancestor))
+      }
+    }
+  }
+  // The counts are right.
+  claim @wards.size == if @is_counting { @all.items.size } else { 0 }
+  claim every id, wards in @wards {
+    wards.asking + wards.running == count_wards(@members, @heirs, id)
+  }
+
+spec fn has_parent(all: Slots<Family>, id: Int) -> Bool {
+  all.is_taken(id) and all.items[id].passed_to is none
+}
+
+spec fn descends(member: Member, ancestor: Member) -> Bool {
+  member.is_alive and ancestor.is_alive and member.birth.ancestors.has(ancestor.birth.number)
+}
+
+spec fn count_wards(members: [Member], heirs: [FamilyId], id: Int) -> Int {
+  members.count(member => is_ward(member, heirs, id))
+}
+
+spec fn is_ward(member: Member, heirs: [FamilyId], id: Int) -> Bool {
+  member.is_alive and member.family < heirs.size and heirs[member.family] == id
+}
+
+// Says that every descendant of this task has ended.
+pub spec fn Families.has_no_descendants(self, seat: Seat) -> Bool {
+  opaque
+  seat < @members.size and every member in @members { not descends(member, @members[seat]) }
 }
 
 // What's known of a wait, once its task is first in the timeline.
@@ -68,46 +165,118 @@ pub fn Families.new() -> Families<T> {
   Families { all }
 }
 
-pub inline fn Families.add_root(edit self, seat: Seat) { @add_entitled(seat, the_run) }
+pub inline fn Families.add_root(edit self, seat: Seat) {
+  @add(seat, the_run, @all.items[the_run].next_place(), proof_only(Birth {}))
+}
 
-// Add a step's children in order, before its `end_step` or `end_task`.
+// Add a step's children in order, before its `end_step` or `end_task`. A parent that's ending will
+// never wait for them, so they go straight to its guardian.
 pub inline fn Families.add_child(edit self, seat: Seat, parent: Seat, is_parent_ending: Bool) {
-  if is_parent_ending { return @add(seat, @members[parent].family, none) }
+  require @members[parent].is_alive
+  claim @members[seat].birth.ancestors
+    == (old @members)[parent].birth.ancestors
+      + if is_parent_ending { [] } else { [(old @members)[parent].birth.number] }
 
-  family = @members[parent].own_family else @all.add(Family {})
-  if @is_counting { @wards.grow_to(@all.items.size, Wards {}) }
-  @members[parent].own_family = family
-  @add_entitled(seat, family)
+  birth = copy @members[parent].birth
+  if is_parent_ending { return @add(seat, @members[parent].family, none, birth) }
+
+  family = @members[parent].own_family else @start_family(parent)
+  place = @all.items[family].next_place()
+  @add(seat, family, place, proof_only(Birth { ancestors: birth.ancestors + [birth.number] }))
 }
 
-inline fn Families.add_entitled(edit self, seat: Seat, family: FamilyId) {
-  place = copy @all.items[family].child_count
-  @all.items[family].child_count += 1
-  @add(seat, family, place)
+inline fn Family.next_place(edit self) -> Size { replace(edit @child_count, @child_count + 1) }
+
+inline fn Families.start_family(edit self, parent: Seat) -> FamilyId {
+  proved require parent < @members.size,
+    @members[parent].is_alive,
+    @members[parent].own_family is none
+  claim identical(@members, (old @members).with_item_at(parent, Member {
+    ..(old @members)[parent],
+    own_family: result,
+  }))
+
+  id = @all.add(Family { parent: proof_only(parent) })
+  @members[parent].own_family = id
+  @heirs = proof_only(if id < @heirs.size { @heirs.with_item_at(id, id) } else { @heirs + [id] })
+  if @is_counting and id == @wards.size { @wards.push(Wards {}) }
+  proof same_wards(old @members, old @heirs, @members, @heirs)
+  id
 }
 
-inline fn Families.add(edit self, seat: Seat, family: FamilyId, place: Size?) {
-  while seat >= @members.size { @members.push(Member {}) }
-  @members[seat] = Member { family, place }
-  if @is_counting { @count(seat) }
+proof fn same_wards(before: [Member], old_heirs: [FamilyId], after: [Member], heirs: [FamilyId]) {
+  require before.size == after.size
+  require every seat in 0..after.size {
+    every id: Int {
+      is_ward(after[seat], heirs, id) == is_ward(before[seat], old_heirs, id)
+    }
+  }
+
+  claim every id: Int {
+    count_wards(after, heirs, id) == count_wards(before, old_heirs, id)
+  }
+
+  if after.size > 0 {
+    same_wards(before[..after.size - 1], old_heirs, after[..after.size - 1], heirs)
+  }
 }
 
-// Call this before the first `check_wait`. Then call `count` for each task that hasn't ended, and
-// `start_step` again for each step that's running.
+// Only the ancestors in `birth` are used.
+inline fn Families.add(
+  edit self,
+  seat: Seat,
+  family: FamilyId,
+  place: Size?,
+  birth: ProofOnly<Birth>,
+) {
+  proved require @all.is_taken(family)
+  proved require every number in birth.ancestors { number <= @last_birth.number }
+  proved require every ancestor in @members {
+    if ancestor.is_alive and birth.ancestors.has(ancestor.birth.number) {
+      heir = @heirs[family]
+      guardian = @members.get(@all.items[heir].parent) else Member {}
+      heir != the_run and (ancestor.own_family == heir or descends(guardian, ancestor))
+    }
+  }
+
+  claim seat < @members.size and @members[seat].birth.ancestors == birth.ancestors
+
+  if seat == @members.size { @members.push(Member {}) }
+  if @members[seat].is_alive { panic("two tasks had one seat") }
+  if @is_counting {
+    guardians = @guardians_family(family)
+    @wards[guardians].asking += 1
+  }
+
+  @last_birth = proof_only(Birth { number: @last_birth.number + 1, ancestors: birth.ancestors })
+  @members[seat] = Member { is_alive: true, family, place, birth: @last_birth }
+}
+
+// Call this before the first `check_wait`. Then call `start_step` again for each step that's
+// running.
 pub fn Families.start_counting(edit self) {
-  @tidy()
-  @wards.grow_to(@all.items.size, Wards {})
-  @is_counting = true
-}
+  require not @is_counting
+  claim @is_counting
 
-pub fn Families.count(edit self, seat: Seat) {
-  guardians = @guardians_family(@members[seat].family)
-  @wards[guardians].asking += 1
+  @tidy()
+  var wards = List.filled(@all.items.size, Wards {})
+  for done, member in @members {
+    invariant wards.size == @all.items.size
+    invariant every id, each in wards {
+      each.asking + each.running == count_wards(@members[..done], @heirs, id)
+    }
+
+    if member.is_alive { wards[member.family].asking += 1 }
+  }
+
+  (@wards, @is_counting) = (wards, true)
 }
 
 // Call this as a step is admitted. If it leaves a guardian that's held back with no ward that's
 // sure to go on, it returns that guardian, with the earliest time that its wait could be over.
 pub inline fn Families.start_step(edit self, seat: Seat, end: LogicalTime) -> Timed? {
+  claim if result is some(guardian) { guardian.clock >= end }
+
   if not @is_counting { return none }
 
   guardians = @guardians_family(@members[seat].family)
@@ -141,56 +310,139 @@ pub fn Families.give_result(edit self, seat: Seat, take result: T) {
 
 // For a task's last step.
 pub inline fn Families.end_task(edit self, seat: Seat, end: LogicalTime) {
+  @leave(seat, end)
+  if @orphaned.size * seats_per_freed_family > @members.size { @tidy() }
+}
+
+inline fn Families.leave(edit self, seat: Seat, end: LogicalTime) {
+  require @members[seat].is_alive
+
+  // No other task is taken to have ended, or gets other ancestors.
+  claim identical(@members, (old @members).with_item_at(seat, Member {
+    ..(old @members)[seat],
+    is_alive: false,
+  }))
+
   var family = copy @members[seat].family
   if @is_counting {
     family = @guardians_family(family)
     @wards[family].running -= 1
   }
 
+  @members[seat].is_alive = false
   @all.items[family].last_until(end)
   own = @members[seat].own_family else return
   @all.items[own].passed_to = family
-  if own < @results.size { @results[own] = [] }
-  if @is_counting { @pass_on_wards(own, family) }
   @orphaned.push(own)
-  if @orphaned.size * seats_per_freed_family >= @members.size { @tidy() }
+  if own < @results.size { @results[own] = [] }
+  if @is_counting {
+    passed = replace(edit @wards[own], Wards {})
+    @wards[family].asking += passed.asking
+    @wards[family].running += passed.running
+    @all.items[family].last_until(@all.items[own].latest_end)
+  }
+
+  proof wards_pass_on(@members, @heirs, own, @heirs[family])
+  @heirs = proof_only(with_new_heir(@heirs, own, @heirs[family]))
 }
 
-fn Families.pass_on_wards(edit self, from: FamilyId, to: FamilyId) {
-  passed = replace(edit @wards[from], Wards {})
-  @wards[to].asking += passed.asking
-  @wards[to].running += passed.running
-  @all.items[to].last_until(@all.items[from].latest_end)
+spec fn with_new_heir(heirs: [FamilyId], from: FamilyId, to: FamilyId) -> [FamilyId] {
+  heirs.map(heir => if heir == from { to } else { heir })
+}
+
+proof fn wards_pass_on(members: [Member], heirs: [FamilyId], from: FamilyId, to: FamilyId) {
+  require from != to
+  claim every id: Int {
+    count_wards(members, with_new_heir(heirs, from, to), id)
+      == if id == from {
+        0
+      } else {
+        count_wards(members, heirs, id)
+          + if id == to { count_wards(members, heirs, from) } else { 0 }
+      }
+  }
+
+  if members.size > 0 { wards_pass_on(members[..members.size - 1], heirs, from, to) }
 }
 
 // Moves every task to its guardian's family, and frees the families whose parents have ended.
 fn Families.tidy(edit self) {
+  claim @orphaned.size == 0 and @is_counting == old @is_counting
+  claim are_moved(old @members, @members, @heirs) and @members.size == old @members.size
+
   var heirs = List.filled_by(@all.items.size, family => FamilyId(family))
   for index in reverse 0..@orphaned.size {
+    invariant @orphaned == old @orphaned
+      and @heirs == old @heirs
+      and identical(@members, old @members)
+    invariant heirs.size == @heirs.size and every id in 0..heirs.size {
+      heirs[id] == if @orphaned[index..].has(FamilyId(id)) { @heirs[id] } else { id }
+    }
+
     family = copy @orphaned[index]
     heirs[family] = @guardians_family(family)
     @all.items[heirs[family]].last_until(@all.items[family].latest_end)
   }
 
-  for edit member in @members {
+  for done, edit member in @members {
+    invariant @members.size == old @members.size
+      and identical(@members[done..], (old @members)[done..])
+    invariant are_moved((old @members)[..done], @members, @heirs)
+
     heir = heirs[member.family]
     member.place = if heir != member.family { none } else { member.place }
     member.family = heir
   }
 
-  while @orphaned.pop() is some(family) { @all.free(family) }
+  proof same_wards(old @members, @heirs, @members, @heirs)
+  spec before = @all
+  for done, family in @orphaned {
+    invariant @all.is_tidy() and identical(@all.items, before.items)
+    invariant every id: FamilyId {
+      @all.is_taken(id) == (before.is_taken(id) and not @orphaned[..done].has(id))
+    }
+
+    @all.free(family)
+  }
+
+  @orphaned.clear()
+}
+
+spec fn are_moved(before: [Member], after: [Member], heirs: [FamilyId]) -> Bool {
+  before.size <= after.size and every seat, member in before {
+    member.family < heirs.size and identical(after[seat], Member {
+      ..member,
+      family: heirs[member.family],
+      place: after[seat].place,
+    })
+  }
 }
 
 // It halves the path as it goes, so that a long one isn't walked again.
 fn Families.guardians_family(edit self, family: FamilyId) -> FamilyId {
+  proved require @all.is_taken(family)
+  claim result == @heirs[family] and has_same_parents(old @all, @all)
+
   var at = family
   while @all.items[at].passed_to is some(next) {
+    invariant @all.is_taken(at)
+      and @heirs[at] == @heirs[family]
+      and has_same_parents(old @all, @all)
+
     after = @all.items[next].passed_to else return next
     @all.items[at].passed_to = after
     at = after
   }
 
   at
+}
+
+spec fn has_same_parents(before: Slots<Family>, after: Slots<Family>) -> Bool {
+  before.items.size == after.items.size and every id, family in before.items {
+    after.is_taken(id) == before.is_taken(id)
+      and after.items[id].parent == family.parent
+      and (after.items[id].passed_to is none) == (family.passed_to is none)
+  }
 }
 
 // A task's families are fetched in two stages, since the first tells where they are.
@@ -203,8 +455,11 @@ pub inline fn Families.prefetch_families(self, seat: Seat) {
 
 // Call this when a task whose request waits is first in the timeline.
 pub fn Families.check_wait(edit self, task: Timed) -> Wait {
-  require @is_counting
+  require @is_counting, @members[task.entry.seat].is_alive
+  claim if result is :over { @has_no_descendants(task.entry.seat) }
+  claim if result is :until(clock) { clock > task.clock }
 
+  proof @descendants_are_counted(task.entry.seat)
   own = @members[task.entry.seat].own_family else return :over
   edit wards = @wards[own]
   if wards.asking > 0 {
@@ -215,6 +470,31 @@ pub fn Families.check_wait(edit self, task: Timed) -> Wait {
   latest_end = @all.items[own].latest_end
   if latest_end > task.clock { return :until(latest_end) }
   if wards.running > 0 { :undecided } else { :over }
+}
+
+proof fn Families.descendants_are_counted(self, seat: Seat) {
+  require seat < @members.size
+  claim @has_no_descendants(seat)
+    or (@members[seat].own_family is some(own) and count_wards(@members, @heirs, own) > 0)
+
+  prove every other in 0..@members.size {
+    if descends(@members[other], @members[seat]) {
+      @members[seat].own_family is some(own) and count_wards(@members, @heirs, own) > 0
+    }
+  } by {
+    @a_guardian_is_a_ward(other, seat)
+  }
+}
+
+// Going from guardian to guardian leads from any descendant to a ward.
+proof fn Families.a_guardian_is_a_ward(self, descendant: Int, seat: Seat) {
+  require 0 <= descendant < @members.size, seat < @members.size
+  require descends(@members[descendant], @members[seat])
+  decreases @members[descendant].birth.number - @members[seat].birth.number
+  claim @members[seat].own_family is some(own) and count_wards(@members, @heirs, own) > 0
+
+  heir = @heirs[@members[descendant].family]
+  if @members[seat].own_family != heir { @a_guardian_is_a_ward(@all.items[heir].parent, seat) }
 }
 
 // Returns an entry for each child since the task's last wait, once this one is over.

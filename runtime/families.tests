@@ -31,7 +31,6 @@ fn check_wait_of(edit families: Families<Int>, edit tree: List<Plain>, task: Int
   if not families.is_counting {
     families.start_counting()
     for seat, other in tree {
-      if other.stage != :ended { families.count(Seat(seat)) }
       if other.stage == :running { _ = families.start_step(Seat(seat), other.end) }
     }
   }

@@ -391,9 +391,6 @@ fn Scheduler.check_wait(edit self, first: Entry) -> Wait {
 
 fn start_counting<T: Owned>(edit families: Families<T>, tasks: [Task<T>], timeline: Timeline) {
   families.start_counting()
-  for seat, task in tasks {
-    if task.status is not :idle or task.ask.state is not none { families.count(Seat(seat)) }
-  }
 
   // A running task's entry is at the end of its step.
   timeline.each(timed => if tasks[timed.entry.seat].status is not :idle {
