@@ -20,7 +20,7 @@ import ./far_future { Timed }
 import ./locks { Claim, LockTable, Seat, Ticket }
 import ./pace { Reading, Slice }
 import ./slots { Slots }
-import ./stamps { Stamp, TaskId }
+import ./stamps { LogicalTime, Stamp, TaskId }
 import ./steps { Ask, Batch, Child, Grant, Request, Step }
 import ./timeline { Timeline }
 
@@ -102,6 +102,7 @@ pub type Scheduler<T: Owned, V: Owned> {
   claim every seat: Seat { has_right_status(@tasks, @blocked, @locks, seat) }
   // A step that has all its locks is ready for a worker, or has gone to one.
   claim @tasks.items.count(task => task.status is :busy(_)) == @ready.size + @steps_out
+  claim @tasks.items.count(task => task.status is :held_back) == @held_back_count
   // A task's tickets are all for its latest step.
   claim every queue in @locks.queues {
     every ticket in queue {
@@ -145,7 +146,7 @@ pub spec fn Scheduler.has_no_work(self) -> Bool {
   every task in @tasks.items { has_finished(task) }
 }
 
-fn stamp_of(timed: Timed) -> Stamp { Stamp { clock: timed.clock, task: timed.entry.task() } }
+spec fn stamp_of(timed: Timed) -> Stamp { Stamp { clock: timed.clock, task: timed.entry.task() } }
 
 spec fn has_finished<T: Owned>(task: Task<T>) -> Bool {
   task.status is :idle and task.ask.state is none
@@ -286,6 +287,13 @@ pub fn Scheduler.sweep(edit self) {
 
   var rest = replace(edit @timeline, Timeline.new(@timeline.now))
   while rest.first() is some(entry) {
+    invariant every timed: Timed {
+      @timeline.count(timed) + rest.count(timed) == Int(is_booked(@tasks, timed))
+    }
+
+    invariant @tasks.is_tidy() and identical(@tasks.items, old @tasks.items)
+    invariant every seat, task in @tasks.items { @tasks.is_taken(seat) or has_finished(task) }
+
     rest.remove_first()
     if @tasks.items[entry.seat].status is :idle and @tasks.items[entry.seat].ask.state is none {
       @tasks.free(entry.seat)
@@ -317,6 +325,8 @@ pub fn Scheduler.is_finished(self) -> Bool {
 
 // For when the timeline is empty, so that nothing could end a wait.
 fn Scheduler.check_none_held_back(self) {
+  claim every task in @tasks.items { task.status is not :held_back }
+
   if @held_back_count > 0 { panic("a task was held back with no descendants left") }
 }
 
@@ -359,32 +369,29 @@ inline fn Scheduler.admit_first(edit self, edit batch: Batch<T, V>) -> Bool {
     return true
   }
 
-  if @tasks.items[seat].ask.waits {
-    wait = @check_wait(first)
-    if wait is :undecided {
-      if @ready.size + @steps_out == 0 { panic("a task waited for a step that isn't under way") }
-      return false
-    }
+  wait = if @tasks.items[seat].ask.waits { @check_wait(first) } else { Wait.over }
+  if wait is :undecided {
+    if @ready.size + @steps_out == 0 { panic("a task waited for a step that isn't under way") }
+    return false
+  }
 
-    if wait is not :over {
-      @timeline.remove_first()
-      @put_off(first, wait)
-      return true
-    }
+  if wait is not :over {
+    @put_off_first(first, wait)
+    return true
   }
 
   proof @every_task_is_booked()
   end = @timeline.now + @tasks.items[seat].ask.work
   @admit(first, edit batch)
-  if @families.start_step(seat, end) is some(guardian) {
-    @recall(guardian)
-    book(edit @timeline, stamp_of(guardian), guardian.entry.seat)
-  }
-
+  if @families.start_step(seat, end) is some(guardian) { @recall(guardian) }
   true
 }
 
-fn Scheduler.check_wait(edit self, first: Entry) -> Wait {
+inline fn Scheduler.check_wait(edit self, first: Entry) -> Wait {
+  claim identical(self, Scheduler { ..old self, families: @families })
+  claim if result is :over { @families.has_no_descendants(first.seat) }
+  claim if result is :until(clock) { clock > @timeline.now }
+
   if not @families.is_counting { start_counting(edit @families, @tasks.items, @timeline) }
   @families.check_wait(Timed { clock: @timeline.now, entry: first })
 }
@@ -398,30 +405,68 @@ fn start_counting<T: Owned>(edit families: Families<T>, tasks: [Task<T>], timeli
   })
 }
 
-// For a task whose wait isn't over, and whose entry has just been taken from the timeline.
-fn Scheduler.put_off(edit self, entry: Entry, wait: Wait) {
-  edit task = @tasks.items[entry.seat]
+fn Scheduler.put_off_first(edit self, first: Entry, wait: Wait) {
+  proved require @taken.size == 0, @timeline.front() == first, @is_due(first)
+  claim @taken.size == 0 and @steps_out == old @steps_out and @ready.size == old @ready.size
+
+  @timeline.remove_first()
+  put_off(edit @tasks.items[first.seat], edit @timeline, first, wait)
+  @held_back_count += Int(wait is not :until(_))
+}
+
+// Says that this is the entry of a task that's due now, and has no step under way.
+spec fn Scheduler.is_due(self, entry: Entry) -> Bool {
+  is_booked(@tasks, Timed { clock: @timeline.now, entry })
+    and @tasks.items[entry.seat].status is :idle
+}
+
+// For a task whose wait isn't over, and whose entry has just been taken. It's held back unless it's
+// known how long it has to wait at least.
+inline fn put_off<T: Owned>(edit task: Task<T>, edit timeline: Timeline, entry: Entry, wait: Wait) {
   if wait is :until(clock) {
     stamp = Stamp { clock, task: entry.task() }
-    book(edit @timeline, stamp, entry.seat)
+    book(edit timeline, stamp, entry.seat)
     task.stamp = proof_only(stamp)
   } else {
     task.status = :held_back
-    @held_back_count += 1
   }
 }
 
-// For a task that was held back, and is about to have an entry again.
+// Puts a task that was held back in the timeline again.
 fn Scheduler.recall(edit self, guardian: Timed) {
-  edit task = @tasks.items[guardian.entry.seat]
-  if task.status is not :held_back { panic("a task was recalled that wasn't held back") }
-  stamp = stamp_of(guardian)
+  claim @taken == old @taken and @steps_out == old @steps_out and @ready.size == old @ready.size
+  claim @timeline.now == old @timeline.now
+  claim if guardian.clock > @timeline.now {
+    every entry: Entry {
+      if (old @timeline).has_none_before(entry) { @timeline.has_none_before(entry) }
+    }
+  }
+
+  claim every seat in 0..old @tasks.items.size {
+    @tasks.is_taken(seat) == (old @tasks).is_taken(seat)
+  }
+
+  stamp = Stamp { clock: guardian.clock, task: guardian.entry.task() }
+  stop_holding_back(edit @tasks.items[guardian.entry.seat], stamp, @step_count, edit @last_admitted)
+  @held_back_count -= 1
+  book(edit @timeline, stamp, guardian.entry.seat)
+}
+
+inline fn stop_holding_back<T: Owned>(
+  edit task: Task<T>,
+  stamp: Stamp,
+  step_count: Int,
+  edit last_admitted: Stamp,
+) {
+  if task.status is not :held_back or stamp.task.spawned_by > step_count {
+    panic("a task was recalled that wasn't held back")
+  }
+
   task.status = :idle
   task.stamp = proof_only(stamp)
-  @held_back_count -= 1
 
   // If its last descendant declared no work, it follows that step although it's the elder.
-  if stamp.is_before(@last_admitted) { @last_admitted = stamp }
+  if stamp.is_before(last_admitted) { last_admitted = stamp }
 }
 
 // Says that the steps which went into a batch were counted, and that it's filled before `ready` is.
@@ -438,7 +483,7 @@ spec fn hands_over<T: Owned, V: Owned>(
 
 // A step that's set aside waits for an earlier one, so following those leads to one that can run.
 proof fn Scheduler.somebody_can_run(self, seat: Seat) {
-  require seat < @tasks.items.size, @tasks.items[seat].status is not :idle
+  require seat < @tasks.items.size, @tasks.items[seat].status is :blocked(_) | :busy(_)
   decreases max(@tasks.items[seat].last_step, 0)
   claim @ready.size + @steps_out > 0
 
@@ -465,7 +510,7 @@ inline fn Scheduler.admit(edit self, first: Entry, edit batch: Batch<T, V>) {
   proved require @taken.size == 0, @timeline.front() == first
   proved require is_booked(@tasks, Timed { clock: @timeline.now, entry: first }),
     asked.status is :idle
-  proved require is_earliest(@tasks, asked.stamp)
+  proved require is_earliest(@tasks, asked.stamp), @is_done_waiting(first.seat)
 
   claim @taken.size == 0 and @step_count == old @step_count + 1 and @last_admitted == asked.stamp
   claim has_moved_on(asked, @tasks.items[first.seat])
@@ -675,7 +720,7 @@ pub fn Scheduler.run_alone(
     var steps_left = stride
     is_large = @tasks.items.size + step.lock_count() > cached_items
     while steps_left > 0 {
-      invariant done <= due.size and @taken == due[done..] and is_eldest_first(due)
+      invariant done <= due.size and @taken == due[done..]
 
       if done == due.size {
         if not @timeline.take_due(edit due) { break }
@@ -686,7 +731,11 @@ pub fn Scheduler.run_alone(
 
       if @tasks.items[due[done].seat].ask.work > slice.max_work { break }
       if is_large { @prefetch(due[done..], step) }
-      if @run_in_place(edit due[done], edit step, first_value, run_step) { done += 1 }
+      if @put_off_in_place(due[done])
+          or @run_in_place(edit due[done], edit step, first_value, run_step) {
+        done += 1
+      }
+
       steps_left -= 1
     }
 
@@ -735,6 +784,7 @@ inline fn Scheduler.run_in_place(
   run_step: pure fn(take T, edit Step<T, V>) -> Request<T>?,
 ) -> Bool {
   proved require @taken.size > 0, @taken[0] == first, @has_taken_the_earliest()
+  proved require @is_done_waiting(first.seat)
   claim @has_taken_the_earliest()
   claim @taken == if result { (old @taken)[1..] } else { [first] + (old @taken)[1..] }
 
@@ -749,18 +799,6 @@ inline fn Scheduler.run_in_place(
   proof @first_taken_is_earliest()
   @check_order(stamp)
   if @tasks.items[entry.seat].status is not :idle { panic("a task's steps overlapped") }
-  if @tasks.items[entry.seat].ask.waits and @tasks.items[entry.seat].ask.state is not none {
-    wait = @check_wait(entry)
-    if wait is :undecided { panic("a step was under way while another ran in place") }
-    if wait is not :over {
-      @put_off(entry, wait)
-      @taken = proof_only(@taken[1..])
-      return true
-    }
-
-    step.results = @families.take_results(entry.seat)
-  }
-
   edit ask = @tasks.items[entry.seat].ask
   state = ask.state.take() else {
     @tasks.free(entry.seat)
@@ -773,6 +811,7 @@ inline fn Scheduler.run_in_place(
   @step_count += 1
   @work_count += work
   step.begin(entry.seat, @step_count, stamp, work)
+  if ask.waits { step.results = @families.take_results(entry.seat) }
   step.hold_in_place(ask.locks, first_value)
   reply = run_step(state, edit step)
   is_finished = reply is none
@@ -781,30 +820,71 @@ inline fn Scheduler.run_in_place(
   if not step.children.is_empty() { @add_children(edit step, since: @step_count) }
   if is_finished {
     give_results(edit @families, edit step)
-    recalled = @families.start_step(entry.seat, stamp.clock + work)
-    @families.end_task(entry.seat, stamp.clock + work)
-    @tasks.free(entry.seat)
-    if recalled is some(guardian) {
-      @recall(guardian)
-      if guardian.clock == stamp.clock {
-        if not is_elder(guardian.entry, entry) { panic("a task waited for its elder") }
-        first = guardian.entry
-        @taken = proof_only([first] + @taken[1..])
-        return false
-      }
+    return @end_in_place(edit first, stamp.clock + work)
+  }
 
-      book(edit @timeline, stamp_of(guardian), guardian.entry.seat)
-    }
-  } else if work > 0 {
-    next_stamp = stamp.after(work)
-    book(edit @timeline, next_stamp, entry.seat)
-    @tasks.items[entry.seat].stamp = proof_only(next_stamp)
-  } else {
+  if work == 0 { return false }
+  next_stamp = stamp.after(work)
+  book(edit @timeline, next_stamp, entry.seat)
+  @tasks.items[entry.seat].stamp = proof_only(next_stamp)
+  @taken = proof_only(@taken[1..])
+  true
+}
+
+// Ends the task that's first. Returns false if one that was waiting for it has taken its place.
+inline fn Scheduler.end_in_place(edit self, edit first: Entry, end: LogicalTime) -> Bool {
+  proved require @taken.size > 0, @taken[0] == first, @has_taken_the_earliest()
+  proved require @is_due(first), has_finished(@tasks.items[first.seat]), end >= @timeline.now
+  claim @has_taken_the_earliest() and not @tasks.is_taken((old first).seat)
+  claim @taken == if result { (old @taken)[1..] } else { [first] + (old @taken)[1..] }
+
+  recalled = @families.start_step(first.seat, end)
+  @families.end_task(first.seat, end)
+  @tasks.free(first.seat)
+  @taken = proof_only(@taken[1..])
+  guardian = recalled else return true
+  if guardian.clock > @timeline.now {
+    @recall(guardian)
+    return true
+  }
+
+  if not is_elder(guardian.entry, first) { panic("a task waited for its elder") }
+  first = guardian.entry
+  stamp = Stamp { clock: guardian.clock, task: first.task() }
+  stop_holding_back(edit @tasks.items[first.seat], stamp, @step_count, edit @last_admitted)
+  @held_back_count -= 1
+  @taken = proof_only([first] + @taken)
+  false
+}
+
+// Returns true if the task that's first has to wait, and so has been put off.
+inline fn Scheduler.put_off_in_place(edit self, first: Entry) -> Bool {
+  proved require @taken.size > 0, @taken[0] == first, @has_taken_the_earliest()
+  claim @has_taken_the_earliest() and @taken == if result { (old @taken)[1..] } else { old @taken }
+  claim result or @is_done_waiting(first.seat)
+
+  prove is_booked(@tasks, Timed { clock: @timeline.now, entry: first })
+  if not @tasks.items[first.seat].ask.waits or @tasks.items[first.seat].ask.state is none {
     return false
   }
 
+  if @tasks.items[first.seat].status is not :idle { panic("a task's steps overlapped") }
+  wait = @check_wait(first)
+  if wait is :over { return false }
+  if wait is :undecided { panic("a step was under way while another ran in place") }
+
+  put_off(edit @tasks.items[first.seat], edit @timeline, first, wait)
+  @held_back_count += Int(wait is not :until(_))
   @taken = proof_only(@taken[1..])
   true
+}
+
+// Says that if this task's request waits, then all of its descendants have ended.
+spec fn Scheduler.is_done_waiting(self, seat: Seat) -> Bool {
+  seat < @tasks.items.size
+    and if @tasks.items[seat].ask is Ask { state: some(_), waits: true, .. } {
+      @families.has_no_descendants(seat)
+    }
 }
 
 // Their parents have to be among the steps from number `since` on.

@@ -236,7 +236,7 @@ pub spec fn Timeline.lacks(self, other: Timeline, due: [Entry]) -> Bool {
 // Puts back what `take_due` has just given, apart from the first `done`.
 pub fn Timeline.put_back(edit self, take due: List<Entry>, done: Size) {
   require done <= due.size
-  proved require is_eldest_first(due)
+  proved require is_eldest_first(due[done..])
   claim @now == old @now and (old self).lacks(self, (old due)[done..])
 
   if @next < @due.size { return @add_now(due[done..]) }
@@ -245,7 +245,8 @@ pub fn Timeline.put_back(edit self, take due: List<Entry>, done: Size) {
   newcomers = @slots[slot_of(@now)].take()
   @in_use = without_first_bit(@in_use)
   @due = due
-  @next = done
+  @due.remove_range(0, done)
+  @next = 0
   @add_now(newcomers)
 }
 
