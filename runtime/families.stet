@@ -124,6 +124,12 @@ pub type Families<T: Owned> {
       }
     }
   }
+  // A task's result can only go to its own parent, or to the run if it has none.
+  claim every member in @members {
+    if member.is_alive and member.place is not none and has_parent(@all, member.family) {
+      is_child_in(@members, @all, member.family, member.birth)
+    }
+  }
   // The counts are right.
   claim @wards.size == if @is_counting { @all.items.size } else { 0 }
   claim every id, wards in @wards {
@@ -136,6 +142,13 @@ spec fn has_parent(all: Slots<Family>, id: Int) -> Bool {
 
 spec fn descends(member: Member, ancestor: Member) -> Bool {
   member.is_alive and ancestor.is_alive and member.birth.ancestors.has(ancestor.birth.number)
+}
+
+spec fn is_child_in(members: [Member], all: Slots<Family>, id: FamilyId, birth: Birth) -> Bool {
+  if id == the_run { return birth.ancestors.size == 0 }
+  id < all.items.size
+    and members.get(all.items[id].parent) is some(parent)
+    and birth.ancestors.last() == parent.birth.number
 }
 
 spec fn count_wards(members: [Member], heirs: [FamilyId], id: Int) -> Int {
@@ -239,6 +252,7 @@ inline fn Families.add(
     }
   }
 
+  proved require place is none or is_child_in(@members, @all, family, birth)
   claim seat < @members.size and @members[seat].birth.ancestors == birth.ancestors
 
   if seat == @members.size { @members.push(Member {}) }
@@ -300,12 +314,28 @@ pub inline fn Families.end_step(edit self, seat: Seat) {
 }
 
 // Call this before `end_task`. The result is dropped if the parent has ended.
-pub fn Families.give_result(edit self, seat: Seat, take result: T) {
+pub fn Families.give_result(edit self, seat: Seat, take value: T) {
+  spec member = (old @members)[seat]
+  claim every id: FamilyId {
+    identical(
+      @given_to(id),
+      if id == member.family and has_parent(@all, id) and member.place is some(at) {
+        (old self).given_to(id) + [(at, old value)]
+      } else {
+        (old self).given_to(id)
+      },
+    )
+  }
+
   Member { family, place, .. } = copy @members[seat]
   if place is some(at) and @all.items[family].passed_to is none {
     while family >= @results.size { @results.push([]) }
-    @results[family].push((at, result))
+    @results[family].push((at, value))
   }
+}
+
+spec fn Families.given_to(self, family: FamilyId) -> [(Size, T)] {
+  if family < @results.size { @results[family] } else { [] }
 }
 
 // For a task's last step.
@@ -413,7 +443,7 @@ spec fn are_moved(before: [Member], after: [Member], heirs: [FamilyId]) -> Bool 
     member.family < heirs.size and identical(after[seat], Member {
       ..member,
       family: heirs[member.family],
-      place: after[seat].place,
+      place: if heirs[member.family] == member.family { member.place } else { none },
     })
   }
 }
@@ -506,10 +536,29 @@ pub fn Families.take_results(edit self, seat: Seat) -> List<T?> {
 pub fn Families.take_first_results(edit self) -> List<T?> { @collect(the_run) }
 
 fn Families.collect(edit self, family: FamilyId) -> List<T?> {
+  // Each result is in the place that it was given for, and none is left to be collected again.
+  claim result.size == (old @all).items[family].child_count
+  claim has_entries(result, (old self).given_to(family))
+  claim @all.items[family].child_count == 0 and @given_to(family).size == 0
+
   var entries = List<T?>.filled_by(replace(edit @all.items[family].child_count, 0), _ => none)
   if family < @results.size {
-    for (place, result) in take @results[family].take() { entries[place] = result }
+    for done, (place, value) in take @results[family].take() {
+      invariant has_entries(entries, (old self).given_to(family)[..done])
+
+      if entries[place] is not none { panic("two children had one place") }
+      entries[place] = value
+    }
   }
 
   entries
+}
+
+spec fn has_entries<T: Owned>(entries: [T?], given: [(Size, T)]) -> Bool {
+  (every each in given {
+    entries.get(each.0) is some(some(value)) and identical(value, each.1)
+  })
+    and every place, entry in entries {
+      entry is none or any each in given { each.0 == place }
+    }
 }
