@@ -612,9 +612,10 @@ fn Scheduler.prefetch_batch(self) {
 inline fn Scheduler.prefetch(self, upcoming: [Entry], step: Step<T, V>) {
   if upcoming.size <= 12 { return }
   @tasks.items.prefetch(upcoming[12].seat)
+  step.prefetch(@tasks.items[upcoming[8].seat].ask.locks, @tasks.items[upcoming[4].seat].ask.locks)
+  if @tasks.items.size <= cached_items { return }
   @families.prefetch_member(upcoming[12].seat)
   @families.prefetch_families(upcoming[6].seat)
-  step.prefetch(@tasks.items[upcoming[8].seat].ask.locks, @tasks.items[upcoming[4].seat].ask.locks)
 }
 
 // Takes back a batch that has been run, and leaves it empty.
@@ -888,7 +889,7 @@ spec fn Scheduler.is_done_waiting(self, seat: Seat) -> Bool {
 }
 
 // Their parents have to be among the steps from number `since` on.
-fn Scheduler.add_children(edit self, edit step: Step<T, V>, since: Int) {
+inline fn Scheduler.add_children(edit self, edit step: Step<T, V>, since: Int) {
   claim keeps_tasks(old @tasks, @tasks)
     and @taken == old @taken
     and @timeline.now == old @timeline.now
