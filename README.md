@@ -48,6 +48,8 @@ fn main() {
 | `step.value(lock)` | Gives the lock's value, to read or change. It panics if the step didn't ask for it. |
 | `step.holds(lock)` | Says whether the step asked for that lock. |
 | `step.spawn(request)` | Starts a child, whose clock begins where this step ends. |
+| `step.end_with(result)` | Ends the task with a result, of the same type as its state. Return what this returns. |
+| `step.results` | Has the children's results, if the step waited for them. |
 | `step.clock()`, `step.task()`, `step.number` | The step's logical time, task and place in the run. They repeat too, so they make good seeds. |
 
 The lowest clock goes first. On a tie the elder task does, which is the one that was spawned by the
@@ -62,6 +64,53 @@ answer.
 A package can't start threads, so your program does, and each calls `lockstep.work`. Where
 `cores.each` can't be called, as in a server's request, call `lockstep.work` once by itself, and the
 answer is the same. Once they've all returned, call `take_outcome` just once. A second call panics.
+
+## Waiting for children
+This adds up a range of numbers by halving it.
+
+```stet
+import cores
+import local/lockstep { Request, Step }
+
+type Job = divide(first: Int, last: Int) | combine | total(Int)
+
+locked port Sums = lockstep.Runtime<Job, Int>
+
+fn total_in(entry: Job?) -> Int {
+  :total(total) = entry else panic("a task gave no total")
+  total
+}
+
+fn run_step(job: Job, edit step: Step<Job, Int>) -> Request<Job>? {
+  :divide(first, last) = job else return step.end_with(:total(step.results.sum(total_in)))
+  if first == last { return step.end_with(:total(first)) }
+
+  middle = (first + last) / 2
+  step.spawn(Request { state: :divide(first, middle) })
+  step.spawn(Request { state: :divide(middle + 1, last) })
+  Request { state: :combine, waits: true }
+}
+
+fn main() {
+  roots: List<Request<Job>> = [Request { state: :divide(1, 262_144) }]
+  with Sums = lockstep.new<Job, Int>(roots, workers: 4) {
+    cores.each(4, _ => lockstep.work(Sums, first_value: _ => 0, run_step))
+    (_, results) = Sums.take_outcome_and_results()
+    Console.print("{total_in(results[0])}")  // 34359869440
+  }
+}
+```
+
+- A request with **`waits: true`** is *held back* until all of its task's descendants have ended, even
+  those whose own parents didn't wait. Until then it takes no worker and isn't in line for its locks,
+  so its descendants can use them.
+- Its step's **`results`** have an entry for each child since the task's last wait, in the order of
+  spawning. That's the child's result, or none. If a parent ends without waiting, its children still
+  run, and their results are dropped.
+- The task's **clock** moves on to the latest end of its descendants' steps, if that's later. It keeps
+  its age, and a wait isn't a step.
+- **`take_outcome_and_results`**, in place of `take_outcome`, also gives an entry for each of the first
+  tasks, in the order that they were given.
 
 ## The doll's house
 src/dollhouse is a hierarchical radiosity solver. Each patch of each surface is a lock, and a task
@@ -83,7 +132,11 @@ about 40 MB. These are nanoseconds a step in runs of 300,000, including the call
 |-|-|-|-|-|
 | 1,000 tasks, 5,000 locks | 120 | 135 | 1,550 | 600 |
 | 8 tasks, 64 locks | 115 | 115 | 1,500 | 1,550 |
-| Families that spawn, 50,000 locks | 190 | 240 | 1,500 | 600 |
+| Families that spawn, 50,000 locks | 240 | 320 | 1,550 | 670 |
+
+Any task might wait, so every run keeps track of its families. That's about a quarter of a light step's
+time in the last row, and under a tenth in the others. The sum above takes about 0.25 s for its
+786,430 steps, and a chain of 300,000 tasks that each wait for the next takes 0.15 s.
 
 Handing a step to another core costs a few hundred nanoseconds. So the workers time the run as it
 goes, and leave the steps to one of them while that's faster, as it is with short steps or few tasks.
@@ -105,8 +158,8 @@ that's alone. A *stamp* is a task's clock and ancestry.
 ### Proved
 **Order** (rules 1 and 2 in NOTES.md)
 - Stamps put any two tasks in one strict order, with less work first.
-- No step is let in while an unfinished task has an earlier stamp, even a task that's running. That
-  holds for shared steps and those in place.
+- No step is let in while an unfinished task that isn't held back has an earlier stamp, even a task
+  that's running. That holds for shared steps and those in place.
 - On both paths, a step moves its task's clock on by just the work that it declared. A child's stamp
   is later than its parent's, and the first tasks start at 0, in the order given.
 - The timeline gives the earliest task first, and loses and repeats none. That includes its sorts and
@@ -121,12 +174,20 @@ that's alone. A *stamp* is a task's clock and ancestry.
 - A step in place gets just the locks that it asked for, from a table where nobody holds or waits for
   any.
 
+**Waiting** (rules 8 and 9)
+- A step that waits is only let in, on either path, once the record of families has no descendant of
+  its task left. That record's counts are right at any depth, whichever ancestors have ended.
+- A task that's held back holds no lock, and is in line for none.
+- The record only keeps a result for the task's own parent, and only while that hasn't ended. Collecting
+  puts each result in the place that it was given for, and leaves none to be collected again.
+
 **Finishing** (rules 4 and 5)
 - Each first request and each child that reaches the scheduler becomes a task, with that request. A
   shared step's grant has the request as it was made, and its reply goes to its own task.
 - A step that's set aside waits for an earlier one, so there's no deadlock.
 - A worker is only told to stop once every task has finished. It's only told to sleep while another
-  is alone, or has steps when none is ready. It's never given an empty batch.
+  is alone, or has steps when none is ready. It's never given an empty batch. Where tasks are held
+  back, this rests on a check that's listed below.
 - If steps are ready while workers sleep, one of those has been picked to wake. When the run is over,
   they all have.
 - The outcome has the value that's in each lock at the end.
@@ -138,12 +199,19 @@ that's alone. A *stamp* is a task's clock and ancestry.
   picked does wake, that a worker that's alone gets anywhere, and the code around `run_step`, which
   gives a step its number, stamp and values and collects its reply.
 - That each value goes back to its own lock after a shared step is only tested too.
-- Nothing is proved about speed (rule 7), the choice between the two ways, or the doll's house (rule 6).
+- These parts of waiting are only tested: that the record of families is told of each spawn and each
+  end, and at the right moment; that a task's clock and age after a wait are right; that it stops being
+  held back in time for its turn; and that results are in the order of spawning, and reach the right
+  step. So **that a run with waits repeats, and never stalls, is only tested.**
+- Nothing is proved about speed (rule 7), memory (rule 10), the choice between the two ways, or the doll's house (rule 6).
 
 **Checked by the compiler:** the lock table moves a value out to its holder, and can't keep a copy.
 
 **Checked on every run,** with a panic if it fails:
-- Steps are let in by the order of their stamps, and a child names a step that has been let in.
+- Steps are let in by the order of their stamps, and a child names a step that has been let in. The
+  exception is a task whose wait is ended by a step with no work, and which follows that step.
+- No task is left waiting when nothing remains that could end its wait.
+- A step gives at most one result, and only if it ends its task.
 - A shared step starts only once, and is lent just its own locks. It ends only once, and gives them
   all back.
 - Steps only run in place while no lock is held or waited for, and the task has no step under way.
@@ -153,12 +221,18 @@ that's alone. A *stamp* is a task's clock and ancestry.
 ### Tested
 - Random programs, under random timings of up to nine workers, give each lock the same holders as a
   plain version that runs one step at a time. No lock is held twice, every step runs exactly once, and
-  nothing stalls. That includes runs that switch between the two ways.
+  nothing stalls. That includes runs that switch between the two ways, and programs that wait, where
+  each step also has the plain version's number, clock and results.
 - Workers that race, sleep and wake in simulated orders all stop with that same outcome, even if
   the caller is canceled. If a step panics, no worker is left waiting.
 - On real threads, seven loads of 300,000 steps give the same outcome on 1, 2, 4 and 16 workers, at
   under 50 µs a step. Each is run timed, always shared, and by turns. Five have to go back and forth
   at least 100 times, and in the five that have several locks, those have to pass between threads.
+- Also on 1, 2, 4 and 16 real threads and in all three ways, families that wait give the answers that
+  were worked out by hand, at under 50 µs a step. They're up to 300,000 deep or 100,000 wide. Waiting
+  for a chain of 3,000,000 tasks takes at most 5 MB more than for one of 3,000.
+- A task that waits only holds up younger ones, and only at the time when a running step might end its
+  wait. That's tested on a few small cases.
 - In whole runs with made-up times, four workers take at most 30% of one's time on heavy steps, and
   40% on eight long steps that follow light ones. They take at most 115% on light steps, with or
   without a rare long one. Both runs with long steps are also tried on real threads, where the test
@@ -168,7 +242,7 @@ that's alone. A *stamp* is a task's clock and ancestry.
   few are woken for nothing.
 - The house has the same lighting and picture on 1, 2, 4 and 32 real threads, and the same lighting
   in good time on 256.
-- The example above builds and runs in another program.
+- The examples above build and run in another program.
 - The solver agrees with published form factors, and with the theory for a room that glows evenly.
 - Its views, estimates and light maps match plain versions bit for bit, on random scenes, and the
   house's lighting at each detail is what it was before the solver was tuned. In those scenes every

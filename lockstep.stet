@@ -66,8 +66,8 @@ pub fn new<T: Owned, V: Owned>(
 // but can't change it.
 //
 // The outcome is that of running one step at a time, always choosing the task with the lowest
-// clock, and the elder on a tie. Steps can overlap if they share no lock and their spans of logical
-// time do.
+// clock, and the elder on a tie, among those that aren't waiting for their descendants. Steps can
+// overlap if they share no lock and their spans of logical time do.
 //
 // If a panic or a limit stops a worker that's isolated, the others panic once they're left waiting.
 pub fn work<T: Owned, V: Owned>(

@@ -144,7 +144,7 @@ fn check_run(roots: [Request<Job>], expected: Answer, workers: Int, sharing: Sha
     fail Failed { run, problem: "the answer was {answer}" }
   }
 
-  if time > 2s + time_per_step * answer.step_count { fail Failed { run, problem: "too slow" } }
+  if time > max(2s, time_per_step * answer.step_count) { fail Failed { run, problem: "too slow" } }
 }
 
 // For a run that ends with its only first task's wait.
