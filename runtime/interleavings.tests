@@ -144,3 +144,20 @@ test "the same holds in deep families that wait, with a tie at every turn" (
   program = Program { seed, root_count: 3, fuel: 60, lock_count: 12, max_work, may_wait: true }
   check_interleaving(program, workers, timing, each(false, true))
 }
+
+// Wards aren't counted until then.
+test "the same holds when the first wait comes late" (seed: u32, workers: Workers, timing: u32) {
+  set_time_limit(120s)
+  program = Program {
+    seed,
+    root_count: 2,
+    fuel: 80,
+    lock_count: 8,
+    max_work: 6,
+    is_wild: true,
+    wait_chance: 0.04,
+    may_wait: true,
+  }
+
+  check_interleaving(program, workers, timing, each(false, true))
+}

@@ -15,6 +15,7 @@ pub data Program {
   lock_count: Int,
   max_work: Int,
   is_wild: Bool = false,
+  wait_chance: F64 = 0.4,
   may_wait: Bool = false,  // If so, its tasks may also end with results.
 }
 
@@ -55,7 +56,7 @@ fn Program.request(self, edit rng: random.Rng, name: Str, fuel: Int) -> Request<
   state = State { name, memory: rng.next(), fuel, locks }
   scale = if @is_wild { [0, 0, 4, 6, 53][rng.below(5)] } else { 0 }
   work = rng.between(0, @max_work) << scale
-  Request { state, locks, work, waits: @may_wait and rng.chance(0.4) }
+  Request { state, locks, work, waits: @may_wait and rng.chance(@wait_chance) }
 }
 
 pub fn Program.roots(self) -> List<Request<State>> {

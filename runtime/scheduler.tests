@@ -216,6 +216,25 @@ test "a step that may end a wait holds up the waiter's juniors on a tie, but not
   }
 }
 
+test "other tasks go on if the run's first wait is for a long step that's already running" {
+  var scheduler = start([ask("parent", [], 1), ask("junior", [], 10)])
+  var running = scheduler.take_all()
+  var batch = running.remove(0)
+  batch.run(
+    _ => 0,
+    (_, step) => {
+      step.spawn(ask("child", [], 100))
+      ask("parent at 1", [], 1)
+    },
+  )
+
+  scheduler.finish(edit batch)
+  running.append(scheduler.take_all())
+  spawn_and_wait(edit scheduler, edit running, "parent at 1", [])
+  end_step(edit scheduler, edit running, "junior", ask("junior at 10", [], 1))
+  expect names(running) == ["child"] and names(scheduler.take_all()) == ["junior at 10"]
+}
+
 test "nobody is held up for a wait that's sure to go on" {
   var scheduler = start([ask("parent", [], 1), ask("junior", [], 10)])
   var running = scheduler.take_all()

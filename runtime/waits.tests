@@ -140,6 +140,24 @@ test "each wait gets the children since the last one, and other steps get none" 
   expect seen.task_count == 4 and seen.steps.size == 9
 }
 
+test "the run's first wait knows the end of a grandchild's step that was run long before" {
+  seen = run(
+    ["P"],
+    [
+      Line { name: "P1", spawns: ["C"] },
+      Line { name: "P2", work: 10 },
+      Line { name: "P3" },
+      Line { name: "P4", waits: true },
+      Line { name: "C1", spawns: ["G"] },
+      Line { name: "C2", work: 3 },
+      Line { name: "C3", result: "c" },
+      Line { name: "G1", work: 100 },
+    ],
+  )
+
+  expect seen.steps.last() == "8: P4 at 102 c"
+}
+
 test "a first request that waits has nothing to wait for" {
   seen = run(
     ["P"],
