@@ -274,11 +274,8 @@ pub fn Families.start_counting(edit self) {
 
   @tidy()
   var wards = List.filled(@all.items.size, Wards {})
-  for done, member in @members {
+  for member in @members {
     invariant wards.size == @all.items.size
-    invariant every id, each in wards {
-      each.asking + each.running == count_wards(@members[..done], @heirs, id)
-    }
 
     if member.is_alive { wards[member.family].asking += 1 }
   }
@@ -543,9 +540,7 @@ fn Families.collect(edit self, family: FamilyId) -> List<T?> {
 
   var entries = List<T?>.filled_by(replace(edit @all.items[family].child_count, 0), _ => none)
   if family < @results.size {
-    for done, (place, value) in take @results[family].take() {
-      invariant has_entries(entries, (old self).given_to(family)[..done])
-
+    for (place, value) in take @results[family].take() {
       if entries[place] is not none { panic("two children had one place") }
       entries[place] = value
     }

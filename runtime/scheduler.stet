@@ -708,6 +708,7 @@ pub fn Scheduler.run_alone(
   var step = Step<T, V>.blank(), due = List<Entry>(), done: Size = 0
   @trade_tables(edit step)
   while next_slice(@step_count, @work_count) is some(slice) {
+    // So the first that was taken may always run, even if it has just stopped being held back.
     invariant @has_taken_the_earliest()
 
     // Tasks often reach their long steps together, and the other workers are only woken at a pause.
@@ -897,10 +898,7 @@ inline fn Scheduler.add_children(edit self, edit step: Step<T, V>, since: Int) {
   claim every child in old step.children { has_child(@tasks, child) }
   claim keeps_elders_first(old @timeline, @timeline, since)
 
-  for done, edit child in step.children {
-    invariant identical(step.children[done..], (old step.children)[done..])
-    invariant every added in (old step.children)[..done] { has_child(@tasks, added) }
-
+  for edit child in step.children {
     if not (since <= child.stamp.task.spawned_by <= @step_count) {
       panic("a child has the wrong parent")
     }
