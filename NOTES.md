@@ -1,9 +1,7 @@
 # Notes
 
 ## Open questions about the spec
-- **Should `Outcome` itself hold the first tasks' results?** It would need the state's type as a second
-  parameter, and every program that names `Outcome<V>` would have to change, as would the doll's house,
-  which is to stay as it is. So `take_outcome_and_results` gives them beside it.
+None.
 
 ## Rules that must always hold
 1. Every lock sees the same holders in the same order, and every step has the same clock, number and
@@ -21,6 +19,10 @@
 9. A task that's held back neither holds its locks nor stands in line for them.
 10. Memory doesn't grow with the tasks that have ended, except for results that a parent or the outcome
     can still collect.
+11. Once the step that dropped a lock has ended, no step and no outcome sees the value that it had.
+12. Dropping a lock leaves the other locks' values, and their order in the outcome, as they were.
+13. Memory doesn't grow with the number of locks that have been dropped, and dropping stays cheap
+    however many locks there are.
 
 ## Other rules
 - On a tie the elder goes first: the task that was spawned by the earlier step, or by the same step but
@@ -39,7 +41,11 @@
 - A step can't fail. A task that meets an error records it in a lock's value, and a panic in a step
   is a panic of the whole run. If each worker is isolated, and a panic or a limit stops one, the others
   panic about a second after they've run out of steps. That run has no outcome to take.
-- A lock keeps its value until the run ends, and the outcome has every one.
+- A lock keeps its value until a step drops it, and the outcome has every one that's left. They're in
+  the order of the steps that first asked for them, and one step's are in rising order of name.
+- A step that's already in line for a lock when it's dropped counts as the first to ask for it.
+- The first tasks' results come beside the outcome, and not in it.
+- Every run keeps track of its families, even if no task waits. That's an accepted cost, with no option.
 - Tasks are counted in 32 bits, so a run panics past 2^32 tasks that are alive at once or spawned by
   one step. That many would need hundreds of gigabytes.
 - `dollhouse` prints its time on standard error, so its standard output is the same in every run.
