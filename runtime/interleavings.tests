@@ -93,7 +93,7 @@ fn check_interleaving(program: Program, workers: Workers, timing: u32, may_go_al
   expect has_run.all(ran => ran)
   expect runtime.take_first_results() == expected.results
   outcome = runtime.into_outcome()
-  expect outcome.values == expected.holders
+  expect outcome.values == expected.holders and outcome.values.keys() == expected.holders.keys()
   expect outcome.task_count == expected.task_count and outcome.step_count == expected.started.size
 }
 

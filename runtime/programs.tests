@@ -162,7 +162,7 @@ pub fn Program.run_plainly(self) -> Expected {
     reply = @reply(state, seen, given)
     expected.started.push((state.name, start))
     expected.given.push(given)
-    for lock in Set.of(state.locks) {
+    for lock in Set.of(state.locks.sorted()) {
       holder = Holder { name: state.name, clock: start, memory: reply.memory }
       expected.holders.get_or_insert(lock, []).push(holder)
     }
