@@ -43,12 +43,23 @@ fn Line.move_up(edit self) -> Seat? {
 }
 
 // A lock only has a Line while tasks compete for it. `contested` has its index in `lines`.
-type Use = free | held(Seat) | contested(u32)
+// `vacant` marks the place of one that has been dropped, until a new lock takes it.
+type Use = free | held(Seat) | contested(u32) | vacant
 
-// `value` is none while it's lent, or if nobody has held the lock before.
-pub type Lock<V: Owned> { pub readonly name: Int, use: Use = :free, pub readonly value: V? = none }
+pub type Lock<V: Owned> {
+  pub readonly name: Int,
+  // The number of the first step to ask for it since it was last dropped.
+  pub readonly first_step: Int,
+  use: Use = :free,
+  // It's none while it's lent, or if that step has yet to hold it.
+  pub readonly value: V? = none,
+}
 
-// A lock's value, while it's away with its holder.
+pub spec fn Lock.is_vacant(self) -> Bool { @use is :vacant }
+
+pub spec fn Lock.is_among(self, names: [Int]) -> Bool { not @is_vacant() and names.has(@name) }
+
+// A lock's value, while it's away with its holder. It comes back as none if that drops the lock.
 pub data Lent<V: Owned> { name: Int, value: V? }
 
 pub data Claim { place: Size, seat: Seat }
@@ -56,7 +67,8 @@ pub data Claim { place: Size, seat: Seat }
 // A place in a lock's queue, for the step with this number.
 pub data Ticket { seat: Seat, step: Int }
 
-// A lock is made when it's first asked for. It's then known by its place in `locks`.
+// A lock is made when it's first asked for. It's then known by its place in `locks`. Like seats,
+// places are reused in a way that depends on timing, so they must never decide an order.
 pub type LockTable<V: Owned> {
   directory: Directory = Directory.new(),
   pub readonly locks: List<Lock<V>> = [],
@@ -70,7 +82,13 @@ pub type LockTable<V: Owned> {
   line_places: ProofOnly<List<Int>> = proof_only([]),
 }
   claim @locks.size == @directory.names.size and @locks.size == @queues.size
-  claim every place, lock in @locks { lock.name == @directory.names[place] }
+  claim every place, lock in @locks {
+    if lock.is_vacant() {
+      @directory.names[place] is none and lock.value is none
+    } else {
+      @directory.names[place] == lock.name
+    }
+  }
 
   // Every queue is in the order of the steps, and no step is in one twice.
   claim every queue in @queues { is_in_order(queue) }
@@ -80,7 +98,7 @@ pub type LockTable<V: Owned> {
   claim @line_places.size == @lines.size
   claim every place, lock in @locks {
     match lock.use {
-      :free => @queues[place].size == 0
+      :free | :vacant => @queues[place].size == 0
       :held(seat) => @queues[place].size == 1 and @queues[place][0].seat == seat
       :contested(index) => index < @lines.size
         and @line_places[index] == place
@@ -145,7 +163,7 @@ spec fn Line.matches(self, queue: [Ticket]) -> Bool {
     and every at, seat in @waiting.items() { seat == queue[at + 1].seat }
 }
 
-// Says that every lock from before has the same name and value.
+// Says that every lock from before has the same name, value and rank in the outcome.
 pub spec fn keeps_values<V: Owned>(before: [Lock<V>], after: [Lock<V>]) -> Bool {
   keeps_other_values(before, after, -1)
 }
@@ -156,9 +174,19 @@ pub spec fn keeps_other_values<V: Owned>(
   changed: Int,
 ) -> Bool {
   before.size <= after.size and every place, lock in before {
-    after[place].name == lock.name
-      and (place == changed or identical(after[place].value, lock.value))
+    lock.is_vacant()
+      or place == changed
+      or (is_same_lock(lock, after[place]) and identical(after[place].value, lock.value))
   }
+}
+
+pub spec fn is_same_lock<V: Owned>(before: Lock<V>, after: Lock<V>) -> Bool {
+  not after.is_vacant() and after.name == before.name and after.first_step == before.first_step
+}
+
+// Says that this place has had no lock, or that its last was dropped.
+pub spec fn is_unused<V: Owned>(locks: [Lock<V>], place: Size) -> Bool {
+  place >= locks.size or locks[place].is_vacant()
 }
 
 pub fn LockTable.new() -> LockTable<V> {
@@ -167,15 +195,17 @@ pub fn LockTable.new() -> LockTable<V> {
   LockTable {}
 }
 
-pub inline fn LockTable.place_of(edit self, name: Int) -> Size {
-  claim result < @locks.size and @locks[result].name == name
+pub inline fn LockTable.place_of(edit self, name: Int, step: Int) -> Size {
+  claim result < @locks.size and @locks[result].name == name and not @locks[result].is_vacant()
   claim @queues == if result < old @locks.size { old @queues } else { old @queues + [[]] }
   claim keeps_values(old @locks, @locks) and has_same_users(old self, self)
 
   place = @directory.place_of(name)
   if place == @locks.size {
-    @locks.push(Lock { name })
+    @locks.push(Lock { name, first_step: step })
     @queues = proof_only(@queues + [[]])
+  } else if @locks[place].use is :vacant {
+    @locks[place] = Lock { name, first_step: step }
   }
 
   place
@@ -185,15 +215,18 @@ pub inline fn LockTable.place_of(edit self, name: Int) -> Size {
 pub inline fn LockTable.place_with_value(
   edit self,
   name: Int,
+  step: Int,
   first_value: pure fn(Int) -> V,
 ) -> Size {
-  claim result < @locks.size and @locks[result].name == name
+  claim result < @locks.size and @locks[result].name == name and not @locks[result].is_vacant()
   claim @in_use == old @in_use and keeps_values(old @locks, @locks)
 
   place = @directory.place_of(name)
   if place == @locks.size {
-    @locks.push(Lock { name, value: first_value(name) })
+    @locks.push(Lock { name, first_step: step, value: first_value(name) })
     @queues = proof_only(@queues + [[]])
+  } else if @locks[place].use is :vacant {
+    @locks[place] = Lock { name, first_step: step, value: first_value(name) }
   }
 
   place
@@ -241,7 +274,7 @@ pub inline fn LockTable.join_all(
     invariant (missing == 0) == (old self).are_free(names.list()[..at])
     invariant has_gained(old self, self, seat, at - missing, missing)
 
-    place = @place_of(names.get(at))
+    place = @place_of(names.get(at), step)
     if not @join(place, seat, step) { missing += 1 }
     claims.push(Claim { place, seat })
   }
@@ -259,7 +292,7 @@ pub spec fn has_joined<V: Owned>(
 ) -> Bool {
   every place, lock in after.locks {
     after.queue_at(place)
-      == before.queue_at(place) + if names.has(lock.name) { [ticket] } else { [] }
+      == before.queue_at(place) + if lock.is_among(names) { [ticket] } else { [] }
   }
 }
 
@@ -320,6 +353,7 @@ inline fn LockTable.join(edit self, place: Int, seat: Seat, step: Int) -> Bool {
       @lines[index].join(seat)
     }
     :contested(index) => @lines[index].join(seat)
+    :vacant => panic("a step got in line at a vacant place")
   }
 }
 
@@ -335,7 +369,7 @@ inline fn LockTable.is_holder(self, place: Int, seat: Seat) -> Bool {
     and result == (@queues[place].size > 0 and @queues[place][0].seat == seat)
 
   match @locks[place].use {
-    :free => false
+    :free | :vacant => false
     :held(holder) => holder == seat
     :contested(index) => @lines[index].holder == seat
   }
@@ -345,7 +379,7 @@ inline fn LockTable.is_holder(self, place: Int, seat: Seat) -> Bool {
 pub inline fn LockTable.lend(edit self, place: Int, seat: Seat) -> Lent<V> {
   claim 0 <= place < @queues.size and @queues[place].size > 0 and @queues[place][0].seat == seat
   claim result.name == @locks[place].name and identical(result.value, (old @locks)[place].value)
-  claim @locks[place].value is none
+  claim @locks[place].value is none and is_same_lock((old @locks)[place], @locks[place])
   claim has_same_users(old self, self)
   claim @queues == old @queues and keeps_other_values(old @locks, @locks, place)
 
@@ -354,7 +388,8 @@ pub inline fn LockTable.lend(edit self, place: Int, seat: Seat) -> Lent<V> {
   Lent { name: lock.name, value: lock.value.take() }
 }
 
-// Takes a value back from its holder, and returns the lock's next holder.
+// Takes a value back from its holder, and returns the lock's next holder. With no value, the lock
+// has been dropped, so it's removed unless there is one.
 pub inline fn LockTable.release(edit self, place: Int, seat: Seat, take value: V?) -> Seat? {
   claim 0 <= place < @queues.size
     and (old @queues)[place].size > 0
@@ -362,6 +397,12 @@ pub inline fn LockTable.release(edit self, place: Int, seat: Seat, take value: V
   claim @queues == (old @queues).with_item_at(place, (old @queues)[place][1..])
   claim result == if @queues[place].size > 0 { some(@queues[place][0].seat) } else { none }
   claim identical(@locks[place].value, old value)
+  claim if old value is none and result is none {
+    @locks[place].is_vacant()
+  } else {
+    is_same_lock((old @locks)[place], @locks[place])
+  }
+
   claim keeps_other_values(old @locks, @locks, place)
   claim every other: Seat {
     @held_by(other) == (old self).held_by(other) - Int(other == seat) + Int(result == other)
@@ -380,20 +421,46 @@ pub inline fn LockTable.release(edit self, place: Int, seat: Seat, take value: V
 
   lock.use = :free
   @in_use -= 1
+  if @locks[place].value is none { @remove(place) }
   none
+}
+
+// For a lock that was dropped while a step was in line, which now counts as the first to ask for
+// it.
+pub fn LockTable.renew(edit self, place: Int, step: Int) { @locks[place].first_step = step }
+
+// Throws away a lock and its value. It panics if the lock is held or waited for.
+pub fn LockTable.remove(edit self, place: Size) {
+  claim place < @locks.size and @locks[place].is_vacant() and @locks.size == old @locks.size
+  claim keeps_other_values(old @locks, @locks, place)
+  claim @queues == old @queues and @in_use == old @in_use
+
+  edit lock = @locks[place]
+  if lock.use is not :free { panic("a lock was removed twice, or while it was in use") }
+  @directory.remove(lock.name, place)
+  lock.use = :vacant
+  lock.value = none
 }
 
 // Returns each lock's value by its name, in the order that the locks were first asked for.
 pub fn LockTable.into_values(take self) -> Map<Int, V> {
   claim has_last_values(result, old @locks)
 
-  var values = Map<Int, V>()
-  values.reserve(@locks.size)
-  for lock in take @locks {
+  _ = take @directory  // The outcome can use its memory.
+  var locks = take @locks, values = Map<Int, V>()
+  locks.retain(lock => lock.use is not :vacant)
+  locks.sort_with(is_listed_before)
+  values.reserve(locks.size)
+  for lock in take locks {
     values[lock.name] = take lock.value else panic("a lock was never given back")
   }
 
   values
+}
+
+// A step asks for its locks in the order of their names.
+fn is_listed_before<V: Owned>(a: Lock<V>, b: Lock<V>) -> Bool {
+  (a.first_step, a.name) < (b.first_step, b.name)
 }
 
 pub spec fn has_last_values<V: Owned>(values: Map<Int, V>, locks: [Lock<V>]) -> Bool {
@@ -406,6 +473,7 @@ pub spec fn has_last_values<V: Owned>(values: Map<Int, V>, locks: [Lock<V>]) -> 
 // Two names never share a lock, and one name never has two.
 pub proof fn each_name_has_one_lock<V: Owned>(table: LockTable<V>, a: Int, b: Int) {
   require 0 <= a < table.locks.size, 0 <= b < table.locks.size
+  require not table.locks[a].is_vacant(), not table.locks[b].is_vacant()
   claim (table.locks[a].name == table.locks[b].name) == (a == b)
 }
 

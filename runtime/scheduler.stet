@@ -239,7 +239,8 @@ pub fn Scheduler.fill(edit self, edit batch: Batch<T, V>, may_admit: Bool = true
   while batch.grants.size < max_batch_size and @ready.pop_front() is some(grant) {
     @steps_out += 1
     for at in 0..grant.ask.locks.size() {
-      batch.claims.push(Claim { place: @locks.place_of(grant.ask.locks.get(at)), seat: grant.seat })
+      place = @locks.place_of(grant.ask.locks.get(at), grant.number)
+      batch.claims.push(Claim { place, seat: grant.seat })
     }
 
     batch.grants.push(grant)

@@ -225,6 +225,6 @@ internal inline fn Step.hold_in_place(edit self, locks: LockNames, first_value: 
     }
 
     name = locks.get(at)
-    @places.add(at, name, @table.place_with_value(name, first_value))
+    @places.add(at, name, @table.place_with_value(name, @number, first_value))
   }
 }
