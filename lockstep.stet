@@ -62,8 +62,8 @@ pub fn new<T: Owned, V: Owned>(
 //
 // `run_step` is given the state from a request, while that request's locks are held. It returns the
 // task's next request, or none or `step.end_with(…)` if the task has finished. `first_value` makes
-// the value for a lock, from its name, when it's first granted. Both may read what they capture,
-// but can't change it.
+// the value for a lock, from its name, when it's first granted, and afresh if it has been dropped.
+// Both may read what they capture, but can't change it.
 //
 // The outcome is that of running one step at a time, always choosing the task with the lowest
 // clock, and the elder on a tie, among those that aren't waiting for their descendants. Steps can

@@ -54,7 +54,8 @@ data Blocked<T: Owned> { grant: Grant<T>?, locks_missing: Size }
 
 // What a run leaves behind.
 pub data Outcome<V: Owned> {
-  // The last value of each lock that was asked for, in the order that they were first asked for.
+  // The last value of each lock that was asked for, in the order that they were first asked for. A
+  // lock that has been dropped only counts from the next step that asked for it.
   values: Map<Int, V>,
   task_count: Int,
   step_count: Int,
@@ -678,11 +679,16 @@ inline fn Scheduler.pass_on(edit self, held: Claim, take value: V?) {
 
   :busy(count) = @tasks.items[held.seat].status else panic("a step ended that wasn't under way")
   @tasks.items[held.seat].status = :busy(count - 1)
+  is_dropped = value is none
   seat = @locks.release(held.place, held.seat, value) else return
   prove has_right_status(old @tasks, old @blocked, old @locks, seat)
   :blocked(index) =
     @tasks.items[seat].status else panic("a lock went to a task that wasn't waiting")
   edit blocked = @blocked.items[index]
+  if is_dropped {
+    @locks.renew(held.place, blocked.grant?.number else panic("a step was granted twice"))
+  }
+
   blocked.locks_missing -= 1
   if blocked.locks_missing > 0 { return }
 

@@ -69,6 +69,7 @@ pub unique type Step<T: Owned, V: Owned> {
   child_count: u32 = 0,
   has_result: Bool = false,
   places: Places = Places.new(),  // Where its locks are, in `lent` or else in `table`.
+  dropped: Set<Size> = Set(),     // The places of those that it has dropped.
 
   // These serve a whole batch.
   internal lent: List<Lent<V>> = [],
@@ -97,6 +98,13 @@ pub inline fn Step.value(self, lock: Int) -> edit V {
   place = @places.get(lock) else panic("a step used a lock that it didn't ask for")
   if @lent.is_empty() { return @table.value_at(place) }
   @lent[place].value else panic("a step was started before its locks had values")
+}
+
+// Throws a lock's value away once this step has ended, and leaves the lock as if nobody had ever
+// asked for it. Until then the step still holds it. It panics unless this step asked for that lock.
+pub fn Step.drop(edit self, lock: Int) {
+  place = @places.get(lock) else panic("a step dropped a lock that it didn't ask for")
+  @dropped.add(place)
 }
 
 // Starts a new task once this step has ended. Its clock begins at what this task's will be then.
@@ -167,9 +175,18 @@ internal inline fn Step.begin(edit self, seat: Seat, number: Int, stamp: Stamp, 
 
 internal inline fn Step.end(edit self, goes_on: Bool) {
   if not @results.is_empty() { @results = [] }
+  if not @dropped.is_empty() { @discard_dropped() }
   if replace(edit @has_result, false) and goes_on {
     panic("a step gave a result, but didn't end its task")
   }
+}
+
+fn Step.discard_dropped(edit self) {
+  for place in @dropped {
+    if @lent.is_empty() { @table.remove(place) } else { @lent[place].value = none }
+  }
+
+  @dropped.clear()
 }
 
 // Trades the step's table for the run's, and back. It panics if a lock is held or waited for.
