@@ -18,6 +18,10 @@ fn run_checked(
   edit step: Step<State, Holders>,
 ) -> Request<State>? {
   if step.results != expected.given[step.number - 1] { panic("a step got the wrong results") }
+  if state.locks.map(lock => step.value(lock)) != expected.found[step.number - 1] {
+    panic("a step found the wrong values")
+  }
+
   program.run_step(state, edit step)
 }
 
@@ -113,6 +117,7 @@ test "the same holds with more ready steps than the workers' batches can take" {
     lock_count: 2000,
     max_work: 2,
     may_wait: each(false, true),
+    may_drop: each(false, true),
   }
 
   check_interleaving(program, each(1, 2, 3), 7, each(false, true))
@@ -127,6 +132,7 @@ test "the same holds when nobody declares any work, or everyone wants one lock" 
     lock_count,
     max_work,
     may_wait: each(false, true),
+    may_drop: each(false, true),
   }
 
   check_interleaving(program, 4, 7, each(false, true))
@@ -157,6 +163,31 @@ test "the same holds when the first wait comes late" (seed: u32, workers: Worker
     is_wild: true,
     wait_chance: 0.04,
     may_wait: true,
+  }
+
+  check_interleaving(program, workers, timing, each(false, true))
+}
+
+type LockCount = Int where 1 <= it <= 40
+
+test "the same holds when locks are dropped, with or without a line for them" (
+  seed: u32,
+  lock_count: LockCount,
+  is_wild: Bool,
+  may_wait: Bool,
+  workers: Workers,
+  timing: u32,
+) {
+  set_time_limit(120s)
+  program = Program {
+    seed,
+    root_count: 12,
+    fuel: 12,
+    lock_count,
+    max_work: 3,
+    is_wild,
+    may_wait,
+    may_drop: true,
   }
 
   check_interleaving(program, workers, timing, each(false, true))

@@ -17,6 +17,7 @@ pub data Program {
   is_wild: Bool = false,
   wait_chance: F64 = 0.4,
   may_wait: Bool = false,  // If so, its tasks may also end with results.
+  may_drop: Bool = false,
 }
 
 // Few locks and little work make for many clashes and ties. Work can be 0.
@@ -28,11 +29,12 @@ pub data Small {
   max_work: Int where 0 <= it <= 6,
   is_wild: Bool,
   may_wait: Bool,
+  may_drop: Bool,
 }
 
 pub fn Small.program(self) -> Program {
-  Small { seed, root_count, fuel, lock_count, max_work, is_wild, may_wait } = self
-  Program { seed, root_count, fuel, lock_count, max_work, is_wild, may_wait }
+  Small { seed, root_count, fuel, lock_count, max_work, is_wild, may_wait, may_drop } = self
+  Program { seed, root_count, fuel, lock_count, max_work, is_wild, may_wait, may_drop }
 }
 
 // `name` is the task's path from its root. A task shares its fuel with its children.
@@ -45,6 +47,7 @@ pub data Reply {
   children: List<Request<State>>,
   next: Request<State>?,
   result: State?,
+  drops: List<Int>,
 }
 
 fn Program.request(self, edit rng: random.Rng, name: Str, fuel: Int) -> Request<State> {
@@ -84,6 +87,7 @@ fn Program.reply(self, state: State, seen: [u64], results: [State?]) -> Reply {
     children,
     next,
     result: if has_result { State { ..state, memory } } else { none },
+    drops: state.locks.filter(_ => @may_drop and rng.chance(0.3)),
   }
 }
 
@@ -92,6 +96,7 @@ fn last_memory(holders: Holders) -> u64 { holders.last()?.memory else 0 }
 pub fn Program.run_step(self, state: State, edit step: Step<State, Holders>) -> Request<State>? {
   reply = @reply(state, state.locks.map(lock => last_memory(step.value(lock))), step.results)
   holder = Holder { name: state.name, clock: step.clock(), memory: reply.memory }
+  for lock in reply.drops { step.drop(lock) }
   for lock in Set.of(state.locks) { step.value(lock).push(holder) }
   for child in reply.children { step.spawn(child) }
   if reply.result is some(result) { step.end_with(result) } else { reply.next }
@@ -121,11 +126,13 @@ fn Plain.due(self) -> i128? {
   if @descendants_left > 0 { none } else { max(@clock, @descendants_end) }
 }
 
-// `started` has each step's task and clock, in order, and `given` has its entries.
+// `started` has each step's task and clock, in order, and `given` has its entries. `found` has
+// what was in its locks.
 pub data Expected {
   holders: Map<Int, Holders> = Map(),
   started: List<(Text, i128)> = [],
   given: List<List<State?>> = [],
+  found: List<List<Holders>> = [],
   task_count: Int = 0,
   results: List<State?> = [],
 }
@@ -158,13 +165,18 @@ pub fn Program.run_plainly(self) -> Expected {
     (state, start) = (request.state, task.due() else panic("it's held back"))
     collected = if request.waits { tasks[first].uncollected.take() } else { List<Int>() }
     given = collected.map(child => tasks[child].result)
-    seen = state.locks.map(lock => last_memory(expected.holders.get(lock) else []))
-    reply = @reply(state, seen, given)
+    found: List<Holders> = state.locks.map(lock => expected.holders.get(lock) else [])
+    reply = @reply(state, found.map(last_memory), given)
     expected.started.push((state.name, start))
     expected.given.push(given)
+    expected.found.push(found)
     for lock in Set.of(state.locks.sorted()) {
       holder = Holder { name: state.name, clock: start, memory: reply.memory }
       expected.holders.get_or_insert(lock, []).push(holder)
+    }
+
+    if not reply.drops.is_empty() {
+      expected.holders.retain((lock, _) => not reply.drops.has(lock))
     }
 
     clock = start + request.work

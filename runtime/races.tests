@@ -88,6 +88,15 @@ test "so do workers whose tasks wait for their children" {
   })
 }
 
+test "so do workers whose steps drop locks, and the locks that are left are in the same order" {
+  program = Program { ..sample, lock_count: 6, may_drop: true }
+  (expected, sharing) = (program.run_plainly().holders, each(Sharing.always, :by_turns(2)))
+  expect expected.size > 1
+  simulate(only: [], () => {
+    expect run(program, 4, 4, sharing).0.into_list() == expected.into_list()
+  })
+}
+
 test "no sleeper has to wait for a roll call to find that it was woken" {
   sim.set_max_delay(0ms)
   (program, sharing) = (each(sample, longer), each(Sharing.timed, :always, :by_turns(2)))
