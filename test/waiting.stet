@@ -1,8 +1,8 @@
 // Runs programs that wait on real threads, at full size, and checks their answers, time and memory.
 
 import cores
-import io
 import lockstep { Request, Sharing, Step }
+import ./support/memory { peak_kb }
 
 // A step may take this long on average. That's far more than it needs even on a busy machine, and
 // far less than a scheduler would take that searched a task's relatives.
@@ -174,13 +174,6 @@ fn check_lines(length: Int) {
     task_count: short + 1,
     step_count: 2 * short + 1,
   })
-}
-
-// Returns none on a system that doesn't say.
-fn peak_kb() -> Int? {
-  status = io.read("/proc/self/status") catch _ { return none }
-  line = try status.split('\n').first_where(each => each.starts_with("VmHWM:"))
-  (try line.words().get(1)).to_int()
 }
 
 // This has to come first, while the peak is low.
