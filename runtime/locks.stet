@@ -75,6 +75,8 @@ pub type LockTable<V: Owned> {
   pub readonly in_use: Size = 0,
   lines: List<Line> = [],
   spare_lines: List<u32> = [],
+  // Until a lock is dropped, they're all in the order that they were first asked for.
+  pub readonly has_dropped: Bool = false,
 
   // The claims see each lock as a plain queue, with its holder at the front, whatever its Use is.
   pub readonly queues: ProofOnly<List<List<Ticket>>> = proof_only([]),
@@ -89,6 +91,7 @@ pub type LockTable<V: Owned> {
       @directory.names[place] == lock.name
     }
   }
+  claim @has_dropped or every lock in @locks { not lock.is_vacant() }
 
   // Every queue is in the order of the steps, and no step is in one twice.
   claim every queue in @queues { is_in_order(queue) }
@@ -204,7 +207,7 @@ pub inline fn LockTable.place_of(edit self, name: Int, step: Int) -> Size {
   if place == @locks.size {
     @locks.push(Lock { name, first_step: step })
     @queues = proof_only(@queues + [[]])
-  } else if @locks[place].use is :vacant {
+  } else if @has_dropped and @locks[place].use is :vacant {
     @locks[place] = Lock { name, first_step: step }
   }
 
@@ -225,7 +228,7 @@ pub inline fn LockTable.place_with_value(
   if place == @locks.size {
     @locks.push(Lock { name, first_step: step, value: first_value(name) })
     @queues = proof_only(@queues + [[]])
-  } else if @locks[place].use is :vacant {
+  } else if @has_dropped and @locks[place].use is :vacant {
     @locks[place] = Lock { name, first_step: step, value: first_value(name) }
   }
 
@@ -427,7 +430,10 @@ pub inline fn LockTable.release(edit self, place: Int, seat: Seat, take value: V
 
 // For a lock that was dropped while a step was in line, which now counts as the first to ask for
 // it.
-pub fn LockTable.renew(edit self, place: Int, step: Int) { @locks[place].first_step = step }
+pub fn LockTable.renew(edit self, place: Int, step: Int) {
+  @locks[place].first_step = step
+  @has_dropped = true
+}
 
 // Throws away a lock and its value. It panics if the lock is held or waited for.
 pub fn LockTable.remove(edit self, place: Size) {
@@ -440,6 +446,7 @@ pub fn LockTable.remove(edit self, place: Size) {
   @directory.remove(lock.name, place)
   lock.use = :vacant
   lock.value = none
+  @has_dropped = true
 }
 
 // Returns each lock's value by its name, in the order that the locks were first asked for.
@@ -448,8 +455,11 @@ pub fn LockTable.into_values(take self) -> Map<Int, V> {
 
   _ = take @directory  // The outcome can use its memory.
   var locks = take @locks, values = Map<Int, V>()
-  locks.retain(lock => lock.use is not :vacant)
-  locks.sort_with(is_listed_before)
+  if @has_dropped {
+    locks.retain(lock => lock.use is not :vacant)
+    locks.sort_with(is_listed_before)
+  }
+
   values.reserve(locks.size)
   for lock in take locks {
     values[lock.name] = take lock.value else panic("a lock was never given back")
