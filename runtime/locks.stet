@@ -187,11 +187,6 @@ pub spec fn is_same_lock<V: Owned>(before: Lock<V>, after: Lock<V>) -> Bool {
   not after.is_vacant() and after.name == before.name and after.first_step == before.first_step
 }
 
-// Says that this place has had no lock, or that its last was dropped.
-pub spec fn is_unused<V: Owned>(locks: [Lock<V>], place: Size) -> Bool {
-  place >= locks.size or locks[place].is_vacant()
-}
-
 pub fn LockTable.new() -> LockTable<V> {
   claim result.locks.size == 0 and result.in_use == 0
 
@@ -324,7 +319,7 @@ pub spec fn lists_locks<V: Owned>(
     and after[..before.size] == before
     and every at, name in names {
       added = after[before.size + at]
-      added.seat == seat and added.place < locks.size and locks[added.place].name == name
+      added.seat == seat and added.place < locks.size and locks[added.place].is_among([name])
     }
 }
 
@@ -451,15 +446,29 @@ pub fn LockTable.remove(edit self, place: Size) {
 
 // Returns each lock's value by its name, in the order that the locks were first asked for.
 pub fn LockTable.into_values(take self) -> Map<Int, V> {
-  claim has_last_values(result, old @locks)
+  claim has_last_values(result, old @locks) and has_right_order(result, old self)
 
   _ = take @directory  // The outcome can use its memory.
-  var locks = take @locks, values = Map<Int, V>()
+  var locks = take @locks
   if @has_dropped {
     locks.retain(lock => lock.use is not :vacant)
     locks.sort_with(is_listed_before)
   }
 
+  values_of(locks)
+}
+
+fn values_of<V: Owned>(take locks: List<Lock<V>>) -> Map<Int, V> {
+  proved require every j in 0..locks.size {
+    every i in 0..j { locks[i].name != locks[j].name }
+  }
+
+  claim result.size == old locks.size and every place, lock in old locks {
+    entry = result.entry_list()[place]
+    entry.key == lock.name and lock.value is some(value) and identical(entry.value, value)
+  }
+
+  var values = Map<Int, V>()
   values.reserve(locks.size)
   for lock in take locks {
     values[lock.name] = take lock.value else panic("a lock was never given back")
@@ -473,10 +482,26 @@ fn is_listed_before<V: Owned>(a: Lock<V>, b: Lock<V>) -> Bool {
   (a.first_step, a.name) < (b.first_step, b.name)
 }
 
+// Says that there's an entry for each lock, with its value, and that there are no others.
 pub spec fn has_last_values<V: Owned>(values: Map<Int, V>, locks: [Lock<V>]) -> Bool {
-  values.size == locks.size and every place, lock in locks {
-    entry = values.entry_list()[place]
-    entry.key == lock.name and lock.value is some(value) and identical(entry.value, value)
+  (every lock in locks {
+    lock.is_vacant() or (values.has(lock.name) and identical(some(values[lock.name]), lock.value))
+  })
+    and every name, _ in values {
+      any lock in locks { not lock.is_vacant() and lock.name == name }
+    }
+}
+
+pub spec fn has_right_order<V: Owned>(values: Map<Int, V>, table: LockTable<V>) -> Bool {
+  if not table.has_dropped { return values.keys() == table.locks.map(lock => lock.name) }
+  every a in table.locks {
+    every b in table.locks {
+      if not a.is_vacant()
+          and not b.is_vacant()
+          and (a.first_step, a.name) < (b.first_step, b.name) {
+        values.position(a.name) is some(i) and values.position(b.name) is some(j) and i < j
+      }
+    }
   }
 }
 

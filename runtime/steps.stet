@@ -213,7 +213,9 @@ spec fn Step.has_just(self, locks: LockNames) -> Bool {
 }
 
 spec fn Step.name_at(self, place: Size) -> Int? {
-  if @lent.size == 0 { @table.locks.get(place)?.name } else { @lent.get(place)?.name }
+  if @lent.size > 0 { return @lent.get(place)?.name }
+  lock = try @table.locks.get(place)
+  if lock.is_vacant() { none } else { lock.name }
 }
 
 // Gives the step the locks that are in `lent` from `first` on. It panics if they aren't these.
@@ -238,7 +240,7 @@ internal inline fn Step.hold_in_place(edit self, locks: LockNames, first_value: 
     invariant every i, held in @places.all {
       held.name == locks.list()[i]
         and held.place < @table.locks.size
-        and @table.locks[held.place].name == held.name
+        and @table.locks[held.place].is_among([held.name])
     }
 
     name = locks.get(at)
