@@ -187,6 +187,28 @@ pub spec fn is_same_lock<V: Owned>(before: Lock<V>, after: Lock<V>) -> Bool {
   not after.is_vacant() and after.name == before.name and after.first_step == before.first_step
 }
 
+// Says that the lock with this name is at this place, and that no other has been made. If it's new,
+// it dates from this step, and the table has only grown for it if no place was vacant.
+spec fn has_found_or_made<V: Owned>(
+  before: [Lock<V>],
+  after: [Lock<V>],
+  name: Int,
+  step: Int,
+  place: Size,
+) -> Bool {
+  place < after.size
+    and after[place].is_among([name])
+    and (has_lock(before, name) or after[place].first_step == step)
+    and (after.size == before.size or every lock in before { not lock.is_vacant() })
+    and every other, lock in after {
+      other == place or (other < before.size and identical(lock, before[other]))
+    }
+}
+
+spec fn has_lock<V: Owned>(locks: [Lock<V>], name: Int) -> Bool {
+  any lock in locks { not lock.is_vacant() and lock.name == name }
+}
+
 pub fn LockTable.new() -> LockTable<V> {
   claim result.locks.size == 0 and result.in_use == 0
 
@@ -194,7 +216,8 @@ pub fn LockTable.new() -> LockTable<V> {
 }
 
 pub inline fn LockTable.place_of(edit self, name: Int, step: Int) -> Size {
-  claim result < @locks.size and @locks[result].name == name and not @locks[result].is_vacant()
+  claim has_found_or_made(old @locks, @locks, name, step, result)
+  claim has_lock(old @locks, name) or @locks[result].value is none
   claim @queues == if result < old @locks.size { old @queues } else { old @queues + [[]] }
   claim keeps_values(old @locks, @locks) and has_same_users(old self, self)
 
@@ -216,7 +239,8 @@ pub inline fn LockTable.place_with_value(
   step: Int,
   first_value: pure fn(Int) -> V,
 ) -> Size {
-  claim result < @locks.size and @locks[result].name == name and not @locks[result].is_vacant()
+  claim has_found_or_made(old @locks, @locks, name, step, result)
+  claim has_lock(old @locks, name) or identical(@locks[result].value, some(first_value(name)))
   claim @in_use == old @in_use and keeps_values(old @locks, @locks)
 
   place = @directory.place_of(name)
@@ -426,6 +450,9 @@ pub inline fn LockTable.release(edit self, place: Int, seat: Seat, take value: V
 // For a lock that was dropped while a step was in line, which now counts as the first to ask for
 // it.
 pub fn LockTable.renew(edit self, place: Int, step: Int) {
+  proved require 0 <= place < @queues.size, @queues[place].size > 0, @queues[place][0].step == step
+  claim @locks[place].first_step == step and keeps_other_values(old @locks, @locks, place)
+
   @locks[place].first_step = step
   @has_dropped = true
 }
@@ -433,7 +460,8 @@ pub fn LockTable.renew(edit self, place: Int, step: Int) {
 // Throws away a lock and its value. It panics if the lock is held or waited for.
 pub fn LockTable.remove(edit self, place: Size) {
   claim place < @locks.size and @locks[place].is_vacant() and @locks.size == old @locks.size
-  claim keeps_other_values(old @locks, @locks, place)
+  claim @locks[place].value is none and not has_lock(@locks, (old @locks)[place].name)
+  claim every other, lock in @locks { other == place or identical(lock, (old @locks)[other]) }
   claim @queues == old @queues and @in_use == old @in_use
 
   edit lock = @locks[place]
@@ -486,10 +514,7 @@ fn is_listed_before<V: Owned>(a: Lock<V>, b: Lock<V>) -> Bool {
 pub spec fn has_last_values<V: Owned>(values: Map<Int, V>, locks: [Lock<V>]) -> Bool {
   (every lock in locks {
     lock.is_vacant() or (values.has(lock.name) and identical(some(values[lock.name]), lock.value))
-  })
-    and every name, _ in values {
-      any lock in locks { not lock.is_vacant() and lock.name == name }
-    }
+  }) and every name, _ in values { has_lock(locks, name) }
 }
 
 pub spec fn has_right_order<V: Owned>(values: Map<Int, V>, table: LockTable<V>) -> Bool {

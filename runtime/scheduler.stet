@@ -136,6 +136,7 @@ spec fn has_right_status<T: Owned, V: Owned>(
     :blocked(index) => blocked.is_taken(index)
       and blocked.items[index].grant is some(grant)
       and grant.seat == seat
+      and grant.number == tasks.items[seat].last_step
       and held + awaited == grant.ask.locks.list().size
       and blocked.items[index].locks_missing == awaited
       and awaited > 0
@@ -676,6 +677,18 @@ spec fn has_reply<T: Owned>(tasks: Slots<Task<T>>, grant: Grant<T>) -> Bool {
 // Takes a lock back from a step that has ended, and gives it to the next in line.
 inline fn Scheduler.pass_on(edit self, held: Claim, take value: V?) {
   claim @taken == old @taken
+    and locks.keeps_other_values((old @locks).locks, @locks.locks, held.place)
+  claim identical(@locks.locks[held.place].value, old value)
+
+  // A lock that has been dropped is gone, or else dates from the step that's next in line.
+  claim if old value is none {
+    match @locks.queue_at(held.place) {
+      [] => @locks.locks[held.place].is_vacant()
+      [next, ..] => @locks.locks[held.place].first_step == next.step
+    }
+  } else {
+    locks.is_same_lock((old @locks).locks[held.place], @locks.locks[held.place])
+  }
 
   :busy(count) = @tasks.items[held.seat].status else panic("a step ended that wasn't under way")
   @tasks.items[held.seat].status = :busy(count - 1)

@@ -103,6 +103,14 @@ pub inline fn Step.value(self, lock: Int) -> edit V {
 // Throws a lock's value away once this step has ended, and leaves the lock as if nobody had ever
 // asked for it. Until then the step still holds it. It panics unless this step asked for that lock.
 pub fn Step.drop(edit self, lock: Int) {
+  // It only marks that lock, and a second mark changes nothing.
+  claim identical(self, Step { ..old self, dropped: @dropped })
+  claim any held in @places.all {
+    held.name == lock and every place: Size {
+      @dropped.has(place) == (place == held.place or (old @dropped).has(place))
+    }
+  }
+
   place = @places.get(lock) else panic("a step dropped a lock that it didn't ask for")
   @dropped.add(place)
 }
@@ -174,6 +182,8 @@ internal inline fn Step.begin(edit self, seat: Seat, number: Int, stamp: Stamp, 
 }
 
 internal inline fn Step.end(edit self, goes_on: Bool) {
+  claim has_discarded(old self, self, (old @dropped).keys()) and @dropped.size == 0
+
   if not @results.is_empty() { @results = [] }
   if not @dropped.is_empty() { @discard_dropped() }
   if replace(edit @has_result, false) and goes_on {
@@ -181,8 +191,33 @@ internal inline fn Step.end(edit self, goes_on: Bool) {
   }
 }
 
+// Says that the values at these places are gone, and that the rest are as they were.
+spec fn has_discarded<T: Owned, V: Owned>(
+  before: Step<T, V>,
+  after: Step<T, V>,
+  places: [Size],
+) -> Bool {
+  after.lent.size == before.lent.size
+    and after.table.locks.size == before.table.locks.size
+    and (every place, lent in after.lent {
+      if places.has(place) { lent.value is none } else { identical(lent, before.lent[place]) }
+    })
+    and every place, lock in after.table.locks {
+      if before.lent.size == 0 and places.has(place) {
+        lock.is_vacant() and lock.value is none
+      } else {
+        identical(lock, before.table.locks[place])
+      }
+    }
+}
+
 fn Step.discard_dropped(edit self) {
-  for place in @dropped {
+  claim has_discarded(old self, self, (old @dropped).keys()) and @dropped.size == 0
+
+  for at in 0..@dropped.size {
+    invariant has_discarded(old self, self, @dropped.keys()[..at])
+
+    place = copy @dropped.key_at(at)
     if @lent.is_empty() { @table.remove(place) } else { @lent[place].value = none }
   }
 
