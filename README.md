@@ -47,6 +47,7 @@ fn main() {
 |-|-|
 | `step.value(lock)` | Gives the lock's value, to read or change. It panics if the step didn't ask for it. |
 | `step.holds(lock)` | Says whether the step asked for that lock. |
+| `step.drop(lock)` | Throws the lock's value away when the step ends. It panics if the step didn't ask for it. |
 | `step.spawn(request)` | Starts a child, whose clock begins where this step ends. |
 | `step.end_with(result)` | Ends the task with a result, of the same type as its state. Return what this returns. |
 | `step.results` | Has the children's results, if the step waited for them. |
@@ -112,6 +113,43 @@ fn main() {
 - **`take_outcome_and_results`**, in place of `take_outcome`, also gives an entry for each of the first
   tasks, in the order that they were given.
 
+## Dropping a lock
+A lock keeps its value until the run ends, unless a step drops it. This takes a lock for each of a
+million orders, and only keeps the total.
+
+```stet
+import cores
+import local/lockstep { Request, Step }
+
+const total = 0  // The other locks are named for their orders.
+
+locked port Orders = lockstep.Runtime<Int, Int>
+
+fn request(order: Int) -> Request<Int> { Request { state: order, locks: [total, order] } }
+
+fn run_step(order: Int, edit step: Step<Int, Int>) -> Request<Int>? {
+  step.value(total) += step.value(order)
+  step.drop(order)
+  if order < 1_000_000 { request(order + 1) } else { none }
+}
+
+fn main() {
+  with Orders = lockstep.new<Int, Int>([request(1)], workers: 4) {
+    cores.each(4, _ => lockstep.work(Orders, first_value: lock => lock, run_step))
+    values = Orders.take_outcome().values
+    Console.print("{values.size} lock, with {values[total]}")  // 1 lock, with 500000500000
+  }
+}
+```
+
+- The step **still holds** the lock, and can read or change its value, until it ends. Dropping it twice
+  is the same as dropping it once.
+- After that, it's **as if nobody had ever asked for it.** It isn't in the outcome. The next step that
+  asks for it gets a new value from `first_value`, even if that step was already in line, and the
+  outcome lists the lock as though that step had been the first to ask.
+- Dropping declares no work and moves no clock. It takes some tens of nanoseconds, however many locks
+  there are. New locks reuse the memory, so that follows the most locks that there were at once.
+
 ## The doll's house
 src/dollhouse is a hierarchical radiosity solver. Each patch of each surface is a lock, and a task
 that holds one splits it and adds light to its halves.
@@ -166,7 +204,7 @@ that's alone. A *stamp* is a task's clock and ancestry.
   its far future.
 
 **Locks** (rules 1 and 3)
-- Each name has one lock, and a step asks for just the names in its request, each once.
+- Each name has one lock at a time, and a step asks for just the names in its request, each once.
 - Every lock passes from step to step in the order that they were let in, through all of its moves
   between free, held and contested.
 - A shared step is set aside for just as long as it lacks a lock. One that's ready or running is first
@@ -181,6 +219,15 @@ that's alone. A *stamp* is a task's clock and ancestry.
 - The record only keeps a result for the task's own parent, and only while that hasn't ended. Collecting
   puts each result in the place that it was given for, and leaves none to be collected again.
 
+**Dropping** (rules 11 to 13)
+- `step.drop` marks just that lock, and changes nothing else. When the step ends, the values of the
+  marked locks are gone, and the others are as they were.
+- A lock that's dropped in place is removed. So is one that a shared step gives back with no value,
+  unless another step is in line for it. Then it has no value, and dates from that step. No other lock's
+  value or date changes.
+- A name that has no lock gets one that dates from the step that asks. Its value is a first value, or
+  is yet to be made. The table only grows for it if no dropped lock's place is free.
+
 **Finishing** (rules 4 and 5)
 - Each first request and each child that reaches the scheduler becomes a task, with that request. A
   shared step's grant has the request as it was made, and its reply goes to its own task.
@@ -190,7 +237,8 @@ that's alone. A *stamp* is a task's clock and ancestry.
   back, this rests on a check that's listed below.
 - If steps are ready while workers sleep, one of those has been picked to wake. When the run is over,
   they all have.
-- The outcome has the value that's in each lock at the end.
+- The outcome has the value that's in each lock at the end, and nothing for a lock that's been removed.
+  They're in the order that they were made, or if any has been dropped, by date and then by name.
 
 ### Where the proofs stop
 - They cover calls that return, so they rely on the checks below, and don't rule out a panic.
@@ -203,7 +251,12 @@ that's alone. A *stamp* is a task's clock and ancestry.
   end, and at the right moment; that a task's clock and age after a wait are right; that it stops being
   held back in time for its turn; and that results are in the order of spawning, and reach the right
   step. So **that a run with waits repeats, and never stalls, is only tested.**
-- Nothing is proved about speed (rule 7), memory (rule 10), the choice between the two ways, or the doll's house (rule 6).
+- These parts of dropping are only tested: that a step's marks are acted on before the next step
+  begins; that a shared step's drop reaches the right lock; that a lock with no value gets a first one
+  on its worker; and that a new lock is dated with the right step's number. So from end to end, **that
+  nobody sees a dropped value, and that the outcome's order repeats, is only tested.**
+- Nothing is proved about speed (rules 7 and 13), memory in bytes (rules 10 and 13), the choice between
+  the two ways, or the doll's house (rule 6).
 
 **Checked by the compiler:** the lock table moves a value out to its holder, and can't keep a copy.
 
@@ -215,14 +268,16 @@ that's alone. A *stamp* is a task's clock and ancestry.
 - A shared step starts only once, and is lent just its own locks. It ends only once, and gives them
   all back.
 - Steps only run in place while no lock is held or waited for, and the task has no step under way.
-- A step only uses the locks that it asked for, a run doesn't end with work left, and its outcome is
-  only taken once.
+- A lock is only removed while nobody holds or waits for it.
+- A step only uses or drops the locks that it asked for, a run doesn't end with work left, and its
+  outcome is only taken once.
 
 ### Tested
 - Random programs, under random timings of up to nine workers, give each lock the same holders as a
   plain version that runs one step at a time. No lock is held twice, every step runs exactly once, and
   nothing stalls. That includes runs that switch between the two ways, and programs that wait, where
-  each step also has the plain version's number, clock and results.
+  each step also has the plain version's number, clock and results. It also includes programs that drop
+  locks. Each step finds the plain version's values, and the outcome has its order.
 - Workers that race, sleep and wake in simulated orders all stop with that same outcome, even if
   the caller is canceled. If a step panics, no worker is left waiting.
 - On real threads, seven loads of 300,000 steps give the same outcome on 1, 2, 4 and 16 workers, at
@@ -231,6 +286,10 @@ that's alone. A *stamp* is a task's clock and ancestry.
 - Also on 1, 2, 4 and 16 real threads and in all three ways, families that wait give the answers that
   were worked out by hand, at under 50 µs a step. They're up to 300,000 deep or 100,000 wide. Waiting
   for a chain of 3,000,000 tasks takes at most 5 MB more than for one of 3,000.
+- In the same ways, runs that drop 3,000,000 locks one by one, or 150,000 of 300,000, give the right
+  outcome at under 20 µs a step, or within 3 s. Dropping 3,000,000 takes at most 5 MB more than dropping
+  30,000. If the steps are made to be shared, any long run takes a few MB more than a short one, so
+  on 2 and 4 threads that's compared with a run that's as long and reuses 1,000 locks.
 - A task that waits only holds up younger ones, and only at the time when a running step might end its
   wait. That's tested on a few small cases.
 - In whole runs with made-up times, four workers take at most 30% of one's time on heavy steps, and

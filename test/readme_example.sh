@@ -28,3 +28,7 @@ test "$(./race)" = "hare at 10. tortoise at 30. "
 use_example 2
 stet build src/main.stet -o sum
 test "$(./sum)" = 34359869440
+
+use_example 3
+stet build src/main.stet -o orders
+test "$(./orders)" = "1 lock, with 500000500000"
