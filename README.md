@@ -191,7 +191,8 @@ Afterward, the runtime's `usage()` says how many turns and steps were left to on
 The scheduler's decisions are proved, and the workers that carry them out are tested. So **that any
 number of workers give the same holders is only tested** from end to end, though its main reasons are
 proved. Below, a step is either *shared*, which hands it to any worker, or run *in place*, by a worker
-that's alone. A *stamp* is a task's clock and ancestry.
+that's alone. A *stamp* is a task's clock and ancestry. A step is *let in* when its turn comes to get in
+line for its locks. A lock *dates from* the first step to ask for it since it was last dropped.
 
 ### Proved
 **Order** (rules 1 and 2 in NOTES.md)
@@ -213,24 +214,25 @@ that's alone. A *stamp* is a task's clock and ancestry.
   any.
 
 **Waiting** (rules 8 and 9)
-- A step that waits is only let in, on either path, once the record of families has no descendant of
-  its task left. That record's counts are right at any depth, whichever ancestors have ended.
+- The runtime keeps a record of families, which says who descends from whom. A step that waits is only
+  let in, on either path, once that record has no descendant of its task left. This holds at any depth,
+  whichever ancestors have ended.
 - A task that's held back holds no lock, and is in line for none.
-- The record only keeps a result for the task's own parent, and only while that hasn't ended. Collecting
-  puts each result in the place that it was given for, and leaves none to be collected again.
+- A result is only accepted for the task's own parent, and only if that hasn't ended. Collecting puts
+  each result in the place that it was given for, and leaves none to be collected again.
 
 **Dropping** (rules 11 to 13)
 - `step.drop` marks just that lock, and changes nothing else. When the step ends, the values of the
   marked locks are gone, and the others are as they were.
-- A lock that's dropped in place is removed. So is one that a shared step gives back with no value,
-  unless another step is in line for it. Then it has no value, and dates from that step. No other lock's
-  value or date changes.
+- A lock that's dropped in place is removed. So is one that a shared step gives back as dropped, unless
+  another step is in line for it. In that case it stays, with no value, and dates from that step. No
+  other lock's value or date changes.
 - A name that has no lock gets one that dates from the step that asks. Its value is a first value, or
   is yet to be made. The table only grows for it if no dropped lock's place is free.
 
 **Finishing** (rules 4 and 5)
 - Each first request and each child that reaches the scheduler becomes a task, with that request. A
-  shared step's grant has the request as it was made, and its reply goes to its own task.
+  shared step is let in with its request as it was made, and its reply goes to its own task.
 - A step that's set aside waits for an earlier one, so there's no deadlock.
 - A worker is only told to stop once every task has finished. It's only told to sleep while another
   is alone, or has steps when none is ready. It's never given an empty batch. Where tasks are held
@@ -238,23 +240,30 @@ that's alone. A *stamp* is a task's clock and ancestry.
 - If steps are ready while workers sleep, one of those has been picked to wake. When the run is over,
   they all have.
 - The outcome has the value that's in each lock at the end, and nothing for a lock that's been removed.
-  They're in the order that they were made, or if any has been dropped, by date and then by name.
+  The locks are in the order that they were made. Once the table has noted a drop, they're by date and
+  then by name.
 
 ### Where the proofs stop
 - They cover calls that return, so they rely on the checks below, and don't rule out a panic.
-- They're for the types and step functions of the programs in this repository.
+- They're for the types and step functions of the programs in this repository. Your program's
+  `stet release` proves them again for yours, and **at present that fails,** even for the examples above
+  (see REVIEWS.md). `stet build` works.
 - Each is about one call. These are only tested: the loop in `lockstep.work`, that a worker who's
   picked does wake, that a worker that's alone gets anywhere, and the code around `run_step`, which
   gives a step its number, stamp and values and collects its reply.
-- That each value goes back to its own lock after a shared step is only tested too.
+- For a shared step, it's only tested that its request reaches a worker unchanged, and that each value
+  goes back to its own lock afterward. So from end to end, **that every task runs exactly once, as it
+  asked to, is only tested.**
 - These parts of waiting are only tested: that the record of families is told of each spawn and each
   end, and at the right moment; that a task's clock and age after a wait are right; that it stops being
-  held back in time for its turn; and that results are in the order of spawning, and reach the right
-  step. So **that a run with waits repeats, and never stalls, is only tested.**
+  held back in time for its turn; that results are in the order of spawning, and reach the right step;
+  and that those which a parent never collects are thrown away when it ends. So **that a run with waits
+  repeats, and never stalls, is only tested.**
 - These parts of dropping are only tested: that a step's marks are acted on before the next step
   begins; that a shared step's drop reaches the right lock; that a lock with no value gets a first one
-  on its worker; and that a new lock is dated with the right step's number. So from end to end, **that
-  nobody sees a dropped value, and that the outcome's order repeats, is only tested.**
+  on its worker; that a new lock is dated with the right step's number; and that the table notes a drop
+  when another step is in line for the lock. So from end to end, **that nobody sees a dropped value, and
+  that the outcome's order repeats, is only tested.**
 - Nothing is proved about speed (rules 7 and 13), memory in bytes (rules 10 and 13), the choice between
   the two ways, or the doll's house (rule 6).
 
