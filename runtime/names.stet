@@ -26,6 +26,8 @@ spec fn unpacked(packed: Packed) -> [Int] {
 
 pub spec fn LockNames.list(self) -> [Int] { unpacked(@packed) }
 
+pub spec fn LockNames.is_off_heap(self) -> Bool { @packed is not :many(_) }
+
 pub inline fn LockNames.of(take names: List<Int>) -> LockNames {
   claim every name: Int { result.list().has(name) == (old names).has(name) }
 

@@ -559,14 +559,14 @@ inline fn Scheduler.admit(edit self, first: Entry, edit batch: Batch<T, V>) {
       seat,
       number: @step_count,
       stamp,
-      ask: replace(edit task.ask, Ask {}),
+      ask: replace(edit task.ask, Ask.blank()),
     })
 
     return
   }
 
   batch.claims.truncate(claims_before)
-  grant = Grant { seat, number: @step_count, stamp, ask: replace(edit task.ask, Ask {}) }
+  grant = Grant { seat, number: @step_count, stamp, ask: replace(edit task.ask, Ask.blank()) }
   if locks_missing > 0 {
     task.status = :blocked(@blocked.add(Blocked { grant, locks_missing }))
   } else {
@@ -822,7 +822,7 @@ inline fn Scheduler.run_in_place(
   @check_order(stamp)
   if @tasks.items[entry.seat].status is not :idle { panic("a task's steps overlapped") }
   edit ask = @tasks.items[entry.seat].ask
-  state = ask.state.take() else {
+  if ask.state is none {
     @tasks.free(entry.seat)
     @finished_count -= 1
     @taken = proof_only(@taken[1..])
@@ -835,7 +835,7 @@ inline fn Scheduler.run_in_place(
   step.begin(entry.seat, @step_count, stamp, work)
   if ask.waits { step.results = @families.take_results(entry.seat) }
   step.hold_in_place(ask.locks, first_value)
-  reply = run_step(state, edit step)
+  reply = run_step(ask.take_state(), edit step)
   is_finished = reply is none
   step.end(goes_on: not is_finished)
   if take reply is some(request) { ask.set(request) }
@@ -924,7 +924,7 @@ inline fn Scheduler.add_children(edit self, edit step: Step<T, V>, since: Int) {
     }
 
     is_parent_ending = @tasks.items[child.parent].ask.state is none
-    seat = @add_task(child.stamp, replace(edit child.ask, Ask {}))
+    seat = @add_task(child.stamp, replace(edit child.ask, Ask.blank()))
     @families.add_child(seat, child.parent, is_parent_ending)
   }
 

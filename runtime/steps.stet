@@ -19,12 +19,16 @@ pub data Request<T: Owned> {
 }
 
 // A request as the runtime keeps it. `state` is none if the task isn't asking for anything.
-internal data Ask<T: Owned> {
-  state: T? = none,
-  locks: LockNames = LockNames.of([]),
-  work: Size = 0,
-  waits: Bool = false,
+internal type Ask<T: Owned> {
+  pub readonly state: T? = none,
+  pub readonly locks: LockNames = LockNames.of([]),
+  pub readonly work: Size = 0,
+  pub readonly waits: Bool = false,
 }
+  // A task's seat may outlive it by the whole run, so a request that's used up owns no memory.
+  claim @state is not none or @locks.is_off_heap()
+
+internal inline fn Ask.blank() -> Ask<T> { Ask {} }
 
 internal spec fn Ask.asks_for(self, request: Request<T>) -> Bool {
   @state is some(state)
@@ -48,6 +52,14 @@ internal inline fn Ask.set(edit self, take request: Request<T>) {
   @work = request.work
   @waits = request.waits
   @locks.set(take request.locks)
+}
+
+// Uses the request up, once its step has been given its locks.
+internal inline fn Ask.take_state(edit self) -> T {
+  claim identical(some(result), old @state) and @state is none
+  claim @work == old @work and @waits == old @waits
+
+  @state.take() else panic("a step was run twice")
 }
 
 // A request that has been admitted. Once its step has run, `ask` is the task's next one.
@@ -159,7 +171,6 @@ pub fn Batch.run(
 
   var lent_so_far: Size = 0
   for edit grant in @grants {
-    state = grant.ask.state.take() else panic("a step was run twice")
     @step.hold_lent(grant.ask.locks, lent_so_far)
     lent_so_far += grant.ask.locks.size()
     @step.begin(grant.seat, grant.number, grant.stamp, grant.ask.work)
@@ -167,7 +178,7 @@ pub fn Batch.run(
       @step.results = @results.pop_front() else panic("a step was started without its results")
     }
 
-    reply = run_step(state, edit @step)
+    reply = run_step(grant.ask.take_state(), edit @step)
     @step.end(goes_on: reply is not none)
     if take reply is some(request) { grant.ask.set(request) }
   }
