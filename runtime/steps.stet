@@ -59,6 +59,7 @@ internal inline fn Ask.take_state(edit self) -> T {
   claim identical(some(result), old @state) and @state is none
   claim @work == old @work and @waits == old @waits
 
+  @locks = LockNames.of([])
   @state.take() else panic("a step was run twice")
 }
 
