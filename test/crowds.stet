@@ -1,0 +1,58 @@
+// Runs crowds of tasks on real threads, at full size, and checks their answers and time.
+
+import cores
+import lockstep { Request, Step }
+
+// That's several times what a step needs by turns, even on a busy machine.
+const time_per_step = 20us
+
+// Each first task spawns a child in each of its steps. The children have one step, and no locks.
+data Brood { parents: Int = 1, steps_each: Int, parent_work: Size = 0, child_work: Size = 1 }
+
+// A task's state, which says what its step does.
+type Job = spawn(steps_left: Int) | end
+
+data Failed { run: Text, problem: Text }
+
+locked port Jobs = lockstep.Runtime<Job, Int>
+
+fn Brood.request(self, steps_left: Int) -> Request<Job> {
+  Request { state: :spawn(steps_left), work: @parent_work }
+}
+
+fn Brood.run_step(self, job: Job, edit step: Step<Job, Int>) -> Request<Job>? {
+  :spawn(steps_left) = job else return none
+  step.spawn(Request { state: :end, work: @child_work })
+  if steps_left > 1 { @request(steps_left - 1) } else { none }
+}
+
+fn Brood.check(self, turn: Int) {
+  roots = List.filled_by(@parents, _ => @request(@steps_each))
+  start = Clock.monotonic()
+  (outcome, usage) = with Jobs = lockstep.new<Job, Int>(roots, 4, :by_turns(turn)) {
+    cores.each(4, _ => lockstep.work(Jobs, _ => 0, (job, step) => @run_step(job, edit step)))
+    (Jobs.take_outcome(), Jobs.usage())
+  }
+
+  time = Clock.monotonic() - start
+  run = "{self}, in turns of {turn}"
+  Console.print("{run}: {time}, {usage}")
+  children = @parents * @steps_each
+  steps = 2 * children
+  if (outcome.task_count, outcome.step_count) != (@parents + children, steps)
+      or not outcome.values.is_empty() {
+    fail Failed { run, problem: "the outcome was wrong" }
+  }
+
+  if time > time_per_step * steps { fail Failed { run, problem: "too slow" } }
+
+  // Four workers may have begun 128 steps by the time that a shared turn is over.
+  if usage.turns_alone < steps / (2 * turn + 128) / 4 or usage.steps_alone > steps / 2 {
+    fail Failed { run, problem: "it didn't go by turns" }
+  }
+}
+
+fn main() {
+  Brood { steps_each: 300_000 }.check(turn: 1)
+  Brood { steps_each: 3_000_000 }.check(turn: 500)
+}
