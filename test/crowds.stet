@@ -52,7 +52,22 @@ fn Brood.check(self, turn: Int) {
   }
 }
 
+// Whoever spawns, whatever they declare and however short the turns are, a step's time shouldn't
+// depend on how many tasks are due. A work of 100 is beyond the timeline's wheel.
+fn check_every_brood() {
+  for parents in [1, 3, 400] {
+    for parent_work in [0, 1, 100] {
+      for child_work in [0, 1] {
+        for turn in [1, 7] {
+          Brood { parents, steps_each: 60_000 / parents, parent_work, child_work }.check(turn)
+        }
+      }
+    }
+  }
+}
+
 fn main() {
+  check_every_brood()
   Brood { steps_each: 300_000 }.check(turn: 1)
   Brood { steps_each: 3_000_000 }.check(turn: 500)
 }
