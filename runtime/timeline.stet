@@ -234,20 +234,18 @@ pub spec fn Timeline.lacks(self, other: Timeline, due: [Entry]) -> Bool {
 }
 
 // Puts back what `take_due` has just given, apart from the first `done`.
-pub fn Timeline.put_back(edit self, take due: List<Entry>, done: Size) {
+pub fn Timeline.put_back(edit self, due: [Entry], done: Size) {
   require done <= due.size
-  proved require is_eldest_first(due[done..])
-  claim @now == old @now and (old self).lacks(self, (old due)[done..])
+  claim @now == old @now and (old self).lacks(self, due[done..])
 
   if @next < @due.size { return @add_now(due[done..]) }
 
-  // Those that were added meanwhile may belong among them.
-  newcomers = @slots[slot_of(@now)].take()
+  // Those that were added meanwhile may belong among them. They're all sorted together, since any
+  // that were left in the slot would have to be gone through again after each turn.
+  @slots[slot_of(@now)].extend(due[done..])
   @in_use = without_first_bit(@in_use)
-  @due = due
-  @due.remove_range(0, done)
+  @sorter.sort(edit @slots[slot_of(@now)], edit @due)
   @next = 0
-  @add_now(newcomers)
 }
 
 fn Timeline.add_now(edit self, entries: [Entry]) {
