@@ -12,7 +12,7 @@ const slot_count = 64
 
 // What's left of a tick that has been begun is taken in parts of this size. A worker that's alone
 // may only run a few steps before it puts the rest back.
-const max_part = 256
+const max_part = 128
 
 type Wheel = [List<Entry>; slot_count]
 
