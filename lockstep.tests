@@ -179,8 +179,13 @@ test "a worker that waits out a long step doesn't take one that was canceled for
 // The rest plays whole runs in made-up time, to see that the workers are of use. Real times would
 // be too noisy, and test/useful_workers.stet has what can be seen on real threads.
 
-// Each task has a lock of its own. A unit of work takes `unit` nanoseconds.
-data Load { tasks: Int, steps_each: Int, unit: Int, shape: Shape = :even }
+// A unit of work takes `unit` nanoseconds.
+data Load { tasks: Int, steps_each: Int, unit: Int, shape: Shape = :even, locks: Locks = :own }
+
+type Locks =
+  | own           // Each task has a lock of its own.
+  | drawn(Int)    // Each step asks for two at random, out of this many.
+  | grouped(Int)  // The tasks come in this many groups, one after another, with a lock for each.
 
 type Shape =
   | even
@@ -206,7 +211,16 @@ fn Shape.work(self, job: Job) -> Size {
 }
 
 fn Load.request(self, job: Job) -> Request<Job> {
-  Request { state: job, locks: [job.lock], work: @shape.work(job) }
+  locks: List<Int> = match @locks {
+    :own => [job.lock]
+    :drawn(count) => {
+      var rng = random.new(u64(job.lock << 16 | job.done))
+      [rng.below(count), rng.below(count)]
+    }
+    :grouped(count) => [job.lock * count / @tasks]
+  }
+
+  Request { state: job, locks, work: @shape.work(job) }
 }
 
 fn Load.next(self, job: Job) -> Request<Job>? {
@@ -337,6 +351,31 @@ test "long and short steps in any mix take little longer in batches than handed 
   // With this many workers promised, each batch has one step.
   one_by_one = load.play(workers, promised: 1 << 40, sharing: :always).time
   expect 100 * load.play(workers, sharing: :always).time / one_by_one <= 150
+}
+
+type Contenders = Int where 1 <= it <= 100_000
+type LockCount = Int where 1 <= it <= 500
+
+test "light steps take at most twice as long on several workers, however many want the same locks" (
+  count: Contenders,
+  lock_count: LockCount,
+  is_grouped: Bool,
+  workers: TeamSize,
+) {
+  set_time_limit(120s)
+  locks: Locks = if is_grouped { :grouped(lock_count) } else { :drawn(lock_count) }
+  load = Load { tasks: count, steps_each: 100_000 / count, unit: 100, locks }
+  expect load.play(workers).time <= 2 * load.play(1).time
+}
+
+test "heavy steps are still shared, even if a long line has to be passed to reach them" {
+  set_time_limit(120s)
+  load = each(
+    Load { tasks: 10_000, steps_each: 3, unit: 13_000, locks: :drawn(50) },
+    Load { tasks: 40_000, steps_each: 1, unit: 13_000, locks: :grouped(4) },
+  )
+
+  expect 3 * load.play(4).time <= load.play(1).time
 }
 
 type Crowd = Int where 2 <= it <= 256
