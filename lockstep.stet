@@ -198,6 +198,12 @@ internal fn Runtime.roll_call(self, bell: Notify) -> RollCall uses tasks {
 
 type Offer<T: Owned, V: Owned> = run | run_alone(Box<Turn<T, V>>) | wait(Duration) | stop
 
+// Says that the batches are being called in so that one worker can go on alone, and that a sleeper
+// will soon get up to see if that's taking too long.
+spec fn Runtime.is_changing_over(self) -> Bool {
+  (@pace.mode == :draining or @scheduler?.workers == 1) and @sleepers.lookout is not none
+}
+
 // Handing back one batch and getting the next is one call, so it takes the runtime's lock once.
 // `bell` is what the worker waits for if it's told to sleep. `time` is moved on to the latest that
 // any worker has seen.
@@ -212,16 +218,19 @@ internal fn Runtime.exchange(
   // run.
   claim if result is :stop { @scheduler is some(left) and left.has_no_work() }
   claim if result is :wait(_) and @scheduler is some(left) {
-    left.steps_out > 0 and left.ready_count() == 0
+    left.steps_out > 0 and (left.ready_count() == 0 or @is_changing_over())
   }
 
   // Nor is it sent off with nothing to do, or to run alone while another has steps.
   claim if result is :run { batch.grants.size > 0 }
   claim if result is :run_alone(turn) { turn.scheduler.steps_out == 0 and @scheduler is none }
 
-  // Nobody sleeps on once the run is over, or while steps are ready and no worker is on its way.
+  // Nobody sleeps on once the run is over, or while steps are ready and no worker is on its way,
+  // unless they're being kept for one that will go on alone.
   claim if result is :stop { @sleepers.asleep.size == 0 }
-  claim if @scheduler is some(left) and left.ready_count() > 0 { @sleepers.has_sent_help() }
+  claim if @scheduler is some(left) and left.ready_count() > 0 {
+    @sleepers.has_sent_help() or @is_changing_over()
+  }
 
   @latest_time = max(@latest_time, time)
   time = @latest_time
@@ -231,14 +240,13 @@ internal fn Runtime.exchange(
   now = scheduler.reading(@latest_time)
   @pace.update_shared(now)
   is_draining = @pace.mode == :draining or scheduler.workers == 1
-  if scheduler.fill(edit batch, may_admit: not is_draining) {
-    // A sleeper has to notice if draining takes too long.
-    lacks_lookout = is_draining and @sleepers.lookout is none
-    @sleepers.wake_for(max(scheduler.ready_count(), Int(lacks_lookout)))
+  if not is_draining and scheduler.fill(edit batch) {
+    @sleepers.wake_for(scheduler.ready_count())
     return :run
   }
 
   if scheduler.steps_out > 0 {
+    // A sleeper has to notice if draining takes too long.
     return :wait(@sleepers.add(bell, needs_lookout: is_draining))
   }
 

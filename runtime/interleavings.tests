@@ -30,7 +30,7 @@ fn has_descendant(batch: Out, name: Str) -> Bool {
 }
 
 // Runs the program, and checks every grant against the rules as it's made. With `may_go_alone`, the
-// workers sometimes stop admitting steps, and one then runs a few in place.
+// workers sometimes stop taking batches, and one then runs a few steps by itself.
 fn check_interleaving(program: Program, workers: Workers, timing: u32, may_go_alone: Bool) {
   expected = program.run_plainly()
   var rng = random.new(timing), out = List<Out>()
@@ -42,7 +42,7 @@ fn check_interleaving(program: Program, workers: Workers, timing: u32, may_go_al
     if rng.chance(0.02) { runtime.sweep() }
     wants_work = out.is_empty() or (out.size < workers and rng.chance(0.7))
     var fresh = Out {}
-    if wants_work and runtime.fill(edit fresh, may_admit: not is_draining) {
+    if wants_work and not is_draining and runtime.fill(edit fresh) {
       for grant in fresh.grants {
         state = grant.ask.state else panic("a step has no state")
 
@@ -61,7 +61,7 @@ fn check_interleaving(program: Program, workers: Workers, timing: u32, may_go_al
 
       out.push(fresh)
     } else if out.is_empty() and is_draining {
-      before = runtime.reading(0).steps
+      (before, count_before) = (scheduler.started(runtime), runtime.reading(0).steps)
       runtime.run_alone(
         (_, _) => if rng.chance(0.7) {
           Slice { steps: rng.between(1, 5), max_work: rng.between(0, 12) }
@@ -78,9 +78,15 @@ fn check_interleaving(program: Program, workers: Workers, timing: u32, may_go_al
         },
       )
 
-      for edit ran in has_run[before..runtime.reading(0).steps] {
-        expect not replace(edit ran, true)
+      var count = count_before
+      for at, is_started in scheduler.started(runtime) {
+        if is_started and before.get(at) != true {
+          expect not replace(edit has_run[at], true)
+          count += 1
+        }
       }
+
+      expect runtime.reading(0).steps == count
     } else if out.is_empty() {
       break
     } else {

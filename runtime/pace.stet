@@ -21,7 +21,7 @@ pub type TurnSize = Int where it >= 1
 pub table Mode | trial: Int | head_start: Int | patience: Int {
   shared       | 8          | 0               | 200
   alone        | 2          | 2               | 20
-  // Nothing more is admitted, so that one worker can go on alone.
+  // No more batches are handed out, so that one worker can go on alone.
   draining     | 0          | 0               | 2
 }
 
@@ -105,7 +105,7 @@ pub fn Pace.update_shared(edit self, now: Reading) {
   }
 }
 
-// Call this once draining has left no step under way.
+// Call this once draining has left no batch out.
 pub fn Pace.go_alone(edit self, now: Reading) { @enter(:alone, now, @spell.rival) }
 
 // Returns none if the steps should be shared again.

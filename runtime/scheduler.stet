@@ -223,7 +223,7 @@ inline fn book(edit timeline: Timeline, stamp: Stamp, seat: Seat) {
 
 // Fills an empty batch with a worker's share of the steps that can run. Returns false if there are
 // none for now.
-pub fn Scheduler.fill(edit self, edit batch: Batch<T, V>, may_admit: Bool = true) -> Bool {
+pub fn Scheduler.fill(edit self, edit batch: Batch<T, V>) -> Bool {
   proved require @taken.size == 0
   claim @taken.size == 0
   claim result == (batch.grants.size > 0)
@@ -231,25 +231,17 @@ pub fn Scheduler.fill(edit self, edit batch: Batch<T, V>, may_admit: Bool = true
 
   // A worker is only turned away if no step is ready. If none is running either, the run is over.
   claim result or @ready.size == 0
-  claim if not result and may_admit and @steps_out == 0 { @has_no_work() }
+  claim if not result and @steps_out == 0 { @has_no_work() }
 
   is_full = @tasks.count() == @tasks.items.size
   if is_full and @finished_count >= max(@tasks.count() / 2, min_sweep) { @sweep() }
 
   // Steps are admitted straight into the batch, whose memory is in this core's cache.
   @prefetch_batch()
-  while batch.grants.size < max_batch_size and @ready.pop_front() is some(grant) {
-    @steps_out += 1
-    for at in 0..grant.ask.locks.size() {
-      place = @locks.place_of(grant.ask.locks.get(at), grant.number)
-      batch.claims.push(Claim { place, seat: grant.seat })
-    }
-
-    batch.grants.push(grant)
-  }
+  while batch.grants.size < max_batch_size and not @ready.is_empty() { @take_ready(edit batch) }
 
   idle_workers = max(@workers - @batches_out, 1)
-  while may_admit and (batch.grants.size + @ready.size) / max_batch_size < idle_workers {
+  while (batch.grants.size + @ready.size) / max_batch_size < idle_workers {
     invariant @taken.size == 0 and (@ready.size == 0 or batch.grants.size > 0)
 
     if not @admit_first(edit batch) { break }
@@ -270,6 +262,30 @@ pub fn Scheduler.fill(edit self, edit batch: Batch<T, V>, may_admit: Bool = true
     @ready.push_front(spare)
   }
 
+  @send_off(edit batch)
+  true
+}
+
+// Moves the first of the steps that are ready to a batch.
+inline fn Scheduler.take_ready(edit self, edit batch: Batch<T, V>) {
+  claim @taken == old @taken
+  claim @steps_out == old @steps_out + 1 and batch.grants.size == old batch.grants.size + 1
+
+  grant = @ready.pop_front() else panic("no step was ready")
+  @steps_out += 1
+  for at in 0..grant.ask.locks.size() {
+    place = @locks.place_of(grant.ask.locks.get(at), grant.number)
+    batch.claims.push(Claim { place, seat: grant.seat })
+  }
+
+  batch.grants.push(grant)
+}
+
+// Gives a batch's steps the values of their locks, and their children's results.
+inline fn Scheduler.send_off(edit self, edit batch: Batch<T, V>) {
+  claim @taken == old @taken
+  claim @steps_out == old @steps_out and batch.grants.size == old batch.grants.size
+
   for Claim { place, seat } in batch.claims { batch.step.lent.push(@locks.lend(place, seat)) }
   for grant in batch.grants {
     if grant.ask.waits { batch.results.push_back(@families.take_results(grant.seat)) }
@@ -279,7 +295,6 @@ pub fn Scheduler.fill(edit self, edit batch: Batch<T, V>, may_admit: Bool = true
   @work_out += batch.work
   @work_count += batch.work
   @batches_out += 1
-  true
 }
 
 // A task that finishes in a shared step keeps its seat until the time that the step ends, which may
@@ -311,8 +326,10 @@ pub fn Scheduler.sweep(edit self) {
 pub fn Scheduler.ready_count(self) -> Size { @ready.size }
 
 pub fn Scheduler.reading(self, time: Int) -> Reading {
-  Reading { time, steps: @step_count, work: @work_count }
+  Reading { time, steps: @steps_started(), work: @work_count }
 }
+
+fn Scheduler.steps_started(self) -> Int { @step_count - @blocked.count() - @ready.size }
 
 pub fn Scheduler.is_finished(self) -> Bool {
   claim if result and @taken.size == 0 { @has_no_work() }
@@ -712,18 +729,22 @@ inline fn Scheduler.pass_on(edit self, held: Claim, take value: V?) {
   @blocked.free(index)
 }
 
-// Runs steps on this worker, one at a time and in the order of their stamps. That needs no lines,
-// and each value is used where it is. It goes on while `next_slice`, which is told the steps and
-// the work so far, allows the next step.
+// Runs steps on this worker. It goes on while `next_slice`, which is told the steps and the work so
+// far, allows the next step.
+//
+// Those that have been admitted come first. The rest run one at a time and in the order of their
+// stamps. That needs no lines, and each value is used where it is.
 pub fn Scheduler.run_alone(
   edit self,
   next_slice: fn(Int, i128) -> Slice?,
   first_value: pure fn(Int) -> V,
   run_step: pure fn(take T, edit Step<T, V>) -> Request<T>?,
 ) {
-  require @batches_out == 0, @ready.is_empty()
+  require @batches_out == 0
   proved require @taken.size == 0
   claim @taken.size == 0
+
+  if not @run_admitted(next_slice, first_value, run_step) { return }
 
   var step = Step<T, V>.blank(), due = List<Entry>(), done: Size = 0
   @trade_tables(edit step)
@@ -732,13 +753,8 @@ pub fn Scheduler.run_alone(
     invariant @has_taken_the_earliest()
 
     // Tasks often reach their long steps together, and the other workers are only woken at a pause.
-    // So there's one after the first step of a crowded tick, and they're closer for fewer tasks.
-    stride = if @workers == 1 {
-      slice.steps
-    } else {
-      min(slice.steps, max((@tasks.count() - @held_back_count) / 2, min_stride))
-    }
-
+    // So there's one after the first step of a crowded tick.
+    stride = @stride(slice)
     var steps_left = stride
     is_large = @tasks.items.size + step.lock_count() > cached_items
     while steps_left > 0 {
@@ -767,6 +783,46 @@ pub fn Scheduler.run_alone(
   if done < due.size { @timeline.put_back(due, done) }
   @taken = proof_only([])
   @trade_tables(edit step)
+}
+
+// How many steps to run before the next pause. The pauses are closer for fewer tasks.
+inline fn Scheduler.stride(self, slice: Slice) -> Int {
+  if @workers == 1 { return slice.steps }
+  min(slice.steps, max((@tasks.count() - @held_back_count) / 2, min_stride))
+}
+
+// Empties the lines, by running batches on this worker. Returns false if `next_slice` stops it
+// first.
+fn Scheduler.run_admitted(
+  edit self,
+  next_slice: fn(Int, i128) -> Slice?,
+  first_value: pure fn(Int) -> V,
+  run_step: pure fn(take T, edit Step<T, V>) -> Request<T>?,
+) -> Bool {
+  claim @taken == old @taken
+
+  var batch = Batch<T, V> {}
+  while not @ready.is_empty() {
+    slice = next_slice(@steps_started(), @work_count) else return false
+    var steps_left = @stride(slice)
+    while steps_left > 0 and not @ready.is_empty() {
+      batch.work = 0
+      while batch.grants.size < min(steps_left, max_batch_size)
+          and @ready.first()?.ask.work is some(work)
+          and work <= slice.max_work {
+        batch.work += work
+        @take_ready(edit batch)
+      }
+
+      if batch.grants.is_empty() { return false }
+      steps_left -= batch.grants.size
+      @send_off(edit batch)
+      batch.run(first_value, run_step)
+      @finish(edit batch)
+    }
+  }
+
+  true
 }
 
 spec fn Scheduler.has_taken_the_earliest(self) -> Bool {

@@ -151,6 +151,16 @@ test "a worker that's alone pauses after the first step of a crowded tick, and s
   expect pauses(List.filled_by(8, n => ask("-".repeat(n), [], 1)), 5) == [0, 1, 9, 17, 25]
 }
 
+test "a worker that's alone runs the steps in line first, and leaves a long one to be shared" {
+  roots = [1, 1, 1, 500, 1].map(work => ask("{work}", [7], work))
+  var scheduler = start(roots)
+  var running = scheduler.take_all()
+  end_step(edit scheduler, edit running, "1")
+  scheduler.run_alone((_, _) => Slice { steps: 32, max_work: 100 }, _ => 0, (_, _) => none)
+  expect scheduler.reading(0) == Reading { steps: 3, work: 3 }
+  expect names(scheduler.take_all()) == ["500"]
+}
+
 // This would run out of time if each turn went through all the tasks that are due.
 test "a turn alone is cheap, however many tasks are due together" {
   count = 200_000

@@ -23,6 +23,8 @@ pub fn Sleepers.new() -> Sleepers { Sleepers {} }
 
 // Returns how long the worker may sleep.
 pub fn Sleepers.add(edit self, bell: Notify, needs_lookout: Bool) -> Duration {
+  claim if needs_lookout { @lookout is not none }
+
   @asleep.push(bell)
   if not needs_lookout or @lookout is not none { return forever }
   @lookout = bell

@@ -95,20 +95,17 @@ fn Load.check(self, workers: Int, sharing: Sharing) -> Summary {
   }
 
   if time > time_per_step * size { fail Failed { run, problem: "too slow" } }
-  if not @fits(usage, sharing) {
+  if not fits(usage, sharing) {
     fail Failed { run, problem: "it didn't share as it was told" }
   }
 
   Summary { holders: outcome.values.map((name, guarded) => (name, guarded.holders)), moves }
 }
 
-fn Load.fits(self, usage: Usage, sharing: Sharing) -> Bool {
+fn fits(usage: Usage, sharing: Sharing) -> Bool {
   match sharing {
     :timed => true
     :always => usage.steps_alone == 0
-    // A worker can't go alone until the lines are empty, and in these two they can be as long as
-    // the run.
-    :by_turns(_) if self is :one_lock | :binary_tree => true
     :by_turns(_) => usage.turns_alone >= 100 and size / 10 <= usage.steps_alone <= size / 2
   }
 }
