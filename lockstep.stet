@@ -240,15 +240,18 @@ internal fn Runtime.exchange(
   now = scheduler.reading(@latest_time)
   @pace.update_shared(now)
   is_draining = @pace.mode == :draining or scheduler.workers == 1
-  if not is_draining and scheduler.fill(edit batch) {
-    @sleepers.wake_for(scheduler.ready_count())
+  max_backlog = @pace.max_backlog(now.time, scheduler.backlog)
+  has_batch = not is_draining and scheduler.fill(edit batch, max_backlog)
+
+  // A sleeper has to notice if draining takes too long, or once the lines may grow again.
+  needs_lookout = is_draining or scheduler.backlog >= max_backlog
+  if has_batch {
+    lacks_lookout = needs_lookout and @sleepers.lookout is none
+    @sleepers.wake_for(max(scheduler.ready_count(), Int(lacks_lookout)))
     return :run
   }
 
-  if scheduler.steps_out > 0 {
-    // A sleeper has to notice if draining takes too long.
-    return :wait(@sleepers.add(bell, needs_lookout: is_draining))
-  }
+  if scheduler.steps_out > 0 { return :wait(@sleepers.add(bell, needs_lookout)) }
 
   if not is_draining or scheduler.is_finished() {
     @sleepers.wake_all()

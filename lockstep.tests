@@ -238,6 +238,9 @@ fn Load.time(self, from: Int, to: Int, work: i128) -> Int {
 const handoff_time = 700
 const wake_time = 50_000
 
+// Each unit by which a scheduler's `backlog` grows takes this long, counting what it costs later.
+const backlog_time = 40
+
 // `next_act` is none for a worker that has stopped, or sleeps until it's woken.
 type Player {
   bell: tasks.Notify,
@@ -281,7 +284,9 @@ fn Load.play(
     var watch = player.watch else Stopwatch { zero: ms_left(now) }
     var ms = watch.time(ms_left(now))
     has_run = not player.batch.grants.is_empty()
+    backlog = runtime.scheduler?.backlog else 0
     offer = runtime.exchange(player.bell, edit player.batch, has_run, edit ms)
+    now += backlog_time * max((runtime.scheduler?.backlog else 0) - backlog, 0)
     watch.catch_up(ms, ms_left(now))
     player.watch = watch
     player.is_asleep = offer is :wait(_)
@@ -368,6 +373,11 @@ test "light steps take at most twice as long on several workers, however many wa
   expect load.play(workers).time <= 2 * load.play(1).time
 }
 
+test "that holds if the first line is so long that it could keep the workers from timing the steps" {
+  load = Load { tasks: 33_334, steps_each: 2, unit: 100, locks: :drawn(1) }
+  expect load.play(2).time <= 2 * load.play(1).time
+}
+
 test "heavy steps are still shared, even if a long line has to be passed to reach them" {
   set_time_limit(120s)
   load = each(
@@ -376,6 +386,13 @@ test "heavy steps are still shared, even if a long line has to be passed to reac
   )
 
   expect 3 * load.play(4).time <= load.play(1).time
+}
+
+test "while a long step holds up a long line, idle workers find the steps that are beyond it" {
+  load = Load { tasks: 40_000, steps_each: 1, unit: 80_000, shape: :slow_start, locks: :grouped(2) }
+
+  // The first group takes 2.6 s, and the second can be run meanwhile.
+  expect load.play(2).time <= 2_700_000_000
 }
 
 type Crowd = Int where 2 <= it <= 256

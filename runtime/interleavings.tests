@@ -42,7 +42,8 @@ fn check_interleaving(program: Program, workers: Workers, timing: u32, may_go_al
     if rng.chance(0.02) { runtime.sweep() }
     wants_work = out.is_empty() or (out.size < workers and rng.chance(0.7))
     var fresh = Out {}
-    if wants_work and not is_draining and runtime.fill(edit fresh) {
+    max_backlog = if rng.chance(0.3) { rng.below(30) } else { Int.max_value() }
+    if wants_work and not is_draining and runtime.fill(edit fresh, max_backlog) {
       for grant in fresh.grants {
         state = grant.ask.state else panic("a step has no state")
 
@@ -100,7 +101,7 @@ fn check_interleaving(program: Program, workers: Workers, timing: u32, may_go_al
     }
   }
 
-  expect has_run.all(ran => ran)
+  expect has_run.all(ran => ran) and runtime.backlog == 0
   expect runtime.take_first_results() == expected.results
   outcome = runtime.into_outcome()
   expect outcome.values == expected.holders and outcome.values.keys() == expected.holders.keys()

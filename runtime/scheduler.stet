@@ -36,6 +36,9 @@ const min_stride = 8
 // It isn't worth going through the timeline to free fewer seats than this.
 const min_sweep = 32
 
+// Setting a step aside costs about as much as getting in line for this many more locks.
+const set_aside_cost = 4
+
 type Status =
   | idle          // It's asking for a step, or has finished.
   | held_back     // It's waiting for its descendants, and has no entry in the timeline.
@@ -67,6 +70,8 @@ pub type Scheduler<T: Owned, V: Owned> {
   timeline: Timeline = Timeline.new(),
   locks: LockTable<V> = LockTable.new(),
   blocked: Slots<Blocked<T>> = Slots.new(),
+  // What it has cost to set those steps aside, counted in locks.
+  pub readonly backlog: Int = 0,
   families: Families<T> = Families.new(),
   held_back_count: Size = 0,
   finished_count: Size = 0,  // The tasks that have finished, but are still in the timeline.
@@ -222,8 +227,12 @@ inline fn book(edit timeline: Timeline, stamp: Stamp, seat: Seat) {
 }
 
 // Fills an empty batch with a worker's share of the steps that can run. Returns false if there are
-// none for now.
-pub fn Scheduler.fill(edit self, edit batch: Batch<T, V>) -> Bool {
+// none for now. While any step is under way, it admits no more once `max_backlog` is reached.
+pub fn Scheduler.fill(
+  edit self,
+  edit batch: Batch<T, V>,
+  max_backlog: Int = Int.max_value(),
+) -> Bool {
   proved require @taken.size == 0
   claim @taken.size == 0
   claim result == (batch.grants.size > 0)
@@ -244,6 +253,7 @@ pub fn Scheduler.fill(edit self, edit batch: Batch<T, V>) -> Bool {
   while (batch.grants.size + @ready.size) / max_batch_size < idle_workers {
     invariant @taken.size == 0 and (@ready.size == 0 or batch.grants.size > 0)
 
+    if @backlog >= max_backlog and @steps_out > 0 { break }
     if not @admit_first(edit batch) { break }
   }
 
@@ -585,11 +595,14 @@ inline fn Scheduler.admit(edit self, first: Entry, edit batch: Batch<T, V>) {
   batch.claims.truncate(claims_before)
   grant = Grant { seat, number: @step_count, stamp, ask: replace(edit task.ask, Ask.blank()) }
   if locks_missing > 0 {
+    @backlog += backlog_of(grant)
     task.status = :blocked(@blocked.add(Blocked { grant, locks_missing }))
   } else {
     @ready.push_back(grant)
   }
 }
+
+inline fn backlog_of<T: Owned>(grant: Grant<T>) -> Int { set_aside_cost + grant.ask.locks.size() }
 
 // Finds the grant of a task that has just been admitted. `batched` is what went into the batch.
 spec fn Scheduler.latest_grant(self, seat: Seat, batched: [Grant<T>]) -> Grant<T>? {
@@ -724,6 +737,7 @@ inline fn Scheduler.pass_on(edit self, held: Claim, take value: V?) {
 
   grant = blocked.grant.take() else panic("a step was granted twice")
   @tasks.items[seat].status = :busy(u32(grant.ask.locks.size()))
+  @backlog -= backlog_of(grant)
   @ready_work += grant.ask.work
   @ready.push_back(grant)
   @blocked.free(index)

@@ -75,6 +75,14 @@ test "a task that waits for a lock is set aside, and later tasks run meanwhile" 
   expect names(scheduler.take_all()) == ["b"]
 }
 
+test "no more steps are set aside once the backlog is at its limit" {
+  var scheduler = start(List.filled(3, ask("in line", [7], 1)) + [ask("beyond", [], 1)])
+  var first = Batch<Text, Int> {}, second = Batch<Text, Int> {}
+  expect scheduler.fill(edit first, max_backlog: 5) and scheduler.backlog == 5
+  expect not scheduler.fill(edit second, max_backlog: 10)
+  expect scheduler.fill(edit second, max_backlog: 11) and names([second]) == ["beyond"]
+}
+
 test "workers share the ready steps by their work" {
   short = List.filled_by(9, n => ask("{n}", [], 1))
   var scheduler = Named.new([ask("long", [], 50)] + short, 2)
