@@ -38,6 +38,9 @@ const long_step = Mode.shared.trial
 // A run begins shared, in case its steps are long. This many a millisecond show that they aren't.
 const quick_start = 256
 
+// Handing over this many locks takes about as long as handing over a step, so they count as one.
+const locks_per_step = 16
+
 // Sharing isn't tried above the first, which it can't match, and one worker isn't below the second.
 const fastest_shared = 4000
 const slowest_worth_trying = 10
@@ -53,8 +56,8 @@ const max_growth = 20_000
 // They grow more slowly at first, which leaves the time to see whether the steps are short.
 const first_growth = 2000
 
-// What a run has started by some time.
-pub data Reading { time: Int = 0, steps: Int = 0, work: i128 = 0 }
+// What a run has started by some time. `locks` only counts those that were lent to batches.
+pub data Reading { time: Int = 0, steps: Int = 0, work: i128 = 0, locks: Int = 0 }
 
 // A worker that's alone runs this many steps before it asks again, but none that declares more
 // than `max_work`.
@@ -66,6 +69,10 @@ data Speed { steps: i128 = 0, work: i128 = 0 }
 
 // One worker that hasn't been timed is taken to be this fast, so that it soon will be.
 const untimed = Speed { steps: fastest_shared }
+
+fn shows_quick_start(now: Reading) -> Bool {
+  (now.steps + now.locks / locks_per_step) / quick_start > now.time
+}
 
 fn speed_between(start: Reading, end: Reading) -> Speed {
   time = i128(end.time - start.time)
@@ -107,7 +114,7 @@ pub fn Pace.update_shared(edit self, now: Reading) {
     if now.time - @spell.start.time > @mode.patience { @enter(:shared, now, Speed {}) }
   } else if @sharing is not :timed {
     if @steps_left_in_turn(now) <= 0 { @enter(:draining, now, Speed {}) }
-  } else if not @has_tried_alone and now.steps / quick_start > now.time {
+  } else if not @has_tried_alone and shows_quick_start(now) {
     @set_max_work(now.work / i128(now.time + 1))
     @enter(:draining, now, untimed)
   } else if @end_lap(now) is some(lap) and lap != :slow and @should_switch(now) {

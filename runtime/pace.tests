@@ -77,6 +77,13 @@ test "draining is given up if a long step holds it up" {
   expect pace.mode == :shared
 }
 
+test "one worker is soon tried if the steps are only slow for having many locks to hand over" {
+  (locks, mode) = each((200, Mode.shared), (20_000, Mode.draining))
+  var pace = Pace.new()
+  pace.update_shared(Reading { time: 1, steps: 200, locks })
+  expect pace.mode == mode
+}
+
 test "sharing isn't given up because the cores were slow to wake" {
   var run = Run {}
   while run.pace.mode != :alone { _ = run.play(many_tasks, 1) }

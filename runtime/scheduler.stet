@@ -86,6 +86,7 @@ pub type Scheduler<T: Owned, V: Owned> {
   task_count: Int = 0,
   step_count: Int = 0,
   work_count: i128 = 0,
+  lent_count: Int = 0,
 
   // The entries that a worker that's alone has taken from the timeline, and has yet to run.
   pub readonly taken: ProofOnly<List<Entry>> = proof_only([]),
@@ -304,6 +305,7 @@ inline fn Scheduler.send_off(edit self, edit batch: Batch<T, V>) {
   @ready_work -= batch.work
   @work_out += batch.work
   @work_count += batch.work
+  @lent_count += batch.claims.size
   @batches_out += 1
 }
 
@@ -336,7 +338,7 @@ pub fn Scheduler.sweep(edit self) {
 pub fn Scheduler.ready_count(self) -> Size { @ready.size }
 
 pub fn Scheduler.reading(self, time: Int) -> Reading {
-  Reading { time, steps: @steps_started(), work: @work_count }
+  Reading { time, steps: @steps_started(), work: @work_count, locks: @lent_count }
 }
 
 fn Scheduler.steps_started(self) -> Int { @step_count - @blocked.count() - @ready.size }

@@ -165,7 +165,7 @@ test "a worker that's alone runs the steps in line first, and leaves a long one 
   var running = scheduler.take_all()
   end_step(edit scheduler, edit running, "1")
   scheduler.run_alone((_, _) => Slice { steps: 32, max_work: 100 }, _ => 0, (_, _) => none)
-  expect scheduler.reading(0) == Reading { steps: 3, work: 3 }
+  expect scheduler.reading(0) == Reading { steps: 3, work: 3, locks: 3 }
   expect names(scheduler.take_all()) == ["500"]
 }
 
