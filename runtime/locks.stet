@@ -498,7 +498,12 @@ fn values_of<V: Owned>(take locks: List<Lock<V>>) -> Map<Int, V> {
 
   var values = Map<Int, V>()
   values.reserve(locks.size)
-  for lock in take locks {
+  for done, lock in take locks {
+    invariant values.size == done and every place, listed in (old locks)[..done] {
+      entry = values.entry_list()[place]
+      entry.key == listed.name and listed.value is some(value) and identical(entry.value, value)
+    }
+
     values[lock.name] = take lock.value else panic("a lock was never given back")
   }
 

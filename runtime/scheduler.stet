@@ -197,10 +197,21 @@ inline fn Scheduler.add_task(edit self, stamp: Stamp, take ask: Ask<T>) -> Seat 
     and @tasks.items[result].stamp == stamp
     and identical(@tasks.items[result].ask, old ask)
 
+  // A seat that's used again has no tickets left from its last task.
+  proof @tickets_are_for_taken_seats()
   seat = @tasks.add(Task { ask, stamp: proof_only(stamp) })
   book(edit @timeline, stamp, seat)
   @task_count += 1
   seat
+}
+
+proof fn Scheduler.tickets_are_for_taken_seats(self) {
+  claim every queue in @locks.queues {
+    every ticket in queue { @tasks.is_taken(ticket.seat) }
+  } by {
+    locks.each_ticket_is_counted(@locks)
+    prove has_right_status(@tasks, @blocked, @locks, ticket.seat)
+  }
 }
 
 // Says that each task from before is still in its seat, just as it was.
@@ -248,11 +259,17 @@ pub fn Scheduler.fill(
 
   // Steps are admitted straight into the batch, whose memory is in this core's cache.
   @prefetch_batch()
-  while batch.grants.size < max_batch_size and not @ready.is_empty() { @take_ready(edit batch) }
+  while batch.grants.size < max_batch_size and not @ready.is_empty() {
+    invariant @taken.size == 0
+    invariant @steps_out - batch.grants.size == old @steps_out - old batch.grants.size
+
+    @take_ready(edit batch)
+  }
 
   idle_workers = max(@workers - @batches_out, 1)
   while (batch.grants.size + @ready.size) / max_batch_size < idle_workers {
     invariant @taken.size == 0 and (@ready.size == 0 or batch.grants.size > 0)
+    invariant @steps_out - batch.grants.size == old @steps_out - old batch.grants.size
 
     if @backlog >= max_backlog and @steps_out > 0 { break }
     if not @admit_first(edit batch) { break }
@@ -266,6 +283,9 @@ pub fn Scheduler.fill(
   batch.work = 0
   for grant in batch.grants { batch.work += grant.ask.work }
   while batch.grants.size > 1 and batch.work > share {
+    invariant @taken.size == 0 and batch.grants.size > 0
+    invariant @steps_out - batch.grants.size == old @steps_out - old batch.grants.size
+
     @steps_out -= 1
     spare = batch.grants.remove(batch.grants.size - 1)
     batch.work -= spare.ask.work
@@ -599,12 +619,33 @@ inline fn Scheduler.admit(edit self, first: Entry, edit batch: Batch<T, V>) {
   if locks_missing > 0 {
     @backlog += backlog_of(grant)
     task.status = :blocked(@blocked.add(Blocked { grant, locks_missing }))
+
+    // Only this task's status has changed, so the counts are as they were.
+    proof blocking_keeps_counts((old @tasks).items, @tasks.items, seat)
+
+    // Its own status is right, and so is every other's, as it was before.
+    prove has_right_status(@tasks, @blocked, @locks, seat)
+    prove every other: Seat { has_right_status(@tasks, @blocked, @locks, other) } by {
+      prove has_right_status(old @tasks, old @blocked, old @locks, other)
+      cases other == seat
+    }
   } else {
     @ready.push_back(grant)
   }
 }
 
 inline fn backlog_of<T: Owned>(grant: Grant<T>) -> Int { set_aside_cost + grant.ask.locks.size() }
+
+proof fn blocking_keeps_counts<T: Owned>(before: [Task<T>], after: [Task<T>], seat: Seat) {
+  require seat < before.size,
+    seat < after.size,
+    identical(after, before.with_item_at(seat, after[seat]))
+  require before[seat].status is :idle, after[seat].status is :blocked(_)
+  claim after.count(task => task.status is :busy(_))
+    == before.count(task => task.status is :busy(_))
+  claim after.count(task => task.status is :held_back)
+    == before.count(task => task.status is :held_back)
+}
 
 // Finds the grant of a task that has just been admitted. `batched` is what went into the batch.
 spec fn Scheduler.latest_grant(self, seat: Seat, batched: [Grant<T>]) -> Grant<T>? {
@@ -767,6 +808,7 @@ pub fn Scheduler.run_alone(
   while next_slice(@step_count, @work_count) is some(slice) {
     // So the first that was taken may always run, even if it has just stopped being held back.
     invariant @has_taken_the_earliest()
+    invariant done <= due.size and @taken == due[done..]
 
     // Tasks often reach their long steps together, and the other workers are only woken at a pause.
     // So there's one after the first step of a crowded tick.
@@ -774,7 +816,7 @@ pub fn Scheduler.run_alone(
     var steps_left = stride
     is_large = @tasks.items.size + step.lock_count() > cached_items
     while steps_left > 0 {
-      invariant done <= due.size and @taken == due[done..]
+      invariant done <= due.size and @taken == due[done..] and @has_taken_the_earliest()
 
       if done == due.size {
         if not @timeline.take_due(edit due) { break }
