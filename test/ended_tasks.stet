@@ -1,5 +1,5 @@
-// Runs tasks that end in a step with many locks, on real threads and at full size, and checks that
-// they leave no memory behind.
+// Checks at full size that tasks leave no memory behind, even if they end in a step with many
+// locks, or come in crowds.
 
 import cores
 import lockstep { Request, Step }
@@ -17,7 +17,7 @@ type Ending =
   | dropping    // Its locks are its own, and it drops them all and ends.
 
 // A task's state, which says what its step does.
-type Job = ask(task: Int) | hold(task: Int) | spawn_all | end
+type Job = ask(task: Int) | hold(task: Int) | spawn_all | spawn_crowd(round: Int) | end
 
 data Load { ending: Ending, tasks: Int, has_parent: Bool = false }
 data Failed { run: Text, problem: Text }
@@ -44,7 +44,7 @@ fn Load.run_step(self, job: Job, edit step: Step<Job, Int>) -> Request<Job>? {
       for task in 0..@tasks { step.spawn(first_request(task)) }
       return Request { state: :end, waits: true }
     }
-    :end => {}
+    :spawn_crowd(_) | :end => {}
   }
 
   none
@@ -82,8 +82,44 @@ fn Load.check(self, max_kb: Int? = none) {
   }
 }
 
+// Each round has a short line for every lock, and a long one for a different lock each time.
+fn run_round(job: Job, rounds: Int, edit step: Step<Job, Int>) -> Request<Job>? {
+  :spawn_crowd(round) = job else return none
+  if round == rounds { return none }
+  for _ in 0..2 {
+    step.spawn(Request { state: :end, locks: List.filled_by(locks_each, at => at) })
+  }
+
+  for _ in 0..30_000 {
+    step.spawn(Request { state: :end, locks: [7 * round % locks_each] })
+  }
+
+  Request { state: :spawn_crowd(round + 1), waits: true }
+}
+
+// The steps run in place if one worker is promised, and get in line if two are. Either way one
+// thread runs them, which keeps the peak steady.
+fn peak_after(rounds: Int, promised: Int) -> Int? {
+  with Jobs = lockstep.new<Job, Int>([Request { state: :spawn_crowd(0) }], promised, :always) {
+    lockstep.work(Jobs, _ => 0, (job, step) => run_round(job, rounds, edit step))
+  }
+
+  peak_kb()
+}
+
+fn check_crowds() {
+  for promised in [1, 2] {
+    if peak_after(5, promised) is some(low) and peak_after(150, promised) is some(high) {
+      run = "crowds for {promised}"
+      Console.print("{run}: the peak went from {low} KB to {high}")
+      if high > low + 5000 { fail Failed { run, problem: "memory grew" } }
+    }
+  }
+}
+
 // The peak never falls, so the smaller runs come first.
 fn main() {
+  check_crowds()
   Load { ending: :dropping, tasks: 30_000 }.check(max_kb: 30_000)
   Load { ending: :at_once, tasks: 30_000, has_parent: true }.check(max_kb: 30_000 + spare_kb)
   Load { ending: :step_later, tasks: 300_000 }.check()
