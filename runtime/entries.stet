@@ -48,7 +48,9 @@ pub inline fn Sorter.sort(edit self, edit entries: List<Entry>, edit sorted: Lis
 
   if entries.size > few { return @sort_many(edit entries, edit sorted) }
 
-  swap(edit entries, edit sorted)
+  // They're copied, or a long list from an earlier sort would be left in the timeline's wheel.
+  sorted.clear()
+  sorted.extend(entries)
   entries.clear()
   sort_few(edit sorted)
 }

@@ -10,6 +10,9 @@ import ./names { LockNames }
 // so a seat must never decide an order or be shown to a task.
 pub type Seat = u32
 
+// Lines are used again, so a long one gives up its room once it's down to this many tasks.
+const short_line = 64
+
 type Line { holder: Seat? = none, waiting: Deque<Seat> = Deque() }
   // Nobody waits for a lock that's free.
   claim @holder is not none or @waiting.size == 0
@@ -38,6 +41,7 @@ fn Line.move_up(edit self) -> Seat? {
     old @waiting.size == 0
   }
 
+  if @waiting.size == short_line { @waiting.shrink_to_fit() }
   @holder = @waiting.pop_front()
   @holder
 }
