@@ -1,10 +1,18 @@
 #!/bin/sh
-# Releases programs that use the package, each in a new project with only the grant that README.md
-# names. Run it from the project's top.
+# Releases the doll's house, and programs that use the package. Each of those is in a new project,
+# with only the grant that README.md names. Run it from the project's top.
 set -e
 package=$PWD
 folder=$(mktemp -d)
 trap 'rm -rf "$folder"' EXIT
+
+stet release src/dollhouse --no-tests -o "$folder/house/"
+for workers in 1 4; do
+  "$folder/house/dollhouse" --workers $workers --out "$folder/$workers.png" |
+    grep -x "lighting f9ac4661f20e1ecf0965e99d1d1093d77a8883b24250d2f0b0f8a2325dfcff6e"
+done
+
+cmp "$folder/1.png" "$folder/4.png"
 
 # Releases the program that's on standard input, and checks that it prints this.
 check_release() {
