@@ -1,6 +1,10 @@
 #!/bin/sh
 # Lights the whole house on real threads, and compares the lighting and the picture.
 set -e
+
+# It may only touch the picture that it's asked for. Without such a limit, it can't be released.
+test "$(stet needs src/dollhouse/main.stet | grep '^  may ')" = '  may edit $--out'
+
 folder=$(mktemp -d)
 trap 'rm -r "$folder"' EXIT
 cd "$folder"
