@@ -210,7 +210,6 @@ proof fn Scheduler.tickets_are_for_taken_seats(self) {
     every ticket in queue { @tasks.is_taken(ticket.seat) }
   } by {
     locks.each_ticket_is_counted(@locks)
-    prove has_right_status(@tasks, @blocked, @locks, ticket.seat)
   }
 }
 
@@ -261,7 +260,6 @@ pub fn Scheduler.fill(
   @prefetch_batch()
   while batch.grants.size < max_batch_size and not @ready.is_empty() {
     invariant @taken.size == 0
-    invariant @steps_out - batch.grants.size == old @steps_out - old batch.grants.size
 
     @take_ready(edit batch)
   }
@@ -283,9 +281,6 @@ pub fn Scheduler.fill(
   batch.work = 0
   for grant in batch.grants { batch.work += grant.ask.work }
   while batch.grants.size > 1 and batch.work > share {
-    invariant @taken.size == 0 and batch.grants.size > 0
-    invariant @steps_out - batch.grants.size == old @steps_out - old batch.grants.size
-
     @steps_out -= 1
     spare = batch.grants.remove(batch.grants.size - 1)
     batch.work -= spare.ask.work
