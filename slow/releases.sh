@@ -6,7 +6,7 @@ package=$PWD
 folder=$(mktemp -d)
 trap 'rm -rf "$folder"' EXIT
 
-stet release src/dollhouse --no-tests -o "$folder/house/"
+stet release --no-tests -o "$folder/house/"
 for workers in 1 4; do
   "$folder/house/dollhouse" --workers $workers --out "$folder/$workers.png" |
     grep -x "lighting f9ac4661f20e1ecf0965e99d1d1093d77a8883b24250d2f0b0f8a2325dfcff6e"
@@ -28,8 +28,8 @@ check_release() {
   echo "  may use tasks" >> package.stet
 
   # A release searches for longer than this does. So this fails first, while a proof still has some
-  # room to spare for types that aren't tried here.
-  stet prove
+  # room to spare for types that aren't tried here. A user's machine has no searches in its cache.
+  stet prove --fresh
   stet release
   test "$(out/main)" = "$1"
 }
