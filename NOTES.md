@@ -13,16 +13,17 @@ None.
    descendants, never ties up a worker.
 6. The doll's house is lit the same, bit for bit, on one worker or many.
 7. Scheduling stays cheap across a few hundred thousand steps, however wide or deep the families are,
-   and however many tasks are held back.
+   however many tasks are held back or want the same locks, and in every way of sharing.
 8. A step that waited never starts until every descendant of its task has ended. It gets each child's
    result exactly once, in the order of spawning.
 9. A task that's held back neither holds its locks nor stands in line for them.
-10. Memory doesn't grow with the tasks that have ended, except for results that a parent or the outcome
-    can still collect.
+10. Memory doesn't grow with the tasks that have ended, whatever their steps asked for, except for
+    results that a parent or the outcome can still collect.
 11. Once the step that dropped a lock has ended, no step and no outcome sees the value that it had.
 12. Dropping a lock leaves the other locks' values, and their order in the outcome, as they were.
 13. Memory doesn't grow with the number of locks that have been dropped, and dropping stays cheap
     however many locks there are.
+14. A program that uses the package as README.md says can be released, with every claim proved.
 
 ## Other rules
 - On a tie the elder goes first: the task that was spawned by the earlier step, or by the same step but
@@ -53,7 +54,9 @@ None.
 - While one worker runs the steps alone, the others sleep. If steps then take far longer than the work
   they declared suggests, the others stay idle until it next reads the time. That's at most 32 steps
   later, and after the first step if many of the tasks are due at the same time.
-- The steps are only left to one worker if those that are running or in line end within about 2 ms.
-  Otherwise they stay shared, even in a run that was told to go by turns.
+- The steps are only left to one worker if those that are running end within about 2 ms, and no more are
+  handed out meanwhile. Otherwise they stay shared, even in a run that was told to go by turns.
+- With the default sharing, the lines for locks grow by at most about 4,000 steps a millisecond. So a step
+  that could run, but is due behind a long line, may start that much later.
 - A sliver of a face that's too thin for its rays to have any weight gives no light.
 - Far more workers than cores may jam for a few seconds now and then. That's an accepted limit.

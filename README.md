@@ -6,7 +6,8 @@ worker or many.
 
 ## Using it
 Add the package with `stet add PATH local/lockstep`, and put `may use tasks` below its entry in
-package.stet, indented. That lets its workers wait.
+package.stet, indented. That lets its workers wait. Your program's `stet release` proves the package's
+claims again, for your own types, which takes a minute or so.
 
 ```stet
 import cores
@@ -159,7 +160,7 @@ that holds one splits it and adds light to its halves.
     tmp/dollhouse --workers 4 --out tmp/house.png
 
 Both print the same fingerprint of the lighting. `--detail draft` is quicker, and `--detail fine` is
-smoother.
+smoother. `stet release` makes out/dollhouse, which may only write the file that `--out` names.
 
 ## Speed
 On four cores, the house's 520,000 steps take about 0.9 s with one worker and 0.5 s with four, in
@@ -178,11 +179,13 @@ time in the last row, and under a tenth in the others. The sum above takes about
 
 Handing a step to another core costs a few hundred nanoseconds. So the workers time the run as it
 goes, and leave the steps to one of them while that's faster, as it is with short steps or few tasks.
-That never changes the answer. They can't change over while a lock has a very long line, so 300,000
-light tasks that all want one lock take about 750 ns a step on four workers, and 130 on one. It's
-best to start no more workers than there are cores: on four, the house takes 0.9 s with 64 workers,
-and usually 1.3 s with 256. About one such run in 15 takes 4 to 7 s, as the workers jam at the lock
-that guards the runtime.
+That never changes the answer, and it works however long the lines for locks are. 100,000 light tasks
+that share 50 locks take about 0.25 s for 3,000,000 steps, on one worker or four. Light steps that each
+ask for many thousands of locks can pass for long ones, and then stay shared though that's slower.
+
+It's best to start no more workers than there are cores: on four, the house takes 0.9 s with 64
+workers, and usually 1.3 s with 256. About one such run in 15 takes 4 to 7 s, as the workers jam at
+the lock that guards the runtime.
 
 To try your own program both ways, pass `lockstep.new` a `sharing` of `:always` or `:by_turns(500)`.
 Afterward, the runtime's `usage()` says how many turns and steps were left to one worker.
@@ -192,7 +195,8 @@ The scheduler's decisions are proved, and the workers that carry them out are te
 number of workers give the same holders is only tested** from end to end, though its main reasons are
 proved. Below, a step is either *shared*, which hands it to any worker, or run *in place*, by a worker
 that's alone. A *stamp* is a task's clock and ancestry. A step is *let in* when its turn comes to get in
-line for its locks. A lock *dates from* the first step to ask for it since it was last dropped.
+line for its locks. A lock *dates from* the first step to ask for it since it was last dropped. A worker
+that's alone first runs any steps that have been let in, and those count as shared.
 
 ### Proved
 **Order** (rules 1 and 2 in NOTES.md)
@@ -230,15 +234,20 @@ line for its locks. A lock *dates from* the first step to ask for it since it wa
 - A name that has no lock gets one that dates from the step that asks. Its value is a first value, or
   is yet to be made. The table only grows for it if no dropped lock's place is free.
 
+**Memory** (rule 10)
+- A request whose step has begun keeps neither its state nor a list of locks, so a task that has ended
+  holds on to neither.
+
 **Finishing** (rules 4 and 5)
 - Each first request and each child that reaches the scheduler becomes a task, with that request. A
   shared step is let in with its request as it was made, and its reply goes to its own task.
 - A step that's set aside waits for an earlier one, so there's no deadlock.
 - A worker is only told to stop once every task has finished. It's only told to sleep while another
-  is alone, or has steps when none is ready. It's never given an empty batch. Where tasks are held
-  back, this rests on a check that's listed below.
-- If steps are ready while workers sleep, one of those has been picked to wake. When the run is over,
-  they all have.
+  is alone or has steps. It's never given an empty batch. Where tasks are held back, this rests on a
+  check that's listed below.
+- A worker isn't told to sleep while a step is ready, and if steps are ready while workers sleep, one of
+  those has been picked to wake. The exception to both is while the run is changing over to one worker,
+  and then a sleeper has been picked to get up by itself. When the run is over, they've all been woken.
 - The outcome has the value that's in each lock at the end, and nothing for a lock that's been removed.
   The locks are in the order that they were made. Once the table has noted a drop, they're by date and
   then by name.
@@ -246,11 +255,10 @@ line for its locks. A lock *dates from* the first step to ask for it since it wa
 ### Where the proofs stop
 - They cover calls that return, so they rely on the checks below, and don't rule out a panic.
 - They're for the types and step functions of the programs in this repository. Your program's
-  `stet release` proves them again for yours, and **at present that fails,** even for the examples above
-  (see REVIEWS.md). `stet build` works.
+  `stet release` proves them again for yours.
 - Each is about one call. These are only tested: the loop in `lockstep.work`, that a worker who's
-  picked does wake, that a worker that's alone gets anywhere, and the code around `run_step`, which
-  gives a step its number, stamp and values and collects its reply.
+  picked does wake, that changing over ends, that a worker that's alone gets anywhere, and the code
+  around `run_step`, which gives a step its number, stamp and values and collects its reply.
 - For a shared step, it's only tested that its request reaches a worker unchanged, and that each value
   goes back to its own lock afterward. So from end to end, **that every task runs exactly once, as it
   asked to, is only tested.**
@@ -290,7 +298,7 @@ line for its locks. A lock *dates from* the first step to ask for it since it wa
 - Workers that race, sleep and wake in simulated orders all stop with that same outcome, even if
   the caller is canceled. If a step panics, no worker is left waiting.
 - On real threads, seven loads of 300,000 steps give the same outcome on 1, 2, 4 and 16 workers, at
-  under 50 µs a step. Each is run timed, always shared, and by turns. Five have to go back and forth
+  under 50 µs a step. Each is run timed, always shared, and by turns. All have to go back and forth
   at least 100 times, and in the five that have several locks, those have to pass between threads.
 - Also on 1, 2, 4 and 16 real threads and in all three ways, families that wait give the answers that
   were worked out by hand, at under 50 µs a step. They're up to 300,000 deep or 100,000 wide. Waiting
@@ -299,18 +307,27 @@ line for its locks. A lock *dates from* the first step to ask for it since it wa
   outcome at under 20 µs a step, or within 3 s. Dropping 3,000,000 takes at most 5 MB more than dropping
   30,000. If the steps are made to be shared, any long run takes a few MB more than a short one, so
   on 2 and 4 threads that's compared with a run that's as long and reuses 1,000 locks.
+- 300,000 tasks that each end holding 1,000 locks take at most 25 MB more than if they took another
+  step, and 30,000 that drop theirs peak under 30 MB, on 1 and 4 threads. Waiting for 30,000 children
+  150 times takes at most 5 MB more than doing so 5 times.
+- By turns, families that spawn up to 3,000,000 children take under 20 µs a step, whether or not they
+  declare work.
 - A task that waits only holds up younger ones, and only at the time when a running step might end its
   wait. That's tested on a few small cases.
 - In whole runs with made-up times, four workers take at most 30% of one's time on heavy steps, and
   40% on eight long steps that follow light ones. They take at most 115% on light steps, with or
   without a rare long one. Both runs with long steps are also tried on real threads, where the test
   mostly goes by who ran the steps.
+- Also in made-up time, light steps take at most twice as long on 2 to 8 workers as on one, with up to
+  100,000 tasks on 1 to 500 locks. Two loads of heavy steps with long lines are at least 3 times as fast
+  on four. slow/idle_machine.sh holds three such runs to those limits on real threads.
 - Also in made-up time, random mixes of long and short steps take at most 150% as long as if they
   were handed out one by one. Workers that join late are as much use as the rest, and with up to 256,
   few are woken for nothing.
 - The house has the same lighting and picture on 1, 2, 4 and 32 real threads, and the same lighting
   in good time on 256.
-- The examples above build and run in another program.
+- The examples above build and run in another program. slow/releases.sh releases each of them, the
+  house, and a program with unique, optional and recursive types. `stet test` doesn't run slow/.
 - The solver agrees with published form factors, and with the theory for a room that glows evenly.
 - Its views, estimates and light maps match plain versions bit for bit, on random scenes, and the
   house's lighting at each detail is what it was before the solver was tuned. In those scenes every
