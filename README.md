@@ -180,8 +180,8 @@ time in the last row, and under a tenth in the others. The sum above takes about
 Handing a step to another core costs a few hundred nanoseconds. So the workers time the run as it
 goes, and leave the steps to one of them while that's faster, as it is with short steps or few tasks.
 That never changes the answer, and it works however long the lines for locks are. 100,000 light tasks
-that share 50 locks take about 0.25 s for 3,000,000 steps, on one worker or four. Light steps that each
-ask for many thousands of locks can pass for long ones, and then stay shared though that's slower.
+that share 50 locks take about 0.25 s for 3,000,000 steps, on one worker or four. But a step with 100,000
+locks takes milliseconds to hand over, so it passes for a long one, and stays shared though that's slower.
 
 It's best to start no more workers than there are cores: on four, the house takes 0.9 s with 64
 workers, and usually 1.3 s with 256. About one such run in 15 takes 4 to 7 s, as the workers jam at

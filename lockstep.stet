@@ -163,8 +163,8 @@ fn Turn.run(
     run_step,
   )
 
-  Reading { steps, work, .. } = @scheduler.reading(0)
-  @pace.stop_alone(reading_at(steps, work))
+  Reading { steps, work, locks, .. } = @scheduler.reading(0)
+  @pace.stop_alone(Reading { ..reading_at(steps, work), locks })
 }
 
 // Call this once, after every call of `work` has returned. It panics if any task is unfinished, or

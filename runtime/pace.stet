@@ -101,6 +101,8 @@ pub type Pace {
   spell: Spell = Spell {},
   has_tried_alone: Bool = false,
   max_work: Int = 0,
+  // How many steps each counted as, for its locks, when they were last shared.
+  step_weight: Int = 1,
   backlog_limit: Int = first_growth,
   backlog_time: Int = 0,  // The millisecond that the limit is for.
 }
@@ -204,7 +206,11 @@ fn Pace.end_lap(edit self, now: Reading) -> Lap? {
     @set_max_work(@spell.mean_speed.work)
   }
 
-  if time >= long_step or steps / time < slowest_worth_trying { return :slow }
+  if @mode == :shared and steps > 0 {
+    @step_weight = 1 + (now.locks - start.locks) / steps / locks_per_step
+  }
+
+  if time >= long_step or steps * @step_weight / time < slowest_worth_trying { return :slow }
   if steps / time < fastest_shared { :middling } else { :too_fast_to_share }
 }
 

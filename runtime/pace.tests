@@ -2,10 +2,11 @@
 data Speeds { alone: Int, shared: Int }
 
 // Plays a run in hundredths of a millisecond. `steps` counts hundredths of a step.
-type Run { pace: Pace = Pace.new(), ticks: Int = 0, steps: Int = 0 }
+type Run { pace: Pace = Pace.new(), ticks: Int = 0, steps: Int = 0, locks_each: Int = 0 }
 
 fn Run.now(self) -> Reading {
-  Reading { time: @ticks / 100, steps: @steps / 100, work: @steps / 100 * 5 }
+  steps = @steps / 100
+  Reading { time: @ticks / 100, steps, work: steps * 5, locks: steps * @locks_each }
 }
 
 // Returns the percentage of the time that was spent alone.
@@ -82,6 +83,12 @@ test "one worker is soon tried if the steps are only slow for having many locks 
   var pace = Pace.new()
   pace.update_shared(Reading { time: 1, steps: 200, locks })
   expect pace.mode == mode
+}
+
+test "steps with thousands of locks are left to one worker too, but only if that's faster" {
+  (speeds, least, most) = each((Speeds { alone: 8, shared: 3 }, 88, 100), (long_steps, 0, 3))
+  var run = Run { locks_each: 4000 }
+  expect least <= run.play(speeds, 300) <= most
 }
 
 test "sharing isn't given up because the cores were slow to wake" {
