@@ -55,7 +55,11 @@ fn main() {
 | `step.clock()`, `step.task()`, `step.number` | The step's logical time, task and place in the run. They repeat too, so they make good seeds. |
 
 The lowest clock goes first. On a tie the elder task does, which is the one that was spawned by the
-earlier step, or earlier in the same step. examples/bank.stet shows a step with two locks.
+earlier step, or earlier in the same step. The first tasks all start at 0, and rank in the order that
+they were given. examples/bank.stet shows a step with two locks.
+
+The outcome has the last value of each lock. They're in the order of the steps that first asked for
+them, and one step's are in rising order of name.
 
 **Declare work roughly in proportion to real time,** in any unit. Steps only run side by side if
 their spans of logical time overlap, so a step that declares 0 holds back all later ones until it
@@ -199,7 +203,7 @@ line for its locks. A lock *dates from* the first step to ask for it since it wa
 that's alone first runs any steps that have been let in, and those count as shared.
 
 ### Proved
-**Order** (rules 1 and 2 in NOTES.md)
+**Order**
 - Stamps put any two tasks in one strict order, with less work first.
 - No step is let in while an unfinished task that isn't held back has an earlier stamp, even a task
   that's running. That holds for shared steps and those in place.
@@ -208,7 +212,7 @@ that's alone first runs any steps that have been let in, and those count as shar
 - The timeline gives the earliest task first, and loses and repeats none. That includes its sorts and
   its far future.
 
-**Locks** (rules 1 and 3)
+**Locks**
 - Each name has one lock at a time, and a step asks for just the names in its request, each once.
 - Every lock passes from step to step in the order that they were let in, through all of its moves
   between free, held and contested.
@@ -217,7 +221,7 @@ that's alone first runs any steps that have been let in, and those count as shar
 - A step in place gets just the locks that it asked for, from a table where nobody holds or waits for
   any.
 
-**Waiting** (rules 8 and 9)
+**Waiting**
 - The runtime keeps a record of families, which says who descends from whom. A step that waits is only
   let in, on either path, once that record has no descendant of its task left. This holds at any depth,
   whichever ancestors have ended.
@@ -225,7 +229,7 @@ that's alone first runs any steps that have been let in, and those count as shar
 - A result is only accepted for the task's own parent, and only if that hasn't ended. Collecting puts
   each result in the place that it was given for, and leaves none to be collected again.
 
-**Dropping** (rules 11 to 13)
+**Dropping**
 - `step.drop` marks just that lock, and changes nothing else. When the step ends, the values of the
   marked locks are gone, and the others are as they were.
 - A lock that's dropped in place is removed. So is one that a shared step gives back as dropped, unless
@@ -234,11 +238,11 @@ that's alone first runs any steps that have been let in, and those count as shar
 - A name that has no lock gets one that dates from the step that asks. Its value is a first value, or
   is yet to be made. The table only grows for it if no dropped lock's place is free.
 
-**Memory** (rule 10)
+**Memory**
 - A request whose step has begun keeps neither its state nor a list of locks, so a task that has ended
   holds on to neither.
 
-**Finishing** (rules 4 and 5)
+**Finishing**
 - Each first request and each child that reaches the scheduler becomes a task, with that request. A
   shared step is let in with its request as it was made, and its reply goes to its own task.
 - A step that's set aside waits for an earlier one, so there's no deadlock.
@@ -272,8 +276,8 @@ that's alone first runs any steps that have been let in, and those count as shar
   on its worker; that a new lock is dated with the right step's number; and that the table notes a drop
   when another step is in line for the lock. So from end to end, **that nobody sees a dropped value, and
   that the outcome's order repeats, is only tested.**
-- Nothing is proved about speed (rules 7 and 13), memory in bytes (rules 10 and 13), the choice between
-  the two ways, or the doll's house (rule 6).
+- Nothing is proved about speed, memory in bytes, the choice between
+  the two ways, or the doll's house.
 
 **Checked by the compiler:** the lock table moves a value out to its holder, and can't keep a copy.
 
