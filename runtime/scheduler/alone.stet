@@ -1,0 +1,216 @@
+// Runs steps on a worker that has the scheduler to itself.
+//
+// They run *in place*: one at a time and in the order of their stamps, so no lock needs a line and
+// each value is used where it is in the table.
+
+part of scheduler
+
+// However few tasks there are, a worker that's alone may run this many steps without a pause.
+const min_stride = 8
+
+// Runs steps on this worker. It goes on while `next_slice`, which is told the steps and the work so
+// far, allows the next step.
+//
+// Those that have been admitted come first. The rest run one at a time and in the order of their
+// stamps. That needs no lines, and each value is used where it is.
+pub fn Scheduler.run_alone(
+  edit self,
+  next_slice: fn(Int, i128) -> Slice?,
+  first_value: pure fn(Int) -> V,
+  run_step: pure fn(take T, edit Step<T, V>) -> Request<T>?,
+) {
+  require @batches_out == 0
+  proved require @taken.size == 0
+  claim @taken.size == 0
+
+  if not @run_admitted(next_slice, first_value, run_step) { return }
+
+  var step = Step<T, V>.blank(), due = List<Entry>(), done: Size = 0
+  @trade_tables(edit step)
+  while next_slice(@step_count, @work_count) is some(slice) {
+    // So the first that was taken may always run, even if it has just stopped being held back.
+    invariant @has_taken_the_earliest()
+    invariant done <= due.size and @taken == due[done..]
+
+    // Tasks often reach their long steps together, and the other workers are only woken at a pause.
+    // So there's one after the first step of a crowded tick.
+    stride = @stride(slice)
+    var steps_left = stride
+    is_large = @tasks.items.size + step.lock_count() > cached_items
+    while steps_left > 0 {
+      invariant done <= due.size and @taken == due[done..] and @has_taken_the_earliest()
+
+      if done == due.size {
+        if not @timeline.take_due(edit due) { break }
+        done = 0
+        @taken = proof_only(due)
+        if 2 * due.size >= stride { steps_left = 1 }
+      }
+
+      if @tasks.items[due[done].seat].ask.work > slice.max_work { break }
+      if is_large { @prefetch(due[done..], step) }
+      if @put_off_in_place(due[done])
+          or @run_in_place(edit due[done], edit step, first_value, run_step) {
+        done += 1
+      }
+
+      steps_left -= 1
+    }
+
+    if steps_left > 0 { break }
+  }
+
+  if done < due.size { @timeline.put_back(due, done) }
+  @taken = proof_only([])
+  @trade_tables(edit step)
+}
+
+// How many steps to run before the next pause. The pauses are closer for fewer tasks.
+inline fn Scheduler.stride(self, slice: Slice) -> Int {
+  if @workers == 1 { return slice.steps }
+  min(slice.steps, max((@tasks.count() - @held_back_count) / 2, min_stride))
+}
+
+// Empties the lines, by running batches on this worker. Returns false if `next_slice` stops it
+// first.
+fn Scheduler.run_admitted(
+  edit self,
+  next_slice: fn(Int, i128) -> Slice?,
+  first_value: pure fn(Int) -> V,
+  run_step: pure fn(take T, edit Step<T, V>) -> Request<T>?,
+) -> Bool {
+  claim @taken == old @taken
+
+  var batch = Batch<T, V> {}
+  while not @ready.is_empty() {
+    slice = next_slice(@steps_started(), @work_count) else return false
+    var steps_left = @stride(slice)
+    while steps_left > 0 and not @ready.is_empty() {
+      batch.work = 0
+      while batch.grants.size < min(steps_left, max_batch_size)
+          and @ready.first()?.ask.work is some(work)
+          and work <= slice.max_work {
+        batch.work += work
+        @take_ready(edit batch)
+      }
+
+      if batch.grants.is_empty() { return false }
+      steps_left -= batch.grants.size
+      @send_off(edit batch)
+      batch.run(first_value, run_step)
+      @finish(edit batch)
+    }
+  }
+
+  true
+}
+
+spec fn Scheduler.has_taken_the_earliest(self) -> Bool {
+  is_eldest_first(@taken) and every entry in @taken { @timeline.has_none_before(entry) }
+}
+
+proof fn Scheduler.first_taken_is_earliest(self) {
+  require @taken.size > 0, @has_taken_the_earliest()
+  claim is_earliest(@tasks, Stamp { clock: @timeline.now, task: @taken[0].task() })
+  claim every entry in @taken { entry.spawned_by <= @step_count }
+
+  prove every entry in @taken { is_booked(@tasks, Timed { clock: @timeline.now, entry }) }
+  prove every seat, task in @tasks.items {
+    entry = Entry.of(task.stamp.task, Seat(seat))
+    if is_in_turn(@tasks, seat) {
+      @timeline.count(Timed { clock: task.stamp.clock, entry }) > 0
+        or (task.stamp.clock == @timeline.now and @taken.has(entry))
+    }
+  }
+}
+
+// Trades tables with a step that runs in place. It panics if any lock is held or waited for.
+fn Scheduler.trade_tables(edit self, edit step: Step<T, V>) {
+  claim @taken == old @taken
+
+  step.swap_table(edit @locks)
+  proof locks.nobody_holds_an_idle_table(old @locks)
+}
+
+// Runs the step that's first. Returns false if it declared no work, so that `first` is still first.
+// That's then its own task, or the one that was waiting for it to end.
+inline fn Scheduler.run_in_place(
+  edit self,
+  edit first: Entry,
+  edit step: Step<T, V>,
+  first_value: pure fn(Int) -> V,
+  run_step: pure fn(take T, edit Step<T, V>) -> Request<T>?,
+) -> Bool {
+  proved require @taken.size > 0, @taken[0] == first, @has_taken_the_earliest()
+  proved require @is_done_waiting(first.seat)
+  claim @has_taken_the_earliest()
+  claim @taken == if result { (old @taken)[1..] } else { [first] + (old @taken)[1..] }
+
+  // Unless it has finished, the task's clock moves on by the work that it declared.
+  spec seat = (old first).seat
+  spec asked = (old @tasks).items[seat]
+  claim if @tasks.is_taken(seat) { has_moved_on(asked, @tasks.items[seat]) }
+
+  entry = copy first
+  stamp = Stamp { clock: @timeline.now, task: entry.task() }
+  prove is_booked(@tasks, Timed { clock: stamp.clock, entry })
+  proof @first_taken_is_earliest()
+  @check_order(stamp)
+  if @tasks.items[entry.seat].status is not :idle { panic("a task's steps overlapped") }
+  edit ask = @tasks.items[entry.seat].ask
+  if ask.state is none {
+    @tasks.free(entry.seat)
+    @finished_count -= 1
+    @taken = proof_only(@taken[1..])
+    return true
+  }
+
+  work = copy ask.work
+  @step_count += 1
+  @work_count += work
+  step.begin(entry.seat, @step_count, stamp, work)
+  if ask.waits { step.results = @families.take_results(entry.seat) }
+  step.hold_in_place(ask.locks, first_value)
+  reply = run_step(ask.take_state(), edit step)
+  is_finished = reply is none
+  step.end(goes_on: not is_finished)
+  if take reply is some(request) { ask.set(request) }
+  if not step.children.is_empty() { @add_children(edit step, since: @step_count) }
+  if is_finished {
+    give_results(edit @families, edit step)
+    return @end_in_place(edit first, stamp.clock + work)
+  }
+
+  if work == 0 { return false }
+  next_stamp = stamp.after(work)
+  book(edit @timeline, next_stamp, entry.seat)
+  @tasks.items[entry.seat].stamp = proof_only(next_stamp)
+  @taken = proof_only(@taken[1..])
+  true
+}
+
+// Ends the task that's first. Returns false if one that was waiting for it has taken its place.
+inline fn Scheduler.end_in_place(edit self, edit first: Entry, end: LogicalTime) -> Bool {
+  proved require @taken.size > 0, @taken[0] == first, @has_taken_the_earliest()
+  proved require @is_due(first), has_finished(@tasks.items[first.seat]), end >= @timeline.now
+  claim @has_taken_the_earliest() and not @tasks.is_taken((old first).seat)
+  claim @taken == if result { (old @taken)[1..] } else { [first] + (old @taken)[1..] }
+
+  recalled = @families.start_step(first.seat, end)
+  @families.end_task(first.seat, end)
+  @tasks.free(first.seat)
+  @taken = proof_only(@taken[1..])
+  guardian = recalled else return true
+  if guardian.clock > @timeline.now {
+    @recall(guardian)
+    return true
+  }
+
+  if not is_elder(guardian.entry, first) { panic("a task waited for its elder") }
+  first = guardian.entry
+  stamp = Stamp { clock: guardian.clock, task: first.task() }
+  stop_holding_back(edit @tasks.items[first.seat], stamp, @step_count, edit @last_admitted)
+  @held_back_count -= 1
+  @taken = proof_only([first] + @taken)
+  false
+}
