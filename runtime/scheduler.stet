@@ -76,7 +76,8 @@ pub type Scheduler<T: Owned, V: Owned> {
   work_count: i128 = 0,
   lent_count: Int = 0,
 
-  // The entries that a worker that's alone has taken from the timeline, and has yet to run.
+  // The entries that have been taken from the timeline, and have yet to be dealt with. A worker
+  // that's alone takes many at a time, and admission takes one.
   pub readonly taken: ProofOnly<List<Entry>> = proof_only([]),
 }
   // Each task that isn't held back has exactly one entry, at the stamp of its next request, and
@@ -152,6 +153,11 @@ spec fn has_finished<T: Owned>(task: Task<T>) -> Bool {
 spec fn Scheduler.is_due(self, entry: Entry) -> Bool {
   is_booked(@tasks, Timed { clock: @timeline.now, entry })
     and @tasks.items[entry.seat].status is :idle
+}
+
+// Says that this is the first of the entries that have been taken, and that its task is due.
+spec fn Scheduler.is_next(self, entry: Entry) -> Bool {
+  @taken.size > 0 and @taken[0] == entry and @is_due(entry)
 }
 
 // Says that a task has the same id, and that its clock has gone on by the work that it declared.

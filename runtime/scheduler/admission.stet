@@ -34,9 +34,8 @@ inline fn Scheduler.admit_first(edit self, edit batch: Batch<T, V>) -> Bool {
   }
 
   if @tasks.items[seat].ask.state is none {
-    @timeline.remove_first()
-    @tasks.free(seat)
-    @finished_count -= 1
+    @take_first(first)
+    @free_seat(first)
     return true
   }
 
@@ -47,7 +46,8 @@ inline fn Scheduler.admit_first(edit self, edit batch: Batch<T, V>) -> Bool {
   }
 
   if wait is not :over {
-    @put_off_first(first, wait)
+    @take_first(first)
+    @put_off(first, wait)
     return true
   }
 
@@ -56,6 +56,15 @@ inline fn Scheduler.admit_first(edit self, edit batch: Batch<T, V>) -> Bool {
   @admit(first, edit batch)
   if @families.start_step(seat, end) is some(guardian) { @recall(guardian) }
   true
+}
+
+inline fn Scheduler.take_first(edit self, first: Entry) {
+  proved require @taken.size == 0, @timeline.front() == first, @is_due(first)
+  claim @taken == [first] and @timeline.now == old @timeline.now
+  claim identical(self, Scheduler { ..old self, timeline: @timeline, taken: @taken })
+
+  @timeline.remove_first()
+  @taken = proof_only([first])
 }
 
 // Says that the steps which went into a batch were counted, and that it's filled before `ready` is.

@@ -49,11 +49,7 @@ pub fn Scheduler.run_alone(
 
       if @tasks.items[due[done].seat].ask.work > slice.max_work { break }
       if is_large { @prefetch(due[done..], step) }
-      if @put_off_in_place(due[done])
-          or @run_in_place(edit due[done], edit step, first_value, run_step) {
-        done += 1
-      }
-
+      if @serve_in_place(edit due[done], edit step, first_value, run_step) is :used_up { done += 1 }
       steps_left -= 1
     }
 
@@ -132,19 +128,54 @@ fn Scheduler.trade_tables(edit self, edit step: Step<T, V>) {
   proof locks.nobody_holds_an_idle_table(old @locks)
 }
 
-// Runs the step that's first. Returns false if it declared no work, so that `first` is still first.
-// That's then its own task, or the one that was waiting for it to end.
+// What has become of the first of the entries that were taken.
+type Served =
+  | used_up      // Its task has gone back in the timeline, has been held back or has finished.
+  | still_first  // A step declared no work, so it now stands for the task that goes next.
+
+spec fn Served.leaves(self, before: [Entry], first: Entry) -> [Entry] {
+  rest = if before.size > 0 { before[1..] } else { [] }
+  if self is :used_up { rest } else { [first] + rest }
+}
+
+// Does for a worker that's alone what `admit_first` does for shared steps.
+inline fn Scheduler.serve_in_place(
+  edit self,
+  edit first: Entry,
+  edit step: Step<T, V>,
+  first_value: pure fn(Int) -> V,
+  run_step: pure fn(take T, edit Step<T, V>) -> Request<T>?,
+) -> Served {
+  proved require @taken.size > 0, @taken[0] == first, @has_taken_the_earliest()
+  claim @has_taken_the_earliest() and @taken == result.leaves(old @taken, first)
+
+  prove is_booked(@tasks, Timed { clock: @timeline.now, entry: first })
+  if @tasks.items[first.seat].status is not :idle { panic("a task's steps overlapped") }
+  if @tasks.items[first.seat].ask.state is none {
+    @free_seat(first)
+    return :used_up
+  }
+
+  wait = if @tasks.items[first.seat].ask.waits { @check_wait(first) } else { Wait.over }
+  if wait is :undecided { panic("a step was under way while another ran in place") }
+  if wait is not :over {
+    @put_off(first, wait)
+    return :used_up
+  }
+
+  @run_in_place(edit first, edit step, first_value, run_step)
+}
+
+// Runs the step that's first.
 inline fn Scheduler.run_in_place(
   edit self,
   edit first: Entry,
   edit step: Step<T, V>,
   first_value: pure fn(Int) -> V,
   run_step: pure fn(take T, edit Step<T, V>) -> Request<T>?,
-) -> Bool {
-  proved require @taken.size > 0, @taken[0] == first, @has_taken_the_earliest()
-  proved require @is_done_waiting(first.seat)
-  claim @has_taken_the_earliest()
-  claim @taken == if result { (old @taken)[1..] } else { [first] + (old @taken)[1..] }
+) -> Served {
+  proved require @is_next(first), @has_taken_the_earliest(), @is_done_waiting(first.seat)
+  claim @has_taken_the_earliest() and @taken == result.leaves(old @taken, first)
 
   // Unless it has finished, the task's clock moves on by the work that it declared.
   spec seat = (old first).seat
@@ -153,18 +184,9 @@ inline fn Scheduler.run_in_place(
 
   entry = copy first
   stamp = Stamp { clock: @timeline.now, task: entry.task() }
-  prove is_booked(@tasks, Timed { clock: stamp.clock, entry })
   proof @first_taken_is_earliest()
   @check_order(stamp)
-  if @tasks.items[entry.seat].status is not :idle { panic("a task's steps overlapped") }
   edit ask = @tasks.items[entry.seat].ask
-  if ask.state is none {
-    @tasks.free(entry.seat)
-    @finished_count -= 1
-    @taken = proof_only(@taken[1..])
-    return true
-  }
-
   work = copy ask.work
   @step_count += 1
   @work_count += work
@@ -181,36 +203,33 @@ inline fn Scheduler.run_in_place(
     return @end_in_place(edit first, stamp.clock + work)
   }
 
-  if work == 0 { return false }
+  if work == 0 { return :still_first }
   next_stamp = stamp.after(work)
   book(edit @timeline, next_stamp, entry.seat)
   @tasks.items[entry.seat].stamp = proof_only(next_stamp)
   @taken = proof_only(@taken[1..])
-  true
+  :used_up
 }
 
-// Ends the task that's first. Returns false if one that was waiting for it has taken its place.
-inline fn Scheduler.end_in_place(edit self, edit first: Entry, end: LogicalTime) -> Bool {
-  proved require @taken.size > 0, @taken[0] == first, @has_taken_the_earliest()
-  proved require @is_due(first), has_finished(@tasks.items[first.seat]), end >= @timeline.now
-  claim @has_taken_the_earliest() and not @tasks.is_taken((old first).seat)
-  claim @taken == if result { (old @taken)[1..] } else { [first] + (old @taken)[1..] }
+// Ends the task that's first. If that ends a wait at once, `first` becomes the waiting task's
+// entry.
+inline fn Scheduler.end_in_place(edit self, edit first: Entry, end: LogicalTime) -> Served {
+  proved require @is_next(first), @has_taken_the_earliest()
+  proved require has_finished(@tasks.items[first.seat]), end >= @timeline.now
+  claim @has_taken_the_earliest() and @taken == result.leaves(old @taken, first)
+  claim not @tasks.is_taken((old first).seat)
 
   recalled = @families.start_step(first.seat, end)
-  @families.end_task(first.seat, end)
-  @tasks.free(first.seat)
-  @taken = proof_only(@taken[1..])
-  guardian = recalled else return true
+  @end_task(first.seat, end)
+  @free_seat(first)
+  guardian = recalled else return :used_up
   if guardian.clock > @timeline.now {
     @recall(guardian)
-    return true
+    return :used_up
   }
 
   if not is_elder(guardian.entry, first) { panic("a task waited for its elder") }
   first = guardian.entry
-  stamp = Stamp { clock: guardian.clock, task: first.task() }
-  stop_holding_back(edit @tasks.items[first.seat], stamp, @step_count, edit @last_admitted)
-  @held_back_count -= 1
-  @taken = proof_only([first] + @taken)
-  false
+  @recall(guardian, runs_next: true)
+  :still_first
 }

@@ -123,8 +123,7 @@ pub fn Scheduler.finish(edit self, edit batch: Batch<T, V>) {
   for Grant { seat, stamp, .. } in batch.grants {
     // A task that has finished is left with the work of its last step.
     if @tasks.items[seat].ask.state is none {
-      @families.end_task(seat, stamp.clock + @tasks.items[seat].ask.work)
-      @finished_count += 1
+      @end_task(seat, stamp.clock + @tasks.items[seat].ask.work)
     } else {
       @families.end_step(seat)
     }

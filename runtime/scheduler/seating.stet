@@ -77,6 +77,29 @@ inline fn give_results<T: Owned, V: Owned>(edit families: Families<T>, edit step
   while take step.given.pop() is some((seat, value)) { families.give_result(seat, value) }
 }
 
+// Records that a task's last step ends at this time. The task keeps its seat until that's freed.
+inline fn Scheduler.end_task(edit self, seat: Seat, end: LogicalTime) {
+  claim identical(self, Scheduler {
+    ..old self,
+    families: @families,
+    finished_count: @finished_count,
+  })
+
+  @families.end_task(seat, end)
+  @finished_count += 1
+}
+
+inline fn Scheduler.free_seat(edit self, first: Entry) {
+  proved require @is_next(first), has_finished(@tasks.items[first.seat])
+  claim @taken == (old @taken)[1..] and not @tasks.is_taken(first.seat)
+  claim identical(@timeline, old @timeline)
+  claim @steps_out == old @steps_out and @ready.size == old @ready.size
+
+  @tasks.free(first.seat)
+  @finished_count -= 1
+  @taken = proof_only(@taken[1..])
+}
+
 // A task that finishes in a shared step keeps its seat until the time that the step ends, which may
 // be far off. This frees all such seats now.
 pub fn Scheduler.sweep(edit self) {
