@@ -133,26 +133,12 @@ inline fn Scheduler.admit(edit self, first: Entry, edit batch: Batch<T, V>) {
   next_stamp = stamp.after(task.ask.work)
   book(edit @timeline, next_stamp, seat)
   task.stamp = proof_only(next_stamp)
+  task.last_step = proof_only(@step_count)
   claims_before = batch.claims.size
   locks_missing = @locks.join_all(task.ask.locks, seat, @step_count, edit batch.claims)
-  task.status = :busy(u32(task.ask.locks.size()))
-  task.last_step = proof_only(@step_count)
-  if locks_missing == 0 { @ready_work += task.ask.work }
-  if locks_missing == 0 and batch.grants.size < max_batch_size {
-    @steps_out += 1
-    batch.grants.push(Grant {
-      seat,
-      number: @step_count,
-      stamp,
-      ask: replace(edit task.ask, Ask.blank()),
-    })
-
-    return
-  }
-
-  batch.claims.truncate(claims_before)
   grant = Grant { seat, number: @step_count, stamp, ask: replace(edit task.ask, Ask.blank()) }
   if locks_missing > 0 {
+    batch.claims.truncate(claims_before)
     @backlog += backlog_of(grant)
     task.status = :blocked(@blocked.add(Blocked { grant, locks_missing }))
 
@@ -165,7 +151,17 @@ inline fn Scheduler.admit(edit self, first: Entry, edit batch: Batch<T, V>) {
       prove has_right_status(old @tasks, old @blocked, old @locks, other)
       cases other == seat
     }
+
+    return
+  }
+
+  task.status = :busy(u32(grant.ask.locks.size()))
+  @ready_work += grant.ask.work
+  if batch.grants.size < max_batch_size {
+    @steps_out += 1
+    batch.grants.push(grant)
   } else {
+    batch.claims.truncate(claims_before)
     @ready.push_back(grant)
   }
 }

@@ -48,7 +48,7 @@ pub fn Scheduler.run_alone(
       }
 
       if @tasks.items[due[done].seat].ask.work > slice.max_work { break }
-      if is_large { @prefetch(due[done..], step) }
+      if is_large { @prefetch_in_place(due[done..], step) }
       if @serve_in_place(edit due[done], edit step, first_value, run_step) is :used_up { done += 1 }
       steps_left -= 1
     }
