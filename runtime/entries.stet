@@ -1,7 +1,7 @@
 // A task's entry in the timeline, and a sort for those that are due at the same time.
 
-import ./locks { Seat }
 import ./ranks
+import ./seats { Seat }
 import ./stamps { Stamp, TaskId }
 
 // The task's id is spelled out, so that the seat fits where a TaskId has padding.

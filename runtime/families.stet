@@ -10,7 +10,7 @@
 
 import ./entries { Entry }
 import ./far_future { Timed }
-import ./locks { Seat }
+import ./seats { Seat }
 import ./slots { Slots }
 import ./stamps { LogicalTime }
 

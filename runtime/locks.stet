@@ -5,10 +5,7 @@
 
 import ./directory { Directory }
 import ./names { LockNames }
-
-// A task's place in the scheduler. Places are reused, and which one a task gets depends on timing,
-// so a seat must never decide an order or be shown to a task.
-pub type Seat = u32
+import ./seats { Seat }
 
 // Lines are used again, so a long one gives up its room once it's down to this many tasks.
 const short_line = 64
@@ -66,7 +63,9 @@ pub spec fn Lock.is_among(self, names: [Int]) -> Bool { not @is_vacant() and nam
 // A lock's value, while it's away with its holder. It comes back as none if that drops the lock.
 pub data Lent<V: Owned> { name: Int, value: V? }
 
-pub data Claim { place: Size, seat: Seat }
+// One lock of a step in a batch. It says where the value is lent from and goes back to, and whose
+// step has it.
+pub data Loan { place: Size, seat: Seat }
 
 // A place in a lock's queue, for the step with this number.
 pub data Ticket { seat: Seat, step: Int }
@@ -271,14 +270,14 @@ pub inline fn LockTable.prefetch_locks(self, names: LockNames) {
   names.each_roughly(name => @locks.prefetch(@directory.guess(name)))
 }
 
-// Puts a step at the back of the queue for each of its locks, and lists those in `claims`. Returns
+// Puts a step at the back of the queue for each of its locks, and lists those in `loans`. Returns
 // how many it has to wait for.
 pub inline fn LockTable.join_all(
   edit self,
   names: LockNames,
   seat: Seat,
   step: Int,
-  edit claims: List<Claim>,
+  edit loans: List<Loan>,
 ) -> Size {
   proved require every queue in @queues {
     every ticket in queue { ticket.step < step }
@@ -286,8 +285,8 @@ pub inline fn LockTable.join_all(
 
   claim has_joined(old self, self, names.list(), Ticket { seat, step })
   claim keeps_values(old @locks, @locks)
-  claim lists_locks(old claims, claims, @locks, names.list(), seat)
-  claim result == claims[old claims.size..].count(each => was_in_use(old self, each.place))
+  claim lists_locks(old loans, loans, @locks, names.list(), seat)
+  claim result == loans[old loans.size..].count(each => was_in_use(old self, each.place))
   claim (result == 0) == (old self).are_free(names.list())
   claim has_gained(old self, self, seat, names.list().size - result, result)
 
@@ -295,14 +294,14 @@ pub inline fn LockTable.join_all(
   for at in 0..names.size() {
     invariant has_joined(old self, self, names.list()[..at], Ticket { seat, step })
     invariant keeps_values(old @locks, @locks)
-    invariant lists_locks(old claims, claims, @locks, names.list()[..at], seat)
-    invariant missing == claims[old claims.size..].count(each => was_in_use(old self, each.place))
+    invariant lists_locks(old loans, loans, @locks, names.list()[..at], seat)
+    invariant missing == loans[old loans.size..].count(each => was_in_use(old self, each.place))
     invariant (missing == 0) == (old self).are_free(names.list()[..at])
     invariant has_gained(old self, self, seat, at - missing, missing)
 
     place = @place_of(names.get(at), step)
     if not @join(place, seat, step) { missing += 1 }
-    claims.push(Claim { place, seat })
+    loans.push(Loan { place, seat })
   }
 
   missing
@@ -335,10 +334,10 @@ pub spec fn LockTable.are_free(self, names: [Int]) -> Bool {
   every place, lock in @locks { not (names.has(lock.name) and was_in_use(self, place)) }
 }
 
-// Says that a claim has been added for each of the names, in order.
+// Says that a loan has been added for each of the names, in order.
 pub spec fn lists_locks<V: Owned>(
-  before: [Claim],
-  after: [Claim],
+  before: [Loan],
+  after: [Loan],
   locks: [Lock<V>],
   names: [Int],
   seat: Seat,

@@ -20,8 +20,9 @@ part scheduler/waits
 import ./entries { Entry, is_elder, is_eldest_first }
 import ./families { Families, Wait }
 import ./far_future { Timed }
-import ./locks { Claim, LockTable, Seat, Ticket }
+import ./locks { Loan, LockTable, Ticket }
 import ./pace { Reading, Slice }
+import ./seats { Seat }
 import ./slots { Slots }
 import ./stamps { LogicalTime, Stamp, TaskId }
 import ./steps { Ask, Batch, Child, Grant, Request, Step }

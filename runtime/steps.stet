@@ -1,8 +1,9 @@
 // What happens on a worker. It's given a batch of steps with the values of their locks, runs them
 // without touching anything that's shared, and hands the whole batch back.
 
-import ./locks { Claim, Lent, LockTable, Seat }
+import ./locks { Lent, Loan, LockTable }
 import ./names { LockNames, Places }
+import ./seats { Seat }
 import ./stamps { LogicalTime, Stamp, TaskId }
 
 // Asks for one step of a task.
@@ -156,7 +157,7 @@ pub fn Step.end_with(edit self, take value: T) -> Request<T>? {
 pub data Batch<T: Owned, V: Owned> {
   grants: List<Grant<T>> = [],
   work: i128 = 0,                      // All that they declared.
-  claims: List<Claim> = [],            // Each step's locks, in order.
+  loans: List<Loan> = [],              // Each step's locks, in order.
   results: Deque<List<T?>> = Deque(),  // For each step that waited, in order.
   step: Step<T, V> = Step {},
 }

@@ -81,8 +81,8 @@ test "a step isn't started with a lock missing, or with another in its place" {
 test "steps can't be run in place while a lock is held" {
   sim.allow_panics(1)
   expect tasks.isolated(() => {
-    var table = LockTable<Text>.new(), step = Step<Text, Text>.blank(), claims = List<Claim>()
-    _ = table.join_all(LockNames.of([7]), 0, 1, edit claims)
+    var table = LockTable<Text>.new(), step = Step<Text, Text>.blank(), loans = List<Loan>()
+    _ = table.join_all(LockNames.of([7]), 0, 1, edit loans)
     step.swap_table(edit table)
   }) fails tasks.StopReport(_)
 }

@@ -134,11 +134,11 @@ inline fn Scheduler.admit(edit self, first: Entry, edit batch: Batch<T, V>) {
   book(edit @timeline, next_stamp, seat)
   task.stamp = proof_only(next_stamp)
   task.last_step = proof_only(@step_count)
-  claims_before = batch.claims.size
-  locks_missing = @locks.join_all(task.ask.locks, seat, @step_count, edit batch.claims)
+  loans_before = batch.loans.size
+  locks_missing = @locks.join_all(task.ask.locks, seat, @step_count, edit batch.loans)
   grant = Grant { seat, number: @step_count, stamp, ask: replace(edit task.ask, Ask.blank()) }
   if locks_missing > 0 {
-    batch.claims.truncate(claims_before)
+    batch.loans.truncate(loans_before)
     @backlog += backlog_of(grant)
     task.status = :blocked(@blocked.add(Blocked { grant, locks_missing }))
 
@@ -161,7 +161,7 @@ inline fn Scheduler.admit(edit self, first: Entry, edit batch: Batch<T, V>) {
     @steps_out += 1
     batch.grants.push(grant)
   } else {
-    batch.claims.truncate(claims_before)
+    batch.loans.truncate(loans_before)
     @ready.push_back(grant)
   }
 }
@@ -189,31 +189,31 @@ spec fn Scheduler.latest_grant(self, seat: Seat, batched: [Grant<T>]) -> Grant<T
 }
 
 // Takes a lock back from a step that has ended, and gives it to the next in line.
-inline fn Scheduler.pass_on(edit self, held: Claim, take value: V?) {
+inline fn Scheduler.pass_on(edit self, loan: Loan, take value: V?) {
   claim @taken == old @taken
-    and locks.keeps_other_values((old @locks).locks, @locks.locks, held.place)
-  claim identical(@locks.locks[held.place].value, old value)
+    and locks.keeps_other_values((old @locks).locks, @locks.locks, loan.place)
+  claim identical(@locks.locks[loan.place].value, old value)
 
   // A lock that has been dropped is gone, or else dates from the step that's next in line.
   claim if old value is none {
-    match @locks.queue_at(held.place) {
-      [] => @locks.locks[held.place].is_vacant()
-      [next, ..] => @locks.locks[held.place].first_step == next.step
+    match @locks.queue_at(loan.place) {
+      [] => @locks.locks[loan.place].is_vacant()
+      [next, ..] => @locks.locks[loan.place].first_step == next.step
     }
   } else {
-    locks.is_same_lock((old @locks).locks[held.place], @locks.locks[held.place])
+    locks.is_same_lock((old @locks).locks[loan.place], @locks.locks[loan.place])
   }
 
-  :busy(count) = @tasks.items[held.seat].status else panic("a step ended that wasn't under way")
-  @tasks.items[held.seat].status = :busy(count - 1)
+  :busy(count) = @tasks.items[loan.seat].status else panic("a step ended that wasn't under way")
+  @tasks.items[loan.seat].status = :busy(count - 1)
   is_dropped = value is none
-  seat = @locks.release(held.place, held.seat, value) else return
+  seat = @locks.release(loan.place, loan.seat, value) else return
   prove has_right_status(old @tasks, old @blocked, old @locks, seat)
   :blocked(index) =
     @tasks.items[seat].status else panic("a lock went to a task that wasn't waiting")
   edit blocked = @blocked.items[index]
   if is_dropped {
-    @locks.renew(held.place, blocked.grant?.number else panic("a step was granted twice"))
+    @locks.renew(loan.place, blocked.grant?.number else panic("a step was granted twice"))
   }
 
   blocked.locks_missing -= 1

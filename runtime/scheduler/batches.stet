@@ -52,7 +52,7 @@ pub fn Scheduler.fill(
     @steps_out -= 1
     spare = batch.grants.remove(batch.grants.size - 1)
     batch.work -= spare.ask.work
-    batch.claims.truncate(batch.claims.size - spare.ask.locks.size())
+    batch.loans.truncate(batch.loans.size - spare.ask.locks.size())
     @ready.push_front(spare)
   }
 
@@ -69,7 +69,7 @@ inline fn Scheduler.take_ready(edit self, edit batch: Batch<T, V>) {
   @steps_out += 1
   for at in 0..grant.ask.locks.size() {
     place = @locks.place_of(grant.ask.locks.get(at), grant.number)
-    batch.claims.push(Claim { place, seat: grant.seat })
+    batch.loans.push(Loan { place, seat: grant.seat })
   }
 
   batch.grants.push(grant)
@@ -80,7 +80,7 @@ inline fn Scheduler.send_off(edit self, edit batch: Batch<T, V>) {
   claim @taken == old @taken
   claim @steps_out == old @steps_out and batch.grants.size == old batch.grants.size
 
-  for Claim { place, seat } in batch.claims { batch.step.lent.push(@locks.lend(place, seat)) }
+  for Loan { place, seat } in batch.loans { batch.step.lent.push(@locks.lend(place, seat)) }
   for grant in batch.grants {
     if grant.ask.waits { batch.results.push_back(@families.take_results(grant.seat)) }
   }
@@ -88,7 +88,7 @@ inline fn Scheduler.send_off(edit self, edit batch: Batch<T, V>) {
   @ready_work -= batch.work
   @work_out += batch.work
   @work_count += batch.work
-  @lent_count += batch.claims.size
+  @lent_count += batch.loans.size
   @batches_out += 1
 }
 
@@ -102,9 +102,9 @@ pub fn Scheduler.finish(edit self, edit batch: Batch<T, V>) {
 
   @batches_out -= 1
   @work_out -= batch.work
-  for Claim { place, .. } in batch.claims { @locks.locks.prefetch(place) }
+  for Loan { place, .. } in batch.loans { @locks.locks.prefetch(place) }
   for grant in batch.grants { @families.prefetch_member(grant.seat) }
-  for index, edit lent in batch.step.lent { @pass_on(batch.claims[index], lent.value.take()) }
+  for index, edit lent in batch.step.lent { @pass_on(batch.loans[index], lent.value.take()) }
 
   for grant in batch.grants { @families.prefetch_families(grant.seat) }
   for done, edit grant in batch.grants {
@@ -130,7 +130,7 @@ pub fn Scheduler.finish(edit self, edit batch: Batch<T, V>) {
   }
 
   batch.step.lent.clear()
-  batch.claims.clear()
+  batch.loans.clear()
   batch.grants.clear()
 }
 
