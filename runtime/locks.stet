@@ -2,6 +2,9 @@
 //
 // A value is moved to its holder and moved back. Nothing here can copy one, so two tasks can't have
 // it at once.
+//
+// A lock is made when it's first asked for, and is removed when a step drops it. If another step is
+// in line by then, the lock stays, and is renewed as if that step had just made it.
 
 import ./directory { Directory }
 import ./names { LockNames }
@@ -52,7 +55,11 @@ pub type Lock<V: Owned> {
   // The number of the first step to ask for it since it was last dropped.
   pub readonly first_step: Int,
   use: Use = :free,
-  // It's none while it's lent, or if that step has yet to hold it.
+  // It's none in three cases:
+  // - It's lent to the lock's holder, and will be given back.
+  // - It has yet to be made, which the holder's worker does. The lock is new, or was dropped while
+  //   a step was in line for it.
+  // - The lock has been dropped and removed, so `use` is `vacant`.
   pub readonly value: V? = none,
 }
 
@@ -60,7 +67,8 @@ pub spec fn Lock.is_vacant(self) -> Bool { @use is :vacant }
 
 pub spec fn Lock.is_among(self, names: [Int]) -> Bool { not @is_vacant() and names.has(@name) }
 
-// A lock's value, while it's away with its holder. It comes back as none if that drops the lock.
+// A lock's value, while it's away with its holder. It goes out as none if it has yet to be made,
+// and comes back as none if the holder has dropped the lock.
 pub data Lent<V: Owned> { name: Int, value: V? }
 
 // One lock of a step in a batch. It says where the value is lent from and goes back to, and whose
@@ -218,40 +226,26 @@ pub fn LockTable.new() -> LockTable<V> {
   LockTable {}
 }
 
-pub inline fn LockTable.place_of(edit self, name: Int, step: Int) -> Size {
+// Returns the place of the lock with this name. If there isn't one, it's made for this step, with
+// `new_value`. A shared step leaves that as none, so that its own worker makes the value.
+pub inline fn LockTable.place_of(
+  edit self,
+  name: Int,
+  step: Int,
+  new_value: pure fn(Int) -> V?,
+) -> Size {
   claim has_found_or_made(old @locks, @locks, name, step, result)
-  claim has_lock(old @locks, name) or @locks[result].value is none
+  claim has_lock(old @locks, name) or identical(@locks[result].value, new_value(name))
   claim @queues == if result < old @locks.size { old @queues } else { old @queues + [[]] }
+  claim @in_use == old @in_use
   claim keeps_values(old @locks, @locks) and has_same_users(old self, self)
 
   place = @directory.place_of(name)
   if place == @locks.size {
-    @locks.push(Lock { name, first_step: step })
+    @locks.push(Lock { name, first_step: step, value: new_value(name) })
     @queues = proof_only(@queues + [[]])
   } else if @has_dropped and @locks[place].use is :vacant {
-    @locks[place] = Lock { name, first_step: step }
-  }
-
-  place
-}
-
-// Returns a lock's place, for a step that uses its value there.
-pub inline fn LockTable.place_with_value(
-  edit self,
-  name: Int,
-  step: Int,
-  first_value: pure fn(Int) -> V,
-) -> Size {
-  claim has_found_or_made(old @locks, @locks, name, step, result)
-  claim has_lock(old @locks, name) or identical(@locks[result].value, some(first_value(name)))
-  claim @in_use == old @in_use and keeps_values(old @locks, @locks)
-
-  place = @directory.place_of(name)
-  if place == @locks.size {
-    @locks.push(Lock { name, first_step: step, value: first_value(name) })
-    @queues = proof_only(@queues + [[]])
-  } else if @has_dropped and @locks[place].use is :vacant {
-    @locks[place] = Lock { name, first_step: step, value: first_value(name) }
+    @locks[place] = Lock { name, first_step: step, value: new_value(name) }
   }
 
   place
@@ -299,7 +293,7 @@ pub inline fn LockTable.join_all(
     invariant (missing == 0) == (old self).are_free(names.list()[..at])
     invariant has_gained(old self, self, seat, at - missing, missing)
 
-    place = @place_of(names.get(at), step)
+    place = @place_of(names.get(at), step, _ => none)
     if not @join(place, seat, step) { missing += 1 }
     loans.push(Loan { place, seat })
   }

@@ -3,7 +3,7 @@ import tasks
 
 test "a lock and its value pass down the line in the order that tasks joined it" {
   var locks = LockTable<Text>.new()
-  place = locks.place_of(-7, 1)
+  place = locks.place_of(-7, 1, _ => none)
   expect locks.join(place, 5, 1) and not locks.join(place, 3, 2) and not locks.join(place, 4, 3)
 
   var holder: Seat? = 5
@@ -17,8 +17,8 @@ test "a lock and its value pass down the line in the order that tasks joined it"
 
 test "each name has a lock of its own, which is free again once it's released" {
   var locks = LockTable<Int>.new()
-  (a, b) = (locks.place_of(90, 1), locks.place_of(10, 2))
-  expect a != b and locks.place_of(90, 1) == a
+  (a, b) = (locks.place_of(90, 1, _ => none), locks.place_of(10, 2, _ => none))
+  expect a != b and locks.place_of(90, 1, _ => none) == a
   expect locks.join(a, 1, 1) and locks.join(b, 2, 2)
   expect locks.lend(a, 1).value is none and locks.release(a, 1, 0) is none
   expect locks.join(a, 3, 3) and not locks.join(b, 4, 4)
@@ -29,7 +29,7 @@ test "a task that's only waiting for a lock can't take its value or give it back
   takes = each(true, false)
   expect tasks.isolated(() => {
     var locks = LockTable<Int>.new()
-    place = locks.place_of(7, 1)
+    place = locks.place_of(7, 1, _ => none)
     _ = (locks.join(place, 1, 1), locks.join(place, 2, 2))
     if takes { _ = locks.lend(place, 2) } else { _ = locks.release(place, 2, 0) }
   }) fails tasks.StopReport(_)
@@ -37,16 +37,20 @@ test "a task that's only waiting for a lock can't take its value or give it back
 
 test "a new lock takes the place of one that was removed, but is listed last" {
   var locks = LockTable<Int>.new()
-  places = [5, 6, 7].map(name => locks.place_with_value(name, 1, _ => 1))
+  places = [5, 6, 7].map(name => locks.place_of(name, 1, _ => 1))
   locks.remove(places[0])
   locks.remove(places[1])
-  expect places[..2].has(locks.place_with_value(5, 2, _ => 2))
+  expect places[..2].has(locks.place_of(5, 2, _ => 2))
   expect locks.into_values().into_list() == [(7, 1), (5, 2)]
 }
 
 test "a lock that comes back with no value is removed, unless a step is in line for it" {
   var locks = LockTable<Int>.new()
-  (a, b, _) = (locks.place_of(1, 1), locks.place_of(2, 1), locks.place_with_value(3, 2, _ => 30))
+  (a, b, _) = (
+    locks.place_of(1, 1, _ => none),
+    locks.place_of(2, 1, _ => none),
+    locks.place_of(3, 2, _ => 30),
+  )
   expect locks.join(a, 1, 1) and locks.join(b, 1, 1) and not locks.join(b, 3, 3)
   expect locks.release(a, 1, none) is none and locks.release(b, 1, none) == 3
 

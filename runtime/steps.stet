@@ -292,6 +292,6 @@ internal inline fn Step.hold_in_place(edit self, locks: LockNames, first_value: 
     }
 
     name = locks.get(at)
-    @places.add(at, name, @table.place_with_value(name, @number, first_value))
+    @places.add(at, name, @table.place_of(name, @number, lock => some(first_value(lock))))
   }
 }

@@ -68,7 +68,7 @@ inline fn Scheduler.take_ready(edit self, edit batch: Batch<T, V>) {
   grant = @ready.pop_front() else panic("no step was ready")
   @steps_out += 1
   for at in 0..grant.ask.locks.size() {
-    place = @locks.place_of(grant.ask.locks.get(at), grant.number)
+    place = @locks.place_of(grant.ask.locks.get(at), grant.number, _ => none)
     batch.loans.push(Loan { place, seat: grant.seat })
   }
 
