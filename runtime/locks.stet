@@ -86,8 +86,8 @@ pub type LockTable<V: Owned> {
   pub readonly in_use: Size = 0,
   lines: List<Line> = [],
   spare_lines: List<u32> = [],
-  // Until a lock is dropped, they're all in the order that they were first asked for.
-  pub readonly has_dropped: Bool = false,
+  // Says that `locks` is just as the outcome lists them, which it is until a lock is dropped.
+  is_sorted: Bool = true,
 
   // The claims see each lock as a plain queue, with its holder at the front, whatever its Use is.
   pub readonly queues: ProofOnly<List<List<Ticket>>> = proof_only([]),
@@ -102,7 +102,7 @@ pub type LockTable<V: Owned> {
       @directory.names[place] == lock.name
     }
   }
-  claim @has_dropped or every lock in @locks { not lock.is_vacant() }
+  claim if @is_sorted { are_sorted(@locks) }
 
   // Every queue is in the order of the steps, and no step is in one twice.
   claim every queue in @queues { is_in_order(queue) }
@@ -242,9 +242,11 @@ pub inline fn LockTable.place_of(
 
   place = @directory.place_of(name)
   if place == @locks.size {
-    @locks.push(Lock { name, first_step: step, value: new_value(name) })
+    lock = Lock { name, first_step: step, value: new_value(name) }
+    if @locks.last() is some(last) and not is_listed_before(last, lock) { @is_sorted = false }
+    @locks.push(lock)
     @queues = proof_only(@queues + [[]])
-  } else if @has_dropped and @locks[place].use is :vacant {
+  } else if not @is_sorted and @locks[place].use is :vacant {
     @locks[place] = Lock { name, first_step: step, value: new_value(name) }
   }
 
@@ -451,7 +453,7 @@ pub fn LockTable.renew(edit self, place: Int, step: Int) {
   claim @locks[place].first_step == step and keeps_other_values(old @locks, @locks, place)
 
   @locks[place].first_step = step
-  @has_dropped = true
+  @is_sorted = false
 }
 
 // Throws away a lock and its value. It panics if the lock is held or waited for.
@@ -466,16 +468,16 @@ pub fn LockTable.remove(edit self, place: Size) {
   @directory.remove(lock.name, place)
   lock.use = :vacant
   lock.value = none
-  @has_dropped = true
+  @is_sorted = false
 }
 
 // Returns each lock's value by its name, in the order that the locks were first asked for.
 pub fn LockTable.into_values(take self) -> Map<Int, V> {
-  claim has_last_values(result, old @locks) and has_right_order(result, old self)
+  claim has_last_values(result, old @locks) and has_right_order(result, old @locks)
 
   _ = take @directory  // The outcome can use its memory.
   var locks = take @locks
-  if @has_dropped {
+  if not @is_sorted {
     locks.retain(lock => lock.use is not :vacant)
     locks.sort_with(is_listed_before)
   }
@@ -519,17 +521,25 @@ pub spec fn has_last_values<V: Owned>(values: Map<Int, V>, locks: [Lock<V>]) -> 
   }) and every name, _ in values { has_lock(locks, name) }
 }
 
-pub spec fn has_right_order<V: Owned>(values: Map<Int, V>, table: LockTable<V>) -> Bool {
-  if not table.has_dropped { return values.keys() == table.locks.map(lock => lock.name) }
-  every a in table.locks {
-    every b in table.locks {
-      if not a.is_vacant()
-          and not b.is_vacant()
-          and (a.first_step, a.name) < (b.first_step, b.name) {
+// Says that the entries are in the order of the steps that first asked for them, and then by name.
+pub spec fn has_right_order<V: Owned>(values: Map<Int, V>, locks: [Lock<V>]) -> Bool {
+  every a in locks {
+    every b in locks {
+      if not a.is_vacant() and not b.is_vacant() and ranks_before(a, b) {
         values.position(a.name) is some(i) and values.position(b.name) is some(j) and i < j
       }
     }
   }
+}
+
+spec fn are_sorted<V: Owned>(locks: [Lock<V>]) -> Bool {
+  every j, lock in locks {
+    not lock.is_vacant() and every i in 0..j { ranks_before(locks[i], lock) }
+  }
+}
+
+spec fn ranks_before<V: Owned>(a: Lock<V>, b: Lock<V>) -> Bool {
+  (a.first_step, a.name) < (b.first_step, b.name)
 }
 
 // Two names never share a lock, and one name never has two.

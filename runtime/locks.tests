@@ -58,3 +58,9 @@ test "a lock that comes back with no value is removed, unless a step is in line 
   expect locks.lend(b, 3).value is none and locks.release(b, 3, 20) is none
   expect locks.into_values().into_list() == [(3, 30), (2, 20)]
 }
+
+test "locks are listed by their first step and then by name, in whatever order they were made" {
+  var locks = LockTable<Int>.new()
+  for (name, step) in [(9, 2), (8, 2), (10, 1)] { _ = locks.place_of(name, step, _ => step) }
+  expect locks.into_values().keys() == [10, 8, 9]
+}

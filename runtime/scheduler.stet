@@ -267,7 +267,7 @@ pub fn Scheduler.take_first_results(edit self) -> List<T?> {
 pub fn Scheduler.into_outcome(take self) -> Outcome<V> {
   claim if (old self).taken.size == 0 { (old self).has_no_work() }
   claim locks.has_last_values(result.values, (old @locks).locks)
-  claim locks.has_right_order(result.values, old @locks)
+  claim locks.has_right_order(result.values, (old @locks).locks)
 
   if not @is_finished() { panic("the runtime stalled with work left") }
   _ = (take @tasks, take @families)  // The outcome can use their memory.
