@@ -17,6 +17,7 @@
 pub module
 
 import tasks { Notify, UnitId }
+import ./runtime/backlog { BacklogLimit }
 import ./runtime/pace { Pace, Reading, Slice }
 import ./runtime/scheduler { Scheduler }
 import ./runtime/sleepers { Sleepers }
@@ -39,6 +40,7 @@ pub data Usage { turns_alone: Int = 0, steps_alone: Int = 0 }
 pub port type Runtime<T: Owned, V: Owned> {
   scheduler: Scheduler<T, V>?,  // It's none while one worker has it, to run steps alone.
   pace: Pace,
+  backlog_limit: BacklogLimit,
   usage_so_far: Usage = Usage {},
   latest_time: Int = 0,
   sleepers: Sleepers = Sleepers.new(),
@@ -55,7 +57,11 @@ pub fn new<T: Owned, V: Owned>(
   workers: Workers,
   sharing: Sharing = :timed,
 ) -> Runtime<T, V> {
-  Runtime { scheduler: Scheduler.new(roots, workers), pace: Pace.new(sharing) }
+  Runtime {
+    scheduler: Scheduler.new(roots, workers),
+    pace: Pace.new(sharing),
+    backlog_limit: BacklogLimit.new(is_enforced: sharing is :timed),
+  }
 }
 
 // Runs steps until every task has finished. Give each worker the same two functions.
@@ -240,7 +246,7 @@ internal fn Runtime.exchange(
   now = scheduler.reading(@latest_time)
   @pace.update_shared(now)
   is_draining = @pace.mode == :draining or scheduler.workers == 1
-  max_backlog = @pace.max_backlog(now.time, scheduler.backlog)
+  max_backlog = @backlog_limit.update(now.time, scheduler.backlog)
   has_batch = not is_draining and scheduler.fill(edit batch, max_backlog)
 
   // A sleeper has to notice if draining takes too long, or once the lines may grow again.

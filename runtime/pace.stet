@@ -48,14 +48,6 @@ const slowest_worth_trying = 10
 // Reading the time takes about half as long as a short step.
 const max_slice = 32
 
-// A step that's set aside costs several times as much as one that runs in place, even if one worker
-// runs it in the end. So the lines may only grow by this much in a millisecond, as a scheduler's
-// `backlog` counts it. That's 4,000 steps with a lock each, which take about a third of that time.
-const max_growth = 20_000
-
-// They grow more slowly at first, which leaves the time to see whether the steps are short.
-const first_growth = 2000
-
 // What a run has started by some time. `locks` only counts those that were lent to batches.
 pub data Reading { time: Int = 0, steps: Int = 0, work: i128 = 0, locks: Int = 0 }
 
@@ -103,8 +95,6 @@ pub type Pace {
   max_work: Int = 0,
   // How many steps each counted as, for its locks, when they were last shared.
   step_weight: Int = 1,
-  backlog_limit: Int = first_growth,
-  backlog_time: Int = 0,  // The millisecond that the limit is for.
 }
 
 pub fn Pace.new(sharing: Sharing = :timed) -> Pace { Pace { sharing } }
@@ -122,17 +112,6 @@ pub fn Pace.update_shared(edit self, now: Reading) {
   } else if @end_lap(now) is some(lap) and lap != :slow and @should_switch(now) {
     @enter(:draining, now, @spell.mean_speed)
   }
-}
-
-// Returns how far the lines may grow for now.
-pub fn Pace.max_backlog(edit self, time: Int, backlog: Int) -> Int {
-  if @sharing is not :timed { return Int.max_value() }
-  if time > @backlog_time {
-    @backlog_limit = backlog + min(first_growth * (time + 1), max_growth)
-    @backlog_time = time
-  }
-
-  @backlog_limit
 }
 
 // Call this once draining has left no batch out.

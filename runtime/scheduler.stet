@@ -17,6 +17,7 @@ part scheduler/prefetching
 part scheduler/seating
 part scheduler/waits
 
+import ./backlog { backlog_of }
 import ./entries { Entry, is_elder, is_eldest_first }
 import ./families { Families, Wait }
 import ./far_future { Timed }
@@ -59,7 +60,7 @@ pub type Scheduler<T: Owned, V: Owned> {
   timeline: Timeline = Timeline.new(),
   locks: LockTable<V> = LockTable.new(),
   blocked: Slots<Blocked<T>> = Slots.new(),
-  // What it has cost to set those steps aside, counted in locks.
+  // What it has cost to set those steps aside.
   pub readonly backlog: Int = 0,
   families: Families<T> = Families.new(),
   held_back_count: Size = 0,

@@ -9,9 +9,6 @@
 
 part of scheduler
 
-// Setting a step aside costs about as much as getting in line for this many more locks.
-const set_aside_cost = 4
-
 // Returns false if the timeline is empty, or has to wait for the task that's first.
 inline fn Scheduler.admit_first(edit self, edit batch: Batch<T, V>) -> Bool {
   proved require @taken.size == 0
@@ -139,7 +136,7 @@ inline fn Scheduler.admit(edit self, first: Entry, edit batch: Batch<T, V>) {
   grant = Grant { seat, number: @step_count, stamp, ask: replace(edit task.ask, Ask.blank()) }
   if locks_missing > 0 {
     batch.loans.truncate(loans_before)
-    @backlog += backlog_of(grant)
+    @backlog += backlog_of(grant.ask.locks.size())
     task.status = :blocked(@blocked.add(Blocked { grant, locks_missing }))
 
     // Only this task's status has changed, so the counts are as they were.
@@ -165,8 +162,6 @@ inline fn Scheduler.admit(edit self, first: Entry, edit batch: Batch<T, V>) {
     @ready.push_back(grant)
   }
 }
-
-inline fn backlog_of<T: Owned>(grant: Grant<T>) -> Int { set_aside_cost + grant.ask.locks.size() }
 
 proof fn blocking_keeps_counts<T: Owned>(before: [Task<T>], after: [Task<T>], seat: Seat) {
   require seat < before.size,
@@ -221,7 +216,7 @@ inline fn Scheduler.pass_on(edit self, loan: Loan, take value: V?) {
 
   grant = blocked.grant.take() else panic("a step was granted twice")
   @tasks.items[seat].status = :busy(u32(grant.ask.locks.size()))
-  @backlog -= backlog_of(grant)
+  @backlog -= backlog_of(grant.ask.locks.size())
   @ready_work += grant.ask.work
   @ready.push_back(grant)
   @blocked.free(index)
