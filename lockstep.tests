@@ -252,7 +252,7 @@ type Player {
 }
 
 // How far off the workers' deadline is, at a time in nanoseconds.
-fn ms_left(now: Int) -> Int { far_off.ms() - now / 1_000_000 }
+fn ms_left(now: Int) -> Int { stopwatch.far_off.ms() - now / 1_000_000 }
 
 // `time` is in nanoseconds. `turned_away` counts the times that a worker was sent to sleep.
 data Played { time: Int, batches: Int, turned_away: Int }
@@ -281,7 +281,7 @@ fn Load.play(
       players.min_by(each => each.next_act else Int.max_value()) else panic("no players")
     now = max(now, player.next_act else now)
     if take player.turn.take() is some(turn) { runtime.put_back(turn) }
-    var watch = player.watch else Stopwatch { zero: ms_left(now) }
+    var watch = player.watch else Stopwatch.new(ms_left(now))
     var ms = watch.time(ms_left(now))
     has_run = not player.batch.grants.is_empty()
     backlog = runtime.scheduler?.backlog else 0
