@@ -22,7 +22,7 @@ part runtime/workers
 
 import tasks { Notify, UnitId }
 import ./runtime/backlog { BacklogLimit }
-import ./runtime/pace { Pace, Reading, Slice }
+import ./runtime/pace { Pace, Progress, Reading, Slice }
 import ./runtime/scheduler { Scheduler }
 import ./runtime/sleepers { Sleepers }
 import ./runtime/stamps

@@ -301,11 +301,11 @@ fn Load.play(
       }
       :run_alone(taken) => {
         var turn = take taken, end = now
-        start = turn.scheduler.reading(0)
+        start = turn.scheduler.progress()
         turn.run(
-          (steps, work) => {
-            end = now + @time(start.steps, steps, work - start.work)
-            Reading { time: watch.time(ms_left(end)), steps, work }
+          progress => {
+            end = now + @time(start.steps, progress.steps, progress.work - start.work)
+            watch.time(ms_left(end))
           },
           _ => 0,
           (job, _) => @next(job),

@@ -62,9 +62,9 @@ fn check_interleaving(program: Program, workers: Workers, timing: u32, may_go_al
 
       out.push(fresh)
     } else if out.is_empty() and is_draining {
-      (before, count_before) = (scheduler.started(runtime), runtime.reading(0).steps)
+      (before, count_before) = (scheduler.started(runtime), runtime.progress().steps)
       runtime.run_alone(
-        (_, _) => if rng.chance(0.7) {
+        _ => if rng.chance(0.7) {
           Slice { steps: rng.between(1, 5), max_work: rng.between(0, 12) }
         } else {
           none
@@ -87,7 +87,7 @@ fn check_interleaving(program: Program, workers: Workers, timing: u32, may_go_al
         }
       }
 
-      expect runtime.reading(0).steps == count
+      expect runtime.progress().steps == count
     } else if out.is_empty() {
       break
     } else {

@@ -48,8 +48,18 @@ const slowest_worth_trying = 10
 // Reading the time takes about half as long as a short step.
 const max_slice = 32
 
-// What a run has started by some time. `locks` only counts those that were lent to batches.
-pub data Reading { time: Int = 0, steps: Int = 0, work: i128 = 0, locks: Int = 0 }
+// What a run has started so far. `locks` only counts those that were lent to batches.
+pub data Progress { steps: Int = 0, work: i128 = 0, locks: Int = 0 }
+
+pub data Reading { time: Int = 0, progress: Progress = Progress {} }
+
+fn Reading.since(self, start: Reading) -> Progress {
+  Progress {
+    steps: @progress.steps - start.progress.steps,
+    work: @progress.work - start.progress.work,
+    locks: @progress.locks - start.progress.locks,
+  }
+}
 
 // A worker that's alone runs this many steps before it asks again, but none that declares more
 // than `max_work`.
@@ -63,12 +73,12 @@ data Speed { steps: i128 = 0, work: i128 = 0 }
 const untimed = Speed { steps: fastest_shared }
 
 fn shows_quick_start(now: Reading) -> Bool {
-  (now.steps + now.locks / locks_per_step) / quick_start > now.time
+  (now.progress.steps + now.progress.locks / locks_per_step) / quick_start > now.time
 }
 
 fn speed_between(start: Reading, end: Reading) -> Speed {
-  time = i128(end.time - start.time)
-  Speed { steps: (end.steps - start.steps) / time, work: (end.work - start.work) / time }
+  (time, done) = (i128(end.time - start.time), end.since(start))
+  Speed { steps: done.steps / time, work: done.work / time }
 }
 
 // The time that's been spent in one mode. A lap runs from one change of the time to the next.
@@ -107,7 +117,7 @@ pub fn Pace.update_shared(edit self, now: Reading) {
   } else if @sharing is not :timed {
     if @steps_left_in_turn(now) <= 0 { @enter(:draining, now, Speed {}) }
   } else if not @has_tried_alone and shows_quick_start(now) {
-    @set_max_work(now.work / i128(now.time + 1))
+    @set_max_work(now.progress.work / i128(now.time + 1))
     @enter(:draining, now, untimed)
   } else if @end_lap(now) is some(lap) and lap != :slow and @should_switch(now) {
     @enter(:draining, now, @spell.mean_speed)
@@ -137,7 +147,7 @@ pub fn Pace.stop_alone(edit self, now: Reading) { @enter(:shared, now, @spell.me
 
 fn Pace.steps_left_in_turn(self, now: Reading) -> Int {
   :by_turns(steps) = @sharing else return Int.max_value()
-  steps - (now.steps - @spell.start.steps)
+  steps - now.since(@spell.start).steps
 }
 
 fn Pace.enter(edit self, mode: Mode, now: Reading, rival: Speed) {
@@ -175,9 +185,9 @@ fn Pace.end_lap(edit self, now: Reading) -> Lap? {
   }
 
   edit spell = @spell
-  steps = now.steps - start.steps
+  Progress { steps, work, locks } = now.since(start)
   spell.steps_ahead = lead_after(spell.steps_ahead + steps, spell.rival.steps, time)
-  spell.work_ahead = lead_after(spell.work_ahead + now.work - start.work, spell.rival.work, time)
+  spell.work_ahead = lead_after(spell.work_ahead + work, spell.rival.work, time)
 
   // The thread may only have been off its core, so a long lap doesn't get the last word.
   if time < long_step or start == spell.timed_from {
@@ -185,9 +195,7 @@ fn Pace.end_lap(edit self, now: Reading) -> Lap? {
     @set_max_work(@spell.mean_speed.work)
   }
 
-  if @mode == :shared and steps > 0 {
-    @step_weight = 1 + (now.locks - start.locks) / steps / locks_per_step
-  }
+  if @mode == :shared and steps > 0 { @step_weight = 1 + locks / steps / locks_per_step }
 
   if time >= long_step or steps * @step_weight / time < slowest_worth_trying { return :slow }
   if steps / time < fastest_shared { :middling } else { :too_fast_to_share }

@@ -6,7 +6,10 @@ type Run { pace: Pace = Pace.new(), ticks: Int = 0, steps: Int = 0, locks_each: 
 
 fn Run.now(self) -> Reading {
   steps = @steps / 100
-  Reading { time: @ticks / 100, steps, work: steps * 5, locks: steps * @locks_each }
+  Reading {
+    time: @ticks / 100,
+    progress: Progress { steps, work: steps * 5, locks: steps * @locks_each },
+  }
 }
 
 // Returns the percentage of the time that was spent alone.
@@ -27,6 +30,10 @@ fn Run.play(edit self, speeds: Speeds, milliseconds: Int) -> Int {
   }
 
   ticks_alone / milliseconds
+}
+
+fn reading(time: Int, steps: Int, locks: Int = 0) -> Reading {
+  Reading { time, progress: Progress { steps, locks } }
 }
 
 const tiny_steps = Speeds { alone: 10_000, shared: 2500 }
@@ -71,17 +78,17 @@ test "a worker that's alone doesn't start a step that would outlast a trial of s
 
 test "draining is given up if a long step holds it up" {
   var pace = Pace.new()
-  pace.update_shared(Reading { time: 0, steps: quick_start })
-  pace.update_shared(Reading { time: Mode.draining.patience, steps: quick_start })
+  pace.update_shared(reading(time: 0, steps: quick_start))
+  pace.update_shared(reading(time: Mode.draining.patience, steps: quick_start))
   expect pace.mode == :draining
-  pace.update_shared(Reading { time: Mode.draining.patience + 1, steps: quick_start })
+  pace.update_shared(reading(time: Mode.draining.patience + 1, steps: quick_start))
   expect pace.mode == :shared
 }
 
 test "one worker is soon tried if the steps are only slow for having many locks to hand over" {
   (locks, mode) = each((200, Mode.shared), (20_000, Mode.draining))
   var pace = Pace.new()
-  pace.update_shared(Reading { time: 1, steps: 200, locks })
+  pace.update_shared(reading(time: 1, steps: 200, locks))
   expect pace.mode == mode
 }
 
@@ -111,8 +118,8 @@ test "one worker isn't given up for a slow stretch, if it's faster on the whole"
 test "one long step is enough to share the steps again, however slow sharing was before" {
   var pace = Pace.new()
   pace.go_alone(Reading {})
-  expect pace.next_slice(Reading { time: 1, steps: 9000 }) is not none
-  expect pace.next_slice(Reading { time: 201, steps: 17_000 }) is none
+  expect pace.next_slice(reading(time: 1, steps: 9000)) is not none
+  expect pace.next_slice(reading(time: 201, steps: 17_000)) is none
 }
 
 test "a worker that was only off its core soon has the steps to itself again" {

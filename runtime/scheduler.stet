@@ -22,7 +22,7 @@ import ./entries { Entry, is_elder, is_eldest_first }
 import ./families { Families, Wait }
 import ./far_future { Timed }
 import ./locks { Loan, LockTable, Ticket }
-import ./pace { Reading, Slice }
+import ./pace { Progress, Slice }
 import ./seats { Seat }
 import ./slots { Slots }
 import ./stamps { LogicalTime, Stamp, TaskId }
@@ -222,11 +222,10 @@ inline fn Scheduler.check_order(edit self, stamp: Stamp) {
 
 pub fn Scheduler.ready_count(self) -> Size { @ready.size }
 
-pub fn Scheduler.reading(self, time: Int) -> Reading {
-  Reading { time, steps: @steps_started(), work: @work_count, locks: @lent_count }
+pub fn Scheduler.progress(self) -> Progress {
+  steps = @step_count - @blocked.count() - @ready.size
+  Progress { steps, work: @work_count, locks: @lent_count }
 }
-
-fn Scheduler.steps_started(self) -> Int { @step_count - @blocked.count() - @ready.size }
 
 pub fn Scheduler.is_finished(self) -> Bool {
   claim if result and @taken.size == 0 { @has_no_work() }

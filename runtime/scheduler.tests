@@ -142,8 +142,8 @@ test "a child isn't started if its id names a step that hasn't run" {
 fn pauses(take roots: List<Request<Text>>, count: Int) -> List<Int> {
   var scheduler = start(roots), seen = List<Int>()
   scheduler.run_alone(
-    (steps, _) => {
-      seen.push(steps)
+    progress => {
+      seen.push(progress.steps)
       if seen.size < count { Slice { steps: 32, max_work: 1000 } } else { none }
     },
     _ => 0,
@@ -164,8 +164,8 @@ test "a worker that's alone runs the steps in line first, and leaves a long one 
   var scheduler = start(roots)
   var running = scheduler.take_all()
   end_step(edit scheduler, edit running, "1")
-  scheduler.run_alone((_, _) => Slice { steps: 32, max_work: 100 }, _ => 0, (_, _) => none)
-  expect scheduler.reading(0) == Reading { steps: 3, work: 3, locks: 3 }
+  scheduler.run_alone(_ => Slice { steps: 32, max_work: 100 }, _ => 0, (_, _) => none)
+  expect scheduler.progress() == Progress { steps: 3, work: 3, locks: 3 }
   expect names(scheduler.take_all()) == ["500"]
 }
 
@@ -175,7 +175,7 @@ test "a turn alone is cheap, however many tasks are due together" {
   var scheduler = start(List.filled(count, ask("", [], 1)))
   for turn in 0..count {
     scheduler.run_alone(
-      (steps, _) => if steps == turn { Slice { steps: 1, max_work: 1 } } else { none },
+      progress => if progress.steps == turn { Slice { steps: 1, max_work: 1 } } else { none },
       _ => 0,
       (_, _) => none,
     )

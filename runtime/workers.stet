@@ -28,11 +28,7 @@ fn run_worker<T: Owned, V: Owned>(
       :run => batch.run(first_value, run_step)
       :run_alone(taken) => {
         var turn = take taken
-        turn.run(
-          (steps, work) => Reading { time: watch.time(ms_to_deadline()), steps, work },
-          first_value,
-          run_step,
-        )
+        turn.run(_ => watch.time(ms_to_deadline()), first_value, run_step)
         runtime.put_back(turn)
       }
       // A canceled worker can't wait, so it leaves the rest to those that have batches.
@@ -119,7 +115,7 @@ internal fn Runtime.exchange(
   if not has_run { @sleepers.remove(bell) }
   edit scheduler = @scheduler else return :wait(@sleepers.add(bell, needs_lookout: false))
   if has_run { scheduler.finish(edit batch) }
-  now = scheduler.reading(@latest_time)
+  now = Reading { time: @latest_time, progress: scheduler.progress() }
   @pace.update_shared(now)
   is_draining = @pace.mode == :draining or scheduler.workers == 1
   max_backlog = @backlog_limit.update(now.time, scheduler.backlog)
@@ -144,7 +140,7 @@ internal fn Runtime.exchange(
   :run_alone(Box.of(Turn {
     scheduler: @scheduler.take() else panic("it was just there"),
     pace: @pace,
-    steps_before: now.steps,
+    steps_before: now.progress.steps,
   }))
 }
 
@@ -152,32 +148,32 @@ internal fn Runtime.exchange(
 type Turn<T: Owned, V: Owned> { scheduler: Scheduler<T, V>, pace: Pace, steps_before: Int }
   claim @scheduler.taken.size == 0
 
-// `reading_at` adds the time to a count of steps and work.
+// `time_at` returns the time. It's told the run's progress so that a test can make one up.
 fn Turn.run(
   edit self,
-  reading_at: fn(Int, i128) -> Reading,
+  time_at: fn(Progress) -> Int,
   first_value: pure fn(Int) -> V,
   run_step: pure fn(take T, edit Step<T, V>) -> Request<T>?,
 ) {
   is_only_worker = @scheduler.workers == 1
   @scheduler.run_alone(
-    (steps, work) => if is_only_worker {
+    progress => if is_only_worker {
       Slice { steps: 4096, max_work: Int.max_value() }
     } else {
-      @pace.next_slice(reading_at(steps, work))
+      @pace.next_slice(Reading { time: time_at(progress), progress })
     },
     first_value,
     run_step,
   )
 
-  Reading { steps, work, locks, .. } = @scheduler.reading(0)
-  @pace.stop_alone(Reading { ..reading_at(steps, work), locks })
+  progress = @scheduler.progress()
+  @pace.stop_alone(Reading { time: time_at(progress), progress })
 }
 
 internal fn Runtime.put_back(edit self, take turn: Box<Turn<T, V>>) {
   Turn { scheduler, pace, steps_before } = take turn.value
   @usage_so_far.turns_alone += 1
-  @usage_so_far.steps_alone += scheduler.reading(@latest_time).steps - steps_before
+  @usage_so_far.steps_alone += scheduler.progress().steps - steps_before
   @scheduler = scheduler
   @pace = pace
 }

@@ -8,14 +8,14 @@ part of scheduler
 // However few tasks there are, a worker that's alone may run this many steps without a pause.
 const min_stride = 8
 
-// Runs steps on this worker. It goes on while `next_slice`, which is told the steps and the work so
-// far, allows the next step.
+// Runs steps on this worker. It goes on while `next_slice`, which is told the run's progress,
+// allows the next step.
 //
 // Those that have been admitted come first. The rest run one at a time and in the order of their
 // stamps. That needs no lines, and each value is used where it is.
 pub fn Scheduler.run_alone(
   edit self,
-  next_slice: fn(Int, i128) -> Slice?,
+  next_slice: fn(Progress) -> Slice?,
   first_value: pure fn(Int) -> V,
   run_step: pure fn(take T, edit Step<T, V>) -> Request<T>?,
 ) {
@@ -27,7 +27,7 @@ pub fn Scheduler.run_alone(
 
   var step = Step<T, V>.blank(), due = List<Entry>(), done: Size = 0
   @trade_tables(edit step)
-  while next_slice(@step_count, @work_count) is some(slice) {
+  while next_slice(@progress()) is some(slice) {
     // So the first that was taken may always run, even if it has just stopped being held back.
     invariant @has_taken_the_earliest()
     invariant done <= due.size and @taken == due[done..]
@@ -71,7 +71,7 @@ inline fn Scheduler.stride(self, slice: Slice) -> Int {
 // first.
 fn Scheduler.run_admitted(
   edit self,
-  next_slice: fn(Int, i128) -> Slice?,
+  next_slice: fn(Progress) -> Slice?,
   first_value: pure fn(Int) -> V,
   run_step: pure fn(take T, edit Step<T, V>) -> Request<T>?,
 ) -> Bool {
@@ -79,7 +79,7 @@ fn Scheduler.run_admitted(
 
   var batch = Batch<T, V> {}
   while not @ready.is_empty() {
-    slice = next_slice(@steps_started(), @work_count) else return false
+    slice = next_slice(@progress()) else return false
     var steps_left = @stride(slice)
     while steps_left > 0 and not @ready.is_empty() {
       batch.work = 0
