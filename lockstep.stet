@@ -22,7 +22,7 @@ part runtime/workers
 
 import tasks { Notify, UnitId }
 import ./runtime/backlog { BacklogLimit }
-import ./runtime/pace { Pace, Progress, Reading, Slice }
+import ./runtime/pace { Pace, Progress, Reading }
 import ./runtime/scheduler { Scheduler }
 import ./runtime/sleepers { Sleepers }
 import ./runtime/stamps
@@ -64,7 +64,7 @@ pub fn new<T: Owned, V: Owned>(
 ) -> Runtime<T, V> {
   Runtime {
     scheduler: Scheduler.new(roots, workers),
-    pace: Pace.new(sharing),
+    pace: Pace.new(sharing, workers),
     backlog_limit: BacklogLimit.new(is_enforced: sharing is :timed),
   }
 }

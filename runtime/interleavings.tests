@@ -36,14 +36,14 @@ fn check_interleaving(program: Program, workers: Workers, timing: u32, may_go_al
   var rng = random.new(timing), out = List<Out>()
   var runtime = Scheduler<State, Holders>.new(program.roots(), workers)
   var has_run = List.filled(expected.started.size, false), in_use = Set<Int>()
-  var is_draining = false
+  var is_changing_over = false
   loop {
-    if may_go_alone and rng.chance(0.2) { is_draining = not is_draining }
+    if may_go_alone and rng.chance(0.2) { is_changing_over = not is_changing_over }
     if rng.chance(0.02) { runtime.sweep() }
     wants_work = out.is_empty() or (out.size < workers and rng.chance(0.7))
     var fresh = Out {}
     max_backlog = if rng.chance(0.3) { rng.below(30) } else { Int.max_value() }
-    if wants_work and not is_draining and runtime.fill(edit fresh, max_backlog) {
+    if wants_work and not is_changing_over and runtime.fill(edit fresh, max_backlog) {
       for grant in fresh.grants {
         state = grant.ask.state else panic("a step has no state")
 
@@ -61,7 +61,7 @@ fn check_interleaving(program: Program, workers: Workers, timing: u32, may_go_al
       }
 
       out.push(fresh)
-    } else if out.is_empty() and is_draining {
+    } else if out.is_empty() and is_changing_over {
       (before, count_before) = (scheduler.started(runtime), runtime.progress().steps)
       runtime.run_alone(
         _ => if rng.chance(0.7) {

@@ -7,22 +7,34 @@
 // Times are in whole milliseconds, which is as fine as a package can read them, and speeds are in
 // steps a millisecond.
 
-// How a run chooses between the two ways. Tests use the last two, to be sure of reaching each.
+// How a run chooses between the two ways. The last two are for trying a program in each, since a
+// timed run may never reach one of them.
 pub type Sharing =
   | timed                      // It keeps to whichever is faster.
   | always                     // It never leaves the steps to one worker, unless there's only one.
-  | by_turns(steps: TurnSize)  // It changes over after about this many steps.
+  | by_turns(steps: TurnSize)  // It goes from each way to the other after about this many steps.
 
 pub type TurnSize = Int where it >= 1
+
+// What a run does, given its Sharing and its workers. One with only one worker changes over before
+// its first step, and never shares again.
+type Plan = timed | always_shared | by_turns(steps: TurnSize) | always_alone
+
+table plan_for(sharing: Sharing, workers: Int) -> Plan {
+  _                | 1 => :always_alone
+  :timed           | _ => :timed
+  :always          | _ => :always_shared
+  :by_turns(steps) | _ => :by_turns(steps)
+}
 
 // A mode is given up if it's behind the other once its `trial` is over. Cores that have been idle
 // can take several milliseconds to get going. Otherwise the other is tried after `patience`.
 // One worker begins `head_start` milliseconds ahead, so that its short trial goes on if it's close.
-pub table Mode | trial: Int | head_start: Int | patience: Int {
-  shared       | 8          | 0               | 200
-  alone        | 2          | 2               | 20
+pub table Mode  | trial: Int | head_start: Int | patience: Int {
+  shared        | 8          | 0               | 200
+  alone         | 2          | 2               | 20
   // No more batches are handed out, so that one worker can go on alone.
-  draining     | 0          | 0               | 2
+  changing_over | 0          | 0               | 2
 }
 
 // Patience grows as a run goes on, up to this.
@@ -61,9 +73,14 @@ fn Reading.since(self, start: Reading) -> Progress {
   }
 }
 
-// A worker that's alone runs this many steps before it asks again, but none that declares more
-// than `max_work`.
-pub data Slice { steps: Int, max_work: Int }
+// A worker that's alone runs up to `steps` steps before it pauses to ask again, and none that
+// declares more than `max_work`. It pauses sooner if there are few tasks, but however few there
+// are, it may run `min_steps`.
+pub data Slice { steps: Int, min_steps: Int = 8, max_work: Int = Int.max_value() }
+
+// The only worker has nobody to wake. It just pauses to see whether the run has outgrown its cache,
+// and this many steps make that cost nothing.
+const unwatched_steps = 4096
 
 // Both are for one millisecond. Work is the steadier measure where long steps come among short
 // ones, but only steps show a change in their size, so a mode has to keep up by both.
@@ -98,42 +115,63 @@ data Spell {
 type Lap = slow | middling | too_fast_to_share
 
 pub type Pace {
-  sharing: Sharing,
+  plan: Plan,
   pub readonly mode: Mode = :shared,
   spell: Spell = Spell {},
-  has_tried_alone: Bool = false,
+  is_first_spell: Bool = true,
   max_work: Int = 0,
   // How many steps each counted as, for its locks, when they were last shared.
   step_weight: Int = 1,
 }
 
-pub fn Pace.new(sharing: Sharing = :timed) -> Pace { Pace { sharing } }
+pub fn Pace.new(sharing: Sharing, workers: Int) -> Pace {
+  Pace { plan: plan_for(sharing, workers) }
+}
 
 // Call this between batches.
 pub fn Pace.update_shared(edit self, now: Reading) {
-  if @mode == :draining {
+  if @mode == :changing_over {
     // A long step may be holding the others up.
     if now.time - @spell.start.time > @mode.patience { @enter(:shared, now, Speed {}) }
-  } else if @sharing is not :timed {
-    if @steps_left_in_turn(now) <= 0 { @enter(:draining, now, Speed {}) }
-  } else if not @has_tried_alone and shows_quick_start(now) {
-    @set_max_work(now.progress.work / i128(now.time + 1))
-    @enter(:draining, now, untimed)
-  } else if @end_lap(now) is some(lap) and lap != :slow and @should_switch(now) {
-    @enter(:draining, now, @spell.mean_speed)
+    return
+  }
+
+  match @plan {
+    :timed => @time_sharing(now)
+    :always_shared => {}
+    :by_turns(steps) => if now.since(@spell.start).steps >= steps {
+      @enter(:changing_over, now, Speed {})
+    }
+    :always_alone => @enter(:changing_over, now, Speed {})
   }
 }
 
-// Call this once draining has left no batch out.
+fn Pace.time_sharing(edit self, now: Reading) {
+  if @is_first_spell and shows_quick_start(now) {
+    @set_max_work(now.progress.work / i128(now.time + 1))
+    @enter(:changing_over, now, untimed)
+  } else if @end_lap(now) is some(lap) and lap != :slow and @should_switch(now) {
+    @enter(:changing_over, now, @spell.mean_speed)
+  }
+}
+
+// Call this once changing over has left no batch out.
 pub fn Pace.go_alone(edit self, now: Reading) { @enter(:alone, now, @spell.rival) }
 
 // Returns none if the steps should be shared again.
 pub fn Pace.next_slice(edit self, now: Reading) -> Slice? {
-  if @sharing is not :timed {
-    left = @steps_left_in_turn(now)
-    return if left > 0 { Slice { steps: left, max_work: Int.max_value() } } else { none }
+  match @plan {
+    :timed => @next_timed_slice(now)
+    :always_shared => none
+    :by_turns(steps) => {
+      left = steps - now.since(@spell.start).steps
+      if left > 0 { Slice { steps: left } } else { none }
+    }
+    :always_alone => Slice { steps: unwatched_steps, min_steps: unwatched_steps }
   }
+}
 
+fn Pace.next_timed_slice(edit self, now: Reading) -> Slice? {
   if @end_lap(now) is some(lap) and (lap == :slow or (lap == :middling and @should_switch(now))) {
     return none
   }
@@ -144,11 +182,6 @@ pub fn Pace.next_slice(edit self, now: Reading) -> Slice? {
 }
 
 pub fn Pace.stop_alone(edit self, now: Reading) { @enter(:shared, now, @spell.mean_speed) }
-
-fn Pace.steps_left_in_turn(self, now: Reading) -> Int {
-  :by_turns(steps) = @sharing else return Int.max_value()
-  steps - now.since(@spell.start).steps
-}
 
 fn Pace.enter(edit self, mode: Mode, now: Reading, rival: Speed) {
   @mode = mode
@@ -161,7 +194,7 @@ fn Pace.enter(edit self, mode: Mode, now: Reading, rival: Speed) {
     work_ahead: rival.work * mode.head_start,
   }
 
-  @has_tried_alone = true
+  @is_first_spell = false
 }
 
 // A long step would keep the others idle.

@@ -2,7 +2,7 @@
 data Speeds { alone: Int, shared: Int }
 
 // Plays a run in hundredths of a millisecond. `steps` counts hundredths of a step.
-type Run { pace: Pace = Pace.new(), ticks: Int = 0, steps: Int = 0, locks_each: Int = 0 }
+type Run { pace: Pace = Pace.new(:timed, 4), ticks: Int = 0, steps: Int = 0, locks_each: Int = 0 }
 
 fn Run.now(self) -> Reading {
   steps = @steps / 100
@@ -19,7 +19,7 @@ fn Run.play(edit self, speeds: Speeds, milliseconds: Int) -> Int {
     now = @now()
     match @pace.mode {
       :shared => @pace.update_shared(now)
-      :draining => @pace.go_alone(now)
+      :changing_over => @pace.go_alone(now)
       :alone => if @pace.next_slice(now) is none { @pace.stop_alone(now) }
     }
 
@@ -76,18 +76,18 @@ test "a worker that's alone doesn't start a step that would outlast a trial of s
   expect run.pace.next_slice(run.now())?.max_work == 8 * 5 * tiny_steps.alone
 }
 
-test "draining is given up if a long step holds it up" {
-  var pace = Pace.new()
+test "changing over is given up if a long step holds it up" {
+  var pace = Pace.new(:timed, 4)
   pace.update_shared(reading(time: 0, steps: quick_start))
-  pace.update_shared(reading(time: Mode.draining.patience, steps: quick_start))
-  expect pace.mode == :draining
-  pace.update_shared(reading(time: Mode.draining.patience + 1, steps: quick_start))
+  pace.update_shared(reading(time: Mode.changing_over.patience, steps: quick_start))
+  expect pace.mode == :changing_over
+  pace.update_shared(reading(time: Mode.changing_over.patience + 1, steps: quick_start))
   expect pace.mode == :shared
 }
 
 test "one worker is soon tried if the steps are only slow for having many locks to hand over" {
-  (locks, mode) = each((200, Mode.shared), (20_000, Mode.draining))
-  var pace = Pace.new()
+  (locks, mode) = each((200, Mode.shared), (20_000, Mode.changing_over))
+  var pace = Pace.new(:timed, 4)
   pace.update_shared(reading(time: 1, steps: 200, locks))
   expect pace.mode == mode
 }
@@ -116,7 +116,7 @@ test "one worker isn't given up for a slow stretch, if it's faster on the whole"
 }
 
 test "one long step is enough to share the steps again, however slow sharing was before" {
-  var pace = Pace.new()
+  var pace = Pace.new(:timed, 4)
   pace.go_alone(Reading {})
   expect pace.next_slice(reading(time: 1, steps: 9000)) is not none
   expect pace.next_slice(reading(time: 201, steps: 17_000)) is none
@@ -128,4 +128,12 @@ test "a worker that was only off its core soon has the steps to itself again" {
   expect run.pace.mode == :alone
   run.ticks += 100 * 50
   expect run.play(few_tasks, 100) >= 88
+}
+
+test "the only worker changes over at once, and keeps the steps however slow they are" {
+  var pace = Pace.new(each(Sharing.timed, :always, :by_turns(1)), 1)
+  pace.update_shared(Reading {})
+  expect pace.mode == :changing_over
+  pace.go_alone(Reading {})
+  expect pace.next_slice(reading(time: 60_000, steps: 2))?.max_work == Int.max_value()
 }

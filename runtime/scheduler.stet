@@ -55,7 +55,7 @@ pub data Outcome<V: Owned> {
 }
 
 pub type Scheduler<T: Owned, V: Owned> {
-  pub readonly workers: Int where it >= 1,
+  workers: Int where it >= 1,
   tasks: Slots<Task<T>> = Slots.new(),
   timeline: Timeline = Timeline.new(),
   locks: LockTable<V> = LockTable.new(),

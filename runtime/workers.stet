@@ -76,10 +76,10 @@ internal fn Runtime.leave(edit self, bell: Notify) uses tasks {
 
 type Offer<T: Owned, V: Owned> = run | run_alone(Box<Turn<T, V>>) | wait(Duration) | stop
 
-// Says that the batches are being called in so that one worker can go on alone, and that a sleeper
-// will soon get up to see if that's taking too long.
-spec fn Runtime.is_changing_over(self) -> Bool {
-  (@pace.mode == :draining or @scheduler?.workers == 1) and @sleepers.lookout is not none
+// Says that the run is changing over, and that a sleeper will soon get up to see if that's taking
+// too long.
+spec fn Runtime.is_watching_changeover(self) -> Bool {
+  @pace.mode == :changing_over and @sleepers.lookout is not none
 }
 
 // Handing back one batch and getting the next is one call, so it takes the runtime's lock once.
@@ -96,7 +96,7 @@ internal fn Runtime.exchange(
   // run.
   claim if result is :stop { @scheduler is some(left) and left.has_no_work() }
   claim if result is :wait(_) and @scheduler is some(left) {
-    left.steps_out > 0 and (left.ready_count() == 0 or @is_changing_over())
+    left.steps_out > 0 and (left.ready_count() == 0 or @is_watching_changeover())
   }
 
   // Nor is it sent off with nothing to do, or to run alone while another has steps.
@@ -107,7 +107,7 @@ internal fn Runtime.exchange(
   // unless they're being kept for one that will go on alone.
   claim if result is :stop { @sleepers.asleep.size == 0 }
   claim if @scheduler is some(left) and left.ready_count() > 0 {
-    @sleepers.has_sent_help() or @is_changing_over()
+    @sleepers.has_sent_help() or @is_watching_changeover()
   }
 
   @latest_time = max(@latest_time, time)
@@ -117,12 +117,12 @@ internal fn Runtime.exchange(
   if has_run { scheduler.finish(edit batch) }
   now = Reading { time: @latest_time, progress: scheduler.progress() }
   @pace.update_shared(now)
-  is_draining = @pace.mode == :draining or scheduler.workers == 1
+  is_changing_over = @pace.mode == :changing_over
   max_backlog = @backlog_limit.update(now.time, scheduler.backlog)
-  has_batch = not is_draining and scheduler.fill(edit batch, max_backlog)
+  has_batch = not is_changing_over and scheduler.fill(edit batch, max_backlog)
 
-  // A sleeper has to notice if draining takes too long, or once the lines may grow again.
-  needs_lookout = is_draining or scheduler.backlog >= max_backlog
+  // A sleeper has to notice if changing over takes too long, or once the lines may grow again.
+  needs_lookout = is_changing_over or scheduler.backlog >= max_backlog
   if has_batch {
     lacks_lookout = needs_lookout and @sleepers.lookout is none
     @sleepers.wake_for(max(scheduler.ready_count(), Int(lacks_lookout)))
@@ -131,7 +131,7 @@ internal fn Runtime.exchange(
 
   if scheduler.steps_out > 0 { return :wait(@sleepers.add(bell, needs_lookout)) }
 
-  if not is_draining or scheduler.is_finished() {
+  if not is_changing_over or scheduler.is_finished() {
     @sleepers.wake_all()
     return :stop
   }
@@ -155,13 +155,8 @@ fn Turn.run(
   first_value: pure fn(Int) -> V,
   run_step: pure fn(take T, edit Step<T, V>) -> Request<T>?,
 ) {
-  is_only_worker = @scheduler.workers == 1
   @scheduler.run_alone(
-    progress => if is_only_worker {
-      Slice { steps: 4096, max_work: Int.max_value() }
-    } else {
-      @pace.next_slice(Reading { time: time_at(progress), progress })
-    },
+    progress => @pace.next_slice(Reading { time: time_at(progress), progress }),
     first_value,
     run_step,
   )

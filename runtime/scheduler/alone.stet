@@ -5,9 +5,6 @@
 
 part of scheduler
 
-// However few tasks there are, a worker that's alone may run this many steps without a pause.
-const min_stride = 8
-
 // Runs steps on this worker. It goes on while `next_slice`, which is told the run's progress,
 // allows the next step.
 //
@@ -63,8 +60,7 @@ pub fn Scheduler.run_alone(
 
 // How many steps to run before the next pause. The pauses are closer for fewer tasks.
 inline fn Scheduler.stride(self, slice: Slice) -> Int {
-  if @workers == 1 { return slice.steps }
-  min(slice.steps, max((@tasks.count() - @held_back_count) / 2, min_stride))
+  min(slice.steps, max((@tasks.count() - @held_back_count) / 2, slice.min_steps))
 }
 
 // Empties the lines, by running batches on this worker. Returns false if `next_slice` stops it
