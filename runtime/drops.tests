@@ -107,7 +107,7 @@ test "a step that waited can drop the locks that its children used" {
   expect seen == Seen { locks: [], results: [some(211)], task_count: 3, step_count: 4 }
 }
 
-// If the steps are shared, they're all let in before the first has dropped lock 7.
+// If the steps are shared, they're all admitted before the first has dropped lock 7.
 test "a step that's in line for a lock when it's dropped keeps its own rank in the outcome" {
   roots = [ask(1, [7]), ask(2, [9]), ask(3, [8, 7, 6]), ask(4, [1]), ask(5, [7])]
   seen = run(roots, (state, step) => {

@@ -12,10 +12,10 @@ data Plain {
 type Stage = asking | held_back | running | ended
 
 fn descendants(tree: [Plain], task: Int) -> List<Plain> {
-  var line = Set.of([task]), found = List<Plain>()
+  var lineage = Set.of([task]), found = List<Plain>()
   for index, other in tree {
-    if other.parent is some(parent) and line.has(parent) {
-      line.add(index)
+    if other.parent is some(parent) and lineage.has(parent) {
+      lineage.add(index)
       found.push(other)
     }
   }
@@ -112,7 +112,7 @@ test "in any order of events, waits and results are those of a plain family tree
   expect families.all.count() == 1
 }
 
-test "a line of parents that each end after their child has begun leaves nothing behind" {
+test "a chain of parents that each end after their child has begun leaves nothing behind" {
   var families = Families<Int>.new()
   families.add_root(0)
   for generation in 0..1000 {

@@ -10,15 +10,16 @@ import ./directory { Directory }
 import ./names { LockNames }
 import ./seats { Seat }
 
-// Lines are used again, so a long one gives up its room once it's down to this many tasks.
+// A Contest is used again, so a long line gives up its room once it's down to this many tasks.
 const short_line = 64
 
-type Line { holder: Seat? = none, waiting: Deque<Seat> = Deque() }
+// The line for a lock that more than one task wants.
+type Contest { holder: Seat? = none, waiting: Deque<Seat> = Deque() }
   // Nobody waits for a lock that's free.
   claim @holder is not none or @waiting.size == 0
 
 // Returns true if the lock was free, and so now belongs to `seat`.
-fn Line.join(edit self, seat: Seat) -> Bool {
+fn Contest.join(edit self, seat: Seat) -> Bool {
   claim result == (old @holder is none)
   claim @holder == if result { some(seat) } else { old @holder }
   claim @waiting.items() == (old @waiting).items() + if result { [] } else { [seat] }
@@ -33,7 +34,7 @@ fn Line.join(edit self, seat: Seat) -> Bool {
 }
 
 // Hands the lock to whoever has waited longest, and returns them.
-fn Line.move_up(edit self) -> Seat? {
+fn Contest.move_up(edit self) -> Seat? {
   claim result == @holder
   claim if result is some(seat) {
     (old @waiting).items() == [seat] + @waiting.items()
@@ -46,7 +47,7 @@ fn Line.move_up(edit self) -> Seat? {
   @holder
 }
 
-// A lock only has a Line while tasks compete for it. `contested` has its index in `lines`.
+// A lock only has a Contest while tasks compete for it. `contested` has its index in `contests`.
 // `vacant` marks the place of one that has been dropped, until a new lock takes it.
 type Use = free | held(Seat) | contested(u32) | vacant
 
@@ -75,7 +76,7 @@ pub data Lent<V: Owned> { name: Int, value: V? }
 // step has it.
 pub data Loan { place: Size, seat: Seat }
 
-// A place in a lock's queue, for the step with this number.
+// Stands for a step in a lock's line.
 pub data Ticket { seat: Seat, step: Int }
 
 // A lock is made when it's first asked for. It's then known by its place in `locks`. Like seats,
@@ -84,17 +85,18 @@ pub type LockTable<V: Owned> {
   directory: Directory = Directory.new(),
   pub readonly locks: List<Lock<V>> = [],
   pub readonly in_use: Size = 0,
-  lines: List<Line> = [],
-  spare_lines: List<u32> = [],
+  contests: List<Contest> = [],
+  spare_contests: List<u32> = [],
   // Says that `locks` is just as the outcome lists them, which it is until a lock is dropped.
   is_sorted: Bool = true,
 
-  // The claims see each lock as a plain queue, with its holder at the front, whatever its Use is.
-  pub readonly queues: ProofOnly<List<List<Ticket>>> = proof_only([]),
-  // The place of the lock that each line is for, or -1 if it's spare.
-  line_places: ProofOnly<List<Int>> = proof_only([]),
+  // The claims see each lock as a plain line of tickets, with its holder at the front, whatever its
+  // Use is.
+  pub readonly lines: ProofOnly<List<List<Ticket>>> = proof_only([]),
+  // The place of the lock that each Contest is for, or -1 if it's spare.
+  contest_places: ProofOnly<List<Int>> = proof_only([]),
 }
-  claim @locks.size == @directory.names.size and @locks.size == @queues.size
+  claim @locks.size == @directory.names.size and @locks.size == @lines.size
   claim every place, lock in @locks {
     if lock.is_vacant() {
       @directory.names[place] is none and lock.value is none
@@ -104,29 +106,29 @@ pub type LockTable<V: Owned> {
   }
   claim if @is_sorted { are_sorted(@locks) }
 
-  // Every queue is in the order of the steps, and no step is in one twice.
-  claim every queue in @queues { is_in_order(queue) }
+  // Every line is in the order of the steps, and no step is in one twice.
+  claim every line in @lines { is_in_order(line) }
 
-  // The real fields agree with the queues.
-  claim @in_use == @queues.count(queue => queue.size > 0)
-  claim @line_places.size == @lines.size
+  // The real fields agree with the lines.
+  claim @in_use == @lines.count(line => line.size > 0)
+  claim @contest_places.size == @contests.size
   claim every place, lock in @locks {
     match lock.use {
-      :free | :vacant => @queues[place].size == 0
-      :held(seat) => @queues[place].size == 1 and @queues[place][0].seat == seat
-      :contested(index) => index < @lines.size
-        and @line_places[index] == place
-        and @lines[index].matches(@queues[place])
+      :free | :vacant => @lines[place].size == 0
+      :held(seat) => @lines[place].size == 1 and @lines[place][0].seat == seat
+      :contested(index) => index < @contests.size
+        and @contest_places[index] == place
+        and @contests[index].matches(@lines[place])
     }
   }
-  claim every index in @spare_lines { index < @lines.size and @line_places[index] == -1 }
-  claim every j in 0..@spare_lines.size {
-    every i in 0..j { @spare_lines[i] != @spare_lines[j] }
+  claim every index in @spare_contests { index < @contests.size and @contest_places[index] == -1 }
+  claim every j in 0..@spare_contests.size {
+    every i in 0..j { @spare_contests[i] != @spare_contests[j] }
   }
 
-pub spec fn is_in_order(queue: [Ticket]) -> Bool {
-  every j in 0..queue.size {
-    every i in 0..j { queue[i].step < queue[j].step }
+pub spec fn is_in_order(line: [Ticket]) -> Bool {
+  every j in 0..line.size {
+    every i in 0..j { line[i].step < line[j].step }
   }
 }
 
@@ -134,19 +136,19 @@ pub spec fn is_in_order(queue: [Ticket]) -> Bool {
 pub spec fn LockTable.held_by(self, seat: Seat) -> Int {
   claim result >= 0
 
-  @queues.count(queue => queue.size > 0 and queue[0].seat == seat)
+  @lines.count(line => line.size > 0 and line[0].seat == seat)
 }
 
 pub spec fn LockTable.awaited_by(self, seat: Seat) -> Int {
   claim result >= 0
 
-  @queues.sum(queue => waits_in(queue, seat))
+  @lines.sum(line => waits_in(line, seat))
 }
 
-spec fn waits_in(queue: [Ticket], seat: Seat) -> Int {
+spec fn waits_in(line: [Ticket], seat: Seat) -> Int {
   claim result >= 0
 
-  if queue.size == 0 { 0 } else { queue[1..].count(ticket => ticket.seat == seat) }
+  if line.size == 0 { 0 } else { line[1..].count(ticket => ticket.seat == seat) }
 }
 
 // Says that `seat` holds and awaits this many more locks than before, and that nobody else does.
@@ -171,10 +173,10 @@ pub spec fn has_same_users<V: Owned>(before: LockTable<V>, after: LockTable<V>) 
   }
 }
 
-spec fn Line.matches(self, queue: [Ticket]) -> Bool {
-  queue.size == @waiting.size + 1
-    and @holder == queue[0].seat
-    and every at, seat in @waiting.items() { seat == queue[at + 1].seat }
+spec fn Contest.matches(self, line: [Ticket]) -> Bool {
+  line.size == @waiting.size + 1
+    and @holder == line[0].seat
+    and every at, seat in @waiting.items() { seat == line[at + 1].seat }
 }
 
 // Says that every lock from before has the same name, value and rank in the outcome.
@@ -236,7 +238,7 @@ pub inline fn LockTable.place_of(
 ) -> Size {
   claim has_found_or_made(old @locks, @locks, name, step, result)
   claim has_lock(old @locks, name) or identical(@locks[result].value, new_value(name))
-  claim @queues == if result < old @locks.size { old @queues } else { old @queues + [[]] }
+  claim @lines == if result < old @locks.size { old @lines } else { old @lines + [[]] }
   claim @in_use == old @in_use
   claim keeps_values(old @locks, @locks) and has_same_users(old self, self)
 
@@ -245,7 +247,7 @@ pub inline fn LockTable.place_of(
     lock = Lock { name, first_step: step, value: new_value(name) }
     if @locks.last() is some(last) and not is_listed_before(last, lock) { @is_sorted = false }
     @locks.push(lock)
-    @queues = proof_only(@queues + [[]])
+    @lines = proof_only(@lines + [[]])
   } else if not @is_sorted and @locks[place].use is :vacant {
     @locks[place] = Lock { name, first_step: step, value: new_value(name) }
   }
@@ -266,7 +268,7 @@ pub inline fn LockTable.prefetch_locks(self, names: LockNames) {
   names.each_roughly(name => @locks.prefetch(@directory.guess(name)))
 }
 
-// Puts a step at the back of the queue for each of its locks, and lists those in `loans`. Returns
+// Puts a step at the back of the line for each of its locks, and lists those in `loans`. Returns
 // how many it has to wait for.
 pub inline fn LockTable.join_all(
   edit self,
@@ -275,8 +277,8 @@ pub inline fn LockTable.join_all(
   step: Int,
   edit loans: List<Loan>,
 ) -> Size {
-  proved require every queue in @queues {
-    every ticket in queue { ticket.step < step }
+  proved require every line in @lines {
+    every ticket in line { ticket.step < step }
   }
 
   claim has_joined(old self, self, names.list(), Ticket { seat, step })
@@ -312,17 +314,16 @@ pub spec fn has_joined<V: Owned>(
   ticket: Ticket,
 ) -> Bool {
   every place, lock in after.locks {
-    after.queue_at(place)
-      == before.queue_at(place) + if lock.is_among(names) { [ticket] } else { [] }
+    after.line_at(place) == before.line_at(place) + if lock.is_among(names) { [ticket] } else { [] }
   }
 }
 
-pub spec fn LockTable.queue_at(self, place: Int) -> [Ticket] {
-  if 0 <= place < @queues.size { @queues[place] } else { [] }
+pub spec fn LockTable.line_at(self, place: Int) -> [Ticket] {
+  if 0 <= place < @lines.size { @lines[place] } else { [] }
 }
 
 pub spec fn was_in_use<V: Owned>(table: LockTable<V>, place: Int) -> Bool {
-  table.queue_at(place).size > 0
+  table.line_at(place).size > 0
 }
 
 // Says that nobody holds or waits for any of the locks with these names.
@@ -346,15 +347,15 @@ pub spec fn lists_locks<V: Owned>(
     }
 }
 
-// Puts `seat` at the back of a lock's queue. Returns true if it has the lock at once.
+// Puts `seat` at the back of a lock's line. Returns true if it has the lock at once.
 inline fn LockTable.join(edit self, place: Int, seat: Seat, step: Int) -> Bool {
-  proved require 0 <= place < @queues.size, every ticket in @queues[place] { ticket.step < step }
-  claim result == ((old @queues)[place].size == 0)
-  claim @queues == (old @queues).with_item_at(place, (old @queues)[place] + [Ticket { seat, step }])
+  proved require 0 <= place < @lines.size, every ticket in @lines[place] { ticket.step < step }
+  claim result == ((old @lines)[place].size == 0)
+  claim @lines == (old @lines).with_item_at(place, (old @lines)[place] + [Ticket { seat, step }])
   claim keeps_values(old @locks, @locks)
   claim has_gained(old self, self, seat, Int(result), Int(not result))
 
-  @queues = proof_only(@queues.with_item_at(place, @queues[place] + [Ticket { seat, step }]))
+  @lines = proof_only(@lines.with_item_at(place, @lines[place] + [Ticket { seat, step }]))
   match @locks[place].use {
     :free => {
       @locks[place].use = :held(seat)
@@ -362,47 +363,51 @@ inline fn LockTable.join(edit self, place: Int, seat: Seat, step: Int) -> Bool {
       true
     }
     :held(holder) => {
-      index = start_line(edit @lines, edit @spare_lines, holder)
-      @line_places = proof_only(
-        if index < @line_places.size {
-          @line_places.with_item_at(index, place)
+      index = start_contest(edit @contests, edit @spare_contests, holder)
+      @contest_places = proof_only(
+        if index < @contest_places.size {
+          @contest_places.with_item_at(index, place)
         } else {
-          @line_places + [place]
+          @contest_places + [place]
         }
       )
       @locks[place].use = :contested(index)
-      @lines[index].join(seat)
+      @contests[index].join(seat)
     }
-    :contested(index) => @lines[index].join(seat)
+    :contested(index) => @contests[index].join(seat)
     :vacant => panic("a step got in line at a vacant place")
   }
 }
 
-fn start_line(edit lines: List<Line>, edit spare_lines: List<u32>, holder: Seat) -> u32 {
-  index = spare_lines.pop() else u32(lines.size)
-  if index == lines.size { lines.push(Line {}) }
-  if not lines[index].join(holder) { panic("a spare line was in use") }
+fn start_contest(
+  edit contests: List<Contest>,
+  edit spare_contests: List<u32>,
+  holder: Seat,
+) -> u32 {
+  index = spare_contests.pop() else u32(contests.size)
+  if index == contests.size { contests.push(Contest {}) }
+  if not contests[index].join(holder) { panic("a spare contest was in use") }
   index
 }
 
 inline fn LockTable.is_holder(self, place: Int, seat: Seat) -> Bool {
-  claim 0 <= place < @queues.size
-    and result == (@queues[place].size > 0 and @queues[place][0].seat == seat)
+  claim 0 <= place < @lines.size
+    and result == (@lines[place].size > 0 and @lines[place][0].seat == seat)
 
   match @locks[place].use {
     :free | :vacant => false
     :held(holder) => holder == seat
-    :contested(index) => @lines[index].holder == seat
+    :contested(index) => @contests[index].holder == seat
   }
 }
 
 // Moves a lock's value out, for its holder to take to a worker. It panics for anyone else.
 pub inline fn LockTable.lend(edit self, place: Int, seat: Seat) -> Lent<V> {
-  claim 0 <= place < @queues.size and @queues[place].size > 0 and @queues[place][0].seat == seat
+  claim 0 <= place < @lines.size and @lines[place].size > 0 and @lines[place][0].seat == seat
   claim result.name == @locks[place].name and identical(result.value, (old @locks)[place].value)
   claim @locks[place].value is none and is_same_lock((old @locks)[place], @locks[place])
   claim has_same_users(old self, self)
-  claim @queues == old @queues and keeps_other_values(old @locks, @locks, place)
+  claim @lines == old @lines and keeps_other_values(old @locks, @locks, place)
 
   if not @is_holder(place, seat) { panic("a task was started without one of its locks") }
   edit lock = @locks[place]
@@ -412,11 +417,11 @@ pub inline fn LockTable.lend(edit self, place: Int, seat: Seat) -> Lent<V> {
 // Takes a value back from its holder, and returns the lock's next holder. With no value, the lock
 // has been dropped, so it's removed unless there is one.
 pub inline fn LockTable.release(edit self, place: Int, seat: Seat, take value: V?) -> Seat? {
-  claim 0 <= place < @queues.size
-    and (old @queues)[place].size > 0
-    and (old @queues)[place][0].seat == seat
-  claim @queues == (old @queues).with_item_at(place, (old @queues)[place][1..])
-  claim result == if @queues[place].size > 0 { some(@queues[place][0].seat) } else { none }
+  claim 0 <= place < @lines.size
+    and (old @lines)[place].size > 0
+    and (old @lines)[place][0].seat == seat
+  claim @lines == (old @lines).with_item_at(place, (old @lines)[place][1..])
+  claim result == if @lines[place].size > 0 { some(@lines[place][0].seat) } else { none }
   claim identical(@locks[place].value, old value)
   claim if old value is none and result is none {
     @locks[place].is_vacant()
@@ -433,11 +438,11 @@ pub inline fn LockTable.release(edit self, place: Int, seat: Seat, take value: V
   if not @is_holder(place, seat) { panic("a task gave back a lock that it didn't hold") }
   edit lock = @locks[place]
   lock.value = value
-  @queues = proof_only(@queues.with_item_at(place, @queues[place][1..]))
+  @lines = proof_only(@lines.with_item_at(place, @lines[place][1..]))
   if lock.use is :contested(index) {
-    if @lines[index].move_up() is some(next_holder) { return next_holder }
-    @spare_lines.push(index)
-    @line_places = proof_only(@line_places.with_item_at(index, -1))
+    if @contests[index].move_up() is some(next_holder) { return next_holder }
+    @spare_contests.push(index)
+    @contest_places = proof_only(@contest_places.with_item_at(index, -1))
   }
 
   lock.use = :free
@@ -449,7 +454,7 @@ pub inline fn LockTable.release(edit self, place: Int, seat: Seat, take value: V
 // For a lock that was dropped while a step was in line, which now counts as the first to ask for
 // it.
 pub fn LockTable.renew(edit self, place: Int, step: Int) {
-  proved require 0 <= place < @queues.size, @queues[place].size > 0, @queues[place][0].step == step
+  proved require 0 <= place < @lines.size, @lines[place].size > 0, @lines[place][0].step == step
   claim @locks[place].first_step == step and keeps_other_values(old @locks, @locks, place)
 
   @locks[place].first_step = step
@@ -461,7 +466,7 @@ pub fn LockTable.remove(edit self, place: Size) {
   claim place < @locks.size and @locks[place].is_vacant() and @locks.size == old @locks.size
   claim @locks[place].value is none and not has_lock(@locks, (old @locks)[place].name)
   claim every other, lock in @locks { other == place or identical(lock, (old @locks)[other]) }
-  claim @queues == old @queues and @in_use == old @in_use
+  claim @lines == old @lines and @in_use == old @in_use
 
   edit lock = @locks[place]
   if lock.use is not :free { panic("a lock was removed twice, or while it was in use") }
@@ -550,15 +555,15 @@ pub proof fn each_name_has_one_lock<V: Owned>(table: LockTable<V>, a: Int, b: In
 }
 
 pub proof fn nobody_holds_an_idle_table<V: Owned>(table: LockTable<V>) {
-  claim (table.in_use == 0) == every queue in table.queues { queue.size == 0 }
+  claim (table.in_use == 0) == every line in table.lines { line.size == 0 }
   claim if table.in_use == 0 {
     every seat: Seat { table.held_by(seat) == 0 and table.awaited_by(seat) == 0 }
   }
 }
 
 pub proof fn each_ticket_is_counted<V: Owned>(table: LockTable<V>) {
-  claim every queue in table.queues {
-    every at, ticket in queue {
+  claim every line in table.lines {
+    every at, ticket in line {
       if at == 0 { table.held_by(ticket.seat) > 0 } else { table.awaited_by(ticket.seat) > 0 }
     }
   }
@@ -567,12 +572,12 @@ pub proof fn each_ticket_is_counted<V: Owned>(table: LockTable<V>) {
 // Returns a ticket that's ahead of one of this task's.
 pub spec fn LockTable.ahead_of(self, seat: Seat) -> Ticket {
   require @awaited_by(seat) > 0
-  claim any queue in @queues {
-    queue.size > 0
-      and queue[0] == result
-      and any ticket in queue { ticket.seat == seat and result.step < ticket.step }
+  claim any line in @lines {
+    line.size > 0
+      and line[0] == result
+      and any ticket in line { ticket.seat == seat and result.step < ticket.step }
   }
 
-  queue = @queues.first_where(each => waits_in(each, seat) > 0) else return Ticket { seat, step: 0 }
-  queue[0]
+  line = @lines.first_where(each => waits_in(each, seat) > 0) else return Ticket { seat, step: 0 }
+  line[0]
 }

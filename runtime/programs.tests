@@ -102,15 +102,15 @@ pub fn Program.run_step(self, state: State, edit step: Step<State, Holders>) -> 
   if reply.result is some(result) { step.end_with(result) } else { reply.next }
 }
 
-// `line` is a task's whole family line, with none of the runtime's numbering: when it was born,
-// then its parent's line, and then its place among the children of that step. A root was born
+// `lineage` is a task's whole ancestry, with none of the runtime's numbering: when it was born,
+// then its parent's lineage, and then its place among the children of that step. A root was born
 // before time
 // 0. `steps_done` tells apart a parent's steps that began at the same time.
 //
 // Tasks are kept in the order of spawning, even once they've ended, and are known by their indexes.
 data Plain {
   clock: i128,
-  line: List<i128>,
+  lineage: List<i128>,
   steps_done: Int = 0,
   request: Request<State>?,
   ancestors: List<Int> = [],
@@ -138,13 +138,13 @@ pub data Expected {
 }
 
 // Returns the task with the lowest clock, and the elder on a tie. Without waits, that's also the
-// one with the eldest line. With them, a step can follow a younger task's at the same time.
+// one with the eldest lineage. With them, a step can follow a younger task's at the same time.
 fn Program.choose(self, tasks: [Plain]) -> Int? {
   var first: Int? = none
   for index, task in tasks {
     clock = task.due() else continue
     if first is some(other) and tasks[other].due() is some(best) {
-      is_elder = not @may_wait and task.line[..] < tasks[other].line[..]
+      is_elder = not @may_wait and task.lineage[..] < tasks[other].lineage[..]
       if clock > best or (clock == best and not is_elder) { continue }
     }
 
@@ -157,7 +157,9 @@ fn Program.choose(self, tasks: [Plain]) -> Int? {
 // Runs one step at a time.
 pub fn Program.run_plainly(self) -> Expected {
   var expected = Expected {}, tasks = List<Plain>()
-  for index, request in @roots() { tasks.push(Plain { clock: 0, line: [-1, index], request }) }
+  for index, request in @roots() {
+    tasks.push(Plain { clock: 0, lineage: [-1, index], request })
+  }
 
   while @choose(tasks) is some(first) {
     task = copy tasks[first]
@@ -181,11 +183,11 @@ pub fn Program.run_plainly(self) -> Expected {
 
     clock = start + request.work
     for index, child in reply.children {
-      var line: List<i128> = [start]
-      line.extend(task.line)
-      line.extend([i128(task.steps_done), i128(index)])
+      var lineage: List<i128> = [start]
+      lineage.extend(task.lineage)
+      lineage.extend([i128(task.steps_done), i128(index)])
       tasks[first].uncollected.push(tasks.size)
-      tasks.push(Plain { clock, line, request: child, ancestors: task.ancestors + [first] })
+      tasks.push(Plain { clock, lineage, request: child, ancestors: task.ancestors + [first] })
     }
 
     edit stepped = tasks[first]

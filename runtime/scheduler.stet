@@ -102,14 +102,14 @@ pub type Scheduler<T: Owned, V: Owned> {
   claim @tasks.items.count(task => task.status is :busy(_)) == @ready.size + @steps_out
   claim @tasks.items.count(task => task.status is :held_back) == @held_back_count
   // A task's tickets are all for its latest step.
-  claim every queue in @locks.queues {
-    every ticket in queue {
+  claim every line in @locks.lines {
+    every ticket in line {
       ticket.seat < @tasks.items.size and @tasks.items[ticket.seat].last_step == ticket.step
     }
   }
-  // So the next step goes behind all that are in a lock's queue.
-  claim every queue in @locks.queues {
-    every ticket in queue { 0 < ticket.step <= @step_count }
+  // So the next step goes behind all that are in a lock's line.
+  claim every line in @locks.lines {
+    every ticket in line { 0 < ticket.step <= @step_count }
   }
 
 spec fn is_booked<T: Owned>(tasks: Slots<Task<T>>, timed: Timed) -> Bool {

@@ -2,7 +2,7 @@
 // on how fast anything ran.
 
 // Names a task by its ancestry. Steps are numbered from 1 in the order of their stamps, so the one
-// number in `spawned_by` ranks the parent's whole line, however long that is.
+// number in `spawned_by` ranks the parent's whole ancestry, however long that is.
 pub data TaskId {
   spawned_by: Int,   // The step that spawned the task, or 0 if the run began with it.
   birth_order: u32,  // How many tasks that step had spawned before this one.

@@ -3,8 +3,8 @@
 import cores
 import ../lockstep { Request, Sharing, Step }
 
-// One line of a script. `name` is a task's letter and the number of its step, such as "P2".
-data Line {
+// One step of a script. `name` is a task's letter and the number of its step, such as "P2".
+data Cue {
   name: Text,
   work: Size = 1,
   locks: List<Int> = [],
@@ -18,18 +18,18 @@ const first_diary = 100
 
 locked port Tasks = lockstep.Runtime<Text, List<Text>>
 
-fn request(script: [Line], name: Str) -> Request<Text>? {
-  at = try script.find_where(line => line.name == name)
-  Line { work, locks, waits, .. } = script[at]
+fn request(script: [Cue], name: Str) -> Request<Text>? {
+  at = try script.find_where(cue => cue.name == name)
+  Cue { work, locks, waits, .. } = script[at]
   Request { state: name, locks: locks + [first_diary + at], work, waits }
 }
 
-fn first_request(script: [Line], task: Str) -> Request<Text> {
+fn first_request(script: [Cue], task: Str) -> Request<Text> {
   request(script, "{task}1") else panic("the script lacks a task")
 }
 
-fn run_step(script: [Line], name: Str, edit step: Step<Text, List<Text>>) -> Request<Text>? {
-  at = script.find_where(line => line.name == name) else panic("the script lacks a step")
+fn run_step(script: [Cue], name: Str, edit step: Step<Text, List<Text>>) -> Request<Text>? {
+  at = script.find_where(cue => cue.name == name) else panic("the script lacks a step")
   entries = step.results.map(entry => " {entry else "-"}").join("")
   step.value(first_diary + at).push("{step.number}: {name} at {step.clock()}{entries}")
   for lock in script[at].locks { step.value(lock).push("{name[..1]} at {step.clock()}") }
@@ -41,7 +41,7 @@ fn run_step(script: [Line], name: Str, edit step: Step<Text, List<Text>>) -> Req
 // `holders` are those of lock 7, and a step's entries are listed after its clock.
 data Seen { steps: List<Text>, holders: List<Text>, task_count: Int, results: List<Text?> }
 
-fn run(roots: [Str], script: [Line]) -> Seen {
+fn run(roots: [Str], script: [Cue]) -> Seen {
   workers = each(1, 2, 4, 16)
   sharing = each(Sharing.timed, :always, :by_turns(1), :by_turns(2), :by_turns(3))
   requests = roots.map(task => first_request(script, task))
@@ -62,11 +62,11 @@ test "a step that waited starts at the latest end, with results in the order of 
   seen = run(
     ["P"],
     [
-      Line { name: "P1", work: 5, spawns: ["A", "B", "C"] },
-      Line { name: "P2", waits: true, result: "ab" },
-      Line { name: "A1", work: 30, result: "a" },
-      Line { name: "B1", work: 10, result: "b" },
-      Line { name: "C1", work: 20 },
+      Cue { name: "P1", work: 5, spawns: ["A", "B", "C"] },
+      Cue { name: "P2", waits: true, result: "ab" },
+      Cue { name: "A1", work: 30, result: "a" },
+      Cue { name: "B1", work: 10, result: "b" },
+      Cue { name: "C1", work: 20 },
     ],
   )
 
@@ -78,10 +78,10 @@ test "a task waits for a grandchild, which can use its lock, and only gets its c
   seen = run(
     ["P"],
     [
-      Line { name: "P1", spawns: ["C"] },
-      Line { name: "P2", waits: true, locks: [7] },
-      Line { name: "C1", work: 2, spawns: ["G"], result: "c" },
-      Line { name: "G1", work: 50, locks: [7], result: "g" },
+      Cue { name: "P1", spawns: ["C"] },
+      Cue { name: "P2", waits: true, locks: [7] },
+      Cue { name: "C1", work: 2, spawns: ["G"], result: "c" },
+      Cue { name: "G1", work: 50, locks: [7], result: "g" },
     ],
   )
 
@@ -93,11 +93,11 @@ test "a task keeps its age through a wait" {
   (roots, holders) =
     each((["P", "Q"], ["P at 10", "Q at 10"]), (["Q", "P"], ["Q at 10", "P at 10"]))
   seen = run(roots, [
-    Line { name: "P1", spawns: ["C"] },
-    Line { name: "P2", waits: true, locks: [7] },
-    Line { name: "C1", work: 9 },
-    Line { name: "Q1", work: 10 },
-    Line { name: "Q2", locks: [7] },
+    Cue { name: "P1", spawns: ["C"] },
+    Cue { name: "P2", waits: true, locks: [7] },
+    Cue { name: "C1", work: 9 },
+    Cue { name: "Q1", work: 10 },
+    Cue { name: "Q2", locks: [7] },
   ])
 
   expect seen.holders.map(holder => holder[..]) == holders.map(holder => holder[..])
@@ -107,11 +107,11 @@ test "with no work, a task goes straight after its last descendant" {
   seen = run(
     ["P", "Q"],
     [
-      Line { name: "P1", work: 0, spawns: ["A"] },
-      Line { name: "P2", work: 0, waits: true, locks: [7] },
-      Line { name: "Q1", work: 0, spawns: ["B"] },
-      Line { name: "A1", work: 0, locks: [7] },
-      Line { name: "B1", work: 0, locks: [7] },
+      Cue { name: "P1", work: 0, spawns: ["A"] },
+      Cue { name: "P2", work: 0, waits: true, locks: [7] },
+      Cue { name: "Q1", work: 0, spawns: ["B"] },
+      Cue { name: "A1", work: 0, locks: [7] },
+      Cue { name: "B1", work: 0, locks: [7] },
     ],
   )
 
@@ -123,15 +123,15 @@ test "each wait gets the children since the last one, and other steps get none" 
   seen = run(
     ["P"],
     [
-      Line { name: "P1", spawns: ["A"] },
-      Line { name: "P2", spawns: ["B"] },
-      Line { name: "P3", work: 100 },
-      Line { name: "P4", waits: true, spawns: ["C"] },
-      Line { name: "P5", waits: true },
-      Line { name: "P6", waits: true },
-      Line { name: "A1", work: 3, result: "a" },
-      Line { name: "B1", work: 2, result: "b" },
-      Line { name: "C1", work: 4, result: "c" },
+      Cue { name: "P1", spawns: ["A"] },
+      Cue { name: "P2", spawns: ["B"] },
+      Cue { name: "P3", work: 100 },
+      Cue { name: "P4", waits: true, spawns: ["C"] },
+      Cue { name: "P5", waits: true },
+      Cue { name: "P6", waits: true },
+      Cue { name: "A1", work: 3, result: "a" },
+      Cue { name: "B1", work: 2, result: "b" },
+      Cue { name: "C1", work: 4, result: "c" },
     ],
   )
 
@@ -144,14 +144,14 @@ test "the run's first wait knows the end of a grandchild's step that was run lon
   seen = run(
     ["P"],
     [
-      Line { name: "P1", spawns: ["C"] },
-      Line { name: "P2", work: 10 },
-      Line { name: "P3" },
-      Line { name: "P4", waits: true },
-      Line { name: "C1", spawns: ["G"] },
-      Line { name: "C2", work: 3 },
-      Line { name: "C3", result: "c" },
-      Line { name: "G1", work: 100 },
+      Cue { name: "P1", spawns: ["C"] },
+      Cue { name: "P2", work: 10 },
+      Cue { name: "P3" },
+      Cue { name: "P4", waits: true },
+      Cue { name: "C1", spawns: ["G"] },
+      Cue { name: "C2", work: 3 },
+      Cue { name: "C3", result: "c" },
+      Cue { name: "G1", work: 100 },
     ],
   )
 
@@ -162,9 +162,9 @@ test "a first request that waits has nothing to wait for" {
   seen = run(
     ["P"],
     [
-      Line { name: "P1", waits: true, spawns: ["A", "B"] },
-      Line { name: "A1", work: 9 },
-      Line { name: "B1", waits: true },
+      Cue { name: "P1", waits: true, spawns: ["A", "B"] },
+      Cue { name: "A1", work: 9 },
+      Cue { name: "B1", waits: true },
     ],
   )
 
@@ -175,13 +175,13 @@ test "the results for a parent that ends without waiting go to nobody else" {
   seen = run(
     ["P"],
     [
-      Line { name: "P1", spawns: ["C"] },
-      Line { name: "P2", waits: true },
-      Line { name: "C1", spawns: ["E", "L"] },
-      Line { name: "C2", work: 5 },
-      Line { name: "E1", result: "early" },
-      Line { name: "L1", work: 20 },
-      Line { name: "L2", result: "late" },
+      Cue { name: "P1", spawns: ["C"] },
+      Cue { name: "P2", waits: true },
+      Cue { name: "C1", spawns: ["E", "L"] },
+      Cue { name: "C2", work: 5 },
+      Cue { name: "E1", result: "early" },
+      Cue { name: "L1", work: 20 },
+      Cue { name: "L2", result: "late" },
     ],
   )
 

@@ -20,8 +20,8 @@ type Job =
   | halve(first: Int, last: Int)  // Adds up these numbers.
   | nest(left: Int)  // Waits for a child that does the same.
   | fan_out(count: Int)  // Waits for this many children, which each wait for one.
-  | watch(Line, length: Int)  // Waits for a line of descendants, which don't wait.
-  | descend(Line, left: Int)
+  | watch(Chain, length: Int)  // Waits for a chain of descendants, which don't wait.
+  | descend(Chain, left: Int)
   | repeat(left: Int)  // Spawns a child and waits, over and over.
   | dawdle             // Takes about 50 ms.
   | watch_dawdler
@@ -31,11 +31,11 @@ type Job =
 // What a step saw. `given` counts its entries that have a result, and `total` adds them up.
 data Seen { number: Int, clock: i128, entries: Int, given: Int, total: Int }
 
-// What a task in a line does, besides spawning the next.
-type Line =
+// What a task in a chain does, besides spawning the next.
+type Chain =
   | ends
   | lingers       // It takes another step, and ends with a result after its child has begun.
-  | leaves_child  // It spawns a child that stays until the line has ended, and goes on.
+  | leaves_child  // It spawns a child that stays until the chain has ended, and goes on.
 
 // Lock 7 lists its holders, by their birth order and clock.
 type Holders = List<(u32, i128)>
@@ -68,11 +68,11 @@ fn run_step(job: Job, edit step: Step<Job, Holders>) -> Request<Job>? {
       for _ in 0..count { step.spawn(Request { state: :nest(2) }) }
       add_up(0)
     }
-    :watch(line, length) => {
-      step.spawn(Request { state: :descend(line, length) })
+    :watch(chain, length) => {
+      step.spawn(Request { state: :descend(chain, length) })
       add_up(0)
     }
-    :descend(line, left) => descend(line, left, edit step)
+    :descend(chain, left) => descend(chain, left, edit step)
     :repeat(0) => none
     :repeat(left) => {
       step.spawn(Request { state: :total(left) })
@@ -96,9 +96,9 @@ fn run_step(job: Job, edit step: Step<Job, Holders>) -> Request<Job>? {
   }
 }
 
-fn descend(line: Line, left: Int, edit step: Step<Job, Holders>) -> Request<Job>? {
-  if left > 1 { step.spawn(Request { state: :descend(line, left - 1) }) }
-  match line {
+fn descend(chain: Chain, left: Int, edit step: Step<Job, Holders>) -> Request<Job>? {
+  if left > 1 { step.spawn(Request { state: :descend(chain, left - 1) }) }
+  match chain {
     :ends => none
     :lingers => Request { state: :total(0), work: 3 }
     :leaves_child => {
@@ -152,7 +152,7 @@ fn check_wait(job: Job, task_count: Int, last: Seen) {
   check([Request { state: job }], Answer { task_count, step_count: last.number, seen: last })
 }
 
-fn check_lines(length: Int) {
+fn check_chains(length: Int) {
   check_wait(:watch(:ends, length), length + 1, Seen {
     number: length + 2,
     clock: length + 1,
@@ -178,12 +178,12 @@ fn check_lines(length: Int) {
 
 // This has to come first, while the peak is low.
 fn check_memory() {
-  check_lines(3000)
+  check_chains(3000)
   before = peak_kb()
-  check_lines(3_000_000)
+  check_chains(3_000_000)
   if before is some(low) and peak_kb() is some(high) {
     Console.print("the peak went from {low} KB to {high}")
-    if high > low + spare_kb { fail Failed { run: "long lines", problem: "memory grew" } }
+    if high > low + spare_kb { fail Failed { run: "long chains", problem: "memory grew" } }
   }
 }
 

@@ -191,7 +191,7 @@ inline fn Scheduler.pass_on(edit self, loan: Loan, take value: V?) {
 
   // A lock that has been dropped is gone, or else dates from the step that's next in line.
   claim if old value is none {
-    match @locks.queue_at(loan.place) {
+    match @locks.line_at(loan.place) {
       [] => @locks.locks[loan.place].is_vacant()
       [next, ..] => @locks.locks[loan.place].first_step == next.step
     }
@@ -222,11 +222,11 @@ inline fn Scheduler.pass_on(edit self, loan: Loan, take value: V?) {
   @blocked.free(index)
 }
 
-// A step that's ready or running is at the front of every queue that it's in, so no other has any
+// A step that's ready or running is at the front of every line that it's in, so no other has any
 // of its locks.
 pub proof fn Scheduler.no_lock_is_held_twice(self) {
-  claim every queue in @locks.queues {
-    every at, ticket in queue { at == 0 or @tasks.items[ticket.seat].status is :blocked(_) }
+  claim every line in @locks.lines {
+    every at, ticket in line { at == 0 or @tasks.items[ticket.seat].status is :blocked(_) }
   } by {
     locks.each_ticket_is_counted(@locks)
   }

@@ -24,8 +24,8 @@ inline fn Scheduler.add_task(edit self, stamp: Stamp, take ask: Ask<T>) -> Seat 
 }
 
 proof fn Scheduler.tickets_are_for_taken_seats(self) {
-  claim every queue in @locks.queues {
-    every ticket in queue { @tasks.is_taken(ticket.seat) }
+  claim every line in @locks.lines {
+    every ticket in line { @tasks.is_taken(ticket.seat) }
   } by {
     locks.each_ticket_is_counted(@locks)
   }
