@@ -420,12 +420,12 @@ test "workers that join during a long first step are as much use as those that w
 }
 
 type Start = Int where 0 <= it <= 990_000_000
-type Place = Int where 0 <= it <= 3
+type Position = Int where 0 <= it <= 3
 type HeavyUnit = Int where 20_000 <= it <= 90_000
 
 test "the same holds whenever each of them joins" (
   starts: [Start; 3],
-  first: Place,
+  first: Position,
   unit: HeavyUnit,
 ) {
   set_time_limit(120s)

@@ -102,7 +102,7 @@ proof fn keys_keep_the_order(numbering: Numbering, a: Entry, b: Entry) {
   claim if is_elder(a, b) { key_of(numbering, a) < key_of(numbering, b) }
 }
 
-// Ids are usually close together. Then each sets a bit of its own, and an entry's place is the
+// Ids are usually close together. Then each sets a bit of its own, and an entry's position is the
 // number of bits before that one, which takes no comparisons and no unpredictable branches.
 simd fn Sorter.sort_many(edit self, edit entries: List<Entry>, edit sorted: List<Entry>) {
   claim is_permutation(sorted, old entries) and is_eldest_first(sorted) and entries.size == 0
@@ -163,34 +163,34 @@ inline fn sort_by_bits(
 
   if ranks.count_up(bits, edit ends) != entries.size { panic("a task is in the timeline twice") }
 
-  spec places = keys.map(key => ranks.rank(bits, key))
-  prove every i in 0..keys.size { 0 <= places[i] < keys.size } by {
+  spec positions = keys.map(key => ranks.rank(bits, key))
+  prove every i in 0..keys.size { 0 <= positions[i] < keys.size } by {
     ranks.rank_is_in_range(bits, keys[i])
   }
 
   prove every i in 0..keys.size {
     every j in 0..keys.size {
-      if keys[i] < keys[j] { places[i] < places[j] }
+      if keys[i] < keys[j] { positions[i] < positions[j] }
     }
   } by {
     ranks.ranks_keep_the_order(bits, keys[i], keys[j])
   }
 
   for done, entry in entries {
-    invariant every i in 0..done { sorted[places[i]] == entries[i] }
+    invariant every i in 0..done { sorted[positions[i]] == entries[i] }
 
     sorted[ranks.rank_of(bits, ends, numbering.key(entry))] = entry
   }
 
   prove every i in 0..keys.size {
     every j in 0..keys.size {
-      if is_elder(entries[i], entries[j]) { places[i] < places[j] }
+      if is_elder(entries[i], entries[j]) { positions[i] < positions[j] }
     }
   } by {
     keys_keep_the_order(numbering, entries[i], entries[j])
   }
 
-  proof scattering_sorts(entries, places, sorted)
+  proof scattering_sorts(entries, positions, sorted)
   bits.fill(0)
 }
 
@@ -200,32 +200,35 @@ spec fn are_distinct<T: Exact>(items: [T]) -> Bool {
   }
 }
 
-proof fn scattering_sorts(entries: [Entry], places: [Int], sorted: [Entry]) {
-  require places.size == entries.size,
+proof fn scattering_sorts(entries: [Entry], positions: [Int], sorted: [Entry]) {
+  require positions.size == entries.size,
     sorted.size == entries.size,
-    are_distinct(places),
+    are_distinct(positions),
     are_distinct(entries)
-  require every i, place in places { 0 <= place < sorted.size and sorted[place] == entries[i] }
-  require every i in 0..places.size {
-    every j in 0..places.size {
-      if is_elder(entries[i], entries[j]) { places[i] < places[j] }
+  require every i, position in positions {
+    0 <= position < sorted.size and sorted[position] == entries[i]
+  }
+
+  require every i in 0..positions.size {
+    every j in 0..positions.size {
+      if is_elder(entries[i], entries[j]) { positions[i] < positions[j] }
     }
   }
 
   claim is_permutation(sorted, entries) and is_eldest_first(sorted)
 
-  every_place_is_used(places)
+  every_position_is_used(positions)
   prove are_distinct(sorted)
   prove every entry in sorted + entries { sorted.count_of(entry) == entries.count_of(entry) } by {
     prove sorted.has(entry) and entries.has(entry)
   }
 }
 
-proof fn every_place_is_used(places: [Int]) {
-  require are_distinct(places), every place in places { 0 <= place < places.size }
-  claim every place in 0..places.size { places.has(place) }
+proof fn every_position_is_used(positions: [Int]) {
+  require are_distinct(positions), every position in positions { 0 <= position < positions.size }
+  claim every position in 0..positions.size { positions.has(position) }
 
-  prove every place in 0..places.size { places.has(place) } by {
-    pigeonhole_in_range(places + [place], each => each, 0, places.size)
+  prove every position in 0..positions.size { positions.has(position) } by {
+    pigeonhole_in_range(positions + [position], each => each, 0, positions.size)
   }
 }

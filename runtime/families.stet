@@ -25,11 +25,12 @@ const seats_per_freed_family = 4
 // For the claims, tasks are numbered as they're added, and each lists its ancestors' numbers.
 spec data Birth { number: Int = 0, ancestors: List<Int> = [] }
 
-// `place` is where a task's result goes among its family's. It has none in any but its parent's.
+// `result_index` is where a task's result goes among its family's. It has none in any but its
+// parent's.
 data Member {
   is_alive: Bool = false,
   family: FamilyId = the_run,
-  place: Size? = none,
+  result_index: Size? = none,
   own_family: FamilyId? = none,
   birth: ProofOnly<Birth> = proof_only(Birth {}),
 }
@@ -126,7 +127,7 @@ pub type Families<T: Owned> {
   }
   // A task's result can only go to its own parent, or to the run if it has none.
   claim every member in @members {
-    if member.is_alive and member.place is not none and has_parent(@all, member.family) {
+    if member.is_alive and member.result_index is not none and has_parent(@all, member.family) {
       is_child_in(@members, @all, member.family, member.birth)
     }
   }
@@ -179,7 +180,7 @@ pub fn Families.new() -> Families<T> {
 }
 
 pub inline fn Families.add_root(edit self, seat: Seat) {
-  @add(seat, the_run, @all.items[the_run].next_place(), proof_only(Birth {}))
+  @add(seat, the_run, @all.items[the_run].next_result_index(), proof_only(Birth {}))
 }
 
 // Add a step's children in order, before its `end_step` or `end_task`. A parent that's ending will
@@ -194,11 +195,18 @@ pub inline fn Families.add_child(edit self, seat: Seat, parent: Seat, is_parent_
   if is_parent_ending { return @add(seat, @members[parent].family, none, birth) }
 
   family = @members[parent].own_family else @start_family(parent)
-  place = @all.items[family].next_place()
-  @add(seat, family, place, proof_only(Birth { ancestors: birth.ancestors + [birth.number] }))
+  result_index = @all.items[family].next_result_index()
+  @add(
+    seat,
+    family,
+    result_index,
+    proof_only(Birth { ancestors: birth.ancestors + [birth.number] }),
+  )
 }
 
-inline fn Family.next_place(edit self) -> Size { replace(edit @child_count, @child_count + 1) }
+inline fn Family.next_result_index(edit self) -> Size {
+  replace(edit @child_count, @child_count + 1)
+}
 
 inline fn Families.start_family(edit self, parent: Seat) -> FamilyId {
   proved require parent < @members.size,
@@ -239,7 +247,7 @@ inline fn Families.add(
   edit self,
   seat: Seat,
   family: FamilyId,
-  place: Size?,
+  result_index: Size?,
   birth: ProofOnly<Birth>,
 ) {
   proved require @all.is_taken(family)
@@ -252,7 +260,7 @@ inline fn Families.add(
     }
   }
 
-  proved require place is none or is_child_in(@members, @all, family, birth)
+  proved require result_index is none or is_child_in(@members, @all, family, birth)
   claim seat < @members.size and @members[seat].birth.ancestors == birth.ancestors
 
   if seat == @members.size { @members.push(Member {}) }
@@ -263,7 +271,7 @@ inline fn Families.add(
   }
 
   @last_birth = proof_only(Birth { number: @last_birth.number + 1, ancestors: birth.ancestors })
-  @members[seat] = Member { is_alive: true, family, place, birth: @last_birth }
+  @members[seat] = Member { is_alive: true, family, result_index, birth: @last_birth }
 }
 
 // Call this before the first `check_wait`. Then call `start_step` again for each step that's
@@ -316,7 +324,7 @@ pub fn Families.give_result(edit self, seat: Seat, take value: T) {
   claim every id: FamilyId {
     identical(
       @given_to(id),
-      if id == member.family and has_parent(@all, id) and member.place is some(at) {
+      if id == member.family and has_parent(@all, id) and member.result_index is some(at) {
         (old self).given_to(id) + [(at, old value)]
       } else {
         (old self).given_to(id)
@@ -324,8 +332,8 @@ pub fn Families.give_result(edit self, seat: Seat, take value: T) {
     )
   }
 
-  Member { family, place, .. } = copy @members[seat]
-  if place is some(at) and @all.items[family].passed_to is none {
+  Member { family, result_index, .. } = copy @members[seat]
+  if result_index is some(at) and @all.items[family].passed_to is none {
     while family >= @results.size { @results.push([]) }
     @results[family].push((at, value))
   }
@@ -417,7 +425,7 @@ fn Families.tidy(edit self) {
     invariant are_moved((old @members)[..done], @members, @heirs)
 
     heir = heirs[member.family]
-    member.place = if heir != member.family { none } else { member.place }
+    member.result_index = if heir != member.family { none } else { member.result_index }
     member.family = heir
   }
 
@@ -440,7 +448,7 @@ spec fn are_moved(before: [Member], after: [Member], heirs: [FamilyId]) -> Bool 
     member.family < heirs.size and identical(after[seat], Member {
       ..member,
       family: heirs[member.family],
-      place: if heirs[member.family] == member.family { member.place } else { none },
+      result_index: if heirs[member.family] == member.family { member.result_index } else { none },
     })
   }
 }
@@ -533,16 +541,16 @@ pub fn Families.take_results(edit self, seat: Seat) -> List<T?> {
 pub fn Families.take_first_results(edit self) -> List<T?> { @collect(the_run) }
 
 fn Families.collect(edit self, family: FamilyId) -> List<T?> {
-  // Each result is in the place that it was given for, and none is left to be collected again.
+  // Each result is at the index that it was given for, and none is left to be collected again.
   claim result.size == (old @all).items[family].child_count
   claim has_entries(result, (old self).given_to(family))
   claim @all.items[family].child_count == 0 and @given_to(family).size == 0
 
   var entries = List<T?>.filled_by(replace(edit @all.items[family].child_count, 0), _ => none)
   if family < @results.size {
-    for (place, value) in take @results[family].take() {
-      if entries[place] is not none { panic("two children had one place") }
-      entries[place] = value
+    for (result_index, value) in take @results[family].take() {
+      if entries[result_index] is not none { panic("two children had one result index") }
+      entries[result_index] = value
     }
   }
 
@@ -553,7 +561,7 @@ spec fn has_entries<T: Owned>(entries: [T?], given: [(Size, T)]) -> Bool {
   (every each in given {
     entries.get(each.0) is some(some(value)) and identical(value, each.1)
   })
-    and every place, entry in entries {
-      entry is none or any each in given { each.0 == place }
+    and every result_index, entry in entries {
+      entry is none or any each in given { each.0 == result_index }
     }
 }

@@ -72,7 +72,7 @@ fn check_interleaving(program: Program, workers: Workers, timing: u32, may_go_al
         _ => [],
         (state, step) => {
           if expected.started[step.number - 1] != (state.name, step.clock()) {
-            panic("a step ran out of turn")
+            panic("a step ran out of order")
           }
 
           run_checked(program, expected, state, edit step)

@@ -79,8 +79,9 @@ pub data Loan { place: Size, seat: Seat }
 // Stands for a step in a lock's line.
 pub data Ticket { seat: Seat, step: Int }
 
-// A lock is made when it's first asked for. It's then known by its place in `locks`. Like seats,
-// places are reused in a way that depends on timing, so they must never decide an order.
+// A lock is made when it's first asked for. It's then known by its *place*, which is its index in
+// `locks`. Like seats, places are reused in a way that depends on timing, so they must never decide
+// an order.
 pub type LockTable<V: Owned> {
   directory: Directory = Directory.new(),
   pub readonly locks: List<Lock<V>> = [],

@@ -90,71 +90,71 @@ pub inline fn LockNames.each_roughly(self, visit: fn(Int)) {
   }
 }
 
-pub data Placed { name: Int, place: Size }
+pub data Holding { name: Int, index: Size }
 
-// Where a running step's locks are, by their names. The first three are in the arrays, where a
-// place of -1 marks an item that's not in use.
-pub type Places {
+// Where a running step's values are, by their locks' names. The first three are in the arrays,
+// where an index of -1 marks an item that's not in use.
+pub type Holdings {
   names: [Int; 3] = [0; 3],
-  places: [Int; 3] = [-1; 3],
-  rest: List<Placed> = [],
-  pub readonly all: ProofOnly<List<Placed>> = proof_only([]),
+  indexes: [Int; 3] = [-1; 3],
+  rest: List<Holding> = [],
+  pub readonly all: ProofOnly<List<Holding>> = proof_only([]),
 }
   claim every j in 0..@all.size {
     every i in 0..j { @all[i].name < @all[j].name }
   }
   claim every at in 0..3 {
     if at < @all.size {
-      @names[at] == @all[at].name and @places[at] == @all[at].place
+      @names[at] == @all[at].name and @indexes[at] == @all[at].index
     } else {
-      @places[at] == -1
+      @indexes[at] == -1
     }
   }
   claim @rest == @all[min(3, @all.size)..]
 
-pub fn Places.new() -> Places { Places {} }
+pub fn Holdings.new() -> Holdings { Holdings {} }
 
-pub inline fn Places.clear(edit self) {
+pub inline fn Holdings.clear(edit self) {
   claim @all.size == 0
 
-  @places = [-1; 3]
+  @indexes = [-1; 3]
   @rest.clear()
   @all = proof_only([])
 }
 
 // Add the names in order. `at` is how many there are so far.
-pub inline fn Places.add(edit self, at: Size, name: Int, place: Size) {
+pub inline fn Holdings.add(edit self, at: Size, name: Int, index: Size) {
   proved require at == @all.size, every earlier in @all { earlier.name < name }
-  claim @all == old @all + [Placed { name, place }]
+  claim @all == old @all + [Holding { name, index }]
 
-  @all = proof_only(@all + [Placed { name, place }])
+  @all = proof_only(@all + [Holding { name, index }])
   if at < 3 {
     @names[at] = name
-    @places[at] = place
+    @indexes[at] = index
   } else {
-    @rest.push(Placed { name, place })
+    @rest.push(Holding { name, index })
   }
 }
 
-pub inline fn Places.get(self, name: Int) -> Int? {
-  claim if result is some(place) {
-    any found in @all { found.name == name and found.place == place }
+pub inline fn Holdings.get(self, name: Int) -> Int? {
+  claim if result is some(index) {
+    any found in @all { found.name == name and found.index == index }
   } else {
     every other in @all { other.name != name }
   }
 
   // A step's locks come in no useful order, so a branch here would often be mispredicted.
   at = Int(@names[0] != name) << Int(@names[1] != name)
-  if (@names[at] == name) & (@places[at] >= 0) { @places[at] } else { @search(name) }
+  if (@names[at] == name) & (@indexes[at] >= 0) { @indexes[at] } else { @search(name) }
 }
 
-fn Places.search(self, name: Int) -> Int? {
-  claim if result is some(place) {
-    any found in @rest { found.name == name and found.place == place }
+fn Holdings.search(self, name: Int) -> Int? {
+  claim if result is some(index) {
+    any found in @rest { found.name == name and found.index == index }
   } else {
     every other in @rest { other.name != name }
   }
 
   found = try @rest.get(@rest.partition_point(each => each.name < name))
-  if found.name == name { found.place } else { none }
+  if found.name == name { found.index } else { none }
 }

@@ -6,11 +6,11 @@ fn check(names: [Int]) {
 
   // Nothing may be left over from the step before.
   for size_before in [3, 4] {
-    var places = Places.new()
-    for at in 0..size_before { places.add(at, at - 1, 99) }
-    places.clear()
-    for at, name in expected { places.add(at, name, at) }
-    for name in names + [-1, 0, 1, 2] { expect places.get(name) == expected.find(name) }
+    var holdings = Holdings.new()
+    for at in 0..size_before { holdings.add(at, at - 1, 99) }
+    holdings.clear()
+    for at, name in expected { holdings.add(at, name, at) }
+    for name in names + [-1, 0, 1, 2] { expect holdings.get(name) == expected.find(name) }
   }
 }
 

@@ -103,7 +103,7 @@ pub fn Program.run_step(self, state: State, edit step: Step<State, Holders>) -> 
 }
 
 // `lineage` is a task's whole ancestry, with none of the runtime's numbering: when it was born,
-// then its parent's lineage, and then its place among the children of that step. A root was born
+// then its parent's lineage, and then its position among the children of that step. A root was born
 // before time
 // 0. `steps_done` tells apart a parent's steps that began at the same time.
 //

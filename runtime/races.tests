@@ -208,7 +208,7 @@ test "a panic in one worker's step doesn't leave another asleep" {
 
 test "whichever step panics, shared or in place, every worker soon panics too" (
   small: Small,
-  place: u32,
+  choice: u32,
   workers: Workers,
   sharing: Sharing,
 ) {
@@ -216,7 +216,7 @@ test "whichever step panics, shared or in place, every worker soon panics too" (
   step_count = small.program().run_plainly().started.size
   if step_count == 0 { return }
   start = Clock.monotonic()
-  panics = panics_with(small.program(), 1 + Int(place) % step_count, workers, sharing)
+  panics = panics_with(small.program(), 1 + Int(choice) % step_count, workers, sharing)
   expect Clock.monotonic() - start < 1m and panics == workers
 }
 

@@ -92,7 +92,7 @@ pub type Scheduler<T: Owned, V: Owned> {
   // The next step's children will be younger than every other task.
   claim @step_count >= 0
   claim every task in @tasks.items { task.stamp.task.spawned_by <= @step_count }
-  // A seat is only free if its task has finished, and a place in `blocked` if its step has gone.
+  // A seat is only free if its task has finished, and an index of `blocked` if its step has gone.
   claim @tasks.items.size <= 1 << 32 and @tasks.is_tidy() and @blocked.is_tidy()
   claim every seat, task in @tasks.items { @tasks.is_taken(seat) or has_finished(task) }
   claim every index, blocked in @blocked.items { @blocked.is_taken(index) or blocked.grant is none }
@@ -113,10 +113,10 @@ pub type Scheduler<T: Owned, V: Owned> {
   }
 
 spec fn is_booked<T: Owned>(tasks: Slots<Task<T>>, timed: Timed) -> Bool {
-  is_in_turn(tasks, timed.entry.seat) and tasks.items[timed.entry.seat].stamp == stamp_of(timed)
+  has_entry(tasks, timed.entry.seat) and tasks.items[timed.entry.seat].stamp == stamp_of(timed)
 }
 
-spec fn is_in_turn<T: Owned>(tasks: Slots<Task<T>>, seat: Int) -> Bool {
+spec fn has_entry<T: Owned>(tasks: Slots<Task<T>>, seat: Int) -> Bool {
   tasks.is_taken(seat) and tasks.items[seat].status is not :held_back
 }
 
@@ -171,7 +171,7 @@ spec fn has_moved_on<T: Owned>(before: Task<T>, after: Task<T>) -> Bool {
 // Says that no task can make an earlier request, even one that's running, unless it's held back.
 spec fn is_earliest<T: Owned>(tasks: Slots<Task<T>>, stamp: Stamp) -> Bool {
   every seat, other in tasks.items {
-    if is_in_turn(tasks, seat) { not other.stamp.is_before(stamp) }
+    if has_entry(tasks, seat) { not other.stamp.is_before(stamp) }
   }
 }
 
@@ -248,7 +248,7 @@ fn Scheduler.check_none_held_back(self) {
 
 proof fn Scheduler.every_task_is_booked(self) {
   claim every seat, task in @tasks.items {
-    if is_in_turn(@tasks, seat) and @taken.size == 0 {
+    if has_entry(@tasks, seat) and @taken.size == 0 {
       @timeline.count(Timed {
         clock: task.stamp.clock,
         entry: Entry.of(task.stamp.task, Seat(seat)),

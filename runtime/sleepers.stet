@@ -5,7 +5,7 @@
 
 import tasks { Notify }
 
-// A worker that's woken, and finds more steps than it takes, wakes others in its turn.
+// A worker that's woken, and finds more steps than it takes, goes on to wake others.
 const max_on_the_way = 3
 
 pub type Sleepers {

@@ -1,7 +1,7 @@
-// A list whose places are used again once they've been freed.
+// A list whose indexes are used again once they've been freed.
 
 pub type Slots<T: Owned> { pub items: List<T> = [], unused: List<u32> = [] }
-  // No place is free twice over, so none is given to two items.
+  // No index is free twice over, so none is given to two items.
   claim every j in 0..@unused.size {
     every i in 0..j { @unused[i] != @unused[j] }
   }
@@ -14,7 +14,7 @@ pub spec fn Slots.is_taken(self, index: Int) -> Bool {
   0 <= index < @items.size and not @is_free(index)
 }
 
-// Says that only places which exist are free.
+// Says that only indexes which exist are free.
 pub spec fn Slots.is_tidy(self) -> Bool {
   every index in @unused { index < @items.size }
 }

@@ -2,7 +2,7 @@
 // without touching anything that's shared, and hands the whole batch back.
 
 import ./locks { Lent, Loan, LockTable }
-import ./names { LockNames, Places }
+import ./names { Holdings, LockNames }
 import ./seats { Seat }
 import ./stamps { LogicalTime, Stamp, TaskId }
 
@@ -72,7 +72,7 @@ internal data Child<T: Owned> { parent: Seat, stamp: Stamp, ask: Ask<T> }
 // A running step's view of the runtime. It can't be copied, so a task can't keep one and reach a
 // value after it has let go of the lock.
 pub unique type Step<T: Owned, V: Owned> {
-  // Its place among all of the run's steps, counting from 1. It's the same in every run.
+  // Steps are numbered from 1 as they're admitted, so this is the same in every run.
   pub readonly number: Int = 0,
   // If it waited, there's an entry for each child since the task's last wait, in the order of
   // spawning. That's the child's result, or none if it gave none. The step may take them.
@@ -82,8 +82,8 @@ pub unique type Step<T: Owned, V: Owned> {
   work: Size = 0,
   child_count: u32 = 0,
   has_result: Bool = false,
-  places: Places = Places.new(),  // Where its locks are, in `lent` or else in `table`.
-  dropped: Set<Size> = Set(),     // The places of those that it has dropped.
+  holdings: Holdings = Holdings.new(),  // An index for each lock, of `lent` or else of `table`.
+  dropped: Set<Size> = Set(),           // The indexes of those that it has dropped.
 
   // These serve a whole batch.
   internal lent: List<Lent<V>> = [],
@@ -104,14 +104,14 @@ pub fn Step.task(self) -> TaskId { @stamp.task }
 // The task's clock when it asked for this step.
 pub fn Step.clock(self) -> LogicalTime { @stamp.clock }
 
-pub fn Step.holds(self, lock: Int) -> Bool { @places.get(lock) is not none }
+pub fn Step.holds(self, lock: Int) -> Bool { @holdings.get(lock) is not none }
 
 // Returns the value that a lock guards, to read or to change. It panics unless this step asked for
 // that lock.
 pub inline fn Step.value(self, lock: Int) -> edit V {
-  place = @places.get(lock) else panic("a step used a lock that it didn't ask for")
-  if @lent.is_empty() { return @table.value_at(place) }
-  @lent[place].value else panic("a step was started before its locks had values")
+  index = @holdings.get(lock) else panic("a step used a lock that it didn't ask for")
+  if @lent.is_empty() { return @table.value_at(index) }
+  @lent[index].value else panic("a step was started before its locks had values")
 }
 
 // Throws a lock's value away once this step has ended, and leaves the lock as if nobody had ever
@@ -119,14 +119,14 @@ pub inline fn Step.value(self, lock: Int) -> edit V {
 pub fn Step.drop(edit self, lock: Int) {
   // It only marks that lock, and a second mark changes nothing.
   claim identical(self, Step { ..old self, dropped: @dropped })
-  claim any held in @places.all {
-    held.name == lock and every place: Size {
-      @dropped.has(place) == (place == held.place or (old @dropped).has(place))
+  claim any held in @holdings.all {
+    held.name == lock and every index: Size {
+      @dropped.has(index) == (index == held.index or (old @dropped).has(index))
     }
   }
 
-  place = @places.get(lock) else panic("a step dropped a lock that it didn't ask for")
-  @dropped.add(place)
+  index = @holdings.get(lock) else panic("a step dropped a lock that it didn't ask for")
+  @dropped.add(index)
 }
 
 // Starts a new task once this step has ended. Its clock begins at what this task's will be then.
@@ -204,22 +204,22 @@ internal inline fn Step.end(edit self, goes_on: Bool) {
   }
 }
 
-// Says that the values at these places are gone, and that the rest are as they were.
+// Says that the values at these indexes are gone, and that the rest are as they were.
 spec fn has_discarded<T: Owned, V: Owned>(
   before: Step<T, V>,
   after: Step<T, V>,
-  places: [Size],
+  indexes: [Size],
 ) -> Bool {
   after.lent.size == before.lent.size
     and after.table.locks.size == before.table.locks.size
-    and (every place, lent in after.lent {
-      if places.has(place) { lent.value is none } else { identical(lent, before.lent[place]) }
+    and (every index, lent in after.lent {
+      if indexes.has(index) { lent.value is none } else { identical(lent, before.lent[index]) }
     })
-    and every place, lock in after.table.locks {
-      if before.lent.size == 0 and places.has(place) {
+    and every index, lock in after.table.locks {
+      if before.lent.size == 0 and indexes.has(index) {
         lock.is_vacant() and lock.value is none
       } else {
-        identical(lock, before.table.locks[place])
+        identical(lock, before.table.locks[index])
       }
     }
 }
@@ -230,8 +230,8 @@ fn Step.discard_dropped(edit self) {
   for at in 0..@dropped.size {
     invariant has_discarded(old self, self, @dropped.keys()[..at])
 
-    place = copy @dropped.key_at(at)
-    if @lent.is_empty() { @table.remove(place) } else { @lent[place].value = none }
+    index = copy @dropped.key_at(at)
+    if @lent.is_empty() { @table.remove(index) } else { @lent[index].value = none }
   }
 
   @dropped.clear()
@@ -255,14 +255,14 @@ internal inline fn Step.lock_count(self) -> Int { @table.locks.size }
 
 // Says that the step can reach each of these locks and no others, and that none is mixed up.
 spec fn Step.has_just(self, locks: LockNames) -> Bool {
-  @places.all.size == locks.list().size and every at, held in @places.all {
-    held.name == locks.list()[at] and @name_at(held.place) == held.name
+  @holdings.all.size == locks.list().size and every at, held in @holdings.all {
+    held.name == locks.list()[at] and @name_at(held.index) == held.name
   }
 }
 
-spec fn Step.name_at(self, place: Size) -> Int? {
-  if @lent.size > 0 { return @lent.get(place)?.name }
-  lock = try @table.locks.get(place)
+spec fn Step.name_at(self, index: Size) -> Int? {
+  if @lent.size > 0 { return @lent.get(index)?.name }
+  lock = try @table.locks.get(index)
   if lock.is_vacant() { none } else { lock.name }
 }
 
@@ -270,11 +270,11 @@ spec fn Step.name_at(self, place: Size) -> Int? {
 inline fn Step.hold_lent(edit self, locks: LockNames, first: Size) {
   claim @has_just(locks)
 
-  @places.clear()
+  @holdings.clear()
   for at in 0..locks.size() {
     name = locks.get(at)
     if @lent[first + at].name != name { panic("a step was lent the wrong lock") }
-    @places.add(at, name, first + at)
+    @holdings.add(at, name, first + at)
   }
 }
 
@@ -283,15 +283,15 @@ internal inline fn Step.hold_in_place(edit self, locks: LockNames, first_value: 
   require @lent.is_empty()
   claim @has_just(locks)
 
-  @places.clear()
+  @holdings.clear()
   for at in 0..locks.size() {
-    invariant every i, held in @places.all {
+    invariant every i, held in @holdings.all {
       held.name == locks.list()[i]
-        and held.place < @table.locks.size
-        and @table.locks[held.place].is_among([held.name])
+        and held.index < @table.locks.size
+        and @table.locks[held.index].is_among([held.name])
     }
 
     name = locks.get(at)
-    @places.add(at, name, @table.place_of(name, @number, lock => some(first_value(lock))))
+    @holdings.add(at, name, @table.place_of(name, @number, lock => some(first_value(lock))))
   }
 }

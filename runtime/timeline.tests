@@ -91,10 +91,10 @@ test "a task that's added while others are out takes its place among them when t
 
 // A worker that's alone runs `alone` of the tasks that it took. Then `shared` are admitted, and
 // one of those may come back, as it does if it declared no work.
-data Turn { alone: Small, shared: Small, comes_back: Bool }
+data Round { alone: Small, shared: Small, comes_back: Bool }
 
 test "the tasks that are taken for a turn don't grow with the crowd that's due" (
-  turns: List<Turn>,
+  rounds: List<Round>,
 ) {
   crowd = 5000
   var timeline = Timeline.new(), due = List<Entry>(), first_left = 0, taken = 0
@@ -102,19 +102,19 @@ test "the tasks that are taken for a turn don't grow with the crowd that's due" 
     timeline.add(0, Entry { spawned_by: n, birth_order: 0, seat: u32(n) })
   }
 
-  for turn in turns.first_items(500) {
+  for round in rounds.first_items(500) {
     expect timeline.take_due(edit due) and due[0].spawned_by == first_left
     taken += due.size
-    done = min(turn.alone, due.size)
+    done = min(round.alone, due.size)
     timeline.put_back(due, done)
     first_left += done
-    for n in 0..turn.shared {
+    for n in 0..round.shared {
       entry = timeline.first() else panic("the crowd has gone")
       expect entry.spawned_by == first_left
       timeline.remove_first()
-      if n == 0 and turn.comes_back { timeline.add(0, entry) } else { first_left += 1 }
+      if n == 0 and round.comes_back { timeline.add(0, entry) } else { first_left += 1 }
     }
   }
 
-  expect taken <= crowd + 500 * turns.size
+  expect taken <= crowd + 500 * rounds.size
 }

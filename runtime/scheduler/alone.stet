@@ -109,7 +109,7 @@ proof fn Scheduler.first_taken_is_earliest(self) {
   prove every entry in @taken { is_booked(@tasks, Timed { clock: @timeline.now, entry }) }
   prove every seat, task in @tasks.items {
     entry = Entry.of(task.stamp.task, Seat(seat))
-    if is_in_turn(@tasks, seat) {
+    if has_entry(@tasks, seat) {
       @timeline.count(Timed { clock: task.stamp.clock, entry }) > 0
         or (task.stamp.clock == @timeline.now and @taken.has(entry))
     }

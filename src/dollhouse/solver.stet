@@ -52,7 +52,7 @@ type Task =
 
 locked port Trade = lockstep.Runtime<Task, Received>
 
-type Turn = Step<Task, Received>
+type TradeStep = Step<Task, Received>
 
 // The light that a surface has yet to pass on, which is `tint` times what it has gathered. Its
 // smallest patches are most of a light map and are seldom a source, so `coarse` leaves them out.
@@ -128,7 +128,7 @@ fn Bounce.run(self, workers: Workers) -> Outcome<Received> {
   }
 }
 
-fn Bounce.run_step(self, take task: Task, edit step: Turn) -> Request<Task>? {
+fn Bounce.run_step(self, take task: Task, edit step: TradeStep) -> Request<Task>? {
   match take task {
     :shine(from) => @shine(from, edit step)
     :aim(beam) => return @aim(beam, edit step)
@@ -143,7 +143,7 @@ fn aiming(take beam: Beam) -> Request<Task> {
   Request { work: beam.sources.size, state: :aim(beam) }
 }
 
-fn Bounce.shine(self, from: u32, edit step: Turn) {
+fn Bounce.shine(self, from: u32, edit step: TradeStep) {
   source = @surfaces[from]
   if @light_on(from, Patch {}) == black { return }
   for to, receiver in @surfaces {
@@ -154,7 +154,7 @@ fn Bounce.shine(self, from: u32, edit step: Turn) {
   }
 }
 
-fn Bounce.aim(self, beam: Beam, edit step: Turn) -> Request<Task>? {
+fn Bounce.aim(self, beam: Beam, edit step: TradeStep) -> Request<Task>? {
   receiver = @surfaces[beam.to]
   halves = receiver.halves(beam.patch)
   var dice = Dice.new(step.number), shares = [Share {}, Share {}]
@@ -208,7 +208,7 @@ simd fn Bounce.estimate(self, beam: Beam, half: Patch, edit share: Share, edit d
   }
 }
 
-fn Bounce.deliver(self, take delivery: Delivery, edit step: Turn) {
+fn Bounce.deliver(self, take delivery: Delivery, edit step: TradeStep) {
   Delivery { from, to, patch, .. } = delivery
   receiver = @surfaces[to]
   lock = lock_name(to, receiver.index(patch))
