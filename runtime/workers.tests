@@ -80,10 +80,13 @@ type Player {
 fn ms_left(now: Int) -> Int { stopwatch.far_off.ms() - now / 1_000_000 }
 
 // `time` is in nanoseconds. `turned_away` counts the times that a worker was sent to sleep.
-data Played { time: Int, batches: Int, turned_away: Int }
+data Played { time: Int = 0, batches: Int = 0, turned_away: Int = 0 }
 
-// Does what `work` does, for each worker in order of time. The first few workers begin at `starts`,
-// and the rest at 0.
+// A run that's being played. `so_far.time` is the present.
+type Game { load: Load, runtime: Runtime<Job, Int>, so_far: Played = Played {} }
+
+// Does what `run_worker` does, for each worker in order of time. The first few workers begin at
+// `starts`, and the rest at 0.
 fn Load.play(
   self,
   workers: Int,
@@ -92,68 +95,90 @@ fn Load.play(
   starts: [Int] = [],
 ) -> Played {
   roots = List.filled_by(@tasks, lock => @request(Job { lock, done: 0 }))
-  var runtime = new<Job, Int>(roots, promised else workers, sharing)
+  var game = Game { load: self, runtime: new<Job, Int>(roots, promised else workers, sharing) }
   var players = List.filled_by(workers, n => Player {
     bell: tasks.Notify.new(),
     next_act: starts.get(n) else 0,
   })
 
-  var now = 0
-  var batches = 0
-  var turned_away = 0
-  while players.any(player => player.next_act is not none) {
-    edit player =
-      players.min_by(each => each.next_act else Int.max_value()) else panic("no players")
-    now = max(now, player.next_act else now)
-    if take player.turn.take() is some(turn) { runtime.put_back(turn) }
-    var watch = player.watch else Stopwatch.new(ms_left(now))
-    var ms = watch.time(ms_left(now))
-    has_run = not player.batch.grants.is_empty()
-    backlog = runtime.scheduler?.backlog else 0
-    offer = runtime.exchange(player.bell, edit player.batch, has_run, edit ms)
-    now += backlog_time * max((runtime.scheduler?.backlog else 0) - backlog, 0)
-    watch.catch_up(ms, ms_left(now))
-    player.watch = watch
-    player.is_asleep = offer is :wait(_)
-    batches += Int(offer is :run)
-    turned_away += Int(player.is_asleep)
-    now += handoff_time * player.batch.grants.size
-    player.next_act = match take offer {
-      :run => {
-        time =
-          player.batch.grants.sum(grant => @time(grant.number - 1, grant.number, grant.ask.work))
-        player.batch.run(_ => 0, (job, _) => @next(job))
-        now + time
-      }
-      :run_alone(taken) => {
-        var turn = take taken, end = now
-        start = turn.scheduler.progress()
-        turn.run(
-          progress => {
-            end = now + @time(start.steps, progress.steps, progress.work - start.work)
-            watch.time(ms_left(end))
-          },
-          _ => 0,
-          (job, _) => @next(job),
-        )
-
-        player.turn = turn
-        end
-      }
-      :wait(timeout) => if timeout < 1h { now + timeout.micros() * 1000 } else { none }
-      :stop => none
-    }
-
-    for edit other in players {
-      if other.is_asleep and runtime.sleepers.on_the_way.has(other.bell) {
-        (other.is_asleep, other.next_act) = (false, some(now + wake_time))
-      }
-    }
+  while players.find_min_by(each => each.next_act else Int.max_value()) is some(first)
+      and players[first].next_act is some(time) {
+    game.so_far.time = max(game.so_far.time, time)
+    game.act(edit players[first])
+    game.wake(edit players)
   }
 
   expect players.all(player => not player.is_asleep)
-  expect runtime.take_outcome().step_count == @tasks * @steps_each
-  Played { time: now, batches, turned_away }
+  expect game.runtime.take_outcome().step_count == @tasks * @steps_each
+  game.so_far
+}
+
+// Has a worker go to the runtime and do what it's offered, and notes when it will be back.
+fn Game.act(edit self, edit player: Player) {
+  if take player.turn.take() is some(turn) { @runtime.put_back(turn) }
+  var watch = player.watch else Stopwatch.new(ms_left(@so_far.time))
+  offer = @exchange(edit player, edit watch)
+  player.watch = watch
+  player.is_asleep = offer is :wait(_)
+  @so_far.batches += Int(offer is :run)
+  @so_far.turned_away += Int(player.is_asleep)
+
+  now = copy @so_far.time
+  player.next_act = match take offer {
+    :run => now + @load.run_batch(edit player.batch)
+    :run_alone(taken) => {
+      var turn = take taken
+      time = @load.run_turn(edit turn.value, watch, now)
+      player.turn = turn
+      now + time
+    }
+    :wait(timeout) => if timeout < 1h { now + timeout.micros() * 1000 } else { none }
+    :stop => none
+  }
+}
+
+// Moves the time on by as long as the runtime would be locked.
+fn Game.exchange(edit self, edit player: Player, edit watch: Stopwatch) -> Offer<Job, Int> {
+  var ms = watch.time(ms_left(@so_far.time))
+  has_run = not player.batch.grants.is_empty()
+  backlog = @runtime.scheduler?.backlog else 0
+  offer = @runtime.exchange(player.bell, edit player.batch, has_run, edit ms)
+  @so_far.time += backlog_time * max((@runtime.scheduler?.backlog else 0) - backlog, 0)
+  watch.catch_up(ms, ms_left(@so_far.time))
+  @so_far.time += handoff_time * player.batch.grants.size
+  offer
+}
+
+// Gets up the sleepers that the runtime has woken.
+fn Game.wake(self, edit players: [Player]) {
+  for edit player in players {
+    if player.is_asleep and @runtime.sleepers.on_the_way.has(player.bell) {
+      (player.is_asleep, player.next_act) = (false, some(@so_far.time + wake_time))
+    }
+  }
+}
+
+// Returns the nanoseconds that it took.
+fn Load.run_batch(self, edit batch: Batch<Job, Int>) -> Int {
+  time = batch.grants.sum(grant => @time(grant.number - 1, grant.number, grant.ask.work))
+  batch.run(_ => 0, (job, _) => @next(job))
+  time
+}
+
+// Returns the nanoseconds that it took, from `start` on.
+fn Load.run_turn(self, edit turn: Turn<Job, Int>, watch: Stopwatch, start: Int) -> Int {
+  before = turn.scheduler.progress()
+  var time = 0
+  turn.run(
+    progress => {
+      time = @time(before.steps, progress.steps, progress.work - before.work)
+      watch.time(ms_left(start + time))
+    },
+    _ => 0,
+    (job, _) => @next(job),
+  )
+
+  time
 }
 
 test "four workers take at most this percentage of one worker's time" {
