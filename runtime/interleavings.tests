@@ -2,6 +2,7 @@
 // next. That reaches orders that real threads seldom do, and a failure repeats exactly.
 
 import random
+import ./names { listed }
 import ./pace { Slice }
 import ./scheduler { Scheduler }
 import ./steps { Batch, Request, Step }
@@ -29,83 +30,118 @@ fn has_descendant(batch: Out, name: Str) -> Bool {
   batch.grants.any(grant => grant.ask.state is some(other) and other.name.starts_with("{name}."))
 }
 
+// A run that's under way, with what's needed to judge it. `out` has the batches that workers have,
+// and `in_use` has their locks. `has_run` is by the steps' numbers.
+type Trial {
+  program: Program,
+  expected: Expected,
+  scheduler: Scheduler<State, Holders>,
+  has_run: List<Bool>,
+  out: List<Out> = [],
+  in_use: Set<Int> = Set(),
+}
+
 // Runs the program, and checks every grant against the rules as it's made. With `may_go_alone`, the
 // workers sometimes stop taking batches, and one then runs a few steps by itself.
 fn check_interleaving(program: Program, workers: Workers, timing: u32, may_go_alone: Bool) {
-  expected = program.run_plainly()
-  var rng = random.new(timing), out = List<Out>()
-  var runtime = Scheduler<State, Holders>.new(program.roots(), workers)
-  var has_run = List.filled(expected.started.size, false), in_use = Set<Int>()
-  var is_changing_over = false
+  var rng = random.new(timing), trial = Trial.new(program, workers), is_changing_over = false
   loop {
     if may_go_alone and rng.chance(0.2) { is_changing_over = not is_changing_over }
-    if rng.chance(0.02) { runtime.sweep() }
-    wants_work = out.is_empty() or (out.size < workers and rng.chance(0.7))
-    var fresh = Out {}
+    if rng.chance(0.02) { trial.scheduler.sweep() }
+    wants_work = trial.out.is_empty() or (trial.out.size < workers and rng.chance(0.7))
     max_backlog = if rng.chance(0.3) { rng.below(30) } else { Int.max_value() }
-    if wants_work and not is_changing_over and runtime.fill(edit fresh, max_backlog) {
-      for grant in fresh.grants {
-        state = grant.ask.state else panic("a step has no state")
+    if wants_work and not is_changing_over and trial.start_batch(max_backlog) { continue }
 
-        // The step is the one that the plain version ran at this point, and it hasn't run before.
-        expect expected.started[grant.number - 1] == (state.name, grant.stamp.clock)
-        expect not replace(edit has_run[grant.number - 1], true)
-        if grant.ask.waits {
-          expect not out.any(batch => has_descendant(batch, state.name))
-        }
-
-        for lock in Set.of(state.locks) {
-          expect not in_use.has(lock)
-          in_use.add(lock)
-        }
-      }
-
-      out.push(fresh)
-    } else if out.is_empty() and is_changing_over {
-      (before, count_before) = (scheduler.started(runtime), runtime.progress().steps)
-      runtime.run_alone(
-        _ => if rng.chance(0.7) {
-          Slice { steps: rng.between(1, 5), max_work: rng.between(0, 12) }
-        } else {
-          none
-        },
-        _ => [],
-        (state, step) => {
-          if expected.started[step.number - 1] != (state.name, step.clock()) {
-            panic("a step ran out of order")
-          }
-
-          run_checked(program, expected, state, edit step)
-        },
-      )
-
-      var count = count_before
-      for at, is_started in scheduler.started(runtime) {
-        if is_started and before.get(at) != true {
-          expect not replace(edit has_run[at], true)
-          count += 1
-        }
-      }
-
-      expect runtime.progress().steps == count
-    } else if out.is_empty() {
-      break
+    if not trial.out.is_empty() {
+      trial.finish_batch(rng.below(trial.out.size))
+    } else if is_changing_over {
+      trial.run_turn(edit rng)
     } else {
-      var batch = out.swap_remove(rng.below(out.size))
-      for grant in batch.grants {
-        for at in 0..grant.ask.locks.size() { _ = in_use.swap_remove(grant.ask.locks.get(at)) }
-      }
-
-      batch.run(_ => [], (state, step) => run_checked(program, expected, state, edit step))
-      runtime.finish(edit batch)
+      break
     }
   }
 
-  expect has_run.all(ran => ran) and runtime.backlog == 0
-  expect runtime.take_first_results() == expected.results
-  outcome = runtime.into_outcome()
-  expect outcome.values == expected.holders and outcome.values.keys() == expected.holders.keys()
-  expect outcome.task_count == expected.task_count and outcome.step_count == expected.started.size
+  trial.check_outcome()
+}
+
+fn Trial.new(program: Program, workers: Workers) -> Trial {
+  expected = program.run_plainly()
+  has_run = List.filled(expected.started.size, false)
+  Trial { program, expected, scheduler: Scheduler.new(program.roots(), workers), has_run }
+}
+
+// Gives a worker a batch. Returns false if there's none for now.
+fn Trial.start_batch(edit self, max_backlog: Int) -> Bool {
+  var batch = Out {}
+  if not @scheduler.fill(edit batch, max_backlog) { return false }
+  for grant in batch.grants {
+    state = grant.ask.state else panic("a step has no state")
+
+    // The step is the one that the plain version ran at this point, and it hasn't run before.
+    expect @expected.started[grant.number - 1] == (state.name, grant.stamp.clock)
+    expect not replace(edit @has_run[grant.number - 1], true)
+    if grant.ask.waits {
+      expect not @out.any(other => has_descendant(other, state.name))
+    }
+
+    for lock in Set.of(state.locks) {
+      expect not @in_use.has(lock)
+      @in_use.add(lock)
+    }
+  }
+
+  @out.push(batch)
+  true
+}
+
+// Runs one of the batches that are out, and hands it back.
+fn Trial.finish_batch(edit self, at: Int) {
+  var batch = @out.swap_remove(at)
+  for grant in batch.grants {
+    for lock in listed(grant.ask.locks) { _ = @in_use.swap_remove(lock) }
+  }
+
+  batch.run(_ => [], (state, step) => run_checked(@program, @expected, state, edit step))
+  @scheduler.finish(edit batch)
+}
+
+// Leaves a few steps to one worker.
+fn Trial.run_turn(edit self, edit rng: random.Rng) {
+  before = scheduler.started(@scheduler)
+  var count = @scheduler.progress().steps
+  @scheduler.run_alone(
+    _ => if rng.chance(0.7) {
+      Slice { steps: rng.between(1, 5), max_work: rng.between(0, 12) }
+    } else {
+      none
+    },
+    _ => [],
+    (state, step) => {
+      if @expected.started[step.number - 1] != (state.name, step.clock()) {
+        panic("a step ran out of order")
+      }
+
+      run_checked(@program, @expected, state, edit step)
+    },
+  )
+
+  for at, is_started in scheduler.started(@scheduler) {
+    if is_started and before.get(at) != true {
+      expect not replace(edit @has_run[at], true)
+      count += 1
+    }
+  }
+
+  expect @scheduler.progress().steps == count
+}
+
+fn Trial.check_outcome(take self) {
+  var ended = take @scheduler
+  expect @has_run.all(ran => ran) and ended.backlog == 0
+  expect ended.take_first_results() == @expected.results
+  outcome = ended.into_outcome()
+  expect outcome.values == @expected.holders and outcome.values.keys() == @expected.holders.keys()
+  expect outcome.task_count == @expected.task_count and outcome.step_count == @expected.started.size
 }
 
 test "however workers are timed, locks have the plain version's holders" (

@@ -1,5 +1,3 @@
-fn listed(names: LockNames) -> List<Int> { List.filled_by(names.size(), at => names.get(at)) }
-
 fn check(names: [Int]) {
   expected = Set.of(names).keys().sorted()
   expect listed(LockNames.of(names)) == expected

@@ -1,5 +1,6 @@
 import sim
 import tasks
+import ./names { listed }
 
 fn grant(seat: Seat, take locks: List<Int>) -> Grant<Text> {
   stamp = Stamp { clock: 100, task: TaskId { spawned_by: 0, birth_order: seat } }
@@ -52,8 +53,6 @@ test "children are named for the step that spawned them, and start at its end" {
     == [(10, 0), (10, 1), (11, 0), (11, 1)]
 }
 
-fn names_in(locks: LockNames) -> List<Int> { List.filled_by(locks.size(), at => locks.get(at)) }
-
 test "a lock that's named twice is asked for once" {
   var batch = two_steps()
   batch.run(
@@ -64,8 +63,8 @@ test "a lock that's named twice is asked for once" {
     },
   )
 
-  expect names_in(batch.step.children[0].ask.locks) == [2]
-  expect names_in(batch.grants[0].ask.locks) == [-1, 4]
+  expect listed(batch.step.children[0].ask.locks) == [2]
+  expect listed(batch.grants[0].ask.locks) == [-1, 4]
 }
 
 test "a step isn't started with a lock missing, or with another in its place" {
