@@ -26,15 +26,24 @@ fn names(batches: [Batch<Text, Int>]) -> List<Text> {
   batches.flat_map(batch => batch.grants.map(grant => grant.ask.state else ""))
 }
 
+// Runs the step with this name, which spawns `children` and then asks for `next`.
 fn end_step(
   edit scheduler: Named,
   edit running: List<Batch<Text, Int>>,
   name: Str,
   next: Request<Text>? = none,
+  children: [Request<Text>] = [],
 ) {
   at = running.find_where(batch => batch.grants[0].ask.state == name) else panic("it isn't running")
   var batch = running.remove(at)
-  batch.run(_ => 0, (_, _) => next)
+  batch.run(
+    _ => 0,
+    (_, step) => {
+      for child in children { step.spawn(child) }
+      next
+    },
+  )
+
   scheduler.finish(edit batch)
 }
 
@@ -184,30 +193,15 @@ test "a turn alone is cheap, however many tasks are due together" {
   expect scheduler.into_outcome().step_count == count
 }
 
-// Runs the step with this name, which spawns these children and then waits, naming lock 7.
-fn spawn_and_wait(
-  edit scheduler: Named,
-  edit running: List<Batch<Text, Int>>,
-  name: Str,
-  children: [Request<Text>],
-) {
-  at = running.find_where(batch => batch.grants[0].ask.state == name) else panic("it isn't running")
-  var batch = running.remove(at)
-  batch.run(
-    _ => 0,
-    (_, step) => {
-      for child in children { step.spawn(child) }
-      Request { state: "{name} after its wait", locks: [7], waits: true }
-    },
-  )
-
-  scheduler.finish(edit batch)
+// The request that a task makes after the step with this name, if it waits. It names lock 7.
+fn wait_after(name: Str) -> Request<Text> {
+  Request { state: "{name} after its wait", locks: [7], waits: true }
 }
 
 test "a task that waits leaves its locks to its descendants, and other tasks go on meanwhile" {
   var scheduler = start([ask("parent", [], 1), ask("other", [], 5)])
   var running = scheduler.take_all()
-  spawn_and_wait(edit scheduler, edit running, "parent", [ask("child", [7], 100)])
+  end_step(edit scheduler, edit running, "parent", wait_after("parent"), [ask("child", [7], 100)])
   end_step(edit scheduler, edit running, "other", ask("other at 5", [], 200))
   running = scheduler.take_all()
   expect names(running) == ["child", "other at 5"]
@@ -219,7 +213,7 @@ test "a task that waits leaves its locks to its descendants, and other tasks go 
 test "a step that may end a wait holds up the waiter's juniors on a tie, but not its elders" {
   var scheduler = start([ask("elder", [], 10), ask("parent", [], 1), ask("junior", [], 10)])
   var running = scheduler.take_all()
-  spawn_and_wait(edit scheduler, edit running, "parent", [ask("child", [], 9)])
+  end_step(edit scheduler, edit running, "parent", wait_after("parent"), [ask("child", [], 9)])
   end_step(edit scheduler, edit running, "elder", ask("elder at 10", [], 1))
   end_step(edit scheduler, edit running, "junior", ask("junior at 10", [], 1))
   running = scheduler.take_all()
@@ -237,18 +231,11 @@ test "a step that may end a wait holds up the waiter's juniors on a tie, but not
 test "other tasks go on if the run's first wait is for a long step that's already running" {
   var scheduler = start([ask("parent", [], 1), ask("junior", [], 10)])
   var running = scheduler.take_all()
-  var batch = running.remove(0)
-  batch.run(
-    _ => 0,
-    (_, step) => {
-      step.spawn(ask("child", [], 100))
-      ask("parent at 1", [], 1)
-    },
-  )
-
-  scheduler.finish(edit batch)
+  end_step(edit scheduler, edit running, "parent", ask("parent at 1", [], 1), [
+    ask("child", [], 100),
+  ])
   running.append(scheduler.take_all())
-  spawn_and_wait(edit scheduler, edit running, "parent at 1", [])
+  end_step(edit scheduler, edit running, "parent at 1", wait_after("parent at 1"))
   end_step(edit scheduler, edit running, "junior", ask("junior at 10", [], 1))
   expect names(running) == ["child"] and names(scheduler.take_all()) == ["junior at 10"]
 }
@@ -256,7 +243,10 @@ test "other tasks go on if the run's first wait is for a long step that's alread
 test "nobody is held up for a wait that's sure to go on" {
   var scheduler = start([ask("parent", [], 1), ask("junior", [], 10)])
   var running = scheduler.take_all()
-  spawn_and_wait(edit scheduler, edit running, "parent", [ask("a", [], 9), ask("b", [], 9)])
+  end_step(edit scheduler, edit running, "parent", wait_after("parent"), [
+    ask("a", [], 9),
+    ask("b", [], 9),
+  ])
   end_step(edit scheduler, edit running, "junior", ask("junior at 10", [], 1))
   running = scheduler.take_all()
   end_step(edit scheduler, edit running, "a", ask("a at 10", [], 1))
