@@ -152,7 +152,7 @@ test "however workers are timed, locks have the plain version's holders" (
   check_interleaving(small.program(), workers, timing, each(false, true))
 }
 
-test "the same holds with more ready steps than the workers' batches can take" {
+test "a run matches the plain version with more ready steps than the workers' batches can take" {
   program = Program {
     seed: 1,
     root_count: 400,
@@ -166,7 +166,7 @@ test "the same holds with more ready steps than the workers' batches can take" {
   check_interleaving(program, each(1, 2, 3), 7, each(false, true))
 }
 
-test "the same holds when nobody declares any work, or everyone wants one lock" {
+test "a run matches the plain version when nobody declares any work, or everyone wants one lock" {
   (lock_count, max_work) = each((8, 0), (1, 6), (1, 0))
   program = Program {
     seed: 2,
@@ -183,7 +183,7 @@ test "the same holds when nobody declares any work, or everyone wants one lock" 
 
 type LittleWork = Int where 0 <= it <= 2
 
-test "the same holds in deep families that wait, with a tie at every turn" (
+test "a run matches the plain version in deep families that wait, with ties at every step" (
   seed: u32,
   max_work: LittleWork,
   workers: Workers,
@@ -195,7 +195,11 @@ test "the same holds in deep families that wait, with a tie at every turn" (
 }
 
 // Wards aren't counted until then.
-test "the same holds when the first wait comes late" (seed: u32, workers: Workers, timing: u32) {
+test "a run matches the plain version when the first wait comes late" (
+  seed: u32,
+  workers: Workers,
+  timing: u32,
+) {
   set_time_limit(120s)
   program = Program {
     seed,
@@ -213,7 +217,7 @@ test "the same holds when the first wait comes late" (seed: u32, workers: Worker
 
 type LockCount = Int where 1 <= it <= 40
 
-test "the same holds when locks are dropped, with or without a line for them" (
+test "a run matches the plain version when locks are dropped, with or without a line for them" (
   seed: u32,
   lock_count: LockCount,
   is_wild: Bool,

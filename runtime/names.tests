@@ -16,7 +16,7 @@ test "names are sorted, repeats are dropped, and each can be found" (names: List
   check(names)
 }
 
-test "the same holds for every list of up to four" {
+test "every list of up to four names is sorted, with no repeats, and each can be found" {
   for code in 0..256 {
     for size in 0..=4 {
       check(List.filled_by(size, at => ((code >> (2 * at)) & 3) - 1))

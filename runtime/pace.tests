@@ -54,7 +54,7 @@ test "most of the time is spent in the faster way" {
   expect least <= run.play(speeds, 300) <= most
 }
 
-test "it follows a run whose steps change" {
+test "when a run's steps change, it moves to the way that's now faster" {
   all = [tiny_steps, few_tasks, many_tasks, long_steps]
   (before, after) = (all[each(0..4)], all[each(0..4)])
   var run = Run {}

@@ -77,7 +77,7 @@ test "workers that race, sleep and wake in any order all stop, with the plain ve
   })
 }
 
-test "so do workers whose tasks wait for their children" {
+test "racing workers whose tasks wait for their children all stop, with the plain version's holders" {
   program = Program { ..sample, root_count: 2, fuel: 12, max_work: 1, may_wait: true }
   (expected, sharing) = (program.run_plainly(), each(Sharing.always, :by_turns(2)))
   expect expected.given.any(entries => entries.size > 0)
@@ -88,7 +88,7 @@ test "so do workers whose tasks wait for their children" {
   })
 }
 
-test "so do workers whose steps drop locks, and the locks that are left are in the same order" {
+test "racing workers whose steps drop locks leave the plain version's locks, in its order" {
   program = Program { ..sample, lock_count: 6, may_drop: true }
   (expected, sharing) = (program.run_plainly().holders, each(Sharing.always, :by_turns(2)))
   expect expected.size > 1
@@ -147,7 +147,7 @@ test "workers that hand the run to one of them all stop, and none is left asleep
   })
 }
 
-test "so do workers that go back and forth between sharing the steps and leaving them to one" {
+test "racing workers that go by turns all stop, with the plain version's holders" {
   // The steps stay shared if those under way take over 2 ms to end, as they may when the simulator
   // resumes workers late. So only prompt workers are sure to get their turns alone.
   are_prompt = each(true, false)
@@ -220,7 +220,7 @@ test "whichever step panics, shared or in place, every worker soon panics too" (
   expect Clock.monotonic() - start < 1m and panics == workers
 }
 
-test "so do workers that race, sleep and wake in any order" {
+test "if a step panics, so does every worker, in whatever order they race, sleep and wake" {
   sim.allow_panics(4)
   simulate(only: [], () => expect panics_with(sample, 7, 4, :by_turns(2)) == 4)
 }

@@ -59,11 +59,14 @@ fn check_against_list(start: LogicalTime, actions: [Action]) {
 type HighBit = Int where 0 <= it <= 102
 
 // Starting just below a power of two makes the clock carry into that bit.
-test "it gives the same entries as a list that's searched" (bit: HighBit, actions: List<Action>) {
+test "a timeline gives the same entries as a list that's searched" (
+  bit: HighBit,
+  actions: List<Action>,
+) {
   check_against_list(max((i128(1) << bit) - 70, 0), actions)
 }
 
-test "the same holds over many turns of the wheel" (seed: u32) {
+test "a timeline matches a list that's searched, as its wheel goes around many times" (seed: u32) {
   var rng = random.new(seed)
   actions = List.filled_by(400, _ => match rng.below(7) {
     0 => Action.add_soon(rng.below(4), rng.below(4))

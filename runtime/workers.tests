@@ -224,7 +224,7 @@ test "light steps take at most twice as long on several workers, however many wa
   expect load.play(workers).time <= 2 * load.play(1).time
 }
 
-test "that holds if the first line is so long that it could keep the workers from timing the steps" {
+test "light steps take at most twice as long even if the first line is too long to time them by" {
   load = Load { tasks: 33_334, steps_each: 2, unit: 100, locks: :drawn(1) }
   expect load.play(2).time <= 2 * load.play(1).time
 }
@@ -274,7 +274,7 @@ type Start = Int where 0 <= it <= 990_000_000
 type Position = Int where 0 <= it <= 3
 type HeavyUnit = Int where 20_000 <= it <= 90_000
 
-test "the same holds whenever each of them joins" (
+test "workers that join at any times during a long first step delay the run by at most 20 ms" (
   starts: [Start; 3],
   first: Position,
   unit: HeavyUnit,

@@ -1,7 +1,7 @@
 import random
 import ./piles
 
-test "it finds just the blocks that overlap a box, however many there are" (seed: u32, count: u8) {
+test "just the blocks that overlap a box are found, however many there are" (seed: u32, count: u8) {
   var rng = random.new(seed)
   blocks = piles.any_pile(edit rng, count)
   obstacles = Obstacles.new(blocks)

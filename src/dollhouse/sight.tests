@@ -124,7 +124,9 @@ fn check_pile(seed: u32) {
   check_against_plain(blocks, shapes.faces_of(blocks), seed, 60)
 }
 
-test "so are those in any pile of blocks" (seed: u32) { check_pile(seed) }
+test "views in any pile of blocks are the plain version's, bit for bit" (seed: u32) {
+  check_pile(seed)
+}
 
 // In pile 773 a sliver's rays have no weight, and in pile 1068 its edges have no length.
 test "a sliver that rounding leaves in front of a face gets a number for its light" {
