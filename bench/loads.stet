@@ -6,6 +6,7 @@
 
 import cores
 import lockstep { Outcome, Request, Step }
+import ../test/support/mixing { churn, mix }
 
 const step_count = 300_000
 const repeats = 10
@@ -29,11 +30,6 @@ data Job { steps_left: Int, seed: u64 }
 
 locked port Jobs = lockstep.Runtime<Job, u64>
 
-fn mix(a: u64, b: u64) -> u64 {
-  mixed = (a ^ b.rotate_left(23) ^ 1) *% 0x9e37_79b9_7f4a_7c15
-  mixed ^ (mixed >> 29)
-}
-
 fn draw(seed: u64, salt: Int, limit: Int) -> Int { Int(mix(seed, u64(salt)).mul_high(u64(limit))) }
 
 fn Load.lock(self, seed: u64, index: Int) -> Int { draw(mix(seed, 7), index, @shape.lock_count) }
@@ -44,8 +40,7 @@ fn Load.request(self, steps_left: Int, seed: u64) -> Request<Job> {
 }
 
 fn Load.run_step(self, job: Job, edit step: Step<Job, u64>) -> Request<Job>? {
-  var seed = mix(job.seed, u64(step.number))
-  for _ in 0..@weight.rounds { seed = mix(seed, 5) }
+  var seed = churn(mix(job.seed, u64(step.number)), @weight.rounds)
   for index in 0..Int(job.seed % 4) {
     edit value = step.value(@lock(job.seed, index))
     seed = mix(value, seed)

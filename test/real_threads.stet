@@ -4,10 +4,11 @@
 // with all of its steps shared, and going back and forth between the two ways.
 
 import cores
-import lockstep { Outcome, Request, Sharing, Step, Usage }
+import lockstep { Request, Sharing, Step, Usage }
+import ./support/harness { Failed, Setup, every_way, setups }
+import ./support/mixing { mix }
 
 const size = 300_000
-const turn_size = 500
 
 // A step may take this long on average. That's far more than it needs even on a busy machine, and
 // far less than a scheduler would take that searched its tasks or their ancestors.
@@ -29,14 +30,7 @@ data Job { steps_left: Int, memory: u64 }
 // one before. Only those two may differ from run to run.
 data Guarded { holders: u64 = 0, visits: Int = 0, worker: Int? = none, moves: Int = 0 }
 
-data Failed { run: Text, problem: Text }
-
 locked port Jobs = lockstep.Runtime<Job, Guarded>
-
-fn mix(a: u64, b: u64) -> u64 {
-  mixed = (a ^ b.rotate_left(23) ^ 1) *% 0x9e37_79b9_7f4a_7c15
-  mixed ^ (mixed >> 29)
-}
 
 // A job's locks are consecutive, so that they're all different.
 fn Load.lock(self, job: Job, index: Int) -> Int { (Int(job.memory >> 32) + index) % @lock_count }
@@ -73,33 +67,25 @@ fn Load.run_step(self, worker: Int, job: Job, edit step: Step<Job, Guarded>) -> 
 // `holders` has each lock's name, and a hash of its holders in order.
 data Summary { holders: List<(Int, u64)>, moves: Int }
 
-fn Load.check(self, workers: Int, sharing: Sharing) -> Summary {
+fn Load.check(self, setup: Setup) -> Summary {
   roots = List.filled_by(@root_count, n => @request(@steps_each, mix(u64(n), 0)))
-  start = Clock.monotonic()
-  (outcome, usage) = with Jobs = lockstep.new<Job, Guarded>(roots, workers, sharing) {
-    cores.each(workers, worker => {
-      lockstep.work(Jobs, _ => Guarded {}, (job, step) => @run_step(worker, job, edit step))
-    })
-
-    (Jobs.take_outcome(), Jobs.usage())
+  launch = setup.launch(@name)
+  run = with Jobs = launch.runtime<Job, Guarded>(roots) {
+    launch.run(Jobs, _ => Guarded {}, (worker, job, step) => @run_step(worker, job, edit step))
   }
 
-  time = Clock.monotonic() - start
-  run = "{@name} on {workers}, {sharing}"
-  moves = outcome.values.values().sum(guarded => guarded.moves)
-  Console.print("{run}: {time.micros() * 1000 / size} ns a step, {usage}, {moves} moves")
-
-  visits = outcome.values.values().sum(guarded => guarded.visits)
-  if outcome.step_count != size or visits != size * @locks_each {
-    fail Failed { run, problem: "a step was lost or repeated" }
+  values = run.outcome.values
+  visits = values.values().sum(guarded => guarded.visits)
+  run.check(
+    run.outcome.step_count == size and visits == size * @locks_each,
+    "a step was lost or repeated",
+  )
+  run.check_time(time_per_step)
+  run.check(fits(run.usage, setup.sharing), "it didn't share as it was told")
+  Summary {
+    holders: values.map((name, guarded) => (name, guarded.holders)),
+    moves: values.values().sum(guarded => guarded.moves),
   }
-
-  if time > time_per_step * size { fail Failed { run, problem: "too slow" } }
-  if not fits(usage, sharing) {
-    fail Failed { run, problem: "it didn't share as it was told" }
-  }
-
-  Summary { holders: outcome.values.map((name, guarded) => (name, guarded.holders)), moves }
 }
 
 fn fits(usage: Usage, sharing: Sharing) -> Bool {
@@ -112,14 +98,14 @@ fn fits(usage: Usage, sharing: Sharing) -> Bool {
 
 fn main() {
   for load in Load.all {
-    alone = load.check(1, :timed).holders
-    for sharing in [Sharing.timed, :always, :by_turns(turn_size)] {
+    alone = load.check(Setup { workers: 1 }).holders
+    for sharing in every_way {
       var moves = 0
-      for workers in [2, 4, 16] {
-        summary = load.check(workers, sharing)
+      for setup in setups([2, 4, 16], [sharing]) {
+        summary = load.check(setup)
         moves += summary.moves
         if summary.holders != alone {
-          run = "{load.name} on {workers}, {sharing}"
+          run = "{load.name} on {setup.workers}, {sharing}"
           fail Failed { run, problem: "the outcome differs from one worker's" }
         }
       }
