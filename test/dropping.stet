@@ -1,19 +1,15 @@
 // Runs programs that drop locks on real threads, at full size, and checks their answers, time and
 // memory.
 
-import cores
-import lockstep { Request, Sharing, Step }
-import ./support/memory { peak_kb }
+import lockstep { Request, Step }
+import ./support/harness { Setup, setups }
+import ./support/memory { check_growth }
 
 const size = 300_000
 
 // A step may take this long on average, and any run may take 3 s. That's far more than it needs
 // even on a busy machine, and far less than it would take to go through the other locks.
 const time_per_step = 20us
-
-// Threads' stacks and the like take some memory. Two bytes for each lock of a long run would take
-// more.
-const spare_kb = 5000
 
 // A task's state, which says what its step does.
 type Job =
@@ -60,72 +56,48 @@ fn run_step(job: Job, edit step: Step<Job, Int>) -> Request<Job>? {
 }
 
 data Answer { step_count: Int, locks: List<(Int, Int)> }
-data Failed { run: Text, problem: Text }
 
-data Runs {
-  ways: List<Sharing> = [:timed, :always, :by_turns(500)],
-  teams: List<Int> = [1, 2, 4, 16],
-}
+fn check(jobs: [Job], expected: Answer, runs: [Setup] = setups()) {
+  for setup in runs {
+    launch = setup.launch("{jobs[0]}")
+    run = with Jobs = launch.runtime<Job, Int>(jobs.map(request)) {
+      launch.run(Jobs, _ => 100, (_, job, step) => run_step(job, edit step))
+    }
 
-fn check(jobs: [Job], expected: Answer, runs: Runs = Runs {}) {
-  for sharing in runs.ways {
-    for workers in runs.teams { check_run(jobs, expected, workers, sharing) }
+    answer = Answer {
+      step_count: run.outcome.step_count,
+      locks: run.outcome.values.map((name, value) => (name, value)),
+    }
+
+    run.check(answer == expected, "the outcome was wrong")
+    run.check_time(time_per_step, at_least: 3s)
   }
 }
 
-fn check_run(jobs: [Job], expected: Answer, workers: Int, sharing: Sharing) {
-  start = Clock.monotonic()
-  outcome = with Jobs = lockstep.new<Job, Int>(jobs.map(request), workers, sharing) {
-    cores.each(workers, _ => lockstep.work(Jobs, _ => 100, run_step))
-    Jobs.take_outcome()
-  }
-
-  time = Clock.monotonic() - start
-  run = "{jobs[0]} on {workers}, {sharing}"
-  Console.print("{run}: {time}")
-  if outcome.step_count != expected.step_count or outcome.values.into_list() != expected.locks {
-    fail Failed { run, problem: "the outcome was wrong" }
-  }
-
-  if time > max(3s, time_per_step * expected.step_count) {
-    fail Failed { run, problem: "too slow" }
-  }
-}
-
-fn check_litter(steps_each: Int, runs: Runs) {
+fn check_litter(steps_each: Int, runs: [Setup]) {
   jobs = List.filled_by(1000, task => Job.litter(3000 * task, 3000 * task + steps_each - 1))
   check(jobs, Answer { step_count: 1000 * steps_each, locks: [] }, runs)
 }
 
-fn check_growth(before: Int?) {
-  if before is some(low) and peak_kb() is some(high) {
-    Console.print("the peak went from {low} KB to {high}")
-    if high > low + spare_kb { fail Failed { run: "litter", problem: "memory grew" } }
-  }
-}
-
-// This has to come first, while the peak is low.
 fn check_memory() {
-  timed = Runs { ways: [:timed] }
-  check_litter(30, timed)
-  after_short_runs = peak_kb()
-  check_litter(3000, timed)
-  check_growth(after_short_runs)
+  timed = setups(ways: [:timed])
+  check_growth("timed litter", () => check_litter(30, timed), () => check_litter(3000, timed))
 
   // In a long run of shared steps, each thread's heap comes to keep some of the timeline's old
   // lists, whether or not locks are dropped. So those are compared with runs that are as long. With
   // 16 threads, the peak varies by more than is spare.
-  small_teams = Runs { teams: [2, 4] }
+  small_teams = setups(teams: [2, 4])
   kept = Answer { step_count: 3_000_000, locks: List.filled_by(1000, lock => (lock, 100)) }
-  check(List.filled_by(1000, lock => Job.reuse(lock, 3000)), kept, small_teams)
-  after_reusing = peak_kb()
-  check_litter(3000, small_teams)
-  check_growth(after_reusing)
+  check_growth(
+    "litter in every way",
+    () => check(List.filled_by(1000, lock => Job.reuse(lock, 3000)), kept, small_teams),
+    () => check_litter(3000, small_teams),
+  )
 }
 
 fn main() {
   check_memory()
-  check_litter(3000, Runs { teams: [16] })
+  check_litter(3000, setups(teams: [16]))
 
   evens = List.filled_by(size / 2, at => (2 * at + 2, 100))
   check([:keep(1)], Answer { step_count: size + size / 2, locks: evens })

@@ -1,9 +1,9 @@
 // Checks at full size that tasks leave no memory behind, even if they end in a step with many
-// locks, or come in crowds.
+// locks, or come and go in waves.
 
-import cores
-import lockstep { Request, Step }
-import ./support/memory { peak_kb }
+import lockstep { Outcome, Request, Step }
+import ./support/harness { Setup, setups }
+import ./support/memory { check_growth, peak_kb }
 
 const locks_each = 1000
 
@@ -17,10 +17,9 @@ type Ending =
   | dropping    // Its locks are its own, and it drops them all and ends.
 
 // A task's state, which says what its step does.
-type Job = ask(task: Int) | hold(task: Int) | spawn_all | spawn_crowd(round: Int) | end
+type Job = ask(task: Int) | hold(task: Int) | spawn_all | spawn_wave(wave: Int) | end
 
 data Load { ending: Ending, tasks: Int, has_parent: Bool = false }
-data Failed { run: Text, problem: Text }
 
 locked port Jobs = lockstep.Runtime<Job, Int>
 
@@ -44,82 +43,72 @@ fn Load.run_step(self, job: Job, edit step: Step<Job, Int>) -> Request<Job>? {
       for task in 0..@tasks { step.spawn(first_request(task)) }
       return Request { state: :end, waits: true }
     }
-    :spawn_crowd(_) | :end => {}
+    :spawn_wave(_) | :end => {}
   }
 
   none
 }
 
-fn Load.check_outcome(self, workers: Int) {
-  roots: List<Request<Job>> = if @has_parent {
-    [Request { state: :spawn_all }]
-  } else {
-    List.filled_by(@tasks, first_request)
-  }
+fn Load.roots(self) -> List<Request<Job>> {
+  if @has_parent { [Request { state: :spawn_all }] } else { List.filled_by(@tasks, first_request) }
+}
 
-  outcome = with Jobs = lockstep.new<Job, Int>(roots, workers) {
-    cores.each(workers, _ => lockstep.work(Jobs, _ => 0, (job, step) => @run_step(job, edit step)))
-    Jobs.take_outcome()
-  }
-
+fn Load.is_right(self, outcome: Outcome<Int>) -> Bool {
   step_count = @tasks * (2 + Int(@ending is :step_later)) + 2 * Int(@has_parent)
   lock_count = if @ending is :dropping { 0 } else { locks_each }
   values = List.filled_by(lock_count, lock => (lock, if lock == 0 { @tasks } else { 0 }))
-  if (outcome.task_count, outcome.step_count) != (@tasks + Int(@has_parent), step_count)
-      or outcome.values.into_list() != values {
-    fail Failed { run: "{self} on {workers}", problem: "the outcome was wrong" }
-  }
+  (outcome.task_count, outcome.step_count) == (@tasks + Int(@has_parent), step_count)
+    and outcome.values.into_list() == values
 }
 
 fn Load.check(self, max_kb: Int? = none) {
-  for workers in [1, 4] {
-    @check_outcome(workers)
-    peak = peak_kb() else continue
-    Console.print("{self} on {workers}: the peak is {peak} KB")
-    if max_kb is some(most) and peak > most {
-      fail Failed { run: "{self} on {workers}", problem: "it took over {most} KB" }
+  for setup in setups([1, 4], [:timed]) {
+    launch = setup.launch("{self}")
+    run = with Jobs = launch.runtime<Job, Int>(@roots()) {
+      launch.run(Jobs, _ => 0, (_, job, step) => @run_step(job, edit step))
     }
+
+    run.check(@is_right(run.outcome), "the outcome was wrong")
+    peak = peak_kb() else continue
+    Console.print("the peak is {peak} KB")
+    if max_kb is some(most) { run.check(peak <= most, "it took over {most} KB") }
   }
 }
 
-// Each round has a short line for every lock, and a long one for a different lock each time.
-fn run_round(job: Job, rounds: Int, edit step: Step<Job, Int>) -> Request<Job>? {
-  :spawn_crowd(round) = job else return none
-  if round == rounds { return none }
+// Each wave has a short line for every lock, and a long one for a different lock each time.
+fn run_wave(job: Job, waves: Int, edit step: Step<Job, Int>) -> Request<Job>? {
+  :spawn_wave(wave) = job else return none
+  if wave == waves { return none }
   for _ in 0..2 {
     step.spawn(Request { state: :end, locks: List.filled_by(locks_each, at => at) })
   }
 
   for _ in 0..30_000 {
-    step.spawn(Request { state: :end, locks: [7 * round % locks_each] })
+    step.spawn(Request { state: :end, locks: [7 * wave % locks_each] })
   }
 
-  Request { state: :spawn_crowd(round + 1), waits: true }
+  Request { state: :spawn_wave(wave + 1), waits: true }
 }
 
 // The steps run in place if one worker is promised, and get in line if two are. Either way one
 // thread runs them, which keeps the peak steady.
-fn peak_after(rounds: Int, promised: Int) -> Int? {
-  with Jobs = lockstep.new<Job, Int>([Request { state: :spawn_crowd(0) }], promised, :always) {
-    lockstep.work(Jobs, _ => 0, (job, step) => run_round(job, rounds, edit step))
-  }
-
-  peak_kb()
-}
-
-fn check_crowds() {
-  for promised in [1, 2] {
-    if peak_after(5, promised) is some(low) and peak_after(150, promised) is some(high) {
-      run = "crowds for {promised}"
-      Console.print("{run}: the peak went from {low} KB to {high}")
-      if high > low + 5000 { fail Failed { run, problem: "memory grew" } }
-    }
+fn run_waves(waves: Int, promised: Int) {
+  launch = Setup { workers: promised, sharing: :always, threads: 1 }.launch("{waves} waves")
+  _ = with Jobs = launch.runtime<Job, Int>([Request { state: :spawn_wave(0) }]) {
+    launch.run(Jobs, _ => 0, (_, job, step) => run_wave(job, waves, edit step))
   }
 }
 
 // The peak never falls, so the smaller runs come first.
 fn main() {
-  check_crowds()
+  for promised in [1, 2] {
+    check_growth(
+      "waves for {promised}",
+      () => run_waves(5, promised),
+      () => run_waves(150, promised),
+    )
+  }
+
   Load { ending: :dropping, tasks: 30_000 }.check(max_kb: 30_000)
   Load { ending: :at_once, tasks: 30_000, has_parent: true }.check(max_kb: 30_000 + spare_kb)
   Load { ending: :step_later, tasks: 300_000 }.check()

@@ -1,16 +1,13 @@
 // Runs programs that wait on real threads, at full size, and checks their answers, time and memory.
 
-import cores
-import lockstep { Request, Sharing, Step }
-import ./support/memory { peak_kb }
+import lockstep { Request, Step }
+import ./support/harness { setups }
+import ./support/memory { check_growth }
+import ./support/mixing { churn }
 
 // A step may take this long on average. That's far more than it needs even on a busy machine, and
 // far less than a scheduler would take that searched a task's relatives.
 const time_per_step = 50us
-
-// Threads' stacks and the like take some memory. Two bytes for each task of a long run would take
-// more.
-const spare_kb = 5000
 
 // A task's state. `total` and `seen` are results.
 type Job =
@@ -78,11 +75,7 @@ fn run_step(job: Job, edit step: Step<Job, Holders>) -> Request<Job>? {
       step.spawn(Request { state: :total(left) })
       Request { state: :repeat(left - 1), waits: true }
     }
-    :dawdle => {
-      var memory = u64(step.number)
-      for _ in 0..22_000_000 { memory = (memory ^ (memory >> 29)) *% 0x9e37_79b9_7f4a_7c15 }
-      step.end_with(:total(Int(memory >> 1)))
-    }
+    :dawdle => step.end_with(:total(Int(churn(u64(step.number), 20_000_000) >> 1)))
     :watch_dawdler => {
       step.spawn(Request { state: :dawdle, work: 9 })
       Request { state: :sign, locks: [7], waits: true }
@@ -115,36 +108,27 @@ fn total_in(entry: Job?) -> Int {
 // `seen` is the first task's result.
 data Answer { task_count: Int, step_count: Int, seen: Seen? = none, holders: Holders = [] }
 
-data Failed { run: Text, problem: Text }
-
 fn check(roots: [Request<Job>], expected: Answer) {
-  for sharing in [Sharing.timed, :always, :by_turns(500)] {
-    for workers in [1, 2, 4, 16] { check_run(roots, expected, workers, sharing) }
-  }
-}
+  for setup in setups() {
+    launch = setup.launch("{roots[0].state}")
+    run = with Jobs = launch.runtime<Job, Holders>(roots) {
+      launch.run(Jobs, _ => [], (_, job, step) => run_step(job, edit step), takes_results: true)
+    }
 
-fn check_run(roots: [Request<Job>], expected: Answer, workers: Int, sharing: Sharing) {
-  start = Clock.monotonic()
-  (outcome, results) = with Jobs = lockstep.new<Job, Holders>(roots, workers, sharing) {
-    cores.each(workers, _ => lockstep.work(Jobs, _ => [], run_step))
-    Jobs.take_outcome_and_results()
-  }
+    answer = Answer {
+      task_count: run.outcome.task_count,
+      step_count: run.outcome.step_count,
+      seen: if run.results[0] is some(:seen(seen)) { seen } else { none },
+      holders: run.outcome.values.get(7) else [],
+    }
 
-  time = Clock.monotonic() - start
-  run = "{roots[0].state} on {workers}, {sharing}"
-  Console.print("{run}: {time}")
-  answer = Answer {
-    task_count: outcome.task_count,
-    step_count: outcome.step_count,
-    seen: if results[0] is some(:seen(seen)) { seen } else { none },
-    holders: outcome.values.get(7) else [],
+    lock_count = Int(not answer.holders.is_empty())
+    run.check(
+      answer == expected and run.outcome.values.size == lock_count,
+      "the answer was {answer}",
+    )
+    run.check_time(time_per_step, at_least: 2s)
   }
-
-  if answer != expected or outcome.values.size != Int(not answer.holders.is_empty()) {
-    fail Failed { run, problem: "the answer was {answer}" }
-  }
-
-  if time > max(2s, time_per_step * answer.step_count) { fail Failed { run, problem: "too slow" } }
 }
 
 // For a run that ends with its only first task's wait.
@@ -176,19 +160,8 @@ fn check_chains(length: Int) {
   })
 }
 
-// This has to come first, while the peak is low.
-fn check_memory() {
-  check_chains(3000)
-  before = peak_kb()
-  check_chains(3_000_000)
-  if before is some(low) and peak_kb() is some(high) {
-    Console.print("the peak went from {low} KB to {high}")
-    if high > low + spare_kb { fail Failed { run: "long chains", problem: "memory grew" } }
-  }
-}
-
 fn main() {
-  check_memory()
+  check_growth("long chains", () => check_chains(3000), () => check_chains(3_000_000))
 
   (p, q) = (Request<Job> { state: :watch_dawdler }, Request<Job> { state: :ask_for_lock, work: 10 })
   for roots in [[p, q], [q, p]] {
