@@ -1,5 +1,5 @@
 #!/bin/sh
 # Compares the times of one worker and of several. Run it from the project's top, on four idle cores.
 set -e
-stet build test/crowds.stet -o tmp/crowds
-tmp/crowds idle
+stet build test/contention.stet -o tmp/contention
+tmp/contention idle
