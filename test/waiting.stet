@@ -111,7 +111,7 @@ data Answer { task_count: Int, step_count: Int, seen: Seen? = none, holders: Hol
 fn check(roots: [Request<Job>], expected: Answer) {
   for setup in setups() {
     launch = setup.launch("{roots[0].state}")
-    run = with Jobs = launch.runtime<Job, Holders>(roots) {
+    run = with Jobs = launch.runtime<Job, Holders>(copy roots) {
       launch.run(Jobs, _ => [], (_, job, step) => run_step(job, edit step), takes_results: true)
     }
 
