@@ -129,9 +129,11 @@ type Served =
   | used_up      // Its task has gone back in the timeline, has been held back or has finished.
   | still_first  // A step declared no work, so it now stands for the task that goes next.
 
+// The entries that are then left, of those that had been taken.
 spec fn Served.leaves(self, before: [Entry], first: Entry) -> [Entry] {
-  rest = if before.size > 0 { before[1..] } else { [] }
-  if self is :used_up { rest } else { [first] + rest }
+  require before.size > 0
+
+  if self is :used_up { before[1..] } else { [first] + before[1..] }
 }
 
 // Does for a worker that's alone what `admit_first` does for shared steps.
@@ -194,6 +196,9 @@ inline fn Scheduler.run_in_place(
   step.end(goes_on: not is_finished)
   if take reply is some(request) { ask.set(request) }
   if not step.children.is_empty() { @add_children(edit step, since: @step_count) }
+
+  // The step has left its task first. Without this, the proof needs a long search.
+  prove @is_next(first)
   if is_finished {
     give_results(edit @families, edit step)
     return @end_in_place(edit first, stamp.clock + work)
