@@ -1,13 +1,19 @@
 # lockstep
 
-A task runtime for Stet that grants locks in order of work counted, and not in order of arrival. Every
-lock has the same holders in the same order, so a program gives the same answer, bit for bit, on one
-worker or many.
+lockstep is a Stet package for parallel programs that have to give the same answer every time.
 
-## Using it
-Add the package with `stet add PATH local/lockstep`, and put `may use tasks` below its entry in
-package.stet, indented. That lets its workers wait. Your program's `stet release` proves the package's
-claims again, for your own types, which takes a minute or so.
+When parallel tasks update shared data in whatever order they arrive, no two runs need agree. Here each
+task has a clock, which counts the work that it declares, and locks are granted in the order of those
+clocks. So every lock has the same holders in the same order, and a program gives the same answer, bit
+for bit, on one worker or many.
+
+## A first program
+Start a new project.
+
+    stet new race tool empty
+    cd race
+
+Save this as src/main.stet. Two tasks want the same lock, and the one with less work always gets it first.
 
 ```stet
 import cores
@@ -37,6 +43,17 @@ fn main() {
 }
 ```
 
+Then add the package, where PATH is this repository's folder. `stet add` will say that the package needs a
+grant, so that its workers can wait, and the second line gives it that.
+
+    stet add PATH local/lockstep
+    echo "  may use tasks" >> package.stet
+    stet run
+
+It prints `hare at 10. tortoise at 30.` For a fast build, `stet build` writes tmp/main. To ship it, run
+`stet release`, which first proves the package's claims for your own types, and takes a minute or so.
+
+## Tasks, steps and locks
 - A **task** runs in steps. It asks for each with a `Request`, which has its state, all the locks
   that the step needs, and the work that the step will add to the task's clock.
 - A **lock** is named by any Int, and guards one value, which `first_value` makes.
@@ -52,13 +69,14 @@ fn main() {
 | `step.spawn(request)` | Starts a child, whose clock begins where this step ends. |
 | `step.end_with(result)` | Ends the task with a result, of the same type as its state. Return what this returns. |
 | `step.results` | Has the children's results, if the step waited for them. |
-| `step.clock()`, `step.task()`, `step.number` | The step's logical time, task and place in the run. They repeat too, so they make good seeds. |
+| `step.clock()`, `step.task()`, `step.number` | Give the step's clock, its task and its number in the run. They repeat too, so they make good seeds. |
 
-The lowest clock goes first. On a tie the elder task does, which is the one that was spawned by the
-earlier step, or earlier in the same step. The first tasks all start at 0, and rank in the order that
-they were given. examples/bank.stet shows a step with two locks.
+The task with the lowest clock goes first. On a tie the elder task does, which is the one that was spawned
+by the earlier step, or earlier in the same step. The first tasks all start at 0, and rank in the order
+that they were given. When a task is first, its request is *admitted*: it gets in line for its locks, and
+its step runs once it has them all. examples/bank.stet shows a step with two locks.
 
-The outcome has the last value of each lock. They're in the order of the steps that first asked for
+A run's **outcome** has the last value of each lock. They're in the order of the steps that first asked for
 them, and one step's are in rising order of name.
 
 **Declare work roughly in proportion to real time,** in any unit. Steps only run side by side if
@@ -157,7 +175,7 @@ fn main() {
 
 ## The doll's house
 src/dollhouse is a hierarchical radiosity solver. Each patch of each surface is a lock, and a task
-that holds one splits it and adds light to its halves.
+that holds one splits it and adds light to its halves. Run these from this repository's top.
 
     stet build src/dollhouse/main.stet -o tmp/dollhouse
     tmp/dollhouse --workers 1
@@ -187,152 +205,60 @@ That never changes the answer, and it works however long the lines for locks are
 that share 50 locks take about 0.25 s for 3,000,000 steps, on one worker or four. But a step with 100,000
 locks takes milliseconds to hand over, so it passes for a long one, and stays shared though that's slower.
 
+That way of sharing is called `:timed`. To try your own program in the others, pass `lockstep.new` a
+`sharing` of `:always`, or of `:by_turns(500)` to change over to one worker and back about every 500 steps.
+Afterward, the runtime's `usage()` says how many steps were left to one worker, and in how many turns.
+
 It's best to start no more workers than there are cores: on four, the house takes 0.9 s with 64
 workers, and usually 1.3 s with 256. About one such run in 15 takes 4 to 7 s, as the workers jam at
 the lock that guards the runtime.
 
-To try your own program both ways, pass `lockstep.new` a `sharing` of `:always` or `:by_turns(500)`.
-Afterward, the runtime's `usage()` says how many turns and steps were left to one worker.
-
 ## What's proved, and what's tested
 The scheduler's decisions are proved, and the workers that carry them out are tested. So **that any
-number of workers give the same holders is only tested** from end to end, though its main reasons are
-proved. Below, a step is either *shared*, which hands it to any worker, or run *in place*, by a worker
-that's alone. A *stamp* is a task's clock and ancestry. A step is *let in* when its turn comes to get in
-line for its locks. A lock *dates from* the first step to ask for it since it was last dropped. A worker
-that's alone first runs any steps that have been let in, and those count as shared.
+number of workers give the same answer is only tested** from end to end, though its main reasons are
+proved.
 
 ### Proved
-**Order**
-- Stamps put any two tasks in one strict order, with less work first.
-- No step is let in while an unfinished task that isn't held back has an earlier stamp, even a task
-  that's running. That holds for shared steps and those in place.
-- On both paths, a step moves its task's clock on by just the work that it declared. A child's stamp
-  is later than its parent's, and the first tasks start at 0, in the order given.
-- The timeline gives the earliest task first, and loses and repeats none. That includes its sorts and
-  its far future.
+- Clocks and ages put any two tasks in one strict order, and a step moves its task's clock on by just the
+  work that it declared.
+- No request is admitted while a task that isn't held back could still make an earlier one.
+- Each lock passes from step to step in the order that they were admitted, and the scheduler never gives
+  it to two at once. A step only waits in line behind earlier ones, so locks can't deadlock.
+- Every request to start a task that reaches the scheduler becomes a task, and a worker is only told to
+  stop once every task has finished.
+- A request that waits is only admitted once the runtime has no descendant of its task on record. While
+  it's held back, it holds no lock and is in no line. Keeping that record up to date is only tested.
+- Ending a step throws away the values that it dropped, and no others. That a value goes back to its own
+  lock, after a trip to another worker, is only tested.
+- The outcome has the value of each lock that's left, in the order of the steps that are on record as
+  first asking for them, and then by name. That the right step is recorded is only tested.
 
-**Locks**
-- Each name has one lock at a time, and a step asks for just the names in its request, each once.
-- Every lock passes from step to step in the order that they were let in, through all of its moves
-  between free, held and contested.
-- A shared step is set aside for just as long as it lacks a lock. One that's ready or running is first
-  in line for each of its locks, so no other step has any of them.
-- A step in place gets just the locks that it asked for, from a table where nobody holds or waits for
-  any.
+Each proof is about one call that returns, so none rules out a panic. Some rely on checks that are made
+in every run, and panic if they fail, such as that a step only ends once and that no task is left waiting
+with nothing to wait for. The proofs are for the types that this repository uses, and your program's
+`stet release` proves them again for yours.
 
-**Waiting**
-- The runtime keeps a record of families, which says who descends from whom. A step that waits is only
-  let in, on either path, once that record has no descendant of its task left. This holds at any depth,
-  whichever ancestors have ended.
-- A task that's held back holds no lock, and is in line for none.
-- A result is only accepted for the task's own parent, and only if that hasn't ended. Collecting puts
-  each result in the place that it was given for, and leaves none to be collected again.
+### Only tested
+- **Whole runs repeat.** Every task runs exactly once, nothing stalls, results reach the right parent in
+  order, and nobody sees a dropped value. Random programs, under random timings, are compared with a plain
+  version that runs one step at a time. Runs of up to millions of steps are checked on 1, 2, 4 and 16
+  real threads, in every way of sharing.
+- **Workers stop.** They race, sleep and wake in simulated orders, and none is left waiting, even if the
+  caller is canceled or a step panics.
+- **Scheduling is cheap, and more workers help.** Large runs have limits on their time for each step, and
+  on memory that ended tasks and dropped locks leave behind. Runs in made-up time check that heavy steps
+  are shared, and that light ones take at most twice as long on several workers as on one.
+- **The house is right.** It has the same lighting on 1, 2, 4, 32 and 256 threads. The solver agrees with
+  published form factors, with the theory for a room that glows evenly, and with plain versions of its parts.
+- **The examples here run as shown,** each in a new project, and can be released.
 
-**Dropping**
-- `step.drop` marks just that lock, and changes nothing else. When the step ends, the values of the
-  marked locks are gone, and the others are as they were.
-- A lock that's dropped in place is removed. So is one that a shared step gives back as dropped, unless
-  another step is in line for it. In that case it stays, with no value, and dates from that step. No
-  other lock's value or date changes.
-- A name that has no lock gets one that dates from the step that asks. Its value is a first value, or
-  is yet to be made. The table only grows for it if no dropped lock's place is free.
+## Working on the package
+lockstep.stet has the public calls, runtime/workers.stet has what each worker does, and
+runtime/scheduler.stet decides which steps may run. NOTES.md has the rules that a change has to keep.
 
-**Memory**
-- A request whose step has begun keeps neither its state nor a list of locks, so a task that has ended
-  holds on to neither.
+    stet prove --thorough
+    stet test --thorough --scripts
 
-**Finishing**
-- Each first request and each child that reaches the scheduler becomes a task, with that request. A
-  shared step is let in with its request as it was made, and its reply goes to its own task.
-- A step that's set aside waits for an earlier one, so there's no deadlock.
-- A worker is only told to stop once every task has finished. It's only told to sleep while another
-  is alone or has steps. It's never given an empty batch. Where tasks are held back, this rests on a
-  check that's listed below.
-- A worker isn't told to sleep while a step is ready, and if steps are ready while workers sleep, one of
-  those has been picked to wake. The exception to both is while the run is changing over to one worker,
-  and then a sleeper has been picked to get up by itself. When the run is over, they've all been woken.
-- The outcome has the value that's in each lock at the end, and nothing for a lock that's been removed.
-  The locks are in the order that they were made. Once the table has noted a drop, they're by date and
-  then by name.
-
-### Where the proofs stop
-- They cover calls that return, so they rely on the checks below, and don't rule out a panic.
-- They're for the types and step functions of the programs in this repository. Your program's
-  `stet release` proves them again for yours.
-- Each is about one call. These are only tested: the loop in `lockstep.work`, that a worker who's
-  picked does wake, that changing over ends, that a worker that's alone gets anywhere, and the code
-  around `run_step`, which gives a step its number, stamp and values and collects its reply.
-- For a shared step, it's only tested that its request reaches a worker unchanged, and that each value
-  goes back to its own lock afterward. So from end to end, **that every task runs exactly once, as it
-  asked to, is only tested.**
-- These parts of waiting are only tested: that the record of families is told of each spawn and each
-  end, and at the right moment; that a task's clock and age after a wait are right; that it stops being
-  held back in time for its turn; that results are in the order of spawning, and reach the right step;
-  and that those which a parent never collects are thrown away when it ends. So **that a run with waits
-  repeats, and never stalls, is only tested.**
-- These parts of dropping are only tested: that a step's marks are acted on before the next step
-  begins; that a shared step's drop reaches the right lock; that a lock with no value gets a first one
-  on its worker; that a new lock is dated with the right step's number; and that the table notes a drop
-  when another step is in line for the lock. So from end to end, **that nobody sees a dropped value, and
-  that the outcome's order repeats, is only tested.**
-- Nothing is proved about speed, memory in bytes, the choice between
-  the two ways, or the doll's house.
-
-**Checked by the compiler:** the lock table moves a value out to its holder, and can't keep a copy.
-
-**Checked on every run,** with a panic if it fails:
-- Steps are let in by the order of their stamps, and a child names a step that has been let in. The
-  exception is a task whose wait is ended by a step with no work, and which follows that step.
-- No task is left waiting when nothing remains that could end its wait.
-- A step gives at most one result, and only if it ends its task.
-- A shared step starts only once, and is lent just its own locks. It ends only once, and gives them
-  all back.
-- Steps only run in place while no lock is held or waited for, and the task has no step under way.
-- A lock is only removed while nobody holds or waits for it.
-- A step only uses or drops the locks that it asked for, a run doesn't end with work left, and its
-  outcome is only taken once.
-
-### Tested
-- Random programs, under random timings of up to nine workers, give each lock the same holders as a
-  plain version that runs one step at a time. No lock is held twice, every step runs exactly once, and
-  nothing stalls. That includes runs that switch between the two ways, and programs that wait, where
-  each step also has the plain version's number, clock and results. It also includes programs that drop
-  locks. Each step finds the plain version's values, and the outcome has its order.
-- Workers that race, sleep and wake in simulated orders all stop with that same outcome, even if
-  the caller is canceled. If a step panics, no worker is left waiting.
-- On real threads, seven loads of 300,000 steps give the same outcome on 1, 2, 4 and 16 workers, at
-  under 50 µs a step. Each is run timed, always shared, and by turns. All have to go back and forth
-  at least 100 times, and in the five that have several locks, those have to pass between threads.
-- Also on 1, 2, 4 and 16 real threads and in all three ways, families that wait give the answers that
-  were worked out by hand, at under 50 µs a step. They're up to 300,000 deep or 100,000 wide. Waiting
-  for a chain of 3,000,000 tasks takes at most 5 MB more than for one of 3,000.
-- In the same ways, runs that drop 3,000,000 locks one by one, or 150,000 of 300,000, give the right
-  outcome at under 20 µs a step, or within 3 s. Dropping 3,000,000 takes at most 5 MB more than dropping
-  30,000. If the steps are made to be shared, any long run takes a few MB more than a short one, so
-  on 2 and 4 threads that's compared with a run that's as long and reuses 1,000 locks.
-- 300,000 tasks that each end holding 1,000 locks take at most 25 MB more than if they took another
-  step, and 30,000 that drop theirs peak under 30 MB, on 1 and 4 threads. Waiting for 30,000 children
-  150 times takes at most 5 MB more than doing so 5 times.
-- By turns, families that spawn up to 3,000,000 children take under 20 µs a step, whether or not they
-  declare work.
-- A task that waits only holds up younger ones, and only at the time when a running step might end its
-  wait. That's tested on a few small cases.
-- In whole runs with made-up times, four workers take at most 30% of one's time on heavy steps, and
-  40% on eight long steps that follow light ones. They take at most 115% on light steps, with or
-  without a rare long one. Both runs with long steps are also tried on real threads, where the test
-  mostly goes by who ran the steps.
-- Also in made-up time, light steps take at most twice as long on 2 to 8 workers as on one, with up to
-  100,000 tasks on 1 to 500 locks. Two loads of heavy steps with long lines are at least 3 times as fast
-  on four. slow/idle_machine.sh holds three such runs to those limits on real threads.
-- Also in made-up time, random mixes of long and short steps take at most 150% as long as if they
-  were handed out one by one. Workers that join late are as much use as the rest, and with up to 256,
-  few are woken for nothing.
-- The house has the same lighting and picture on 1, 2, 4 and 32 real threads, and the same lighting
-  in good time on 256.
-- The examples above build and run in another program. slow/releases.sh releases each of them, the
-  house, and a program with unique, optional and recursive types. `stet test` doesn't run slow/.
-- The solver agrees with published form factors, and with the theory for a room that glows evenly.
-- Its views, estimates and light maps match plain versions bit for bit, on random scenes, and the
-  house's lighting at each detail is what it was before the solver was tuned. In those scenes every
-  view is between 0 and 1, even a sliver's, and in random piles of blocks all the light is finite.
+Those run the proofs, the unit tests and the full-size programs in test/. They leave out
+`sh slow/releases.sh`, which tries the releases, and `sh slow/idle_machine.sh`, which compares real times
+on four idle cores.
