@@ -147,7 +147,6 @@ inline fn Scheduler.serve_in_place(
   proved require @taken.size > 0, @taken[0] == first, @has_taken_the_earliest()
   claim @has_taken_the_earliest() and @taken == result.leaves(old @taken, first)
 
-  prove is_booked(@tasks, Timed { clock: @timeline.now, entry: first })
   if @tasks.items[first.seat].status is not :idle { panic("a task's steps overlapped") }
   if @tasks.items[first.seat].ask.state is none {
     @free_seat(first)

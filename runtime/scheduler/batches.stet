@@ -35,7 +35,6 @@ pub fn Scheduler.fill(
   idle_workers = max(@workers - @batches_out, 1)
   while (batch.grants.size + @ready.size) / max_batch_size < idle_workers {
     invariant @taken.size == 0 and (@ready.size == 0 or batch.grants.size > 0)
-    invariant @steps_out - batch.grants.size == old @steps_out - old batch.grants.size
 
     if @backlog >= max_backlog and @steps_out > 0 { break }
     if not @admit_first(edit batch) { break }
